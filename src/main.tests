@@ -1,0 +1,58 @@
+// These tests run the real main on a simulated machine, and cover its options and its schedule.
+import server/scenarios { CommandResult, run_command, write_file }
+
+with scenarios
+
+const valid_schedule = """
+  \{
+    "shows": \{
+      "jazz": \{
+        "primary": "http://primary.example",
+        "mirror": "http://mirror.example",
+        "repeats": [\{"file": "jazz-1.mp3", "sha256": "{"0".repeat(64)}"\}]
+      \}
+    \},
+    "slots": [
+      \{"show": "jazz", "episode": "3", "airtime": "2027-03-01T12:00:00+01:00"\},
+      \{"show": "jazz", "episode": "2", "airtime": "2027-03-01T10:00:00Z"\}
+    ]
+  \}
+  """
+
+fn with_schedule(text: Str, scene: fn()) {
+  scenarios.run(main, autostart: false, files: [("schedule.json", text)], scene)
+}
+
+test "slots are listed by airtime, in UTC" {
+  with_schedule(valid_schedule, () => {
+    expect run_command("schedule.json --cutoff 5m").stdout.lines() == [
+      "2027-03-01T100000Z_jazz is due by 2027-03-01T09:55:00.000Z",
+      "2027-03-01T110000Z_jazz is due by 2027-03-01T10:55:00.000Z",
+    ]
+  })
+}
+
+// Each row makes one mistake in the valid schedule.
+table Slip        | right: Str       | wrong: Str          | complaint: Str {
+  unknown_show    | `"show": "jazz"` | `"show": "folk"`    | "folk has a slot, but isn't"
+  same_instant    | "12:00:00+01:00" | "11:00:00+01:00"    | "is listed twice"
+  no_time_zone    | "10:00:00Z"      | "10:00:00"          | "airtime must be a date"
+  path_as_episode | `"episode": "2"` | `"episode": "../2"` | "must be lower-case letters"
+  not_http        | "http://mirror"  | "ftp://mirror"      | "must be http or https URLs"
+  long_checksum   | `"sha256": "`    | `"sha256": "0`      | "must be 64 lower-case hex"
+  misspelled      | `"mirror":`      | `"miror":`          | "mirror"
+}
+
+test "a schedule with a mistake is refused" (slip: Slip) {
+  with_schedule(valid_schedule.replace(slip.right, slip.wrong), () => {
+    run = run_command("schedule.json")
+    expect run.exit_code == 2 and run.stdout == "" and run.stderr.contains(slip.complaint)
+  })
+}
+
+test "a missing schedule or a bad option is refused" {
+  with_schedule(valid_schedule, () => {
+    expect run_command("other.json").exit_code == 2
+    expect run_command("schedule.json --cutoff=-5m").exit_code == 2
+  })
+}

@@ -1,0 +1,88 @@
+// The station's schedule: which shows it takes, where they come from, and when they air.
+import json { Json }
+import settings
+import system { Setting }
+import time
+import web
+import ./checksum { Checksum }
+
+// The name of a show or an episode. It goes into URLs and folder names, and is in lower case so
+// that two names stay different on a disk that ignores case.
+pub type Name = Text where is_name(it), "must be lower-case letters, digits and hyphens"
+
+fn is_name(text: Str) -> Bool {
+  not text.is_empty() and text.bytes.all(byte => byte is 'a'..='z' | '0'..='9' | '-')
+}
+
+// An older episode that the station holds. `file` is relative to the library.
+pub data Repeat is Json { file: Text, sha256: Checksum }
+
+type Repeats = List<Repeat> where not it.is_empty(), "must list at least one repeat"
+
+// The schedule as the operator wrote it.
+pub type Schedule { shows: Map<Text, Show>, slots: List<Airing> }
+pub Schedule is Json
+
+data Show is Json { primary: Setting, mirror: Setting, repeats: Repeats }
+data Airing is Json { show: Name, episode: Name, airtime: Moment }
+
+// One airing of one show, with all that's needed to fill it.
+pub data Slot {
+  show: Text,
+  episode: Text,
+  airtime: Moment,
+  cutoff: Moment,
+  primary: web.Site,
+  mirror: web.Site,
+  repeats: List<Repeat>,
+}
+
+// Identifies the slot from one run to the next, so it mustn't depend on the episode or the cutoff,
+// which the operator may change after the slot has been decided.
+pub fn Slot.name(self) -> Text {
+  clock = time.time_of_day(@airtime)
+  digits = [clock.hour, clock.minute, clock.second].map(part => part.zero_pad(2)).join("")
+  "{time.date(@airtime)}T{digits}Z_{@show}"
+}
+
+pub type Mistake = unknown_show(Text) | bad_address(show: Text) | listed_twice(slot: Text)
+
+pub Mistake is Shown {
+  fn text(self) -> LogLine {
+    match self {
+      :unknown_show(show) => "the show {show} has a slot, but isn't listed under shows"
+      :bad_address(show) => "the primary and the mirror of {show} must be http or https URLs"
+      :listed_twice(slot) => "the slot {slot} is listed twice"
+    }
+  }
+}
+
+// Returns the slots with the earliest airtime first. Ties keep the schedule's order.
+pub fn Schedule.slots_by_airtime(self, cutoff_lead: Duration) -> List<Slot> {
+  var slots = List<Slot>(), names = Set<Text>()
+  for airing in @slots {
+    slot = @slot_for(airing, cutoff_lead)
+    if not names.add(slot.name()) { fail Mistake.listed_twice(slot.name()) }
+    slots.push(slot)
+  }
+
+  slots.sort_by(slot => slot.airtime)
+  slots
+}
+
+fn Schedule.slot_for(self, airing: Airing, cutoff_lead: Duration) -> Slot {
+  show = @shows.get(airing.show) else fail Mistake.unknown_show(airing.show)
+  Slot {
+    show: airing.show,
+    episode: airing.episode,
+    airtime: airing.airtime,
+    cutoff: airing.airtime - cutoff_lead,
+    primary: site_at(show.primary) else fail Mistake.bad_address(airing.show),
+    mirror: site_at(show.mirror) else fail Mistake.bad_address(airing.show),
+    repeats: show.repeats,
+  }
+}
+
+fn site_at(address: Setting) -> web.Site? {
+  web.site(try settings.parse_url(address)) catch _ { none }
+}

@@ -1,6 +1,26 @@
 // SHA-256 checksums, which tell an intact audio file from a partial or corrupt one.
+import codec
+import io
+import sha256 { Sha256 }
+import tasks
 
 // A SHA-256 digest, written as `sha256sum` prints it.
 pub type Checksum = Text
   where it.size == 64 and it.bytes.all(byte => byte is '0'..='9' | 'a'..='f'),
     "must be 64 lower-case hex digits"
+
+const chunk_bytes = 256 << 10
+
+// Returns the checksum of the whole file. Other tasks run meanwhile, since a show can be large.
+pub fn of_file(file: io.File) -> Text {
+  size = file.size()
+  var hash = Sha256.new(), at = 0
+  while at < size {
+    if not tasks.yield_now() { fail file.error(:canceled) }
+    chunk = file.read_exact(at, min(chunk_bytes, size - at)) else fail file.error(:changed)
+    hash.add(chunk)
+    at += chunk.size
+  }
+
+  codec.hex(hash.digest())
+}

@@ -1,0 +1,90 @@
+// The folder in which audio is put together, and then handed over for broadcast.
+//
+//     ready/SLOT/audio          what playout airs
+//     ready/SLOT/decision.json  what that is, and when it was chosen
+//     .drafts/SLOT/SOURCE/      the same two files, while they're being written
+//
+// A slot is decided by renaming a draft's folder into ready/. So the decision and its audio appear
+// together or not at all, and the system refuses a second decision because the name is taken.
+import io
+import json { Json }
+import ./checksum { Checksum }
+
+// Where a slot's audio came from.
+pub type Source = primary | mirror | repeat
+
+// `title` is the episode's name, or for a repeat, its file in the library.
+pub data Decision { source: Source, title: Text, sha256: Checksum, decided_at: Moment }
+pub Decision is Json { is_saved = true }
+
+// The lock keeps other workers out for as long as this value lives.
+pub type Spool { ready: Path, drafts: Path, lock: io.Lock }
+
+pub data InUse {}
+
+pub InUse is Shown {
+  fn text(self) -> LogLine { "another worker is using the spool" }
+}
+
+// Creates the spool if it's missing, and clears away any drafts that a crash left behind.
+pub fn open(folder: Path) -> Spool {
+  io.make_folders("{folder}/ready")
+  lock = io.lock("{folder}/", 0s) catch io.Error { reason: :busy, .. } { fail InUse {} }
+  spool = Spool { ready: "{folder}/ready", drafts: "{folder}/.drafts", lock }
+  spool.discard_all_drafts()
+  spool
+}
+
+// ## Decisions
+
+// Returns none only if nothing has the slot's name. A decision that can't be read is a failure.
+pub fn Spool.decision(self, slot: Str) -> Decision? {
+  if not io.exists("{@ready}/{slot}") { return none }
+
+  // Whoever made the decision may have been killed before it was durable.
+  io.sync(@ready)
+  json.decode_saved<Decision>(io.read("{@ready}/{slot}/decision.json"))
+}
+
+// Decides the draft's slot for good, and fails if it's already decided. After any other failure it
+// may or may not be, so ask `decision`.
+pub fn Spool.hand_over(self, take intact: Intact, title: Str, now: Moment) -> Decision {
+  draft = intact.draft
+  decision = Decision { source: draft.source, title, sha256: intact.sha256, decided_at: now }
+  io.save("{draft.folder}/decision.json", json.encode(decision) + "\n")
+  io.rename_new(draft.folder, "{@ready}/{draft.slot}")
+  decision
+}
+
+// ## Drafts
+
+// One source's audio for one slot, which may be unfinished.
+pub type Draft { slot: Text, source: Source, folder: Path }
+
+// A draft whose audio is on the disk, and matched this checksum when it was read back.
+pub unique type Intact { draft: Draft, sha256: Checksum }
+
+pub fn Spool.draft(self, slot: Str, source: Source) -> Draft {
+  Draft { slot, source, folder: "{@drafts}/{slot}/{source.name}" }
+}
+
+pub fn Spool.discard_drafts(self, slot: Str) { io.remove_tree("{@drafts}/{slot}") }
+
+pub fn Spool.discard_all_drafts(self) { io.remove_tree(@drafts) }
+
+fn Draft.audio(self) -> Path { "{@folder}/audio" }
+
+// Opens the audio for writing. It keeps what was written before.
+pub fn Draft.open(self) -> io.File {
+  io.make_folders(@folder)
+  io.open_to_write(@audio(), durable: false)
+}
+
+pub fn Draft.discard(self) { io.remove_tree(@folder) }
+
+// Returns none if the audio doesn't have this checksum.
+pub fn Draft.verify(self, expected: Checksum) -> Intact? {
+  if checksum.of_file(io.open(@audio())) != expected { return none }
+  io.sync(@audio())
+  Intact { draft: self, sha256: expected }
+}

@@ -1,0 +1,55 @@
+import codec
+import sha256
+import system { FakeDisk }
+
+with Fs, Disk, FileInfo, FileControl = FakeDisk.new()
+
+fn checksum_of(audio: Str) -> Checksum { codec.hex(sha256.sha256(audio)) }
+
+fn Spool.offer(self, source: Source, audio: Str) -> Decision {
+  draft = @draft("slot", source)
+  draft.open().add(audio)
+  @hand_over(draft.verify(checksum_of(audio)) else panic("it's intact"), "title", Clock.now())
+}
+
+test "a slot's audio and its decision appear together" {
+  spool = open("spool")
+  expect spool.decision("slot") is none
+
+  decision = spool.offer(:primary, "the show")
+  expect spool.decision("slot") == decision
+  expect io.read_text("spool/ready/slot/audio") == "the show"
+}
+
+test "a decision isn't replaced, even after the spool is opened again" {
+  first = open("spool").offer(each(Source.all), "first")
+
+  spool = open("spool")
+  expect spool.offer(each(Source.all), "second") fails io.Error { reason: :exists, .. }
+  expect spool.decision("slot") == first
+  expect io.read_text("spool/ready/slot/audio") == "first"
+}
+
+test "partial or corrupt audio isn't intact" {
+  draft = open("spool").draft("slot", :primary)
+  draft.open().add(each("", "the sho", "the shoe", "the show!"))
+  expect draft.verify(checksum_of("the show")) is none
+}
+
+test "a damaged decision isn't taken for a missing one" {
+  spool = open("spool")
+  _ = spool.offer(:repeat, "the repeat")
+  io.save("spool/ready/slot/decision.json", "")
+  expect spool.decision("slot") fails json.Error(_)
+}
+
+test "opening the spool clears away old drafts" {
+  open("spool").draft("slot", :primary).open().add("half a sh")
+  _ = open("spool")
+  expect io.list_names("spool") == ["ready"]
+}
+
+test "only one worker has the spool at a time" {
+  _first = open("spool")
+  expect open("spool") fails InUse {}
+}

@@ -1,21 +1,29 @@
-// show-fetcher SCHEDULE
+// show-fetcher SCHEDULE --library FOLDER --spool FOLDER
 //
-// Lists a radio station's syndicated shows in the order that they have to be fetched.
+// Gives each slot of a radio station's schedule its audio, and exits once they all have some.
 import cli
 import io
 import settings
+import ./library { Library }
 import ./schedule { Schedule, Slot }
+import ./spool
+import ./worker { Worker }
 
-// Lists the schedule's slots, earliest airtime first.
+// Downloads the schedule's shows, and locks in a repeat for any that misses its cutoff.
 data Options {
   schedule: cli.File,
+  library: cli.File,         // the folder that holds the repeats
+  spool: cli.File,           // audio for broadcast is put in this folder's ready/
   cutoff: CutoffLead = 10m,  // how long before airtime a missing show gets a repeat
 }
 
 type CutoffLead = Duration where it >= 0s, "can't be negative"
 
-Options is cli.Cli { schedule as "SCHEDULE" }
+Options is cli.Cli {
+  schedule as "SCHEDULE", library as "--library FOLDER", spool as "--spool FOLDER"
+}
 
+const slot_unfilled: u8 = 1
 const cannot_start: u8 = 2
 
 fn read_slots(cutoff_lead: Duration) -> List<Slot> {
@@ -23,10 +31,23 @@ fn read_slots(cutoff_lead: Duration) -> List<Slot> {
   written.slots_by_airtime(cutoff_lead)
 }
 
+// Returns whether every slot has audio, and fails only if the work can't begin.
+fn run(options: Options) -> Bool {
+  slots = read_slots(options.cutoff)
+  station = Worker {
+    spool: spool.open(options.spool.path()),
+    library: Library { folder: options.library.path() },
+  }
+
+  station.fill_all(slots)
+}
+
 fn main() -> u8 {
   options = cli.read<Options>("show-fetcher") catch e { return cli.report(e) }
-  slots = read_slots(options.cutoff) catch e { return io.report(cannot_start, "show-fetcher: {e}") }
-
-  for slot in slots { Console.print("{slot.name()} is due by {slot.cutoff}") }
-  0
+  is_complete = run(options) catch e { return io.report(cannot_start, "show-fetcher: {e}") }
+  if is_complete {
+    0
+  } else {
+    io.report(slot_unfilled, "show-fetcher: not every slot was filled")
+  }
 }

@@ -1,5 +1,5 @@
 // These tests run the real main on a simulated machine, and cover its options and its schedule.
-import server/scenarios { CommandResult, run_command, write_file }
+import server/scenarios { run_command }
 
 with scenarios
 
@@ -19,17 +19,10 @@ const valid_schedule = """
   \}
   """
 
+const folders = "--library library --spool spool"
+
 fn with_schedule(text: Str, scene: fn()) {
   scenarios.run(main, autostart: false, files: [("schedule.json", text)], scene)
-}
-
-test "slots are listed by airtime, in UTC" {
-  with_schedule(valid_schedule, () => {
-    expect run_command("schedule.json --cutoff 5m").stdout.lines() == [
-      "2027-03-01T100000Z_jazz is due by 2027-03-01T09:55:00.000Z",
-      "2027-03-01T110000Z_jazz is due by 2027-03-01T10:55:00.000Z",
-    ]
-  })
 }
 
 // Each row makes one mistake in the valid schedule.
@@ -40,19 +33,20 @@ table Slip        | right: Str       | wrong: Str          | complaint: Str {
   path_as_episode | `"episode": "2"` | `"episode": "../2"` | "must be lower-case letters"
   not_http        | "http://mirror"  | "ftp://mirror"      | "must be http or https URLs"
   long_checksum   | `"sha256": "`    | `"sha256": "0`      | "must be 64 lower-case hex"
+  path_as_repeat  | "jazz-1.mp3"     | "../jazz-1.mp3"     | "with no folder"
   misspelled      | `"mirror":`      | `"miror":`          | "mirror"
 }
 
 test "a schedule with a mistake is refused" (slip: Slip) {
   with_schedule(valid_schedule.replace(slip.right, slip.wrong), () => {
-    run = run_command("schedule.json")
+    run = run_command("schedule.json {folders}")
     expect run.exit_code == 2 and run.stdout == "" and run.stderr.contains(slip.complaint)
   })
 }
 
 test "a missing schedule or a bad option is refused" {
   with_schedule(valid_schedule, () => {
-    expect run_command("other.json").exit_code == 2
-    expect run_command("schedule.json --cutoff=-5m").exit_code == 2
+    expect run_command("other.json {folders}").exit_code == 2
+    expect run_command("schedule.json {folders} --cutoff=-5m").exit_code == 2
   })
 }

@@ -14,8 +14,12 @@ fn is_name(text: Str) -> Bool {
   not text.is_empty() and text.bytes.all(byte => byte is 'a'..='z' | '0'..='9' | '-')
 }
 
-// An older episode that the station holds. `file` is relative to the library.
-pub data Repeat is Json { file: Text, sha256: Checksum }
+// An older episode that the station holds in its library.
+pub data Repeat is Json { file: FileName, sha256: Checksum }
+
+pub type FileName = Text
+  where not it.is_empty() and it.bytes.all(byte => byte != '/' and byte >= ' '),
+    "must be the name of a file, with no folder"
 
 type Repeats = List<Repeat> where not it.is_empty(), "must list at least one repeat"
 

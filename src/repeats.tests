@@ -1,0 +1,100 @@
+// What happens to a show that never arrives.
+import server/scenarios {
+  CommandResult, move_clock, remove_file, run_command, set_disk_fault, wait, write_file,
+}
+import ./station {
+  airing, checksum_of, command, has_drafts, start_worker, wait_until, with_station,
+}
+
+with scenarios
+
+const jazz = airing("jazz", 3)
+
+test "a missing show gets its first repeat at the cutoff, and no sooner" {
+  with_station([jazz], () => {
+    worker = start_worker()
+    wait_until(119s)
+    expect jazz.on_air() is none
+
+    wait_until(121s)
+    expect jazz.on_air() == jazz.episode(2)
+    expect jazz.decision() is some(saved)
+      and saved.starts_with(`{"source":"repeat","title":"jazz-2.mp3","sha256":"`)
+      and saved.contains(checksum_of(jazz.episode(2)))
+    expect worker.exit_code() == 0 and not has_drafts()
+    expect worker.stdout() == "2027-03-01T090300Z_jazz repeat jazz-2.mp3\n"
+  })
+}
+
+test "a repeat that's damaged or missing is passed over for the next" {
+  with_station([jazz], () => {
+    damage: Str? = each(none, "", "All of episode 2 of jazz?")
+    if damage is some(text) {
+      write_file("library/jazz-2.mp3", text)
+    } else {
+      remove_file("library/jazz-2.mp3")
+    }
+
+    run = run_command(command)
+    expect run.exit_code == 0 and run.stderr.contains("the repeat jazz-2.mp3")
+    expect jazz.on_air() == jazz.episode(1)
+  })
+}
+
+test "a slot with no intact repeat gets nothing, and doesn't hold up the others" {
+  folk = airing("folk", 3)
+  with_station([jazz, folk], () => {
+    for number in 1..=2 { write_file("library/jazz-{number}.mp3", "static") }
+    run = run_command(command)
+    expect run.exit_code == 1 and run.stderr.contains("none of its repeats can be used")
+    expect jazz.on_air() is none and folk.on_air() == folk.episode(2) and not has_drafts()
+  })
+}
+
+test "a repeat is still locked in if the disk has room again before airtime" {
+  with_station([jazz], () => {
+    worker = start_worker()
+    wait_until(119s)
+    set_disk_fault(:full)
+    wait_until(150s)
+    expect jazz.on_air() is none
+
+    set_disk_fault(:ok)
+    expect worker.wait_for_exit(11s) == 0 and jazz.on_air() == jazz.episode(2)
+  })
+}
+
+test "a worker that starts after the cutoff, or after airtime, gives the repeat at once" {
+  with_station([jazz], () => {
+    move_clock(each(150s, 24h))
+    expect start_worker().wait_for_exit(1s) == 0 and jazz.on_air() == jazz.episode(2)
+  })
+}
+
+test "a cutoff is noticed when the clock jumps past it" {
+  with_station([jazz], () => {
+    worker = start_worker()
+    wait(1s)
+    move_clock(2m)
+    expect worker.wait_for_exit(6s) == 0 and jazz.on_air() == jazz.episode(2)
+  })
+}
+
+test "a second worker is turned away" {
+  with_station([jazz], () => {
+    first = start_worker()
+    wait(1s)
+    expect run_command(command)
+      == CommandResult { exit_code: 2, stderr: "show-fetcher: another worker is using the spool\n" }
+    expect first.wait_for_exit(3m) == 0
+  })
+}
+
+test "the work goes on when nobody is reading the output" {
+  folk = airing("folk", 4)
+  with_station([jazz, folk], () => {
+    worker = start_worker()
+    worker.close_output()
+    expect worker.wait_for_exit(4m) == 0 and folk.on_air() == folk.episode(2)
+  })
+}

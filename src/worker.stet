@@ -1,0 +1,70 @@
+// Sees each slot through to its decision.
+import clock
+import io
+import tasks
+import ./library { Library }
+import ./schedule { Slot }
+import ./spool { Decision, Spool }
+
+// How long a slot waits after trouble with the station's own files.
+const local_retry_delay = 10s
+
+// How late a cutoff may be noticed after the date is changed, or the machine wakes from sleep.
+const clock_check_interval = 5s
+
+pub data Worker { spool: Spool, library: Library }
+
+// Works until every slot has been decided or given up, and returns whether they all have audio.
+pub fn Worker.fill_all(self, slots: [Slot]) -> Bool {
+  now = Clock.now()
+  upcoming = slots.filter(slot => slot.airtime > now)
+
+  // An old schedule can have hundreds of these, so they go one at a time. The latest comes first,
+  // since it may still be on the air.
+  begun = slots.filter(slot => slot.airtime <= now).reversed()
+
+  (on_time, late) =
+    tasks.all(() => tasks.map(upcoming, slot => @fill(slot)), () => begun.map(slot => @fill(slot)))
+  not on_time.has(false) and not late.has(false)
+}
+
+// Returns whether the slot has audio. It keeps trying until airtime, since somebody may yet free
+// some disk space or restore a repeat.
+fn Worker.fill(self, slot: Slot) -> Bool {
+  loop {
+    decision = @decide(slot) catch e {
+      if tasks.is_canceled() { return false }
+      Log.line("{slot.name()}: can't be filled: {e}")
+      @discard_drafts(slot)
+      if Clock.now() >= slot.airtime or tasks.sleep(local_retry_delay) is not :woke { return false }
+      continue
+    }
+
+    announce(slot, decision)
+    @discard_drafts(slot)
+    return true
+  }
+}
+
+fn Worker.decide(self, slot: Slot) -> Decision {
+  name = slot.name()
+  if @spool.decision(name) is some(earlier) { return earlier }
+
+  if clock.sleep_until(slot.cutoff, clock_check_interval) is not :woke { fail NoAnswer {} }
+
+  (repeat, intact) = @library.copy_repeat(slot, @spool.draft(name, :repeat))
+  @spool.hand_over(intact, repeat.file, Clock.now())
+}
+
+fn Worker.discard_drafts(self, slot: Slot) {
+  @spool.discard_drafts(slot.name()) catch e {
+    if not tasks.is_canceled() { Log.line("{slot.name()}: can't remove its drafts: {e}") }
+  }
+}
+
+// The spool is the record, so the work goes on even if nobody is reading this.
+fn announce(slot: Slot, decision: Decision) {
+  io.write_stdout("{slot.name()} {decision.source.name} {decision.title}\n") catch e {
+    Log.line("{slot.name()}: can't print its decision: {e}")
+  }
+}

@@ -2,6 +2,7 @@
 //
 // Gives each slot of a radio station's schedule its audio, and exits once they all have some.
 import cli
+import client
 import io
 import settings
 import ./library { Library }
@@ -39,7 +40,8 @@ fn run(options: Options) -> Bool {
     library: Library { folder: options.library.path() },
   }
 
-  station.fill_all(slots)
+  // Failed calls are logged where the slot is known.
+  with Http = client.new_pool(quiet: true) { station.fill_all(slots) }
 }
 
 fn main() -> u8 {

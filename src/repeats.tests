@@ -1,12 +1,11 @@
 // What happens to a show that never arrives.
 import server/scenarios {
-  CommandResult, move_clock, remove_file, run_command, set_disk_fault, wait, write_file,
+  CommandResult, Peers, move_clock, remove_file, run_command, set_disk_fault, wait, write_file,
 }
-import ./station {
-  airing, checksum_of, command, has_drafts, start_worker, wait_until, with_station,
-}
+import ./fake_distributor { Distributor, checksum_of }
+import ./station { airing, command, has_drafts, start_worker, wait_until, with_station }
 
-with scenarios
+with scenarios, Peers = Distributor { has_published: false }
 
 const jazz = airing("jazz", 3)
 

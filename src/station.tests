@@ -1,9 +1,8 @@
 // A simulated station for the scenario tests, which run the real main. A scene begins just after
 // 09:00 UTC, and its schedule gives each show one slot, with a cutoff a minute before airtime.
-import codec
 import json
-import sha256
 import server/scenarios { HostProcess, checkpoint, peer_address, read_file, start_command, wait }
+import ./fake_distributor { audio_of, checksum_of }
 import ./main
 
 pub const command = "schedule.json --library library --spool spool --cutoff 1m"
@@ -13,10 +12,8 @@ pub data Airing { show: Text, minute: Int }
 
 pub fn airing(show: Str, minute: Int) -> Airing { Airing { show, minute } }
 
-pub fn checksum_of(audio: Str) -> Text { codec.hex(sha256.sha256(audio)) }
-
 // Each show's slot is for episode 3, and the library has episodes 2 and 1.
-pub fn Airing.episode(self, number: Int) -> Text { "All of episode {number} of {@show}." }
+pub fn Airing.episode(self, number: Int) -> Text { audio_of(@show, "{number}") }
 
 pub fn Airing.slot(self) -> Text { "2027-03-01T09{@minute.zero_pad(2)}00Z_{@show}" }
 

@@ -2,9 +2,10 @@
 import clock
 import io
 import tasks
+import ./fetch { fetch }
 import ./library { Library }
 import ./schedule { Slot }
-import ./spool { Decision, Spool }
+import ./spool { Decision, Intact, Spool }
 
 // How long a slot waits after trouble with the station's own files.
 const local_retry_delay = 10s
@@ -50,10 +51,26 @@ fn Worker.decide(self, slot: Slot) -> Decision {
   name = slot.name()
   if @spool.decision(name) is some(earlier) { return earlier }
 
-  if clock.sleep_until(slot.cutoff, clock_check_interval) is not :woke { fail NoAnswer {} }
+  while Clock.now() < slot.cutoff {
+    fetched = @fetch_until_cutoff(slot)
+    now = Clock.now()
+    if take fetched is some(intact) and now < slot.cutoff {
+      return @spool.hand_over(intact, slot.episode, now)
+    }
 
+    if tasks.is_canceled() { fail NoAnswer {} }
+  }
+
+  @discard_drafts(slot)  // The repeat may need the room.
   (repeat, intact) = @library.copy_repeat(slot, @spool.draft(name, :repeat))
   @spool.hand_over(intact, repeat.file, Clock.now())
+}
+
+fn Worker.fetch_until_cutoff(self, slot: Slot) -> Intact? {
+  tasks.cancel_when(
+    () => fetch(slot, @spool),
+    () => { _ = clock.sleep_until(slot.cutoff, clock_check_interval) },
+  )
 }
 
 fn Worker.discard_drafts(self, slot: Slot) {

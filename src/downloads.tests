@@ -1,0 +1,111 @@
+// Downloading a show, and trying again.
+import server/scenarios {
+  Behavior, CommandResult, Peers, checkpoint, move_clock, run_command, set_disk_fault, set_peer,
+  set_peer_behavior, wait,
+}
+import ./fake_distributor { Distributor, Fault }
+import ./station { airing, command, has_drafts, start_worker, wait_until, with_station }
+
+with scenarios, Peers = Distributor {}
+
+const jazz = airing("jazz", 3)
+
+// The mirror is down in these tests, so that they show what one server's retries achieve.
+fn with_primary(scene: fn()) {
+  with_station([jazz], () => {
+    set_peer("mirror", :down, optional: true)
+    scene()
+  })
+}
+
+test "a show is downloaded and handed over, once" {
+  with_primary(() => {
+    for _ in 0..2 {
+      expect run_command(command) == CommandResult { stdout: "2027-03-01T090300Z_jazz primary 3\n" }
+    }
+
+    expect jazz.on_air() == jazz.episode(3) and not has_drafts()
+    expect Peers.downloads.size == 1
+  })
+}
+
+test "a bad download is never handed over, and is tried again" {
+  fault: Fault = each(:status(500), :status(404), :status(204), :hangs_up, :corrupt, :too_long)
+  with_primary(() => {
+    Peers.plan("primary", "jazz", [fault, :cut_after(0), fault])
+    worker = start_worker()
+    wait(2s)
+    expect jazz.on_air() is none
+
+    expect worker.wait_for_exit(10s) == 0 and jazz.on_air() == jazz.episode(3)
+    expect Peers.downloads.map(download => download.second) == [0, 1, 3, 7]
+  })
+}
+
+test "a manifest that makes no sense is a failure like any other" {
+  empty_audio = "\{\"size\": 0, \"sha256\": \"{fake_distributor.checksum_of("")}\"\}"
+  body = each("<html>", `{"size": 25, "sha256": "x"}`, empty_audio[..])
+  with_primary(() => {
+    set_peer_behavior("primary", Behavior { body })
+    expect run_command(command).exit_code == 0 and jazz.on_air() == jazz.episode(2)
+  })
+}
+
+test "a server that has gone silent is asked again" {
+  with_primary(() => {
+    Peers.plan("primary", "jazz", [:delayed(1h)])
+    expect start_worker().wait_for_exit(32s) == 0 and jazz.on_air() == jazz.episode(3)
+  })
+}
+
+test "a show that's published just before its cutoff still airs" {
+  with_primary(() => {
+    Peers.has_published = false
+    worker = start_worker()
+    wait_until(117s)
+    Peers.has_published = true
+    expect worker.wait_for_exit(3s) == 0 and jazz.on_air() == jazz.episode(3)
+    expect worker.stderr().count("the primary failed") == 1
+  })
+}
+
+test "a download that's still under way at the cutoff loses to the repeat, even after a restart" {
+  with_primary(() => {
+    Peers.plan("primary", "jazz", [:delayed(25s)])
+    wait_until(100s)
+    expect run_command(command).stdout.contains("repeat")
+    decision = jazz.decision()
+    wait(1m)
+
+    // By the clock, and by the new cutoff, there would be time to download it now.
+    move_clock(-1h)
+    since = checkpoint()
+    expect run_command("{command} --cutoff 0s").stdout.contains("repeat")
+    expect jazz.on_air() == jazz.episode(2) and jazz.decision() == decision
+    expect since.outgoing_calls("").is_empty()
+  })
+}
+
+test "a download that ends after the clock has jumped past the cutoff is too late" {
+  with_primary(() => {
+    Peers.plan("primary", "jazz", [:delayed(2s)])
+    worker = start_worker()
+    wait(1s)
+    move_clock(2m)
+    expect worker.wait_for_exit(2s) == 0 and jazz.on_air() == jazz.episode(2)
+  })
+}
+
+test "a download is tried again after trouble with the disk" {
+  with_primary(() => {
+    Peers.plan("primary", "jazz", [:delayed(2s)])
+    worker = start_worker()
+    wait(1s)
+    set_disk_fault(each(:full, :error))
+    wait(5s)
+    expect jazz.on_air() is none
+
+    set_disk_fault(:ok)
+    expect worker.wait_for_exit(20s) == 0 and jazz.on_air() == jazz.episode(3)
+  })
+}

@@ -22,12 +22,43 @@ pub fn Server.manifest(self, slot: Slot) -> Manifest {
   @api.get_json<Manifest>("/shows/{slot.show}/episodes/{slot.episode}")
 }
 
-// Writes the episode's audio to the file. It's for the caller to verify what has arrived.
-pub fn Server.download(self, slot: Slot, manifest: Manifest, audio: io.File) {
-  request = web.Request { max_body: manifest.size, allow_close_delimited: true }
-  var call = @api.open("/shows/{slot.show}/episodes/{slot.episode}/audio", request)
-  audio.resize(0)
+pub type BadAudio = wrong_size | ended_early
 
+pub BadAudio is Shown {
+  fn text(self) -> LogLine {
+    match self {
+      :wrong_size => "the audio isn't the size that its manifest says"
+      :ended_early => "the audio ended early"
+    }
+  }
+}
+
+// Adds the rest of the episode's audio to what the file already has, and reports the file's size
+// after each piece. It's for the caller to verify the whole.
+pub fn Server.download(self, slot: Slot, manifest: Manifest, audio: io.File, on_piece: fn(Int)) {
+  held = audio.size()
+  if held >= manifest.size { return }
+
+  range = "bytes={held}-"
+  headers: List<(Str, Str)> = if held > 0 { [("range", range)] } else { [] }
+  request = web.Request { headers, max_body: manifest.size, allow_close_delimited: true }
+  var call = @api.open("/shows/{slot.show}/episodes/{slot.episode}/audio", request)
+
+  // A server may ignore the range, and send it all.
+  var at = if call.response.status == 206 { held } else { 0 }
+
+  // Without this test, a proxy's error page could wipe out most of a download.
+  if call.response.content_length() is some(length) and length != manifest.size - at {
+    fail BadAudio.wrong_size
+  }
+
+  audio.resize(at)
   var piece = List<u8>()
-  while call.next(edit piece) { audio.add(piece) }
+  while call.next(edit piece) {
+    audio.add(piece)
+    at += piece.size
+    on_piece(at)
+  }
+
+  if at < manifest.size { fail BadAudio.ended_early }
 }

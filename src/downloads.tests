@@ -109,3 +109,28 @@ test "a download is tried again after trouble with the disk" {
     expect worker.wait_for_exit(20s) == 0 and jazz.on_air() == jazz.episode(3)
   })
 }
+
+test "a download that breaks off goes on from where it stopped, with no growing wait" {
+  with_primary(() => {
+    Peers.plan("primary", "jazz", [:cut_after(5), :cut_after(5), :cut_after(5), :error_page])
+    expect run_command(command).exit_code == 0 and jazz.on_air() == jazz.episode(3)
+    expect Peers.downloads.map(download => (download.second, download.from))
+      == [(0, 0), (1, 5), (2, 10), (3, 15), (5, 15)]
+  })
+}
+
+test "a server that can't resume sends it all again" {
+  with_primary(() => {
+    Peers.plan("primary", "jazz", [:cut_after(5), :ignores_range])
+    expect run_command(command).exit_code == 0 and jazz.on_air() == jazz.episode(3)
+    expect Peers.downloads.map(download => download.from) == [0, 5]
+  })
+}
+
+test "a resumed download that turns out corrupt starts from the beginning" {
+  with_primary(() => {
+    Peers.plan("primary", "jazz", [:cut_after(5), :corrupt])
+    expect run_command(command).exit_code == 0 and jazz.on_air() == jazz.episode(3)
+    expect Peers.downloads.map(download => download.from) == [0, 5, 0]
+  })
+}

@@ -9,10 +9,18 @@ pub fn audio_of(show: Str, episode: Str) -> Text { "All of episode {episode} of 
 pub fn checksum_of(audio: Str) -> Text { codec.hex(sha256.sha256(audio)) }
 
 // What can go wrong with one request for audio.
-pub type Fault = status(Int) | hangs_up | corrupt | too_long | cut_after(Size) | delayed(Duration)
+pub type Fault =
+  | status(Int)
+  | hangs_up
+  | corrupt
+  | too_long
+  | error_page  // with the status 200
+  | ignores_range
+  | cut_after(Size)
+  | delayed(Duration)
 
-// A request for audio, and when it came, in seconds past 09:00.
-pub data Download { server: Text, show: Text, second: Int }
+// A request for audio from the byte `from` on, and when it came, in seconds past 09:00.
+pub data Download { server: Text, show: Text, from: Int, second: Int }
 
 pub shared type Distributor {
   pub has_published: Bool = true,
@@ -32,15 +40,18 @@ pub Distributor is Peers {
     match request.route {
       ["GET", "shows", show, "episodes", episode] => manifest_of(audio_of(show, episode))
       ["GET", "shows", show, "episodes", episode, "audio"] => {
+        from = range_start(request)
         @downloads.push(Download {
           server: request.peer,
           show,
+          from,
           second: request.at.seconds() % 3600,
         })
 
-        response = FakeResponse { body: audio_of(show, episode) }
+        audio = audio_of(show, episode)
+        response = part_of(audio, from)
         edit planned = @faults.get_or_insert((request.peer, show), Deque())
-        if planned.pop_front() is some(fault) { spoil(response, fault) } else { response }
+        if planned.pop_front() is some(fault) { spoil(response, audio, fault) } else { response }
       }
       else => panic("there's no such route")
     }
@@ -52,13 +63,30 @@ fn manifest_of(audio: Str) -> FakeResponse {
   FakeResponse { body }
 }
 
-fn spoil(response: FakeResponse, fault: Fault) -> FakeResponse {
+fn range_start(request: PeerRequest) -> Int {
+  range = request.header("range") else return 0
+  range.trim_prefix("bytes=").trim_suffix("-").to_int() else panic("the range is open-ended")
+}
+
+fn part_of(audio: Str, from: Int) -> FakeResponse {
+  if from == 0 { return FakeResponse { body: audio } }
+  range = "bytes {from}-{audio.size - 1}/{audio.size}"
+  FakeResponse { status: 206, headers: [("content-range", range)], body: audio[from..] }
+}
+
+fn spoil(response: FakeResponse, audio: Str, fault: Fault) -> FakeResponse {
   match fault {
     :status(status) => FakeResponse { status }
     :hangs_up => FakeResponse { status: 0 }
     :corrupt => FakeResponse { ..response, body: response.body.replace(".", "?") }
     :too_long => FakeResponse { ..response, body: response.body + " And more." }
-    :cut_after(size) => FakeResponse { ..response, body: response.body.first_bytes(size) }
+    :error_page => FakeResponse { body: "<html>" }
+    :ignores_range => FakeResponse { body: audio }
+    :cut_after(size) => FakeResponse {
+      ..response,
+      headers: response.headers + [("content-length", "{response.body.size}")],
+      body: response.body.first_bytes(size),
+    }
     :delayed(delay) => FakeResponse { ..response, delay_ms: delay.ms() }
   }
 }

@@ -1,6 +1,7 @@
 // Downloads one slot's episode.
+import io
 import tasks
-import ./distributor { Server }
+import ./distributor { Manifest, Server }
 import ./pacing
 import ./schedule { Slot }
 import ./spool { Draft, Intact, Spool }
@@ -14,37 +15,62 @@ Corrupt is Shown {
 }
 
 // One server's side of the work on a slot.
-data Lane { slot: read Slot, server: Server, draft: Draft }
+type Lane {
+  slot: read Slot,
+  server: Server,
+  draft: Draft,
+  is_draft_spoiled: Bool = false,  // The next try has to start again, and not resume.
+  furthest: Int = 0,               // the most of the audio that the draft has ever held
+  failures: Int = 0,               // the tries in a row that have got no further than that
+  last_reason: LogLine? = none,
+}
 
 // Keeps trying until the episode is intact on the disk, and returns none only if it's canceled.
 pub fn fetch(slot: Slot, spool: Spool) -> Intact? {
   server = Server.at(slot.primary, silence_limit)
-  Lane { slot, server, draft: spool.draft(slot.name(), :primary) }.keep_trying()
+  var lane = Lane { slot, server, draft: spool.draft(slot.name(), :primary) }
+  lane.keep_trying()
 }
 
-fn Lane.keep_trying(self) -> Intact? {
-  var failures = 0, last_reason: LogLine? = none
+fn Lane.keep_trying(edit self) -> Intact? {
   loop {
     return @try_once() catch e {
       if tasks.is_canceled() { return none }
 
-      // An episode can stay unpublished for days, so only a new reason is logged.
-      reason: LogLine = "{e}"
-      if reason != last_reason { Log.line("{@slot.name()}: the primary failed: {reason}") }
-      last_reason = reason
-
-      failures += 1
-      delay = pacing.retry_delay(failures, @slot.cutoff - Clock.now())
+      // After a failed write or sync, the draft may read back well and still not be on the disk.
+      if e is Corrupt(_) | io.Error(_) { @is_draft_spoiled = true }
+      @note_failure("{e}")
+      delay = pacing.retry_delay(@failures, @slot.cutoff - Clock.now())
       if tasks.sleep(delay) is not :woke { return none }
       continue
     }
   }
 }
 
-fn Lane.try_once(self) -> Intact {
+fn Lane.try_once(edit self) -> Intact {
+  manifest = @transfer()
+  @draft.verify(manifest.sha256) else fail Corrupt {}
+}
+
+// Completes the draft, and returns the manifest that it should match.
+fn Lane.transfer(edit self) -> Manifest {
+  if @is_draft_spoiled { @draft.discard() }
+  @is_draft_spoiled = false
+
   manifest = @server.manifest(@slot)
   audio = @draft.open()
-  @server.download(@slot, manifest, audio)
+  @server.download(@slot, manifest, audio, held => {
+    if held > @furthest { (@furthest, @failures) = (held, 0) }
+  })
+
   audio.close()
-  @draft.verify(manifest.sha256) else fail Corrupt {}
+  manifest
+}
+
+fn Lane.note_failure(edit self, reason: LogLine) {
+  @failures += 1
+
+  // An episode can stay unpublished for days, so only a new reason is logged.
+  if reason != @last_reason { Log.line("{@slot.name()}: the primary failed: {reason}") }
+  @last_reason = reason
 }

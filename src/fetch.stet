@@ -5,6 +5,7 @@ import ./distributor { Manifest, Server }
 import ./pacing
 import ./schedule { Slot }
 import ./spool { Draft, Intact, Spool }
+import ./turns
 
 const silence_limit = 30s
 
@@ -17,6 +18,7 @@ Corrupt is Shown {
 // One server's side of the work on a slot.
 type Lane {
   slot: read Slot,
+  rank: Size,
   server: Server,
   draft: Draft,
   is_draft_spoiled: Bool = false,  // The next try has to start again, and not resume.
@@ -26,9 +28,9 @@ type Lane {
 }
 
 // Keeps trying until the episode is intact on the disk, and returns none only if it's canceled.
-pub fn fetch(slot: Slot, spool: Spool) -> Intact? {
+pub fn fetch(slot: Slot, rank: Size, spool: Spool) -> Intact? {
   server = Server.at(slot.primary, silence_limit)
-  var lane = Lane { slot, server, draft: spool.draft(slot.name(), :primary) }
+  var lane = Lane { slot, rank, server, draft: spool.draft(slot.name(), :primary) }
   lane.keep_trying()
 }
 
@@ -48,7 +50,16 @@ fn Lane.keep_trying(edit self) -> Intact? {
 }
 
 fn Lane.try_once(edit self) -> Intact {
-  manifest = @transfer()
+  // The slot is in the line only while it transfers, so that later shows can use its place while
+  // it waits to retry.
+  rank = @rank
+  turns.set_wants(rank, true)
+  manifest = turns.run_in_turn(rank, () => @transfer()) catch e {
+    turns.set_wants(rank, false)
+    fail e
+  }
+
+  turns.set_wants(rank, false)
   @draft.verify(manifest.sha256) else fail Corrupt {}
 }
 

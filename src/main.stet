@@ -6,6 +6,7 @@ import client
 import io
 import settings
 import ./library { Library }
+import ./line { Places }
 import ./schedule { Schedule, Slot }
 import ./spool
 import ./worker { Worker }
@@ -16,6 +17,7 @@ data Options {
   library: cli.File,         // the folder that holds the repeats
   spool: cli.File,           // audio for broadcast is put in this folder's ready/
   cutoff: CutoffLead = 10m,  // how long before airtime a missing show gets a repeat
+  max_shows: Places = 3,     // how many shows to download at once
 }
 
 type CutoffLead = Duration where it >= 0s, "can't be negative"
@@ -38,6 +40,7 @@ fn run(options: Options) -> Bool {
   station = Worker {
     spool: spool.open(options.spool.path()),
     library: Library { folder: options.library.path() },
+    max_shows: options.max_shows,
   }
 
   // Failed calls are logged where the slot is known.

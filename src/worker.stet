@@ -4,8 +4,10 @@ import io
 import tasks
 import ./fetch { fetch }
 import ./library { Library }
+import ./line { Line, Places }
 import ./schedule { Slot }
 import ./spool { Decision, Intact, Spool }
+import ./turns { Turns }
 
 // How long a slot waits after trouble with the station's own files.
 const local_retry_delay = 10s
@@ -13,27 +15,32 @@ const local_retry_delay = 10s
 // How late a cutoff may be noticed after the date is changed, or the machine wakes from sleep.
 const clock_check_interval = 5s
 
-pub data Worker { spool: Spool, library: Library }
+pub data Worker { spool: Spool, library: Library, max_shows: Places }
 
 // Works until every slot has been decided or given up, and returns whether they all have audio.
+// The slots come earliest first, so a slot's position is its rank in the line.
 pub fn Worker.fill_all(self, slots: [Slot]) -> Bool {
   now = Clock.now()
-  upcoming = slots.filter(slot => slot.airtime > now)
+  ranks = List.filled_by(slots.size, rank => rank)
+  begun = slots.count(slot => slot.airtime <= now)
+  with Turns = Line.new(slots.size, @max_shows) {
+    (upcoming_filled, begun_filled) = tasks.all(
+      () => tasks.map(ranks[begun..], rank => @fill(slots[rank], rank)),
 
-  // An old schedule can have hundreds of these, so they go one at a time. The latest comes first,
-  // since it may still be on the air.
-  begun = slots.filter(slot => slot.airtime <= now).reversed()
+      // An old schedule can have hundreds of slots that have begun, so they go one at a time. The
+      // latest comes first, since it may still be on the air.
+      () => ranks[..begun].reversed().map(rank => @fill(slots[rank], rank)),
+    )
 
-  (on_time, late) =
-    tasks.all(() => tasks.map(upcoming, slot => @fill(slot)), () => begun.map(slot => @fill(slot)))
-  not on_time.has(false) and not late.has(false)
+    not upcoming_filled.has(false) and not begun_filled.has(false)
+  }
 }
 
 // Returns whether the slot has audio. It keeps trying until airtime, since somebody may yet free
 // some disk space or restore a repeat.
-fn Worker.fill(self, slot: Slot) -> Bool {
+fn Worker.fill(self, slot: Slot, rank: Size) -> Bool {
   loop {
-    decision = @decide(slot) catch e {
+    decision = @decide(slot, rank) catch e {
       if tasks.is_canceled() { return false }
       Log.line("{slot.name()}: can't be filled: {e}")
       @discard_drafts(slot)
@@ -47,12 +54,12 @@ fn Worker.fill(self, slot: Slot) -> Bool {
   }
 }
 
-fn Worker.decide(self, slot: Slot) -> Decision {
+fn Worker.decide(self, slot: Slot, rank: Size) -> Decision {
   name = slot.name()
   if @spool.decision(name) is some(earlier) { return earlier }
 
   while Clock.now() < slot.cutoff {
-    fetched = @fetch_until_cutoff(slot)
+    fetched = @fetch_until_cutoff(slot, rank)
     now = Clock.now()
     if take fetched is some(intact) and now < slot.cutoff {
       return @spool.hand_over(intact, slot.episode, now)
@@ -66,9 +73,9 @@ fn Worker.decide(self, slot: Slot) -> Decision {
   @spool.hand_over(intact, repeat.file, Clock.now())
 }
 
-fn Worker.fetch_until_cutoff(self, slot: Slot) -> Intact? {
+fn Worker.fetch_until_cutoff(self, slot: Slot, rank: Size) -> Intact? {
   tasks.cancel_when(
-    () => fetch(slot, @spool),
+    () => fetch(slot, rank, @spool),
     () => { _ = clock.sleep_until(slot.cutoff, clock_check_interval) },
   )
 }

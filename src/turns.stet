@@ -1,0 +1,32 @@
+// Starts and pauses the slots' transfers as the line changes.
+import tasks
+import ./line { Line }
+
+pub shared port Turns = Line { set_wants, has_turn, front }
+
+// Each slot waits on a key derived from this one, so that a change wakes only a few of them.
+const turn_changed = tasks.Notify.new()
+
+// Puts the slot in the line, or takes it out.
+pub fn set_wants(rank: Size, wants: Bool) {
+  Turns.set_wants(rank, wants)
+  for affected in Turns.front() { turn_changed.derive(affected).wake_all() }
+}
+
+// Runs `work` once the slot, which has to be in the line, has its turn. If it loses the turn,
+// `work` is canceled, and is run again when the turn comes back.
+pub fn run_in_turn<T: Owned, E>(rank: Size, work: fn() -> T fails E) -> T fails E | NoAnswer {
+  changed = turn_changed.derive(rank)
+  while tasks.may_wait() and changed.wait_until(() => Turns.has_turn(rank)) {
+    finished = tasks.cancel_when(
+      () => some(work()) catch e {
+        if tasks.is_canceled() { none } else { fail e }
+      },
+      () => { _ = changed.wait_until(() => not Turns.has_turn(rank)) },
+    )
+
+    if take finished is some(value) { return value }
+  }
+
+  fail NoAnswer {}
+}

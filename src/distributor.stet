@@ -33,9 +33,15 @@ pub BadAudio is Shown {
   }
 }
 
-// Adds the rest of the episode's audio to what the file already has, and reports the file's size
-// after each piece. It's for the caller to verify the whole.
-pub fn Server.download(self, slot: Slot, manifest: Manifest, audio: io.File, on_piece: fn(Int)) {
+// Adds the rest of the episode's audio to what the file already has, and reports each piece's
+// size along with the file's. It's for the caller to verify the whole.
+pub fn Server.download(
+  self,
+  slot: Slot,
+  manifest: Manifest,
+  audio: io.File,
+  on_piece: fn(Size, Size),
+) {
   held = audio.size()
   if held >= manifest.size { return }
 
@@ -55,9 +61,10 @@ pub fn Server.download(self, slot: Slot, manifest: Manifest, audio: io.File, on_
   audio.resize(at)
   var piece = List<u8>()
   while call.next(edit piece) {
+    if piece.size > manifest.size - at { fail BadAudio.wrong_size }
     audio.add(piece)
     at += piece.size
-    on_piece(at)
+    on_piece(piece.size, at)
   }
 
   if at < manifest.size { fail BadAudio.ended_early }

@@ -1,13 +1,13 @@
-// Downloads one slot's episode.
+// Downloads one slot's episode, from the primary and, if that stalls or fails, from the mirror too.
 import io
 import tasks
+import web
+import ./contest { Contest, ContestState }
 import ./distributor { Manifest, Server }
 import ./pacing
 import ./schedule { Slot }
-import ./spool { Draft, Intact, Spool }
+import ./spool { Draft, Intact, Source, Spool }
 import ./turns
-
-const silence_limit = 30s
 
 data Corrupt {}
 
@@ -15,22 +15,41 @@ Corrupt is Shown {
   fn text(self) -> LogLine { "the audio doesn't match its checksum" }
 }
 
+pub data Job { slot: read Slot, rank: Size, spool: read Spool, stall_window: Duration }
+
+// Returns the first copy of the episode that's intact on the disk, or none if it's canceled first.
+pub fn Job.fetch(self) -> Intact? {
+  with Contest = ContestState.new(@rank) {
+    (from_primary, from_mirror) = tasks.race(
+      () => @run_lane(:primary, @slot.primary),
+      () => if contest.wait_for_mirror_call() { @run_lane(:mirror, @slot.mirror) } else { none },
+    )
+
+    turns.set_wants(@rank, false)  // A lane that's canceled doesn't leave the line by itself.
+    take from_primary else take from_mirror
+  }
+}
+
 // One server's side of the work on a slot.
 type Lane {
-  slot: read Slot,
-  rank: Size,
+  job: Job,
+  source: Source,
   server: Server,
   draft: Draft,
-  is_draft_spoiled: Bool = false,  // The next try has to start again, and not resume.
-  furthest: Int = 0,               // the most of the audio that the draft has ever held
-  failures: Int = 0,               // the tries in a row that have got no further than that
+  can_resume: Bool = false,  // whether what the draft holds is worth keeping
+  furthest: Int = 0,         // the most of the audio that the draft has ever held
+  failures: Int = 0,         // the tries in a row that have got no further than that
   last_reason: LogLine? = none,
 }
 
-// Keeps trying until the episode is intact on the disk, and returns none only if it's canceled.
-pub fn fetch(slot: Slot, rank: Size, spool: Spool) -> Intact? {
-  server = Server.at(slot.primary, silence_limit)
-  var lane = Lane { slot, rank, server, draft: spool.draft(slot.name(), :primary) }
+fn Job.run_lane(self, source: Source, site: web.Site) -> Intact? {
+  var lane = Lane {
+    job: self,
+    source,
+    server: Server.at(site, pacing.silence_limit(@stall_window)),
+    draft: @spool.draft(@slot.name(), source),
+  }
+
   lane.keep_trying()
 }
 
@@ -40,9 +59,12 @@ fn Lane.keep_trying(edit self) -> Intact? {
       if tasks.is_canceled() { return none }
 
       // After a failed write or sync, the draft may read back well and still not be on the disk.
-      if e is Corrupt(_) | io.Error(_) { @is_draft_spoiled = true }
+      if e is Corrupt(_) | io.Error(_) { @can_resume = false }
       @note_failure("{e}")
-      delay = pacing.retry_delay(@failures, @slot.cutoff - Clock.now())
+      Contest.call_mirror()
+      Contest.leave(@source)
+
+      delay = pacing.retry_delay(@failures, @job.slot.cutoff - Clock.now())
       if tasks.sleep(delay) is not :woke { return none }
       continue
     }
@@ -50,27 +72,29 @@ fn Lane.keep_trying(edit self) -> Intact? {
 }
 
 fn Lane.try_once(edit self) -> Intact {
-  // The slot is in the line only while it transfers, so that later shows can use its place while
-  // it waits to retry.
-  rank = @rank
-  turns.set_wants(rank, true)
-  manifest = turns.run_in_turn(rank, () => @transfer()) catch e {
-    turns.set_wants(rank, false)
-    fail e
-  }
+  job = copy @job
+  Contest.enter(@source)
+  manifest = turns.run_in_turn(
+    job.rank,
+    () => tasks.cancel_when(
+      () => @transfer(),
+      () => contest.watch_for_stall(job.slot, job.stall_window),
+    ),
+  )
 
-  turns.set_wants(rank, false)
+  Contest.leave(@source)
   @draft.verify(manifest.sha256) else fail Corrupt {}
 }
 
 // Completes the draft, and returns the manifest that it should match.
 fn Lane.transfer(edit self) -> Manifest {
-  if @is_draft_spoiled { @draft.discard() }
-  @is_draft_spoiled = false
+  if not @can_resume { @draft.discard() }
+  @can_resume = true
 
-  manifest = @server.manifest(@slot)
+  manifest = @server.manifest(@job.slot)
   audio = @draft.open()
-  @server.download(@slot, manifest, audio, held => {
+  @server.download(@job.slot, manifest, audio, (piece_size, held) => {
+    Contest.add_piece(piece_size, manifest.size - held)
     if held > @furthest { (@furthest, @failures) = (held, 0) }
   })
 
@@ -82,6 +106,9 @@ fn Lane.note_failure(edit self, reason: LogLine) {
   @failures += 1
 
   // An episode can stay unpublished for days, so only a new reason is logged.
-  if reason != @last_reason { Log.line("{@slot.name()}: the primary failed: {reason}") }
+  if reason != @last_reason {
+    Log.line("{@job.slot.name()}: the {@source.name} failed: {reason}")
+  }
+
   @last_reason = reason
 }

@@ -18,9 +18,11 @@ data Options {
   spool: cli.File,           // audio for broadcast is put in this folder's ready/
   cutoff: CutoffLead = 10m,  // how long before airtime a missing show gets a repeat
   max_shows: Places = 3,     // how many shows to download at once
+  stall: StallWindow = 10s,  // how long to watch the primary before calling it stalled
 }
 
 type CutoffLead = Duration where it >= 0s, "can't be negative"
+type StallWindow = Duration where it >= 1s, "must be at least 1s"
 
 Options is cli.Cli {
   schedule as "SCHEDULE", library as "--library FOLDER", spool as "--spool FOLDER"
@@ -41,6 +43,7 @@ fn run(options: Options) -> Bool {
     spool: spool.open(options.spool.path()),
     library: Library { folder: options.library.path() },
     max_shows: options.max_shows,
+    stall_window: options.stall,
   }
 
   // Failed calls are logged where the slot is known.

@@ -49,5 +49,6 @@ test "a missing schedule or a bad option is refused" {
     expect run_command("other.json {folders}").exit_code == 2
     expect run_command("schedule.json {folders} --cutoff=-5m").exit_code == 2
     expect run_command("schedule.json {folders} --max-shows 0").exit_code == 2
+    expect run_command("schedule.json {folders} --stall 0s").exit_code == 2
   })
 }

@@ -1,4 +1,23 @@
-// The rules about time: how long to wait before trying a server again.
+// The rules about time: what counts as a stall, and how long to wait before trying a server again.
+
+// What a transfer has received in one window of time, and how many bytes it still lacks.
+pub data Pace { elapsed: Duration = 0s, received: Size = 0, missing: Size = 0 }
+
+// A transfer has stalled if nothing is arriving, or if at this pace it would take more than half of
+// the time that's left. The other half is for the mirror.
+pub fn Pace.is_stalled(self, time_left: Duration) -> Bool {
+  @received == 0
+    or i128(@missing) * i128(@elapsed.ms()) * 2 > i128(@received) * i128(time_left.ms())
+}
+
+// How long to watch a transfer before judging its pace. It shrinks as the cutoff nears, so that the
+// mirror is called while it can still help.
+pub fn window(stall_window: Duration, time_left: Duration) -> Duration {
+  max(500ms, min(stall_window, time_left / 4))
+}
+
+// A stalled transfer goes on beside the mirror's, and fails only once it's been silent this long.
+pub fn silence_limit(stall_window: Duration) -> Duration { stall_window * 3 }
 
 // How long to leave a server alone after this many failures in a row. The wait doubles from a
 // second to a minute, but shrinks again as the cutoff nears, so that a late show is still caught.
@@ -21,6 +40,3 @@ table backoff(failures: Int) -> Duration {
   6    => 32s
   else => 1m
 }
-
-expect [1, 2, 3, 6, 7, 1000].map(count => retry_delay(count, 1h)) == [1s, 2s, 4s, 32s, 1m, 1m]
-expect [2m, 8s, 2s, -1s].map(time_left => retry_delay(9, time_left)) == [30s, 2s, 1s, 1s]

@@ -80,7 +80,7 @@ pub fn Draft.open(self) -> io.File {
   io.open_to_write(@audio(), durable: false)
 }
 
-pub fn Draft.discard(self) { io.remove_tree(@folder) }
+pub fn Draft.discard(self) { io.remove_tree(@folder, durable: false) }
 
 // Returns none if the audio doesn't have this checksum.
 pub fn Draft.verify(self, expected: Checksum) -> Intact? {

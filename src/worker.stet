@@ -2,7 +2,7 @@
 import clock
 import io
 import tasks
-import ./fetch { fetch }
+import ./fetch { Job }
 import ./library { Library }
 import ./line { Line, Places }
 import ./schedule { Slot }
@@ -15,7 +15,7 @@ const local_retry_delay = 10s
 // How late a cutoff may be noticed after the date is changed, or the machine wakes from sleep.
 const clock_check_interval = 5s
 
-pub data Worker { spool: Spool, library: Library, max_shows: Places }
+pub data Worker { spool: Spool, library: Library, max_shows: Places, stall_window: Duration }
 
 // Works until every slot has been decided or given up, and returns whether they all have audio.
 // The slots come earliest first, so a slot's position is its rank in the line.
@@ -75,7 +75,7 @@ fn Worker.decide(self, slot: Slot, rank: Size) -> Decision {
 
 fn Worker.fetch_until_cutoff(self, slot: Slot, rank: Size) -> Intact? {
   tasks.cancel_when(
-    () => fetch(slot, rank, @spool),
+    () => Job { slot, rank, spool: @spool, stall_window: @stall_window }.fetch(),
     () => { _ = clock.sleep_until(slot.cutoff, clock_check_interval) },
   )
 }

@@ -5,6 +5,7 @@ import cli
 import client
 import io
 import settings
+import sockets
 import ./library { Library }
 import ./line { Places }
 import ./schedule { Schedule, Slot }
@@ -31,6 +32,9 @@ Options is cli.Cli {
 const slot_unfilled: u8 = 1
 const cannot_start: u8 = 2
 
+// How long a stop may take before the signal simply ends the program.
+const stop_grace = 10s
+
 fn read_slots(cutoff_lead: Duration) -> List<Slot> {
   written = settings.load(() => settings.read_json<Schedule>(cli.given<Options>().schedule.path()))
   written.slots_by_airtime(cutoff_lead)
@@ -47,12 +51,30 @@ fn run(options: Options) -> Bool {
   }
 
   // Failed calls are logged where the slot is known.
-  with Http = client.new_pool(quiet: true) { station.fill_all(slots) }
+  is_complete = with Http = client.new_pool(quiet: true) { station.fill_all(slots) }
+
+  as_cleanup(() => station.spool.discard_all_drafts()) catch e {
+    Log.line("can't remove the drafts, so the next run will: {e}")
+  }
+
+  is_complete
 }
 
 fn main() -> u8 {
   options = cli.read<Options>("show-fetcher") catch e { return cli.report(e) }
-  is_complete = run(options) catch e { return io.report(cannot_start, "show-fetcher: {e}") }
+  (is_complete, stopped_by) = sockets.until_signal(
+    [:term, :int, :hup],
+    stop_grace,
+    () => run(options),
+  ) catch e {
+    return io.report(cannot_start, "show-fetcher: {e}")
+  }
+
+  if stopped_by is some(signal) {
+    Signals.exit_with_signal(signal)
+    return signal.exit_code()
+  }
+
   if is_complete {
     0
   } else {

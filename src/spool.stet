@@ -51,8 +51,13 @@ pub fn Spool.decision(self, slot: Str) -> Decision? {
 pub fn Spool.hand_over(self, take intact: Intact, title: Str, now: Moment) -> Decision {
   draft = intact.draft
   decision = Decision { source: draft.source, title, sha256: intact.sha256, decided_at: now }
-  io.save("{draft.folder}/decision.json", json.encode(decision) + "\n")
-  io.rename_new(draft.folder, "{@ready}/{draft.slot}")
+
+  // The audio is ready, so a stop waits for these two steps.
+  as_cleanup(() => {
+    io.save("{draft.folder}/decision.json", json.encode(decision) + "\n")
+    io.rename_new(draft.folder, "{@ready}/{draft.slot}")
+  })
+
   decision
 }
 

@@ -88,7 +88,8 @@ fn Worker.discard_drafts(self, slot: Slot) {
 
 // The spool is the record, so the work goes on even if nobody is reading this.
 fn announce(slot: Slot, decision: Decision) {
-  io.write_stdout("{slot.name()} {decision.source.name} {decision.title}\n") catch e {
+  report = "{slot.name()} {decision.source.name} {decision.title}\n"
+  as_cleanup(() => io.write_stdout(report)) catch e {
     Log.line("{slot.name()}: can't print its decision: {e}")
   }
 }

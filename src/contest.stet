@@ -82,7 +82,7 @@ pub fn watch_for_stall(slot: Slot, stall_window: Duration) {
 
     Contest.restart_pace()
     if pace.is_stalled(slot.cutoff - Clock.now()) {
-      Log.line("{slot.name()}: the primary has stalled, so the mirror is starting too")
+      slot.log("the primary has stalled, so the mirror is starting too")
       Contest.call_mirror()
     }
   }

@@ -106,9 +106,7 @@ fn Lane.note_failure(edit self, reason: LogLine) {
   @failures += 1
 
   // An episode can stay unpublished for days, so only a new reason is logged.
-  if reason != @last_reason {
-    Log.line("{@job.slot.name()}: the {@source.name} failed: {reason}")
-  }
+  if reason != @last_reason { @job.slot.log("the {@source.name} failed: {reason}") }
 
   @last_reason = reason
 }

@@ -12,17 +12,29 @@ pub NoRepeat is Shown {
   fn text(self) -> LogLine { "none of its repeats can be used" }
 }
 
+// Warns while there's still time to do something about it. Checksums wait until a repeat is needed.
+pub fn Library.warn_if_no_repeat(self, slot: Slot) {
+  has_one = slot.repeats.any(repeat => io.exists(@path_of(repeat))) catch e {
+    if not tasks.is_canceled() { slot.log("can't look for its repeats: {e}") }
+    return
+  }
+
+  if not has_one { slot.log("none of its repeats is in the library") }
+}
+
+fn Library.path_of(self, repeat: Repeat) -> Path { "{@folder}/{repeat.file}" }
+
 // Fills the draft with the first of the slot's repeats that's intact.
 pub fn Library.copy_repeat(self, slot: Slot, draft: Draft) -> (Repeat, Intact) {
   for repeat in slot.repeats {
     copied = @copy_if_intact(repeat, draft) catch e {
       if tasks.is_canceled() { fail e }
-      Log.line("{slot.name()}: can't copy the repeat {repeat.file}: {e}")
+      slot.log("can't copy the repeat {repeat.file}: {e}")
       continue
     }
 
     if take copied is some(intact) { return (repeat, intact) }
-    Log.line("{slot.name()}: the repeat {repeat.file} doesn't match its checksum")
+    slot.log("the repeat {repeat.file} doesn't match its checksum")
   }
 
   fail NoRepeat {}
@@ -30,7 +42,7 @@ pub fn Library.copy_repeat(self, slot: Slot, draft: Draft) -> (Repeat, Intact) {
 
 // It's the copy that's verified, so a change to the library can't get past the check.
 fn Library.copy_if_intact(self, repeat: Repeat, draft: Draft) -> Intact? {
-  original = io.open("{@folder}/{repeat.file}")
+  original = io.open(@path_of(repeat))
   draft.discard()
   audio = draft.open()
   original.read_with(chunk => {

@@ -97,3 +97,13 @@ test "the work goes on when nobody is reading the output" {
     expect worker.wait_for_exit(4m) == 0 and folk.on_air() == folk.episode(2)
   })
 }
+
+test "the operator hears at the start that a slot has no repeat to fall back on" {
+  with_station([jazz, airing("folk", 3)], () => {
+    for file in ["jazz-1.mp3", "jazz-2.mp3", "folk-2.mp3"] { remove_file("library/{file}") }
+    worker = start_worker()
+    wait(1s)
+    expect worker.stderr().lines().filter(line => line.contains("repeats"))
+      == ["2027-03-01T090300Z_jazz: none of its repeats is in the library"]
+  })
+}

@@ -49,6 +49,8 @@ pub fn Slot.name(self) -> Text {
   "{time.date(@airtime)}T{digits}Z_{@show}"
 }
 
+pub fn Slot.log(self, message: LogLine) { Log.line("{system.unquoted_line(@name())}: {message}") }
+
 pub type Mistake = unknown_show(Text) | bad_address(show: Text) | listed_twice(slot: Text)
 
 pub Mistake is Shown {

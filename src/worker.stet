@@ -42,7 +42,7 @@ fn Worker.fill(self, slot: Slot, rank: Size) -> Bool {
   loop {
     decision = @decide(slot, rank) catch e {
       if tasks.is_canceled() { return false }
-      Log.line("{slot.name()}: can't be filled: {e}")
+      slot.log("can't be filled: {e}")
       @discard_drafts(slot)
       if Clock.now() >= slot.airtime or tasks.sleep(local_retry_delay) is not :woke { return false }
       continue
@@ -59,6 +59,7 @@ fn Worker.decide(self, slot: Slot, rank: Size) -> Decision {
   if @spool.decision(name) is some(earlier) { return earlier }
 
   while Clock.now() < slot.cutoff {
+    @library.warn_if_no_repeat(slot)
     fetched = @fetch_until_cutoff(slot, rank)
     now = Clock.now()
     if take fetched is some(intact) and now < slot.cutoff {
@@ -82,14 +83,12 @@ fn Worker.fetch_until_cutoff(self, slot: Slot, rank: Size) -> Intact? {
 
 fn Worker.discard_drafts(self, slot: Slot) {
   @spool.discard_drafts(slot.name()) catch e {
-    if not tasks.is_canceled() { Log.line("{slot.name()}: can't remove its drafts: {e}") }
+    if not tasks.is_canceled() { slot.log("can't remove its drafts: {e}") }
   }
 }
 
 // The spool is the record, so the work goes on even if nobody is reading this.
 fn announce(slot: Slot, decision: Decision) {
   report = "{slot.name()} {decision.source.name} {decision.title}\n"
-  as_cleanup(() => io.write_stdout(report)) catch e {
-    Log.line("{slot.name()}: can't print its decision: {e}")
-  }
+  as_cleanup(() => io.write_stdout(report)) catch e { slot.log("can't print its decision: {e}") }
 }

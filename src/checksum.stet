@@ -13,13 +13,38 @@ const chunk_bytes = 256 << 10
 
 // Returns the checksum of the whole file. Other tasks run meanwhile, since a show can be large.
 pub fn of_file(file: io.File) -> Text {
+  claim never uses files except [files.read]
+  claim every contents: List<u8> {
+    if succeeds and io.holds(file.name, contents) {
+      result == codec.hex(sha256.sha256_of(contents))
+    }
+  }
+
   size = file.size()
   var hash = Sha256.new(), at = 0
   while at < size {
+    invariant 0 <= at <= size
+    invariant every contents: List<u8> {
+      if io.holds(file.name, contents) { size == contents.size and hash.has_input(contents[..at]) }
+    }
+
     if not tasks.yield_now() { fail file.error(:canceled) }
     chunk = file.read_exact(at, min(chunk_bytes, size - at)) else fail file.error(:changed)
+    spec earlier = hash
     hash.add(chunk)
+    prove every contents: List<u8> {
+      if io.holds(file.name, contents) { hash.has_input(contents[..at + chunk.size]) }
+    } by {
+      if io.holds(file.name, contents) { hash.add_appends_input(earlier, contents[..at], chunk) }
+    }
+
     at += chunk.size
+  }
+
+  prove every contents: List<u8> {
+    if io.holds(file.name, contents) { hash.digest_spec() == sha256.sha256_of(contents) }
+  } by {
+    if io.holds(file.name, contents) { hash.digest_matches_spec(contents) }
   }
 
   codec.hex(hash.digest())

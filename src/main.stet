@@ -12,6 +12,27 @@ import ./schedule { Schedule, Slot }
 import ./spool
 import ./worker { Worker }
 
+// Audio reaches playout by one route, whose functions have the claims about it.
+claim never uses io.rename_new except [spool.Spool.hand_over]
+claim never uses spool.Spool.hand_over except [Worker.decide]
+
+// Only the spool changes a file by name. Other code just writes to drafts that the spool has
+// opened.
+claim never uses files except [
+  files.read,
+  io.File.add,
+  io.File.resize,
+  io.File.close,
+  spool.open,
+  spool.Spool.decision,
+  spool.Spool.hand_over,
+  spool.Spool.discard_drafts,
+  spool.Spool.discard_all_drafts,
+  spool.Draft.open,
+  spool.Draft.discard,
+  spool.Draft.verify,
+]
+
 // Downloads the schedule's shows, and locks in a repeat for any that misses its cutoff.
 data Options {
   schedule: cli.File,

@@ -1,11 +1,18 @@
 // The rules about time: what counts as a stall, and how long to wait before trying a server again.
 
 // What a transfer has received in one window of time, and how many bytes it still lacks.
-pub data Pace { elapsed: Duration = 0s, received: Size = 0, missing: Size = 0 }
+pub data Pace { elapsed: Elapsed = 0s, received: Size = 0, missing: Size = 0 }
+
+pub type Elapsed = Duration where it >= 0s
 
 // A transfer has stalled if nothing is arriving, or if at this pace it would take more than half of
 // the time that's left. The other half is for the mirror.
 pub fn Pace.is_stalled(self, time_left: Duration) -> Bool {
+  // A transfer that's left to itself is moving, and would end by the cutoff at this pace.
+  claim if not result {
+    @received > 0 and @missing * @elapsed.ms() <= @received * time_left.ms()
+  }
+
   @received == 0
     or i128(@missing) * i128(@elapsed.ms()) * 2 > i128(@received) * i128(time_left.ms())
 }

@@ -65,6 +65,11 @@ pub Mistake is Shown {
 
 // Returns the slots with the earliest airtime first. Ties keep the schedule's order.
 pub fn Schedule.slots_by_airtime(self, cutoff_lead: Duration) -> List<Slot> {
+  claim if succeeds { result.size == @slots.size }
+  claim if succeeds {
+    every at in 1..result.size { result[at - 1].airtime <= result[at].airtime }
+  }
+
   var slots = List<Slot>(), names = Set<Text>()
   for airing in @slots {
     slot = @slot_for(airing, cutoff_lead)

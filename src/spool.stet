@@ -37,25 +37,35 @@ pub fn open(folder: Path) -> Spool {
 
 // ## Decisions
 
+fn Spool.folder_of(self, slot: Str) -> Path { "{@ready}/{slot}" }
+
 // Returns none only if nothing has the slot's name. A decision that can't be read is a failure.
 pub fn Spool.decision(self, slot: Str) -> Decision? {
-  if not io.exists("{@ready}/{slot}") { return none }
+  if not io.exists(@folder_of(slot)) { return none }
 
   // Whoever made the decision may have been killed before it was durable.
   io.sync(@ready)
-  json.decode_saved<Decision>(io.read("{@ready}/{slot}/decision.json"))
+  json.decode_saved<Decision>(io.read("{@folder_of(slot)}/decision.json"))
 }
 
 // Decides the draft's slot for good, and fails if it's already decided. After any other failure it
 // may or may not be, so ask `decision`.
 pub fn Spool.hand_over(self, take intact: Intact, title: Str, now: Moment) -> Decision {
+  // The name is claimed by a call that can't replace anything, and only for the verified draft.
+  claim never uses files except [io.save, io.rename_new]
+  claim before io.rename_new(from, to, _) {
+    from == (old intact).draft.folder
+      and to == @folder_of((old intact).draft.slot)
+      and io.save returned _
+  }
+
   draft = intact.draft
   decision = Decision { source: draft.source, title, sha256: intact.sha256, decided_at: now }
 
   // The audio is ready, so a stop waits for these two steps.
   as_cleanup(() => {
     io.save("{draft.folder}/decision.json", json.encode(decision) + "\n")
-    io.rename_new(draft.folder, "{@ready}/{draft.slot}")
+    io.rename_new(draft.folder, @folder_of(draft.slot))
   })
 
   decision
@@ -89,6 +99,15 @@ pub fn Draft.discard(self) { io.remove_tree(@folder, durable: false) }
 
 // Returns none if the audio doesn't have this checksum.
 pub fn Draft.verify(self, expected: Checksum) -> Intact? {
+  claim if succeeds and result is some(intact) {
+    intact.draft == self
+      and intact.sha256 == expected
+      and (any io.open(path) returned file {
+        path == @audio() and checksum.of_file(file) returned expected
+      })
+      and (any io.sync(path) returned _ { path == @audio() })
+  }
+
   if checksum.of_file(io.open(@audio())) != expected { return none }
   io.sync(@audio())
   Intact { draft: self, sha256: expected }

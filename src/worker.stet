@@ -55,15 +55,27 @@ fn Worker.fill(self, slot: Slot, rank: Size) -> Bool {
 }
 
 fn Worker.decide(self, slot: Slot, rank: Size) -> Decision {
+  // A slot that's already decided is left alone.
+  claim before Spool.hand_over(_, _, _, _) {
+    any Spool.decision(_, name) returned none { name == slot.name() }
+  }
+
+  claim Spool.hand_over.calls.size <= 1
+
+  // There's no repeat before the cutoff, and no download after it.
+  claim before Library.copy_repeat(_, _, _) { last is_past_cutoff(slot) returned true }
+  claim before Spool.hand_over(_, _, _, _) {
+    Library.copy_repeat returned _ or last is_past_cutoff(slot) returned false
+  }
+
   name = slot.name()
   if @spool.decision(name) is some(earlier) { return earlier }
 
-  while Clock.now() < slot.cutoff {
+  while not is_past_cutoff(slot) {
     @library.warn_if_no_repeat(slot)
     fetched = @fetch_until_cutoff(slot, rank)
-    now = Clock.now()
-    if take fetched is some(intact) and now < slot.cutoff {
-      return @spool.hand_over(intact, slot.episode, now)
+    if take fetched is some(intact) and not is_past_cutoff(slot) {
+      return @spool.hand_over(intact, slot.episode, Clock.now())
     }
 
     if tasks.is_canceled() { fail NoAnswer {} }
@@ -72,6 +84,12 @@ fn Worker.decide(self, slot: Slot, rank: Size) -> Decision {
   @discard_drafts(slot)  // The repeat may need the room.
   (repeat, intact) = @library.copy_repeat(slot, @spool.draft(name, :repeat))
   @spool.hand_over(intact, repeat.file, Clock.now())
+}
+
+fn is_past_cutoff(slot: Slot) -> Bool {
+  claim last Clock.now returned now and result == (now >= slot.cutoff)
+
+  Clock.now() >= slot.cutoff
 }
 
 fn Worker.fetch_until_cutoff(self, slot: Slot, rank: Size) -> Intact? {

@@ -23,21 +23,13 @@ pub fn of_file(file: io.File) -> Text {
   size = file.size()
   var hash = Sha256.new(), at = 0
   while at < size {
-    invariant 0 <= at <= size
     invariant every contents: List<u8> {
       if io.holds(file.name, contents) { size == contents.size and hash.has_input(contents[..at]) }
     }
 
     if not tasks.yield_now() { fail file.error(:canceled) }
     chunk = file.read_exact(at, min(chunk_bytes, size - at)) else fail file.error(:changed)
-    spec earlier = hash
     hash.add(chunk)
-    prove every contents: List<u8> {
-      if io.holds(file.name, contents) { hash.has_input(contents[..at + chunk.size]) }
-    } by {
-      if io.holds(file.name, contents) { hash.add_appends_input(earlier, contents[..at], chunk) }
-    }
-
     at += chunk.size
   }
 

@@ -1,0 +1,171 @@
+#!/usr/bin/env python3
+# Runs the built worker, $PROGRAM, against two real HTTP servers, with full-size audio and a long
+# schedule. It starts in an empty folder.
+import datetime
+import hashlib
+import http.server
+import json
+import os
+import pathlib
+import shutil
+import signal
+import subprocess
+import sys
+import threading
+import time
+
+MEGABYTE = 1 << 20
+REPEAT = b"an older episode"
+
+audio = {}  # by show
+faults = {}  # "cut" or "hang", by server and show. Each strikes once, halfway through the audio.
+requests = []  # the server, show and first byte of each request for audio
+finished = threading.Event()
+
+
+def sha256(data):
+    return hashlib.sha256(data).hexdigest()
+
+
+class Distributor(http.server.BaseHTTPRequestHandler):
+    def do_GET(self):
+        _, server, _, show, _, _, *rest = self.path.split("/")
+        if show not in audio:
+            return self.send_error(404)
+
+        body, checksum = audio[show]
+        if not rest:
+            manifest = json.dumps({"size": len(body), "sha256": checksum}).encode()
+            self.begin(200, len(manifest))
+            return self.wfile.write(manifest)
+
+        start = int(self.headers.get("Range", "bytes=0-")[len("bytes=") : -1])
+        requests.append((server, show, start))
+        fault = faults.pop((server, show), None)
+        self.begin(206 if start else 200, len(body) - start)
+        self.wfile.write(memoryview(body)[start : len(body) // 2 if fault else None])
+        if fault == "hang":
+            finished.wait()
+
+    def begin(self, status, length):
+        self.send_response(status)
+        self.send_header("Content-Length", str(length))
+        self.end_headers()
+
+    def log_message(self, *_):
+        pass
+
+
+class Server(http.server.ThreadingHTTPServer):
+    request_queue_size = 128
+
+    def handle_error(self, request, address):
+        # The worker hangs up on a transfer that it no longer wants.
+        if not isinstance(sys.exc_info()[1], ConnectionError):
+            super().handle_error(request, address)
+
+
+def serve(name, port):
+    server = Server(("127.0.0.1", port), Distributor)
+    threading.Thread(target=server.serve_forever, daemon=True).start()
+    return f"http://127.0.0.1:{port}/{name}"
+
+
+def publish(show, size):
+    body = os.urandom(size)
+    audio[show] = (body, sha256(body))
+
+
+def start_worker(seconds_to_cutoff, *options):
+    """Starts the worker on a new spool, with one slot for each of these shows."""
+    shutil.rmtree("spool", ignore_errors=True)
+    now = datetime.datetime.now(datetime.timezone.utc)
+    show = {**addresses, "repeats": [{"file": "old.mp3", "sha256": sha256(REPEAT)}]}
+    slots = [
+        {"show": name, "episode": "1", "airtime": (now + datetime.timedelta(minutes=10, seconds=seconds)).isoformat()}
+        for name, seconds in seconds_to_cutoff.items()
+    ]
+    schedule = {"shows": {name: show for name in seconds_to_cutoff}, "slots": slots}
+    pathlib.Path("schedule.json").write_text(json.dumps(schedule))
+    command = [os.environ["PROGRAM"], "schedule.json", "--library", "library", "--spool", "spool", *options]
+    workers.append(subprocess.Popen(command, stdout=subprocess.DEVNULL))
+    return workers[-1]
+
+
+def sources():
+    """Checks every slot's audio, and returns where each show's came from."""
+    assert os.listdir("spool") == ["ready"]
+    found = {}
+    for slot in pathlib.Path("spool/ready").iterdir():
+        show = slot.name.split("_")[1]
+        found[show] = json.loads((slot / "decision.json").read_text())["source"]
+        assert (slot / "audio").read_bytes() == (REPEAT if found[show] == "repeat" else audio[show][0]), show
+    return found
+
+
+def test_full_size_show():
+    publish("long", 300 * MEGABYTE)  # over two hours at 320 kbit/s
+    assert start_worker({"long": 600}, "--stall", "1m").wait(120) == 0
+    assert sources() == {"long": "primary"}
+
+
+def test_broken_transfers():
+    for show in ["stalls", "breaks", "misses"]:
+        publish(show, 20 * MEGABYTE)
+    faults["primary", "stalls"] = "hang"
+    for server in addresses:
+        faults[server, "breaks"] = "cut"
+        faults[server, "misses"] = "hang"
+
+    # "misses" reaches its cutoff before either of its transfers can time out.
+    worker = start_worker({"stalls": 500, "breaks": 400, "misses": 3}, "--stall", "2s")
+    assert worker.wait(120) == 0
+    found = sources()
+    resumed_from = found.pop("breaks")
+    assert (resumed_from, "breaks", 10 * MEGABYTE) in requests, requests
+    assert found == {"stalls": "mirror", "misses": "repeat"}, found
+
+
+def test_stop():
+    publish("done", MEGABYTE)
+    publish("halfway", 20 * MEGABYTE)
+    faults["primary", "halfway"] = "hang"
+    worker = start_worker({"done": 500, "halfway": 600}, "--stall", "1m")
+
+    deadline = time.monotonic() + 50
+    spool = pathlib.Path("spool")
+    while not (any(spool.glob("ready/*_done")) and ("primary", "halfway", 0) in requests):
+        assert time.monotonic() < deadline
+        time.sleep(0.05)
+
+    worker.terminate()
+    assert worker.wait(30) == -signal.SIGTERM
+    assert sources() == {"done": "primary"}
+
+
+def test_long_schedule():
+    # Six weeks of hourly shows. Every tenth is never published, and those are due at once.
+    shows = {f"show-{n}": 3600 * n if n % 10 else 2 for n in range(1000)}
+    expected = {show: "repeat" if seconds == 2 else "primary" for show, seconds in shows.items()}
+    for show, source in expected.items():
+        if source == "primary":
+            publish(show, 10_000)
+
+    assert start_worker(shows, "--stall", "1m").wait(240) == 0
+    assert sources() == expected
+
+
+port = int(os.environ["PORT"])
+addresses = {"primary": serve("primary", port), "mirror": serve("mirror", port + 1)}
+workers = []
+os.mkdir("library")
+pathlib.Path("library/old.mp3").write_bytes(REPEAT)
+try:
+    for test in [test_full_size_show, test_broken_transfers, test_stop, test_long_schedule]:
+        began = time.monotonic()
+        test()
+        print(f"{test.__name__} passed in {time.monotonic() - began:.1f}s")
+finally:
+    finished.set()
+    for worker in workers:
+        worker.kill()

@@ -19,7 +19,7 @@ pub fn Server.at(site: web.Site, timeout: Duration) -> Server {
 }
 
 pub fn Server.manifest(self, slot: Slot) -> Manifest {
-  @api.get_json<Manifest>("/shows/{slot.show}/episodes/{slot.episode}")
+  @api.get_json<Manifest>("/shows/{slot.show}/episodes/{slot.episode}/manifest")
 }
 
 pub type BadAudio = wrong_size | ended_early

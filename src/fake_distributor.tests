@@ -38,7 +38,8 @@ pub Distributor is Peers {
   fn respond(edit self, request: PeerRequest) -> FakeResponse {
     if not @has_published { return FakeResponse { status: 404 } }
     match request.route {
-      ["GET", "shows", show, "episodes", episode] => manifest_of(audio_of(show, episode))
+      ["GET", "shows", show, "episodes", episode, "manifest"] =>
+        manifest_of(audio_of(show, episode))
       ["GET", "shows", show, "episodes", episode, "audio"] => {
         from = range_start(request)
         @downloads.push(Download {

@@ -29,12 +29,12 @@ def sha256(data):
 
 class Distributor(http.server.BaseHTTPRequestHandler):
     def do_GET(self):
-        _, server, _, show, _, _, *rest = self.path.split("/")
+        _, server, _, show, _, _, part = self.path.split("/")
         if show not in audio:
             return self.send_error(404)
 
         body, checksum = audio[show]
-        if not rest:
+        if part == "manifest":
             manifest = json.dumps({"size": len(body), "sha256": checksum}).encode()
             self.begin(200, len(manifest))
             return self.wfile.write(manifest)

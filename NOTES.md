@@ -1,5 +1,15 @@
 # Notes
 
+## Open questions
+- **What if a show misses its cutoff and no repeat is intact?** The cutoff stays firm, so the slot
+  gets no download. The worker logs that and tries the repeats every 10 seconds until airtime, and
+  then leaves the slot empty and exits with 1 at the end. The station might prefer a late show to
+  dead air.
+- **Who says what an intact episode is?** The manifest of the server that sent it, since a schedule
+  is often written before its episodes exist. Audio that was already bad when its manifest was made
+  isn't caught.
+- **Do distributors need a sign-in?** The spec names none, so none is sent.
+
 ## Rules that must always hold
 1. Once a slot has its show or its repeat, nothing replaces it: not a late download, a restart or a
    second worker.
@@ -9,3 +19,31 @@
 5. One bad server doesn't cost us the show. The mirror starts when the primary stalls or fails, and
    both are retried until the cutoff.
 6. Stopping the worker loses no decision, and leaves no half-finished file behind.
+
+## Other rules
+- A slot is its show and its airtime, to the second. Changing its episode or the cutoff doesn't
+  reopen a decision, but changing its airtime makes a new slot.
+- Names of shows and episodes are lower-case letters, digits and hyphens. Each show needs at least
+  one repeat, and a repeat's file is directly in the library. Any mistake in the schedule, such as
+  an unknown field or a slot that's listed twice, stops the worker from starting.
+- Slots with the same airtime are as urgent as their order in the schedule.
+- A download counts only if it has been verified and synced before the cutoff.
+- A show that's waiting to retry lends its place to a later one. When it takes the place back, the
+  latest show pauses, and resumes afterward. Shows that download together share the bandwidth, so
+  on a thin line use `--max-shows 1`.
+- A stalled show keeps its place while either of its transfers is open. A transfer fails after
+  three times `--stall` of silence.
+- Near the cutoff, the primary's pace is judged after a quarter of the time left, if that's less
+  than `--stall`, but never after less than half a second.
+- Once the mirror has been called for a slot, both servers are tried until it's decided.
+- Every failure is retried, even a 404 or a redirect, which isn't followed. The wait doubles from a
+  second to a minute, starts over when a try gets further than any before it, and is cut to a
+  quarter of the time left. Retry-After isn't read. A failure is logged unless its reason is the
+  same as that server's last one for the slot.
+- A broken transfer resumes within a run. After a stop or a crash it starts from the beginning.
+- A slot with no decision gets a repeat even if its airtime has passed, since it may still be on the
+  air. Such slots get one try each, the latest first.
+- The worker warns at the start if none of a slot's repeats is in the library.
+- A slot's folder in ready/ is never changed, and its audio isn't checked again. If its
+  decision.json can't be read, the slot is reported as one that can't be filled.
+- A second worker on the same spool exits with 2. If standard output is closed, the work goes on.

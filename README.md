@@ -1,3 +1,80 @@
 # Syndicated Show Fetcher
 
-A worker that downloads a radio station's syndicated shows in airtime order. See SPEC.md.
+A worker that downloads a radio station's syndicated shows over HTTP, earliest airtime first. It
+starts the mirror beside a primary that stalls or fails, and keeps whichever copy is intact first.
+A show that's still missing at its cutoff gets a repeat from the station's library, for good.
+
+## Running it
+Build it with `stet release -o out/show-fetcher`, and ship all of out/. Write a schedule.json:
+
+```json
+{
+  "shows": {
+    "jazz-hour": {
+      "primary": "http://127.0.0.1:8001",
+      "mirror": "http://127.0.0.1:8002",
+      "repeats": [
+        {"file": "jazz-198.mp3", "sha256": "REPEAT_SUM"}
+      ]
+    }
+  },
+  "slots": [
+    {"show": "jazz-hour", "episode": "204", "airtime": "2030-03-01T20:00:00-05:00"}
+  ]
+}
+```
+
+`repeats` are files in the library, best first, each with the checksum that `sha256sum` prints.
+
+    $ out/show-fetcher schedule.json --library library --spool spool
+    2030-03-02T010000Z_jazz-hour primary 204
+
+It prints a line for each slot, with its source (`primary`, `mirror` or `repeat`) and the episode or
+the repeat's file. Trouble is logged on standard error.
+
+| Option | Default | |
+|-|-|-|
+| `--cutoff` | `10m` | How long before airtime a missing show gets a repeat |
+| `--max-shows` | `3` | How many shows download at once. A show's primary and mirror count as one |
+| `--stall` | `10s` | How long the primary is watched before its pace is judged |
+
+The primary has **stalled** if it sent no audio in that time, or if at that pace the rest would take
+more than half of the time left to the cutoff.
+
+Playout airs `spool/ready/SLOT/audio`, where SLOT is the airtime in UTC and the show, as printed
+above. `decision.json` beside it says what that is. **That folder is the record of the decision,**
+so leave it there until the slot has aired and left the schedule.
+
+The worker exits with 0 once every slot has audio, 1 if some slot couldn't be given any, and 2 if it
+can't start. SIGTERM, SIGINT or SIGHUP cancels the transfers and removes their partial files, and
+the worker then ends by that signal. Run it again to carry on, or to take up a changed schedule.
+
+## The distributor's servers
+The primary and the mirror have the same two routes, so a static file server can be either.
+
+| `GET /shows/SHOW/episodes/EPISODE` + | Response |
+|-|-|
+| `/manifest` | `{"size": BYTES, "sha256": "HEX"}`, or 404 until the episode is published |
+| `/audio` | The audio. With `Range: bytes=N-`, either 206 and the rest, or 200 and all of it |
+
+## What's proved
+- Audio is marked intact only if the SHA-256 of the whole file, read back from the disk, is the
+  expected one, and the file has been synced. This supposes that nothing writes to it meanwhile.
+- Only audio with that mark is handed over, by a rename that can't replace anything, and only after
+  the worker has looked for an earlier decision and found none. That the right audio and checksum
+  are paired with each slot is only tested.
+- A repeat is copied only after the clock has shown that the cutoff has come. Anything else is
+  handed over only if the last look at the clock was before the cutoff.
+- Slots are sorted by airtime. Of those that want a turn, a later one never has it while an earlier
+  one waits, and the places are all used and never exceeded. That transfers really start and pause
+  with their turns is only tested.
+- A pace that isn't called a stall would finish by the cutoff. The wait before a retry is from a
+  second to a minute, and ends before the cutoff unless that's a second away or less. Measuring the
+  pace, and acting on either answer, is only tested.
+
+## What's only tested
+The rest is tested by running the real program against fake servers on a simulated clock and disk:
+that each slot does get its show or its repeat on time; the mirror, retries and resuming;
+stopping; and that decisions and audio survive kills, power cuts and a failing disk.
+test/real_servers.py adds real sockets, a 300 MB show and a schedule of 1,000 slots. No test uses
+https.

@@ -63,10 +63,17 @@ test "whatever fails, a repeat is whole, and no late download replaces it" {
   })
 }
 
-test "shows get through flaky servers" {
+test "shows get through flaky servers that recover shortly before the cutoff" {
   with_station([jazz, folk], () => {
     for server in ["primary", "mirror"] { set_peer(server, :flaky(40), optional: true) }
-    expect simulate(only: [], () => run_command("{command} --stall 2s")).exit_code == 0
+    exit_code = simulate(only: [], () => {
+      worker = start_worker("--stall 2s")
+      wait_until(45s)
+      for server in ["primary", "mirror"] { set_peer(server, :ok, optional: true) }
+      worker.wait_for_exit(75s)  // until the later show's cutoff
+    })
+
+    expect exit_code == 0
     expect [jazz, folk].all(one => one.on_air() == one.episode(3))
   })
 }

@@ -89,9 +89,10 @@ pub fn Spool.discard_all_drafts(self) { io.remove_tree(@drafts) }
 
 fn Draft.audio(self) -> Path { "{@folder}/audio" }
 
-// Opens the audio for writing. It keeps what was written before.
+// Opens the audio for writing, and keeps what was written before. Nothing is synced yet, since a
+// slow disk would be taken for a stalled server.
 pub fn Draft.open(self) -> io.File {
-  io.make_folders(@folder)
+  io.make_folders(@folder, durable: false)
   io.open_to_write(@audio(), durable: false)
 }
 

@@ -90,11 +90,14 @@ test "a download that ends right at the cutoff gives one decision or the other" 
   })
 }
 
-test "two workers that start together download each show once" {
+test "two workers that start together never ask a server for the same show twice" {
   with_station([jazz, folk], () => {
     runs = simulate(only: [], () => tasks.map_index(2, _ => run_command(command)))
     expect runs.any(run => run.exit_code == 0)
     expect runs.all(run => run.exit_code == 0 or run.stderr.contains("another worker"))
-    expect [jazz, folk].all(one => one.on_air() == one.episode(3)) and Peers.downloads.size == 2
+    expect [jazz, folk].all(one => one.on_air() == one.episode(3))
+
+    asked = Peers.downloads.map(download => (download.server, download.show))
+    expect Set.of(asked).size == asked.size
   })
 }

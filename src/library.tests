@@ -1,0 +1,89 @@
+// Which repeat a slot gets when its cutoff has already passed, so that no server is called.
+import codec
+import json
+import sha256
+import server/scenarios { CommandResult, run_command, write_file }
+import ./main
+
+with scenarios
+
+const command = "schedule.json --library library --spool spool"
+
+const episodes: List<(Text, Text)> = [
+  ("news-1.mp3", "old news one\n"),
+  ("news-2.mp3", "old news two\n"),
+  ("jazz-1.mp3", "old jazz\n"),
+]
+
+fn with_library(scene: fn()) {
+  scenarios.run(main.main, autostart: false, () => {
+    for (file, audio) in episodes { write_file("library/{file}", audio) }
+    scene()
+  })
+}
+
+fn show(name: Str, files: [Str]) -> Text {
+  repeats = files.map(file => {
+    (_, audio) = episodes.first_where(episode => episode.0 == file) else panic("it isn't listed")
+    json.object().put("file", file).put("sha256", codec.hex(sha256.sha256(audio))).finish()
+  })
+
+  servers = json.object().put("primary", "http://127.0.0.1:9").put("mirror", "http://127.0.0.1:9")
+  "{json.quote(name)}: {servers.raw_list("repeats", repeats).finish()}"
+}
+
+fn slot(name: Str, episode: Str, airtime: Str) -> Text {
+  json.object().put("show", name).put("episode", episode).put("airtime", airtime).finish()
+}
+
+fn write_schedule(shows: [Text], slots: [Text]) {
+  write_file(
+    "schedule.json",
+    "\{\"shows\": \{{shows.join(", ")}\}, \"slots\": [{slots.join(", ")}]\}",
+  )
+}
+
+// Both slots aired long ago, and the news's first repeat is damaged.
+fn write_old_schedule(news_repeats: [Str]) {
+  write_file("library/news-1.mp3", "old ne")
+  write_schedule(
+    [show("news", news_repeats), show("jazz", ["jazz-1.mp3"])],
+    [slot("news", "7", "2020-03-01T18:00:00Z"), slot("jazz", "3", "2020-03-02T18:00:00Z")],
+  )
+}
+
+test "a repeat stands when the slot's episode, time zone, repeats and cutoff change" {
+  decided = CommandResult { stdout: "2100-03-01T230000Z_news repeat news-1.mp3\n" }
+  with_library(() => {
+    write_schedule(
+      [show("news", ["news-1.mp3", "news-2.mp3"])],
+      [slot("news", "7", "2100-03-01T18:00:00-05:00")],
+    )
+    expect run_command("{command} --cutoff 1000000h") == decided
+
+    write_schedule(
+      [show("news", ["news-2.mp3", "news-1.mp3"])],
+      [slot("news", "8", "2100-03-01T23:00:00Z")],
+    )
+    expect run_command(command) == decided
+  })
+}
+
+test "slots that have aired get their first intact repeat, the latest slot first" {
+  with_library(() => {
+    write_old_schedule(["news-1.mp3", "news-2.mp3"])
+    run = run_command("{command} --max-shows 1")
+    expect run.exit_code == 0 and run.stderr.contains("checksum")
+    expect run.stdout
+      == "2020-03-02T180000Z_jazz repeat jazz-1.mp3\n2020-03-01T180000Z_news repeat news-2.mp3\n"
+  })
+}
+
+test "a slot that has aired is left empty if it has no intact repeat" {
+  with_library(() => {
+    write_old_schedule(["news-1.mp3"])
+    run = run_command(command)
+    expect run.exit_code == 1 and run.stderr.contains("filled")
+    expect run.stdout == "2020-03-02T180000Z_jazz repeat jazz-1.mp3\n"
+  })
+}

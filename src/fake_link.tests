@@ -1,0 +1,201 @@
+// A fake of the station's line, whose speed all transfers share, with both servers at its far end.
+// The peers in fake_distributor.tests can't share one. A byte here stands for a kilobyte, so a
+// speed of 200 is 200 kB/s, and a size of 4000 is 4 MB. Times are in seconds past 09:00.
+import json
+import net
+import streams
+import tasks
+import time
+import server/scenarios { read_file }
+import ./fake_distributor { checksum_of }
+import ./main
+
+const link_port: net.Port = 9100
+const tick = 250ms
+const repeat = "An older episode."
+
+// A speed that holds nothing up.
+pub const wide = 1_000_000
+
+// A show with one slot.
+pub data Show { name: Text, size: Int, cutoff: Int }
+
+fn Show.audio(self) -> Text { "{@name} ".repeat(@size).first_bytes(@size) }
+
+// With station.command, the cutoff is a minute before this.
+fn Show.airtime(self) -> Text {
+  nine = time.parse("2027-03-01T09:00:00Z") else panic("that is a date")
+  time.format(nine + 1s * @cutoff + 1m).replace(".000", "")
+}
+
+pub fn Show.slot(self) -> Text { "{@airtime().replace(":", "")}_{@name}" }
+
+pub fn Show.has_episode(self) -> Bool { read_file("spool/ready/{@slot()}/audio") == @audio() }
+
+pub fn Show.has_repeat(self) -> Bool { read_file("spool/ready/{@slot()}/audio") == repeat }
+
+// How a server treats a show. A change also applies to a transfer that's under way, which
+// `not_found` breaks off.
+pub type Service = sends(speed: Int) | silent | not_found
+
+// A request for audio from the byte `from` on, which has reached the byte `to`.
+pub data Transfer { server: Text, show: Text, from: Int, to: Int, began: Int, ended: Int? = none }
+
+pub data LinkState {
+  speed: Int = wide,
+  shows: List<Show> = [],
+  services: Map<(Text, Text), Service> = Map(),
+  transfers: List<Transfer> = [],
+}
+
+pub shared port Link = LinkState {
+  set_shows,
+  set_speed,
+  set_service,
+  show,
+  service,
+  begin,
+  speed_of,
+  advance,
+  end,
+  transfers_of,
+}
+
+fn LinkState.set_shows(edit self, shows: [Show]) { @shows = copy shows }
+
+fn LinkState.set_speed(edit self, speed: Int) { @speed = speed }
+
+fn LinkState.set_service(edit self, server: Str, show: Show, service: Service) {
+  @services[(server, show.name)] = service
+}
+
+fn LinkState.show(self, name: Str) -> Show {
+  @shows.first_where(show => show.name == name) else panic("there's no such show")
+}
+
+fn LinkState.service(self, server: Str, show: Str) -> Service {
+  @services.get((server, show)) else :sends(wide)
+}
+
+fn LinkState.begin(edit self, server: Str, show: Str, from: Int) -> Int {
+  @transfers.push(Transfer { server, show, from, to: from, began: second() })
+  @transfers.size - 1
+}
+
+fn LinkState.offered(self, transfer: Transfer) -> F64 {
+  if @service(transfer.server, transfer.show) is :sends(speed) { F64(speed) } else { 0.0 }
+}
+
+// The open transfers get equal shares, and what a slow server leaves over goes to the others.
+fn LinkState.speed_of(self, id: Int) -> F64 {
+  var offers = @transfers.filter(one => one.ended is none).map(one => @offered(one))
+  offers.sort_by(offer => offer)
+  var left = F64(@speed), share = 0.0
+  for at, offer in offers {
+    share = min(offer, left / F64(offers.size - at))
+    left -= share
+  }
+
+  min(share, @offered(@transfers[id]))
+}
+
+fn LinkState.advance(edit self, id: Int, to: Int) { @transfers[id].to = to }
+
+fn LinkState.end(edit self, id: Int) { @transfers[id].ended = second() }
+
+fn LinkState.transfers_of(self, show: Show) -> List<Transfer> {
+  @transfers.filter(transfer => transfer.show == show.name)
+}
+
+fn second() -> Int { Clock.now().seconds() % 3600 }
+
+pub fn set_servers(show: Show, service: Service) {
+  for server in ["primary", "mirror"] { Link.set_service(server, show, service) }
+}
+
+fn serve() {
+  listener = net.listen("127.0.0.1", link_port) catch _ { panic("the port is taken") }
+  tasks.workers(
+    () => listener.next_client(),
+    client => {
+      respond(client) catch _ {}  // The worker hangs up on a transfer that it no longer wants.
+    },
+  )
+}
+
+fn respond(client: net.Conn) {
+  var lines = streams.LineReader.new(1000), head = List<Text>()
+  while client.next_line(edit lines) and not lines.line().is_empty() {
+    head.push(lines.line().utf8_lossy())
+  }
+
+  [request, ..] = head else return
+  [_, server, "shows", name, "episodes", _, part, _] = request.split('/').list() else return
+  audio = Link.show(name).audio()
+  match Link.service(server, name) {
+    :not_found => client.add(response_head(404, 0))
+    :silent => wait_for_hang_up(client)
+    :sends(_) if part.starts_with("manifest") => {
+      manifest = json.object().put("size", audio.size).put("sha256", checksum_of(audio)).finish()
+      client.add(response_head(200, manifest.size) + manifest)
+    }
+    :sends(_) => {
+      range = head.filter_map(line => line.strip_prefix("range: bytes=")).first() else "0-"
+      from = range.trim_suffix("-").to_int() else panic("the range is open-ended")
+      client.add(response_head(if from == 0 { 200 } else { 206 }, audio.size - from))
+      id = Link.begin(server, name, from)
+      _ = tasks.race(
+        () => send(client, id, server, name, from) catch _ {},
+        () => wait_for_hang_up(client),
+      )
+
+      Link.end(id)
+    }
+  }
+}
+
+fn response_head(status: Int, size: Int) -> Text {
+  "HTTP/1.1 {status} -\r\nconnection: close\r\ncontent-length: {size}\r\n\r\n"
+}
+
+fn wait_for_hang_up(client: net.Conn) {
+  _ = client.next() catch _ { none }
+}
+
+fn send(client: net.Conn, id: Int, server: Str, name: Str, from: Int) {
+  audio = Link.show(name).audio()
+  var at = from, due = F64(from)
+  while at < audio.size and tasks.sleep(tick) is :woke {
+    if Link.service(server, name) is :not_found { return }
+    due += Link.speed_of(id) * tick.float_seconds()
+    to = due.to_int_clamped(at, audio.size)
+    client.add(audio[at..to])
+    at = to
+    Link.advance(id, at)
+  }
+}
+
+fn schedule_of(shows: [Show]) -> Text {
+  source = json.object()
+    .put("primary", "http://127.0.0.1:{link_port}/primary")
+    .put("mirror", "http://127.0.0.1:{link_port}/mirror")
+    .raw_list("repeats", [
+      json.object().put("file", "old.mp3").put("sha256", checksum_of(repeat)).finish(),
+    ])
+    .finish()
+  sources = shows.map(show => "{json.quote(show.name)}: {source}").join(", ")
+  slots = shows.map(show => {
+    json.object().put("show", show.name).put("episode", "3").put("airtime", show.airtime()).finish()
+  })
+
+  "\{\"shows\": \{{sources}\}, \"slots\": [{slots.join(", ")}]\}"
+}
+
+// Runs a scene at a station that has these shows, and a line of this speed.
+pub fn with_link(speed: Int, shows: [Show], scene: fn()) {
+  Link.set_speed(speed)
+  Link.set_shows(shows)
+  schedule = schedule_of(shows)
+  files: [(Str, [u8])] = [("schedule.json", schedule.bytes), ("library/old.mp3", repeat.bytes)]
+  scenarios.run(main.main, autostart: false, files: files, beside: serve, scene)
+}

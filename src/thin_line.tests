@@ -41,3 +41,34 @@ test "a show whose servers are far too slow, or never answer, doesn't cost us th
     expect worker.wait_for_exit(2s) == 0 and long_news.has_repeat()
   })
 }
+
+test "tomorrow's shows pause for the news, and then go on from where they were" {
+  with_link(200, [news, jazz, folk], () => {
+    worker = start_worker()
+    wait_until(59s)
+    expect news.has_episode()
+
+    expect worker.wait_for_exit(2m) == 0
+    expect worker.stderr().lines().filter(line => line.contains("pause"))
+      == ["{news.slot()}: it's behind, so any later shows will pause"]
+    for show in [jazz, folk] {
+      expect show.has_episode()
+      expect Link.transfers_of(show) is [first, resumed]
+        and first.ended == 10
+        and resumed.began == 43
+        and resumed.from == first.to
+    }
+  })
+}
+
+test "they pause even if the mirror was called before the news was published" {
+  late_news = Show { ..news, cutoff: 65 }
+  with_link(200, [late_news, jazz, folk], () => {
+    set_servers(late_news, :not_found)
+    worker = start_worker()
+    wait_until(5s)
+    set_servers(late_news, :sends(wide))
+    expect worker.wait_for_exit(3m) == 0
+    expect [late_news, jazz, folk].all(show => show.has_episode())
+  })
+}

@@ -1,0 +1,93 @@
+// The two promises about sharing the line, on drawn schedules. They say nothing of how it's done.
+import server/scenarios { wait }
+import ./fake_link { Link, LinkState, Show, set_servers, wide, with_link }
+import ./station { start_worker, wait_until }
+
+with scenarios, Link = LinkState {}
+
+type Speed = Int where 20 <= it <= 200
+type TimeLeft = Int where 60 <= it <= 150
+type Spell = Int where 0 <= it <= 30
+type LaterShows = Int where 1 <= it <= 5
+
+// Too large to be done by any cutoff in these tests.
+fn shows_for_tomorrow(count: Int) -> List<Show> {
+  List.filled_by(count, at => Show { name: "later-{at}", size: 40_000, cutoff: 86_400 + at })
+}
+
+type Lasting = all_well | bad_server(is_primary: Bool, is_silent: Bool)
+
+// What goes wrong for the first few seconds.
+type Passing = news_unpublished | later_shows_unpublished
+
+test "a show that could easily arrive alone isn't lost to later ones" (
+  speed: Speed,
+  time_left: TimeLeft,
+  later_count: LaterShows,
+  lasting: Lasting,
+  passing: Passing,
+  spell: Spell,
+) {
+  set_time_limit(120s)
+
+  // Once the spell is over, the line could carry the news twice, with half a minute to spare.
+  news = Show { name: "news", size: speed * (time_left - 30) / 2, cutoff: spell + time_left }
+  later = shows_for_tomorrow(later_count)
+  with_link(speed, [news] + later, () => {
+    match passing {
+      :news_unpublished => set_servers(news, :not_found)
+      :later_shows_unpublished => for show in later { set_servers(show, :not_found) }
+    }
+
+    spoil(news, lasting)
+    _ = start_worker("--max-shows {1 + later_count}")
+    wait(1s * spell)
+    for show in [news] + later { set_servers(show, :sends(wide)) }
+    spoil(news, lasting)
+
+    wait_until(1s * news.cutoff)
+    expect news.has_episode()
+  })
+}
+
+fn spoil(show: Show, lasting: Lasting) {
+  :bad_server(is_primary, is_silent) = lasting else return
+  server = if is_primary { "primary" } else { "mirror" }
+  Link.set_service(server, show, if is_silent { :silent } else { :not_found })
+}
+
+type Doom = slow_servers | thin_line | goes_silent | is_withdrawn
+
+// How long the news would take alone, in percent of the time that it has.
+type Overrun = Int where 110 <= it <= 1000
+
+test "a show that can't be saved costs a later one little of the line" (
+  doom: Doom,
+  overrun: Overrun,
+  time_left: TimeLeft,
+) {
+  set_time_limit(120s)
+  needs = if doom is :slow_servers | :thin_line {
+    time_left * overrun / 100
+  } else {
+    time_left * 3 / 4
+  }
+
+  news = Show { name: "news", size: 20 * needs, cutoff: time_left }
+  later = shows_for_tomorrow(1)
+  with_link(if doom is :thin_line { 20 } else { wide }, [news] + later, () => {
+    set_servers(news, :sends(20))
+    set_servers(later[0], :sends(20))
+    _ = start_worker()
+    wait(15s)
+    if doom is :goes_silent { set_servers(news, :silent) }
+    if doom is :is_withdrawn { set_servers(news, :not_found) }
+
+    wait_until(1s * (time_left + 1))
+    expect news.has_repeat()
+
+    // Each window is ten seconds, and silence that begins in one takes another to notice.
+    downloading = Link.transfers_of(later[0]).sum(one => (one.ended else time_left) - one.began)
+    expect time_left - downloading <= if doom is :goes_silent { 20 } else { 10 }
+  })
+}

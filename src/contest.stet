@@ -1,6 +1,7 @@
 // What the primary's and the mirror's transfers share while they work on one slot.
 import clock
 import tasks
+import ./line { Demand }
 import ./pacing { Pace }
 import ./schedule { Slot }
 import ./spool { Source }
@@ -32,12 +33,16 @@ pub fn ContestState.new(rank: Size) -> ContestState {
 // takes none, so that a later show can use the place.
 fn ContestState.enter(edit self, source: Source) {
   @transferring.add(source)
-  turns.set_wants(@rank, true)
+  @update_line()
 }
 
 fn ContestState.leave(edit self, source: Source) {
   @transferring.swap_remove(source)
-  turns.set_wants(@rank, not @transferring.is_empty())
+  @update_line()
+}
+
+fn ContestState.update_line(self) {
+  turns.set_demand(@rank, Demand { transfers: u8(@transferring.size) })
 }
 
 // The mirror enters here, so that the slot keeps its place if the primary is about to leave.

@@ -4,6 +4,7 @@ import tasks
 import web
 import ./contest { Contest, ContestState }
 import ./distributor { Manifest, Server }
+import ./line { Demand }
 import ./pacing
 import ./schedule { Slot }
 import ./spool { Draft, Intact, Source, Spool }
@@ -25,7 +26,7 @@ pub fn Job.fetch(self) -> Intact? {
       () => if contest.wait_for_mirror_call() { @run_lane(:mirror, @slot.mirror) } else { none },
     )
 
-    turns.set_wants(@rank, false)  // A lane that's canceled doesn't leave the line by itself.
+    turns.set_demand(@rank, Demand {})  // A lane that's canceled doesn't leave the line by itself.
     take from_primary else take from_mirror
   }
 }

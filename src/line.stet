@@ -1,61 +1,85 @@
 // The rule for which slots may download. A slot is known by its rank, and 0 is the most urgent.
 //
 // Nobody holds a turn. It's worked out from who wants one now, so a slot loses its turn as soon as
-// enough earlier ones want theirs.
+// enough earlier ones want theirs, or one of them is behind.
 
 pub type Places = Int where it >= 1
 
-pub type Line { pub readonly places: Places, pub readonly wants: List<Bool> }
+// What a slot asks of the line. Its transfers take one place between them.
+pub data Demand { transfers: u8 = 0, is_behind: Bool = false }
+
+fn Demand.wants_turn(self) -> Bool { @transfers > 0 }
+
+fn Demand.pauses_later(self) -> Bool { @wants_turn() and @is_behind }
+
+pub type Line { pub readonly places: Places, pub readonly demands: List<Demand> }
 
 pub fn Line.new(slot_count: Size, places: Places) -> Line {
-  Line { places, wants: List.filled(slot_count, false) }
+  Line { places, demands: List.filled(slot_count, Demand {}) }
 }
 
-pub fn Line.set_wants(edit self, rank: Size, wants: Bool) {
-  require rank < @wants.size
-  claim @places == old @places and @wants.size == (old @wants).size
-  claim every other in 0..@wants.size {
-    @wants[other] == if other == rank { wants } else { (old @wants)[other] }
+pub fn Line.set_demand(edit self, rank: Size, demand: Demand) {
+  require rank < @demands.size
+  claim @places == old @places and @demands.size == (old @demands).size
+  claim every other in 0..@demands.size {
+    @demands[other] == if other == rank { demand } else { (old @demands)[other] }
   }
 
-  @wants[rank] = wants
+  @demands[rank] = demand
 }
 
 pub fn Line.has_turn(self, rank: Size) -> Bool {
-  require rank < @wants.size
+  require rank < @demands.size
 
-  @wants[rank] and @wants[..rank].count(wants => wants) < @places
+  earlier = @demands[..rank]
+  @demands[rank].wants_turn()
+    and earlier.count(demand => demand.wants_turn()) < @places
+    and not earlier.any(demand => demand.pauses_later())
 }
 
 // A slot that wants a turn never waits while one that airs later has a turn.
 pub proof fn later_never_goes_first(line: Line, urgent: Size, later: Size) {
-  require urgent < later < line.wants.size
-  claim if line.wants[urgent] and line.has_turn(later) { line.has_turn(urgent) }
+  require urgent < later < line.demands.size
+  claim if line.demands[urgent].transfers > 0 and line.has_turn(later) { line.has_turn(urgent) }
+}
+
+// A slot that's behind never shares the line with one that airs later.
+pub proof fn behind_never_shares(line: Line, urgent: Size, later: Size) {
+  require urgent < later < line.demands.size
+  claim if line.demands[urgent].is_behind and line.has_turn(urgent) { not line.has_turn(later) }
 }
 
 // What later slots want makes no difference to a slot's turn.
 pub proof fn later_slots_do_not_matter(line: Line, other: Line, rank: Size) {
-  require rank < line.wants.size and rank < other.wants.size
-  require line.places == other.places and line.wants[..rank + 1] == other.wants[..rank + 1]
+  require rank < line.demands.size and rank < other.demands.size
+  require line.places == other.places and line.demands[..rank + 1] == other.demands[..rank + 1]
   claim line.has_turn(rank) == other.has_turn(rank)
 }
 
-// Every place is used if there's a slot that wants it, and no more slots than that have a turn.
+// No more slots have a turn than there are places. Up to the first slot that's behind and wants a
+// turn, every place is used if there's a slot that wants it.
 pub proof fn places_are_filled(line: Line, size: Size) {
-  require size <= line.wants.size
-  claim range_list(0, size).count(rank => line.has_turn(rank))
-    == min(line.places, line.wants[..size].count(wants => wants))
+  require size <= line.demands.size
+
+  spec turns = range_list(0, size).count(rank => line.has_turn(rank))
+  spec most = min(line.places, line.demands[..size].count(demand => demand.wants_turn()))
+  claim turns <= most
+  claim if every rank in 0..size - 1 {
+    line.demands[rank].transfers == 0 or not line.demands[rank].is_behind
+  } {
+    turns == most
+  }
 
   if size > 0 { places_are_filled(line, size - 1) }
 }
 
-// Returns the slots that have a turn, and the one that's next. After a call of `set_wants`, no
+// Returns the slots that have a place, and the one that's next. After a call of `set_demand`, no
 // other slot in the line can have gained or lost its turn.
 pub fn Line.front(self) -> List<Int> {
   var ranks = List<Int>()
-  for rank, wants in @wants {
+  for rank, demand in @demands {
     if ranks.size > @places { break }
-    if wants { ranks.push(rank) }
+    if demand.wants_turn() { ranks.push(rank) }
   }
 
   ranks

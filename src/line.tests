@@ -1,17 +1,22 @@
 type Rank = Int where 0 <= it < 6
 type FewPlaces = Int where 1 <= it <= 4
+type Transfers = u8 where it <= 2
 
 test "the most urgent slots have the turns, and any slot whose turn changes is at the front" (
   places: FewPlaces,
-  changes: List<(Rank, Bool)>,
+  changes: List<(Rank, Transfers, Bool)>,
 ) {
-  var line = Line.new(6, places), waiting = Set<Int>()
-  for (changed, wants) in changes {
+  var line = Line.new(6, places), waiting = Map<Int, Bool>()
+  for (changed, transfers, is_behind) in changes {
     earlier = copy line
-    line.set_wants(changed, wants)
-    if wants { _ = waiting.add(changed) } else { _ = waiting.swap_remove(changed) }
+    line.set_demand(changed, Demand { transfers, is_behind })
+    if transfers > 0 { waiting[changed] = is_behind } else { _ = waiting.swap_remove(changed) }
 
-    most_urgent = waiting.keys().sorted()
+    var most_urgent = waiting.keys().sorted()
+    if most_urgent.find_where(rank => waiting.get(rank) == true) is some(at) {
+      most_urgent.truncate(at + 1)
+    }
+
     for rank in 0..6 {
       expect line.has_turn(rank) == most_urgent.first_items(places).has(rank)
       if waiting.has(rank) and line.has_turn(rank) != earlier.has_turn(rank) {

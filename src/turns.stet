@@ -1,15 +1,15 @@
 // Starts and pauses the slots' transfers as the line changes.
 import tasks
-import ./line { Line }
+import ./line { Demand, Line }
 
-pub shared port Turns = Line { set_wants, has_turn, front }
+pub shared port Turns = Line { set_demand, has_turn, front }
 
 // Each slot waits on a key derived from this one, so that a change wakes only a few of them.
 const turn_changed = tasks.Notify.new()
 
-// Puts the slot in the line, or takes it out.
-pub fn set_wants(rank: Size, wants: Bool) {
-  Turns.set_wants(rank, wants)
+// Puts the slot in the line, takes it out or changes what it asks for.
+pub fn set_demand(rank: Size, demand: Demand) {
+  Turns.set_demand(rank, demand)
   for affected in Turns.front() { turn_changed.derive(affected).wake_all() }
 }
 

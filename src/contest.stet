@@ -1,5 +1,4 @@
 // What the primary's and the mirror's transfers share while they work on one slot.
-import clock
 import tasks
 import ./line { Demand }
 import ./pacing { Pace }
@@ -12,7 +11,8 @@ pub type ContestState {
   transferring: Set<Source> = Set(),
   mirror_called: tasks.Notify,
   is_mirror_called: Bool = false,
-  pace: Pace = Pace {},
+  paces: Map<Source, Pace> = Map(),                 // in this window
+  timed_until: Map<Source, MonotonicTime> = Map(),  // for each transfer that's running
 }
 
 pub shared port Contest = ContestState {
@@ -21,8 +21,10 @@ pub shared port Contest = ContestState {
   call_mirror,
   mirror_call,
   add_piece,
-  add_time,
-  restart_pace,
+  start_timing,
+  stop_timing,
+  time_watched,
+  end_window,
 }
 
 pub fn ContestState.new(rank: Size) -> ContestState {
@@ -58,16 +60,41 @@ fn ContestState.mirror_call(self) -> tasks.Notify? {
   if @is_mirror_called { none } else { @mirror_called }
 }
 
-fn ContestState.add_piece(edit self, size: Size, missing: Size) {
-  @pace = Pace { ..@pace, received: @pace.received + size, missing }
+fn ContestState.add_piece(edit self, source: Source, size: Size, missing: Size) {
+  edit pace = @paces.get_or_insert(source, Pace {})
+  pace = Pace { ..pace, received: pace.received + size, missing }
 }
 
-fn ContestState.add_time(edit self, time: Duration) -> Pace {
-  @pace.elapsed += time
-  @pace
+fn ContestState.start_timing(edit self, source: Source) { @timed_until[source] = Clock.monotonic() }
+
+fn ContestState.stop_timing(edit self, source: Source) {
+  @count_time()
+  @timed_until.swap_remove(source)
 }
 
-fn ContestState.restart_pace(edit self) { @pace = Pace {} }
+// How long this server's transfers have run in this window.
+fn ContestState.time_watched(edit self, source: Source) -> Duration {
+  @count_time()
+  @paces.get(source)?.elapsed else 0s
+}
+
+fn ContestState.count_time(edit self) {
+  now = Clock.monotonic()
+  for source, edit counted in @timed_until {
+    @paces.get_or_insert(source, Pace {}).elapsed += now - counted
+    counted = now
+  }
+}
+
+// Ends the window for both servers, so that they're judged over the same stretch of time.
+fn ContestState.end_window(edit self, slot: Slot) {
+  paces = replace(edit @paces, Map()).values()
+  time_left = slot.cutoff - Clock.now()
+  if not @is_mirror_called and paces.all(pace => pace.is_stalled(time_left)) {
+    slot.log("the primary has stalled, so the mirror is starting too")
+    @call_mirror()
+  }
+}
 
 // Returns false if it's canceled first.
 pub fn wait_for_mirror_call() -> Bool {
@@ -75,22 +102,18 @@ pub fn wait_for_mirror_call() -> Bool {
   call.wait_until(() => Contest.mirror_call() is none)
 }
 
-// Runs beside a transfer until it's canceled, and calls the mirror if the primary stalls. The pace
-// is kept from one turn to the next, so that waiting in line neither causes a stall nor hides one.
-pub fn watch_for_stall(slot: Slot, stall_window: Duration) {
-  while Contest.mirror_call() is not none {
+// Runs beside a transfer until it's canceled, and has the slot judged whenever the transfer has run
+// for a window. The pace is kept from one turn to the next, so that waiting in line neither causes
+// a stall nor hides one.
+pub fn watch_pace(slot: Slot, source: Source, stall_window: Duration) {
+  Contest.start_timing(source)
+  loop {
     window = pacing.window(stall_window, slot.cutoff - Clock.now())
-    began = Clock.monotonic()
-    sleep = tasks.sleep(window - Contest.add_time(0s).elapsed)
-    pace = Contest.add_time(clock.since(began))
-    if sleep is not :woke { return }
+    if tasks.sleep(window - Contest.time_watched(source)) is not :woke { break }
 
-    Contest.restart_pace()
-    if pace.is_stalled(slot.cutoff - Clock.now()) {
-      slot.log("the primary has stalled, so the mirror is starting too")
-      Contest.call_mirror()
-    }
+    // The other server's transfer may have ended the window meanwhile.
+    if Contest.time_watched(source) >= window { Contest.end_window(slot) }
   }
 
-  _ = tasks.sleep(forever)
+  Contest.stop_timing(source)
 }

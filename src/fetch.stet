@@ -74,12 +74,13 @@ fn Lane.keep_trying(edit self) -> Intact? {
 
 fn Lane.try_once(edit self) -> Intact {
   job = copy @job
+  source = copy @source
   Contest.enter(@source)
   manifest = turns.run_in_turn(
     job.rank,
     () => tasks.cancel_when(
       () => @transfer(),
-      () => contest.watch_for_stall(job.slot, job.stall_window),
+      () => contest.watch_pace(job.slot, source, job.stall_window),
     ),
   )
 
@@ -95,7 +96,7 @@ fn Lane.transfer(edit self) -> Manifest {
   manifest = @server.manifest(@job.slot)
   audio = @draft.open()
   @server.download(@job.slot, manifest, audio, (piece_size, held) => {
-    Contest.add_piece(piece_size, manifest.size - held)
+    Contest.add_piece(@source, piece_size, manifest.size - held)
     if held > @furthest { (@furthest, @failures) = (held, 0) }
   })
 

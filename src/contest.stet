@@ -4,6 +4,7 @@ import ./line { Demand }
 import ./pacing { Pace }
 import ./schedule { Slot }
 import ./spool { Source }
+import ./standing { Reading, Standing }
 import ./turns
 
 pub type ContestState {
@@ -13,6 +14,7 @@ pub type ContestState {
   is_mirror_called: Bool = false,
   paces: Map<Source, Pace> = Map(),                 // in this window
   timed_until: Map<Source, MonotonicTime> = Map(),  // for each transfer that's running
+  standing: Standing = :on_course,
 }
 
 pub shared port Contest = ContestState {
@@ -44,7 +46,8 @@ fn ContestState.leave(edit self, source: Source) {
 }
 
 fn ContestState.update_line(self) {
-  turns.set_demand(@rank, Demand { transfers: u8(@transferring.size) })
+  demand = Demand { transfers: u8(@transferring.size), is_behind: @standing.pauses_later }
+  turns.set_demand(@rank, demand)
 }
 
 // The mirror enters here, so that the slot keeps its place if the primary is about to leave.
@@ -89,11 +92,21 @@ fn ContestState.count_time(edit self) {
 // Ends the window for both servers, so that they're judged over the same stretch of time.
 fn ContestState.end_window(edit self, slot: Slot) {
   paces = replace(edit @paces, Map()).values()
-  time_left = slot.cutoff - Clock.now()
-  if not @is_mirror_called and paces.all(pace => pace.is_stalled(time_left)) {
+  reading = Reading { paces, time_left: slot.cutoff - Clock.now() }
+  if not @is_mirror_called and reading.is_stalled() {
     slot.log("the primary has stalled, so the mirror is starting too")
     @call_mirror()
   }
+
+  next = @standing.after(reading)
+  if next.pauses_later and not @standing.pauses_later {
+    slot.log("it's behind, so any later shows will pause")
+  } else if @standing.pauses_later and not next.pauses_later {
+    slot.log("it's no use holding later shows back, so they will go on")
+  }
+
+  @standing = next
+  @update_line()
 }
 
 // Returns false if it's canceled first.

@@ -17,6 +17,11 @@ pub fn Pace.is_stalled(self, time_left: Duration) -> Bool {
     or i128(@missing) * i128(@elapsed.ms()) * 2 > i128(@received) * i128(time_left.ms())
 }
 
+// Whether audio is arriving, and at this pace the rest would take no longer than this.
+pub fn Pace.ends_within(self, time: Duration) -> Bool {
+  @received > 0 and i128(@missing) * i128(@elapsed.ms()) <= i128(@received) * i128(time.ms())
+}
+
 // How long to watch a transfer before judging its pace. It shrinks as the cutoff nears, so that the
 // mirror is called while it can still help.
 pub fn window(stall_window: Duration, time_left: Duration) -> Duration {

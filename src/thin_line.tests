@@ -1,13 +1,20 @@
 // Shows that share a line, which may be too thin for all of them at once.
 import server/scenarios
 import ./fake_link { Link, LinkState, Service, Show, set_servers, wide, with_link }
-import ./station { start_worker, wait_until }
+import ./station { has_drafts, start_worker, wait_until }
 
 with scenarios, Link = LinkState {}
 
 const news = Show { name: "news", size: 4000, cutoff: 60 }
 const jazz = Show { name: "jazz", size: 8000, cutoff: 86_400 }
 const folk = Show { name: "folk", size: 8000, cutoff: 90_000 }
+
+// The seconds at which each of the show's transfers from the primary began and ended.
+fn spans_of(show: Show) -> List<Text> {
+  Link.transfers_of(show)
+    .filter(transfer => transfer.server == "primary")
+    .map(transfer => "{transfer.began}-{transfer.ended.map(second => "{second}") else ""}")
+}
 
 test "alone on a thin line, the news takes 20 seconds" {
   with_link(200, [news], () => {
@@ -39,6 +46,10 @@ test "a show whose servers are far too slow, or never answer, doesn't cost us th
     wait_until(59s)
     expect second.has_episode() and not long_news.has_repeat()
     expect worker.wait_for_exit(2s) == 0 and long_news.has_repeat()
+
+    // It takes one window to learn that pausing doesn't help a slow show, and a silent one gets
+    // none.
+    expect spans_of(second) == if service is :silent { ["0-40"] } else { ["0-10", "20-50"] }
   })
 }
 
@@ -70,5 +81,57 @@ test "they pause even if the mirror was called before the news was published" {
     set_servers(late_news, :sends(wide))
     expect worker.wait_for_exit(3m) == 0
     expect [late_news, jazz, folk].all(show => show.has_episode())
+  })
+}
+
+test "they pause when the news comes from just one of its servers" {
+  (server, service) =
+    each(("primary", Service.not_found), ("primary", :silent), ("mirror", :silent))
+  with_link(200, [news, jazz, folk], () => {
+    Link.set_service(server, news, service)
+    _ = start_worker()
+    wait_until(59s)
+    expect news.has_episode()
+  })
+}
+
+test "they don't pause for one slow server while the other is on course" {
+  with_link(wide, [news, jazz], () => {
+    set_servers(news, :not_found)
+    set_servers(jazz, :sends(200))
+    worker = start_worker()
+    wait_until(2s)
+    Link.set_service("primary", news, :sends(10))
+    Link.set_service("mirror", news, :sends(200))
+    expect worker.wait_for_exit(1m) == 0 and news.has_episode() and spans_of(jazz) == ["0-40"]
+  })
+}
+
+test "a more urgent show doesn't pause, and one that's waiting for a place doesn't start" {
+  first = Show { name: "first", size: 500, cutoff: 59 }
+  with_link(220, [first, news, jazz, folk], () => {
+    set_servers(first, :sends(20))
+    expect start_worker().wait_for_exit(3m) == 0 and news.has_episode()
+    expect spans_of(first) == ["0-25"]
+    expect spans_of(news) == ["0-38"] and Link.transfers_of(folk)[0].began == 38
+  })
+}
+
+test "they go on when the show that's behind falls silent" {
+  with_link(200, [news, jazz, folk], () => {
+    _ = start_worker()
+    wait_until(19_900ms)
+    set_servers(news, :silent)
+    wait_until(40s)
+    expect spans_of(jazz) == ["0-10", "30-"]
+  })
+}
+
+test "a stop reaches shows that are paused" {
+  with_link(200, [news, jazz, folk], () => {
+    worker = start_worker()
+    wait_until(15s)
+    worker.signal(:term)
+    expect worker.wait_for_exit(500ms) == 143 and worker.stdout() == "" and not has_drafts()
   })
 }

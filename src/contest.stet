@@ -20,7 +20,7 @@ pub type ContestState {
 pub shared port Contest = ContestState {
   enter,
   leave,
-  call_mirror,
+  wait_to_retry,
   mirror_call,
   add_piece,
   start_timing,
@@ -45,6 +45,15 @@ fn ContestState.leave(edit self, source: Source) {
   @update_line()
 }
 
+fn ContestState.wait_to_retry(edit self, source: Source) {
+  @call_mirror()
+  @leave(source)
+  if @transferring.is_empty() { @standing = @standing.after_break() }
+
+  // A try that brought no audio, or a whole copy that was no good, says nothing about the next.
+  @paces.retain((server, pace) => server != source or (pace.received > 0 and pace.missing > 0))
+}
+
 fn ContestState.update_line(self) {
   demand = Demand { transfers: u8(@transferring.size), is_behind: @standing.pauses_later }
   turns.set_demand(@rank, demand)
@@ -66,6 +75,7 @@ fn ContestState.mirror_call(self) -> tasks.Notify? {
 fn ContestState.add_piece(edit self, source: Source, size: Size, missing: Size) {
   edit pace = @paces.get_or_insert(source, Pace {})
   pace = Pace { ..pace, received: pace.received + size, missing }
+  @set_standing(@standing.after_audio())
 }
 
 fn ContestState.start_timing(edit self, source: Source) { @timed_until[source] = Clock.monotonic() }
@@ -98,14 +108,19 @@ fn ContestState.end_window(edit self, slot: Slot) {
     @call_mirror()
   }
 
-  next = @standing.after(reading)
+  next = @standing.after_window(reading)
   if next.pauses_later and not @standing.pauses_later {
     slot.log("it's behind, so any later shows will pause")
   } else if @standing.pauses_later and not next.pauses_later {
-    slot.log("it's no use holding later shows back, so they will go on")
+    slot.log("later shows can go on again")
   }
 
-  @standing = next
+  @set_standing(next)
+}
+
+fn ContestState.set_standing(edit self, standing: Standing) {
+  if standing == @standing { return }
+  @standing = standing
   @update_line()
 }
 

@@ -62,8 +62,7 @@ fn Lane.keep_trying(edit self) -> Intact? {
       // After a failed write or sync, the draft may read back well and still not be on the disk.
       if e is Corrupt(_) | io.Error(_) { @can_resume = false }
       @note_failure("{e}")
-      Contest.call_mirror()
-      Contest.leave(@source)
+      Contest.wait_to_retry(@source)
 
       delay = pacing.retry_delay(@failures, @job.slot.cutoff - Clock.now())
       if tasks.sleep(delay) is not :woke { return none }

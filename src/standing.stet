@@ -14,14 +14,27 @@ fn Reading.makes_cutoff(self) -> Bool { @paces.any(pace => pace.ends_within(@tim
 pub table Standing | pauses_later: Bool {
   on_course        | false  // or silent
   behind           | true
+  retrying         | false  // it was behind when its transfers failed, and has had no audio since
+  resumed          | true   // its audio is arriving again, and it hasn't been judged since
   given_up         | false  // it was silent or too slow even with later shows paused
 }
 
 // A show stays behind even if it's then on course, since that may be thanks to the pause.
-pub fn Standing.after(self, reading: Reading) -> Standing {
+pub fn Standing.after_window(self, reading: Reading) -> Standing {
   match self {
     :on_course if reading.is_stalled() and not reading.is_silent() => :behind
-    :behind if not reading.makes_cutoff() => :given_up
-    :on_course | :behind | :given_up => self
+    :behind | :resumed if not reading.makes_cutoff() => :given_up
+    :resumed => if reading.is_stalled() { :behind } else { :on_course }
+    :on_course | :behind | :retrying | :given_up => self
   }
+}
+
+// For when both servers are waiting to retry. Tries that only fail mustn't pause later shows, but
+// waiting a window after each break would lose a show whose transfers keep breaking.
+pub fn Standing.after_break(self) -> Standing {
+  if @pauses_later { :retrying } else { self }
+}
+
+pub fn Standing.after_audio(self) -> Standing {
+  if self is :retrying { :resumed } else { self }
 }

@@ -127,6 +127,59 @@ test "they go on when the show that's behind falls silent" {
   })
 }
 
+test "they go on while the show that's behind waits to retry, and tries that fail don't stop them" {
+  with_link(200, [news, jazz, folk], () => {
+    _ = start_worker()
+    wait_until(15s)
+    set_servers(news, :not_found)
+    wait_until(59s)
+    expect spans_of(jazz) == ["0-10", "15-"]
+  })
+}
+
+test "a show whose transfers keep breaking has the line whenever its audio arrives" {
+  with_link(200, [news, jazz, folk], () => {
+    set_servers(news, :not_found)
+    _ = start_worker()
+    for second in 0..56 by 4 {
+      wait_until(1s * second + 500ms)
+      Link.set_service("primary", news, :sends(wide))
+      wait_until(1s * second + 3900ms)
+      Link.set_service("primary", news, :not_found)
+    }
+
+    expect news.has_episode()
+  })
+}
+
+test "a show that comes back on course after a retry stops pausing the others" {
+  long_news = Show { ..news, size: 10_000, cutoff: 240 }
+  with_link(wide, [long_news, jazz], () => {
+    set_servers(long_news, :sends(60))
+    set_servers(jazz, :sends(100))
+    _ = start_worker()
+    wait_until(15s)
+    set_servers(long_news, :not_found)
+    wait_until(17s)
+    set_servers(long_news, :sends(200))
+    wait_until(59s)
+    expect spans_of(jazz) == ["0-10", "15-18", "23-"]
+  })
+}
+
+test "a try that brought no audio doesn't make the next one look slow" {
+  with_link(wide, [news, jazz], () => {
+    set_servers(news, :sends(0))
+    set_servers(jazz, :sends(200))
+    worker = start_worker()
+    wait_until(9s)
+    set_servers(news, :not_found)
+    wait_until(10s)
+    set_servers(news, :sends(200))
+    expect worker.wait_for_exit(1m) == 0 and news.has_episode() and spans_of(jazz) == ["0-40"]
+  })
+}
+
 test "a stop reaches shows that are paused" {
   with_link(200, [news, jazz, folk], () => {
     worker = start_worker()

@@ -5,7 +5,7 @@ import ./pacing { Pace }
 import ./schedule { Slot }
 import ./spool { Source }
 import ./standing { Reading, Standing }
-import ./turns
+import ./turns { Turns }
 
 pub type ContestState {
   rank: Size,
@@ -15,6 +15,7 @@ pub type ContestState {
   paces: Map<Source, Pace> = Map(),                 // in this window
   timed_until: Map<Source, MonotonicTime> = Map(),  // for each transfer that's running
   standing: Standing = :on_course,
+  steady_since: Reading? = none,  // what began the last pause, while every window since is like it
 }
 
 pub shared port Contest = ContestState {
@@ -102,15 +103,17 @@ fn ContestState.count_time(edit self) {
 // Ends the window for both servers, so that they're judged over the same stretch of time.
 fn ContestState.end_window(edit self, slot: Slot) {
   paces = replace(edit @paces, Map()).values()
-  reading = Reading { paces, time_left: slot.cutoff - Clock.now() }
+  reading = Reading { paces, time_left: slot.cutoff - Clock.now(), rivals: Turns.rivals(@rank) }
   if not @is_mirror_called and reading.is_stalled() {
     slot.log("the primary has stalled, so the mirror is starting too")
     @call_mirror()
   }
 
-  next = @standing.after_window(reading)
+  if @steady_since is some(before) and not reading.is_like(before) { @steady_since = none }
+  next = @standing.after_window(reading, is_steady: @steady_since is not none)
   if next.pauses_later and not @standing.pauses_later {
     slot.log("it's behind, so any later shows will pause")
+    @steady_since = reading
   } else if @standing.pauses_later and not next.pauses_later {
     slot.log("later shows can go on again")
   }

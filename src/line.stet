@@ -84,3 +84,18 @@ pub fn Line.front(self) -> List<Int> {
 
   ranks
 }
+
+// How many transfers of other slots share the line with a slot that has its turn.
+pub data Rivals { earlier: Size = 0, later: Size = 0 }
+
+pub fn Line.rivals(self, rank: Size) -> Rivals {
+  var rivals = Rivals {}
+  for other in @front().first_items(@places) {
+    demand = @demands[other]
+    if other < rank { rivals.earlier += demand.transfers }
+    if other > rank { rivals.later += demand.transfers }
+    if demand.pauses_later() { break }
+  }
+
+  rivals
+}

@@ -19,6 +19,18 @@ test "the most urgent slots have the turns, and any slot whose turn changes is a
 
     for rank in 0..6 {
       expect line.has_turn(rank) == most_urgent.first_items(places).has(rank)
+      if line.has_turn(rank) {
+        turns = most_urgent.first_items(places)
+        expect line.rivals(rank) == Rivals {
+          earlier: turns
+            .filter(other => other < rank)
+            .sum(other => Int(line.demands[other].transfers)),
+          later: turns
+            .filter(other => other > rank)
+            .sum(other => Int(line.demands[other].transfers)),
+        }
+      }
+
       if waiting.has(rank) and line.has_turn(rank) != earlier.has_turn(rank) {
         expect line.front().has(rank)
       }

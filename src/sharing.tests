@@ -17,8 +17,15 @@ fn shows_for_tomorrow(count: Int) -> List<Show> {
 
 type Lasting = all_well | bad_server(is_primary: Bool, is_silent: Bool)
 
-// What goes wrong for the first few seconds.
-type Passing = news_unpublished | later_shows_unpublished
+type Percent = Int where 0 <= it <= 100
+
+// What goes wrong for a few seconds. A percentage is of the line's usual speed.
+type Passing =
+  | news_unpublished
+  | later_shows_unpublished
+  | slow_servers(from: Spell, percent: Percent)
+  | thinner_line(from: Spell, percent: Percent)
+  | earlier_show
 
 test "a show that could easily arrive alone isn't lost to later ones" (
   speed: Speed,
@@ -31,18 +38,34 @@ test "a show that could easily arrive alone isn't lost to later ones" (
   set_time_limit(120s)
 
   // Once the spell is over, the line could carry the news twice, with half a minute to spare.
-  news = Show { name: "news", size: speed * (time_left - 30) / 2, cutoff: spell + time_left }
+  from = if passing is :slow_servers(second, _) | :thinner_line(second, _) { second } else { 0 }
+  news = Show { name: "news", size: speed * (time_left - 30) / 2, cutoff: from + spell + time_left }
   later = shows_for_tomorrow(later_count)
-  with_link(speed, [news] + later, () => {
-    match passing {
-      :news_unpublished => set_servers(news, :not_found)
-      :later_shows_unpublished => for show in later { set_servers(show, :not_found) }
+  var shows = [news] + later
+  if passing is :earlier_show {
+    shows.push(Show {
+      name: "earlier",
+      size: 1 + speed * spell / shows.size / 2,
+      cutoff: news.cutoff - 1,
+    })
+  }
+
+  with_link(speed, shows, () => {
+    if passing is :news_unpublished { set_servers(news, :not_found) }
+    if passing is :later_shows_unpublished {
+      for show in later { set_servers(show, :not_found) }
     }
 
     spoil(news, lasting)
-    _ = start_worker("--max-shows {1 + later_count}")
+    _ = start_worker("--max-shows {shows.size}")
+    wait(1s * from)
+    if passing is :slow_servers(_, percent) { set_servers(news, :sends(speed * percent / 100)) }
+    if passing is :thinner_line(_, percent) { Link.set_speed(speed * percent / 100) }
+    spoil(news, lasting)
+
     wait(1s * spell)
-    for show in [news] + later { set_servers(show, :sends(wide)) }
+    Link.set_speed(speed)
+    for show in shows { set_servers(show, :sends(wide)) }
     spoil(news, lasting)
 
     wait_until(1s * news.cutoff)

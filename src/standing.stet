@@ -1,8 +1,9 @@
 // The rule for when a show is behind, so that later ones pause for it.
+import ./line { Rivals }
 import ./pacing { Pace }
 
 // What a show's transfers did in one window. There's a pace for each server that was tried.
-pub data Reading { paces: List<Pace>, time_left: Duration }
+pub data Reading { paces: List<Pace>, time_left: Duration, rivals: Rivals }
 
 fn Reading.is_silent(self) -> Bool { @paces.all(pace => pace.received == 0) }
 
@@ -10,6 +11,32 @@ fn Reading.is_silent(self) -> Bool { @paces.all(pace => pace.received == 0) }
 pub fn Reading.is_stalled(self) -> Bool { @paces.all(pace => pace.is_stalled(@time_left)) }
 
 fn Reading.makes_cutoff(self) -> Bool { @paces.any(pace => pace.ends_within(@time_left)) }
+
+// Whether it would make its cutoff if the line is what's slow, and the later shows' share of it
+// went equally to the other transfers.
+fn Reading.might_be_saved(self) -> Bool {
+  if @is_silent() { return false }
+  others = @rivals.earlier + @paces.count(pace => pace.received > 0)
+  time = @time_left * (others + @rivals.later) / others
+  @paces.any(pace => pace.ends_within(time))
+}
+
+// Whether the best speed is within an eighth of what it was, and no earlier show has made room.
+pub fn Reading.is_like(self, before: Reading) -> Bool {
+  (@speed() - before.speed()).abs() <= before.speed() / 8.0
+    and @rivals.earlier >= before.rivals.earlier
+}
+
+fn Reading.speed(self) -> F64 {
+  var best = 0.0
+  for pace in @paces {
+    if pace.elapsed > 0s {
+      best = max(best, F64(pace.received) / pace.elapsed.float_seconds())
+    }
+  }
+
+  best
+}
 
 pub table Standing | pauses_later: Bool {
   on_course        | false  // or silent
@@ -20,11 +47,15 @@ pub table Standing | pauses_later: Bool {
 }
 
 // A show stays behind even if it's then on course, since that may be thanks to the pause.
-pub fn Standing.after_window(self, reading: Reading) -> Standing {
+//
+// One that was given up gets another pause when that might save it. But not if it `is_steady`: if
+// its speed was the same before, during and since its last pause, the servers are what's slow.
+pub fn Standing.after_window(self, reading: Reading, is_steady: Bool) -> Standing {
   match self {
     :on_course if reading.is_stalled() and not reading.is_silent() => :behind
     :behind | :resumed if not reading.makes_cutoff() => :given_up
     :resumed => if reading.is_stalled() { :behind } else { :on_course }
+    :given_up if reading.is_stalled() and reading.might_be_saved() and not is_steady => :behind
     :on_course | :behind | :retrying | :given_up => self
   }
 }

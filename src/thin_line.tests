@@ -180,6 +180,35 @@ test "a try that brought no audio doesn't make the next one look slow" {
   })
 }
 
+test "a show that was given up has the line again once it could be saved" {
+  late_news = Show { ..news, size: 4500, cutoff: 70 }
+
+  // The line dips just while the pause is being tried. At 100, the news's pace is the same then as
+  // after the others go on.
+  speed = each(0, 40, 100, 120)
+  with_link(200, [late_news, jazz, folk], () => {
+    worker = start_worker()
+    wait_until(10_100ms)
+    Link.set_speed(speed)
+    wait_until(20_100ms)
+    Link.set_speed(200)
+    wait_until(69s)
+    expect late_news.has_episode() and spans_of(jazz)[..2] == ["0-10", "20-30"]
+    expect worker.stderr().count("{late_news.slot()}: it's behind") == 2
+  })
+}
+
+test "a show that was given up has the line again once a more urgent one is done" {
+  first = Show { name: "first", size: 1300, cutoff: 69 }
+  late_news = Show { ..news, size: 4900, cutoff: 70 }
+  with_link(200, [first, late_news, jazz], () => {
+    _ = start_worker()
+    wait_until(69s)
+    expect first.has_episode() and late_news.has_episode()
+    expect spans_of(jazz)[..2] == ["0-10", "20-30"]
+  })
+}
+
 test "a stop reaches shows that are paused" {
   with_link(200, [news, jazz, folk], () => {
     worker = start_worker()

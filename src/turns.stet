@@ -2,7 +2,7 @@
 import tasks
 import ./line { Demand, Line }
 
-pub shared port Turns = Line { set_demand, has_turn, front }
+pub shared port Turns = Line { set_demand, has_turn, front, rivals }
 
 // Each slot waits on a key derived from this one, so that a change wakes only a few of them.
 const turn_changed = tasks.Notify.new()

@@ -1,4 +1,4 @@
-// The two promises about sharing the line, on drawn schedules. They say nothing of how it's done.
+// The promises about sharing the line, on drawn schedules. They say nothing of how it's done.
 import server/scenarios { wait }
 import ./fake_link { Link, LinkState, Show, set_servers, wide, with_link }
 import ./station { start_worker, wait_until }
@@ -77,6 +77,30 @@ fn spoil(show: Show, lasting: Lasting) {
   :bad_server(is_primary, is_silent) = lasting else return
   server = if is_primary { "primary" } else { "mirror" }
   Link.set_service(server, show, if is_silent { :silent } else { :not_found })
+}
+
+// This is the limit that README.md gives, with a second to spare.
+test "a show is safe if the line could carry it twice after one window" (
+  speed: Speed,
+  time_left: TimeLeft,
+  later_count: LaterShows,
+  later_published: Spell,
+) {
+  set_time_limit(120s)
+  news = Show { name: "news", size: speed * (time_left - 11) / 2, cutoff: time_left }
+  later = shows_for_tomorrow(later_count)
+  with_link(speed, [news] + later, () => {
+    for show in later {
+      set_servers(show, if later_published > 0 { :not_found } else { :sends(wide) })
+    }
+
+    _ = start_worker("--max-shows {1 + later_count}")
+    wait(1s * later_published)
+    for show in later { set_servers(show, :sends(wide)) }
+
+    wait_until(1s * news.cutoff)
+    expect news.has_episode()
+  })
 }
 
 type Doom = slow_servers | thin_line | goes_silent | is_withdrawn

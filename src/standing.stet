@@ -51,6 +51,21 @@ pub table Standing | pauses_later: Bool {
 // One that was given up gets another pause when that might save it. But not if it `is_steady`: if
 // its speed was the same before, during and since its last pause, the servers are what's slow.
 pub fn Standing.after_window(self, reading: Reading, is_steady: Bool) -> Standing {
+  // Audio that's arriving too slowly starts a pause, and nothing else does.
+  claim if self is :on_course {
+    result.pauses_later == (is_arriving(reading) and not would_end(reading, 2))
+  }
+
+  claim if result.pauses_later and not @pauses_later {
+    is_arriving(reading) and not would_end(reading, 2)
+  }
+
+  // A pause goes on just as long as the show would make its cutoff.
+  claim if self is :behind { result.pauses_later == would_end(reading, 1) }
+
+  // Later shows never wait a second window for one that's silent or can't make it.
+  claim if @pauses_later and result.pauses_later { would_end(reading, 1) }
+
   match self {
     :on_course if reading.is_stalled() and not reading.is_silent() => :behind
     :behind | :resumed if not reading.makes_cutoff() => :given_up
@@ -68,4 +83,16 @@ pub fn Standing.after_break(self) -> Standing {
 
 pub fn Standing.after_audio(self) -> Standing {
   if self is :retrying { :resumed } else { self }
+}
+
+spec fn is_arriving(reading: Reading) -> Bool {
+  any pace in reading.paces { pace.received > 0 }
+}
+
+// Whether some server would send the rest this many times over by the cutoff.
+spec fn would_end(reading: Reading, times: Int) -> Bool {
+  any pace in reading.paces {
+    pace.received > 0
+      and pace.missing * pace.elapsed.ms() * times <= pace.received * reading.time_left.ms()
+  }
 }

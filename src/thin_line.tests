@@ -84,6 +84,16 @@ test "they pause even if the mirror was called before the news was published" {
   })
 }
 
+test "a show that needs nearly half of its time can still be lost, as README.md says" {
+  (seconds, has_company, is_saved) = each((28, true, true), (29, true, false), (29, false, true))
+  close = Show { ..news, size: 200 * seconds }
+  with_link(200, if has_company { [close, jazz, folk] } else { [close] }, () => {
+    _ = start_worker()
+    wait_until(61s)
+    expect close.has_episode() == is_saved and close.has_repeat() != is_saved
+  })
+}
+
 test "they pause when the news comes from just one of its servers" {
   (server, service) =
     each(("primary", Service.not_found), ("primary", :silent), ("mirror", :silent))

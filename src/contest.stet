@@ -15,7 +15,7 @@ pub type ContestState {
   paces: Map<Source, Pace> = Map(),                 // in this window
   timed_until: Map<Source, MonotonicTime> = Map(),  // for each transfer that's running
   standing: Standing = :on_course,
-  steady_since: Reading? = none,  // what began the last pause, while every window since is like it
+  steady_since: Reading? = none,  // what began a repeated pause, until a window is unlike it
 }
 
 pub shared port Contest = ContestState {
@@ -113,7 +113,9 @@ fn ContestState.end_window(edit self, slot: Slot) {
   next = @standing.after_window(reading, is_steady: @steady_since is not none)
   if next.pauses_later and not @standing.pauses_later {
     slot.log("it's behind, so any later shows will pause")
-    @steady_since = reading
+
+    // A dip in the line can make one pause look useless, so it takes a second to blame the servers.
+    if @standing is :given_up { @steady_since = reading }
   } else if @standing.pauses_later and not next.pauses_later {
     slot.log("later shows can go on again")
   }

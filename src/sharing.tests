@@ -133,8 +133,10 @@ test "a show that can't be saved costs a later one little of the line" (
     wait_until(1s * (time_left + 1))
     expect news.has_repeat()
 
-    // Each window is ten seconds, and silence that begins in one takes another to notice.
+    // A window is ten seconds. It takes a second one to notice silence that began in the first, or
+    // to be sure of a show that the later one's share of the line would save.
+    windows = if doom is :goes_silent or (doom is :slow_servers and overrun < 150) { 2 } else { 1 }
     downloading = Link.transfers_of(later[0]).sum(one => (one.ended else time_left) - one.began)
-    expect time_left - downloading <= if doom is :goes_silent { 20 } else { 10 }
+    expect time_left - downloading <= 10 * windows
   })
 }

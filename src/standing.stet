@@ -49,7 +49,7 @@ pub table Standing | pauses_later: Bool {
 // A show stays behind even if it's then on course, since that may be thanks to the pause.
 //
 // One that was given up gets another pause when that might save it. But not if it `is_steady`: if
-// its speed was the same before, during and since its last pause, the servers are what's slow.
+// its speed was the same before, during and since a repeated pause, the servers are what's slow.
 pub fn Standing.after_window(self, reading: Reading, is_steady: Bool) -> Standing {
   // Audio that's arriving too slowly starts a pause, and nothing else does.
   claim if self is :on_course {

@@ -208,6 +208,32 @@ test "a show that was given up has the line again once it could be saved" {
   })
 }
 
+test "a dip that makes the pause look as if it changed nothing doesn't lose the show" {
+  small_news = Show { name: "news", size: 935, cutoff: 103 }
+  with_link(34, [small_news, jazz, folk, Show { ..folk, name: "soul" }], () => {
+    Link.set_service("mirror", small_news, :not_found)
+    _ = start_worker("--max-shows 4")
+    wait_until(10s)
+    Link.set_speed(1)
+    wait_until(18s)
+    Link.set_speed(34)
+    wait_until(102s)
+    expect small_news.has_episode()
+  })
+}
+
+test "a show whose servers are only a little too slow gets two pauses, and no more" {
+  long_news = Show { ..news, size: 7000 }
+  second = Show { name: "second", size: 4000, cutoff: 65 }
+  with_link(wide, [long_news, second], () => {
+    for show in [long_news, second] { set_servers(show, :sends(100)) }
+    expect start_worker().wait_for_exit(61s) == 0
+      and long_news.has_repeat()
+      and second.has_episode()
+    expect spans_of(second) == ["0-10", "20-30", "37-58"]
+  })
+}
+
 test "a show that was given up has the line again once a more urgent one is done" {
   first = Show { name: "first", size: 1300, cutoff: 69 }
   late_news = Show { ..news, size: 4900, cutoff: 70 }

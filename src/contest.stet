@@ -46,10 +46,10 @@ fn ContestState.leave(edit self, source: Source) {
   @update_line()
 }
 
-fn ContestState.wait_to_retry(edit self, source: Source) {
+fn ContestState.wait_to_retry(edit self, slot: Slot, source: Source) {
   @call_mirror()
   @leave(source)
-  if @transferring.is_empty() { @standing = @standing.after_break() }
+  if @transferring.is_empty() { @set_standing(slot, @standing.after_break()) }
 
   // A try that brought no audio, or a whole copy that was no good, says nothing about the next.
   @paces.retain((server, pace) => server != source or (pace.received > 0 and pace.missing > 0))
@@ -73,10 +73,10 @@ fn ContestState.mirror_call(self) -> tasks.Notify? {
   if @is_mirror_called { none } else { @mirror_called }
 }
 
-fn ContestState.add_piece(edit self, source: Source, size: Size, missing: Size) {
+fn ContestState.add_piece(edit self, slot: Slot, source: Source, size: Size, missing: Size) {
   edit pace = @paces.get_or_insert(source, Pace {})
   pace = Pace { ..pace, received: pace.received + size, missing }
-  @set_standing(@standing.after_audio())
+  @set_standing(slot, @standing.after_audio())
 }
 
 fn ContestState.start_timing(edit self, source: Source) { @timed_until[source] = Clock.monotonic() }
@@ -111,21 +111,22 @@ fn ContestState.end_window(edit self, slot: Slot) {
 
   if @steady_since is some(before) and not reading.is_like(before) { @steady_since = none }
   next = @standing.after_window(reading, is_steady: @steady_since is not none)
-  if next.pauses_later and not @standing.pauses_later {
-    slot.log("it's behind, so any later shows will pause")
 
-    // A dip in the line can make one pause look useless, so it takes a second to blame the servers.
-    if @standing is :given_up { @steady_since = reading }
-  } else if @standing.pauses_later and not next.pauses_later {
-    slot.log("later shows can go on again")
-  }
-
-  @set_standing(next)
+  // A dip in the line can make one pause look useless, so it takes a second to blame the servers.
+  if @standing is :given_up and next is :behind { @steady_since = reading }
+  @set_standing(slot, next)
 }
 
-fn ContestState.set_standing(edit self, standing: Standing) {
-  if standing == @standing { return }
-  @standing = standing
+fn ContestState.set_standing(edit self, slot: Slot, next: Standing) {
+  was_pausing = replace(edit @standing, next).pauses_later
+  if next.pauses_later == was_pausing { return }
+
+  if was_pausing {
+    slot.log("later shows can go on again")
+  } else {
+    slot.log("it's behind, so any later shows will pause")
+  }
+
   @update_line()
 }
 

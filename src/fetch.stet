@@ -62,7 +62,7 @@ fn Lane.keep_trying(edit self) -> Intact? {
       // After a failed write or sync, the draft may read back well and still not be on the disk.
       if e is Corrupt(_) | io.Error(_) { @can_resume = false }
       @note_failure("{e}")
-      Contest.wait_to_retry(@source)
+      Contest.wait_to_retry(@job.slot, @source)
 
       delay = pacing.retry_delay(@failures, @job.slot.cutoff - Clock.now())
       if tasks.sleep(delay) is not :woke { return none }
@@ -95,7 +95,7 @@ fn Lane.transfer(edit self) -> Manifest {
   manifest = @server.manifest(@job.slot)
   audio = @draft.open()
   @server.download(@job.slot, manifest, audio, (piece_size, held) => {
-    Contest.add_piece(@source, piece_size, manifest.size - held)
+    Contest.add_piece(@job.slot, @source, piece_size, manifest.size - held)
     if held > @furthest { (@furthest, @failures) = (held, 0) }
   })
 

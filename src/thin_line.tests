@@ -167,13 +167,16 @@ test "a show that comes back on course after a retry stops pausing the others" {
   with_link(wide, [long_news, jazz], () => {
     set_servers(long_news, :sends(60))
     set_servers(jazz, :sends(100))
-    _ = start_worker()
+    worker = start_worker()
     wait_until(15s)
     set_servers(long_news, :not_found)
     wait_until(17s)
     set_servers(long_news, :sends(200))
     wait_until(59s)
     expect spans_of(jazz) == ["0-10", "15-18", "23-"]
+    for message in ["it's behind", "later shows can go on"] {
+      expect worker.stderr().count("{long_news.slot()}: {message}") == 2
+    }
   })
 }
 

@@ -1,14 +1,7 @@
 # Notes
 
 ## Open questions
-- **What if a show misses its cutoff and no repeat is intact?** The cutoff stays firm, so the slot
-  gets no download. The worker logs that and tries the repeats every 10 seconds until airtime, and
-  then leaves the slot empty and exits with 1 at the end. The station might prefer a late show to
-  dead air.
-- **Who says what an intact episode is?** The manifest of the server that sent it, since a schedule
-  is often written before its episodes exist. Audio that was already bad when its manifest was made
-  isn't caught.
-- **Do distributors need a sign-in?** The spec names none, so none is sent.
+None.
 
 ## Rules that must always hold
 1. Once a slot has its show or its repeat, nothing replaces it: not a late download, a restart or a
@@ -19,8 +12,15 @@
 5. One bad server doesn't cost us the show. The mirror starts when the primary stalls or fails, and
    both are retried until the cutoff.
 6. Stopping the worker loses no decision, and leaves no half-finished file behind.
+7. A show that could easily have arrived in time on its own never gets a repeat because later shows
+   were using the line. README.md says how close is too close.
+8. A show that can't be saved doesn't keep the later ones paused until its cutoff.
 
 ## Other rules
+- The cutoff stays firm even if no repeat is intact. The worker logs that and tries the repeats
+  every 10 seconds until airtime, and then leaves the slot empty.
+- The manifest of the server that sent an episode says what's intact, so audio that was already bad
+  when its manifest was made isn't caught. No sign-in is sent to distributors.
 - A slot is its show and its airtime, to the second. Changing its episode or the cutoff doesn't
   reopen a decision, but changing its airtime makes a new slot.
 - Names of shows and episodes are lower-case letters, digits and hyphens. Each show needs at least
@@ -29,12 +29,17 @@
 - Slots with the same airtime are as urgent as their order in the schedule.
 - A download counts only if it has been verified and synced before the cutoff.
 - A show that's waiting to retry lends its place to a later one. When it takes the place back, the
-  latest show pauses, and resumes afterward. Shows that download together share the bandwidth, so
-  on a thin line use `--max-shows 1`.
+  latest show pauses, and resumes afterward.
 - A stalled show keeps its place while either of its transfers is open. A transfer fails after
   three times `--stall` of silence.
-- Near the cutoff, the primary's pace is judged after a quarter of the time left, if that's less
-  than `--stall`, but never after less than half a second.
+- A pace counts only the time that its server's transfers have run. That leaves out waiting in line,
+  waiting to retry, and a try that failed with no audio.
+- A show that's behind stays so even if its pace recovers, since the pause may be why. Later shows
+  go on as soon as its transfers end, without waiting for its audio to be verified.
+- If a show was behind when it had to retry, later shows pause again as soon as its audio arrives,
+  and go on if its next window finds it on course.
+- The start and the end of a pause are logged even if there's no later show, but not the end that
+  comes with a decision.
 - Once the mirror has been called for a slot, both servers are tried until it's decided.
 - Every failure is retried, even a 404 or a redirect, which isn't followed. The wait doubles from a
   second to a minute, starts over when a try gets further than any before it, and is cut to a

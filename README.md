@@ -36,10 +36,11 @@ the repeat's file. Trouble is logged on standard error.
 |-|-|-|
 | `--cutoff` | `10m` | How long before airtime a missing show gets a repeat |
 | `--max-shows` | `3` | How many shows download at once. A show's primary and mirror count as one |
-| `--stall` | `10s` | How long the primary is watched before its pace is judged |
+| `--stall` | `10s` | The window: how long a transfer is watched before its pace is judged |
 
-The primary has **stalled** if it sent no audio in that time, or if at that pace the rest would take
-more than half of the time left to the cutoff.
+The primary has **stalled** if it sent no audio in a window, or if at that pace the rest would take
+more than half of the time left to the cutoff. Near the cutoff, the window shrinks to a quarter of
+the time left, but never below half a second.
 
 Playout airs `spool/ready/SLOT/audio`, where SLOT is the airtime in UTC and the show, as printed
 above. `decision.json` beside it says what that is. **That folder is the record of the decision,**
@@ -48,6 +49,25 @@ so leave it there until the slot has aired and left the schedule.
 The worker exits with 0 once every slot has audio, 1 if some slot couldn't be given any, and 2 if it
 can't start. SIGTERM, SIGINT or SIGHUP cancels the transfers and removes their partial files, and
 the worker then ends by that signal. Run it again to carry on, or to take up a changed schedule.
+
+## On a thin line
+A show is **behind** when its audio is arriving, from either server, but neither is fast enough by
+the stall rule's measure. Less urgent shows then pause, and keep what they have, unless their server
+can't resume. The pause is logged on standard error:
+
+    2030-03-02T010000Z_jazz-hour: it's behind, so any later shows will pause
+
+They go on once the show is decided, or is waiting to retry on both servers. They also go on after a
+whole window in which it was silent, or would have missed its cutoff even with them paused. They
+pause again if their share of the line might then save it, but not once a second pause has made no
+difference to its speed, for as long as that speed stays the same and no earlier show finishes.
+
+**The limit.** It takes a window to notice that a show is behind, and its own mirror then takes half
+of the line. So on a steady line, the most urgent show is safe if the line could carry it *twice* in
+the time that's left after one window. With a minute to its cutoff, that's a show that needs under
+25 seconds of the line. A closer one can still be lost: beside two later shows, one that needs 29
+seconds gets a repeat, though alone it would arrive. If the line or a server has a slow spell, allow
+three windows from its end, and not one. All this supposes that transfers get equal shares.
 
 ## The distributor's servers
 The primary and the mirror have the same two routes, so a static file server can be either.
@@ -66,8 +86,11 @@ The primary and the mirror have the same two routes, so a static file server can
 - A repeat is copied only after the clock has shown that the cutoff has come. Anything else is
   handed over only if the last look at the clock was before the cutoff.
 - Slots are sorted by airtime. Of those that want a turn, a later one never has it while an earlier
-  one waits, and the places are all used and never exceeded. That transfers really start and pause
-  with their turns is only tested.
+  one waits, or beside an earlier one that's behind. The places are never exceeded, and are all used
+  unless a show is behind. That transfers really start and pause with their turns is only tested.
+- Given a window's paces, a show that was on course falls behind exactly if its audio is arriving
+  too slowly, and one that was behind stays so exactly if it would make its cutoff at one of those
+  paces. Pausing again, for a show that was given up or had to retry, is only tested.
 - A pace that isn't called a stall would finish by the cutoff. The wait before a retry is from a
   second to a minute, and ends before the cutoff unless that's a second away or less. Measuring the
   pace, and acting on either answer, is only tested.
@@ -75,6 +98,7 @@ The primary and the mirror have the same two routes, so a static file server can
 ## What's only tested
 The rest is tested by running the real program against fake servers on a simulated clock and disk:
 that each slot does get its show or its repeat on time; the mirror, retries and resuming;
-stopping; and that decisions and audio survive kills, power cuts and a failing disk.
-test/real_servers.py adds real sockets, a 300 MB show and a schedule of 1,000 slots. No test uses
-https.
+stopping; and that decisions and audio survive kills, power cuts and a failing disk. So is the limit
+above, and that a show that can't be saved soon lets the others go on, with drawn schedules on a
+shared line. test/real_servers.py adds real sockets, a 300 MB show and a schedule of 1,000 slots, and
+slow/thin_line.py, which is run by hand, a thin line in real time. No test uses https.

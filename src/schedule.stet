@@ -65,13 +65,40 @@ pub Mistake is Shown {
 
 // Returns the slots with the earliest airtime first. Ties keep the schedule's order.
 pub fn Schedule.slots_by_airtime(self, cutoff_lead: Duration) -> List<Slot> {
+  // The slots are the schedule's, with none added or left out.
   claim if succeeds { result.size == @slots.size }
+  claim if succeeds {
+    every airing in @slots {
+      any slot in result { @gives(airing, cutoff_lead, slot) }
+    }
+  }
+
+  claim if succeeds {
+    every slot in result {
+      any airing in @slots { @gives(airing, cutoff_lead, slot) }
+    }
+  }
+
   claim if succeeds {
     every at in 1..result.size { result[at - 1].airtime <= result[at].airtime }
   }
 
+  // Of two slots with the same airtime, the one that's listed first comes first.
+  claim if succeeds {
+    every later in 0..result.size {
+      every earlier in 0..later {
+        if result[earlier].airtime == result[later].airtime {
+          @lists_before(result[earlier], result[later], cutoff_lead)
+        }
+      }
+    }
+  }
+
   var slots = List<Slot>(), names = Set<Text>()
-  for airing in @slots {
+  for at, airing in @slots {
+    invariant slots.size == at
+    invariant every done in 0..at { @gives(@slots[done], cutoff_lead, slots[done]) }
+
     slot = @slot_for(airing, cutoff_lead)
     if not names.add(slot.name()) { fail Mistake.listed_twice(slot.name()) }
     slots.push(slot)
@@ -79,6 +106,25 @@ pub fn Schedule.slots_by_airtime(self, cutoff_lead: Duration) -> List<Slot> {
 
   slots.sort_by(slot => slot.airtime)
   slots
+}
+
+// Whether the slot is this airing, with its own show's servers and repeats.
+spec fn Schedule.gives(self, airing: Airing, cutoff_lead: Duration, slot: Slot) -> Bool {
+  slot.show == airing.show
+    and slot.episode == airing.episode
+    and slot.airtime == airing.airtime
+    and slot.cutoff == airing.airtime - cutoff_lead
+    and @shows.get(airing.show) is some(show)
+    and identical(site_at(show.primary), some(slot.primary))
+    and identical(site_at(show.mirror), some(slot.mirror))
+    and slot.repeats == show.repeats
+}
+
+spec fn Schedule.lists_before(self, first: Slot, second: Slot, cutoff_lead: Duration) -> Bool {
+  any at, airing in @slots {
+    @gives(airing, cutoff_lead, second)
+      and any before in 0..at { @gives(@slots[before], cutoff_lead, first) }
+  }
 }
 
 fn Schedule.slot_for(self, airing: Airing, cutoff_lead: Duration) -> Slot {
@@ -95,5 +141,7 @@ fn Schedule.slot_for(self, airing: Airing, cutoff_lead: Duration) -> Slot {
 }
 
 fn site_at(address: Setting) -> web.Site? {
+  claim if result is some(site) { settings.parse_url(address) is some(url) and site.is_at(url) }
+
   web.site(try settings.parse_url(address)) catch _ { none }
 }

@@ -26,17 +26,19 @@ fn with_schedule(text: Str, scene: fn()) {
 }
 
 // Each row makes one mistake in the valid schedule.
-table Slip        | right: Str       | wrong: Str           | complaint: Str {
-  unknown_show    | `"show": "jazz"` | `"show": "folk"`     | "folk has a slot, but isn't"
-  same_instant    | "12:00:00+01:00" | "11:00:00+01:00"     | "is listed twice"
-  no_time_zone    | "10:00:00Z"      | "10:00:00"           | "airtime must be a date"
-  path_as_episode | `"episode": "2"` | `"episode": "../2"`  | "must be lower-case letters"
-  not_http        | "http://mirror"  | "ftp://mirror"       | "must be http or https URLs"
-  no_scheme       | "http://primary" | "primary"            | "must be http or https URLs"
-  with_password   | "http://primary" | "http://a:b@primary" | "must be http or https URLs"
-  long_checksum   | `"sha256": "`    | `"sha256": "0`       | "must be 64 lower-case hex"
-  path_as_repeat  | "jazz-1.mp3"     | "../jazz-1.mp3"      | "with no folder"
-  misspelled      | `"mirror":`      | `"miror":`           | "mirror"
+table Slip        | right: Str             | wrong: Str             | complaint: Str {
+  unknown_show    | `"show": "jazz"`       | `"show": "folk"`       | "folk has a slot, but isn't"
+  same_instant    | "12:00:00+01:00"       | "11:00:00+01:00"       | "is listed twice"
+  same_second     | "12:00:00+01:00"       | "10:00:00.5Z"          | "is listed twice"
+  year_10000      | "2027-03-01T12:00:00+" | "9999-12-31T23:30:00-" | "in the years 0 to 9999"
+  no_time_zone    | "10:00:00Z"            | "10:00:00"             | "airtime must be a date"
+  path_as_episode | `"episode": "2"`       | `"episode": "../2"`    | "must be lower-case letters"
+  not_http        | "http://mirror"        | "ftp://mirror"         | "must be http or https URLs"
+  no_scheme       | "http://primary"       | "primary"              | "must be http or https URLs"
+  with_password   | "http://primary"       | "http://a:b@primary"   | "must be http or https URLs"
+  long_checksum   | `"sha256": "`          | `"sha256": "0`         | "must be 64 lower-case hex"
+  path_as_repeat  | "jazz-1.mp3"           | "../jazz-1.mp3"        | "with no folder"
+  misspelled      | `"mirror":`            | `"miror":`             | "mirror"
 }
 
 test "a schedule with a mistake is refused" (slip: Slip) {

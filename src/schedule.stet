@@ -1,4 +1,6 @@
 // The station's schedule: which shows it takes, where they come from, and when they air.
+part proofs/schedule
+
 import json { Json }
 import settings
 import system { Setting }
@@ -14,6 +16,13 @@ fn is_name(text: Str) -> Bool {
   not text.is_empty() and text.bytes.all(byte => byte is 'a'..='z' | '0'..='9' | '-')
 }
 
+// A slot's name has four digits for the year. A time zone can take a written time beyond those.
+pub type Airtime = Moment
+  where first_second <= it.seconds() <= last_second, "must be in the years 0 to 9999, in UTC"
+
+const first_second = -62_167_219_200
+const last_second = 253_402_300_799
+
 // An older episode that the station holds in its library.
 pub data Repeat is Json { file: FileName, sha256: Checksum }
 
@@ -28,13 +37,13 @@ pub type Schedule { shows: Map<Text, Show>, slots: List<Airing> }
 pub Schedule is Json
 
 data Show is Json { primary: Setting, mirror: Setting, repeats: Repeats }
-data Airing is Json { show: Name, episode: Name, airtime: Moment }
+data Airing is Json { show: Name, episode: Name, airtime: Airtime }
 
 // One airing of one show, with all that's needed to fill it.
 pub data Slot {
   show: Text,
   episode: Text,
-  airtime: Moment,
+  airtime: Airtime,
   cutoff: Moment,
   primary: web.Site,
   mirror: web.Site,
@@ -44,9 +53,30 @@ pub data Slot {
 // Identifies the slot from one run to the next, so it mustn't depend on the episode or the cutoff,
 // which the operator may change after the slot has been decided.
 pub fn Slot.name(self) -> Text {
+  claim result == name_of(@airtime, @show)
+
   clock = time.time_of_day(@airtime)
-  digits = [clock.hour, clock.minute, clock.second].map(part => part.zero_pad(2)).join("")
+  digits = "{clock.hour.zero_pad(2)}{clock.minute.zero_pad(2)}{clock.second.zero_pad(2)}"
   "{time.date(@airtime)}T{digits}Z_{@show}"
+}
+
+spec fn name_of(airtime: Airtime, show: [u8]) -> [u8] {
+  opaque
+  spelled(time.date(airtime), time.time_of_day(airtime), show)
+}
+
+spec fn spelled(date: time.Date, clock: time.TimeOfDay, show: [u8]) -> [u8] {
+  digits = zero_padded(clock.hour, 2) + zero_padded(clock.minute, 2) + zero_padded(clock.second, 2)
+  time.date_text(date) + "T" + digits + "Z_" + show
+}
+
+// Two slots have the same name just if they're the same show in the same second, even if they come
+// from different schedules. So one slot's decision is never taken for another's.
+pub proof fn names_tell_slots_apart(one: Slot, other: Slot) {
+  claim (one.name() == other.name())
+    == (one.show == other.show and one.airtime.seconds() == other.airtime.seconds())
+
+  names_agree(one.airtime, one.show, other.airtime, other.show)
 }
 
 pub fn Slot.log(self, message: LogLine) { Log.line("{system.unquoted_line(@name())}: {message}") }
@@ -65,6 +95,8 @@ pub Mistake is Shown {
 
 // Returns the slots with the earliest airtime first. Ties keep the schedule's order.
 pub fn Schedule.slots_by_airtime(self, cutoff_lead: Duration) -> List<Slot> {
+  claim succeeds == @is_valid()
+
   // The slots are the schedule's, with none added or left out.
   claim if succeeds { result.size == @slots.size }
   claim if succeeds {
@@ -94,18 +126,52 @@ pub fn Schedule.slots_by_airtime(self, cutoff_lead: Duration) -> List<Slot> {
     }
   }
 
+  // No two slots share a name, and so a folder.
+  claim if succeeds {
+    every later in 0..result.size {
+      every earlier in 0..later {
+        name_of(result[earlier].airtime, result[earlier].show)
+          != name_of(result[later].airtime, result[later].show)
+      }
+    }
+  }
+
   var slots = List<Slot>(), names = Set<Text>()
   for at, airing in @slots {
     invariant slots.size == at
     invariant every done in 0..at { @gives(@slots[done], cutoff_lead, slots[done]) }
+    invariant every done in 0..at { names.has(@slots[done].name()) }
+    invariant every name in names {
+      any done in 0..at { name == @slots[done].name() }
+    }
+
+    invariant every later in 0..at {
+      every earlier in 0..later { not is_same_slot(@slots[earlier], @slots[later]) }
+    }
 
     slot = @slot_for(airing, cutoff_lead)
     if not names.add(slot.name()) { fail Mistake.listed_twice(slot.name()) }
     slots.push(slot)
   }
 
+  prove are_distinct(slots)
   slots.sort_by(slot => slot.airtime)
+  prove are_distinct(slots)
   slots
+}
+
+// Whether each slot's show is listed with two good addresses, and no slot is listed twice.
+spec fn Schedule.is_valid(self) -> Bool {
+  every at, airing in @slots {
+    @shows.get(airing.show) is some(show)
+      and site_at(show.primary) is not none
+      and site_at(show.mirror) is not none
+      and every before in 0..at { not is_same_slot(@slots[before], airing) }
+  }
+}
+
+spec fn is_same_slot(one: Airing, other: Airing) -> Bool {
+  one.show == other.show and one.airtime.seconds() == other.airtime.seconds()
 }
 
 // Whether the slot is this airing, with its own show's servers and repeats.

@@ -1,0 +1,61 @@
+// Why a slot's name tells which slot it is: each part can be read back from a fixed place in it.
+part of schedule
+
+proof fn names_agree(airtime: Airtime, show: [u8], other_airtime: Airtime, other_show: [u8]) {
+  about name_of(airtime, show), name_of(other_airtime, other_show)
+  claim (name_of(airtime, show) == name_of(other_airtime, other_show))
+    == (show == other_show and airtime.seconds() == other_airtime.seconds())
+
+  name_reads_back(time.date(airtime), time.time_of_day(airtime), show)
+  name_reads_back(time.date(other_airtime), time.time_of_day(other_airtime), other_show)
+  date_and_clock_give_second(airtime)
+  date_and_clock_give_second(other_airtime)
+  time.epoch_day_round_trip(time.date(airtime))
+  time.epoch_day_round_trip(time.date(other_airtime))
+}
+
+proof fn name_reads_back(date: time.Date, clock: time.TimeOfDay, show: [u8]) {
+  spec name = spelled(date, clock, show)
+  claim name.size == 19 + show.size and name[19..] == show
+  claim time.parsed_date(name[..10]) == some(date)
+  claim two_digits(name, 11) == clock.hour
+  claim two_digits(name, 13) == clock.minute
+  claim two_digits(name, 15) == clock.second
+
+  time.date_text_round_trip(date, [])
+  two_digits_read_back(clock.hour)
+  two_digits_read_back(clock.minute)
+  two_digits_read_back(clock.second)
+  prove name[..10] == time.date_text(date)
+}
+
+spec fn two_digits(text: [u8], at: Int) -> Int {
+  require 0 <= at and at + 1 < text.size
+
+  (text[at] - 48) * 10 + text[at + 1] - 48
+}
+
+proof fn two_digits_read_back(n: Int) {
+  require 0 <= n < 100
+  claim zero_padded(n, 2).size == 2 and two_digits(zero_padded(n, 2), 0) == n
+}
+
+proof fn date_and_clock_give_second(airtime: Airtime) {
+  spec clock = time.time_of_day(airtime)
+  claim airtime.seconds()
+    == time.epoch_day(time.date(airtime)) * 86_400
+      + clock.hour * 3600
+      + clock.minute * 60
+      + clock.second
+}
+
+spec fn Airing.name(self) -> [u8] { name_of(@airtime, @show) }
+
+spec fn are_distinct(slots: [Slot]) -> Bool {
+  every later in 0..slots.size {
+    every earlier in 0..later {
+      slots[earlier].show != slots[later].show
+        or slots[earlier].airtime.seconds() != slots[later].airtime.seconds()
+    }
+  }
+}

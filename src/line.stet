@@ -18,14 +18,31 @@ pub fn Line.new(slot_count: Size, places: Places) -> Line {
   Line { places, demands: List.filled(slot_count, Demand {}) }
 }
 
-pub fn Line.set_demand(edit self, rank: Size, demand: Demand) {
+// Returns the slots to wake.
+pub fn Line.set_demand(edit self, rank: Size, demand: Demand) -> List<Int> {
   require rank < @demands.size
   claim @places == old @places and @demands.size == (old @demands).size
   claim every other in 0..@demands.size {
     @demands[other] == if other == rank { demand } else { (old @demands)[other] }
   }
 
+  // Every slot in the line that has gained or lost its turn is among them.
+  claim every other in 0..@demands.size {
+    if @demands[other].transfers > 0 and @has_turn(other) != (old self).has_turn(other) {
+      result.has(other)
+    }
+  }
+
+  // A long schedule isn't all woken by each change.
+  claim result.size <= @places + 1
+
+  spec before = self
   @demands[rank] = demand
+  prove every other in 0..@demands.size {
+    wanting_before(@demands, other) <= wanting_before(before.demands, other) + 1
+  }
+
+  @front()
 }
 
 pub fn Line.has_turn(self, rank: Size) -> Bool {
@@ -73,11 +90,28 @@ pub proof fn places_are_filled(line: Line, size: Size) {
   if size > 0 { places_are_filled(line, size - 1) }
 }
 
-// Returns the slots that have a place, and the one that's next. After a call of `set_demand`, no
-// other slot in the line can have gained or lost its turn.
-pub fn Line.front(self) -> List<Int> {
+spec fn wanting_before(demands: [Demand], rank: Int) -> Int {
+  require 0 <= rank <= demands.size
+
+  demands[..rank].count(demand => demand.wants_turn())
+}
+
+// Returns the slots that have a place, and the one that's next.
+fn Line.front(self) -> List<Int> {
+  claim result.size <= @places + 1
+  claim every rank in 0..@demands.size {
+    if @demands[rank].wants_turn() and wanting_before(@demands, rank) <= @places {
+      result.has(rank)
+    }
+  }
+
   var ranks = List<Int>()
   for rank, demand in @demands {
+    invariant ranks.size == wanting_before(@demands, rank) and ranks.size <= @places + 1
+    invariant every done in 0..rank {
+      if @demands[done].wants_turn() { ranks.has(done) }
+    }
+
     if ranks.size > @places { break }
     if demand.wants_turn() { ranks.push(rank) }
   }

@@ -2,14 +2,14 @@ type Rank = Int where 0 <= it < 6
 type FewPlaces = Int where 1 <= it <= 4
 type Transfers = u8 where it <= 2
 
-test "the most urgent slots have the turns, and any slot whose turn changes is at the front" (
+test "the most urgent slots have the turns, and any slot whose turn changes is woken" (
   places: FewPlaces,
   changes: List<(Rank, Transfers, Bool)>,
 ) {
   var line = Line.new(6, places), waiting = Map<Int, Bool>()
   for (changed, transfers, is_behind) in changes {
     earlier = copy line
-    line.set_demand(changed, Demand { transfers, is_behind })
+    woken = line.set_demand(changed, Demand { transfers, is_behind })
     if transfers > 0 { waiting[changed] = is_behind } else { _ = waiting.swap_remove(changed) }
 
     var most_urgent = waiting.keys().sorted()
@@ -32,7 +32,7 @@ test "the most urgent slots have the turns, and any slot whose turn changes is a
       }
 
       if waiting.has(rank) and line.has_turn(rank) != earlier.has_turn(rank) {
-        expect line.front().has(rank)
+        expect woken.has(rank)
       }
     }
   }

@@ -10,11 +10,15 @@ import ./library { Library }
 import ./line { Places }
 import ./schedule { Schedule, Slot }
 import ./spool
+import ./turns
 import ./worker { Worker }
 
 // Audio reaches playout by one route, whose functions have the claims about it.
 claim never uses io.rename_new except [spool.Spool.hand_over]
 claim never uses spool.Spool.hand_over except [Worker.decide]
+
+// The line changes by one route, which wakes the slots that are affected.
+claim never uses turns.Turns.set_demand except [turns.set_demand]
 
 // Only the spool changes a file by name. Other code just writes to drafts that the spool has
 // opened.

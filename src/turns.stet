@@ -2,16 +2,28 @@
 import tasks
 import ./line { Demand, Line }
 
-pub shared port Turns = Line { set_demand, has_turn, front, rivals }
+pub shared port Turns = Line { set_demand, has_turn, rivals }
 
 // Each slot waits on a key derived from this one, so that a change wakes only a few of them.
 const turn_changed = tasks.Notify.new()
 
 // Puts the slot in the line, takes it out or changes what it asks for.
 pub fn set_demand(rank: Size, demand: Demand) {
-  Turns.set_demand(rank, demand)
-  for affected in Turns.front() { turn_changed.derive(affected).wake_all() }
+  // It makes this one change, and wakes each slot that the line names.
+  claim Turns.set_demand.calls.size == 1
+  claim any Turns.set_demand(changed, wanted) returned affected {
+    changed == rank and wanted == demand and every slot in affected { wake(slot) called }
+  }
+
+  to_wake = Turns.set_demand(rank, demand)
+  for at, other in to_wake {
+    invariant every done in to_wake[..at] { wake(done) called }
+
+    wake(other)
+  }
 }
+
+fn wake(rank: Int) { turn_changed.derive(rank).wake_all() }
 
 // Runs `work` once the slot, which has to be in the line, has its turn. If it loses the turn,
 // `work` is canceled, and is run again when the turn comes back.

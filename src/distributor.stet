@@ -11,7 +11,7 @@ pub data Manifest is Json { size: AudioSize, sha256: Checksum }
 
 pub type AudioSize = Size where it > 0, "can't be 0"
 
-pub type Server { api: web.Client }
+pub type Server { pub readonly api: web.Client }
 
 // A call fails once the server has been silent for `timeout`, and isn't retried here.
 pub fn Server.at(site: web.Site, timeout: Duration) -> Server {
@@ -19,8 +19,16 @@ pub fn Server.at(site: web.Site, timeout: Duration) -> Server {
 }
 
 pub fn Server.manifest(self, slot: Slot) -> Manifest {
-  @api.get_json<Manifest>("/shows/{slot.show}/episodes/{slot.episode}/manifest")
+  claim if succeeds {
+    any web.Client.get_json<Manifest>(api, path) returned manifest {
+      identical(api, @api) and path == episode_url(slot, "manifest") and manifest == result
+    }
+  }
+
+  @api.get_json<Manifest>(episode_url(slot, "manifest"))
 }
+
+fn episode_url(slot: Slot, part: Str) -> Url { "/shows/{slot.show}/episodes/{slot.episode}/{part}" }
 
 pub type BadAudio = wrong_size | ended_early
 
@@ -48,7 +56,7 @@ pub fn Server.download(
   range = "bytes={held}-"
   headers: List<(Str, Str)> = if held > 0 { [("range", range)] } else { [] }
   request = web.Request { headers, max_body: manifest.size, allow_close_delimited: true }
-  var call = @api.open("/shows/{slot.show}/episodes/{slot.episode}/audio", request)
+  var call = @api.open(episode_url(slot, "audio"), request)
 
   // A server may ignore the range, and send it all.
   var at = if call.response.status == 206 { held } else { 0 }

@@ -18,8 +18,25 @@ Corrupt is Shown {
 
 pub data Job { slot: read Slot, rank: Size, spool: read Spool, stall_window: Duration }
 
+// Whether the server that this audio came from gave its checksum, when asked about this slot.
+pub spec fn matches_manifest(intact: Intact, slot: Slot) -> Bool {
+  site = if intact.draft.source is :primary { slot.primary } else { slot.mirror }
+  any Server.manifest(server, asked) returned manifest {
+    identical(server.api.site, site)
+      and asked.show == slot.show
+      and asked.episode == slot.episode
+      and manifest.sha256 == intact.sha256
+  }
+}
+
 // Returns the first copy of the episode that's intact on the disk, or none if it's canceled first.
 pub fn Job.fetch(self) -> Intact? {
+  claim if result is some(intact) {
+    intact.draft.source is not :repeat
+      and intact.draft == @spool.draft(@slot.name(), intact.draft.source)
+      and matches_manifest(intact, @slot)
+  }
+
   with Contest = ContestState.new(@rank) {
     (from_primary, from_mirror) = tasks.race(
       () => @run_lane(:primary, @slot.primary),

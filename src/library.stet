@@ -26,6 +26,11 @@ fn Library.path_of(self, repeat: Repeat) -> Path { "{@folder}/{repeat.file}" }
 
 // Fills the draft with the first of the slot's repeats that's intact.
 pub fn Library.copy_repeat(self, slot: Slot, draft: Draft) -> (Repeat, Intact) {
+  // It's one of this slot's repeats, and has matched that repeat's own checksum.
+  claim if succeeds {
+    slot.repeats.has(result.0) and result.1.draft == draft and result.1.sha256 == result.0.sha256
+  }
+
   for repeat in slot.repeats {
     copied = @copy_if_intact(repeat, draft) catch e {
       if tasks.is_canceled() { fail e }

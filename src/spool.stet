@@ -41,6 +41,10 @@ fn Spool.folder_of(self, slot: Str) -> Path { "{@ready}/{slot}" }
 
 // Returns none only if nothing has the slot's name. A decision that can't be read is a failure.
 pub fn Spool.decision(self, slot: Str) -> Decision? {
+  claim if succeeds and result is none {
+    any io.exists(path) returned false { path == @folder_of(slot) }
+  }
+
   if not io.exists(@folder_of(slot)) { return none }
 
   // Whoever made the decision may have been killed before it was durable.
@@ -59,12 +63,26 @@ pub fn Spool.hand_over(self, take intact: Intact, title: Str, now: Moment) -> De
       and io.save returned _
   }
 
+  // The decision that's saved beside the audio, and returned, describes that audio.
+  spec described = Decision {
+    source: (old intact).draft.source,
+    title,
+    sha256: (old intact).sha256,
+    decided_at: now,
+  }
+
+  claim before io.save(path, contents, _) {
+    path == (old intact).draft.record() and contents == json.encode(described) + "\n"
+  }
+
+  claim if succeeds { result == described and io.rename_new returned _ }
+
   draft = intact.draft
   decision = Decision { source: draft.source, title, sha256: intact.sha256, decided_at: now }
 
   // The audio is ready, so a stop waits for these two steps.
   as_cleanup(() => {
-    io.save("{draft.folder}/decision.json", json.encode(decision) + "\n")
+    io.save(draft.record(), json.encode(decision) + "\n")
     io.rename_new(draft.folder, @folder_of(draft.slot))
   })
 
@@ -74,12 +92,14 @@ pub fn Spool.hand_over(self, take intact: Intact, title: Str, now: Moment) -> De
 // ## Drafts
 
 // One source's audio for one slot, which may be unfinished.
-pub type Draft { slot: Text, source: Source, folder: Path }
+pub type Draft { pub readonly slot: Text, pub readonly source: Source, folder: Path }
 
 // A draft whose audio is on the disk, and matched this checksum when it was read back.
-pub unique type Intact { draft: Draft, sha256: Checksum }
+pub unique type Intact { pub readonly draft: Draft, pub readonly sha256: Checksum }
 
 pub fn Spool.draft(self, slot: Str, source: Source) -> Draft {
+  claim result.slot == slot and result.source == source
+
   Draft { slot, source, folder: "{@drafts}/{slot}/{source.name}" }
 }
 
@@ -88,6 +108,8 @@ pub fn Spool.discard_drafts(self, slot: Str) { io.remove_tree("{@drafts}/{slot}"
 pub fn Spool.discard_all_drafts(self) { io.remove_tree(@drafts) }
 
 fn Draft.audio(self) -> Path { "{@folder}/audio" }
+
+fn Draft.record(self) -> Path { "{@folder}/decision.json" }
 
 // Opens the audio for writing, and keeps what was written before. Nothing is synced yet, since a
 // slow disk would be taken for a stalled server.

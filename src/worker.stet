@@ -68,6 +68,25 @@ fn Worker.decide(self, slot: Slot, rank: Size) -> Decision {
     Library.copy_repeat returned _ or last is_past_cutoff(slot) returned false
   }
 
+  // The audio was put together for this slot, and goes to this slot.
+  claim before Spool.hand_over(_, intact, _, _) {
+    intact.draft == @spool.draft(slot.name(), intact.draft.source)
+  }
+
+  // A repeat is one of the slot's own, with its own checksum.
+  claim before Spool.hand_over(_, intact, title, _) {
+    if intact.draft.source is :repeat {
+      any repeat in slot.repeats { repeat.file == title and repeat.sha256 == intact.sha256 }
+    }
+  }
+
+  // A download has the checksum that its own server gave for the slot's episode.
+  claim before Spool.hand_over(_, intact, title, _) {
+    if intact.draft.source is not :repeat {
+      title == slot.episode and fetch.matches_manifest(intact, slot)
+    }
+  }
+
   name = slot.name()
   if @spool.decision(name) is some(earlier) { return earlier }
 

@@ -67,6 +67,15 @@ fn read_slots(cutoff_lead: Duration) -> List<Slot> {
 
 // Returns whether every slot has audio, and fails only if the work can't begin.
 fn run(options: Options) -> Bool {
+  // The worker gets the slots just as the schedule gave them, with the cutoff that was asked for.
+  claim before Worker.fill_all(_, given) {
+    any Schedule.slots_by_airtime(_, lead) returned listed {
+      lead == options.cutoff and identical(listed, given)
+    }
+  }
+
+  claim if succeeds { Worker.fill_all returned result }
+
   slots = read_slots(options.cutoff)
   station = Worker {
     spool: spool.open(options.spool.path()),

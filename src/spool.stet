@@ -41,6 +41,7 @@ fn Spool.folder_of(self, slot: Str) -> Path { "{@ready}/{slot}" }
 
 // Returns none only if nothing has the slot's name. A decision that can't be read is a failure.
 pub fn Spool.decision(self, slot: Str) -> Decision? {
+  claim never uses files except [files.read, io.sync]
   claim if succeeds and result is none {
     any io.exists(path) returned false { path == @folder_of(slot) }
   }
@@ -122,6 +123,7 @@ pub fn Draft.discard(self) { io.remove_tree(@folder, durable: false) }
 
 // Returns none if the audio doesn't have this checksum.
 pub fn Draft.verify(self, expected: Checksum) -> Intact? {
+  claim never uses files except [files.read, io.sync]
   claim if succeeds and result is some(intact) {
     intact.draft == self
       and intact.sha256 == expected

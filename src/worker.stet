@@ -20,6 +20,12 @@ pub data Worker { spool: Spool, library: Library, max_shows: Places, stall_windo
 // Works until every slot has been decided or given up, and returns whether they all have audio.
 // The slots come earliest first, so a slot's position is its rank in the line.
 pub fn Worker.fill_all(self, slots: [Slot]) -> Bool {
+  // Each slot waits in the line under its own rank.
+  claim before Worker.fill(_, slot, rank) { rank < slots.size and identical(slot, slots[rank]) }
+
+  // No slot is passed over, and none that's left empty goes unreported.
+  claim every at in 0..slots.size { fill_gave(at, true) or (not result and fill_gave(at, false)) }
+
   now = Clock.now()
   ranks = List.filled_by(slots.size, rank => rank)
   begun = slots.count(slot => slot.airtime <= now)
@@ -32,13 +38,30 @@ pub fn Worker.fill_all(self, slots: [Slot]) -> Bool {
       () => ranks[..begun].reversed().map(rank => @fill(slots[rank], rank)),
     )
 
+    prove every at in begun..slots.size { fill_gave(at, upcoming_filled[at - begun]) }
+    prove every at in 0..begun { fill_gave(at, begun_filled[begun - 1 - at]) }
     not upcoming_filled.has(false) and not begun_filled.has(false)
   }
+}
+
+// Whether the work on the slot with this rank has ended with this answer.
+spec fn fill_gave(at: Int, answer: Bool) -> Bool {
+  any Worker.fill(_, _, rank) returned has_audio { rank == at and has_audio == answer }
 }
 
 // Returns whether the slot has audio. It keeps trying until airtime, since somebody may yet free
 // some disk space or restore a repeat.
 fn Worker.fill(self, slot: Slot, rank: Size) -> Bool {
+  // A decision is printed, and the slot counts as filled, only once the spool has that decision.
+  claim before announce(announced, decision) {
+    identical(announced, slot)
+      and last Worker.decide(_, decided, _) returned made
+      and identical(decided, slot)
+      and made == decision
+  }
+
+  claim result == (announce called)
+
   loop {
     decision = @decide(slot, rank) catch e {
       if tasks.is_canceled() { return false }
@@ -85,6 +108,14 @@ fn Worker.decide(self, slot: Slot, rank: Size) -> Decision {
     if intact.draft.source is not :repeat {
       title == slot.episode and fetch.matches_manifest(intact, slot)
     }
+  }
+
+  // What it returns is what the spool has.
+  claim if succeeds {
+    Spool.hand_over returned result
+      or any Spool.decision(_, name) returned found {
+        name == slot.name() and found == some(result)
+      }
   }
 
   name = slot.name()

@@ -34,6 +34,8 @@ pub fn Show.has_episode(self) -> Bool { read_file("spool/ready/{@slot()}/audio")
 
 pub fn Show.has_repeat(self) -> Bool { read_file("spool/ready/{@slot()}/audio") == repeat }
 
+pub fn Show.decision(self) -> Text? { read_file("spool/ready/{@slot()}/decision.json") }
+
 // How a server treats a show. A change also applies to a transfer that's under way, which
 // `not_found` breaks off.
 pub type Service = sends(speed: Int) | silent | not_found

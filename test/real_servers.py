@@ -1,6 +1,6 @@
 #!/usr/bin/env python3
-# Runs the built worker, $PROGRAM, against two real HTTP servers, with full-size audio and a long
-# schedule. It starts in an empty folder.
+# Runs the built worker, $PROGRAM, against two real servers, over http and then https, with
+# full-size audio and a long schedule. It starts in an empty folder.
 import datetime
 import hashlib
 import http.server
@@ -9,6 +9,7 @@ import os
 import pathlib
 import shutil
 import signal
+import ssl
 import subprocess
 import sys
 import threading
@@ -60,15 +61,29 @@ class Server(http.server.ThreadingHTTPServer):
     request_queue_size = 128
 
     def handle_error(self, request, address):
-        # The worker hangs up on a transfer that it no longer wants.
-        if not isinstance(sys.exc_info()[1], ConnectionError):
+        # The worker hangs up on a transfer that it no longer wants, or a server that it doesn't trust.
+        if not isinstance(sys.exc_info()[1], (ConnectionError, ssl.SSLError)):
             super().handle_error(request, address)
 
 
-def serve(name, port):
+def serve(name, port, certificate=None):
     server = Server(("127.0.0.1", port), Distributor)
+    if certificate:
+        context = ssl.SSLContext(ssl.PROTOCOL_TLS_SERVER)
+        context.load_cert_chain(f"{certificate}.pem", f"{certificate}.key")
+        server.socket = context.wrap_socket(server.socket, server_side=True, do_handshake_on_connect=False)
     threading.Thread(target=server.serve_forever, daemon=True).start()
-    return f"http://127.0.0.1:{port}/{name}"
+    return f"{'https' if certificate else 'http'}://127.0.0.1:{port}/{name}"
+
+
+def make_certificate(name, issuer=None, host=None):
+    """Writes NAME.pem and NAME.key. With no issuer, it's an authority."""
+    command = f"openssl req -x509 -newkey rsa:2048 -nodes -days 2 -subj /CN={name} -out {name}.pem -keyout {name}.key"
+    if issuer:
+        command += f" -CA {issuer}.pem -CAkey {issuer}.key"
+        command += f" -addext basicConstraints=CA:FALSE -addext subjectAltName={host}"
+    subprocess.run(command.split(), check=True, capture_output=True)
+    return name
 
 
 def publish(show, size):
@@ -79,6 +94,7 @@ def publish(show, size):
 def start_worker(seconds_to_cutoff, *options):
     """Starts the worker on a new spool, with one slot for each of these shows."""
     shutil.rmtree("spool", ignore_errors=True)
+    requests.clear()
     now = datetime.datetime.now(datetime.timezone.utc)
     show = {**addresses, "repeats": [{"file": "old.mp3", "sha256": sha256(REPEAT)}]}
     slots = [
@@ -155,16 +171,44 @@ def test_long_schedule():
     assert sources() == expected
 
 
+def test_impostors():
+    """Servers that have the show, but whose certificates are from a stranger or for another host."""
+    publish("news", MEGABYTE)
+    stranger = make_certificate("forged", make_certificate("stranger"), "IP:127.0.0.1")
+    misnamed = make_certificate("misnamed", "authority", "DNS:other.example")
+    addresses["primary"] = serve("primary", port + 4, stranger)
+    assert start_worker({"news": 600}).wait(60) == 0
+    assert sources() == {"news": "mirror"} and requests == [("mirror", "news", 0)], requests
+
+    addresses["mirror"] = serve("mirror", port + 5, misnamed)
+    assert start_worker({"news": 2}).wait(60) == 0
+    assert sources() == {"news": "repeat"} and requests == [], requests
+
+
+def run(scheme, tests):
+    for test in tests:
+        began = time.monotonic()
+        test()
+        print(f"{test.__name__} passed over {scheme} in {time.monotonic() - began:.1f}s")
+
+
 port = int(os.environ["PORT"])
-addresses = {"primary": serve("primary", port), "mirror": serve("mirror", port + 1)}
 workers = []
 os.mkdir("library")
 pathlib.Path("library/old.mp3").write_bytes(REPEAT)
+for_both = [test_full_size_show, test_broken_transfers, test_stop, test_long_schedule]
 try:
-    for test in [test_full_size_show, test_broken_transfers, test_stop, test_long_schedule]:
-        began = time.monotonic()
-        test()
-        print(f"{test.__name__} passed in {time.monotonic() - began:.1f}s")
+    addresses = {"primary": serve("primary", port), "mirror": serve("mirror", port + 1)}
+    run("http", for_both)
+
+    if not shutil.which("openssl"):
+        pathlib.Path(os.environ["SKIP_FILE"]).write_text("https needs openssl, to make certificates")
+        sys.exit()
+
+    trusted = make_certificate("server", make_certificate("authority"), "IP:127.0.0.1")
+    os.environ["SSL_CERT_FILE"] = os.path.abspath("authority.pem")
+    addresses = {"primary": serve("primary", port + 2, trusted), "mirror": serve("mirror", port + 3, trusted)}
+    run("https", for_both + [test_impostors])
 finally:
     finished.set()
     for worker in workers:

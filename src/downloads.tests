@@ -134,3 +134,15 @@ test "a resumed download that turns out corrupt starts from the beginning" {
     expect Peers.downloads.map(download => download.from) == [0, 5, 0]
   })
 }
+
+test "an episode that's replaced partway through airs as the new one, and not as a mixture" {
+  // The first ten bytes are held by then. The new audio is shorter than that, the same, or longer.
+  correction = each("Short.", "Ten bytes.", "A longer cut of the episode, with a new opening.")
+  with_primary(() => {
+    Peers.plan("primary", "jazz", [:cut_after(10)])
+    worker = start_worker()
+    wait(500ms)
+    Peers.correction = correction
+    expect worker.wait_for_exit(5s) == 0 and jazz.on_air() == correction
+  })
+}

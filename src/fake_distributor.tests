@@ -24,6 +24,7 @@ pub data Download { server: Text, show: Text, from: Int, second: Int }
 
 pub shared type Distributor {
   pub has_published: Bool = true,
+  pub correction: Text? = none,  // audio that has replaced every episode's
   pub faults: Map<(Text, Text), Deque<Fault>> = Map(),
   pub downloads: List<Download> = [],
 }
@@ -39,7 +40,7 @@ pub Distributor is Peers {
     if not @has_published { return FakeResponse { status: 404 } }
     match request.route {
       ["GET", "shows", show, "episodes", episode, "manifest"] =>
-        manifest_of(audio_of(show, episode))
+        manifest_of(@correction else audio_of(show, episode))
       ["GET", "shows", show, "episodes", episode, "audio"] => {
         from = range_start(request)
         @downloads.push(Download {
@@ -49,7 +50,7 @@ pub Distributor is Peers {
           second: request.at.seconds() % 3600,
         })
 
-        audio = audio_of(show, episode)
+        audio = @correction else audio_of(show, episode)
         response = part_of(audio, from)
         edit planned = @faults.get_or_insert((request.peer, show), Deque())
         if planned.pop_front() is some(fault) { spoil(response, audio, fault) } else { response }

@@ -146,3 +146,24 @@ test "an episode that's replaced partway through airs as the new one, and not as
     expect worker.wait_for_exit(5s) == 0 and jazz.on_air() == correction
   })
 }
+
+test "a resumed download that runs past its size is a failure like any other" {
+  with_primary(() => {
+    Peers.plan("primary", "jazz", [:cut_after(5), :too_long_in_chunks])
+    run = run_command(command)
+    expect run.exit_code == 0 and jazz.on_air() == jazz.episode(3)
+    expect run.stderr.contains("isn't the size that its manifest says")
+  })
+}
+
+test "a download that has filled the disk makes room for its repeat on time" {
+  with_primary(() => {
+    Peers.correction = "A long episode. ".repeat(100)
+    Peers.plan("primary", "jazz", [:cut_after(1000), :delayed(1h)])
+    wait_until(110s)
+    worker = start_worker()
+    wait_until(119s)
+    scenarios.main_host().edit_disk(disk => disk.free_bytes = 0)
+    expect worker.wait_for_exit(2s) == 0 and jazz.on_air() == jazz.episode(2)
+  })
+}

@@ -14,7 +14,8 @@ pub type Fault =
   | hangs_up
   | corrupt
   | too_long
-  | error_page  // with the status 200
+  | too_long_in_chunks  // so that no length is given
+  | error_page          // with the status 200
   | ignores_range
   | cut_after(Size)
   | delayed(Duration)
@@ -82,6 +83,11 @@ fn spoil(response: FakeResponse, audio: Str, fault: Fault) -> FakeResponse {
     :hangs_up => FakeResponse { status: 0 }
     :corrupt => FakeResponse { ..response, body: response.body.replace(".", "?") }
     :too_long => FakeResponse { ..response, body: response.body + " And more." }
+    :too_long_in_chunks => FakeResponse {
+      ..response,
+      headers: response.headers + [("transfer-encoding", "chunked")],
+      body: "{(response.body.size + 1).hex(1)}\r\n{response.body}!\r\n0\r\n\r\n",
+    }
     :error_page => FakeResponse { body: "<html>" }
     :ignores_range => FakeResponse { body: audio }
     :cut_after(size) => FakeResponse {

@@ -46,6 +46,11 @@ pub fn Spool.decision(self, slot: Str) -> Decision? {
     any io.exists(path) returned false { path == @folder_of(slot) }
   }
 
+  // A decision that's reported would survive a power cut.
+  claim if succeeds and result is not none {
+    any io.sync(path) returned _ { path == @ready }
+  }
+
   if not io.exists(@folder_of(slot)) { return none }
 
   // Whoever made the decision may have been killed before it was durable.

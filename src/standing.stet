@@ -63,6 +63,12 @@ pub fn Standing.after_window(self, reading: Reading, is_steady: Bool) -> Standin
   // A pause goes on just as long as the show would make its cutoff.
   claim if self is :behind { result.pauses_later == would_end(reading, 1) }
 
+  // After a retry, it goes on only if the show is still too slow, and is then like any other pause.
+  claim if self is :resumed {
+    result.pauses_later == (would_end(reading, 1) and not would_end(reading, 2))
+      and result is not :resumed
+  }
+
   // Later shows never wait a second window for one that's silent or can't make it.
   claim if @pauses_later and result.pauses_later { would_end(reading, 1) }
 

@@ -33,6 +33,7 @@ pub fn of_file(file: io.File) -> Text {
     at += chunk.size
   }
 
+  // The whole file has gone into the hash.
   prove every contents: List<u8> {
     if io.holds(file.name, contents) { hash.digest_spec() == sha256.sha256_of(contents) }
   } by {

@@ -38,6 +38,8 @@ pub fn Line.set_demand(edit self, rank: Size, demand: Demand) -> List<Int> {
 
   spec before = self
   @demands[rank] = demand
+
+  // No slot moves back by more than one, so one that has lost its place is the next in line.
   prove every other in 0..@demands.size {
     wanting_before(@demands, other) <= wanting_before(before.demands, other) + 1
   }
@@ -108,9 +110,6 @@ fn Line.front(self) -> List<Int> {
   var ranks = List<Int>()
   for rank, demand in @demands {
     invariant ranks.size == wanting_before(@demands, rank) and ranks.size <= @places + 1
-    invariant every done in 0..rank {
-      if @demands[done].wants_turn() { ranks.has(done) }
-    }
 
     if ranks.size > @places { break }
     if demand.wants_turn() { ranks.push(rank) }

@@ -76,6 +76,7 @@ pub proof fn names_tell_slots_apart(one: Slot, other: Slot) {
   claim (one.name() == other.name())
     == (one.show == other.show and one.airtime.seconds() == other.airtime.seconds())
 
+  // The reason is in proofs/schedule.stet.
   names_agree(one.airtime, one.show, other.airtime, other.show)
 }
 
@@ -138,15 +139,10 @@ pub fn Schedule.slots_by_airtime(self, cutoff_lead: Duration) -> List<Slot> {
 
   var slots = List<Slot>(), names = Set<Text>()
   for at, airing in @slots {
-    invariant slots.size == at
     invariant every done in 0..at { @gives(@slots[done], cutoff_lead, slots[done]) }
     invariant every done in 0..at { names.has(@slots[done].name()) }
     invariant every name in names {
       any done in 0..at { name == @slots[done].name() }
-    }
-
-    invariant every later in 0..at {
-      every earlier in 0..later { not is_same_slot(@slots[earlier], @slots[later]) }
     }
 
     slot = @slot_for(airing, cutoff_lead)

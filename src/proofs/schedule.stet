@@ -6,12 +6,15 @@ proof fn names_agree(airtime: Airtime, show: [u8], other_airtime: Airtime, other
   claim (name_of(airtime, show) == name_of(other_airtime, other_show))
     == (show == other_show and airtime.seconds() == other_airtime.seconds())
 
+  // Equal names have the same date, clock and show.
   name_reads_back(time.date(airtime), time.time_of_day(airtime), show)
   name_reads_back(time.date(other_airtime), time.time_of_day(other_airtime), other_show)
+
+  // Those say which second it is, for this airtime
   date_and_clock_give_second(airtime)
+
+  // and for the other.
   date_and_clock_give_second(other_airtime)
-  time.epoch_day_round_trip(time.date(airtime))
-  time.epoch_day_round_trip(time.date(other_airtime))
 }
 
 proof fn name_reads_back(date: time.Date, clock: time.TimeOfDay, show: [u8]) {
@@ -24,9 +27,6 @@ proof fn name_reads_back(date: time.Date, clock: time.TimeOfDay, show: [u8]) {
 
   time.date_text_round_trip(date, [])
   two_digits_read_back(clock.hour)
-  two_digits_read_back(clock.minute)
-  two_digits_read_back(clock.second)
-  prove name[..10] == time.date_text(date)
 }
 
 spec fn two_digits(text: [u8], at: Int) -> Int {

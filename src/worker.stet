@@ -87,8 +87,12 @@ fn Worker.decide(self, slot: Slot, rank: Size) -> Decision {
 
   // There's no repeat before the cutoff, and no download after it.
   claim before Library.copy_repeat(_, _, _) { last is_past_cutoff(slot) returned true }
-  claim before Spool.hand_over(_, _, _, _) {
-    Library.copy_repeat returned _ or last is_past_cutoff(slot) returned false
+  claim before Spool.hand_over(_, intact, _, _) {
+    if intact.draft.source is :repeat {
+      Library.copy_repeat returned _
+    } else {
+      last is_past_cutoff(slot) returned false
+    }
   }
 
   // The audio was put together for this slot, and goes to this slot.

@@ -88,11 +88,11 @@ fn Worker.decide(self, slot: Slot, rank: Size) -> Decision {
   // There's no repeat before the cutoff, and no download after it.
   claim before Library.copy_repeat(_, _, _) { last is_past_cutoff(slot) returned true }
   claim before Spool.hand_over(_, intact, _, _) {
-    if intact.draft.source is :repeat {
-      Library.copy_repeat returned _
-    } else {
-      last is_past_cutoff(slot) returned false
-    }
+    if intact.draft.source is :repeat { Library.copy_repeat returned _ }
+  }
+
+  claim before Spool.hand_over(_, intact, _, _) {
+    if intact.draft.source is not :repeat { last is_past_cutoff(slot) returned false }
   }
 
   // The audio was put together for this slot, and goes to this slot.
@@ -129,6 +129,7 @@ fn Worker.decide(self, slot: Slot, rank: Size) -> Decision {
     @library.warn_if_no_repeat(slot)
     fetched = @fetch_until_cutoff(slot, rank)
     if take fetched is some(intact) and not is_past_cutoff(slot) {
+      prove intact.draft.source is not :repeat  // This keeps the proofs short.
       return @spool.hand_over(intact, slot.episode, Clock.now())
     }
 

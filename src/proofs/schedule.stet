@@ -10,10 +10,8 @@ proof fn names_agree(airtime: Airtime, show: [u8], other_airtime: Airtime, other
   name_reads_back(time.date(airtime), time.time_of_day(airtime), show)
   name_reads_back(time.date(other_airtime), time.time_of_day(other_airtime), other_show)
 
-  // Those say which second it is, for this airtime
+  // Those say which second it is.
   date_and_clock_give_second(airtime)
-
-  // and for the other.
   date_and_clock_give_second(other_airtime)
 }
 

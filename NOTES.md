@@ -26,6 +26,7 @@ None.
 - Names of shows and episodes are lower-case letters, digits and hyphens. Each show needs at least
   one repeat, and a repeat's file is directly in the library. Any mistake in the schedule, such as
   an unknown field or a slot that's listed twice, stops the worker from starting.
+- An airtime has to be in the years 0 to 9999, in UTC.
 - Slots with the same airtime are as urgent as their order in the schedule.
 - A download counts only if it has been verified and synced before the cutoff.
 - A show that's waiting to retry lends its place to a later one. When it takes the place back, the
@@ -45,6 +46,8 @@ None.
   second to a minute, starts over when a try gets further than any before it, and is cut to a
   quarter of the time left. Retry-After isn't read. A failure is logged unless its reason is the
   same as that server's last one for the slot.
+- A certificate that can't be trusted is a failure like any other, and that server is sent no
+  request. Stet's runtime also logs why, in lines of its own that may repeat.
 - A broken transfer resumes within a run. After a stop or a crash it starts from the beginning.
 - A slot with no decision gets a repeat even if its airtime has passed, since it may still be on the
   air. Such slots get one try each, the latest first.

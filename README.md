@@ -77,28 +77,57 @@ The primary and the mirror have the same two routes, so a static file server can
 | `/manifest` | `{"size": BYTES, "sha256": "HEX"}`, or 404 until the episode is published |
 | `/audio` | The audio. With `Range: bytes=N-`, either 206 and the rest, or 200 and all of it |
 
+Over https, a server's certificate has to name its host and lead to one of the system's roots. To
+trust a private authority, set `SSL_CERT_FILE` to a PEM file of roots.
+
 ## What's proved
+- Once its JSON has been read, a schedule is accepted exactly if each slot's show is listed with two
+  usable addresses, and no show has two slots in one second. The worker gets just the schedule's
+  slots, each with its own show's servers and repeats, and a cutoff that's its airtime less
+  `--cutoff`. They're sorted by airtime, and ties keep the schedule's order.
+- Two slots have the same name only if they're the same show in the same second, even in different
+  schedules. That different names give different folders is only tested.
 - Audio is marked intact only if the SHA-256 of the whole file, read back from the disk, is the
   expected one, and the file has been synced. This supposes that nothing writes to it meanwhile.
 - Only audio with that mark is handed over, by a rename that can't replace anything, and only after
-  the worker has looked for an earlier decision and found none. That the right audio and checksum
-  are paired with each slot is only tested.
-- A repeat is copied only after the clock has shown that the cutoff has come. Anything else is
-  handed over only if the last look at the clock was before the cutoff.
-- Slots are sorted by airtime. Of those that want a turn, a later one never has it while an earlier
-  one waits, or beside an earlier one that's behind. The places are never exceeded, and are all used
-  unless a show is behind. That transfers really start and pause with their turns is only tested.
+  the worker has looked for the slot's folder and found none. That clearing away drafts leaves
+  ready/ alone is only tested.
+- Each slot gets its own audio. A download has the checksum in a manifest that the same server gave
+  for the slot's show and episode. A repeat is one that's listed for the slot's show, and has that
+  repeat's checksum. decision.json names that source, title and checksum. The spelling of the URL,
+  and that the *first* intact repeat is chosen, are only tested.
+- A repeat is copied only after the clock has shown that the cutoff has come. A download is handed
+  over only if the last look at the clock was before the cutoff.
+- No slot is passed over. One counts as filled only if it was handed over in this run, or its
+  earlier decision was found and synced. That the work ends on time, the printed line and the exit
+  code are only tested.
+- Of the slots that want a turn, a later one never has it while an earlier one waits, or beside an
+  earlier one that's behind. The places are never exceeded, and are all used unless a show is
+  behind. Whenever the line changes, a wake is sent to every slot in it that has gained or lost its
+  turn. That slots ask for turns as they should, get those wakes, and start or pause their transfers
+  is only tested.
 - Given a window's paces, a show that was on course falls behind exactly if its audio is arriving
   too slowly, and one that was behind stays so exactly if it would make its cutoff at one of those
-  paces. Pausing again, for a show that was given up or had to retry, is only tested.
+  paces. After a retry, the pause outlasts the next window exactly if the show is still too slow but
+  would make its cutoff. When a pause begins again, for a show that was given up or had to retry, is
+  only tested.
 - A pace that isn't called a stall would finish by the cutoff. The wait before a retry is from a
   second to a minute, and ends before the cutoff unless that's a second away or less. Measuring the
   pace, and acting on either answer, is only tested.
 
+## What's checked as it runs
+The schedule's names, checksums and airtimes, each manifest and the options are checked as they're
+read. The system refuses a second decision for a slot, and the spool's lock a second worker. Nothing
+proves that the worker never panics.
+
 ## What's only tested
 The rest is tested by running the real program against fake servers on a simulated clock and disk:
-that each slot does get its show or its repeat on time; the mirror, retries and resuming;
-stopping; and that decisions and audio survive kills, power cuts and a failing disk. So is the limit
-above, and that a show that can't be saved soon lets the others go on, with drawn schedules on a
-shared line. test/real_servers.py adds real sockets, a 300 MB show and a schedule of 1,000 slots, and
-slow/thin_line.py, which is run by hand, a thin line in real time. No test uses https.
+that each slot does get its show or its repeat on time; the mirror, retries and resuming; bad
+certificates; stopping; and that decisions and audio survive kills, power cuts and a failing disk.
+So is the limit above, and that a show that can't be saved soon lets the others go on, with drawn
+schedules on a shared line. Some of those have more shows than places, and a stop, a kill or a power
+cut while shows are paused.
+
+test/real_servers.py adds real sockets, a 300 MB show and a schedule of 1,000 slots, over both http
+and https. It makes its own certificates with `openssl`, so no test uses the system's roots.
+slow/thin_line.py, which is run by hand, has a thin line in real time.

@@ -248,6 +248,32 @@ test "a show that was given up has the line again once a more urgent one is done
   })
 }
 
+test "they stay paused for a show that will speed up when a more urgent one is done" {
+  first = Show { name: "first", size: 4500, cutoff: 300 }
+  long_news = Show { ..news, size: 11_500, cutoff: 300 }
+  with_link(100, [first, long_news, Show { ..jazz, size: 40_000 }], () => {
+    _ = start_worker()
+    wait_until(300s)
+    expect first.has_episode() and long_news.has_episode()
+  })
+}
+
+test "a more urgent show that's silent isn't taken to need a share of the line" {
+  first = Show { name: "first", size: 5000, cutoff: 300 }
+  long_news = Show { ..news, size: 11_000, cutoff: 300 }
+  later = List.filled_by(5, at => Show { ..jazz, name: "later-{at}" })
+  with_link(100, [first, long_news] + later, () => {
+    set_servers(first, :silent)
+    _ = start_worker("--max-shows 7")
+    wait_until(10s)
+    Link.set_speed(0)
+    wait_until(20s)
+    Link.set_speed(100)
+    wait_until(300s)
+    expect long_news.has_episode()
+  })
+}
+
 test "a stop reaches shows that are paused" {
   with_link(200, [news, jazz, folk], () => {
     worker = start_worker()

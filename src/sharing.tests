@@ -103,6 +103,57 @@ test "a show is safe if the line could carry it twice after one window" (
   })
 }
 
+// A show that's more urgent than the news. One that arrives is a percentage of the news's size.
+type Earlier = arrives(Percent) | is_silent | trickles | is_unpublished
+type EarlierShows = List<Earlier> where 1 <= it.size <= 2
+
+fn Earlier.percent(self) -> Int {
+  if self is :arrives(percent) { percent } else { 0 }
+}
+
+// Sets up their servers too. They air with the news, and one that trickles is far too large.
+fn shows_before(news: Show, kinds: [Earlier]) -> List<Show> {
+  List.filled_by(kinds.size, at => {
+    size = if kinds[at] is :arrives(percent) { 1 + news.size * percent / 100 } else { 40_000 }
+    show = Show { name: "earlier-{at}", size, cutoff: news.cutoff }
+    set_servers(show, match kinds[at] {
+      :arrives(_) => :sends(wide)
+      :is_silent => :silent
+      :trickles => :sends(1)
+      :is_unpublished => :not_found
+    })
+
+    show
+  })
+}
+
+test "a show is safe if the line could carry it, and the more urgent ones, twice" (
+  speed: Speed,
+  time_left: TimeLeft,
+  later_count: LaterShows,
+  earlier: EarlierShows,
+  outage_from: Spell,
+  outage: Spell,
+) {
+  set_time_limit(120s)
+
+  // Once the outage is over, there are four windows to spare, and room for the trickles.
+  size = speed * time_left * 100 / (100 + earlier.sum(kind => kind.percent()))
+  line_speed = speed + 2 * earlier.count(kind => kind is :trickles)
+  news = Show { name: "news", size, cutoff: outage_from + outage + 40 + 2 * time_left }
+  shows = shows_before(news, earlier) + [news] + shows_for_tomorrow(later_count)
+  with_link(line_speed, shows, () => {
+    _ = start_worker("--max-shows {shows.size}")
+    wait(1s * outage_from)
+    Link.set_speed(0)
+    wait(1s * outage)
+    Link.set_speed(line_speed)
+
+    wait_until(1s * news.cutoff)
+    expect news.has_episode()
+  })
+}
+
 type Doom = slow_servers | thin_line | goes_silent | is_withdrawn
 
 // How long the news would take alone, in percent of the time that it has.

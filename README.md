@@ -61,13 +61,17 @@ They go on once the show is decided, or is waiting to retry on both servers. The
 whole window in which it was silent, or would have missed its cutoff even with them paused. They
 pause again if their share of the line might then save it, but not once a second pause has made no
 difference to its speed, for as long as that speed stays the same and no earlier show finishes.
+If it does make a difference, the show may also count on the share of an earlier one that will
+finish, so that pause can last while the earlier one downloads.
 
 **The limit.** It takes a window to notice that a show is behind, and its own mirror then takes half
 of the line. So on a steady line, the most urgent show is safe if the line could carry it *twice* in
 the time that's left after one window. With a minute to its cutoff, that's a show that needs under
 25 seconds of the line. A closer one can still be lost: beside two later shows, one that needs 29
 seconds gets a repeat, though alone it would arrive. If the line or a server has a slow spell, allow
-three windows from its end, and not one. All this supposes that transfers get equal shares.
+three windows from its end, and not one. The second and third most urgent shows are safe if, after
+four windows, the line could carry them and those before them twice. All this supposes that the show
+has a place, and that transfers get equal shares.
 
 ## The distributor's servers
 The primary and the mirror have the same two routes, so a static file server can be either.

@@ -15,6 +15,7 @@ pub type ContestState {
   paces: Map<Source, Pace> = Map(),                 // in this window
   timed_until: Map<Source, MonotonicTime> = Map(),  // for each transfer that's running
   standing: Standing = :on_course,
+  will_finish: Bool = false,      // at the last window's pace
   steady_since: Reading? = none,  // what began a repeated pause, until a window is unlike it
 }
 
@@ -56,7 +57,12 @@ fn ContestState.wait_to_retry(edit self, slot: Slot, source: Source) {
 }
 
 fn ContestState.update_line(self) {
-  demand = Demand { transfers: u8(@transferring.size), is_behind: @standing.pauses_later }
+  demand = Demand {
+    transfers: u8(@transferring.size),
+    is_behind: @standing.pauses_later,
+    will_finish: @will_finish,
+  }
+
   turns.set_demand(@rank, demand)
 }
 
@@ -113,8 +119,11 @@ fn ContestState.end_window(edit self, slot: Slot) {
   next = @standing.after_window(reading, is_steady: @steady_since is not none)
 
   // A dip in the line can make one pause look useless, so it takes a second to blame the servers.
-  if @standing is :given_up and next is :behind { @steady_since = reading }
+  if @standing is :given_up and next is :reprieved { @steady_since = reading }
   @set_standing(slot, next)
+
+  @will_finish = reading.makes_cutoff()
+  @update_line()
 }
 
 fn ContestState.set_standing(edit self, slot: Slot, next: Standing) {

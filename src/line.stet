@@ -6,7 +6,11 @@
 pub type Places = Int where it >= 1
 
 // What a slot asks of the line. Its transfers take one place between them.
-pub data Demand { transfers: u8 = 0, is_behind: Bool = false }
+pub data Demand {
+  transfers: u8 = 0,
+  is_behind: Bool = false,
+  will_finish: Bool = false,  // whether it would make its cutoff at its last window's pace
+}
 
 fn Demand.wants_turn(self) -> Bool { @transfers > 0 }
 
@@ -119,13 +123,18 @@ fn Line.front(self) -> List<Int> {
 }
 
 // How many transfers of other slots share the line with a slot that has its turn.
-pub data Rivals { earlier: Size = 0, later: Size = 0 }
+pub data Rivals {
+  earlier: Size = 0,
+  finishing: Size = 0,  // those of the earlier ones whose slots will finish, and so make room
+  later: Size = 0,
+}
 
 pub fn Line.rivals(self, rank: Size) -> Rivals {
   var rivals = Rivals {}
   for other in @front().first_items(@places) {
     demand = @demands[other]
     if other < rank { rivals.earlier += demand.transfers }
+    if other < rank and demand.will_finish { rivals.finishing += demand.transfers }
     if other > rank { rivals.later += demand.transfers }
     if demand.pauses_later() { break }
   }

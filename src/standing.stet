@@ -10,14 +10,14 @@ fn Reading.is_silent(self) -> Bool { @paces.all(pace => pace.received == 0) }
 // One good server is enough.
 pub fn Reading.is_stalled(self) -> Bool { @paces.all(pace => pace.is_stalled(@time_left)) }
 
-fn Reading.makes_cutoff(self) -> Bool { @paces.any(pace => pace.ends_within(@time_left)) }
+pub fn Reading.makes_cutoff(self) -> Bool { @paces.any(pace => pace.ends_within(@time_left)) }
 
-// Whether it would make its cutoff if the line is what's slow, and the later shows' share of it
-// went equally to the other transfers.
+// Whether it would make its cutoff if the line is what's slow, and it had the shares of the later
+// shows and of the earlier ones that will finish. Any other earlier show may be using none.
 fn Reading.might_be_saved(self) -> Bool {
   if @is_silent() { return false }
-  others = @rivals.earlier + @paces.count(pace => pace.received > 0)
-  time = @time_left * (others + @rivals.later) / others
+  own = @paces.count(pace => pace.received > 0)
+  time = @time_left * (own + @rivals.finishing + @rivals.later) / own
   @paces.any(pace => pace.ends_within(time))
 }
 
@@ -44,12 +44,15 @@ pub table Standing | pauses_later: Bool {
   retrying         | false  // it was behind when its transfers failed, and has had no audio since
   resumed          | true   // its audio is arriving again, and it hasn't been judged since
   given_up         | false  // it was silent or too slow even with later shows paused
+  reprieved        | true   // it was given up, and has another pause
 }
 
 // A show stays behind even if it's then on course, since that may be thanks to the pause.
 //
 // One that was given up gets another pause when that might save it. But not if it `is_steady`: if
-// its speed was the same before, during and since a repeated pause, the servers are what's slow.
+// its speed was the same before, during and since a repeated pause, the servers are what's slow. If
+// the pause does change its speed, the line is, so it can count on the room that earlier shows will
+// leave when they finish.
 pub fn Standing.after_window(self, reading: Reading, is_steady: Bool) -> Standing {
   // Audio that's arriving too slowly starts a pause, and nothing else does.
   claim if self is :on_course {
@@ -69,15 +72,25 @@ pub fn Standing.after_window(self, reading: Reading, is_steady: Bool) -> Standin
       and result is not :resumed
   }
 
-  // Later shows never wait a second window for one that's silent or can't make it.
-  claim if @pauses_later and result.pauses_later { would_end(reading, 1) }
+  // Later shows never wait a second window for one that's silent, or for one that can't make it
+  // and has nothing to gain from an earlier show's end.
+  claim if @pauses_later and result.pauses_later {
+    would_end(reading, 1)
+      or (is_arriving(reading) and reading.rivals.finishing > 0 and not is_steady)
+  }
 
+  // Nor do they pause again for one whose servers are known to be what's slow.
+  claim if self is :given_up and is_steady { not result.pauses_later }
+
+  has_hope = reading.might_be_saved() and not is_steady
   match self {
     :on_course if reading.is_stalled() and not reading.is_silent() => :behind
     :behind | :resumed if not reading.makes_cutoff() => :given_up
     :resumed => if reading.is_stalled() { :behind } else { :on_course }
-    :given_up if reading.is_stalled() and reading.might_be_saved() and not is_steady => :behind
-    :on_course | :behind | :retrying | :given_up => self
+    :given_up if reading.is_stalled() and has_hope => :reprieved
+    :reprieved if has_hope and reading.rivals.finishing > 0 => self
+    :reprieved if not reading.makes_cutoff() => :given_up
+    :on_course | :behind | :retrying | :given_up | :reprieved => self
   }
 }
 

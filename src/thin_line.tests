@@ -249,10 +249,11 @@ test "a show that was given up has the line again once a more urgent one is done
 }
 
 test "they stay paused for a show that will speed up when a more urgent one is done" {
-  first = Show { name: "first", size: 4500, cutoff: 300 }
-  long_news = Show { ..news, size: 11_500, cutoff: 300 }
-  with_link(100, [first, long_news, Show { ..jazz, size: 40_000 }], () => {
-    _ = start_worker()
+  first = Show { name: "first", size: 2000, cutoff: 300 }
+  long_news = Show { ..news, size: 12_000, cutoff: 300 }
+  later = List.filled_by(5, at => Show { ..jazz, name: "later-{at}" })
+  with_link(100, [first, long_news] + later, () => {
+    _ = start_worker("--max-shows 7")
     wait_until(300s)
     expect first.has_episode() and long_news.has_episode()
   })
@@ -271,6 +272,23 @@ test "a more urgent show that's silent isn't taken to need a share of the line" 
     Link.set_speed(100)
     wait_until(300s)
     expect long_news.has_episode()
+  })
+}
+
+test "a more urgent show doesn't prolong the pause for one that can't be saved" {
+  first = Show { name: "first", size: 2000, cutoff: 300 }
+  long_news = Show { ..news, size: 7000, cutoff: 300 }
+
+  // The news's servers are too slow while the first show arrives, or the line is while it's silent.
+  (speed, service) = each((wide, Service.sends(20)), (40, :silent))
+  with_link(speed, [first, long_news, jazz], () => {
+    set_servers(first, service)
+    for show in [long_news, jazz] { set_servers(show, :sends(20)) }
+    _ = start_worker()
+    wait_until(301s)
+    expect long_news.has_repeat()
+    expect spans_of(jazz)
+      == if service is :silent { ["0-10", "20-"] } else { ["0-10", "20-30", "40-110", "120-"] }
   })
 }
 

@@ -1,0 +1,52 @@
+// Slots that compete for the station's disk.
+import json
+import server/scenarios { Peers, peer_address, read_file, wait, write_file }
+import ./fake_distributor { Distributor, checksum_of }
+import ./main
+import ./station { start_worker }
+
+with scenarios, Peers = Distributor { has_published: false }
+
+// A show with one slot, which airs this many minutes past 09:00.
+data Show { name: Text, minute: Int, repeat_size: Int }
+
+fn Show.slot(self) -> Text { "2027-03-01T09{@minute.zero_pad(2)}00Z_{@name}" }
+
+fn Show.repeat(self) -> Text { "r".repeat(@repeat_size) }
+
+fn Show.has_repeat(self) -> Bool { read_file("spool/ready/{@slot()}/audio") == @repeat() }
+
+fn Show.source_json(self) -> Text {
+  repeat = json.object().put("file", @name).put("sha256", checksum_of(@repeat())).finish()
+  json.object()
+    .put("primary", peer_address("primary"))
+    .put("mirror", peer_address("mirror"))
+    .raw_list("repeats", [repeat])
+    .finish()
+}
+
+fn Show.slot_json(self) -> Text {
+  airtime = "2027-03-01T09:{@minute.zero_pad(2)}:00Z"
+  json.object().put("show", @name).put("episode", "3").put("airtime", airtime).finish()
+}
+
+fn with_room(free_bytes: Int, shows: [Show], scene: fn()) {
+  sources = shows.map(show => "{json.quote(show.name)}: {show.source_json()}").join(", ")
+  slots = shows.map(show => show.slot_json()).join(", ")
+  scenarios.run(main.main, autostart: false, () => {
+    for show in shows { write_file("library/{show.name}", show.repeat()) }
+    write_file("schedule.json", "\{\"shows\": \{{sources}\}, \"slots\": [{slots}]\}")
+    scenarios.main_host().edit_disk(disk => disk.free_bytes = free_bytes)
+    scene()
+  })
+}
+
+test "the repeat that airs first gets the room, when there's only enough for one" {
+  news = Show { name: "news", minute: 1, repeat_size: 600_000 }
+  jazz = Show { name: "jazz", minute: 50, repeat_size: 100_000 }
+  with_room(650_000, [news, jazz], () => {
+    _ = start_worker("--cutoff 1h")
+    wait(1m)
+    expect news.has_repeat()
+  })
+}

@@ -3,7 +3,7 @@ import json
 import server/scenarios { Peers, peer_address, read_file, wait, write_file }
 import ./fake_distributor { Distributor, checksum_of }
 import ./main
-import ./station { start_worker }
+import ./station { start_worker, wait_until }
 
 with scenarios, Peers = Distributor { has_published: false }
 
@@ -48,5 +48,38 @@ test "the repeat that airs first gets the room, when there's only enough for one
     _ = start_worker("--cutoff 1h")
     wait(1m)
     expect news.has_repeat()
+  })
+}
+
+// A repeat's size is in units of 100 kB, so that most take several writes.
+data Drawn { minute: Minute, units: Units }
+type Minute = Int where 2 <= it <= 4
+type Units = Int where 1 <= it <= 4
+type DrawnShows = List<Drawn> where 2 <= it.size <= 5
+type Fitting = Int where 1 <= it <= 5
+type LeadMinutes = Int where 1 <= it <= 4
+
+// This is enough for a decision.json.
+const decision_room = 200
+
+test "as many slots as the disk has room for get their repeats, on time and most urgent first" (
+  drawn: DrawnShows,
+  fitting: Fitting,
+  lead: LeadMinutes,
+) {
+  set_time_limit(120s)
+  shows = List.filled_by(drawn.size, at => {
+    Show { name: "show-{at}", minute: drawn[at].minute, repeat_size: 100_000 * drawn[at].units }
+  })
+
+  urgent = copy shows.sorted_by(show => show.minute).first_items(fitting)
+  with_room(urgent.sum(show => show.repeat_size + decision_room), shows, () => {
+    worker = start_worker("--cutoff {lead}m")
+    for show in urgent {
+      wait_until(1m * max(0, show.minute - lead) + 1s)
+      expect show.has_repeat()
+    }
+
+    expect worker.stdout() == urgent.map(show => "{show.slot()} repeat {show.name}\n").join("")
   })
 }

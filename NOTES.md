@@ -19,6 +19,8 @@ None.
 ## Other rules
 - The cutoff stays firm even if no repeat is intact. The worker logs that and tries the repeats
   every 10 seconds until airtime, and then leaves the slot empty.
+- Slots that haven't begun copy their repeats one at a time, the most urgent first. One that's
+  waiting to try again holds nobody up.
 - The manifest of the server that sent an episode says what's intact, so audio that was already bad
   when its manifest was made isn't caught. No sign-in is sent to distributors.
 - A slot is its show and its airtime, to the second. Changing its episode or the cutoff doesn't

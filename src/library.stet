@@ -42,6 +42,7 @@ pub fn Library.copy_repeat(self, slot: Slot, draft: Draft) -> (Repeat, Intact) {
     slot.log("the repeat {repeat.file} doesn't match its checksum")
   }
 
+  draft.discard()  // The next slot's repeat may need the room.
   fail NoRepeat {}
 }
 

@@ -44,8 +44,12 @@ test "a slot with no intact repeat gets nothing, and doesn't hold up the others"
   folk = airing("folk", 3)
   with_station([jazz, folk], () => {
     for number in 1..=2 { write_file("library/jazz-{number}.mp3", "static") }
-    run = run_command(command)
-    expect run.exit_code == 1 and run.stderr.contains("none of its repeats can be used")
+    worker = start_worker()
+    wait_until(121s)
+    expect folk.on_air() == folk.episode(2)
+
+    expect worker.wait_for_exit(1m) == 1
+      and worker.stderr().contains("none of its repeats can be used")
     expect jazz.on_air() is none and folk.on_air() == folk.episode(2) and not has_drafts()
   })
 }

@@ -5,6 +5,7 @@ import tasks
 import ./fetch { Job }
 import ./library { Library }
 import ./line { Line, Places }
+import ./repeat_line { RepeatLine }
 import ./schedule { Slot }
 import ./spool { Decision, Intact, Spool }
 import ./turns { Turns }
@@ -31,11 +32,15 @@ pub fn Worker.fill_all(self, slots: [Slot]) -> Bool {
   begun = slots.count(slot => slot.airtime <= now)
   with Turns = Line.new(slots.size, @max_shows) {
     (upcoming_filled, begun_filled) = tasks.all(
-      () => tasks.map(ranks[begun..], rank => @fill(slots[rank], rank)),
+      () => with RepeatLine = repeat_line.new(slots.size) {
+        tasks.map(ranks[begun..], rank => @fill(slots[rank], rank))
+      },
 
-      // An old schedule can have hundreds of slots that have begun, so they go one at a time. The
-      // latest comes first, since it may still be on the air.
-      () => ranks[..begun].reversed().map(rank => @fill(slots[rank], rank)),
+      // An old schedule can have hundreds of slots that have begun, so they go one at a time, and
+      // the others don't wait for them. The latest comes first, since it may still be on the air.
+      () => with RepeatLine = repeat_line.new(slots.size) {
+        ranks[..begun].reversed().map(rank => @fill(slots[rank], rank))
+      },
     )
 
     prove every at in begun..slots.size { fill_gave(at, upcoming_filled[at - begun]) }
@@ -125,6 +130,7 @@ fn Worker.decide(self, slot: Slot, rank: Size) -> Decision {
   name = slot.name()
   if @spool.decision(name) is some(earlier) { return earlier }
 
+  ticket = repeat_line.join(rank)
   while not is_past_cutoff(slot) {
     @library.warn_if_no_repeat(slot)
     fetched = @fetch_until_cutoff(slot, rank)
@@ -137,6 +143,7 @@ fn Worker.decide(self, slot: Slot, rank: Size) -> Decision {
   }
 
   @discard_drafts(slot)  // The repeat may need the room.
+  if not ticket.wait_for_turn() { fail NoAnswer {} }
   (repeat, intact) = @library.copy_repeat(slot, @spool.draft(name, :repeat))
   @spool.hand_over(intact, repeat.file, Clock.now())
 }

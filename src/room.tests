@@ -1,7 +1,7 @@
 // Slots that compete for the station's disk.
 import json
 import server/scenarios { Peers, peer_address, read_file, wait, write_file }
-import ./fake_distributor { Distributor, checksum_of }
+import ./fake_distributor { Distributor, Fault, checksum_of }
 import ./main
 import ./station { start_worker, wait_until }
 
@@ -81,5 +81,27 @@ test "as many slots as the disk has room for get their repeats, on time and most
     }
 
     expect worker.stdout() == urgent.map(show => "{show.slot()} repeat {show.name}\n").join("")
+  })
+}
+
+// Has both servers treat every request for the show's audio in this way.
+fn spoil_all(show: Show, fault: Fault) {
+  for server in ["primary", "mirror"] { Peers.plan(server, show.name, List.filled(100, fault)) }
+}
+
+fn publish(size: Int) {
+  Peers.has_published = true
+  Peers.correction = ".".repeat(size)
+}
+
+test "a later show that's too large for the disk leaves room for an urgent repeat" {
+  news = Show { name: "news", minute: 2, repeat_size: 100 }
+  jazz = Show { name: "jazz", minute: 50, repeat_size: 100 }
+  with_room(1000, [news, jazz], () => {
+    publish(2000)
+    spoil_all(news, :status(404))
+    _ = start_worker()
+    wait(2m)
+    expect news.has_repeat()
   })
 }

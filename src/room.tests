@@ -105,3 +105,24 @@ test "a later show that's too large for the disk leaves room for an urgent repea
     expect news.has_repeat()
   })
 }
+
+type AudioSize = Int where 1 <= it <= 3000
+type LaterShows = Int where 1 <= it <= 4
+
+test "audio that can never air takes no room from a repeat" (
+  repeat_size: AudioSize,
+  episode_size: AudioSize,
+  later_count: LaterShows,
+) {
+  news = Show { name: "news", minute: 2, repeat_size }
+  later = List.filled_by(later_count, at => Show { name: "later-{at}", minute: 50, repeat_size })
+  with_room(repeat_size + decision_room, [news] + later, () => {
+    // Each later show is either too large, or is found to be corrupt.
+    publish(episode_size)
+    for show in later { spoil_all(show, :corrupt) }
+    spoil_all(news, :status(404))
+    _ = start_worker()
+    wait_until(61s)
+    expect news.has_repeat()
+  })
+}

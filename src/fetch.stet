@@ -76,9 +76,10 @@ fn Lane.keep_trying(edit self) -> Intact? {
     return @try_once() catch e {
       if tasks.is_canceled() { return none }
 
-      // After a failed write or sync, the draft may read back well and still not be on the disk.
-      if e is Corrupt(_) | io.Error(_) { @can_resume = false }
       @note_failure("{e}")
+
+      // After a failed write or sync, the draft may read back well and still not be on the disk.
+      if e is Corrupt(_) | io.Error(_) { @abandon_draft() }
       Contest.wait_to_retry(@job.slot, @source)
 
       delay = pacing.retry_delay(@failures, @job.slot.cutoff - Clock.now())
@@ -118,6 +119,12 @@ fn Lane.transfer(edit self) -> Manifest {
 
   audio.close()
   manifest
+}
+
+// Frees the draft's room at once, since a more urgent slot may need it before the next try.
+fn Lane.abandon_draft(edit self) {
+  @can_resume = false
+  @draft.discard() catch _ {}  // The next try does this again, and reports a failure.
 }
 
 fn Lane.note_failure(edit self, reason: LogLine) {

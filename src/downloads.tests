@@ -121,7 +121,7 @@ test "a download that breaks off goes on from where it stopped, with no growing 
 
 test "a server that can't resume sends it all again" {
   with_primary(() => {
-    Peers.plan("primary", "jazz", [:cut_after(5), :ignores_range])
+    Peers.plan("primary", "jazz", [:cut_after(5), each(:ignores_range, :ignores_range_in_chunks)])
     expect run_command(command).exit_code == 0 and jazz.on_air() == jazz.episode(3)
     expect Peers.downloads.map(download => download.from) == [0, 5]
   })
@@ -144,6 +144,20 @@ test "an episode that's replaced partway through airs as the new one, and not as
     wait(500ms)
     Peers.correction = correction
     expect worker.wait_for_exit(5s) == 0 and jazz.on_air() == correction
+  })
+}
+
+test "with time for one more download, it isn't added to an error page or an older cut" {
+  is_replaced = each(false, true)
+  audio = if is_replaced { "A longer cut, with a new opening." } else { jazz.episode(3) }
+  with_primary(() => {
+    first_try: Fault = if is_replaced { :cut_after(10) } else { :error_page_in_chunks }
+    Peers.plan("primary", "jazz", [first_try, :delayed(15s), :delayed(15s)])
+    wait_until(100s)
+    worker = start_worker()
+    wait(500ms)
+    Peers.correction = audio
+    expect worker.wait_for_exit(20s) == 0 and jazz.on_air() == audio
   })
 }
 

@@ -16,7 +16,9 @@ pub type Fault =
   | too_long
   | too_long_in_chunks  // so that no length is given
   | error_page          // with the status 200
+  | error_page_in_chunks
   | ignores_range
+  | ignores_range_in_chunks
   | cut_after(Size)
   | delayed(Duration)
 
@@ -77,19 +79,25 @@ fn part_of(audio: Str, from: Int) -> FakeResponse {
   FakeResponse { status: 206, headers: [("content-range", range)], body: audio[from..] }
 }
 
+fn in_chunks(response: FakeResponse) -> FakeResponse {
+  FakeResponse {
+    ..response,
+    headers: response.headers + [("transfer-encoding", "chunked")],
+    body: "{response.body.size.hex(1)}\r\n{response.body}\r\n0\r\n\r\n",
+  }
+}
+
 fn spoil(response: FakeResponse, audio: Str, fault: Fault) -> FakeResponse {
   match fault {
     :status(status) => FakeResponse { status }
     :hangs_up => FakeResponse { status: 0 }
     :corrupt => FakeResponse { ..response, body: response.body.replace(".", "?") }
     :too_long => FakeResponse { ..response, body: response.body + " And more." }
-    :too_long_in_chunks => FakeResponse {
-      ..response,
-      headers: response.headers + [("transfer-encoding", "chunked")],
-      body: "{(response.body.size + 1).hex(1)}\r\n{response.body}!\r\n0\r\n\r\n",
-    }
+    :too_long_in_chunks => in_chunks(FakeResponse { ..response, body: response.body + "!" })
     :error_page => FakeResponse { body: "<html>" }
+    :error_page_in_chunks => in_chunks(FakeResponse { body: "<html>" })
     :ignores_range => FakeResponse { body: audio }
+    :ignores_range_in_chunks => in_chunks(FakeResponse { body: audio })
     :cut_after(size) => FakeResponse {
       ..response,
       headers: response.headers + [("content-length", "{response.body.size}")],

@@ -161,6 +161,41 @@ test "with time for one more download, it isn't added to an error page or an old
   })
 }
 
+// One try that goes wrong, after which the distributor may replace the episode.
+data Setback { mishap: Mishap, is_then_replaced: Bool }
+type Setbacks = List<Setback> where it.size <= 5
+
+table Mishap     | fault: Fault          | audio_sent: Int {
+  breaks_off     | :cut_after(4)         | 4
+  hangs_up       | :hangs_up             | 0
+  refused        | :status(503)          | 0
+  page           | :error_page           | 0
+  page_in_chunks | :error_page_in_chunks | 0
+}
+
+test "whatever went wrong, a try asks for just what hasn't arrived of the current episode" (
+  setbacks: Setbacks,
+) {
+  with_primary(() => {
+    Peers.plan("primary", "jazz", setbacks.map(setback => setback.mishap.fault))
+    worker = start_worker()
+    var audio = jazz.episode(3), arrived = 0, starts: List<Int> = [0]
+    for at, setback in setbacks {
+      while Peers.downloads.size <= at { wait(250ms) }
+      arrived += setback.mishap.audio_sent
+      if setback.is_then_replaced {
+        (audio, arrived) = ("{at} is the number of this new cut.", 0)
+        Peers.correction = audio
+      }
+
+      starts.push(arrived)
+    }
+
+    expect worker.wait_for_exit(20s) == 0 and jazz.on_air() == audio
+    expect Peers.downloads.map(download => download.from) == starts
+  })
+}
+
 test "a resumed download that runs past its size is a failure like any other" {
   with_primary(() => {
     Peers.plan("primary", "jazz", [:cut_after(5), :too_long_in_chunks])

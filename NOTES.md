@@ -50,7 +50,8 @@ None.
   same as that server's last one for the slot.
 - A certificate that can't be trusted is a failure like any other, and that server is sent no
   request. Stet's runtime also logs why, in lines of its own that may repeat.
-- A broken transfer resumes within a run. After a stop or a crash it starts from the beginning.
+- A broken transfer resumes within a run. After a stop, a crash or a change to its manifest, it
+  starts from the beginning.
 - A slot with no decision gets a repeat even if its airtime has passed, since it may still be on the
   air. Such slots get one try each, the latest first.
 - The worker warns at the start if none of a slot's repeats is in the library.

@@ -61,19 +61,24 @@ pub fn Server.download(
   // A server may ignore the range, and send it all.
   var at = if call.response.status == 206 { held } else { 0 }
 
-  // Without this test, a proxy's error page could wipe out most of a download.
-  if call.response.content_length() is some(length) and length != manifest.size - at {
-    fail BadAudio.wrong_size
+  // A proxy's error page mustn't wipe out a download, so only the right length can replace it.
+  if call.response.content_length() is some(length) {
+    if length != manifest.size - at { fail BadAudio.wrong_size }
+    audio.resize(at)
   }
 
-  audio.resize(at)
+  kept = audio.size()
   var piece = List<u8>()
   while call.next(edit piece) {
     if piece.size > manifest.size - at { fail BadAudio.wrong_size }
-    audio.add(piece)
+    audio.add(piece[(kept - at).clamp(0, piece.size)..])
     at += piece.size
     on_piece(piece.size, at)
   }
 
-  if at < manifest.size { fail BadAudio.ended_early }
+  if at < manifest.size {
+    // A body that's too short, though it wasn't cut off, was never the audio.
+    if not call.response.maybe_truncated { audio.resize(kept) }
+    fail BadAudio.ended_early
+  }
 }

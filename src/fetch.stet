@@ -54,9 +54,9 @@ type Lane {
   source: Source,
   server: Server,
   draft: Draft,
-  can_resume: Bool = false,  // whether what the draft holds is worth keeping
-  furthest: Int = 0,         // the most of the audio that the draft has ever held
-  failures: Int = 0,         // the tries in a row that have got no further than that
+  begun: Manifest? = none,  // what the draft holds the start of, if that's worth keeping
+  furthest: Int = 0,        // the most of the audio that the draft has ever held
+  failures: Int = 0,        // the tries in a row that have got no further than that
   last_reason: LogLine? = none,
 }
 
@@ -107,10 +107,10 @@ fn Lane.try_once(edit self) -> Intact {
 
 // Completes the draft, and returns the manifest that it should match.
 fn Lane.transfer(edit self) -> Manifest {
-  if not @can_resume { @draft.discard() }
-  @can_resume = true
-
   manifest = @server.manifest(@job.slot)
+  if @begun != manifest { @draft.discard() }
+  @begun = manifest
+
   audio = @draft.open()
   @server.download(@job.slot, manifest, audio, (piece_size, held) => {
     Contest.add_piece(@job.slot, @source, piece_size, manifest.size - held)
@@ -123,7 +123,7 @@ fn Lane.transfer(edit self) -> Manifest {
 
 // Frees the draft's room at once, since a more urgent slot may need it before the next try.
 fn Lane.abandon_draft(edit self) {
-  @can_resume = false
+  @begun = none
   @draft.discard() catch _ {}  // The next try does this again, and reports a failure.
 }
 

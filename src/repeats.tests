@@ -67,6 +67,18 @@ test "a repeat is still locked in if the disk has room again before airtime" {
   })
 }
 
+test "a moment's trouble with the disk doesn't put the repeat off until after airtime" {
+  with_station([jazz], () => {
+    _ = start_worker("--cutoff 5s")
+    wait_until(174_500ms)
+    set_disk_fault(:full)
+    wait_until(175_500ms)
+    set_disk_fault(:ok)
+    wait_until(180s)
+    expect jazz.on_air() == jazz.episode(2)
+  })
+}
+
 test "a worker that starts after the cutoff, or after airtime, gives the repeat at once" {
   with_station([jazz], () => {
     move_clock(each(150s, 24h))

@@ -126,3 +126,25 @@ test "audio that can never air takes no room from a repeat" (
     expect news.has_repeat()
   })
 }
+
+type LeadSeconds = Int where 2 <= it <= 60
+type Notice = Int where 2 <= it <= 90
+
+test "a slot gets the best audio that there's still time for, whenever room is made" (
+  lead: LeadSeconds,
+  before_airtime: Notice,
+) {
+  news = Show { name: "news", minute: 2, repeat_size: 100 }
+
+  // At first the audio fits, but its decision.json doesn't.
+  with_room(100, [news], () => {
+    publish(100)
+    worker = start_worker("--cutoff {lead}s")
+    wait_until(2m - 1s * before_airtime)
+    scenarios.main_host().edit_disk(disk => disk.free_bytes = 10_000)
+    wait_until(2m)
+    expect worker.exit_code() == 0
+    if before_airtime >= lead + 2 { expect worker.stdout() == "{news.slot()} primary 3\n" }
+    if before_airtime <= lead { expect news.has_repeat() }
+  })
+}

@@ -18,7 +18,9 @@ None.
 
 ## Other rules
 - The cutoff stays firm even if no repeat is intact. The worker logs that and tries the repeats
-  every 10 seconds until airtime, and then leaves the slot empty.
+  until airtime, and then leaves the slot empty.
+- A slot that can't be filled is tried again after 10 seconds, or a quarter of the time to its
+  cutoff or its airtime if that's less, but at least a second.
 - Slots that haven't begun copy their repeats one at a time, the most urgent first. One that's
   waiting to try again holds nobody up.
 - The manifest of the server that sent an episode says what's intact, so audio that was already bad

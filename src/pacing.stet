@@ -1,4 +1,4 @@
-// The rules about time: what counts as a stall, and how long to wait before trying a server again.
+// The rules about time: what counts as a stall, and how long to wait before trying again.
 
 // What a transfer has received in one window of time, and how many bytes it still lacks.
 pub data Pace { elapsed: Elapsed = 0s, received: Size = 0, missing: Size = 0 }
@@ -41,6 +41,15 @@ pub fn retry_delay(failures: Int, time_left: Duration) -> Duration {
   claim if time_left > 1s { result < time_left }
 
   max(1s, min(backoff(failures), time_left / 4))
+}
+
+// How long a slot waits after trouble with the station's own files, with this long to its cutoff,
+// or after that to its airtime.
+pub fn local_retry_delay(time_left: Duration) -> Duration {
+  claim 1s <= result <= 10s
+  claim if time_left > 1s { result < time_left }
+
+  max(1s, min(10s, time_left / 4))
 }
 
 table backoff(failures: Int) -> Duration {

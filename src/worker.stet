@@ -5,13 +5,11 @@ import tasks
 import ./fetch { Job }
 import ./library { Library }
 import ./line { Line, Places }
+import ./pacing
 import ./repeat_line { RepeatLine }
 import ./schedule { Slot }
 import ./spool { Decision, Intact, Spool }
 import ./turns { Turns }
-
-// How long a slot waits after trouble with the station's own files.
-const local_retry_delay = 10s
 
 // How late a cutoff may be noticed after the date is changed, or the machine wakes from sleep.
 const clock_check_interval = 5s
@@ -72,7 +70,7 @@ fn Worker.fill(self, slot: Slot, rank: Size) -> Bool {
       if tasks.is_canceled() { return false }
       slot.log("can't be filled: {e}")
       @discard_drafts(slot)
-      if Clock.now() >= slot.airtime or tasks.sleep(local_retry_delay) is not :woke { return false }
+      if not wait_to_try_again(slot) { return false }
       continue
     }
 
@@ -80,6 +78,13 @@ fn Worker.fill(self, slot: Slot, rank: Size) -> Bool {
     @discard_drafts(slot)
     return true
   }
+}
+
+// Returns false if the slot's airtime has come, or the wait is canceled.
+fn wait_to_try_again(slot: Slot) -> Bool {
+  now = Clock.now()
+  deadline = if now < slot.cutoff { slot.cutoff } else { slot.airtime }
+  now < deadline and tasks.sleep(pacing.local_retry_delay(deadline - now)) is :woke
 }
 
 fn Worker.decide(self, slot: Slot, rank: Size) -> Decision {

@@ -1,4 +1,5 @@
 // What happens to a show that never arrives.
+import file_details
 import server/scenarios {
   CommandResult, Peers, move_clock, remove_file, run_command, set_disk_fault, wait, write_file,
 }
@@ -121,5 +122,27 @@ test "the operator hears at the start that a slot has no repeat to fall back on"
     wait(1s)
     expect worker.stderr().lines().filter(line => line.contains("repeats"))
       == ["2027-03-01T090300Z_jazz: none of its repeats is in the library"]
+  })
+}
+
+test "the operator hears at the start if the only repeat is there, but can't be read" {
+  is_link = each(true, false)
+  with_station([jazz], () => {
+    for number in 1..=2 { remove_file("library/jazz-{number}.mp3") }
+    if is_link {
+      write_file("archive/jazz-2.mp3", jazz.episode(2))
+      scenarios.main_host().edit_disk(disk => with Fs, Disk, FileInfo, FileControl = edit disk {
+        file_details.make_symlink("../archive/jazz-2.mp3", "library/jazz-2.mp3") catch _ {
+          panic("the name is free")
+        }
+      })
+    } else {
+      write_file("library/jazz-2.mp3/audio", jazz.episode(2))
+    }
+
+    worker = start_worker()
+    wait(1s)
+    expect worker.stderr().contains("its repeats")
+    expect worker.wait_for_exit(3m) == 1
   })
 }

@@ -56,7 +56,8 @@ None.
   starts from the beginning.
 - A slot with no decision gets a repeat even if its airtime has passed, since it may still be on the
   air. Such slots get one try each, the latest first.
-- The worker warns at the start if none of a slot's repeats is in the library.
+- The worker warns at the start if none of a slot's repeats is in the library, or if the first that's
+  there can't be read. An empty file doesn't count, and a link out of the library can't be read.
 - A slot's folder in ready/ is never changed, and its audio isn't checked again. If its
   decision.json can't be read, the slot is reported as one that can't be filled.
 - A second worker on the same spool exits with 2. If standard output is closed, the work goes on.

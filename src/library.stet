@@ -14,12 +14,17 @@ pub NoRepeat is Shown {
 
 // Warns while there's still time to do something about it. Checksums wait until a repeat is needed.
 pub fn Library.warn_if_no_repeat(self, slot: Slot) {
-  has_one = slot.repeats.any(repeat => io.exists(@path_of(repeat))) catch e {
-    if not tasks.is_canceled() { slot.log("can't look for its repeats: {e}") }
+  has_one = slot.repeats.any(repeat => @has_audio(repeat)) catch e {
+    if not tasks.is_canceled() { slot.log("can't read one of its repeats: {e}") }
     return
   }
 
   if not has_one { slot.log("none of its repeats is in the library") }
+}
+
+fn Library.has_audio(self, repeat: Repeat) -> Bool {
+  original = io.open(@path_of(repeat)) catch io.Error { reason: :missing, .. } { return false }
+  original.read_exact(0, 1) is not none
 }
 
 fn Library.path_of(self, repeat: Repeat) -> Path { "{@folder}/{repeat.file}" }

@@ -40,7 +40,13 @@ fn Watch.promise(edit self, second: Int, allowance: Int) {
 }
 
 fn Watch.check_spool(edit self, second: Int) {
-  for show in @shows {
+  for at, show in @shows {
+    // Repeats are copied in turn, and the simulated disk takes up to 40 ms for each.
+    if second == show.cutoff and show.decision() is none {
+      tied = @shows[..at].count(earlier => earlier.cutoff == second and earlier.has_repeat())
+      wait_until(1s * second + 125ms + 40ms * tied)
+    }
+
     if @decisions.get(show.name) is some(earlier) { expect show.decision() == earlier }
     if show.decision() is some(decision) {
       @decisions[show.name] = decision
@@ -162,6 +168,12 @@ test "a crowded schedule is served in order, through a restart" (
 ) {
   set_time_limit(120s)
   _ = watch_station(speed, places, crowd, restart)
+}
+
+test "shows that miss their cutoff together all get their repeats" {
+  too_long = Drawn { needs: 40, cutoff_step: 2, published_at: none }
+  restart = Restart { ending: :crash, second: 1, in_pause: false }
+  expect watch_station(20, 1, List.filled(6, too_long), restart)
 }
 
 test "shows that were paused at a restart go on after the urgent one, which is still saved" {

@@ -1,7 +1,31 @@
 # Notes
 
 ## Open questions
-None.
+The first six are cases in which a rule below, or the spec's aim, isn't met today.
+
+1. **Should a show whose servers are too slow keep pausing the others?** Rules 7 and 8 conflict if a
+   pause speeds it up, but not enough: only another pause can show that its servers have recovered.
+   Later shows now pause every other window for as long as the line could save it, which came to
+   110 of 300 seconds with servers of 60 kB/s on a line of 200. Stopping after two pauses would lose
+   a show whose servers do recover.
+2. **Should a silent show keep its place?** Three shows whose servers hang hold all three places for
+   their first three minutes, so a fourth that's due then gets a repeat on an idle line. They could
+   give way, if more than `--max-shows` shows may have calls open.
+3. **Should asking for a manifest need a place?** Each retry of three unpublished shows interrupts a
+   fourth. If its server ignores `Range` it starts again each time, so one that needs 30 of its 100
+   seconds is lost. Asking without a place would also mean more calls at once.
+4. **Should room on the disk be kept for repeats?** Later shows' downloads, finished or not, can take
+   the room that an urgent repeat needs, and that slot then stays empty. The worker could keep a
+   reserve, or throw away later shows' progress.
+5. **May log lines be dropped?** If standard error is a pipe that's full and unread, all work stops,
+   and no slot gets its repeat. Going on would mean losing lines.
+6. **Should the mirror stop when it only halves the line?** Alone on a thin line, a show that needs
+   37 of its 60 seconds is lost, though the primary by itself would bring it.
+7. **Should a pause that doesn't help go on?** On a wide line, a show that its servers take 55 of 60
+   seconds to send keeps the next one paused until then, and can cost it its episode. That's the
+   rule as it was asked for. The pause could end once it has made no difference.
+8. **Should more be checked at the start?** A corrupt repeat is only found at the cutoff. A slot whose
+   audio has been deleted from ready/ still counts as filled. Checking both would read every file.
 
 ## Rules that must always hold
 1. Once a slot has its show or its repeat, nothing replaces it: not a late download, a restart or a

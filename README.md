@@ -30,7 +30,8 @@ Build it with `stet release -o out/show-fetcher`, and ship all of out/. Write a 
     2030-03-02T010000Z_jazz-hour primary 204
 
 It prints a line for each slot, with its source (`primary`, `mirror` or `repeat`) and the episode or
-the repeat's file. Trouble is logged on standard error.
+the repeat's file. Trouble is logged on standard error. Send that to a file or to a reader that keeps
+up, since the worker stops while it can't write there.
 
 | Option | Default | |
 |-|-|-|
@@ -70,8 +71,9 @@ the time that's left after one window. With a minute to its cutoff, that's a sho
 25 seconds of the line. A closer one can still be lost: beside two later shows, one that needs 29
 seconds gets a repeat, though alone it would arrive. If the line or a server has a slow spell, allow
 three windows from its end, and not one. The second and third most urgent shows are safe if, after
-four windows, the line could carry them and those before them twice. All this supposes that the show
-has a place, and that transfers get equal shares.
+four windows, the line could carry them and those before them twice, unless they're paused for one
+whose servers are slow. All this supposes that the show has a place, and that transfers get equal
+shares.
 
 ## The distributor's servers
 The primary and the mirror have the same two routes, so a static file server can be either.
@@ -113,11 +115,13 @@ trust a private authority, set `SSL_CERT_FILE` to a PEM file of roots.
 - Given a window's paces, a show that was on course falls behind exactly if its audio is arriving
   too slowly, and one that was behind stays so exactly if it would make its cutoff at one of those
   paces. After a retry, the pause outlasts the next window exactly if the show is still too slow but
-  would make its cutoff. When a pause begins again, for a show that was given up or had to retry, is
-  only tested.
+  would make its cutoff. No pause outlasts a window in which the show wouldn't, unless its audio is
+  arriving and an earlier show is expected to finish. When a pause begins again, for a show that was
+  given up or had to retry, and that it then lasts long enough, is only tested.
 - A pace that isn't called a stall would finish by the cutoff. The wait before a retry is from a
   second to a minute, and ends before the cutoff unless that's a second away or less. Measuring the
-  pace, and acting on either answer, is only tested.
+  pace, and acting on either answer, is only tested. So is the deadline that's chosen for the wait
+  after trouble with the station's own files.
 
 ## What's checked as it runs
 The schedule's names, checksums and airtimes, each manifest and the options are checked as they're
@@ -127,10 +131,13 @@ proves that the worker never panics.
 ## What's only tested
 The rest is tested by running the real program against fake servers on a simulated clock and disk:
 that each slot does get its show or its repeat on time; the mirror, retries and resuming; bad
-certificates; stopping; and that decisions and audio survive kills, power cuts and a failing disk.
-So is the limit above, and that a show that can't be saved soon lets the others go on, with drawn
-schedules on a shared line. Some of those have more shows than places, and a stop, a kill or a power
-cut while shows are paused.
+certificates; stopping; that the most urgent repeat has the disk first; and that decisions and audio
+survive kills, power cuts and a failing disk.
+
+So is the limit above, with drawn schedules on a shared line. Some of those have more shows than
+places, and a stop, a kill or a power cut while shows are paused. Others show that a show that can't
+be saved soon lets the rest go on, where only its servers or only the line is slow. NOTES.md's open
+questions have the case in which both are, and the other known ways to lose a show.
 
 test/real_servers.py adds real sockets, a 300 MB show and a schedule of 1,000 slots, over both http
 and https. It makes its own certificates with `openssl`, so no test uses the system's roots.

@@ -87,3 +87,18 @@ test "a slot that has aired is left empty if it has no intact repeat" {
     expect run.stdout == "2020-03-02T180000Z_jazz repeat jazz-1.mp3\n"
   })
 }
+
+test "a show's name can have 236 characters, and no more, even if it has no slot" {
+  (length, has_slot) = each((236, true), (237, true), (237, false))
+  name = "a".repeat(length)
+  with_library(() => {
+    slots: List<Text> = if has_slot { [slot(name, "7", "2020-03-01T18:00:00Z")] } else { [] }
+    write_schedule([show(name, ["news-1.mp3"])], slots)
+    run = run_command(command)
+    if length == 236 {
+      expect run == CommandResult { stdout: "2020-03-01T180000Z_{name} repeat news-1.mp3\n" }
+    } else {
+      expect run.exit_code == 2 and run.stdout == "" and run.stderr.contains("236 characters")
+    }
+  })
+}

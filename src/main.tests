@@ -38,6 +38,8 @@ table Slip        | right: Str             | wrong: Str             | complaint:
   with_password   | "http://primary"       | "http://a:b@primary"   | "must be http or https URLs"
   long_checksum   | `"sha256": "`          | `"sha256": "0`         | "must be 64 lower-case hex"
   path_as_repeat  | "jazz-1.mp3"           | "../jazz-1.mp3"        | "with no folder"
+  dot_as_repeat   | "jazz-1.mp3"           | "."                    | "with no folder"
+  dots_as_repeat  | "jazz-1.mp3"           | ".."                   | "with no folder"
   misspelled      | `"mirror":`            | `"miror":`             | "mirror"
 }
 

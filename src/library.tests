@@ -102,3 +102,24 @@ test "a show's name can have 236 characters, and no more, even if it has no slot
     }
   })
 }
+
+type NameLength = Int where 200 <= it <= 300
+type Dots = Int where 1 <= it <= 4
+
+test "a schedule is refused just if the disk can't have its names, and is otherwise filled" (
+  length: NameLength,
+  dots: Dots,
+  has_extension: Bool,
+) {
+  name = "a".repeat(length)
+  file = ".".repeat(dots) + if has_extension { "mp3" } else { "" }
+  can_work = "2020-03-01T180000Z_{name}".size <= 255 and file != "." and file != ".."
+  with_library(() => {
+    if can_work { write_file("library/{file}", "old jazz\n") }
+    write_schedule(
+      [show(name, ["jazz-1.mp3"]).replace("jazz-1.mp3", file)],
+      [slot(name, "7", "2020-03-01T18:00:00Z")],
+    )
+    expect run_command(command).exit_code == if can_work { 0 } else { 2 }
+  })
+}

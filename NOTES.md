@@ -51,9 +51,10 @@ The first six are cases in which a rule below, or the spec's aim, isn't met toda
   when its manifest was made isn't caught. No sign-in is sent to distributors.
 - A slot is its show and its airtime, to the second. Changing its episode or the cutoff doesn't
   reopen a decision, but changing its airtime makes a new slot.
-- Names of shows and episodes are lower-case letters, digits and hyphens. Each show needs at least
-  one repeat, and a repeat's file is directly in the library. Any mistake in the schedule, such as
-  an unknown field or a slot that's listed twice, stops the worker from starting.
+- Names of shows and episodes are lower-case letters, digits and hyphens. A show's has at most 236,
+  even if it has no slot. Each show needs at least one repeat, and a repeat's file is directly in
+  the library, so it can't be `.` or `..`. Any mistake in the schedule, such as an unknown field or
+  a slot that's listed twice, stops the worker from starting.
 - An airtime has to be in the years 0 to 9999, in UTC.
 - Slots with the same airtime are as urgent as their order in the schedule.
 - A download counts only if it has been verified and synced before the cutoff.

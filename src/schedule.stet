@@ -16,6 +16,10 @@ fn is_name(text: Str) -> Bool {
   not text.is_empty() and text.bytes.all(byte => byte is 'a'..='z' | '0'..='9' | '-')
 }
 
+// A folder's name can have 255 bytes, and a slot's airtime takes 19 of them. Every slot's show has
+// to be listed, so this limits those too.
+type ListedName = Text where it.char_count() <= 236, "can't be over 236 characters"
+
 // A slot's name has four digits for the year. A time zone can take a written time beyond those.
 pub type Airtime = Moment
   where first_second <= it.seconds() <= last_second, "must be in the years 0 to 9999, in UTC"
@@ -26,14 +30,16 @@ const last_second = 253_402_300_799
 // An older episode that the station holds in its library.
 pub data Repeat is Json { file: FileName, sha256: Checksum }
 
-pub type FileName = Text
-  where not it.is_empty() and it.bytes.all(byte => byte != '/' and byte >= ' '),
-    "must be the name of a file, with no folder"
+pub type FileName = Text where is_file_name(it), "must be the name of a file, with no folder"
+
+fn is_file_name(text: Str) -> Bool {
+  text is not "" | "." | ".." and text.bytes.all(byte => byte != '/' and byte >= ' ')
+}
 
 type Repeats = List<Repeat> where not it.is_empty(), "must list at least one repeat"
 
 // The schedule as the operator wrote it.
-pub type Schedule { shows: Map<Text, Show>, slots: List<Airing> }
+pub type Schedule { shows: Map<ListedName, Show>, slots: List<Airing> }
 pub Schedule is Json
 
 data Show is Json { primary: Setting, mirror: Setting, repeats: Repeats }

@@ -2,7 +2,7 @@
 import codec
 import json
 import sha256
-import server/scenarios { CommandResult, run_command, write_file }
+import server/scenarios { CommandResult, read_file, run_command, write_file }
 import ./main
 
 with scenarios
@@ -121,5 +121,39 @@ test "a schedule is refused just if the disk can't have its names, and is otherw
       [slot(name, "7", "2020-03-01T18:00:00Z")],
     )
     expect run_command(command).exit_code == if can_work { 0 } else { 2 }
+  })
+}
+
+test "a decided slot counts as filled only while it has audio, and its folder is left alone" {
+  folder = "spool/ready/2020-03-01T180000Z_news"
+  decision = json.object()
+    .put("source", "primary")
+    .put("title", "7")
+    .put("sha256", codec.hex(sha256.sha256("news seven\n")))
+    .put("decided_at", "2020-03-01T17:00:00Z")
+    .finish()
+  (file, audio, is_filled) = each(
+    ("moved", "news seven\n", false),
+    ("audio", "", false),
+    ("audio/in-a-folder", "news seven\n", false),
+    ("audio", "news seven\n", true),
+    ("audio", "edited by hand\n", true),
+  )
+
+  with_library(() => {
+    write_old_schedule(["news-2.mp3"])
+    write_file("{folder}/decision.json", decision)
+    write_file("{folder}/{file}", audio)
+    run = run_command(command)
+    jazz = "2020-03-02T180000Z_jazz repeat jazz-1.mp3\n"
+    if is_filled {
+      expect run == CommandResult { stdout: "{jazz}2020-03-01T180000Z_news primary 7\n" }
+    } else {
+      expect run.exit_code == 1 and run.stdout == jazz
+      expect run.stderr.contains("_news: can't be filled: its audio in ready/ is missing or empty")
+    }
+
+    expect read_file("{folder}/decision.json") == decision and read_file("{folder}/{file}") == audio
+    if file == "moved" { expect read_file("{folder}/audio") is none }
   })
 }

@@ -39,6 +39,8 @@ pub fn open(folder: Path) -> Spool {
 
 fn Spool.folder_of(self, slot: Str) -> Path { "{@ready}/{slot}" }
 
+fn Spool.audio_of(self, slot: Str) -> Path { "{@folder_of(slot)}/audio" }
+
 // Returns none only if nothing has the slot's name. A decision that can't be read is a failure.
 pub fn Spool.decision(self, slot: Str) -> Decision? {
   claim never uses files except [files.read, io.sync]
@@ -49,6 +51,13 @@ pub fn Spool.decision(self, slot: Str) -> Decision? {
   // A decision that's reported would survive a power cut.
   claim if succeeds and result is not none {
     any io.sync(path) returned _ { path == @ready }
+  }
+
+  // It also has audio for playout to air.
+  claim if succeeds and result is not none {
+    any io.stat(path) returned found {
+      path == @audio_of(slot) and found is some(audio) and audio.kind is :file and audio.size > 0
+    }
   }
 
   if not io.exists(@folder_of(slot)) { return none }

@@ -24,8 +24,7 @@ The first six are cases in which a rule below, or the spec's aim, isn't met toda
 7. **Should a pause that doesn't help go on?** On a wide line, a show that its servers take 55 of 60
    seconds to send keeps the next one paused until then, and can cost it its episode. That's the
    rule as it was asked for. The pause could end once it has made no difference.
-8. **Should more be checked at the start?** A corrupt repeat is only found at the cutoff. A slot whose
-   audio has been deleted from ready/ still counts as filled. Checking both would read every file.
+8. **Should more be checked at the start?** A corrupt repeat is only found at the cutoff.
 
 ## Rules that must always hold
 1. Once a slot has its show or its repeat, nothing replaces it: not a late download, a restart or a
@@ -39,6 +38,7 @@ The first six are cases in which a rule below, or the spec's aim, isn't met toda
 7. A show that could easily have arrived in time on its own never gets a repeat because later shows
    were using the line. README.md says how close is too close.
 8. A show that can't be saved doesn't keep the later ones paused until its cutoff.
+9. Exit 0 means that every slot had audio in ready/ when it was reported.
 
 ## Other rules
 - The cutoff stays firm even if no repeat is intact. The worker logs that and tries the repeats
@@ -83,6 +83,7 @@ The first six are cases in which a rule below, or the spec's aim, isn't met toda
   air. Such slots get one try each, the latest first.
 - The worker warns at the start if none of a slot's repeats is in the library, or if the first that's
   there can't be read. An empty file doesn't count, and a link out of the library can't be read.
-- A slot's folder in ready/ is never changed, and its audio isn't checked again. If its
-  decision.json can't be read, the slot is reported as one that can't be filled.
+- A slot's folder in ready/ is never changed, and its checksum isn't taken again. If its audio is
+  missing, empty or not a file, or its decision.json can't be read, the slot is reported as one
+  that can't be filled.
 - A second worker on the same spool exits with 2. If standard output is closed, the work goes on.

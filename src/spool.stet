@@ -41,7 +41,14 @@ fn Spool.folder_of(self, slot: Str) -> Path { "{@ready}/{slot}" }
 
 fn Spool.audio_of(self, slot: Str) -> Path { "{@folder_of(slot)}/audio" }
 
-// Returns none only if nothing has the slot's name. A decision that can't be read is a failure.
+pub data NoAudio {}
+
+pub NoAudio is Shown {
+  fn text(self) -> LogLine { "its audio in ready/ is missing or empty" }
+}
+
+// Returns none only if nothing has the slot's name. A decision that can't be read, or that has lost
+// its audio, is a failure.
 pub fn Spool.decision(self, slot: Str) -> Decision? {
   claim never uses files except [files.read, io.sync]
   claim if succeeds and result is none {
@@ -56,7 +63,7 @@ pub fn Spool.decision(self, slot: Str) -> Decision? {
   // It also has audio for playout to air.
   claim if succeeds and result is not none {
     any io.stat(path) returned found {
-      path == @audio_of(slot) and found is some(audio) and audio.kind is :file and audio.size > 0
+      path == @audio_of(slot) and found is some(stat) and stat.kind is :file and stat.size > 0
     }
   }
 
@@ -64,6 +71,9 @@ pub fn Spool.decision(self, slot: Str) -> Decision? {
 
   // Whoever made the decision may have been killed before it was durable.
   io.sync(@ready)
+
+  audio = io.stat(@audio_of(slot)) else fail NoAudio {}
+  if audio.kind is not :file or audio.size <= 0 { fail NoAudio {} }
   json.decode_saved<Decision>(io.read("{@folder_of(slot)}/decision.json"))
 }
 

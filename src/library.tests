@@ -13,6 +13,7 @@ const episodes: List<(Text, Text)> = [
   ("news-1.mp3", "old news one\n"),
   ("news-2.mp3", "old news two\n"),
   ("jazz-1.mp3", "old jazz\n"),
+  ("blank.mp3", ""),
 ]
 
 fn with_library(scene: fn()) {
@@ -155,5 +156,22 @@ test "a decided slot counts as filled only while it has audio, and its folder is
 
     expect read_file("{folder}/decision.json") == decision and read_file("{folder}/{file}") == audio
     if file == "moved" { expect read_file("{folder}/audio") is none }
+  })
+}
+
+test "an empty repeat is passed over, though its checksum is listed" {
+  has_another = each(true, false)
+  with_library(() => {
+    write_old_schedule(["blank.mp3", "news-2.mp3"].first_items(if has_another { 2 } else { 1 }))
+    run = run_command(command)
+    jazz = "2020-03-02T180000Z_jazz repeat jazz-1.mp3\n"
+    if has_another {
+      expect run.exit_code == 0
+        and run.stdout == "{jazz}2020-03-01T180000Z_news repeat news-2.mp3\n"
+    } else {
+      expect run.exit_code == 1 and run.stdout == jazz
+    }
+
+    expect run.stderr.contains("blank.mp3: it's empty")
   })
 }

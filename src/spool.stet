@@ -157,6 +157,14 @@ pub fn Draft.verify(self, expected: Checksum) -> Intact? {
       and (any io.sync(path) returned _ { path == @audio() })
   }
 
+  // Silence is never intact, whatever checksum is expected.
+  claim if succeeds and result is not none {
+    any io.open(path) returned file {
+      path == @audio()
+        and any io.File.size(measured) returned size { measured.name == file.name and size > 0 }
+    }
+  }
+
   if checksum.of_file(io.open(@audio())) != expected { return none }
   io.sync(@audio())
   Intact { draft: self, sha256: expected }

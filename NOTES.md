@@ -43,6 +43,7 @@ The first six are cases in which a rule below, or the spec's aim, isn't met toda
 ## Other rules
 - The cutoff stays firm even if no repeat is intact. The worker logs that and tries the repeats
   until airtime, and then leaves the slot empty.
+- An empty repeat is never intact, even if its checksum is listed. It's logged, and the next is tried.
 - A slot that can't be filled is tried again after 10 seconds, or a quarter of the time to its
   cutoff or its airtime if that's less, but at least a second.
 - Slots that haven't begun copy their repeats one at a time, the most urgent first. One that's

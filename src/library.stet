@@ -12,6 +12,12 @@ pub NoRepeat is Shown {
   fn text(self) -> LogLine { "none of its repeats can be used" }
 }
 
+pub data Empty {}
+
+pub Empty is Shown {
+  fn text(self) -> LogLine { "it's empty, so it can't air whatever its checksum" }
+}
+
 // Warns while there's still time to do something about it. Checksums wait until a repeat is needed.
 pub fn Library.warn_if_no_repeat(self, slot: Slot) {
   has_one = slot.repeats.any(repeat => @has_audio(repeat)) catch e {
@@ -54,6 +60,8 @@ pub fn Library.copy_repeat(self, slot: Slot, draft: Draft) -> (Repeat, Intact) {
 // It's the copy that's verified, so a change to the library can't get past the check.
 fn Library.copy_if_intact(self, repeat: Repeat, draft: Draft) -> Intact? {
   original = io.open(@path_of(repeat))
+  if original.size() == 0 { fail Empty {} }
+
   draft.discard()
   audio = draft.open()
   original.read_with(chunk => {

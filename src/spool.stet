@@ -145,7 +145,7 @@ pub fn Draft.open(self) -> io.File {
 
 pub fn Draft.discard(self) { io.remove_tree(@folder, durable: false) }
 
-// Returns none if the audio doesn't have this checksum.
+// Returns none if the audio is empty, or doesn't have this checksum.
 pub fn Draft.verify(self, expected: Checksum) -> Intact? {
   claim never uses files except [files.read, io.sync]
   claim if succeeds and result is some(intact) {
@@ -165,7 +165,8 @@ pub fn Draft.verify(self, expected: Checksum) -> Intact? {
     }
   }
 
-  if checksum.of_file(io.open(@audio())) != expected { return none }
+  audio = io.open(@audio())
+  if audio.size() == 0 or checksum.of_file(audio) != expected { return none }
   io.sync(@audio())
   Intact { draft: self, sha256: expected }
 }

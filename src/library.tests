@@ -1,8 +1,8 @@
-// Which repeat a slot gets when its cutoff has already passed, so that no server is called.
+// Which repeat a slot gets, and what the operator is told of them, when no server can be reached.
 import codec
 import json
 import sha256
-import server/scenarios { CommandResult, read_file, run_command, write_file }
+import server/scenarios { CommandResult, read_file, run_command, start_command, wait, write_file }
 import ./main
 
 with scenarios
@@ -173,5 +173,28 @@ test "an empty repeat is passed over, though its checksum is listed" {
     }
 
     expect run.stderr.contains("blank.mp3: it's empty")
+  })
+}
+
+// The slots that have been warned of, in order.
+fn warned_of(log: Str) -> List<Text> {
+  log.lines()
+    .filter_map(line => line.strip_suffix(": none of its repeats is intact").map(name => "{name}"))
+}
+
+test "each of next week's slots is warned of at the start, if its only repeat has a wrong byte" {
+  repeat_count = each(1, 2)
+  days = List.filled_by(7, at => "2027-03-{10 + at}")
+  with_library(() => {
+    write_file("library/news-1.mp3", "old news 0ne\n")
+    write_schedule(
+      [show("news", ["news-1.mp3", "news-2.mp3"].first_items(repeat_count))],
+      days.map(day => slot("news", "7", "{day}T18:00:00Z")),
+    )
+
+    worker = start_command(command)
+    wait(1s)
+    expect warned_of(worker.stderr())
+      == if repeat_count == 1 { days.map(day => "{day}T180000Z_news") } else { [] }
   })
 }

@@ -2,7 +2,9 @@
 import codec
 import json
 import sha256
-import server/scenarios { CommandResult, read_file, run_command, start_command, wait, write_file }
+import server/scenarios {
+  CommandResult, read_file, remove_file, run_command, start_command, wait, write_file,
+}
 import ./main
 
 with scenarios
@@ -196,5 +198,45 @@ test "each of next week's slots is warned of at the start, if its only repeat ha
     wait(1s)
     expect warned_of(worker.stderr())
       == if repeat_count == 1 { days.map(day => "{day}T180000Z_news") } else { [] }
+  })
+}
+
+type Condition = intact | corrupt | emptied | missing | is_folder
+type Episode = Int where 0 <= it < 4
+type Listed = List<Episode> where 1 <= it.size <= 3
+type Stage = upcoming | decided | past_cutoff
+type DrawnSlots = List<(Listed, Stage)> where 1 <= it.size <= 4
+
+test "just the undecided slots that would be left empty at their cutoff are warned of" (
+  conditions: [Condition; 4],
+  drawn: DrawnSlots,
+) {
+  with_library(() => {
+    var shows = List<Text>(), slots = List<Text>(), upcoming = List<Text>()
+    for at, (listed, stage) in drawn {
+      day = if stage is :past_cutoff { "2027-02-01" } else { "2027-03-01" }
+      name = "{day}T091100Z_show-{at}"
+      shows.push(show("show-{at}", listed.map(episode => episodes[episode].0[..])))
+      slots.push(slot("show-{at}", "7", "{day}T09:11:00Z"))
+      if stage is :upcoming { upcoming.push(name) }
+      if stage is :decided {
+        write_schedule([show("show-{at}", ["jazz-1.mp3"])], slots[at..])
+        expect run_command("{command} --cutoff 1h").exit_code == 0
+      }
+    }
+
+    for at, (file, audio) in episodes {
+      if conditions[at] is :missing | :is_folder { remove_file("library/{file}") }
+      if conditions[at] is :is_folder { write_file("library/{file}/audio", audio) }
+      if conditions[at] is :corrupt { write_file("library/{file}", "{audio}?") }
+      if conditions[at] is :emptied { write_file("library/{file}", "") }
+    }
+
+    write_schedule(shows, slots)
+    worker = start_command(command)
+    wait(1s)
+    warned = warned_of(worker.stderr())
+    wait(1m)
+    expect warned == upcoming.filter(name => not worker.stdout().contains(name))
   })
 }

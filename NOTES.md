@@ -24,7 +24,6 @@ The first six are cases in which a rule below, or the spec's aim, isn't met toda
 7. **Should a pause that doesn't help go on?** On a wide line, a show that its servers take 55 of 60
    seconds to send keeps the next one paused until then, and can cost it its episode. That's the
    rule as it was asked for. The pause could end once it has made no difference.
-8. **Should more be checked at the start?** A corrupt repeat is only found at the cutoff.
 
 ## Rules that must always hold
 1. Once a slot has its show or its repeat, nothing replaces it: not a late download, a restart or a
@@ -82,8 +81,10 @@ The first six are cases in which a rule below, or the spec's aim, isn't met toda
   starts from the beginning.
 - A slot with no decision gets a repeat even if its airtime has passed, since it may still be on the
   air. Such slots get one try each, the latest first.
-- The worker warns at the start if none of a slot's repeats is in the library, or if the first that's
-  there can't be read. An empty file doesn't count, and a link out of the library can't be read.
+- The check at the start goes through the slots most urgent first, reads a slot's repeats only as far
+  as the first that's intact, and is dropped once every slot is decided. It also says if a file can't
+  be read, or if none is in the library. An empty file doesn't count, and a link out of the library
+  can't be read.
 - A slot's folder in ready/ is never changed, and its checksum isn't taken again. If its audio is
   missing, empty or not a file, or its decision.json can't be read, the slot is reported as one
   that can't be filled.

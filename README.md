@@ -43,6 +43,10 @@ The primary has **stalled** if it sent no audio in a window, or if at that pace 
 more than half of the time left to the cutoff. Near the cutoff, the window shrinks to a quarter of
 the time left, but never below half a second.
 
+At the start, the worker checks the repeats of each undecided slot whose cutoff is still ahead, and
+logs `SLOT: none of its repeats is intact` where that's so. It reads each file once at most, and
+nothing waits for it. A repeat is verified again at the cutoff, so one that's restored by then airs.
+
 Playout airs `spool/ready/SLOT/audio`, where SLOT is the airtime in UTC and the show, as printed
 above. `decision.json` beside it says what that is. **That folder is the record of the decision,**
 so leave it there until the slot has aired and left the schedule.

@@ -1,6 +1,9 @@
 // The folder of older episodes that the station holds, which repeats are taken from.
+import cores
+import file_details
 import io
 import tasks
+import ./checksum
 import ./schedule { Repeat, Slot }
 import ./spool { Draft, Intact }
 
@@ -16,21 +19,6 @@ pub data Empty {}
 
 pub Empty is Shown {
   fn text(self) -> LogLine { "it's empty, so it can't air whatever its checksum" }
-}
-
-// Warns while there's still time to do something about it. Checksums wait until a repeat is needed.
-pub fn Library.warn_if_no_repeat(self, slot: Slot) {
-  has_one = slot.repeats.any(repeat => @has_audio(repeat)) catch e {
-    if not tasks.is_canceled() { slot.log("can't read one of its repeats: {e}") }
-    return
-  }
-
-  if not has_one { slot.log("none of its repeats is in the library") }
-}
-
-fn Library.has_audio(self, repeat: Repeat) -> Bool {
-  original = io.open(@path_of(repeat)) catch io.Error { reason: :missing, .. } { return false }
-  original.read_exact(0, 1) is not none
 }
 
 fn Library.path_of(self, repeat: Repeat) -> Path { "{@folder}/{repeat.file}" }
@@ -71,4 +59,48 @@ fn Library.copy_if_intact(self, repeat: Repeat, draft: Draft) -> Intact? {
 
   audio.close()
   draft.verify(repeat.sha256)
+}
+
+// ## The check at the start
+
+// What each file has been found to hold, so that it's read once however many slots list it.
+pub type Survey { library: Library, findings: Map<Text, Finding> = Map() }
+
+type Finding = no_audio | unreadable(reason: LogLine) | audio(sha256: Text)
+
+pub fn Library.survey(self) -> Survey { Survey { library: self } }
+
+// Warns while there's still time to do something about it.
+pub fn Survey.warn_if_no_repeat(edit self, slot: Slot) {
+  var is_any_there = false
+  for repeat in slot.repeats {
+    match @finding(repeat) catch cores.Interrupted(_) { return } {
+      :no_audio => continue
+      :unreadable(reason) => slot.log("can't read one of its repeats: {reason}")
+      :audio(sha256) => if sha256 == repeat.sha256 { return }
+    }
+
+    is_any_there = true
+  }
+
+  if not is_any_there { slot.log("none of its repeats is in the library") }
+  slot.log("none of its repeats is intact")
+}
+
+fn Survey.finding(edit self, repeat: Repeat) -> Finding {
+  if @findings.get(repeat.file) is some(known) { return known }
+
+  // A slow library would otherwise hold up every other task.
+  path = @library.path_of(repeat)
+  finding = cores.without_blocking(() => examine(path)) catch io.Error(e) {
+    if e.reason is :missing { :no_audio } else { :unreadable("{e}") }
+  }
+
+  @findings[repeat.file] = finding
+  finding
+}
+
+fn examine(path: Path) -> Finding {
+  original = file_details.open_regular_file(path)
+  if original.size() == 0 { :no_audio } else { :audio(checksum.of_file(original)) }
 }

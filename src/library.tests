@@ -3,7 +3,8 @@ import codec
 import json
 import sha256
 import server/scenarios {
-  CommandResult, read_file, remove_file, run_command, start_command, wait, write_file,
+  CommandResult, read_file, remove_file, run_command, set_disk_fault, start_command, wait,
+  write_file,
 }
 import ./main
 
@@ -238,5 +239,25 @@ test "just the undecided slots that would be left empty at their cutoff are warn
     warned = warned_of(worker.stderr())
     wait(1m)
     expect warned == upcoming.filter(name => not worker.stdout().contains(name))
+  })
+}
+
+test "a file isn't read again for another show that lists it" {
+  with_library(() => {
+    write_file("library/news-1.mp3", "old ne")
+    write_schedule(
+      [show("a", ["news-1.mp3"]), show("b", ["jazz-1.mp3"]), show("c", ["news-1.mp3"])],
+      ["a", "b", "c"].map(name => slot(name, "7", "2027-03-10T18:00:00Z")),
+    )
+
+    // The file is restored while the check is held up between its two slots.
+    set_disk_fault(:stalled("library/jazz-1.mp3"))
+    worker = start_command(command)
+    wait(1s)
+    expect warned_of(worker.stderr()) == ["2027-03-10T180000Z_a"]
+    write_file("library/news-1.mp3", "old news one\n")
+    set_disk_fault(:ok)
+    wait(1s)
+    expect warned_of(worker.stderr()) == ["2027-03-10T180000Z_a", "2027-03-10T180000Z_c"]
   })
 }

@@ -6,6 +6,7 @@ import client
 import io
 import settings
 import sockets
+import tasks
 import ./library { Library }
 import ./line { Places }
 import ./schedule { Schedule, Slot }
@@ -84,8 +85,14 @@ fn run(options: Options) -> Bool {
     stall_window: options.stall,
   }
 
-  // Failed calls are logged where the slot is known.
-  is_complete = with Http = client.new_pool(quiet: true) { station.fill_all(slots) }
+  is_complete = tasks.cancel_when(
+    // Failed calls are logged where the slot is known.
+    () => with Http = client.new_pool(quiet: true) { station.fill_all(slots) },
+    () => {
+      station.check_repeats(slots)
+      _ = tasks.sleep(forever)  // The end of the work ends the check, and not the other way around.
+    },
+  )
 
   as_cleanup(() => station.spool.discard_all_drafts()) catch e {
     Log.line("can't remove the drafts, so the next run will: {e}")

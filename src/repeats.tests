@@ -120,8 +120,10 @@ test "the operator hears at the start that a slot has no repeat to fall back on"
     for file in ["jazz-1.mp3", "jazz-2.mp3", "folk-2.mp3"] { remove_file("library/{file}") }
     worker = start_worker()
     wait(1s)
-    expect worker.stderr().lines().filter(line => line.contains("repeats"))
-      == ["2027-03-01T090300Z_jazz: none of its repeats is in the library"]
+    expect worker.stderr().lines().filter(line => line.contains("repeats")) == [
+      "2027-03-01T090300Z_jazz: none of its repeats is in the library",
+      "2027-03-01T090300Z_jazz: none of its repeats is intact",
+    ]
   })
 }
 
@@ -144,5 +146,42 @@ test "the operator hears at the start if the only repeat is there, but can't be 
     wait(1s)
     expect worker.stderr().contains("its repeats")
     expect worker.wait_for_exit(3m) == 1
+  })
+}
+
+test "a repeat is judged again at the cutoff, whatever was found at the start" {
+  is_restored = each(true, false)
+  with_station([jazz], () => {
+    remove_file("library/jazz-1.mp3")
+    if is_restored { write_file("library/jazz-2.mp3", "static") }
+    worker = start_worker()
+    wait(1s)
+    expect worker.stderr().contains("none of its repeats is intact") == is_restored
+
+    write_file("library/jazz-2.mp3", if is_restored { jazz.episode(2) } else { "static" })
+    wait_until(121s)
+    expect jazz.on_air() == if is_restored { some(jazz.episode(2)) } else { none }
+  })
+}
+
+test "no download, repeat, stop or exit waits for the check of the library" {
+  (news, folk) = (airing("news", 1), airing("folk", 5))
+  is_stopped = each(true, false)
+  with_station([news, jazz, folk], () => {
+    Peers.has_published = true
+    Peers.plan("primary", "folk", [:delayed(5s)])
+    set_disk_fault(:stalled("library/jazz-2.mp3"))
+    worker = start_worker()
+    wait(1s)
+    expect news.on_air() == news.episode(2) and jazz.on_air() == jazz.episode(3)
+
+    if is_stopped {
+      worker.signal(:term)
+      expect worker.wait_for_exit(500ms) == 143
+    } else {
+      expect worker.wait_for_exit(5s) == 0
+    }
+
+    expect worker.stderr() == ""
   })
 }

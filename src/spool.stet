@@ -41,6 +41,8 @@ fn Spool.folder_of(self, slot: Str) -> Path { "{@ready}/{slot}" }
 
 fn Spool.audio_of(self, slot: Str) -> Path { "{@folder_of(slot)}/audio" }
 
+pub fn Spool.is_decided(self, slot: Str) -> Bool { io.exists(@folder_of(slot)) }
+
 pub data NoAudio {}
 
 pub NoAudio is Shown {
@@ -67,7 +69,7 @@ pub fn Spool.decision(self, slot: Str) -> Decision? {
     }
   }
 
-  if not io.exists(@folder_of(slot)) { return none }
+  if not @is_decided(slot) { return none }
 
   // Whoever made the decision may have been killed before it was durable.
   io.sync(@ready)

@@ -16,6 +16,18 @@ const clock_check_interval = 5s
 
 pub data Worker { spool: Spool, library: Library, max_shows: Places, stall_window: Duration }
 
+// Warns of each slot that may yet need a repeat and has none that's intact, the most urgent first.
+pub fn Worker.check_repeats(self, slots: [Slot]) {
+  var survey = @library.survey()
+  for slot in slots {
+    if not tasks.yield_now() { return }
+
+    // The work on the slot reports any trouble with the spool.
+    is_decided = @spool.is_decided(slot.name()) catch _ { false }
+    if not is_decided and not is_past_cutoff(slot) { survey.warn_if_no_repeat(slot) }
+  }
+}
+
 // Works until every slot has been decided or given up, and returns whether they all have audio.
 // The slots come earliest first, so a slot's position is its rank in the line.
 pub fn Worker.fill_all(self, slots: [Slot]) -> Bool {
@@ -137,7 +149,6 @@ fn Worker.decide(self, slot: Slot, rank: Size) -> Decision {
 
   ticket = repeat_line.join(rank)
   while not is_past_cutoff(slot) {
-    @library.warn_if_no_repeat(slot)
     fetched = @fetch_until_cutoff(slot, rank)
     if take fetched is some(intact) and not is_past_cutoff(slot) {
       prove intact.draft.source is not :repeat  // This keeps the proofs short.

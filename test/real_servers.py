@@ -91,12 +91,12 @@ def publish(show, size):
     audio[show] = (body, sha256(body))
 
 
-def start_worker(seconds_to_cutoff, *options):
+def start_worker(seconds_to_cutoff, *options, repeat="old.mp3"):
     """Starts the worker on a new spool, with one slot for each of these shows."""
     shutil.rmtree("spool", ignore_errors=True)
     requests.clear()
     now = datetime.datetime.now(datetime.timezone.utc)
-    show = {**addresses, "repeats": [{"file": "old.mp3", "sha256": sha256(REPEAT)}]}
+    show = {**addresses, "repeats": [{"file": repeat, "sha256": sha256(REPEAT)}]}
     slots = [
         {"show": name, "episode": "1", "airtime": (now + datetime.timedelta(minutes=10, seconds=seconds)).isoformat()}
         for name, seconds in seconds_to_cutoff.items()
@@ -123,6 +123,17 @@ def test_full_size_show():
     publish("long", 300 * MEGABYTE)  # over two hours at 320 kbit/s
     assert start_worker({"long": 600}, "--stall", "1m").wait(120) == 0
     assert sources() == {"long": "primary"}
+
+
+def test_long_check():
+    """The check of this repeat would take many minutes, though it takes no room."""
+    with open("library/huge.mp3", "wb") as huge:
+        huge.truncate(1_000_000 * MEGABYTE)
+
+    publish("long", 300 * MEGABYTE)
+    assert start_worker({"long": 600}, "--stall", "1m", repeat="huge.mp3").wait(120) == 0
+    assert sources() == {"long": "primary"}
+    os.remove("library/huge.mp3")
 
 
 def test_broken_transfers():
@@ -199,7 +210,7 @@ pathlib.Path("library/old.mp3").write_bytes(REPEAT)
 for_both = [test_full_size_show, test_broken_transfers, test_stop, test_long_schedule]
 try:
     addresses = {"primary": serve("primary", port), "mirror": serve("mirror", port + 1)}
-    run("http", for_both)
+    run("http", for_both + [test_long_check])
 
     if not shutil.which("openssl"):
         pathlib.Path(os.environ["SKIP_FILE"]).write_text("https needs openssl, to make certificates")

@@ -12,15 +12,16 @@ import ./main
 
 const link_port: net.Port = 9100
 const tick = 250ms
-const repeat = "An older episode."
 
 // A speed that holds nothing up.
 pub const wide = 1_000_000
 
 // A show with one slot.
-pub data Show { name: Text, size: Int, cutoff: Int }
+pub data Show { name: Text, size: Int, cutoff: Int, repeat_size: Int = 17 }
 
 fn Show.audio(self) -> Text { "{@name} ".repeat(@size).first_bytes(@size) }
+
+fn Show.repeat(self) -> Text { "r".repeat(@repeat_size) }
 
 // With station.command, the cutoff is a minute before this.
 fn Show.airtime(self) -> Text {
@@ -32,9 +33,14 @@ pub fn Show.slot(self) -> Text { "{@airtime().replace(":", "")}_{@name}" }
 
 pub fn Show.has_episode(self) -> Bool { read_file("spool/ready/{@slot()}/audio") == @audio() }
 
-pub fn Show.has_repeat(self) -> Bool { read_file("spool/ready/{@slot()}/audio") == repeat }
+pub fn Show.has_repeat(self) -> Bool { read_file("spool/ready/{@slot()}/audio") == @repeat() }
 
 pub fn Show.decision(self) -> Text? { read_file("spool/ready/{@slot()}/decision.json") }
+
+// How much of the disk its unfinished download takes.
+pub fn Show.held(self) -> Int {
+  ["primary", "mirror"].sum(server => read_file("spool/.drafts/{@slot()}/{server}/audio")?.size else 0)
+}
 
 // How a server treats a show. A change also applies to a transfer that's under way, which
 // `not_found` breaks off.
@@ -177,15 +183,18 @@ fn send(client: net.Conn, id: Int, server: Str, name: Str, from: Int) {
   }
 }
 
-fn schedule_of(shows: [Show]) -> Text {
-  source = json.object()
+fn Show.source_json(self) -> Text {
+  json.object()
     .put("primary", "http://127.0.0.1:{link_port}/primary")
     .put("mirror", "http://127.0.0.1:{link_port}/mirror")
     .raw_list("repeats", [
-      json.object().put("file", "old.mp3").put("sha256", checksum_of(repeat)).finish(),
+      json.object().put("file", @name).put("sha256", checksum_of(@repeat())).finish(),
     ])
     .finish()
-  sources = shows.map(show => "{json.quote(show.name)}: {source}").join(", ")
+}
+
+fn schedule_of(shows: [Show]) -> Text {
+  sources = shows.map(show => "{json.quote(show.name)}: {show.source_json()}").join(", ")
   slots = shows.map(show => {
     json.object().put("show", show.name).put("episode", "3").put("airtime", show.airtime()).finish()
   })
@@ -197,7 +206,8 @@ fn schedule_of(shows: [Show]) -> Text {
 pub fn with_link(speed: Int, shows: [Show], scene: fn()) {
   Link.set_speed(speed)
   Link.set_shows(shows)
-  schedule = schedule_of(shows)
-  files: [(Str, [u8])] = [("schedule.json", schedule.bytes), ("library/old.mp3", repeat.bytes)]
+  var texts: List<(Text, Text)> = shows.map(show => ("library/{show.name}", show.repeat()))
+  texts.push(("schedule.json", schedule_of(shows)))
+  files = texts.map(file => (file.0[..], file.1.bytes))
   scenarios.run(main.main, autostart: false, files: files, beside: serve, scene)
 }

@@ -38,3 +38,63 @@ test "the later of tomorrow's shows makes room for the news's repeat, and starts
     expect Link.transfers_of(later[1]).map(one => (one.began, one.from)) == [(0, 0), (60, 0)]
   })
 }
+
+type RepeatSize = Int where 1 <= it <= 4000
+type Spare = Int where 0 <= it <= 2000
+type Speed = Int where 1 <= it <= 100
+type Speeds = List<Speed> where 1 <= it.size <= 5
+
+test "a repeat that would fit an empty disk is on time, whatever is being downloaded" (
+  repeat_size: RepeatSize,
+  spare: Spare,
+  speeds: Speeds,
+) {
+  set_time_limit(120s)
+  news = unpublished_news(repeat_size)
+  later = shows_for_tomorrow(speeds.size, 10_000)
+  with_link(wide, [news] + later, () => {
+    for at, show in later { set_servers(show, :sends(speeds[at])) }
+    set_free_bytes(repeat_size + decision_room + spare)
+    _ = start_worker()
+    wait_until(62s)
+    expect news.has_repeat()
+  })
+}
+
+// A later show gets audio for ten seconds. Then its transfer hangs, or else has to be retried.
+data Halted { speed: Speed, is_retrying: Bool }
+type HaltedShows = List<Halted> where 1 <= it.size <= 5
+
+test "downloads are thrown away latest first, no more of them than it takes, and arrive afterward" (
+  repeat_size: RepeatSize,
+  spare: Spare,
+  halted: HaltedShows,
+) {
+  set_time_limit(120s)
+  news = unpublished_news(repeat_size)
+  later = shows_for_tomorrow(halted.size, 2000)
+  with_link(wide, [news] + later, () => {
+    for at, show in later { set_servers(show, :sends(halted[at].speed)) }
+    worker = start_worker("--max-shows 6 --stall 30s")
+    wait_until(10s)
+    for at, show in later {
+      set_servers(show, if halted[at].is_retrying { :not_found } else { :silent })
+    }
+
+    wait_until(59s)
+    held = later.map(show => show.held())
+    free = max(0, repeat_size + decision_room - held.sum()) + spare
+    set_free_bytes(free)
+    wait_until(62s)
+    expect news.has_repeat()
+
+    needed = repeat_size + (news.decision() else panic("it has its repeat")).size
+    for at, show in later {
+      expect show.held() == if free + held[at + 1..].sum() >= needed { held[at] } else { 0 }
+    }
+
+    set_free_bytes(100_000)
+    for show in later { set_servers(show, :sends(wide)) }
+    expect worker.wait_for_exit(3m) == 0 and later.all(show => show.has_episode())
+  })
+}

@@ -14,9 +14,6 @@ The first six are cases in which a rule below, or the spec's aim, isn't met toda
 3. **Should asking for a manifest need a place?** Each retry of three unpublished shows interrupts a
    fourth. If its server ignores `Range` it starts again each time, so one that needs 30 of its 100
    seconds is lost. Asking without a place would also mean more calls at once.
-4. **Should room on the disk be kept for repeats?** Later shows' downloads, finished or not, can take
-   the room that an urgent repeat needs, and that slot then stays empty. The worker could keep a
-   reserve, or throw away later shows' progress.
 5. **May log lines be dropped?** If standard error is a pipe that's full and unread, all work stops,
    and no slot gets its repeat. Going on would mean losing lines.
 6. **Should the mirror stop when it only halves the line?** Alone on a thin line, a show that needs
@@ -38,6 +35,7 @@ The first six are cases in which a rule below, or the spec's aim, isn't met toda
    were using the line. README.md says how close is too close.
 8. A show that can't be saved doesn't keep the later ones paused until its cutoff.
 9. Exit 0 means that every slot had audio in ready/ when it was reported.
+10. A later show's unfinished download never leaves a slot empty.
 
 ## Other rules
 - The cutoff stays firm even if no repeat is intact. The worker logs that and tries the repeats
@@ -47,6 +45,9 @@ The first six are cases in which a rule below, or the spec's aim, isn't met toda
   cutoff or its airtime if that's less, but at least a second.
 - Slots that haven't begun copy their repeats one at a time, the most urgent first. One that's
   waiting to try again holds nobody up.
+- A show whose download is thrown away for a repeat logs that, and starts again from the primary
+  once the repeat is in or has failed. Later shows wait with it. Downloads are thrown away at each
+  try, even for a repeat that then doesn't fit or isn't intact, and before the next repeat is tried.
 - The manifest of the server that sent an episode says what's intact, so audio that was already bad
   when its manifest was made isn't caught. No sign-in is sent to distributors.
 - A slot is its show and its airtime, to the second. Changing its episode or the cutoff doesn't

@@ -55,6 +55,11 @@ The worker exits with 0 once every slot has audio, 1 if some slot couldn't be gi
 can't start. SIGTERM, SIGINT or SIGHUP cancels the transfers and removes their partial files, and
 the worker then ends by that signal. Run it again to carry on, or to take up a changed schedule.
 
+## On a full disk
+When a repeat finds the disk full, later shows' unfinished downloads are thrown away, the latest
+first, until it fits. Those shows start again afterward. **Nothing in ready/ is ever removed,** so
+later shows that have already arrived, or old slots' folders, can still leave a repeat no room.
+
 ## On a thin line
 A show is **behind** when its audio is arriving, from either server, but neither is fast enough by
 the stall rule's measure. Less urgent shows then pause, and keep what they have, unless their server

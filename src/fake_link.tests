@@ -39,7 +39,9 @@ pub fn Show.decision(self) -> Text? { read_file("spool/ready/{@slot()}/decision.
 
 // How much of the disk its unfinished download takes.
 pub fn Show.held(self) -> Int {
-  ["primary", "mirror"].sum(server => read_file("spool/.drafts/{@slot()}/{server}/audio")?.size else 0)
+  ["primary", "mirror"].sum(
+    server => read_file("spool/.drafts/{@slot()}/{server}/audio")?.size else 0
+  )
 }
 
 // How a server treats a show. A change also applies to a transfer that's under way, which

@@ -6,6 +6,7 @@ import ./contest { Contest, ContestState }
 import ./distributor { Manifest, Server }
 import ./line { Demand }
 import ./pacing
+import ./room { Room }
 import ./schedule { Slot }
 import ./spool { Draft, Intact, Source, Spool }
 import ./turns
@@ -111,6 +112,7 @@ fn Lane.transfer(edit self) -> Manifest {
   if @begun != manifest { @draft.discard() }
   @begun = manifest
 
+  Room.hold(@job.rank)
   audio = @draft.open()
   @server.download(@job.slot, manifest, audio, (piece_size, held) => {
     Contest.add_piece(@job.slot, @source, piece_size, manifest.size - held)

@@ -4,6 +4,7 @@ import file_details
 import io
 import tasks
 import ./checksum
+import ./room
 import ./schedule { Repeat, Slot }
 import ./spool { Draft, Intact }
 
@@ -24,14 +25,19 @@ pub Empty is Shown {
 fn Library.path_of(self, repeat: Repeat) -> Path { "{@folder}/{repeat.file}" }
 
 // Fills the draft with the first of the slot's repeats that's intact.
-pub fn Library.copy_repeat(self, slot: Slot, draft: Draft) -> (Repeat, Intact) {
+pub fn Library.copy_repeat(
+  self,
+  slot: Slot,
+  draft: Draft,
+  request: room.Request,
+) -> (Repeat, Intact) {
   // It's one of this slot's repeats, and has matched that repeat's own checksum.
   claim if succeeds {
     slot.repeats.has(result.0) and result.1.draft == draft and result.1.sha256 == result.0.sha256
   }
 
   for repeat in slot.repeats {
-    copied = @copy_if_intact(repeat, draft) catch e {
+    copied = request.until_it_fits(() => @copy_if_intact(repeat, draft)) catch e {
       if tasks.is_canceled() { fail e }
       slot.log("can't copy the repeat {repeat.file}: {e}")
       continue
@@ -48,13 +54,15 @@ pub fn Library.copy_repeat(self, slot: Slot, draft: Draft) -> (Repeat, Intact) {
 // It's the copy that's verified, so a change to the library can't get past the check.
 fn Library.copy_if_intact(self, repeat: Repeat, draft: Draft) -> Intact? {
   original = io.open(@path_of(repeat))
-  if original.size() == 0 { fail Empty {} }
+  size = original.size()
+  if size == 0 { fail Empty {} }
 
-  draft.discard()
-  audio = draft.open()
+  audio = draft.create(size)
+  var at = 0
   original.read_with(chunk => {
     if not tasks.yield_now() { fail original.error(:canceled) }
-    audio.add(chunk)
+    audio.write_at(at, chunk)
+    at += chunk.size
   })
 
   audio.close()

@@ -26,6 +26,7 @@ claim never uses turns.Turns.set_demand except [turns.set_demand]
 claim never uses files except [
   files.read,
   io.File.add,
+  io.File.write_at,
   io.File.resize,
   io.File.close,
   spool.open,
@@ -34,6 +35,7 @@ claim never uses files except [
   spool.Spool.discard_drafts,
   spool.Spool.discard_all_drafts,
   spool.Draft.open,
+  spool.Draft.create,
   spool.Draft.discard,
   spool.Draft.verify,
 ]

@@ -1,5 +1,7 @@
 // A repeat that needs the room which later shows' unfinished downloads have taken.
-import server/scenarios
+import json
+import server/scenarios { read_file, set_disk_fault, write_file }
+import ./fake_distributor { checksum_of }
 import ./fake_link { Link, LinkState, Show, set_servers, wide, with_link }
 import ./station { has_drafts, start_worker, wait_until }
 
@@ -96,5 +98,50 @@ test "downloads are thrown away latest first, no more of them than it takes, and
     set_free_bytes(100_000)
     for show in later { set_servers(show, :sends(wide)) }
     expect worker.wait_for_exit(3m) == 0 and later.all(show => show.has_episode())
+  })
+}
+
+test "a repeat that needs room is preferred to a smaller one that's listed after it" {
+  news = unpublished_news(1000)
+  later = shows_for_tomorrow(1, 5000)
+  with_link(wide, [news] + later, () => {
+    schedule = read_file("schedule.json") else panic("there's a schedule")
+    first = "{checksum_of("r".repeat(1000))}\"\}"
+    second =
+      json.object().put("file", "later-0").put("sha256", checksum_of("r".repeat(17))).finish()
+    write_file("schedule.json", schedule.replace(first, "{first}, {second}"))
+
+    set_servers(later[0], :sends(20))
+    set_free_bytes(1800)
+    _ = start_worker()
+    wait_until(62s)
+    expect news.has_repeat()
+  })
+}
+
+test "a later show that has arrived keeps its room, even if the slot is left empty" {
+  news = unpublished_news(4000)
+  later = shows_for_tomorrow(1, 8000)
+  with_link(wide, [news] + later, () => {
+    set_free_bytes(10_000)
+    expect start_worker().wait_for_exit(3m) == 1
+    expect later[0].has_episode() and news.decision() is none
+  })
+}
+
+test "a stop while room is being made leaves no drafts" {
+  news = unpublished_news(4000)
+  later = shows_for_tomorrow(3, 5000)
+  stop_at = 60s + 100ms * each(0..10)
+  with_link(wide, [news] + later, () => {
+    for show in later { set_servers(show, :sends(20)) }
+    set_free_bytes(4500)
+    worker = start_worker()
+    wait_until(59s)
+    set_disk_fault(:slow(100ms), optional: true)
+    wait_until(stop_at)
+    worker.signal(:term)
+    expect worker.wait_for_exit(2s) == 143 and not has_drafts()
+    expect news.has_repeat() == (worker.stdout() != "")
   })
 }

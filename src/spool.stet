@@ -145,6 +145,23 @@ pub fn Draft.open(self) -> io.File {
   io.open_to_write(@audio(), durable: false)
 }
 
+// Begins the audio afresh, with all the room that it will need. A copy that filled the disk bit by
+// bit would make every download fail, and not just those whose room it needs.
+pub fn Draft.create(self, size: Size) -> io.File {
+  require size > 0
+
+  @discard()
+  audio = @open()
+
+  // Not every file system can reserve room, and the writes will meet any other trouble.
+  if Disk.reserve(audio.handle, 0, size) is :failed(:full) {
+    audio.resize(0)  // Some keep the part that fitted.
+    fail audio.error(:full)
+  }
+
+  audio
+}
+
 pub fn Draft.discard(self) { io.remove_tree(@folder, durable: false) }
 
 // Returns none if the audio is empty, or doesn't have this checksum.

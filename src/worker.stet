@@ -4,9 +4,10 @@ import io
 import tasks
 import ./fetch { Job }
 import ./library { Library }
-import ./line { Line, Places }
+import ./line { Demand, Line, Places }
 import ./pacing
-import ./repeat_line { RepeatLine }
+import ./repeat_line { RepeatLine, Ticket }
+import ./room { Room, RoomState }
 import ./schedule { Slot }
 import ./spool { Decision, Intact, Spool }
 import ./turns { Turns }
@@ -40,7 +41,7 @@ pub fn Worker.fill_all(self, slots: [Slot]) -> Bool {
   now = Clock.now()
   ranks = List.filled_by(slots.size, rank => rank)
   begun = slots.count(slot => slot.airtime <= now)
-  with Turns = Line.new(slots.size, @max_shows) {
+  with Turns = Line.new(slots.size, @max_shows), Room = RoomState.new() {
     (upcoming_filled, begun_filled) = tasks.all(
       () => with RepeatLine = repeat_line.new(slots.size) {
         tasks.map(ranks[begun..], rank => @fill(slots[rank], rank))
@@ -70,7 +71,7 @@ fn Worker.fill(self, slot: Slot, rank: Size) -> Bool {
   // A decision is printed, and the slot counts as filled, only once the spool has that decision.
   claim before announce(announced, decision) {
     identical(announced, slot)
-      and last Worker.decide(_, decided, _) returned made
+      and last Worker.decide(_, decided, _, _, _) returned made
       and identical(decided, slot)
       and made == decision
   }
@@ -78,16 +79,16 @@ fn Worker.fill(self, slot: Slot, rank: Size) -> Bool {
   claim result == (announce called)
 
   loop {
-    decision = @decide(slot, rank) catch e {
+    decision = @try_to_decide(slot, rank) catch e {
       if tasks.is_canceled() { return false }
       slot.log("can't be filled: {e}")
-      @discard_drafts(slot)
+      @discard_drafts(slot, rank)
       if not wait_to_try_again(slot) { return false }
       continue
     }
 
-    announce(slot, decision)
-    @discard_drafts(slot)
+    // A repeat may be waiting for the drafts' room, and the output may be waiting for its reader.
+    _ = tasks.all(() => announce(slot, decision), () => @discard_drafts(slot, rank))
     return true
   }
 }
@@ -99,7 +100,15 @@ fn wait_to_try_again(slot: Slot) -> Bool {
   now < deadline and tasks.sleep(pacing.local_retry_delay(deadline - now)) is :woke
 }
 
-fn Worker.decide(self, slot: Slot, rank: Size) -> Decision {
+fn Worker.try_to_decide(self, slot: Slot, rank: Size) -> Decision {
+  ticket = repeat_line.join(rank)
+  request = room.request(rank, slot.cutoff)
+
+  // Copying makes room for a repeat's audio. This is for when its decision.json doesn't fit.
+  request.until_it_fits(() => @decide(slot, rank, ticket, request))
+}
+
+fn Worker.decide(self, slot: Slot, rank: Size, ticket: Ticket, request: room.Request) -> Decision {
   // A slot that's already decided is left alone.
   claim before Spool.hand_over(_, _, _, _) {
     any Spool.decision(_, name) returned none { name == slot.name() }
@@ -108,7 +117,7 @@ fn Worker.decide(self, slot: Slot, rank: Size) -> Decision {
   claim Spool.hand_over.calls.size <= 1
 
   // There's no repeat before the cutoff, and no download after it.
-  claim before Library.copy_repeat(_, _, _) { last is_past_cutoff(slot) returned true }
+  claim before Library.copy_repeat(_, _, _, _) { last is_past_cutoff(slot) returned true }
   claim before Spool.hand_over(_, intact, _, _) {
     if intact.draft.source is :repeat { Library.copy_repeat returned _ }
   }
@@ -147,7 +156,6 @@ fn Worker.decide(self, slot: Slot, rank: Size) -> Decision {
   name = slot.name()
   if @spool.decision(name) is some(earlier) { return earlier }
 
-  ticket = repeat_line.join(rank)
   while not is_past_cutoff(slot) {
     fetched = @fetch_until_cutoff(slot, rank)
     if take fetched is some(intact) and not is_past_cutoff(slot) {
@@ -156,11 +164,12 @@ fn Worker.decide(self, slot: Slot, rank: Size) -> Decision {
     }
 
     if tasks.is_canceled() { fail NoAnswer {} }
+    if Room.is_asked(rank) { @give_up_room(slot, rank) }
   }
 
-  @discard_drafts(slot)  // The repeat may need the room.
+  @discard_drafts(slot, rank)  // The repeat may need the room.
   if not ticket.wait_for_turn() { fail NoAnswer {} }
-  (repeat, intact) = @library.copy_repeat(slot, @spool.draft(name, :repeat))
+  (repeat, intact) = @library.copy_repeat(slot, @spool.draft(name, :repeat), request)
   @spool.hand_over(intact, repeat.file, Clock.now())
 }
 
@@ -170,17 +179,32 @@ fn is_past_cutoff(slot: Slot) -> Bool {
   Clock.now() >= slot.cutoff
 }
 
+// It also ends if a more urgent slot's repeat needs the room.
 fn Worker.fetch_until_cutoff(self, slot: Slot, rank: Size) -> Intact? {
   tasks.cancel_when(
     () => Job { slot, rank, spool: @spool, stall_window: @stall_window }.fetch(),
-    () => { _ = clock.sleep_until(slot.cutoff, clock_check_interval) },
+    () => tasks.cancel_when(
+      () => room.wait_until_asked(rank),
+      () => { _ = clock.sleep_until(slot.cutoff, clock_check_interval) },
+    ),
   )
 }
 
-fn Worker.discard_drafts(self, slot: Slot) {
+// Later shows have already given theirs up. They're paused meanwhile, or they'd take this one's.
+fn Worker.give_up_room(self, slot: Slot, rank: Size) {
+  slot.log("a more urgent repeat needs the room, so its download will start again")
+  turns.set_demand(rank, Demand { transfers: 1, is_behind: true })
+  @discard_drafts(slot, rank)
+  room.wait_while_asked(rank)
+  turns.set_demand(rank, Demand {})
+}
+
+fn Worker.discard_drafts(self, slot: Slot, rank: Size) {
   @spool.discard_drafts(slot.name()) catch e {
     if not tasks.is_canceled() { slot.log("can't remove its drafts: {e}") }
   }
+
+  Room.release(rank)
 }
 
 // The spool is the record, so the work goes on even if nobody is reading this.

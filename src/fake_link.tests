@@ -17,7 +17,14 @@ const tick = 250ms
 pub const wide = 1_000_000
 
 // A show with one slot.
-pub data Show { name: Text, size: Int, cutoff: Int, repeat_size: Int = 17 }
+pub data Show {
+  name: Text,
+  size: Int,
+  cutoff: Int,
+  repeat_size: Int = 17,
+  delay: Duration = 0s,  // how long its servers take to answer each call
+  ignores_range: Bool = false,
+}
 
 fn Show.audio(self) -> Text { "{@name} ".repeat(@size).first_bytes(@size) }
 
@@ -46,7 +53,7 @@ pub fn Show.held(self) -> Int {
 
 // How a server treats a show. A change also applies to a transfer that's under way, which
 // `not_found` breaks off.
-pub type Service = sends(speed: Int) | silent | not_found
+pub type Service = sends(speed: Int) | silent | not_found | only_manifest
 
 // A request for audio from the byte `from` on, which has reached the byte `to`.
 pub data Transfer { server: Text, show: Text, from: Int, to: Int, began: Int, ended: Int? = none }
@@ -141,17 +148,21 @@ fn respond(client: net.Conn) {
 
   [request, ..] = head else return
   [_, server, "shows", name, "episodes", _, part, _] = request.split('/').list() else return
-  audio = Link.show(name).audio()
+  show = Link.show(name)
+  audio = show.audio()
+  if show.delay > 0s { _ = tasks.sleep(show.delay) }
   match Link.service(server, name) {
     :not_found => client.add(response_head(404, 0))
     :silent => wait_for_hang_up(client)
-    :sends(_) if part.starts_with("manifest") => {
+    :sends(_) | :only_manifest if part.starts_with("manifest") => {
       manifest = json.object().put("size", audio.size).put("sha256", checksum_of(audio)).finish()
       client.add(response_head(200, manifest.size) + manifest)
     }
+    :only_manifest => client.add(response_head(404, 0))
     :sends(_) => {
       range = head.filter_map(line => line.strip_prefix("range: bytes=")).first() else "0-"
-      from = range.trim_suffix("-").to_int() else panic("the range is open-ended")
+      wanted = range.trim_suffix("-").to_int() else panic("the range is open-ended")
+      from = if show.ignores_range { 0 } else { wanted }
       client.add(response_head(if from == 0 { 200 } else { 206 }, audio.size - from))
       id = Link.begin(server, name, from)
       _ = tasks.race(

@@ -1,5 +1,5 @@
 // Shows that are unpublished, silent or hopeless, and the healthy ones that air after them.
-import server/scenarios
+import server/scenarios { wait }
 import ./fake_link { Link, LinkState, Show, set_servers, wide, with_link }
 import ./station { start_worker, wait_until }
 
@@ -16,6 +16,37 @@ test "the retries of three unpublished shows don't restart a fourth" {
     for show in early { set_servers(show, :not_found) }
     set_servers(jazz, :sends(100))
     expect start_worker().wait_for_exit(101s) == 0
+    expect Link.transfers_of(jazz).size == 1 and jazz.has_episode()
+  })
+}
+
+type FewPlaces = Int where 1 <= it <= 3
+type Tenths = Int where 0 <= it <= 20
+
+// With `has_manifest`, it's only the audio that's missing.
+data Unpublished { delay: Tenths, has_manifest: Bool }
+type UnpublishedShows = List<Unpublished> where 1 <= it.size <= 12
+
+test "a download isn't interrupted for shows that have no audio, however many there are" (
+  places: FewPlaces,
+  drawn: UnpublishedShows,
+  delay: Tenths,
+  published_at: Tenths,
+) {
+  set_time_limit(120s)
+  early = List.filled_by(drawn.size, at => {
+    show = Show { name: "early-{at}", size: 600, cutoff: 200, delay: 100ms * drawn[at].delay }
+    set_servers(show, if drawn[at].has_manifest { :only_manifest } else { :not_found })
+    show
+  })
+
+  jazz = Show { name: "jazz", size: 300, cutoff: 200, delay: 100ms * delay, ignores_range: true }
+  with_link(wide, early + [jazz], () => {
+    set_servers(jazz, :not_found)
+    _ = start_worker("--max-shows {places}")
+    wait(100ms * published_at)
+    Link.set_service("primary", jazz, :sends(10))
+    wait_until(200s)
     expect Link.transfers_of(jazz).size == 1 and jazz.has_episode()
   })
 }

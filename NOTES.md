@@ -11,9 +11,6 @@ The first six are cases in which a rule below, or the spec's aim, isn't met toda
 2. **Should a silent show keep its place?** Three shows whose servers hang hold all three places for
    their first three minutes, so a fourth that's due then gets a repeat on an idle line. They could
    give way, if more than `--max-shows` shows may have calls open.
-3. **Should asking for a manifest need a place?** Each retry of three unpublished shows interrupts a
-   fourth. If its server ignores `Range` it starts again each time, so one that needs 30 of its 100
-   seconds is lost. Asking without a place would also mean more calls at once.
 5. **May log lines be dropped?** If standard error is a pipe that's full and unread, all work stops,
    and no slot gets its repeat. Going on would mean losing lines.
 6. **Should the mirror stop when it only halves the line?** Alone on a thin line, a show that needs
@@ -36,6 +33,7 @@ The first six are cases in which a rule below, or the spec's aim, isn't met toda
 8. A show that can't be saved doesn't keep the later ones paused until its cutoff.
 9. Exit 0 means that every slot had audio in ready/ when it was reported.
 10. A later show's unfinished download never leaves a slot empty.
+11. Asking for a manifest never interrupts another show's download.
 
 ## Other rules
 - The cutoff stays firm even if no repeat is intact. The worker logs that and tries the repeats
@@ -59,8 +57,9 @@ The first six are cases in which a rule below, or the spec's aim, isn't met toda
 - An airtime has to be in the years 0 to 9999, in UTC.
 - Slots with the same airtime are as urgent as their order in the schedule.
 - A download counts only if it has been verified and synced before the cutoff.
-- A show that's waiting to retry lends its place to a later one. When it takes the place back, the
-  latest show pauses, and resumes afterward.
+- A show whose tries have failed lends its place to a later one. It takes the place back when it gets
+  a manifest, or if its last two calls for audio brought none, only when audio arrives. The latest
+  show then pauses, and resumes afterward.
 - A stalled show keeps its place while either of its transfers is open. A transfer fails after
   three times `--stall` of silence.
 - A pace counts only the time that its server's transfers have run. That leaves out waiting in line,

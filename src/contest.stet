@@ -1,15 +1,20 @@
 // What the primary's and the mirror's transfers share while they work on one slot.
 import tasks
-import ./line { Demand }
+import ./line { Demand, Need }
 import ./pacing { Pace }
 import ./schedule { Slot }
 import ./spool { Source }
 import ./standing { Reading, Standing }
 import ./turns { Turns }
 
+// How many times in a row a show may take its place to ask for audio, and get none. That's once for
+// each server.
+const max_trusted_tries = 2
+
 pub type ContestState {
   rank: Size,
-  transferring: Set<Source> = Set(),
+  needs: Map<Source, Need>,  // for each server that's being tried
+  trusted_tries: Size = max_trusted_tries,
   mirror_called: tasks.Notify,
   is_mirror_called: Bool = false,
   paces: Map<Source, Pace> = Map(),                 // in this window
@@ -24,6 +29,7 @@ pub shared port Contest = ContestState {
   leave,
   wait_to_retry,
   mirror_call,
+  ask_for_audio,
   add_piece,
   start_timing,
   stop_timing,
@@ -31,34 +37,62 @@ pub shared port Contest = ContestState {
   end_window,
 }
 
-pub fn ContestState.new(rank: Size) -> ContestState {
-  ContestState { rank, mirror_called: tasks.Notify.new() }
+pub fn ContestState.new(rank: Size, first_need: Need) -> ContestState {
+  ContestState {
+    rank,
+    needs: Map.of_pairs([(Source.primary, first_need)]),
+    mirror_called: tasks.Notify.new(),
+  }
 }
 
-// A slot takes one place in the line for both of its transfers. While both are waiting to retry it
-// takes none, so that a later show can use the place.
+// A slot takes one turn for both of its transfers, and none while both are waiting to retry. A
+// retry begins without a place, so that one which fails again has interrupted nobody.
 fn ContestState.enter(edit self, source: Source) {
-  @transferring.add(source)
+  if not @needs.has(source) { @needs[source] = :manifest }
   @update_line()
 }
 
 fn ContestState.leave(edit self, source: Source) {
-  @transferring.swap_remove(source)
+  @needs.swap_remove(source)
   @update_line()
 }
 
 fn ContestState.wait_to_retry(edit self, slot: Slot, source: Source) {
   @call_mirror()
   @leave(source)
-  if @transferring.is_empty() { @set_standing(slot, @standing.after_break()) }
+  if not @is_needed(:place) { @set_standing(slot, @standing.after_break()) }
 
   // A try that brought no audio, or a whole copy that was no good, says nothing about the next.
   @paces.retain((server, pace) => server != source or (pace.received > 0 and pace.missing > 0))
 }
 
+// A show that has used up its trusted tries has to send some audio before it gets its place back.
+fn ContestState.ask_for_audio(edit self, source: Source) {
+  if @trusted_tries > 0 {
+    @trusted_tries -= 1
+    @set_need(source, :place)
+  } else if @needs.get(source) == :manifest {
+    @set_need(source, :spare)
+  }
+}
+
+fn ContestState.set_need(edit self, source: Source, need: Need) {
+  if @needs.get(source) == need { return }
+  @needs[source] = need
+  @update_line()
+}
+
+fn ContestState.is_needed(self, need: Need) -> Bool { @needs.any((_, one) => one == need) }
+
+fn ContestState.need(self) -> Need {
+  if @is_needed(:place) { return :place }
+  if @is_needed(:spare) { :spare } else { :manifest }
+}
+
 fn ContestState.update_line(self) {
   demand = Demand {
-    transfers: u8(@transferring.size),
+    transfers: u8(@needs.size),
+    need: @need(),
     is_behind: @standing.pauses_later,
     will_finish: @will_finish,
   }
@@ -70,7 +104,7 @@ fn ContestState.update_line(self) {
 fn ContestState.call_mirror(edit self) {
   if @is_mirror_called { return }
   @is_mirror_called = true
-  @enter(:mirror)
+  @set_need(:mirror, if @is_needed(:place) { :place } else { :manifest })
   @mirror_called.wake_all()
 }
 
@@ -82,6 +116,8 @@ fn ContestState.mirror_call(self) -> tasks.Notify? {
 fn ContestState.add_piece(edit self, slot: Slot, source: Source, size: Size, missing: Size) {
   edit pace = @paces.get_or_insert(source, Pace {})
   pace = Pace { ..pace, received: pace.received + size, missing }
+  @trusted_tries = max_trusted_tries
+  @set_need(source, :place)
   @set_standing(slot, @standing.after_audio())
 }
 

@@ -4,7 +4,7 @@ import tasks
 import web
 import ./contest { Contest, ContestState }
 import ./distributor { Manifest, Server }
-import ./line { Demand }
+import ./line { Demand, Need }
 import ./pacing
 import ./room { Room }
 import ./schedule { Slot }
@@ -31,14 +31,14 @@ pub spec fn matches_manifest(intact: Intact, slot: Slot) -> Bool {
 }
 
 // Returns the first copy of the episode that's intact on the disk, or none if it's canceled first.
-pub fn Job.fetch(self) -> Intact? {
+pub fn Job.fetch(self, first_need: Need) -> Intact? {
   claim if result is some(intact) {
     intact.draft.source is not :repeat
       and intact.draft == @spool.draft(@slot.name(), intact.draft.source)
       and matches_manifest(intact, @slot)
   }
 
-  with Contest = ContestState.new(@rank) {
+  with Contest = ContestState.new(@rank, first_need) {
     (from_primary, from_mirror) = tasks.race(
       () => @run_lane(:primary, @slot.primary),
       () => if contest.wait_for_mirror_call() { @run_lane(:mirror, @slot.mirror) } else { none },
@@ -111,6 +111,9 @@ fn Lane.transfer(edit self) -> Manifest {
   manifest = @server.manifest(@job.slot)
   if @begun != manifest { @draft.discard() }
   @begun = manifest
+
+  Contest.ask_for_audio(@source)
+  turns.confirm_turn(@job.rank)
 
   Room.hold(@job.rank)
   audio = @draft.open()

@@ -1,20 +1,59 @@
-// The rule for which slots may download. A slot is known by its rank, and 0 is the most urgent.
+// The rule for which slots may call their servers. A slot is known by its rank, and 0 is the most
+// urgent.
 //
 // Nobody holds a turn. It's worked out from who wants one now, so a slot loses its turn as soon as
 // enough earlier ones want theirs, or one of them is behind.
 
 pub type Places = Int where it >= 1
 
-// What a slot asks of the line. Its transfers take one place between them.
+// The kinds of turn, each of which has its own limit.
+pub type Need =
+  | manifest  // to ask for a manifest, and no more
+  | spare     // to try for audio, while its place is lent
+  | place     // to download
+
+// There are this many spare turns for each place, and as many turns for manifests.
+const turns_per_place = 3
+
+// What a slot asks of the line. Its transfers take one turn between them.
 pub data Demand {
   transfers: u8 = 0,
+  need: Need = :place,
   is_behind: Bool = false,
   will_finish: Bool = false,  // whether it would make its cutoff at its last window's pace
 }
 
-fn Demand.wants_turn(self) -> Bool { @transfers > 0 }
+fn Demand.wants(self, need: Need) -> Bool { @transfers > 0 and @need == need }
 
-fn Demand.pauses_later(self) -> Bool { @wants_turn() and @is_behind }
+fn Demand.pauses_later(self) -> Bool { @wants(:place) and @is_behind }
+
+// What the slots before some slot ask of the line, all told.
+data Ahead { places: Int = 0, spares: Int = 0, manifests: Int = 0, is_pausing: Bool = false }
+
+fn Ahead.of(demands: [Demand]) -> Ahead {
+  Ahead {
+    places: demands.count(demand => demand.wants(:place)),
+    spares: demands.count(demand => demand.wants(:spare)),
+    manifests: demands.count(demand => demand.wants(:manifest)),
+    is_pausing: demands.any(demand => demand.pauses_later()),
+  }
+}
+
+fn Ahead.add(edit self, demand: Demand) {
+  if demand.wants(:place) { @places += 1 }
+  if demand.wants(:spare) { @spares += 1 }
+  if demand.wants(:manifest) { @manifests += 1 }
+  if demand.pauses_later() { @is_pausing = true }
+}
+
+fn Ahead.leaves_turn(self, demand: Demand, places: Places) -> Bool {
+  if demand.transfers == 0 or @is_pausing { return false }
+  match demand.need {
+    :manifest => @manifests / turns_per_place < places
+    :spare => @spares / turns_per_place < places and @places < places
+    :place => @places < places
+  }
+}
 
 pub type Line { pub readonly places: Places, pub readonly demands: List<Demand> }
 
@@ -30,46 +69,64 @@ pub fn Line.set_demand(edit self, rank: Size, demand: Demand) -> List<Int> {
     @demands[other] == if other == rank { demand } else { (old @demands)[other] }
   }
 
-  // Every slot in the line that has gained or lost its turn is among them.
+  // They're just those that have gained or lost their turn, so a long schedule isn't all woken.
   claim every other in 0..@demands.size {
-    if @demands[other].transfers > 0 and @has_turn(other) != (old self).has_turn(other) {
-      result.has(other)
+    result.has(other) == (@has_turn(other) != (old self).has_turn(other))
+  }
+
+  // Asking for a manifest never interrupts another slot's call for audio.
+  claim every other in 0..@demands.size {
+    if demand.need is :manifest and other != rank and @demands[other].need is not :manifest {
+      @has_turn(other) or not (old self).has_turn(other)
     }
   }
 
-  // A long schedule isn't all woken by each change.
-  claim result.size <= @places + 1
-
   spec before = self
-  @demands[rank] = demand
+  replaced = replace(edit @demands[rank], demand)
+  var changed = List<Int>(), was_ahead = Ahead {}, ahead = Ahead {}
+  for other, wanted in @demands {
+    invariant was_ahead == Ahead.of(before.demands[..other])
+    invariant ahead == Ahead.of(@demands[..other])
+    invariant every at in 0..@demands.size {
+      changed.has(at) == (at < other and @has_turn(at) != before.has_turn(at))
+    }
 
-  // No slot moves back by more than one, so one that has lost its place is the next in line.
-  prove every other in 0..@demands.size {
-    wanting_before(@demands, other) <= wanting_before(before.demands, other) + 1
+    was_wanted = if other == rank { replaced } else { wanted }
+    if ahead.leaves_turn(wanted, @places) != was_ahead.leaves_turn(was_wanted, @places) {
+      changed.push(other)
+    }
+
+    was_ahead.add(was_wanted)
+    ahead.add(wanted)
   }
 
-  @front()
+  changed
 }
 
 pub fn Line.has_turn(self, rank: Size) -> Bool {
   require rank < @demands.size
 
-  earlier = @demands[..rank]
-  @demands[rank].wants_turn()
-    and earlier.count(demand => demand.wants_turn()) < @places
-    and not earlier.any(demand => demand.pauses_later())
+  Ahead.of(@demands[..rank]).leaves_turn(@demands[rank], @places)
 }
 
-// A slot that wants a turn never waits while one that airs later has a turn.
+spec fn Line.has(self, rank: Int, need: Need) -> Bool {
+  0 <= rank < @demands.size and @demands[rank].need == need and @has_turn(rank)
+}
+
+// A slot never waits for a kind of turn that a later one has, or for a place while a later one is
+// trying for audio.
 pub proof fn later_never_goes_first(line: Line, urgent: Size, later: Size) {
-  require urgent < later < line.demands.size
-  claim if line.demands[urgent].transfers > 0 and line.has_turn(later) { line.has_turn(urgent) }
+  require urgent < later < line.demands.size and line.demands[urgent].transfers > 0
+
+  spec need = line.demands[urgent].need
+  claim if line.has(later, need) { line.has_turn(urgent) }
+  claim if need is :place and line.has(later, :spare) { line.has_turn(urgent) }
 }
 
 // A slot that's behind never shares the line with one that airs later.
 pub proof fn behind_never_shares(line: Line, urgent: Size, later: Size) {
   require urgent < later < line.demands.size
-  claim if line.demands[urgent].is_behind and line.has_turn(urgent) { not line.has_turn(later) }
+  claim if line.demands[urgent].is_behind and line.has(urgent, :place) { not line.has_turn(later) }
 }
 
 // What later slots want makes no difference to a slot's turn.
@@ -79,16 +136,16 @@ pub proof fn later_slots_do_not_matter(line: Line, other: Line, rank: Size) {
   claim line.has_turn(rank) == other.has_turn(rank)
 }
 
-// No more slots have a turn than there are places. Up to the first slot that's behind and wants a
-// turn, every place is used if there's a slot that wants it.
+// No more slots have a place than there are places. Up to the first slot that's behind and wants
+// one, every place is used if there's a slot that wants it.
 pub proof fn places_are_filled(line: Line, size: Size) {
   require size <= line.demands.size
 
-  spec turns = range_list(0, size).count(rank => line.has_turn(rank))
-  spec most = min(line.places, line.demands[..size].count(demand => demand.wants_turn()))
+  spec turns = range_list(0, size).count(rank => line.has(rank, :place))
+  spec most = min(line.places, line.demands[..size].count(demand => demand.wants(:place)))
   claim turns <= most
   claim if every rank in 0..size - 1 {
-    line.demands[rank].transfers == 0 or not line.demands[rank].is_behind
+    not line.demands[rank].wants(:place) or not line.demands[rank].is_behind
   } {
     turns == most
   }
@@ -96,30 +153,14 @@ pub proof fn places_are_filled(line: Line, size: Size) {
   if size > 0 { places_are_filled(line, size - 1) }
 }
 
-spec fn wanting_before(demands: [Demand], rank: Int) -> Int {
-  require 0 <= rank <= demands.size
+// However long the schedule is, each of the other kinds of turn has three for each place at most.
+pub proof fn turns_are_bounded(line: Line, need: Need, size: Size) {
+  require size <= line.demands.size and need is not :place
 
-  demands[..rank].count(demand => demand.wants_turn())
-}
+  spec turns = range_list(0, size).count(rank => line.has(rank, need))
+  claim turns <= min(3 * line.places, line.demands[..size].count(demand => demand.wants(need)))
 
-// Returns the slots that have a place, and the one that's next.
-fn Line.front(self) -> List<Int> {
-  claim result.size <= @places + 1
-  claim every rank in 0..@demands.size {
-    if @demands[rank].wants_turn() and wanting_before(@demands, rank) <= @places {
-      result.has(rank)
-    }
-  }
-
-  var ranks = List<Int>()
-  for rank, demand in @demands {
-    invariant ranks.size == wanting_before(@demands, rank) and ranks.size <= @places + 1
-
-    if ranks.size > @places { break }
-    if demand.wants_turn() { ranks.push(rank) }
-  }
-
-  ranks
+  if size > 0 { turns_are_bounded(line, need, size - 1) }
 }
 
 // How many transfers of other slots share the line with a slot that has its turn.
@@ -130,13 +171,15 @@ pub data Rivals {
 }
 
 pub fn Line.rivals(self, rank: Size) -> Rivals {
-  var rivals = Rivals {}
-  for other in @front().first_items(@places) {
-    demand = @demands[other]
-    if other < rank { rivals.earlier += demand.transfers }
-    if other < rank and demand.will_finish { rivals.finishing += demand.transfers }
-    if other > rank { rivals.later += demand.transfers }
-    if demand.pauses_later() { break }
+  var rivals = Rivals {}, ahead = Ahead {}
+  for other, demand in @demands {
+    if demand.need is not :manifest and ahead.leaves_turn(demand, @places) {
+      if other < rank { rivals.earlier += demand.transfers }
+      if other < rank and demand.will_finish { rivals.finishing += demand.transfers }
+      if other > rank { rivals.later += demand.transfers }
+    }
+
+    ahead.add(demand)
   }
 
   rivals

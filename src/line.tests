@@ -1,39 +1,53 @@
-type Rank = Int where 0 <= it < 6
+const slot_count = 10
+
+type Rank = Int where 0 <= it < slot_count
 type FewPlaces = Int where 1 <= it <= 4
 type Transfers = u8 where it <= 2
 
+// The slots that should have a turn, worked out the slow way.
+fn most_urgent(places: Int, demands: [Demand]) -> List<Int> {
+  var waiting = List.filled_by(slot_count, rank => rank).filter(rank => demands[rank].transfers > 0)
+  if waiting.find_where(rank => demands[rank].is_behind and demands[rank].need is :place)
+      is some(at) {
+    waiting.truncate(at + 1)
+  }
+
+  placed = waiting.filter(rank => demands[rank].need is :place)
+  last_place = placed.get(places - 1) else slot_count
+  spare = waiting.filter(rank => demands[rank].need is :spare and rank < last_place)
+  asking = waiting.filter(rank => demands[rank].need is :manifest)
+  placed.first_items(places) + spare.first_items(3 * places) + asking.first_items(3 * places)
+}
+
 test "the most urgent slots have the turns, and any slot whose turn changes is woken" (
   places: FewPlaces,
-  changes: List<(Rank, Transfers, Bool)>,
+  changes: List<(Rank, Transfers, Need, Bool)>,
 ) {
-  var line = Line.new(6, places), waiting = Map<Int, Bool>()
-  for (changed, transfers, is_behind) in changes {
+  var line = Line.new(slot_count, places), demands = List.filled(slot_count, Demand {})
+  for (changed, transfers, need, is_behind) in changes {
     earlier = copy line
-    woken = line.set_demand(changed, Demand { transfers, is_behind })
-    if transfers > 0 { waiting[changed] = is_behind } else { _ = waiting.swap_remove(changed) }
+    demands[changed] = Demand { transfers, need, is_behind }
+    woken = line.set_demand(changed, demands[changed])
 
-    var most_urgent = waiting.keys().sorted()
-    if most_urgent.find_where(rank => waiting.get(rank) == true) is some(at) {
-      most_urgent.truncate(at + 1)
-    }
-
-    for rank in 0..6 {
-      expect line.has_turn(rank) == most_urgent.first_items(places).has(rank)
+    turns = most_urgent(places, demands)
+    sharing = turns.filter(rank => demands[rank].need is not :manifest)
+    for rank in 0..slot_count {
+      expect line.has_turn(rank) == turns.has(rank)
       if line.has_turn(rank) {
-        turns = most_urgent.first_items(places)
         expect line.rivals(rank) == Rivals {
-          earlier: turns
+          earlier: sharing
             .filter(other => other < rank)
-            .sum(other => Int(line.demands[other].transfers)),
-          later: turns
-            .filter(other => other > rank)
-            .sum(other => Int(line.demands[other].transfers)),
+            .sum(other => Int(demands[other].transfers)),
+          later: sharing.filter(other => other > rank).sum(other => Int(demands[other].transfers)),
         }
       }
 
-      if waiting.has(rank) and line.has_turn(rank) != earlier.has_turn(rank) {
-        expect woken.has(rank)
-      }
+      expect woken.has(rank) == (line.has_turn(rank) != earlier.has_turn(rank))
     }
   }
+}
+
+test "there can be any number of places" (need: Need) {
+  var line = Line.new(1, Int.max_value())
+  expect line.set_demand(0, Demand { transfers: 1, need }) == [0]
 }

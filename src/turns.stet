@@ -42,3 +42,9 @@ pub fn run_in_turn<T: Owned, E>(rank: Size, work: fn() -> T fails E) -> T fails 
 
   fail NoAnswer {}
 }
+
+// For `work` that has changed what it needs. If that has cost the slot its turn, this waits to be
+// canceled, so that no call is made meanwhile.
+pub fn confirm_turn(rank: Size) {
+  if not turn_changed.derive(rank).wait_until(() => Turns.has_turn(rank)) { fail NoAnswer {} }
+}

@@ -4,7 +4,7 @@ import io
 import tasks
 import ./fetch { Job }
 import ./library { Library }
-import ./line { Demand, Line, Places }
+import ./line { Demand, Line, Need, Places }
 import ./pacing
 import ./repeat_line { RepeatLine, Ticket }
 import ./room { Room, RoomState }
@@ -71,19 +71,23 @@ fn Worker.fill(self, slot: Slot, rank: Size) -> Bool {
   // A decision is printed, and the slot counts as filled, only once the spool has that decision.
   claim before announce(announced, decision) {
     identical(announced, slot)
-      and last Worker.decide(_, decided, _, _, _) returned made
+      and last Worker.decide(_, decided, _, _) returned made
       and identical(decided, slot)
       and made == decision
   }
 
   claim result == (announce called)
 
+  // At first the slots queue for places, so that they start in order. One that joins the line later
+  // would interrupt a download by that.
+  var first_need: Need = :place
   loop {
-    decision = @try_to_decide(slot, rank) catch e {
+    decision = @try_to_decide(slot, rank, first_need) catch e {
       if tasks.is_canceled() { return false }
       slot.log("can't be filled: {e}")
       @discard_drafts(slot, rank)
       if not wait_to_try_again(slot) { return false }
+      first_need = :manifest
       continue
     }
 
@@ -100,15 +104,21 @@ fn wait_to_try_again(slot: Slot) -> Bool {
   now < deadline and tasks.sleep(pacing.local_retry_delay(deadline - now)) is :woke
 }
 
-fn Worker.try_to_decide(self, slot: Slot, rank: Size) -> Decision {
-  ticket = repeat_line.join(rank)
-  request = room.request(rank, slot.cutoff)
+// One try at deciding a slot.
+type Attempt { ticket: Ticket, request: room.Request, first_need: Need }
+
+fn Worker.try_to_decide(self, slot: Slot, rank: Size, first_need: Need) -> Decision {
+  attempt = Attempt {
+    ticket: repeat_line.join(rank),
+    request: room.request(rank, slot.cutoff),
+    first_need,
+  }
 
   // Copying makes room for a repeat's audio. This is for when its decision.json doesn't fit.
-  request.until_it_fits(() => @decide(slot, rank, ticket, request))
+  attempt.request.until_it_fits(() => @decide(slot, rank, attempt))
 }
 
-fn Worker.decide(self, slot: Slot, rank: Size, ticket: Ticket, request: room.Request) -> Decision {
+fn Worker.decide(self, slot: Slot, rank: Size, attempt: Attempt) -> Decision {
   // A slot that's already decided is left alone.
   claim before Spool.hand_over(_, _, _, _) {
     any Spool.decision(_, name) returned none { name == slot.name() }
@@ -157,7 +167,7 @@ fn Worker.decide(self, slot: Slot, rank: Size, ticket: Ticket, request: room.Req
   if @spool.decision(name) is some(earlier) { return earlier }
 
   while not is_past_cutoff(slot) {
-    fetched = @fetch_until_cutoff(slot, rank)
+    fetched = @fetch_until_cutoff(slot, rank, attempt.first_need)
     if take fetched is some(intact) and not is_past_cutoff(slot) {
       prove intact.draft.source is not :repeat  // This keeps the proofs short.
       return @spool.hand_over(intact, slot.episode, Clock.now())
@@ -168,8 +178,8 @@ fn Worker.decide(self, slot: Slot, rank: Size, ticket: Ticket, request: room.Req
   }
 
   @discard_drafts(slot, rank)  // The repeat may need the room.
-  if not ticket.wait_for_turn() { fail NoAnswer {} }
-  (repeat, intact) = @library.copy_repeat(slot, @spool.draft(name, :repeat), request)
+  if not attempt.ticket.wait_for_turn() { fail NoAnswer {} }
+  (repeat, intact) = @library.copy_repeat(slot, @spool.draft(name, :repeat), attempt.request)
   @spool.hand_over(intact, repeat.file, Clock.now())
 }
 
@@ -180,9 +190,9 @@ fn is_past_cutoff(slot: Slot) -> Bool {
 }
 
 // It also ends if a more urgent slot's repeat needs the room.
-fn Worker.fetch_until_cutoff(self, slot: Slot, rank: Size) -> Intact? {
+fn Worker.fetch_until_cutoff(self, slot: Slot, rank: Size, first_need: Need) -> Intact? {
   tasks.cancel_when(
-    () => Job { slot, rank, spool: @spool, stall_window: @stall_window }.fetch(),
+    () => Job { slot, rank, spool: @spool, stall_window: @stall_window }.fetch(first_need),
     () => tasks.cancel_when(
       () => room.wait_until_asked(rank),
       () => { _ = clock.sleep_until(slot.cutoff, clock_check_interval) },

@@ -1,6 +1,6 @@
 // Shows that are unpublished, silent or hopeless, and the healthy ones that air after them.
 import server/scenarios { wait }
-import ./fake_link { Link, LinkState, Show, set_servers, wide, with_link }
+import ./fake_link { Link, LinkState, Service, Show, set_servers, wide, with_link }
 import ./station { start_worker, wait_until }
 
 with scenarios, Link = LinkState {}
@@ -48,5 +48,35 @@ test "a download isn't interrupted for shows that have no audio, however many th
     Link.set_service("primary", jazz, :sends(10))
     wait_until(200s)
     expect Link.transfers_of(jazz).size == 1 and jazz.has_episode()
+  })
+}
+
+test "three shows whose servers hang or crawl don't cost a fourth its episode" {
+  service: Service = each(:silent, :sends(0), :sends(5))
+  early = shows_like(3, Show { name: "early", size: 3000, cutoff: 60 })
+  jazz = Show { name: "jazz", size: 500, cutoff: 60 }
+  with_link(wide, early + [jazz], () => {
+    for show in early { set_servers(show, service) }
+    set_servers(jazz, :sends(100))
+    worker = start_worker()
+    wait_until(59s)
+    expect jazz.has_episode() and early.all(show => show.decision() is none)
+    expect worker.wait_for_exit(2s) == 0 and early.all(show => show.has_repeat())
+  })
+}
+
+test "shows that have lent their places still arrive if their servers recover" {
+  service: Service = each(:silent, :sends(0), :sends(5))
+  early = shows_like(3, Show { name: "early", size: 3000, cutoff: 300 })
+  jazz = Show { name: "jazz", size: 500, cutoff: 300 }
+  with_link(wide, early + [jazz], () => {
+    for show in early { set_servers(show, service) }
+    set_servers(jazz, :sends(100))
+    worker = start_worker()
+    wait_until(100s)
+    expect jazz.has_episode()
+
+    for show in early { set_servers(show, :sends(600)) }
+    expect worker.wait_for_exit(100s) == 0 and early.all(show => show.has_episode())
   })
 }

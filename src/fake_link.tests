@@ -63,6 +63,7 @@ pub data LinkState {
   shows: List<Show> = [],
   services: Map<(Text, Text), Service> = Map(),
   transfers: List<Transfer> = [],
+  unanswered: Map<Text, Int> = Map(),  // how many calls are open to each show's silent servers
 }
 
 pub shared port Link = LinkState {
@@ -76,6 +77,8 @@ pub shared port Link = LinkState {
   advance,
   end,
   transfers_of,
+  add_unanswered,
+  shows_calling,
 }
 
 fn LinkState.set_shows(edit self, shows: [Show]) { @shows = copy shows }
@@ -124,6 +127,15 @@ fn LinkState.transfers_of(self, show: Show) -> List<Transfer> {
   @transfers.filter(transfer => transfer.show == show.name)
 }
 
+fn LinkState.add_unanswered(edit self, show: Str, change: Int) { @unanswered.get_or_insert(show, 0) += change }
+
+// How many shows have a transfer or an unanswered call open.
+fn LinkState.shows_calling(self) -> Int {
+  @shows.count(show => {
+    (@unanswered.get(show.name) else 0) > 0 or @transfers_of(show).any(one => one.ended is none)
+  })
+}
+
 fn second() -> Int { Clock.now().seconds() % 3600 }
 
 pub fn set_servers(show: Show, service: Service) {
@@ -153,7 +165,11 @@ fn respond(client: net.Conn) {
   if show.delay > 0s { _ = tasks.sleep(show.delay) }
   match Link.service(server, name) {
     :not_found => client.add(response_head(404, 0))
-    :silent => wait_for_hang_up(client)
+    :silent => {
+      Link.add_unanswered(name, 1)
+      wait_for_hang_up(client)
+      Link.add_unanswered(name, -1)
+    }
     :sends(_) | :only_manifest if part.starts_with("manifest") => {
       manifest = json.object().put("size", audio.size).put("sha256", checksum_of(audio)).finish()
       client.add(response_head(200, manifest.size) + manifest)

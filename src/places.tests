@@ -80,3 +80,42 @@ test "shows that have lent their places still arrive if their servers recover" {
     expect worker.wait_for_exit(100s) == 0 and early.all(show => show.has_episode())
   })
 }
+
+// README.md says to allow this many windows for each.
+table Trouble    | service: Service | windows: Int {
+  hangs          | :silent          | 1
+  sends_nothing  | :sends(0)        | 1
+  crawls         | :sends(1)        | 2
+  is_unpublished | :not_found       | 0
+  has_no_audio   | :only_manifest   | 0
+}
+
+type Troubles = List<Trouble> where 1 <= it.size <= 8
+
+// Sets up their servers too.
+fn troubled_shows(troubles: [Trouble], cutoff: Int) -> List<Show> {
+  shows = shows_like(troubles.size, Show { name: "early", size: 5000, cutoff })
+  for at, show in shows { set_servers(show, troubles[at].service) }
+  shows
+}
+
+test "a show that could easily arrive isn't lost to earlier ones that can't" (
+  places: FewPlaces,
+  drawn: Troubles,
+  is_late: Bool,
+) {
+  set_time_limit(120s)
+
+  // One that has to retry needs a turn to do it in, so README.md's bound applies to it.
+  troubles = if is_late { drawn.first_items(3 * places - 1) } else { drawn[..] }
+  allowance = 10 * troubles.sum(trouble => trouble.windows)
+  jazz = Show { name: "jazz", size: 500, cutoff: allowance + 20, ignores_range: true }
+  with_link(wide, troubled_shows(troubles, jazz.cutoff) + [jazz], () => {
+    set_servers(jazz, if is_late { :not_found } else { :sends(100) })
+    _ = start_worker("--max-shows {places}")
+    wait(1s * allowance + 1s)
+    set_servers(jazz, :sends(100))
+    wait_until(1s * jazz.cutoff)
+    expect jazz.has_episode()
+  })
+}

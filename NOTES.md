@@ -8,9 +8,6 @@ The first six are cases in which a rule below, or the spec's aim, isn't met toda
    Later shows now pause every other window for as long as the line could save it, which came to
    110 of 300 seconds with servers of 60 kB/s on a line of 200. Stopping after two pauses would lose
    a show whose servers do recover.
-2. **Should a silent show keep its place?** Three shows whose servers hang hold all three places for
-   their first three minutes, so a fourth that's due then gets a repeat on an idle line. They could
-   give way, if more than `--max-shows` shows may have calls open.
 5. **May log lines be dropped?** If standard error is a pipe that's full and unread, all work stops,
    and no slot gets its repeat. Going on would mean losing lines.
 6. **Should the mirror stop when it only halves the line?** Alone on a thin line, a show that needs
@@ -34,6 +31,8 @@ The first six are cases in which a rule below, or the spec's aim, isn't met toda
 9. Exit 0 means that every slot had audio in ready/ when it was reported.
 10. A later show's unfinished download never leaves a slot empty.
 11. Asking for a manifest never interrupts another show's download.
+12. A show that could easily have arrived never gets a repeat because shows that are silent, hopeless
+    or unpublished had the places, within README.md's bound.
 
 ## Other rules
 - The cutoff stays firm even if no repeat is intact. The worker logs that and tries the repeats
@@ -60,8 +59,10 @@ The first six are cases in which a rule below, or the spec's aim, isn't met toda
 - A show whose tries have failed lends its place to a later one. It takes the place back when it gets
   a manifest, or if its last two calls for audio brought none, only when audio arrives. The latest
   show then pauses, and resumes afterward.
-- A stalled show keeps its place while either of its transfers is open. A transfer fails after
-  three times `--stall` of silence.
+- A show that's silent for a window lends its place until its audio arrives. One that would miss its
+  cutoff even with later shows paused lends it until a window's pace would make the cutoff, or it
+  gets another pause. Neither is logged.
+- A transfer fails after three times `--stall` of silence.
 - A pace counts only the time that its server's transfers have run. That leaves out waiting in line,
   waiting to retry, and a try that failed with no audio.
 - A show that's behind stays so even if its pace recovers, since the pause may be why. Later shows

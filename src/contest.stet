@@ -84,8 +84,13 @@ fn ContestState.set_need(edit self, source: Source, need: Need) {
 
 fn ContestState.is_needed(self, need: Need) -> Bool { @needs.any((_, one) => one == need) }
 
+// A show that has been given up lends its place, unless it has recovered enough to arrive.
 fn ContestState.need(self) -> Need {
-  if @is_needed(:place) { return :place }
+  is_hopeless = @standing is :given_up and not @will_finish
+  if @is_needed(:place) {
+    return if is_hopeless { :spare } else { :place }
+  }
+
   if @is_needed(:spare) { :spare } else { :manifest }
 }
 
@@ -146,6 +151,8 @@ fn ContestState.count_time(edit self) {
 fn ContestState.end_window(edit self, slot: Slot) {
   paces = replace(edit @paces, Map()).values()
   reading = Reading { paces, time_left: slot.cutoff - Clock.now(), rivals: Turns.rivals(@rank) }
+  @will_finish = reading.makes_cutoff()
+  if reading.is_silent() { @lend_place() }
   if not @is_mirror_called and reading.is_stalled() {
     slot.log("the primary has stalled, so the mirror is starting too")
     @call_mirror()
@@ -156,10 +163,18 @@ fn ContestState.end_window(edit self, slot: Slot) {
 
   // A dip in the line can make one pause look useless, so it takes a second to blame the servers.
   if @standing is :given_up and next is :reprieved { @steady_since = reading }
-  @set_standing(slot, next)
 
-  @will_finish = reading.makes_cutoff()
+  // If the window's audio came from a try that has since failed, any pause waits for more.
+  @set_standing(slot, if @is_needed(:place) { next } else { next.after_break() })
   @update_line()
+}
+
+// The transfers go on, and the place is taken back when audio arrives.
+fn ContestState.lend_place(edit self) {
+  @trusted_tries = 0
+  for _, edit need in @needs {
+    if need is :place { need = :spare }
+  }
 }
 
 fn ContestState.set_standing(edit self, slot: Slot, next: Standing) {

@@ -58,16 +58,36 @@ fn Watch.check_spool(edit self, second: Int) {
   }
 }
 
-// The most urgent shows that are left have the places.
-fn Watch.placed(self) -> List<Show> {
-  copy @waiting().filter(show => not @unnoticed.has(show.name)).first_items(@places)
+// The most urgent shows that are left have the places, and lenders among them have the spare turns.
+fn Watch.placed(self, lenders: [Show]) -> List<Show> {
+  var placed = List<Show>(), places = @places, spares = 3 * @places
+  for show in @waiting() {
+    if places == 0 or @unnoticed.has(show.name) { continue }
+    if lenders.has(show) { spares -= 1 } else { places -= 1 }
+    if spares >= 0 or not lenders.has(show) { placed.push(show) }
+  }
+
+  placed
 }
 
 // Those after the first that's said to be behind are paused.
-fn Watch.due(self, log: Str) -> List<Show> {
-  var due = @placed()
+fn Watch.due(self, log: Str, lenders: [Show]) -> List<Show> {
+  var due = @placed(lenders)
   if due.find_where(show => is_behind(show, log)) is some(at) { due.truncate(at + 1) }
   due
+}
+
+// Only a show that has been given up can be lending its place here. The log doesn't say which of
+// those are arriving fast enough to have it back, so this lists every choice.
+fn Watch.possible_lenders(self, log: Str) -> List<List<Show>> {
+  var choices: List<List<Show>> = [[]]
+  for show in @waiting() {
+    if log.contains("{show.slot()}: later shows can go on") and not is_behind(show, log) {
+      choices += choices.map(lenders => lenders + [show])
+    }
+  }
+
+  choices
 }
 
 // Expects just the shows that are due to be downloading. The simulated disk takes a few
@@ -77,9 +97,10 @@ fn Watch.check(edit self, second: Int, worker: HostProcess) {
     @check_spool(second)
     running = @shows.filter(is_downloading)
     for show in running { _ = @unnoticed.swap_remove(show.name) }
-    due = @due(worker.stderr())
-    if running == due or waited == 5 {
-      expect running == due
+    log = worker.stderr()
+    due = @possible_lenders(log).map(lenders => @due(log, lenders))
+    if due.has(running) or waited == 5 {
+      expect due.has(running)
       return
     }
 
@@ -142,7 +163,7 @@ fn watch_station(speed: Int, places: Int, crowd: [Drawn], restart: Restart) -> B
         if crowd[at].published_at == second { set_servers(show, :sends(wide)) }
       }
 
-      is_paused = watch.due(worker.stderr()) != watch.placed()
+      is_paused = watch.due(worker.stderr(), []) != watch.placed([])
       is_time = second >= restart.second and (is_paused or not restart.in_pause)
       if is_time and not has_restarted and not watch.waiting().is_empty() {
         end(worker, restart.ending)

@@ -127,7 +127,9 @@ fn LinkState.transfers_of(self, show: Show) -> List<Transfer> {
   @transfers.filter(transfer => transfer.show == show.name)
 }
 
-fn LinkState.add_unanswered(edit self, show: Str, change: Int) { @unanswered.get_or_insert(show, 0) += change }
+fn LinkState.add_unanswered(edit self, show: Str, change: Int) {
+  @unanswered.get_or_insert(show, 0) += change
+}
 
 // How many shows have a transfer or an unanswered call open.
 fn LinkState.shows_calling(self) -> Int {

@@ -118,7 +118,11 @@ test "a show's mirror shares its place, and doesn't wait behind a later show" {
 
 test "time spent waiting in line isn't a stall" {
   with_station([jazz, airing("news", 3)], () => {
-    for server in ["primary", "mirror"] { Peers.plan(server, "news", [:delayed(25s)]) }
+    set_peer_behavior("primary", Behavior {
+      path: "/shows/news/episodes/3/audio",
+      send_duration: 25s,
+    })
+
     expect_winner("primary", 26s, "--max-shows 1")
     expect requests() == ["primary 25"]
   })

@@ -1,5 +1,7 @@
 // Several shows at once, earliest airtime first.
-import server/scenarios { Behavior, Peers, run_command, set_peer, set_peer_behavior, wait }
+import server/scenarios {
+  Behavior, Peers, move_clock, run_command, set_peer, set_peer_behavior, wait,
+}
 import ./fake_distributor { Distributor }
 import ./station { Airing, airing, command, start_worker, wait_until, with_station }
 
@@ -68,11 +70,15 @@ test "a show that gives way keeps what it has downloaded" {
   })
 }
 
+// In these two, the clock jumps past the cutoff before the news can lend its place. The worker
+// notices at 5 seconds.
 test "a show that reaches its cutoff frees its place" {
   with_primary([news, jazz], () => {
     Peers.plan("primary", "news", [:delayed(1m)])
-    wait_until(115s)
-    expect run_command("{command} --max-shows 1").exit_code == 0
+    worker = start_worker("--max-shows 1")
+    wait(1s)
+    move_clock(115s)
+    expect worker.wait_for_exit(5s) == 0
     expect news.on_air() == news.episode(2) and starts_of("jazz") == [120]
   })
 }
@@ -81,8 +87,10 @@ test "a show that never had a turn still gets its repeat on time" {
   rival = airing("rival", 3)
   with_primary([news, rival], () => {
     Peers.plan("primary", "news", [:delayed(1m)])
-    wait_until(115s)
-    expect start_worker("--max-shows 1").wait_for_exit(6s) == 0
+    worker = start_worker("--max-shows 1")
+    wait(1s)
+    move_clock(115s)
+    expect worker.wait_for_exit(5s) == 0
     expect rival.on_air() == rival.episode(2) and starts_of("rival") == []
   })
 }

@@ -61,6 +61,7 @@ test "three shows whose servers hang or crawl don't cost a fourth its episode" {
     worker = start_worker()
     wait_until(59s)
     expect jazz.has_episode() and early.all(show => show.decision() is none)
+    if service != :sends(5) { expect Link.transfers_of(jazz)[0].began == 10 }
     expect worker.wait_for_exit(2s) == 0 and early.all(show => show.has_repeat())
   })
 }
@@ -116,6 +117,67 @@ test "a show that could easily arrive isn't lost to earlier ones that can't" (
     wait(1s * allowance + 1s)
     set_servers(jazz, :sends(100))
     wait_until(1s * jazz.cutoff)
+    expect jazz.has_episode()
+  })
+}
+
+test "a show takes its place back when it recovers enough to arrive, and not before" {
+  news = Show { name: "news", size: 6000, cutoff: 300 }
+  jazz = Show { name: "jazz", size: 8000, cutoff: 86_400 }
+
+  // One that was silent has it as soon as its audio arrives, and one that crawled after a window.
+  (before, after, is_back_at) = each((0, 200, some(25)), (1, 200, some(30)), (1, 2, none))
+  with_link(wide, [news, jazz], () => {
+    set_servers(news, :sends(before))
+    set_servers(jazz, :sends(100))
+    worker = start_worker("--max-shows 1")
+    wait_until(25s)
+    set_servers(news, :sends(after))
+    wait_until(50s)
+    expect Link.transfers_of(jazz) is [only] and only.began <= 20 and only.ended == is_back_at
+
+    expect worker.wait_for_exit(5m) == 0 and jazz.has_episode()
+    expect news.has_episode() == (is_back_at is not none)
+  })
+}
+
+test "the retries of a show that has lent its place don't interrupt the one that has it" (
+  trouble: Trouble,
+) {
+  jazz = Show { name: "jazz", size: 2000, cutoff: 86_400, ignores_range: true }
+  with_link(wide, troubled_shows([trouble], 300) + [jazz], () => {
+    set_servers(jazz, :sends(10))
+    _ = start_worker("--max-shows 1")
+    wait_until(221s)
+    expect Link.transfers_of(jazz).size == 1 and jazz.has_episode()
+  })
+}
+
+test "healthy shows still go three at a time, the earliest first" {
+  // The earliest are the slowest to answer.
+  shows = List.filled_by(5, at => {
+    Show { name: "show-{at}", size: 2000, cutoff: 86_400 + at, delay: 50ms * (4 - at) }
+  })
+
+  with_link(wide, shows, () => {
+    for show in shows { set_servers(show, :sends(100)) }
+    expect start_worker().wait_for_exit(42s) == 0
+    expect shows.flat_map(show => Link.transfers_of(show).map(one => one.began))
+      == [0, 0, 0, 20, 20]
+  })
+}
+
+test "however many shows are dead, calls stay within the bound, and a healthy one gets its turn" {
+  set_time_limit(120s)
+  early = troubled_shows(List.filled(20, each(Trouble.hangs, :sends_nothing)), 240)
+  jazz = Show { name: "jazz", size: 500, cutoff: 240 }
+  with_link(wide, early + [jazz], () => {
+    _ = start_worker("--max-shows 1")
+    for second in 0..240 {
+      wait_until(1s * second + 500ms)
+      expect Link.shows_calling() <= 7
+    }
+
     expect jazz.has_episode()
   })
 }

@@ -5,7 +5,7 @@ import ./pacing { Pace }
 // What a show's transfers did in one window. There's a pace for each server that was tried.
 pub data Reading { paces: List<Pace>, time_left: Duration, rivals: Rivals }
 
-fn Reading.is_silent(self) -> Bool { @paces.all(pace => pace.received == 0) }
+pub fn Reading.is_silent(self) -> Bool { @paces.all(pace => pace.received == 0) }
 
 // One good server is enough.
 pub fn Reading.is_stalled(self) -> Bool { @paces.all(pace => pace.is_stalled(@time_left)) }
@@ -94,8 +94,8 @@ pub fn Standing.after_window(self, reading: Reading, is_steady: Bool) -> Standin
   }
 }
 
-// For when both servers are waiting to retry. Tries that only fail mustn't pause later shows, but
-// waiting a window after each break would lose a show whose transfers keep breaking.
+// For when the transfers that had its place have failed. Tries that only fail mustn't pause later
+// shows, but waiting a window after each break would lose a show whose transfers keep breaking.
 pub fn Standing.after_break(self) -> Standing {
   if @pauses_later { :retrying } else { self }
 }

@@ -1,6 +1,7 @@
 #!/usr/bin/env python3
-# Runs the built worker on a thin line, with real sockets, sizes and time. The cases run side by
-# side, and take about two minutes: `stet build && PROGRAM=tmp/main slow/thin_line.py`.
+# Runs the built worker on a thin line and beside dead shows, with real sockets, sizes and time.
+# The cases run side by side, and take about two minutes:
+# `stet build && PROGRAM=tmp/main slow/thin_line.py`.
 import concurrent.futures
 import datetime
 import hashlib
@@ -38,8 +39,10 @@ class Throttle:
         time.sleep(max(0, until - time.monotonic()))
 
 
-def run(shows, line_speed=None, seconds_to_send=None, news_published=0):
-    """Takes each show's size and cutoff, and returns their sources and the requests for audio."""
+def run(shows, line_speed=None, seconds_to_send=None, news_published=0, answer=None, can_resume=True):
+    """Takes each show's size and cutoff, and returns their sources and the requests for audio.
+
+    `answer` takes a show and the time, and may return "hang" or "unpublished"."""
     audio = {name: os.urandom(size) for name, (size, _) in shows.items()}
     line, requests, began = Throttle(line_speed), [], time.monotonic()
 
@@ -49,7 +52,15 @@ def run(shows, line_speed=None, seconds_to_send=None, news_published=0):
             if show == "news" and time.monotonic() - began < news_published:
                 return self.send_error(404)
 
-            body, start = audio[show], int(self.headers.get("Range", "bytes=0-")[len("bytes=") : -1])
+            trouble = answer and answer(show, time.monotonic() - began)
+            if trouble == "hang":
+                return time.sleep(60)  # The worker hangs up sooner.
+            if trouble == "unpublished":
+                time.sleep(0.2)
+                return self.send_error(404)
+
+            wanted = int(self.headers.get("Range", "bytes=0-")[len("bytes=") : -1])
+            body, start = audio[show], wanted if can_resume else 0
             throttle = line if line_speed else Throttle(len(body) / seconds_to_send[show])
             if part == "manifest":
                 body = json.dumps({"size": len(body), "sha256": sha256(body)}).encode()
@@ -116,7 +127,35 @@ def test_slow_servers():
     assert sources == {"news": "repeat", "second": "primary"}, sources
 
 
+def run_four(cutoff, early_seconds, last_seconds, **options):
+    """Returns the shows that got repeats, and the last one's requests."""
+    seconds = {"a": early_seconds, "b": early_seconds, "c": early_seconds, "last": last_seconds}
+    sources, requests = run(dict.fromkeys(seconds, (MEGABYTE, cutoff)), seconds_to_send=seconds, **options)
+    return [show for show in seconds if sources[show] == "repeat"], [one for one in requests if one[0] == "last"]
+
+
+def test_three_hang():
+    repeated, _ = run_four(60, 5, 5, answer=lambda show, _: show != "last" and "hang")
+    assert repeated == ["a", "b", "c"], repeated
+
+
+def test_three_crawl():
+    repeated, _ = run_four(60, 600, 5)
+    assert repeated == ["a", "b", "c"], repeated
+
+
+def test_three_recover():
+    repeated, _ = run_four(300, 5, 5, answer=lambda show, at: show != "last" and at < 100 and "hang")
+    assert repeated == [], repeated
+
+
+def test_three_unpublished():
+    found = run_four(100, 5, 30, answer=lambda show, _: show != "last" and "unpublished", can_resume=False)
+    assert found == (["a", "b", "c"], [("last", "primary", 0)]), found
+
+
 tests = [test_thin_line, test_published_late, test_wide_line, test_slow_servers]
+tests += [test_three_hang, test_three_crawl, test_three_recover, test_three_unpublished]
 with concurrent.futures.ThreadPoolExecutor(len(tests)) as pool:
     for result in [pool.submit(test) for test in tests]:
         result.result()

@@ -55,6 +55,15 @@ fn Ahead.leaves_turn(self, demand: Demand, places: Places) -> Bool {
   }
 }
 
+// Whether they leave every later slot the same turn. Past its limit, a count makes no difference.
+fn Ahead.is_like(self, other: Ahead, places: Places) -> Bool {
+  @is_pausing == other.is_pausing
+    and (@places == other.places or min(@places, other.places) >= places)
+    and (@spares == other.spares or min(@spares, other.spares) / turns_per_place >= places)
+    and (@manifests == other.manifests
+      or min(@manifests, other.manifests) / turns_per_place >= places)
+}
+
 pub type Line { pub readonly places: Places, pub readonly demands: List<Demand> }
 
 pub fn Line.new(slot_count: Size, places: Places) -> Line {
@@ -83,13 +92,20 @@ pub fn Line.set_demand(edit self, rank: Size, demand: Demand) -> List<Int> {
 
   spec before = self
   replaced = replace(edit @demands[rank], demand)
-  var changed = List<Int>(), was_ahead = Ahead {}, ahead = Ahead {}
-  for other, wanted in @demands {
+  if replaced == demand { return [] }
+
+  var changed = List<Int>(), ahead = Ahead.of(@demands[..rank]), was_ahead = copy ahead
+  for other in rank..@demands.size {
     invariant was_ahead == Ahead.of(before.demands[..other])
     invariant ahead == Ahead.of(@demands[..other])
     invariant every at in 0..@demands.size {
       changed.has(at) == (at < other and @has_turn(at) != before.has_turn(at))
     }
+
+    // These two keep a long schedule quick.
+    wanted = @demands[other]
+    if other > rank and wanted.transfers == 0 { continue }
+    if other > rank and ahead.is_like(was_ahead, @places) { break }
 
     was_wanted = if other == rank { replaced } else { wanted }
     if ahead.leaves_turn(wanted, @places) != was_ahead.leaves_turn(was_wanted, @places) {

@@ -16,10 +16,6 @@ fn is_name(text: Str) -> Bool {
   not text.is_empty() and text.bytes.all(byte => byte is 'a'..='z' | '0'..='9' | '-')
 }
 
-// A folder's name can have 255 bytes, and a slot's airtime takes 19 of them. Every slot's show has
-// to be listed, so this limits those too.
-type ListedName = Text where it.char_count() <= 236, "can't be over 236 characters"
-
 // A slot's name has four digits for the year. A time zone can take a written time beyond those.
 pub type Airtime = Moment
   where first_second <= it.seconds() <= last_second, "must be in the years 0 to 9999, in UTC"
@@ -38,8 +34,12 @@ fn is_file_name(text: Str) -> Bool {
 
 type Repeats = List<Repeat> where not it.is_empty(), "must list at least one repeat"
 
+// A folder's name can have 255 bytes, and a slot's airtime takes 19 of them.
+type Shows = Map<Text, Show>
+  where it.all((name, _) => name.char_count() <= 236), "can't have a name of over 236 characters"
+
 // The schedule as the operator wrote it.
-pub type Schedule { shows: Map<ListedName, Show>, slots: List<Airing> }
+pub type Schedule { shows: Shows, slots: List<Airing> }
 pub Schedule is Json
 
 data Show is Json { primary: Setting, mirror: Setting, repeats: Repeats }

@@ -1,5 +1,5 @@
 // Shows that are unpublished, silent or hopeless, and the healthy ones that air after them.
-import server/scenarios { wait }
+import server/scenarios { remove_file, wait, write_file }
 import ./fake_link { Link, LinkState, Service, Show, set_servers, wide, with_link }
 import ./station { start_worker, wait_until }
 
@@ -179,5 +179,20 @@ test "however many shows are dead, calls stay within the bound, and a healthy on
     }
 
     expect jazz.has_episode()
+  })
+}
+
+test "a download isn't interrupted by an unpublished show that joins the line late" {
+  news = Show { name: "news", size: 600, cutoff: 100, delay: 200ms }
+  jazz = Show { name: "jazz", size: 3000, cutoff: 100, ignores_range: true }
+  with_link(wide, [news, jazz], () => {
+    set_servers(news, :not_found)
+    set_servers(jazz, :sends(100))
+    write_file("spool/ready/{news.slot()}", "This is in the way.")
+    worker = start_worker("--max-shows 1")
+    wait(5s)
+    remove_file("spool/ready/{news.slot()}")
+    expect worker.wait_for_exit(100s) == 0 and news.has_repeat()
+    expect Link.transfers_of(jazz).size == 1 and jazz.has_episode()
   })
 }

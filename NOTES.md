@@ -1,20 +1,13 @@
 # Notes
 
 ## Open questions
-The first six are cases in which a rule below, or the spec's aim, isn't met today.
-
-1. **Should a show whose servers are too slow keep pausing the others?** Rules 7 and 8 conflict if a
-   pause speeds it up, but not enough: only another pause can show that its servers have recovered.
-   Later shows now pause every other window for as long as the line could save it, which came to
-   110 of 300 seconds with servers of 60 kB/s on a line of 200. Stopping after two pauses would lose
-   a show whose servers do recover.
-5. **May log lines be dropped?** If standard error is a pipe that's full and unread, all work stops,
-   and no slot gets its repeat. Going on would mean losing lines.
-6. **Should the mirror stop when it only halves the line?** Alone on a thin line, a show that needs
-   37 of its 60 seconds is lost, though the primary by itself would bring it.
-7. **Should a pause that doesn't help go on?** On a wide line, a show that its servers take 55 of 60
-   seconds to send keeps the next one paused until then, and can cost it its episode. That's the
-   rule as it was asked for. The pause could end once it has made no difference.
+1. **Should a download also get room from later shows?** Only a repeat does. When downloads fill the
+   disk, the one whose write fails starts again, even if it's the most urgent. It may then get a
+   repeat where it could have had its episode.
+2. **Should crawling shows be judged together?** Each pauses the later shows for a window of its own
+   before it's found hopeless. After three, a fourth with a minute to its cutoff starts at about 37
+   seconds. Judging them together would be quicker, but on a thin line would give up some that a
+   pause saves.
 
 ## Rules that must always hold
 1. Once a slot has its show or its repeat, nothing replaces it: not a late download, a restart or a
@@ -27,17 +20,18 @@ The first six are cases in which a rule below, or the spec's aim, isn't met toda
 6. Stopping the worker loses no decision, and leaves no half-finished file behind.
 7. A show that could easily have arrived in time on its own never gets a repeat because later shows
    were using the line. README.md says how close is too close.
-8. A show that can't be saved doesn't keep the later ones paused until its cutoff.
+8. A show that can't be saved doesn't keep the later ones paused until its cutoff. Rule 7 outranks
+   this one, so such a show may pause them again and again.
 9. Exit 0 means that every slot had audio in ready/ when it was reported.
 10. A later show's unfinished download never leaves a slot empty.
 11. Asking for a manifest never interrupts another show's download.
-12. A show that could easily have arrived never gets a repeat because shows that are silent, hopeless
-    or unpublished had the places, within README.md's bound.
+12. A show that could easily have arrived never gets a repeat because shows that are silent,
+    hopeless or unpublished had the places, within README.md's bound.
 
 ## Other rules
 - The cutoff stays firm even if no repeat is intact. The worker logs that and tries the repeats
   until airtime, and then leaves the slot empty.
-- An empty repeat is never intact, even if its checksum is listed. It's logged, and the next is tried.
+- An empty repeat isn't intact, even if its checksum is listed. It's logged, and the next is tried.
 - A slot that can't be filled is tried again after 10 seconds, or a quarter of the time to its
   cutoff or its airtime if that's less, but at least a second.
 - Slots that haven't begun copy their repeats one at a time, the most urgent first. One that's
@@ -82,9 +76,9 @@ The first six are cases in which a rule below, or the spec's aim, isn't met toda
   starts from the beginning.
 - A slot with no decision gets a repeat even if its airtime has passed, since it may still be on the
   air. Such slots get one try each, the latest first.
-- The check at the start goes through the slots most urgent first, reads a slot's repeats only as far
-  as the first that's intact, and is dropped once every slot is decided. It also says if a file can't
-  be read, or if none is in the library. An empty file doesn't count, and a link out of the library
+- The check at the start takes the most urgent slot first, reads a slot's repeats only as far as the
+  first that's intact, and is dropped once every slot is decided. It also says if a file can't be
+  read, or if none is in the library. An empty file doesn't count, and a link out of the library
   can't be read.
 - A slot's folder in ready/ is never changed, and its checksum isn't taken again. If its audio is
   missing, empty or not a file, or its decision.json can't be read, the slot is reported as one

@@ -31,12 +31,12 @@ Build it with `stet release -o out/show-fetcher`, and ship all of out/. Write a 
 
 It prints a line for each slot, with its source (`primary`, `mirror` or `repeat`) and the episode or
 the repeat's file. Trouble is logged on standard error. Send that to a file or to a reader that keeps
-up, since the worker stops while it can't write there.
+up. No log line is dropped, so all work stops, repeats included, while the worker can't write there.
 
 | Option | Default | |
 |-|-|-|
 | `--cutoff` | `10m` | How long before airtime a missing show gets a repeat |
-| `--max-shows` | `3` | How many shows download at once. A show's primary and mirror count as one |
+| `--max-shows` | `3` | The places: how many shows download at once, not counting those that have lent theirs. A show's primary and mirror count as one |
 | `--stall` | `10s` | The window: how long a transfer is watched before its pace is judged |
 
 The primary has **stalled** if it sent no audio in a window, or if at that pace the rest would take
@@ -49,11 +49,27 @@ nothing waits for it. A repeat is verified again at the cutoff, so one that's re
 
 Playout airs `spool/ready/SLOT/audio`, where SLOT is the airtime in UTC and the show, as printed
 above. `decision.json` beside it says what that is. **That folder is the record of the decision,**
-so leave it there until the slot has aired and left the schedule.
+so leave it there until the slot has aired and left the schedule. If its audio is missing or empty,
+or its decision.json can't be read, the slot can't be filled, and the folder stays as it is.
 
 The worker exits with 0 once every slot has audio, 1 if some slot couldn't be given any, and 2 if it
 can't start. SIGTERM, SIGINT or SIGHUP cancels the transfers and removes their partial files, and
 the worker then ends by that signal. Run it again to carry on, or to take up a changed schedule.
+
+## Shows that aren't arriving
+A show lends its place to the next one if its tries have failed, if it's silent for a whole window,
+or if it would miss its cutoff even with later shows paused. It goes on trying until its cutoff, and
+takes the place back if it recovers. Asking for a manifest interrupts no other show's download.
+
+**The bound.** For each place, three more shows may be asking for a manifest, and three more may be
+trying for audio. So at most **7 × `--max-shows` shows have calls open,** which is 21 by default,
+with two calls each. The most urgent get those turns, and the rest wait. A show whose tries have all
+gone well needs only a place. One that has lent its own can be kept waiting if 3 × `--max-shows` or
+more earlier shows are silent, hopeless or unpublished.
+
+It takes time to find such shows out. Allow a window for each silent one, two for each that crawls,
+and for an unpublished one, the time that its servers take to say so. On a thin line, a hopeless
+show also goes on taking its share.
 
 ## On a full disk
 When a repeat finds the disk full, later shows' unfinished downloads are thrown away, the latest
@@ -67,7 +83,7 @@ can't resume. The pause is logged on standard error:
 
     2030-03-02T010000Z_jazz-hour: it's behind, so any later shows will pause
 
-They go on once the show is decided, or is waiting to retry on both servers. They also go on after a
+They go on once the show is decided, or lends its place after failing. They also go on after a
 whole window in which it was silent, or would have missed its cutoff even with them paused. They
 pause again if their share of the line might then save it, but not once a second pause has made no
 difference to its speed, for as long as that speed stays the same and no earlier show finishes.
@@ -83,6 +99,14 @@ three windows from its end, and not one. The second and third most urgent shows 
 four windows, the line could carry them and those before them twice, unless they're paused for one
 whose servers are slow. All this supposes that the show has a place, and that transfers get equal
 shares.
+
+There are three more limits:
+- A show that a pause speeds up, but not enough, may go on pausing the others every other window,
+  since only a pause can show that its servers have recovered.
+- Once called, the mirror goes on, even if it only halves the line. So a show that needs 37 of its
+  60 seconds is lost even when it's alone.
+- A pause lasts even if it doesn't help. On a wide line, a show that its servers take 55 of 60
+  seconds to send keeps the next one paused until then, and can cost it its episode.
 
 ## The distributor's servers
 The primary and the mirror have the same two routes, so a static file server can be either.
@@ -103,7 +127,8 @@ trust a private authority, set `SSL_CERT_FILE` to a PEM file of roots.
 - Two slots have the same name only if they're the same show in the same second, even in different
   schedules. That different names give different folders is only tested.
 - Audio is marked intact only if the SHA-256 of the whole file, read back from the disk, is the
-  expected one, and the file has been synced. This supposes that nothing writes to it meanwhile.
+  expected one, and the file isn't empty and has been synced. This supposes that nothing writes to
+  it meanwhile.
 - Only audio with that mark is handed over, by a rename that can't replace anything, and only after
   the worker has looked for the slot's folder and found none. That clearing away drafts leaves
   ready/ alone is only tested.
@@ -114,13 +139,18 @@ trust a private authority, set `SSL_CERT_FILE` to a PEM file of roots.
 - A repeat is copied only after the clock has shown that the cutoff has come. A download is handed
   over only if the last look at the clock was before the cutoff.
 - No slot is passed over. One counts as filled only if it was handed over in this run, or its
-  earlier decision was found and synced. That the work ends on time, the printed line and the exit
-  code are only tested.
-- Of the slots that want a turn, a later one never has it while an earlier one waits, or beside an
-  earlier one that's behind. The places are never exceeded, and are all used unless a show is
-  behind. Whenever the line changes, a wake is sent to every slot in it that has gained or lost its
-  turn. That slots ask for turns as they should, get those wakes, and start or pause their transfers
-  is only tested.
+  earlier decision was found and synced, beside an audio file that isn't empty. That the work ends
+  on time, the printed line and the exit code are only tested.
+- There are three kinds of turn: a place, a try for audio without one, and a call for a manifest. A
+  later slot never has one while an earlier slot waits for the same kind, nor tries for audio while
+  an earlier one waits for a place. It has no turn beside an earlier one that has a place and is
+  behind. No kind exceeds its bound, and the places are all used unless a show is behind. A slot
+  that wants only a manifest takes neither of the other kinds from anyone. Whenever the line
+  changes, a wake is sent to every slot that has gained or lost its turn. That slots ask for the
+  right turns, and so lend their places, get those wakes, and start or pause their calls is only
+  tested.
+- The slot that's picked to make room for a repeat is a later one, and the latest that's recorded as
+  having a download. Keeping that record, asking the slot and freeing the room are only tested.
 - Given a window's paces, a show that was on course falls behind exactly if its audio is arriving
   too slowly, and one that was behind stays so exactly if it would make its cutoff at one of those
   paces. After a retry, the pause outlasts the next window exactly if the show is still too slow but
@@ -140,14 +170,15 @@ proves that the worker never panics.
 ## What's only tested
 The rest is tested by running the real program against fake servers on a simulated clock and disk:
 that each slot does get its show or its repeat on time; the mirror, retries and resuming; bad
-certificates; stopping; that the most urgent repeat has the disk first; and that decisions and audio
-survive kills, power cuts and a failing disk.
+certificates; stopping; the warnings at the start; that a healthy show gets past silent, hopeless
+and unpublished ones; that the most urgent repeat has the disk first, and gets the room that it
+needs; and that decisions and audio survive kills, power cuts and a failing disk.
 
-So is the limit above, with drawn schedules on a shared line. Some of those have more shows than
+So is the limit on a thin line, with drawn schedules. Some of those have more shows than
 places, and a stop, a kill or a power cut while shows are paused. Others show that a show that can't
-be saved soon lets the rest go on, where only its servers or only the line is slow. NOTES.md's open
-questions have the case in which both are, and the other known ways to lose a show.
+be saved soon lets the rest go on, where only its servers or only the line is slow.
 
 test/real_servers.py adds real sockets, a 300 MB show and a schedule of 1,000 slots, over both http
 and https. It makes its own certificates with `openssl`, so no test uses the system's roots.
-slow/thin_line.py, which is run by hand, has a thin line in real time.
+slow/thin_line.py, which is run by hand, has a thin line and dead servers in real time. A full disk
+is only simulated.

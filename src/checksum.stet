@@ -37,6 +37,7 @@ pub fn of_file(file: io.File) -> Text {
   prove every contents: List<u8> {
     if io.holds(file.name, contents) { hash.digest_spec() == sha256.sha256_of(contents) }
   } by {
+    // Hashing it in chunks gives the same digest as hashing it at once.
     if io.holds(file.name, contents) { hash.digest_matches_spec(contents) }
   }
 

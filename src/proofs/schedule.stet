@@ -12,7 +12,7 @@ proof fn names_agree(airtime: Airtime, show: [u8], other_airtime: Airtime, other
 
   // Those say which second it is.
   date_and_clock_give_second(airtime)
-  date_and_clock_give_second(other_airtime)
+  date_and_clock_give_second(other_airtime)  // The same goes for the other slot.
 }
 
 proof fn name_reads_back(date: time.Date, clock: time.TimeOfDay, show: [u8]) {

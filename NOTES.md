@@ -1,13 +1,10 @@
 # Notes
 
 ## Open questions
-1. **Should a download also get room from later shows?** Only a repeat does. When downloads fill the
-   disk, the one whose write fails starts again, even if it's the most urgent. It may then get a
-   repeat where it could have had its episode.
-2. **Should crawling shows be judged together?** Each pauses the later shows for a window of its own
-   before it's found hopeless. After three, a fourth with a minute to its cutoff starts at about 37
-   seconds. Judging them together would be quicker, but on a thin line would give up some that a
-   pause saves.
+1. **Is the last good schedule a new version when it's put back after a bad one?** It's taken as one,
+   and logs "0 added, 0 removed, 0 changed", so that the log shows that the trouble is over.
+2. **Is an airtime that moves within its second a changed airtime?** It isn't taken as one, since the
+   slot's name and folder stay the same. A download that's under way then keeps its old cutoff.
 
 ## Rules that must always hold
 1. Once a slot has its show or its repeat, nothing replaces it: not a late download, a restart or a
@@ -27,6 +24,13 @@
 11. Asking for a manifest never interrupts another show's download.
 12. A show that could easily have arrived never gets a repeat because shows that are silent,
     hopeless or unpublished had the places, within README.md's bound.
+13. Once a change to the schedule is logged, slots are decided only by that schedule: never with an
+    episode or a repeat that it took away, nor if it removed them.
+14. A bad schedule is never taken up, even in part.
+15. An edit never restarts the download or delays the repeat of a slot that it leaves alone, except
+    for a more urgent slot's sake.
+16. Slots that have left the schedule don't pile up in memory.
+17. `--check` calls no server, and creates and changes nothing.
 
 ## Other rules
 - The cutoff stays firm even if no repeat is intact. The worker logs that and tries the repeats
@@ -46,7 +50,7 @@
 - Names of shows and episodes are lower-case letters, digits and hyphens. A show's has at most 236,
   even if it has no slot. Each show needs at least one repeat, and a repeat's file is directly in
   the library, so it can't be `.` or `..`. Any mistake in the schedule, such as an unknown field or
-  a slot that's listed twice, stops the worker from starting.
+  a slot that's listed twice, stops the worker from starting, or from taking up that version.
 - An airtime has to be in the years 0 to 9999, in UTC.
 - Slots with the same airtime are as urgent as their order in the schedule.
 - A download counts only if it has been verified and synced before the cutoff.
@@ -84,3 +88,14 @@
   missing, empty or not a file, or its decision.json can't be read, the slot is reported as one
   that can't be filled.
 - A second worker on the same spool exits with 2. If standard output is closed, the work goes on.
+- With `--watch`, the schedule is read once a second, so it has to be a regular file, and a version
+  that lasts less than that may be missed. Other bytes are a new version even if no slot differs. A
+  file that can't be read is logged again only if the reason changes. SIGHUP still stops the worker.
+- A change is logged once any hand-over that it would have forbidden, but that had begun, has ended.
+- A slot that's added or changed asks for its manifest without a place, as a retry does.
+- A slot that's waiting to be tried again is tried at once when it changes.
+- A slot counts as "already decided" if it has a folder in ready/, even a damaged one.
+- A slash at the end of an address doesn't make it a different one.
+- The library's files are read afresh for the warnings about each version of the schedule.
+- `--check` gives all of the start's warnings about repeats, even for a slot that's past its cutoff.
+  A `waiting` or `damaged` line has the schedule's episode.

@@ -71,10 +71,16 @@ It takes time to find such shows out. Allow a window for each silent one, two fo
 and for an unpublished one, the time that its servers take to say so. On a thin line, a hopeless
 show also goes on taking its share.
 
+**Crawling shows are judged one at a time.** Each pauses the later shows for a window of its own.
+After three, a fourth with a minute to its cutoff starts at about 37 seconds.
+
 ## On a full disk
 When a repeat finds the disk full, later shows' unfinished downloads are thrown away, the latest
 first, until it fits. Those shows start again afterward. **Nothing in ready/ is ever removed,** so
 later shows that have already arrived, or old slots' folders, can still leave a repeat no room.
+
+**Only a repeat gets room from later shows.** When downloads fill the disk, the one whose write fails
+starts again, even if it's the most urgent. It may then get a repeat in place of its episode.
 
 ## On a thin line
 A show is **behind** when its audio is arriving, from either server, but neither is fast enough by

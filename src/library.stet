@@ -69,7 +69,7 @@ fn Library.copy_if_intact(self, repeat: Repeat, draft: Draft) -> Intact? {
   draft.verify(repeat.sha256)
 }
 
-// ## The check at the start
+// ## Checking repeats ahead of time
 
 // What each file has been found to hold, so that it's read once however many slots list it.
 pub type Survey { library: Library, findings: Map<Text, Finding> = Map() }
@@ -78,14 +78,14 @@ type Finding = no_audio | unreadable(reason: LogLine) | audio(sha256: Text)
 
 pub fn Library.survey(self) -> Survey { Survey { library: self } }
 
-// Warns while there's still time to do something about it.
-pub fn Survey.warn_if_no_repeat(edit self, slot: Slot) {
+// Warns while there's still time to do something about it, and returns whether it has.
+pub fn Survey.warn_if_no_repeat(edit self, slot: Slot) -> Bool {
   var is_any_there = false
   for repeat in slot.repeats {
-    match @finding(repeat) catch cores.Interrupted(_) { return } {
+    match @finding(repeat) catch cores.Interrupted(_) { return false } {
       :no_audio => continue
       :unreadable(reason) => slot.log("can't read one of its repeats: {reason}")
-      :audio(sha256) => if sha256 == repeat.sha256 { return }
+      :audio(sha256) => if sha256 == repeat.sha256 { return false }
     }
 
     is_any_there = true
@@ -93,6 +93,7 @@ pub fn Survey.warn_if_no_repeat(edit self, slot: Slot) {
 
   if not is_any_there { slot.log("none of its repeats is in the library") }
   slot.log("none of its repeats is intact")
+  true
 }
 
 fn Survey.finding(edit self, repeat: Repeat) -> Finding {

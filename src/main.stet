@@ -7,10 +7,11 @@ import io
 import settings
 import sockets
 import tasks
+import ./check
 import ./library { Library }
 import ./line { Places }
 import ./schedule { Schedule, Slot }
-import ./spool
+import ./spool { Ready }
 import ./turns
 import ./worker { Worker }
 
@@ -48,6 +49,7 @@ data Options {
   cutoff: CutoffLead = 10m,  // how long before airtime a missing show gets a repeat
   max_shows: Places = 3,     // how many shows to download at once
   stall: StallWindow = 10s,  // how long to watch the primary before calling it stalled
+  check: Bool,               // only say where each slot stands, and change nothing
 }
 
 type CutoffLead = Duration where it >= 0s, "can't be negative"
@@ -58,6 +60,7 @@ Options is cli.Cli {
 }
 
 const slot_unfilled: u8 = 1
+const needs_attention: u8 = 1
 const cannot_start: u8 = 2
 
 // How long a stop may take before the signal simply ends the program.
@@ -103,8 +106,23 @@ fn run(options: Options) -> Bool {
   is_complete
 }
 
+fn run_check(options: Options) -> u8 {
+  // It calls no server, and creates and changes nothing.
+  claim never uses network
+  claim never uses files except [files.read]
+
+  slots = read_slots(options.cutoff) catch e { return io.report(cannot_start, "show-fetcher: {e}") }
+  ready = Ready.of(options.spool.path())
+  is_well = check.report(slots, ready, Library { folder: options.library.path() })
+  if is_well { 0 } else { needs_attention }
+}
+
 fn main() -> u8 {
+  claim before run(given) { not given.check }
+
   options = cli.read<Options>("show-fetcher") catch e { return cli.report(e) }
+  if options.check { return run_check(options) }
+
   (is_complete, stopped_by) = sockets.until_signal(
     [:term, :int, :hup],
     stop_grace,

@@ -17,8 +17,11 @@ pub type Source = primary | mirror | repeat
 pub data Decision { source: Source, title: Text, sha256: Checksum, decided_at: Moment }
 pub Decision is Json { is_saved = true }
 
+// The line that's printed for a decided slot.
+pub fn Decision.line(self, slot: Str) -> Text { "{slot} {@source.name} {@title}" }
+
 // The lock keeps other workers out for as long as this value lives.
-pub type Spool { ready: Path, drafts: Path, lock: io.Lock }
+pub type Spool { pub readonly ready: Ready, drafts: Path, lock: io.Lock }
 
 pub data InUse {}
 
@@ -30,18 +33,23 @@ pub InUse is Shown {
 pub fn open(folder: Path) -> Spool {
   io.make_folders("{folder}/ready")
   lock = io.lock("{folder}/", 0s) catch io.Error { reason: :busy, .. } { fail InUse {} }
-  spool = Spool { ready: "{folder}/ready", drafts: "{folder}/.drafts", lock }
+  spool = Spool { ready: Ready.of(folder), drafts: "{folder}/.drafts", lock }
   spool.discard_all_drafts()
   spool
 }
 
 // ## Decisions
 
-fn Spool.folder_of(self, slot: Str) -> Path { "{@ready}/{slot}" }
+// The decisions, which can be read without the lock, or before there's a spool.
+pub type Ready { folder: Path }
 
-fn Spool.audio_of(self, slot: Str) -> Path { "{@folder_of(slot)}/audio" }
+pub fn Ready.of(spool_folder: Path) -> Ready { Ready { folder: "{spool_folder}/ready" } }
 
-pub fn Spool.is_decided(self, slot: Str) -> Bool { io.exists(@folder_of(slot)) }
+fn Ready.folder_of(self, slot: Str) -> Path { "{@folder}/{slot}" }
+
+fn Ready.audio_of(self, slot: Str) -> Path { "{@folder_of(slot)}/audio" }
+
+pub fn Ready.is_decided(self, slot: Str) -> Bool { io.exists(@folder_of(slot)) }
 
 pub data NoAudio {}
 
@@ -49,34 +57,38 @@ pub NoAudio is Shown {
   fn text(self) -> LogLine { "its audio in ready/ is missing or empty" }
 }
 
+// Reads a decided slot's decision, and fails if its folder is damaged.
+pub fn Ready.read_decision(self, slot: Str) -> Decision {
+  audio = io.stat(@audio_of(slot)) else fail NoAudio {}
+  if audio.kind is not :file or audio.size <= 0 { fail NoAudio {} }
+  json.decode_saved<Decision>(io.read("{@folder_of(slot)}/decision.json"))
+}
+
 // Returns none only if nothing has the slot's name. A decision that can't be read, or that has lost
 // its audio, is a failure.
 pub fn Spool.decision(self, slot: Str) -> Decision? {
   claim never uses files except [files.read, io.sync]
   claim if succeeds and result is none {
-    any io.exists(path) returned false { path == @folder_of(slot) }
+    any io.exists(path) returned false { path == @ready.folder_of(slot) }
   }
 
   // A decision that's reported would survive a power cut.
   claim if succeeds and result is not none {
-    any io.sync(path) returned _ { path == @ready }
+    any io.sync(path) returned _ { path == @ready.folder }
   }
 
   // It also has audio for playout to air.
   claim if succeeds and result is not none {
     any io.stat(path) returned found {
-      path == @audio_of(slot) and found is some(stat) and stat.kind is :file and stat.size > 0
+      path == @ready.audio_of(slot) and found is some(stat) and stat.kind is :file and stat.size > 0
     }
   }
 
-  if not @is_decided(slot) { return none }
+  if not @ready.is_decided(slot) { return none }
 
   // Whoever made the decision may have been killed before it was durable.
-  io.sync(@ready)
-
-  audio = io.stat(@audio_of(slot)) else fail NoAudio {}
-  if audio.kind is not :file or audio.size <= 0 { fail NoAudio {} }
-  json.decode_saved<Decision>(io.read("{@folder_of(slot)}/decision.json"))
+  io.sync(@ready.folder)
+  @ready.read_decision(slot)
 }
 
 // Decides the draft's slot for good, and fails if it's already decided. After any other failure it
@@ -86,7 +98,7 @@ pub fn Spool.hand_over(self, take intact: Intact, title: Str, now: Moment) -> De
   claim never uses files except [io.save, io.rename_new]
   claim before io.rename_new(from, to, _) {
     from == (old intact).draft.folder
-      and to == @folder_of((old intact).draft.slot)
+      and to == @ready.folder_of((old intact).draft.slot)
       and io.save returned _
   }
 
@@ -110,7 +122,7 @@ pub fn Spool.hand_over(self, take intact: Intact, title: Str, now: Moment) -> De
   // The audio is ready, so a stop waits for these two steps.
   as_cleanup(() => {
     io.save(draft.record(), json.encode(decision) + "\n")
-    io.rename_new(draft.folder, @folder_of(draft.slot))
+    io.rename_new(draft.folder, @ready.folder_of(draft.slot))
   })
 
   decision

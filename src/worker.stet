@@ -24,8 +24,8 @@ pub fn Worker.check_repeats(self, slots: [Slot]) {
     if not tasks.yield_now() { return }
 
     // The work on the slot reports any trouble with the spool.
-    is_decided = @spool.is_decided(slot.name()) catch _ { false }
-    if not is_decided and not is_past_cutoff(slot) { survey.warn_if_no_repeat(slot) }
+    is_decided = @spool.ready.is_decided(slot.name()) catch _ { false }
+    if not is_decided and not is_past_cutoff(slot) { _ = survey.warn_if_no_repeat(slot) }
   }
 }
 
@@ -219,6 +219,6 @@ fn Worker.discard_drafts(self, slot: Slot, rank: Size) {
 
 // The spool is the record, so the work goes on even if nobody is reading this.
 fn announce(slot: Slot, decision: Decision) {
-  report = "{slot.name()} {decision.source.name} {decision.title}\n"
+  report = "{decision.line(slot.name())}\n"
   as_cleanup(() => io.write_stdout(report)) catch e { slot.log("can't print its decision: {e}") }
 }

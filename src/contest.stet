@@ -12,7 +12,7 @@ import ./turns { Turns }
 const max_trusted_tries = 2
 
 pub type ContestState {
-  rank: Size,
+  name: Text,                // the slot's
   needs: Map<Source, Need>,  // for each server that's being tried
   trusted_tries: Size = max_trusted_tries,
   mirror_called: tasks.Notify,
@@ -37,9 +37,9 @@ pub shared port Contest = ContestState {
   end_window,
 }
 
-pub fn ContestState.new(rank: Size, first_need: Need) -> ContestState {
+pub fn ContestState.new(name: Str, first_need: Need) -> ContestState {
   ContestState {
-    rank,
+    name,
     needs: Map.of_pairs([(Source.primary, first_need)]),
     mirror_called: tasks.Notify.new(),
   }
@@ -102,7 +102,7 @@ fn ContestState.update_line(self) {
     will_finish: @will_finish,
   }
 
-  turns.set_demand(@rank, demand)
+  turns.set_demand(@name, demand)
 }
 
 // The mirror enters here, so that the slot keeps its place if the primary is about to leave.
@@ -150,7 +150,7 @@ fn ContestState.count_time(edit self) {
 // Ends the window for both servers, so that they're judged over the same stretch of time.
 fn ContestState.end_window(edit self, slot: Slot) {
   paces = replace(edit @paces, Map()).values()
-  reading = Reading { paces, time_left: slot.cutoff - Clock.now(), rivals: Turns.rivals(@rank) }
+  reading = Reading { paces, time_left: slot.cutoff - Clock.now(), rivals: Turns.rivals(@name) }
   @will_finish = reading.makes_cutoff()
   if reading.is_silent() { @lend_place() }
   if not @is_mirror_called and reading.is_stalled() {

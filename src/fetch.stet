@@ -17,7 +17,7 @@ Corrupt is Shown {
   fn text(self) -> LogLine { "the audio doesn't match its checksum" }
 }
 
-pub data Job { slot: read Slot, rank: Size, spool: read Spool, stall_window: Duration }
+pub data Job { slot: read Slot, spool: read Spool, stall_window: Duration }
 
 // Whether the server that this audio came from gave its checksum, when asked about this slot.
 pub spec fn matches_manifest(intact: Intact, slot: Slot) -> Bool {
@@ -38,13 +38,14 @@ pub fn Job.fetch(self, first_need: Need) -> Intact? {
       and matches_manifest(intact, @slot)
   }
 
-  with Contest = ContestState.new(@rank, first_need) {
+  with Contest = ContestState.new(@slot.name(), first_need) {
     (from_primary, from_mirror) = tasks.race(
       () => @run_lane(:primary, @slot.primary),
       () => if contest.wait_for_mirror_call() { @run_lane(:mirror, @slot.mirror) } else { none },
     )
 
-    turns.set_demand(@rank, Demand {})  // A lane that's canceled doesn't leave the line by itself.
+    // A lane that's canceled doesn't leave the line by itself.
+    turns.set_demand(@slot.name(), Demand {})
     take from_primary else take from_mirror
   }
 }
@@ -95,7 +96,7 @@ fn Lane.try_once(edit self) -> Intact {
   source = copy @source
   Contest.enter(@source)
   manifest = turns.run_in_turn(
-    job.rank,
+    job.slot.name(),
     () => tasks.cancel_when(
       () => @transfer(),
       () => contest.watch_pace(job.slot, source, job.stall_window),
@@ -113,9 +114,9 @@ fn Lane.transfer(edit self) -> Manifest {
   @begun = manifest
 
   Contest.ask_for_audio(@source)
-  turns.confirm_turn(@job.rank)
+  turns.confirm_turn(@job.slot.name())
 
-  Room.hold(@job.rank)
+  Room.hold(@job.slot.name())
   audio = @draft.open()
   @server.download(@job.slot, manifest, audio, (piece_size, held) => {
     Contest.add_piece(@job.slot, @source, piece_size, manifest.size - held)

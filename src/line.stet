@@ -70,6 +70,8 @@ pub fn Line.new(slot_count: Size, places: Places) -> Line {
   Line { places, demands: List.filled(slot_count, Demand {}) }
 }
 
+pub fn Line.of(take demands: List<Demand>, places: Places) -> Line { Line { places, demands } }
+
 // Returns the slots to wake.
 pub fn Line.set_demand(edit self, rank: Size, demand: Demand) -> List<Int> {
   require rank < @demands.size
@@ -123,6 +125,23 @@ pub fn Line.has_turn(self, rank: Size) -> Bool {
   require rank < @demands.size
 
   Ahead.of(@demands[..rank]).leaves_turn(@demands[rank], @places)
+}
+
+pub fn Line.with_turns(self) -> List<Int> {
+  claim every rank: Int {
+    result.has(rank) == (0 <= rank < @demands.size and @has_turn(rank))
+  }
+
+  var ranks = List<Int>(), ahead = Ahead {}
+  for rank, demand in @demands {
+    invariant ahead == Ahead.of(@demands[..rank])
+    invariant every at: Int { ranks.has(at) == (0 <= at < rank and @has_turn(at)) }
+
+    if ahead.leaves_turn(demand, @places) { ranks.push(rank) }
+    ahead.add(demand)
+  }
+
+  ranks
 }
 
 spec fn Line.has(self, rank: Int, need: Need) -> Bool {

@@ -4,10 +4,12 @@
 // one that's being handed over mustn't be touched.
 import io
 import tasks
+import ./lineup { Order }
 
 pub type RoomState {
-  holders: Set<Int> = Set(),        // the ranks of the slots that may have a download on the disk
-  asked_by: Map<Int, Int> = Map(),  // for each that has to give its room up, the one that needs it
+  order: Order,
+  holders: Set<Text> = Set(),         // the slots that may have a download on the disk
+  asked_by: Map<Text, Text> = Map(),  // for each that's asked for its room, the one that needs it
 }
 
 pub shared port Room = RoomState {
@@ -20,59 +22,63 @@ pub shared port Room = RoomState {
   end_request,
 }
 
-// Both sides wait on a key derived from this one and the rank of the slot that's asked.
+// Both sides wait on a key derived from this one and the name of the slot that's asked.
 const changed = tasks.Notify.new()
 
-pub fn RoomState.new() -> RoomState { RoomState {} }
+pub fn RoomState.new(order: Order) -> RoomState { RoomState { order } }
 
-fn RoomState.hold(edit self, rank: Int) { @holders.add(rank) }
+fn RoomState.hold(edit self, name: Str) { @holders.add(name) }
 
-fn RoomState.release(edit self, rank: Int) {
-  @holders.swap_remove(rank)
-  changed.derive(rank).wake_all()
+fn RoomState.release(edit self, name: Str) {
+  @holders.swap_remove(name)
+  changed.derive_from_text(name).wake_all()
 }
 
-fn RoomState.is_held(self, rank: Int) -> Bool { @holders.has(rank) }
+fn RoomState.is_held(self, name: Str) -> Bool { @holders.has(name) }
 
-fn RoomState.latest_after(self, rank: Int) -> Int? {
+// A slot that has left the schedule comes last, since its download is going anyway.
+fn RoomState.rank(self, name: Str) -> Int { @order.position(name) else @order.size }
+
+fn RoomState.latest_after(self, name: Str) -> Text? {
   // A repeat never costs a more urgent show its download, nor any show while a later one has one.
-  claim if result is some(latest) { latest > rank and @holders.has(latest) }
-  claim every holder in @holders { holder <= (result else rank) }
+  claim if result is some(latest) { @rank(latest) > @rank(name) and @holders.has(latest) }
+  claim every holder in @holders { @rank(holder) <= @rank(result else name) }
 
-  latest = try @holders.keys().max()
-  if latest > rank { latest } else { none }
+  holders = @holders.keys()
+  latest = try holders.max_by(holder => @rank(holder))
+  if @rank(latest) > @rank(name) { latest } else { none }
 }
 
-fn RoomState.ask(edit self, holder: Int, rank: Int) {
-  @asked_by[holder] = rank
-  changed.derive(holder).wake_all()
+fn RoomState.ask(edit self, holder: Str, name: Str) {
+  @asked_by[holder] = name
+  changed.derive_from_text(holder).wake_all()
 }
 
-fn RoomState.is_asked(self, rank: Int) -> Bool { @asked_by.has(rank) }
+fn RoomState.is_asked(self, name: Str) -> Bool { @asked_by.has(name) }
 
-fn RoomState.end_request(edit self, rank: Int) {
-  for holder, _ in @asked_by { changed.derive(holder).wake_all() }
-  @asked_by.retain((_, asker) => asker != rank)
+fn RoomState.end_request(edit self, name: Str) {
+  for holder, _ in @asked_by { changed.derive_from_text(holder).wake_all() }
+  @asked_by.retain((_, asker) => asker != name)
 }
 
-pub fn wait_until_asked(rank: Int) {
-  _ = changed.derive(rank).wait_until(() => Room.is_asked(rank))
+pub fn wait_until_asked(name: Str) {
+  _ = changed.derive_from_text(name).wait_until(() => Room.is_asked(name))
 }
 
-pub fn wait_while_asked(rank: Int) {
-  _ = changed.derive(rank).wait_until(() => not Room.is_asked(rank))
+pub fn wait_while_asked(name: Str) {
+  _ = changed.derive_from_text(name).wait_until(() => not Room.is_asked(name))
 }
 
 // A slot's call on later slots' room, from its cutoff on. They start again when this is dropped.
-pub unique type Request { rank: Int, cutoff: Moment } cleanup Room.end_request(rank)
+pub unique type Request { name: Text, cutoff: Moment } cleanup Room.end_request(name)
 
-pub fn request(rank: Int, cutoff: Moment) -> Request { Request { rank, cutoff } }
+pub fn request(name: Str, cutoff: Moment) -> Request { Request { name, cutoff } }
 
 // Runs `work` again each time that it finds the disk full, with one more download thrown away.
 pub fn Request.until_it_fits<T: Owned, E>(self, work: fn() -> T fails E | io.Error) -> T
     fails E | io.Error {
   loop {
-    had_later = Room.latest_after(@rank) is not none
+    had_later = Room.latest_after(@name) is not none
     return work() catch io.Error(e) {
       if e.reason is not :full or Clock.now() < @cutoff { fail e }
 
@@ -86,7 +92,7 @@ pub fn Request.until_it_fits<T: Owned, E>(self, work: fn() -> T fails E | io.Err
 
 // Returns false if no later slot has a download, or if it's canceled.
 fn Request.clear_latest(self) -> Bool {
-  latest = Room.latest_after(@rank) else return false
-  Room.ask(latest, @rank)
-  changed.derive(latest).wait_until(() => not Room.is_held(latest))
+  latest = Room.latest_after(@name) else return false
+  Room.ask(latest, @name)
+  changed.derive_from_text(latest).wait_until(() => not Room.is_held(latest))
 }

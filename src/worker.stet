@@ -4,7 +4,8 @@ import io
 import tasks
 import ./fetch { Job }
 import ./library { Library }
-import ./line { Demand, Line, Need, Places }
+import ./line { Demand, Need, Places }
+import ./lineup { Lineup }
 import ./pacing
 import ./repeat_line { RepeatLine, Ticket }
 import ./room { Room, RoomState }
@@ -33,45 +34,47 @@ pub fn Worker.check_repeats(self, slots: [Slot]) {
 // The slots come earliest first, so a slot's position is its rank in the line.
 pub fn Worker.fill_all(self, slots: [Slot]) -> Bool {
   // Each slot waits in the line under its own rank.
-  claim before Worker.fill(_, slot, rank) { rank < slots.size and identical(slot, slots[rank]) }
+  claim before Lineup.new(given, _) { identical(given, Set.of(slots.map(slot => slot.name()))) }
 
   // No slot is passed over, and none that's left empty goes unreported.
-  claim every at in 0..slots.size { fill_gave(at, true) or (not result and fill_gave(at, false)) }
+  claim every slot in slots {
+    fill_gave(slot, true) or (not result and fill_gave(slot, false))
+  }
 
   now = Clock.now()
-  ranks = List.filled_by(slots.size, rank => rank)
+  order = Set.of(slots.map(slot => slot.name()))
   begun = slots.count(slot => slot.airtime <= now)
-  with Turns = Line.new(slots.size, @max_shows), Room = RoomState.new() {
+  with Turns = Lineup.new(order, @max_shows), Room = RoomState.new(order) {
     (upcoming_filled, begun_filled) = tasks.all(
-      () => with RepeatLine = repeat_line.new(slots.size) {
-        tasks.map(ranks[begun..], rank => @fill(slots[rank], rank))
+      () => with RepeatLine = repeat_line.new(order) {
+        tasks.map(slots[begun..], slot => @fill(slot))
       },
 
       // An old schedule can have hundreds of slots that have begun, so they go one at a time, and
       // the others don't wait for them. The latest comes first, since it may still be on the air.
-      () => with RepeatLine = repeat_line.new(slots.size) {
-        ranks[..begun].reversed().map(rank => @fill(slots[rank], rank))
+      () => with RepeatLine = repeat_line.new(order) {
+        slots[..begun].reversed().map(slot => @fill(slot))
       },
     )
 
-    prove every at in begun..slots.size { fill_gave(at, upcoming_filled[at - begun]) }
-    prove every at in 0..begun { fill_gave(at, begun_filled[begun - 1 - at]) }
+    prove every at in begun..slots.size { fill_gave(slots[at], upcoming_filled[at - begun]) }
+    prove every at in 0..begun { fill_gave(slots[at], begun_filled[begun - 1 - at]) }
     not upcoming_filled.has(false) and not begun_filled.has(false)
   }
 }
 
-// Whether the work on the slot with this rank has ended with this answer.
-spec fn fill_gave(at: Int, answer: Bool) -> Bool {
-  any Worker.fill(_, _, rank) returned has_audio { rank == at and has_audio == answer }
+// Whether the work on this slot has ended with this answer.
+spec fn fill_gave(slot: Slot, answer: Bool) -> Bool {
+  any Worker.fill(_, filled) returned has_audio { identical(filled, slot) and has_audio == answer }
 }
 
 // Returns whether the slot has audio. It keeps trying until airtime, since somebody may yet free
 // some disk space or restore a repeat.
-fn Worker.fill(self, slot: Slot, rank: Size) -> Bool {
+fn Worker.fill(self, slot: Slot) -> Bool {
   // A decision is printed, and the slot counts as filled, only once the spool has that decision.
   claim before announce(announced, decision) {
     identical(announced, slot)
-      and last Worker.decide(_, decided, _, _) returned made
+      and last Worker.decide(_, decided, _) returned made
       and identical(decided, slot)
       and made == decision
   }
@@ -82,17 +85,17 @@ fn Worker.fill(self, slot: Slot, rank: Size) -> Bool {
   // would interrupt a download by that.
   var first_need: Need = :place
   loop {
-    decision = @try_to_decide(slot, rank, first_need) catch e {
+    decision = @try_to_decide(slot, first_need) catch e {
       if tasks.is_canceled() { return false }
       slot.log("can't be filled: {e}")
-      @discard_drafts(slot, rank)
+      @discard_drafts(slot)
       if not wait_to_try_again(slot) { return false }
       first_need = :manifest
       continue
     }
 
     // A repeat may be waiting for the drafts' room, and the output may be waiting for its reader.
-    _ = tasks.all(() => announce(slot, decision), () => @discard_drafts(slot, rank))
+    _ = tasks.all(() => announce(slot, decision), () => @discard_drafts(slot))
     return true
   }
 }
@@ -107,18 +110,18 @@ fn wait_to_try_again(slot: Slot) -> Bool {
 // One try at deciding a slot.
 type Attempt { ticket: Ticket, request: room.Request, first_need: Need }
 
-fn Worker.try_to_decide(self, slot: Slot, rank: Size, first_need: Need) -> Decision {
+fn Worker.try_to_decide(self, slot: Slot, first_need: Need) -> Decision {
   attempt = Attempt {
-    ticket: repeat_line.join(rank),
-    request: room.request(rank, slot.cutoff),
+    ticket: repeat_line.join(slot.name()),
+    request: room.request(slot.name(), slot.cutoff),
     first_need,
   }
 
   // Copying makes room for a repeat's audio. This is for when its decision.json doesn't fit.
-  attempt.request.until_it_fits(() => @decide(slot, rank, attempt))
+  attempt.request.until_it_fits(() => @decide(slot, attempt))
 }
 
-fn Worker.decide(self, slot: Slot, rank: Size, attempt: Attempt) -> Decision {
+fn Worker.decide(self, slot: Slot, attempt: Attempt) -> Decision {
   // A slot that's already decided is left alone.
   claim before Spool.hand_over(_, _, _, _) {
     any Spool.decision(_, name) returned none { name == slot.name() }
@@ -167,17 +170,17 @@ fn Worker.decide(self, slot: Slot, rank: Size, attempt: Attempt) -> Decision {
   if @spool.decision(name) is some(earlier) { return earlier }
 
   while not is_past_cutoff(slot) {
-    fetched = @fetch_until_cutoff(slot, rank, attempt.first_need)
+    fetched = @fetch_until_cutoff(slot, attempt.first_need)
     if take fetched is some(intact) and not is_past_cutoff(slot) {
       prove intact.draft.source is not :repeat  // This keeps the proofs short.
       return @spool.hand_over(intact, slot.episode, Clock.now())
     }
 
     if tasks.is_canceled() { fail NoAnswer {} }
-    if Room.is_asked(rank) { @give_up_room(slot, rank) }
+    if Room.is_asked(name) { @give_up_room(slot) }
   }
 
-  @discard_drafts(slot, rank)  // The repeat may need the room.
+  @discard_drafts(slot)  // The repeat may need the room.
   if not attempt.ticket.wait_for_turn() { fail NoAnswer {} }
   (repeat, intact) = @library.copy_repeat(slot, @spool.draft(name, :repeat), attempt.request)
   @spool.hand_over(intact, repeat.file, Clock.now())
@@ -190,31 +193,31 @@ fn is_past_cutoff(slot: Slot) -> Bool {
 }
 
 // It also ends if a more urgent slot's repeat needs the room.
-fn Worker.fetch_until_cutoff(self, slot: Slot, rank: Size, first_need: Need) -> Intact? {
+fn Worker.fetch_until_cutoff(self, slot: Slot, first_need: Need) -> Intact? {
   tasks.cancel_when(
-    () => Job { slot, rank, spool: @spool, stall_window: @stall_window }.fetch(first_need),
+    () => Job { slot, spool: @spool, stall_window: @stall_window }.fetch(first_need),
     () => tasks.cancel_when(
-      () => room.wait_until_asked(rank),
+      () => room.wait_until_asked(slot.name()),
       () => { _ = clock.sleep_until(slot.cutoff, clock_check_interval) },
     ),
   )
 }
 
 // Later shows have already given theirs up. They're paused meanwhile, or they'd take this one's.
-fn Worker.give_up_room(self, slot: Slot, rank: Size) {
+fn Worker.give_up_room(self, slot: Slot) {
   slot.log("a more urgent repeat needs the room, so its download will start again")
-  turns.set_demand(rank, Demand { transfers: 1, is_behind: true })
-  @discard_drafts(slot, rank)
-  room.wait_while_asked(rank)
-  turns.set_demand(rank, Demand {})
+  turns.set_demand(slot.name(), Demand { transfers: 1, is_behind: true })
+  @discard_drafts(slot)
+  room.wait_while_asked(slot.name())
+  turns.set_demand(slot.name(), Demand {})
 }
 
-fn Worker.discard_drafts(self, slot: Slot, rank: Size) {
+fn Worker.discard_drafts(self, slot: Slot) {
   @spool.discard_drafts(slot.name()) catch e {
     if not tasks.is_canceled() { slot.log("can't remove its drafts: {e}") }
   }
 
-  Room.release(rank)
+  Room.release(slot.name())
 }
 
 // The spool is the record, so the work goes on even if nobody is reading this.

@@ -86,6 +86,22 @@ pub proof fn names_tell_slots_apart(one: Slot, other: Slot) {
   names_agree(one.airtime, one.show, other.airtime, other.show)
 }
 
+// Whether two versions of a slot ask the same servers for the same episode.
+pub fn Slot.has_same_download(self, other: Slot) -> Bool {
+  @episode == other.episode
+    and is_same_site(@primary, other.primary)
+    and is_same_site(@mirror, other.mirror)
+}
+
+fn is_same_site(one: web.Site, other: web.Site) -> Bool {
+  one.address_of("/shows") == other.address_of("/shows") and one.own_query() == other.own_query()
+}
+
+// Whether they turn to the same repeats at the same time.
+pub fn Slot.has_same_fallback(self, other: Slot) -> Bool {
+  @repeats == other.repeats and @cutoff == other.cutoff
+}
+
 pub fn Slot.log(self, message: LogLine) { Log.line("{system.unquoted_line(@name())}: {message}") }
 
 pub type Mistake = unknown_show(Text) | bad_address(show: Text) | listed_twice(slot: Text)

@@ -1,0 +1,89 @@
+// What the schedule now says of each slot. The work on a slot asks here, since an edit may change
+// or remove the slot at any wait.
+import tasks
+import ./schedule { Slot }
+
+// One stay of a slot in the schedule, from the version that added it. A slot that leaves and comes
+// back has a new one, so the work on the old one still ends.
+pub data Stay { name: Text, since: Int = 0 }
+
+// A slot as it has been from one version of the schedule on.
+pub data Entry { stay: Stay, version: Int, slot: Slot }
+
+// The slots that a version has affected, by name.
+pub data Change {
+  added: Set<Text> = Set(),
+  removed: Set<Text> = Set(),
+  changed: Set<Text> = Set(),
+  with_new_episode: Set<Text> = Set(),
+  with_new_repeats: Set<Text> = Set(),
+}
+
+pub Change is Shown {
+  fn text(self) -> LogLine {
+    "{@added.size} added, {@removed.size} removed, {@changed.size} changed"
+  }
+}
+
+fn Change.between(earlier: Map<Text, Entry>, later: Map<Text, Entry>) -> Change {
+  var change = Change { removed: Set.of(earlier.keys().filter(name => not later.has(name))) }
+  for name, entry in later {
+    was = earlier.get(name) else {
+      change.added.add(name)
+      continue
+    }
+
+    has_new_repeats = was.slot.repeats != entry.slot.repeats
+    if has_new_repeats { change.with_new_repeats.add(name) }
+    if was.slot.episode != entry.slot.episode { change.with_new_episode.add(name) }
+    if has_new_repeats or not was.slot.has_same_download(entry.slot) { change.changed.add(name) }
+  }
+
+  change
+}
+
+pub type RosterState { version: Int, entries: Map<Text, Entry> }
+
+pub shared port Roster = RosterState { take_up, entry, is_outdated }
+
+// The work on each slot waits on a key derived from this one.
+const changed = tasks.Notify.new()
+
+pub fn RosterState.new(slots: [Slot]) -> RosterState {
+  RosterState { version: 0, entries: entries_for(slots, 0, Map()) }
+}
+
+// Replaces the whole schedule in one step.
+fn RosterState.take_up(edit self, slots: [Slot]) -> Change {
+  @version += 1
+  entries = entries_for(slots, @version, @entries)
+  earlier = replace(edit @entries, entries)
+  for name, entry in earlier {
+    if @is_outdated(entry) { changed.derive_from_text(name).wake_all() }
+  }
+
+  Change.between(earlier, @entries)
+}
+
+fn entries_for(slots: [Slot], version: Int, earlier: Map<Text, Entry>) -> Map<Text, Entry> {
+  var entries = Map<Text, Entry>()
+  for slot in slots { entries[slot.name()] = entry_for(slot, version, earlier) }
+  entries
+}
+
+fn entry_for(slot: Slot, version: Int, earlier: Map<Text, Entry>) -> Entry {
+  name = slot.name()
+  was = earlier.get(name) else return Entry { stay: Stay { name, since: version }, version, slot }
+  is_same = was.slot.has_same_download(slot) and was.slot.has_same_fallback(slot)
+  Entry { stay: was.stay, version: if is_same { was.version } else { version }, slot }
+}
+
+// Returns none once the stay is over.
+fn RosterState.entry(self, stay: Stay) -> Entry? {
+  entry = try @entries.get(stay.name)
+  if entry.stay == stay { entry } else { none }
+}
+
+fn RosterState.is_outdated(self, entry: Entry) -> Bool {
+  @entries.get(entry.stay.name)?.version != entry.version
+}

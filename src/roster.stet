@@ -44,7 +44,7 @@ fn Change.between(earlier: Map<Text, Entry>, later: Map<Text, Entry>) -> Change 
 
 pub type RosterState { version: Int, entries: Map<Text, Entry> }
 
-pub shared port Roster = RosterState { take_up, entry, is_outdated }
+pub shared port Roster = RosterState { take_up, entry, is_outdated, allows }
 
 // The work on each slot waits on a key derived from this one.
 const changed = tasks.Notify.new()
@@ -86,4 +86,24 @@ fn RosterState.entry(self, stay: Stay) -> Entry? {
 
 fn RosterState.is_outdated(self, entry: Entry) -> Bool {
   @entries.get(entry.stay.name)?.version != entry.version
+}
+
+// The two ways to fill a slot. An edit that affects one leaves work on the other alone.
+pub type Way = download | repeat
+
+// Whether the slot may still be filled in this way as the entry says.
+fn RosterState.allows(self, entry: Entry, way: Way) -> Bool {
+  now = @entries.get(entry.stay.name) else return false
+  now.stay == entry.stay and match way {
+    :download => now.slot.has_same_download(entry.slot)
+    :repeat => now.slot.has_same_fallback(entry.slot)
+  }
+}
+
+pub fn wait_while_allowed(entry: Entry, way: Way) {
+  _ = changed.derive_from_text(entry.stay.name).wait_until(() => not Roster.allows(entry, way))
+}
+
+pub fn wait_for_change(entry: Entry, timeout: Duration) {
+  _ = changed.derive_from_text(entry.stay.name).wait_until(timeout, () => Roster.is_outdated(entry))
 }

@@ -9,6 +9,7 @@ import ./lineup { Lineup }
 import ./pacing
 import ./repeat_line { RepeatLine, Ticket }
 import ./room { Room, RoomState }
+import ./roster { Entry, Roster, RosterState, Stay }
 import ./schedule { Slot }
 import ./spool { Decision, Intact, Spool }
 import ./turns { Turns }
@@ -36,6 +37,8 @@ pub fn Worker.fill_all(self, slots: [Slot]) -> Bool {
   // Each slot waits in the line under its own rank.
   claim before Lineup.new(given, _) { identical(given, Set.of(slots.map(slot => slot.name()))) }
 
+  claim before RosterState.new(given) { identical(given, slots) }
+
   // No slot is passed over, and none that's left empty goes unreported.
   claim every slot in slots {
     fill_gave(slot, true) or (not result and fill_gave(slot, false))
@@ -44,16 +47,18 @@ pub fn Worker.fill_all(self, slots: [Slot]) -> Bool {
   now = Clock.now()
   order = Set.of(slots.map(slot => slot.name()))
   begun = slots.count(slot => slot.airtime <= now)
-  with Turns = Lineup.new(order, @max_shows), Room = RoomState.new(order) {
+  with Turns = Lineup.new(order, @max_shows),
+      Room = RoomState.new(order),
+      Roster = RosterState.new(slots) {
     (upcoming_filled, begun_filled) = tasks.all(
       () => with RepeatLine = repeat_line.new(order) {
-        tasks.map(slots[begun..], slot => @fill(slot))
+        tasks.map(slots[begun..], slot => @fill(Stay { name: slot.name() }))
       },
 
       // An old schedule can have hundreds of slots that have begun, so they go one at a time, and
       // the others don't wait for them. The latest comes first, since it may still be on the air.
       () => with RepeatLine = repeat_line.new(order) {
-        slots[..begun].reversed().map(slot => @fill(slot))
+        slots[..begun].reversed().map(slot => @fill(Stay { name: slot.name() }))
       },
     )
 
@@ -65,32 +70,40 @@ pub fn Worker.fill_all(self, slots: [Slot]) -> Bool {
 
 // Whether the work on this slot has ended with this answer.
 spec fn fill_gave(slot: Slot, answer: Bool) -> Bool {
-  any Worker.fill(_, filled) returned has_audio { identical(filled, slot) and has_audio == answer }
+  any Worker.fill(_, stay) returned has_audio { stay.name == slot.name() and has_audio == answer }
 }
 
 // Returns whether the slot has audio. It keeps trying until airtime, since somebody may yet free
 // some disk space or restore a repeat.
-fn Worker.fill(self, slot: Slot) -> Bool {
+pub fn Worker.fill(self, stay: Stay) -> Bool {
   // A decision is printed, and the slot counts as filled, only once the spool has that decision.
   claim before announce(announced, decision) {
-    identical(announced, slot)
-      and last Worker.decide(_, decided, _) returned made
-      and identical(decided, slot)
+    last Worker.decide(_, decided, _) returned made
+      and identical(decided.slot, announced)
       and made == decision
+  }
+
+  // Each try is for this slot, as the schedule then has it.
+  claim before Worker.decide(_, entry, _) {
+    last Roster.entry(stay) returned listed and identical(listed, some(entry))
   }
 
   claim result == (announce called)
 
   // At first the slots queue for places, so that they start in order. One that joins the line later
   // would interrupt a download by that.
-  var first_need: Need = :place
+  var first_need: Need = if stay.since == 0 { :place } else { :manifest }
   loop {
-    decision = @try_to_decide(slot, first_need) catch e {
+    entry = Roster.entry(stay) else return false
+    slot = entry.slot
+    decision = @try_to_decide(entry, first_need) catch e {
       if tasks.is_canceled() { return false }
+      first_need = :manifest
+      if Roster.is_outdated(entry) { continue }
+
       slot.log("can't be filled: {e}")
       @discard_drafts(slot)
-      if not wait_to_try_again(slot) { return false }
-      first_need = :manifest
+      if not wait_to_try_again(entry) { return false }
       continue
     }
 
@@ -100,17 +113,21 @@ fn Worker.fill(self, slot: Slot) -> Bool {
   }
 }
 
-// Returns false if the slot's airtime has come, or the wait is canceled.
-fn wait_to_try_again(slot: Slot) -> Bool {
+// Returns false if the slot's airtime has come and it hasn't changed, or the wait is canceled.
+fn wait_to_try_again(entry: Entry) -> Bool {
   now = Clock.now()
-  deadline = if now < slot.cutoff { slot.cutoff } else { slot.airtime }
-  now < deadline and tasks.sleep(pacing.local_retry_delay(deadline - now)) is :woke
+  deadline = if now < entry.slot.cutoff { entry.slot.cutoff } else { entry.slot.airtime }
+  if now >= deadline { return Roster.is_outdated(entry) }
+
+  roster.wait_for_change(entry, pacing.local_retry_delay(deadline - now))
+  not tasks.is_canceled()
 }
 
 // One try at deciding a slot.
 type Attempt { ticket: Ticket, request: room.Request, first_need: Need }
 
-fn Worker.try_to_decide(self, slot: Slot, first_need: Need) -> Decision {
+fn Worker.try_to_decide(self, entry: Entry, first_need: Need) -> Decision {
+  slot = entry.slot
   attempt = Attempt {
     ticket: repeat_line.join(slot.name()),
     request: room.request(slot.name(), slot.cutoff),
@@ -118,43 +135,47 @@ fn Worker.try_to_decide(self, slot: Slot, first_need: Need) -> Decision {
   }
 
   // Copying makes room for a repeat's audio. This is for when its decision.json doesn't fit.
-  attempt.request.until_it_fits(() => @decide(slot, attempt))
+  attempt.request.until_it_fits(() => @decide(entry, attempt)) catch e {
+    // This is done with the ticket in hand, so that no later slot's repeat gets ahead meanwhile.
+    if Roster.is_outdated(entry) { @discard_drafts(slot) }
+    fail e
+  }
 }
 
-fn Worker.decide(self, slot: Slot, attempt: Attempt) -> Decision {
+fn Worker.decide(self, entry: Entry, attempt: Attempt) -> Decision {
   // A slot that's already decided is left alone.
   claim before Spool.hand_over(_, _, _, _) {
-    any Spool.decision(_, name) returned none { name == slot.name() }
+    any Spool.decision(_, name) returned none { name == entry.slot.name() }
   }
 
   claim Spool.hand_over.calls.size <= 1
 
   // There's no repeat before the cutoff, and no download after it.
-  claim before Library.copy_repeat(_, _, _, _) { last is_past_cutoff(slot) returned true }
+  claim before Library.copy_repeat(_, _, _, _) { last is_past_cutoff(entry.slot) returned true }
   claim before Spool.hand_over(_, intact, _, _) {
     if intact.draft.source is :repeat { Library.copy_repeat returned _ }
   }
 
   claim before Spool.hand_over(_, intact, _, _) {
-    if intact.draft.source is not :repeat { last is_past_cutoff(slot) returned false }
+    if intact.draft.source is not :repeat { last is_past_cutoff(entry.slot) returned false }
   }
 
   // The audio was put together for this slot, and goes to this slot.
   claim before Spool.hand_over(_, intact, _, _) {
-    intact.draft == @spool.draft(slot.name(), intact.draft.source)
+    intact.draft == @spool.draft(entry.slot.name(), intact.draft.source)
   }
 
   // A repeat is one of the slot's own, with its own checksum.
   claim before Spool.hand_over(_, intact, title, _) {
     if intact.draft.source is :repeat {
-      any repeat in slot.repeats { repeat.file == title and repeat.sha256 == intact.sha256 }
+      any repeat in entry.slot.repeats { repeat.file == title and repeat.sha256 == intact.sha256 }
     }
   }
 
   // A download has the checksum that its own server gave for the slot's episode.
   claim before Spool.hand_over(_, intact, title, _) {
     if intact.draft.source is not :repeat {
-      title == slot.episode and fetch.matches_manifest(intact, slot)
+      title == entry.slot.episode and fetch.matches_manifest(intact, entry.slot)
     }
   }
 
@@ -162,15 +183,16 @@ fn Worker.decide(self, slot: Slot, attempt: Attempt) -> Decision {
   claim if succeeds {
     Spool.hand_over returned result
       or any Spool.decision(_, name) returned found {
-        name == slot.name() and found == some(result)
+        name == entry.slot.name() and found == some(result)
       }
   }
 
+  slot = entry.slot
   name = slot.name()
   if @spool.decision(name) is some(earlier) { return earlier }
 
   while not is_past_cutoff(slot) {
-    fetched = @fetch_until_cutoff(slot, attempt.first_need)
+    fetched = @fetch_until_cutoff(entry, attempt.first_need)
     if take fetched is some(intact) and not is_past_cutoff(slot) {
       prove intact.draft.source is not :repeat  // This keeps the proofs short.
       return @spool.hand_over(intact, slot.episode, Clock.now())
@@ -178,11 +200,18 @@ fn Worker.decide(self, slot: Slot, attempt: Attempt) -> Decision {
 
     if tasks.is_canceled() { fail NoAnswer {} }
     if Room.is_asked(name) { @give_up_room(slot) }
+    if not Roster.allows(entry, :download) { fail NoAnswer {} }
   }
 
   @discard_drafts(slot)  // The repeat may need the room.
-  if not attempt.ticket.wait_for_turn() { fail NoAnswer {} }
-  (repeat, intact) = @library.copy_repeat(slot, @spool.draft(name, :repeat), attempt.request)
+  (repeat, intact) = tasks.cancel_when(
+    () => {
+      if not attempt.ticket.wait_for_turn() { fail NoAnswer {} }
+      @library.copy_repeat(slot, @spool.draft(name, :repeat), attempt.request)
+    },
+    () => roster.wait_while_allowed(entry, :repeat),
+  )
+
   @spool.hand_over(intact, repeat.file, Clock.now())
 }
 
@@ -192,14 +221,18 @@ fn is_past_cutoff(slot: Slot) -> Bool {
   Clock.now() >= slot.cutoff
 }
 
-// It also ends if a more urgent slot's repeat needs the room.
-fn Worker.fetch_until_cutoff(self, slot: Slot, first_need: Need) -> Intact? {
+// It also ends if a more urgent slot's repeat needs the room, or an edit takes the download away.
+fn Worker.fetch_until_cutoff(self, entry: Entry, first_need: Need) -> Intact? {
+  slot = entry.slot
   tasks.cancel_when(
     () => Job { slot, spool: @spool, stall_window: @stall_window }.fetch(first_need),
-    () => tasks.cancel_when(
-      () => room.wait_until_asked(slot.name()),
-      () => { _ = clock.sleep_until(slot.cutoff, clock_check_interval) },
-    ),
+    () => {
+      _ = tasks.race(
+        () => room.wait_until_asked(slot.name()),
+        () => roster.wait_while_allowed(entry, :download),
+        () => clock.sleep_until(slot.cutoff, clock_check_interval),
+      )
+    },
   )
 }
 

@@ -6,7 +6,7 @@ import net
 import streams
 import tasks
 import time
-import server/scenarios { read_file }
+import server/scenarios { read_file, write_file }
 import ./fake_distributor { checksum_of }
 import ./main
 
@@ -16,6 +16,9 @@ const tick = 250ms
 // A speed that holds nothing up.
 pub const wide = 1_000_000
 
+// The one episode that no server ever has.
+pub const unpublished = "unpublished"
+
 // A show with one slot.
 pub data Show {
   name: Text,
@@ -24,9 +27,10 @@ pub data Show {
   repeat_size: Int = 17,
   delay: Duration = 0s,  // how long its servers take to answer each call
   ignores_range: Bool = false,
+  episode: Text = "3",
 }
 
-fn Show.audio(self) -> Text { "{@name} ".repeat(@size).first_bytes(@size) }
+fn Show.audio(self) -> Text { "{@name} {@episode} ".repeat(@size).first_bytes(@size) }
 
 fn Show.repeat(self) -> Text { "r".repeat(@repeat_size) }
 
@@ -161,11 +165,12 @@ fn respond(client: net.Conn) {
   }
 
   [request, ..] = head else return
-  [_, server, "shows", name, "episodes", _, part, _] = request.split('/').list() else return
-  show = Link.show(name)
+  [_, server, "shows", name, "episodes", episode, part, _] = request.split('/').list() else return
+  show = Show { ..Link.show(name), episode }
   audio = show.audio()
   if show.delay > 0s { _ = tasks.sleep(show.delay) }
-  match Link.service(server, name) {
+  service: Service = if episode == unpublished { :not_found } else { Link.service(server, name) }
+  match service {
     :not_found => client.add(response_head(404, 0))
     :silent => {
       Link.add_unanswered(name, 1)
@@ -184,7 +189,7 @@ fn respond(client: net.Conn) {
       client.add(response_head(if from == 0 { 200 } else { 206 }, audio.size - from))
       id = Link.begin(server, name, from)
       _ = tasks.race(
-        () => send(client, id, server, name, from) catch _ {},
+        () => send(client, id, server, show, from) catch _ {},
         () => wait_for_hang_up(client),
       )
 
@@ -201,11 +206,11 @@ fn wait_for_hang_up(client: net.Conn) {
   _ = client.next() catch _ { none }
 }
 
-fn send(client: net.Conn, id: Int, server: Str, name: Str, from: Int) {
-  audio = Link.show(name).audio()
+fn send(client: net.Conn, id: Int, server: Str, show: Show, from: Int) {
+  audio = show.audio()
   var at = from, due = F64(from)
   while at < audio.size and tasks.sleep(tick) is :woke {
-    if Link.service(server, name) is :not_found { return }
+    if Link.service(server, show.name) is :not_found { return }
     due += Link.speed_of(id) * tick.float_seconds()
     to = due.to_int_clamped(at, audio.size)
     client.add(audio[at..to])
@@ -224,14 +229,19 @@ fn Show.source_json(self) -> Text {
     .finish()
 }
 
-fn schedule_of(shows: [Show]) -> Text {
+pub fn Show.slot_json(self) -> Text {
+  json.object().put("show", @name).put("episode", @episode).put("airtime", @airtime()).finish()
+}
+
+pub fn schedule_of(shows: [Show]) -> Text {
   sources = shows.map(show => "{json.quote(show.name)}: {show.source_json()}").join(", ")
-  slots = shows.map(show => {
-    json.object().put("show", show.name).put("episode", "3").put("airtime", show.airtime()).finish()
-  })
+  slots = shows.map(show => show.slot_json())
 
   "\{\"shows\": \{{sources}\}, \"slots\": [{slots.join(", ")}]\}"
 }
+
+// The shows have to be among those that the scene began with, though they may have been edited.
+pub fn save_schedule(shows: [Show]) { write_file("schedule.json", schedule_of(shows)) }
 
 // Runs a scene at a station that has these shows, and a line of this speed.
 pub fn with_link(speed: Int, shows: [Show], scene: fn()) {

@@ -1,6 +1,7 @@
 // show-fetcher SCHEDULE --library FOLDER --spool FOLDER
 //
 // Gives each slot of a radio station's schedule its audio, and exits once they all have some.
+// With --watch it keeps running, and with --check it only says where each slot stands.
 import cli
 import client
 import io
@@ -11,16 +12,19 @@ import ./check
 import ./library { Library }
 import ./line { Places }
 import ./schedule { Schedule, Slot }
+import ./schedule_file
 import ./spool { Ready }
 import ./turns
+import ./watch
 import ./worker { Worker }
 
 // Audio reaches playout by one route, whose functions have the claims about it.
 claim never uses io.rename_new except [spool.Spool.hand_over]
 claim never uses spool.Spool.hand_over except [Worker.decide]
 
-// The line changes by one route, which wakes the slots that are affected.
+// The line changes by two routes, which wake the slots that are affected.
 claim never uses turns.Turns.set_demand except [turns.set_demand]
+claim never uses turns.Turns.reorder except [turns.reorder]
 
 // Only the spool changes a file by name. Other code just writes to drafts that the spool has
 // opened.
@@ -49,8 +53,9 @@ data Options {
   cutoff: CutoffLead = 10m,  // how long before airtime a missing show gets a repeat
   max_shows: Places = 3,     // how many shows to download at once
   stall: StallWindow = 10s,  // how long to watch the primary before calling it stalled
+  watch: Bool,               // keep running, and follow the schedule as it changes
   check: Bool,               // only say where each slot stands, and change nothing
-}
+} where not (watch and check), "--watch and --check can't be given together"
 
 type CutoffLead = Duration where it >= 0s, "can't be negative"
 type StallWindow = Duration where it >= 1s, "must be at least 1s"
@@ -83,13 +88,7 @@ fn run(options: Options) -> Bool {
   claim if succeeds { Worker.fill_all returned result }
 
   slots = read_slots(options.cutoff)
-  station = Worker {
-    spool: spool.open(options.spool.path()),
-    library: Library { folder: options.library.path() },
-    max_shows: options.max_shows,
-    stall_window: options.stall,
-  }
-
+  station = open_station(options)
   is_complete = tasks.cancel_when(
     // Failed calls are logged where the slot is known.
     () => with Http = client.new_pool(quiet: true) { station.fill_all(slots) },
@@ -99,11 +98,35 @@ fn run(options: Options) -> Bool {
     },
   )
 
+  clear_drafts(station)
+  is_complete
+}
+
+// Works until it's canceled, and fails only if the work can't begin.
+fn run_watch(options: Options) {
+  var file = schedule_file.open(options.schedule.path())
+  slots = read_slots(options.cutoff)
+  station = open_station(options)
+  with Http = client.new_pool(quiet: true) {
+    watch.follow(station, slots, () => file.next_version(() => read_slots(options.cutoff)))
+  }
+
+  clear_drafts(station)
+}
+
+fn open_station(options: Options) -> Worker {
+  Worker {
+    spool: spool.open(options.spool.path()),
+    library: Library { folder: options.library.path() },
+    max_shows: options.max_shows,
+    stall_window: options.stall,
+  }
+}
+
+fn clear_drafts(station: Worker) {
   as_cleanup(() => station.spool.discard_all_drafts()) catch e {
     Log.line("can't remove the drafts, so the next run will: {e}")
   }
-
-  is_complete
 }
 
 fn run_check(options: Options) -> u8 {
@@ -123,11 +146,11 @@ fn main() -> u8 {
   options = cli.read<Options>("show-fetcher") catch e { return cli.report(e) }
   if options.check { return run_check(options) }
 
-  (is_complete, stopped_by) = sockets.until_signal(
-    [:term, :int, :hup],
-    stop_grace,
-    () => run(options),
-  ) catch e {
+  (is_complete, stopped_by) = sockets.until_signal([:term, :int, :hup], stop_grace, () => {
+    if not options.watch { return run(options) }
+    run_watch(options)
+    false
+  }) catch e {
     return io.report(cannot_start, "show-fetcher: {e}")
   }
 

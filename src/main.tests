@@ -44,8 +44,9 @@ table Slip        | right: Str             | wrong: Str             | complaint:
 }
 
 test "a schedule with a mistake is refused" (slip: Slip) {
+  mode = each("", "--watch", "--check")
   with_schedule(valid_schedule.replace(slip.right, slip.wrong), () => {
-    run = run_command("schedule.json {folders}")
+    run = run_command("schedule.json {folders} {mode}")
     expect run.exit_code == 2 and run.stdout == "" and run.stderr.contains(slip.complaint)
   })
 }
@@ -56,5 +57,7 @@ test "a missing schedule or a bad option is refused" {
     expect run_command("schedule.json {folders} --cutoff=-5m").exit_code == 2
     expect run_command("schedule.json {folders} --max-shows 0").exit_code == 2
     expect run_command("schedule.json {folders} --stall 0s").exit_code == 2
+    expect run_command("other.json {folders} --watch").exit_code == 2
+    expect run_command("schedule.json {folders} --watch --check").exit_code == 2
   })
 }

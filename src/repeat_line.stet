@@ -6,7 +6,7 @@ import tasks
 import ./line { Demand }
 import ./lineup { Lineup, Order }
 
-pub shared port RepeatLine = Lineup { set_demand, has_turn }
+pub shared port RepeatLine = Lineup { set_demand, reorder, has_turn }
 
 const turn_changed = tasks.Notify.new()
 
@@ -24,6 +24,10 @@ fn set_demand(name: Str, demand: Demand) {
   for other in RepeatLine.set_demand(name, demand) {
     turn_changed.derive_from_text(other).wake_all()
   }
+}
+
+pub fn reorder(order: Order) {
+  for name in RepeatLine.reorder(order) { turn_changed.derive_from_text(name).wake_all() }
 }
 
 // Returns false if it's canceled first. A copy that has begun isn't paused for an earlier slot.

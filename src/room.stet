@@ -13,6 +13,7 @@ pub type RoomState {
 }
 
 pub shared port Room = RoomState {
+  reorder,
   hold,
   release,
   is_held,
@@ -26,6 +27,8 @@ pub shared port Room = RoomState {
 const changed = tasks.Notify.new()
 
 pub fn RoomState.new(order: Order) -> RoomState { RoomState { order } }
+
+fn RoomState.reorder(edit self, order: Order) { @order = order }
 
 fn RoomState.hold(edit self, name: Str) { @holders.add(name) }
 

@@ -44,7 +44,7 @@ fn Change.between(earlier: Map<Text, Entry>, later: Map<Text, Entry>) -> Change 
 
 pub type RosterState { version: Int, entries: Map<Text, Entry> }
 
-pub shared port Roster = RosterState { take_up, entry, is_outdated, allows }
+pub shared port Roster = RosterState { take_up, stay_of, entry, is_outdated, allows }
 
 // The work on each slot waits on a key derived from this one.
 const changed = tasks.Notify.new()
@@ -77,6 +77,8 @@ fn entry_for(slot: Slot, version: Int, earlier: Map<Text, Entry>) -> Entry {
   is_same = was.slot.has_same_download(slot) and was.slot.has_same_fallback(slot)
   Entry { stay: was.stay, version: if is_same { was.version } else { version }, slot }
 }
+
+fn RosterState.stay_of(self, name: Str) -> Stay { @entries[name].stay }
 
 // Returns none once the stay is over.
 fn RosterState.entry(self, stay: Stay) -> Entry? {

@@ -1,9 +1,9 @@
 // Starts and pauses the slots' transfers as the line changes.
 import tasks
 import ./line { Demand }
-import ./lineup { Lineup }
+import ./lineup { Lineup, Order }
 
-pub shared port Turns = Lineup { set_demand, has_turn, rivals }
+pub shared port Turns = Lineup { set_demand, reorder, has_turn, rivals }
 
 // Each slot waits on a key derived from this one, so that a change wakes only a few of them.
 const turn_changed = tasks.Notify.new()
@@ -17,6 +17,19 @@ pub fn set_demand(name: Str, demand: Demand) {
   }
 
   to_wake = Turns.set_demand(name, demand)
+  for at, other in to_wake {
+    invariant every done in to_wake[..at] { wake(done) called }
+
+    wake(other)
+  }
+}
+
+pub fn reorder(order: Order) {
+  claim any Turns.reorder(given) returned affected {
+    identical(given, order) and every slot in affected { wake(slot) called }
+  }
+
+  to_wake = Turns.reorder(order)
   for at, other in to_wake {
     invariant every done in to_wake[..at] { wake(done) called }
 

@@ -1,0 +1,55 @@
+// The slots whose work has yet to begin, in a worker that follows its schedule.
+import tasks
+import ./roster { Change, Roster, Stay }
+import ./schedule { Slot }
+
+pub type AgendaState {
+  upcoming: Deque<Text> = Deque(),  // the earliest first
+  begun: Deque<Text> = Deque(),     // those whose airtime has come, also the earliest first
+  in_hand: Set<Text> = Set(),       // the slots that a task is working on
+}
+
+pub shared port Agenda = AgendaState { take_up, next_upcoming, next_begun, begin, finish }
+
+const has_work = tasks.Notify.new()
+const finished = tasks.Notify.new()
+
+pub fn AgendaState.new() -> AgendaState { AgendaState {} }
+
+// The slots come earliest first.
+fn AgendaState.take_up(edit self, slots: [Slot], change: Change, now: Moment) {
+  var due = copy change.added
+  while @upcoming.pop_front() is some(name) { due.add(name) }
+  while @begun.pop_front() is some(name) { due.add(name) }
+
+  for slot in slots {
+    name = slot.name()
+    if not due.has(name) { continue }
+    if slot.airtime <= now { @begun.push_back(name) } else { @upcoming.push_back(name) }
+  }
+
+  has_work.wake_all()
+}
+
+fn AgendaState.next_upcoming(edit self) -> Text? { @upcoming.pop_front() }
+
+// The latest comes first, since it may still be on the air.
+fn AgendaState.next_begun(edit self) -> Text? { @begun.pop_back() }
+
+fn AgendaState.begin(edit self, name: Str) -> Bool { @in_hand.add(name) }
+
+fn AgendaState.finish(edit self, name: Str) {
+  @in_hand.swap_remove(name)
+  finished.derive_from_text(name).wake_all()
+}
+
+// Waits until `next` names a slot.
+pub fn wait_for(next: nonblocking fn() -> Text?) -> tasks.Next<Stay> {
+  has_work.wait_for_item(() => next().map(name => Roster.stay_of(name)))
+}
+
+// A slot that has come back waits for the work on its last stay to end, since they'd share their
+// drafts. Returns false if it's canceled first.
+pub fn wait_to_begin(name: Str) -> Bool {
+  finished.derive_from_text(name).wait_until(() => Agenda.begin(name))
+}

@@ -1,0 +1,58 @@
+// Notices new versions of the schedule's file.
+//
+// It compares the file's bytes, since an edit can leave its size and its time as they were.
+import cores
+import file_details
+import io
+import tasks
+import ./schedule { Slot }
+
+const look_interval = 1s
+
+pub type ScheduleFile { path: Path, seen: Contents, is_refused: Bool = false }
+
+type Contents = bytes(List<u8>) | unreadable(reason: LogLine)
+type Verdict = accepted(List<Slot>) | refused(reason: LogLine)
+
+// Call this before reading the first slots, so that no edit falls between the two.
+pub fn open(path: Path) -> ScheduleFile { ScheduleFile { path, seen: :bytes(read_bytes(path)) } }
+
+fn read_bytes(path: Path) -> List<u8> { file_details.open_regular_file(path).read_all() }
+
+// Returns none if it's canceled. A disk that hangs here mustn't hold up the slots.
+fn look(path: Path) -> Contents? {
+  bytes = cores.without_blocking(() => read_bytes(path)) catch e {
+    return if e is io.Error(reason) { :unreadable("{reason}") } else { none }
+  }
+
+  :bytes(bytes)
+}
+
+// Waits for a new version that `read_slots` accepts, and returns none if it's canceled first.
+pub fn ScheduleFile.next_version<E: Shown>(
+  edit self,
+  read_slots: fn() -> List<Slot> fails E,
+) -> List<Slot>? {
+  while tasks.sleep(look_interval) is :woke {
+    // One that was refused is read again, in case that was only the disk's fault.
+    contents = try look(@path)
+    if contents == @seen and not @is_refused { continue }
+
+    verdict: Verdict = match contents {
+      :bytes(_) => Verdict.accepted(read_slots()) catch e { :refused("{e}") }
+      :unreadable(reason) => :refused(reason)
+    }
+
+    // `read_slots` reads the file for itself, and may have met yet another version.
+    if look(@path) != contents { continue }
+
+    is_new = replace(edit @seen, contents) != contents
+    @is_refused = verdict is :refused(_)
+    match take verdict {
+      :accepted(slots) => return slots
+      :refused(reason) => if is_new { Log.line("keeping the last schedule: {reason}") }
+    }
+  }
+
+  none
+}

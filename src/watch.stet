@@ -1,0 +1,70 @@
+// Keeps the worker running, and has it follow the schedule as that changes, for --watch.
+import tasks
+import ./agenda { Agenda, AgendaState }
+import ./lineup { Lineup }
+import ./repeat_line { RepeatLine }
+import ./room { Room, RoomState }
+import ./roster { Change, Roster, RosterState, Stay }
+import ./schedule { Slot }
+import ./turns { Turns }
+import ./worker { Worker }
+
+// Works on these slots, and then on each version that `next_version` gives, until it's canceled.
+pub fn follow(station: Worker, slots: [Slot], next_version: fn() -> List<Slot>?) {
+  order = Set.of(slots.map(slot => slot.name()))
+  with Turns = Lineup.new(order, station.max_shows),
+      RepeatLine = repeat_line.new(order),
+      Room = RoomState.new(order),
+      Roster = RosterState.new(slots),
+      Agenda = AgendaState.new() {
+    Agenda.take_up(slots, Change { added: order }, Clock.now())
+    _ = tasks.all(
+      () => while next_version() is some(version) { take_up(version) },
+      () => fill_upcoming(station),
+      () => fill_begun(station),
+    )
+  }
+}
+
+fn take_up(slots: [Slot]) {
+  // None of these waits, so no task sees a part of the change.
+  order = Set.of(slots.map(slot => slot.name()))
+  change = Roster.take_up(slots)
+  turns.reorder(order)
+  repeat_line.reorder(order)
+  Room.reorder(order)
+  Agenda.take_up(slots, change, Clock.now())
+
+  Log.line("the schedule changed: {change}")
+}
+
+fn fill_upcoming(station: Worker) {
+  tasks.workers(
+    max_tasks: tasks.unlimited,
+    () => agenda.wait_for(() => Agenda.next_upcoming()),
+    stay => {
+      fuse = Fuse {}
+      fill(station, stay)
+      fuse.cancel_cleanup()
+    },
+  )
+}
+
+// Has a panic end the program, as it does without --watch. A pool would carry on without the slot,
+// which would keep its place and never get a repeat.
+unique type Fuse {} cleanup quit_after_panic()
+
+fn quit_after_panic() { tasks.quit(101) }
+
+// As in `Worker.fill_all`, these go one at a time, and the others don't wait for them.
+fn fill_begun(station: Worker) {
+  while agenda.wait_for(() => Agenda.next_begun()) is :ok(stay) {
+    with RepeatLine = repeat_line.new(Set.of([stay.name])) { fill(station, stay) }
+  }
+}
+
+fn fill(station: Worker, stay: Stay) {
+  if not agenda.wait_to_begin(stay.name) { return }
+  _ = station.fill(stay)
+  Agenda.finish(stay.name)
+}

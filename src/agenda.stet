@@ -7,6 +7,7 @@ pub type AgendaState {
   upcoming: Deque<Text> = Deque(),  // the earliest first
   begun: Deque<Text> = Deque(),     // those whose airtime has come, also the earliest first
   in_hand: Set<Text> = Set(),       // the slots that a task is working on
+  left_empty: Set<Text> = Set(),    // those that get one more try if their repeats change
 }
 
 pub shared port Agenda = AgendaState { take_up, next_upcoming, next_begun, begin, finish }
@@ -18,7 +19,8 @@ pub fn AgendaState.new() -> AgendaState { AgendaState {} }
 
 // The slots come earliest first.
 fn AgendaState.take_up(edit self, slots: [Slot], change: Change, now: Moment) {
-  var due = copy change.added
+  var due = change.added.union(@left_empty.intersection(change.with_new_repeats))
+  @left_empty.retain(name => not due.has(name) and not change.removed.has(name))
   while @upcoming.pop_front() is some(name) { due.add(name) }
   while @begun.pop_front() is some(name) { due.add(name) }
 
@@ -38,7 +40,8 @@ fn AgendaState.next_begun(edit self) -> Text? { @begun.pop_back() }
 
 fn AgendaState.begin(edit self, name: Str) -> Bool { @in_hand.add(name) }
 
-fn AgendaState.finish(edit self, name: Str) {
+fn AgendaState.finish(edit self, name: Str, is_left_empty: Bool) {
+  if is_left_empty { @left_empty.add(name) }
   @in_hand.swap_remove(name)
   finished.derive_from_text(name).wake_all()
 }

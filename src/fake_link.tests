@@ -28,11 +28,13 @@ pub data Show {
   delay: Duration = 0s,  // how long its servers take to answer each call
   ignores_range: Bool = false,
   episode: Text = "3",
+  primary: Text = "primary",         // the server's name
+  repeat_files: List<Text>? = none,  // all with its repeat's checksum, in place of its own file
 }
 
 fn Show.audio(self) -> Text { "{@name} {@episode} ".repeat(@size).first_bytes(@size) }
 
-fn Show.repeat(self) -> Text { "r".repeat(@repeat_size) }
+pub fn Show.repeat(self) -> Text { "r".repeat(@repeat_size) }
 
 // With station.command, the cutoff is a minute before this.
 fn Show.airtime(self) -> Text {
@@ -220,12 +222,15 @@ fn send(client: net.Conn, id: Int, server: Str, show: Show, from: Int) {
 }
 
 fn Show.source_json(self) -> Text {
+  files: List<Text> = @repeat_files else [@name]
+  repeats = files.map(file => {
+    json.object().put("file", file).put("sha256", checksum_of(@repeat())).finish()
+  })
+
   json.object()
-    .put("primary", "http://127.0.0.1:{link_port}/primary")
+    .put("primary", "http://127.0.0.1:{link_port}/{@primary}")
     .put("mirror", "http://127.0.0.1:{link_port}/mirror")
-    .raw_list("repeats", [
-      json.object().put("file", @name).put("sha256", checksum_of(@repeat())).finish(),
-    ])
+    .raw_list("repeats", repeats)
     .finish()
 }
 

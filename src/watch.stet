@@ -19,14 +19,14 @@ pub fn follow(station: Worker, slots: [Slot], next_version: fn() -> List<Slot>?)
       Agenda = AgendaState.new() {
     Agenda.take_up(slots, Change { added: order }, Clock.now())
     _ = tasks.all(
-      () => while next_version() is some(version) { take_up(version) },
+      () => while next_version() is some(version) { take_up(station, version) },
       () => fill_upcoming(station),
       () => fill_begun(station),
     )
   }
 }
 
-fn take_up(slots: [Slot]) {
+fn take_up(station: Worker, slots: [Slot]) {
   // None of these waits, so no task sees a part of the change.
   order = Set.of(slots.map(slot => slot.name()))
   change = Roster.take_up(slots)
@@ -36,6 +36,11 @@ fn take_up(slots: [Slot]) {
   Agenda.take_up(slots, change, Clock.now())
 
   Log.line("the schedule changed: {change}")
+  for slot in slots {
+    if change.with_new_episode.has(slot.name()) and station.is_decided(slot) {
+      slot.log("it's already decided")
+    }
+  }
 }
 
 fn fill_upcoming(station: Worker) {
@@ -65,6 +70,6 @@ fn fill_begun(station: Worker) {
 
 fn fill(station: Worker, stay: Stay) {
   if not agenda.wait_to_begin(stay.name) { return }
-  _ = station.fill(stay)
-  Agenda.finish(stay.name)
+  has_audio = station.fill(stay)
+  Agenda.finish(stay.name, not has_audio and Roster.entry(stay) is not none)
 }

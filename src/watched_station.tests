@@ -1,5 +1,5 @@
 // A simulated station on a wide line, whose worker runs with --watch.
-import server/scenarios { HostProcess }
+import server/scenarios { HostProcess, write_file }
 import ./fake_link { Show, save_schedule, set_servers, wide, with_link }
 import ./station { start_worker, wait_until }
 
@@ -17,6 +17,12 @@ pub fn with_watch(listed: [Show], others: [Show] = [], options: Str = "", scene:
     save_schedule(listed)
     scene(start_worker("--watch {options}"))
   })
+}
+
+// Puts one more intact repeat in the library, and lists just that.
+pub fn with_repeat(show: Show, file: Str) -> Show {
+  write_file("library/{file}", show.repeat())
+  Show { ..show, repeat_files: [file] }
 }
 
 pub fn edit_at(since_nine: Duration, shows: [Show]) {

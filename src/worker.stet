@@ -24,11 +24,13 @@ pub fn Worker.check_repeats(self, slots: [Slot]) {
   var survey = @library.survey()
   for slot in slots {
     if not tasks.yield_now() { return }
-
-    // The work on the slot reports any trouble with the spool.
-    is_decided = @spool.ready.is_decided(slot.name()) catch _ { false }
-    if not is_decided and not is_past_cutoff(slot) { _ = survey.warn_if_no_repeat(slot) }
+    if not @is_decided(slot) and not is_past_cutoff(slot) { _ = survey.warn_if_no_repeat(slot) }
   }
+}
+
+// The work on the slot reports any trouble with the spool.
+pub fn Worker.is_decided(self, slot: Slot) -> Bool {
+  @spool.ready.is_decided(slot.name()) catch _ { false }
 }
 
 // Works until every slot has been decided or given up, and returns whether they all have audio.

@@ -1,5 +1,5 @@
 // Edits to slots that stay in a watched schedule.
-import server/scenarios { write_file }
+import server/scenarios { set_disk_fault, wait, write_file }
 import ./fake_link { Link, LinkState, Show, set_servers, unpublished }
 import ./station { has_drafts, wait_until }
 import ./watched_station { changes_logged, edit_at, show_of, tomorrow, with_repeat, with_watch }
@@ -132,5 +132,32 @@ test "an added slot's repeat gets room from the latest download" {
     scenarios.main_host().edit_disk(disk => disk.free_bytes = 0)
     wait_until(21s)
     expect news.has_repeat() and jazz.held() > 1000 and folk.held() == 0
+  })
+}
+
+test "once a change is logged, a hand-over that it forbids has either ended or never happens" {
+  // The slow disk has the edit fall before, in and after each step of the hand-over.
+  edit_time = 4s + 1s * each(0..12)
+  is_repeat = each(true, false)
+  is_removed = each(true, false)
+  news = if is_repeat { show_of("news", 600, 5) } else { show_of("news", 5, 600) }
+  with_watch([news], worker => {
+    edited = if is_repeat { with_repeat(news, "other") } else { Show { ..news, episode: "8" } }
+    wait_until(3s)
+    set_disk_fault(:slow(1500ms), optional: true)
+    edit_at(edit_time, [edited].filter(_ => not is_removed))
+    while changes_logged(worker).is_empty() { wait(20ms) }
+
+    earlier = news.decision()
+    wait_until(50s)
+    if earlier is not none or is_removed {
+      expect news.decision() == earlier
+    } else {
+      expect worker.stdout().ends_with(if is_repeat { " repeat other\n" } else { " primary 8\n" })
+    }
+
+    expect worker.stderr().contains("it's already decided")
+      == (earlier is not none and not is_repeat and not is_removed)
+    expect not has_drafts()
   })
 }

@@ -42,12 +42,23 @@ fn Change.between(earlier: Map<Text, Entry>, later: Map<Text, Entry>) -> Change 
   change
 }
 
-pub type RosterState { version: Int, entries: Map<Text, Entry> }
+pub type RosterState { version: Int, entries: Map<Text, Entry>, handing_over: Set<Text> = Set() }
 
-pub shared port Roster = RosterState { take_up, stay_of, entry, is_outdated, allows }
+pub shared port Roster = RosterState {
+  take_up,
+  stay_of,
+  entry,
+  is_outdated,
+  allows,
+  begin_hand_over,
+  end_hand_over,
+  hand_overs,
+}
 
 // The work on each slot waits on a key derived from this one.
 const changed = tasks.Notify.new()
+
+const handed_over = tasks.Notify.new()
 
 pub fn RosterState.new(slots: [Slot]) -> RosterState {
   RosterState { version: 0, entries: entries_for(slots, 0, Map()) }
@@ -108,4 +119,49 @@ pub fn wait_while_allowed(entry: Entry, way: Way) {
 
 pub fn wait_for_change(entry: Entry, timeout: Duration) {
   _ = changed.derive_from_text(entry.stay.name).wait_until(timeout, () => Roster.is_outdated(entry))
+}
+
+// ## Hand-overs
+//
+// A hand-over can't be canceled, and waits for the disk. So it begins only if the schedule allows
+// it, and a change to its slot isn't logged until it has ended.
+
+fn RosterState.begin_hand_over(edit self, entry: Entry, way: Way) -> Bool {
+  // It's never for a slot that has been removed, or with what an edit has taken away.
+  claim if result {
+    @entries.get(entry.stay.name) is some(now)
+      and @handing_over.has(entry.stay.name)
+      and match way {
+        :download => now.slot.episode == entry.slot.episode
+        :repeat => now.slot.repeats == entry.slot.repeats and now.slot.cutoff == entry.slot.cutoff
+      }
+  }
+
+  claim identical(@entries, old @entries)
+
+  if not @allows(entry, way) { return false }
+  @handing_over.add(entry.stay.name)
+  true
+}
+
+fn RosterState.end_hand_over(edit self, name: Str) {
+  @handing_over.swap_remove(name)
+  handed_over.wake_all()
+}
+
+fn RosterState.hand_overs(self) -> Set<Text> { @handing_over }
+
+// The hand-over has ended when this is dropped.
+pub unique type Permit { name: Text } cleanup Roster.end_hand_over(name)
+
+pub fn permit(entry: Entry, way: Way) -> Permit {
+  if not Roster.begin_hand_over(entry, way) { fail NoAnswer {} }
+  Permit { name: entry.stay.name }
+}
+
+// Returns false if it's canceled first.
+pub fn wait_for_hand_overs(change: Change) -> Bool {
+  affected =
+    Roster.hand_overs().filter(name => change.changed.has(name) or change.removed.has(name))
+  handed_over.wait_until(() => not Roster.hand_overs().has_any(affected))
 }

@@ -35,11 +35,17 @@ fn take_up(station: Worker, slots: [Slot]) {
   Room.reorder(order)
   Agenda.take_up(slots, change, Clock.now())
 
+  // Any other slot that's decided during the wait has its new episode.
+  hand_overs = Roster.hand_overs()
+  too_late = slots.filter(slot => {
+    change.with_new_episode.has(slot.name())
+      and (hand_overs.has(slot.name()) or station.is_decided(slot))
+  })
+
+  if not roster.wait_for_hand_overs(change) { return }
   Log.line("the schedule changed: {change}")
-  for slot in slots {
-    if change.with_new_episode.has(slot.name()) and station.is_decided(slot) {
-      slot.log("it's already decided")
-    }
+  for slot in too_late {
+    if station.is_decided(slot) { slot.log("it's already decided") }
   }
 }
 

@@ -152,6 +152,13 @@ fn Worker.decide(self, entry: Entry, attempt: Attempt) -> Decision {
 
   claim Spool.hand_over.calls.size <= 1
 
+  // The schedule as it now stands has allowed it.
+  claim before Spool.hand_over(_, intact, _, _) {
+    last Roster.begin_hand_over(asked, way) returned true
+      and identical(asked, entry)
+      and (way is :repeat) == (intact.draft.source is :repeat)
+  }
+
   // There's no repeat before the cutoff, and no download after it.
   claim before Library.copy_repeat(_, _, _, _) { last is_past_cutoff(entry.slot) returned true }
   claim before Spool.hand_over(_, intact, _, _) {
@@ -197,6 +204,7 @@ fn Worker.decide(self, entry: Entry, attempt: Attempt) -> Decision {
     fetched = @fetch_until_cutoff(entry, attempt.first_need)
     if take fetched is some(intact) and not is_past_cutoff(slot) {
       prove intact.draft.source is not :repeat  // This keeps the proofs short.
+      _permit = roster.permit(entry, :download)
       return @spool.hand_over(intact, slot.episode, Clock.now())
     }
 
@@ -214,6 +222,7 @@ fn Worker.decide(self, entry: Entry, attempt: Attempt) -> Decision {
     () => roster.wait_while_allowed(entry, :repeat),
   )
 
+  _permit = roster.permit(entry, :repeat)
   @spool.hand_over(intact, repeat.file, Clock.now())
 }
 

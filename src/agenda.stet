@@ -3,14 +3,23 @@ import tasks
 import ./roster { Change, Roster, Stay }
 import ./schedule { Slot }
 
+// Each queue has the earliest slot first.
 pub type AgendaState {
-  upcoming: Deque<Text> = Deque(),  // the earliest first
-  begun: Deque<Text> = Deque(),     // those whose airtime has come, also the earliest first
-  in_hand: Set<Text> = Set(),       // the slots that a task is working on
-  left_empty: Set<Text> = Set(),    // those that get one more try if their repeats change
+  upcoming: Deque<Text> = Deque(),
+  begun: Deque<Text> = Deque(),      // those whose airtime has come
+  unchecked: Deque<Text> = Deque(),  // those that may need a warning about their repeats
+  in_hand: Set<Text> = Set(),        // the slots that a task is working on
+  left_empty: Set<Text> = Set(),     // those that get one more try if their repeats change
 }
 
-pub shared port Agenda = AgendaState { take_up, next_upcoming, next_begun, begin, finish }
+pub shared port Agenda = AgendaState {
+  take_up,
+  next_upcoming,
+  next_begun,
+  next_unchecked,
+  begin,
+  finish,
+}
 
 const has_work = tasks.Notify.new()
 const finished = tasks.Notify.new()
@@ -24,8 +33,12 @@ fn AgendaState.take_up(edit self, slots: [Slot], change: Change, now: Moment) {
   while @upcoming.pop_front() is some(name) { due.add(name) }
   while @begun.pop_front() is some(name) { due.add(name) }
 
+  var to_check = change.added.union(change.with_new_repeats)
+  while @unchecked.pop_front() is some(name) { to_check.add(name) }
+
   for slot in slots {
     name = slot.name()
+    if to_check.has(name) { @unchecked.push_back(name) }
     if not due.has(name) { continue }
     if slot.airtime <= now { @begun.push_back(name) } else { @upcoming.push_back(name) }
   }
@@ -37,6 +50,8 @@ fn AgendaState.next_upcoming(edit self) -> Text? { @upcoming.pop_front() }
 
 // The latest comes first, since it may still be on the air.
 fn AgendaState.next_begun(edit self) -> Text? { @begun.pop_back() }
+
+fn AgendaState.next_unchecked(edit self) -> Text? { @unchecked.pop_front() }
 
 fn AgendaState.begin(edit self, name: Str) -> Bool { @in_hand.add(name) }
 

@@ -1,7 +1,7 @@
 // Edits to slots that stay in a watched schedule.
-import server/scenarios { set_disk_fault, wait, write_file }
+import server/scenarios { HostProcess, kill, set_disk_fault, wait, write_file }
 import ./fake_link { Link, LinkState, Show, set_servers, unpublished }
-import ./station { has_drafts, wait_until }
+import ./station { has_drafts, start_worker, wait_until }
 import ./watched_station { changes_logged, edit_at, show_of, tomorrow, with_repeat, with_watch }
 
 with scenarios, Link = LinkState {}
@@ -160,4 +160,49 @@ test "once a change is logged, a hand-over that it forbids has either ended or n
       == (earlier is not none and not is_repeat and not is_removed)
     expect not has_drafts()
   })
+}
+
+test "slots are warned of at the start, when they're added and when their repeats change" {
+  [news, jazz, folk, soul] = ["news", "jazz", "folk", "soul"].map(name => {
+    Show { ..show_of(name, 5, tomorrow), episode: unpublished }
+  }) else panic("there are four")
+
+  done = show_of("done", 1, tomorrow)
+  with_watch([news, jazz, done], [folk, soul], worker => {
+    wait_until(5s)
+    write_file("library/news", "static")  // It was intact when it was last read.
+    listed = [jazz, folk, done].map(show => Show { ..show, repeat_files: ["news"] }) + [soul, news]
+    edit_at(10s, listed)
+    edit_at(20s, listed.reversed())
+    wait_until(30s)
+    expect warnings(worker) == [jazz, folk].map(show => show.slot())
+
+    kill()
+    restarted = start_worker("--watch")
+    wait(1s)
+    expect warnings(restarted) == [news, folk, jazz].map(show => show.slot())
+  })
+}
+
+test "no edit waits for the check of the library, which drops repeats that are taken away" {
+  news = Show { ..show_of("news", 5, tomorrow), episode: unpublished }
+  with_watch([], [news], worker => {
+    write_file("library/news", "static")
+    set_disk_fault(:stalled("library/news"))
+    edit_at(10s, [news])
+    edit_at(20s, [with_repeat(news, "other")])
+    wait_until(25s)
+    expect changes_logged(worker).size == 2
+
+    set_disk_fault(:ok)
+    wait(5s)
+    expect warnings(worker).is_empty()
+  })
+}
+
+// The slots that have been warned of, in order.
+fn warnings(worker: HostProcess) -> List<Text> {
+  log = worker.stderr()
+  log.lines()
+    .filter_map(line => line.strip_suffix(": none of its repeats is intact").map(name => "{name}"))
 }

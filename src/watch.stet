@@ -22,6 +22,7 @@ pub fn follow(station: Worker, slots: [Slot], next_version: fn() -> List<Slot>?)
       () => while next_version() is some(version) { take_up(station, version) },
       () => fill_upcoming(station),
       () => fill_begun(station),
+      () => check_repeats(station),
     )
   }
 }
@@ -78,4 +79,22 @@ fn fill(station: Worker, stay: Stay) {
   if not agenda.wait_to_begin(stay.name) { return }
   has_audio = station.fill(stay)
   Agenda.finish(stay.name, not has_audio and Roster.entry(stay) is not none)
+}
+
+fn check_repeats(station: Worker) {
+  var survey = station.library.survey(), surveyed_version = 0
+  while agenda.wait_for(() => Agenda.next_unchecked()) is :ok(stay) and tasks.yield_now() {
+    entry = Roster.entry(stay) else continue
+
+    // What was found for an earlier version may be months old.
+    if entry.version > surveyed_version {
+      (survey, surveyed_version) = (station.library.survey(), entry.version)
+    }
+
+    if not station.may_need_repeat(entry.slot) { continue }
+    _ = tasks.cancel_when(
+      () => survey.warn_if_no_repeat(entry.slot),
+      () => roster.wait_while_allowed(entry, :repeat),
+    )
+  }
 }

@@ -24,8 +24,12 @@ pub fn Worker.check_repeats(self, slots: [Slot]) {
   var survey = @library.survey()
   for slot in slots {
     if not tasks.yield_now() { return }
-    if not @is_decided(slot) and not is_past_cutoff(slot) { _ = survey.warn_if_no_repeat(slot) }
+    if @may_need_repeat(slot) { _ = survey.warn_if_no_repeat(slot) }
   }
+}
+
+pub fn Worker.may_need_repeat(self, slot: Slot) -> Bool {
+  not @is_decided(slot) and not is_past_cutoff(slot)
 }
 
 // The work on the slot reports any trouble with the spool.

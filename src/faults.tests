@@ -1,7 +1,9 @@
 // The rules that have to hold through kills, power cuts, a failing disk and a failing network.
 import json
 import tasks
-import server/scenarios { Peers, move_clock, power_loss, run_command, set_peer, wait }
+import server/scenarios {
+  Peers, move_clock, power_loss, read_file, run_command, set_peer, wait, write_file,
+}
 import ./fake_distributor { Distributor, checksum_of }
 import ./station { Airing, airing, command, has_drafts, start_worker, wait_until, with_station }
 
@@ -60,6 +62,27 @@ test "whatever fails, a repeat is whole, and no late download replaces it" {
     for server in ["primary", "mirror"] { Peers.plan(server, "jazz", [:delayed(5s)]) }
     wait_until(58s)
     run_with_faults([jazz], () => move_clock(-1h))
+  })
+}
+
+test "whatever fails, a watched slot gets no episode that a logged change took away" {
+  set_time_limit(120s)
+  with_station([jazz], () => {
+    schedule = read_file("schedule.json") else panic("there's a schedule")
+    Peers.plan("primary", "jazz", [:delayed(each(900ms, 2s))])
+    simulate(() => {
+      worker = start_worker("--watch")
+      wait(500ms)
+      write_file("schedule.json", schedule.replace(`"episode":"3"`, `"episode":"4"`))
+      is_logged = scenarios.becomes_true(2s, () => worker.stderr().contains("schedule changed"))
+      earlier = jazz.on_air()
+      wait(3s)
+      if jazz.on_air() is some(audio) and audio != jazz.episode(4) {
+        expect audio == jazz.episode(3) and (earlier == audio or not is_logged)
+      }
+
+      scenarios.kill()
+    })
   })
 }
 

@@ -6,6 +6,10 @@ import ./spool { Decision, Ready }
 // Prints a line for each slot. Returns false if one is damaged, or is waiting with no intact
 // repeat.
 pub fn report(slots: [Slot], ready: Ready, repeats: Library) -> Bool {
+  // No slot is passed over, and none's trouble is forgotten.
+  claim report_slot.calls.size == slots.size
+  claim result == not (report_slot returned false)
+
   var survey = repeats.survey(), is_well = true
   for slot in slots {
     if not report_slot(slot, ready, edit survey) { is_well = false }

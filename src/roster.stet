@@ -61,11 +61,15 @@ const changed = tasks.Notify.new()
 const handed_over = tasks.Notify.new()
 
 pub fn RosterState.new(slots: [Slot]) -> RosterState {
+  claim are_just(result.entries, slots)
+
   RosterState { version: 0, entries: entries_for(slots, 0, Map()) }
 }
 
 // Replaces the whole schedule in one step.
 fn RosterState.take_up(edit self, slots: [Slot]) -> Change {
+  claim are_just(@entries, slots)
+
   @version += 1
   entries = entries_for(slots, @version, @entries)
   earlier = replace(edit @entries, entries)
@@ -77,9 +81,23 @@ fn RosterState.take_up(edit self, slots: [Slot]) -> Change {
 }
 
 fn entries_for(slots: [Slot], version: Int, earlier: Map<Text, Entry>) -> Map<Text, Entry> {
+  claim are_just(result, slots)
+
   var entries = Map<Text, Entry>()
-  for slot in slots { entries[slot.name()] = entry_for(slot, version, earlier) }
+  for at, slot in slots {
+    invariant are_just(entries, slots[..at])
+
+    entries[slot.name()] = entry_for(slot, version, earlier)
+  }
+
   entries
+}
+
+// Whether each slot has an entry under its name, and nothing is left of any other schedule.
+spec fn are_just(entries: Map<Text, Entry>, slots: [Slot]) -> Bool {
+  (every slot in slots { entries.has(slot.name()) }) and every name, entry in entries {
+    name == entry.slot.name() and any slot in slots { identical(slot, entry.slot) }
+  }
 }
 
 fn entry_for(slot: Slot, version: Int, earlier: Map<Text, Entry>) -> Entry {
@@ -106,6 +124,14 @@ pub type Way = download | repeat
 
 // Whether the slot may still be filled in this way as the entry says.
 fn RosterState.allows(self, entry: Entry, way: Way) -> Bool {
+  // Work on a slot that's left alone is never called off, nor is a download for new repeats.
+  claim if @entries.get(entry.stay.name) is some(now) and now.stay == entry.stay {
+    (if identical(now.slot, entry.slot) { result })
+      and if identical(Slot { ..now.slot, repeats: entry.slot.repeats }, entry.slot) {
+        result or way is :repeat
+      }
+  }
+
   now = @entries.get(entry.stay.name) else return false
   now.stay == entry.stay and match way {
     :download => now.slot.has_same_download(entry.slot)

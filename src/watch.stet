@@ -28,6 +28,13 @@ pub fn follow(station: Worker, slots: [Slot], next_version: fn() -> List<Slot>?)
 }
 
 fn take_up(station: Worker, slots: [Slot]) {
+  // Nothing is logged until the change is in force, and the hand-overs from before it have ended.
+  claim before Log.line(_) {
+    last Roster.take_up(given) returned made
+      and identical(given, slots)
+      and any roster.wait_for_hand_overs(awaited) returned true { identical(awaited, made) }
+  }
+
   // None of these waits, so no task sees a part of the change.
   order = Set.of(slots.map(slot => slot.name()))
   change = Roster.take_up(slots)

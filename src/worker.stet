@@ -10,7 +10,7 @@ import ./pacing
 import ./repeat_line { RepeatLine, Ticket }
 import ./room { Room, RoomState }
 import ./roster { Entry, Roster, RosterState, Stay }
-import ./schedule { Slot }
+import ./schedule { Repeat, Slot }
 import ./spool { Decision, Intact, Spool }
 import ./turns { Turns }
 
@@ -218,14 +218,7 @@ fn Worker.decide(self, entry: Entry, attempt: Attempt) -> Decision {
   }
 
   @discard_drafts(slot)  // The repeat may need the room.
-  (repeat, intact) = tasks.cancel_when(
-    () => {
-      if not attempt.ticket.wait_for_turn() { fail NoAnswer {} }
-      @library.copy_repeat(slot, @spool.draft(name, :repeat), attempt.request)
-    },
-    () => roster.wait_while_allowed(entry, :repeat),
-  )
-
+  (repeat, intact) = @copy_repeat(entry, attempt)
   _permit = roster.permit(entry, :repeat)
   @spool.hand_over(intact, repeat.file, Clock.now())
 }
@@ -248,6 +241,25 @@ fn Worker.fetch_until_cutoff(self, entry: Entry, first_need: Need) -> Intact? {
         () => clock.sleep_until(slot.cutoff, clock_check_interval),
       )
     },
+  )
+}
+
+// It also fails if an edit takes the repeats away.
+fn Worker.copy_repeat(self, entry: Entry, attempt: Attempt) -> (Repeat, Intact) {
+  claim if succeeds {
+    entry.slot.repeats.has(result.0)
+      and result.1.draft == @spool.draft(entry.slot.name(), :repeat)
+      and result.1.draft.source is :repeat
+      and result.1.sha256 == result.0.sha256
+      and Library.copy_repeat returned _
+  }
+
+  tasks.cancel_when(
+    () => {
+      if not attempt.ticket.wait_for_turn() { fail NoAnswer {} }
+      @library.copy_repeat(entry.slot, @spool.draft(entry.slot.name(), :repeat), attempt.request)
+    },
+    () => roster.wait_while_allowed(entry, :repeat),
   )
 }
 

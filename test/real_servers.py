@@ -17,6 +17,8 @@ import time
 
 MEGABYTE = 1 << 20
 REPEAT = b"an older episode"
+SCHEDULE = pathlib.Path("schedule.json")
+COMMAND = [os.environ["PROGRAM"], SCHEDULE, "--library", "library", "--spool", "spool"]
 
 audio = {}  # by show
 faults = {}  # "cut" or "hang", by server and show. Each strikes once, halfway through the audio.
@@ -91,21 +93,30 @@ def publish(show, size):
     audio[show] = (body, sha256(body))
 
 
-def start_worker(seconds_to_cutoff, *options, repeat="old.mp3"):
-    """Starts the worker on a new spool, with one slot for each of these shows."""
-    shutil.rmtree("spool", ignore_errors=True)
-    requests.clear()
-    now = datetime.datetime.now(datetime.timezone.utc)
+def schedule_of(seconds_to_cutoff, now, repeat="old.mp3"):
+    """Returns a schedule with one slot for each of these shows."""
     show = {**addresses, "repeats": [{"file": repeat, "sha256": sha256(REPEAT)}]}
     slots = [
         {"show": name, "episode": "1", "airtime": (now + datetime.timedelta(minutes=10, seconds=seconds)).isoformat()}
         for name, seconds in seconds_to_cutoff.items()
     ]
-    schedule = {"shows": {name: show for name in seconds_to_cutoff}, "slots": slots}
-    pathlib.Path("schedule.json").write_text(json.dumps(schedule))
-    command = [os.environ["PROGRAM"], "schedule.json", "--library", "library", "--spool", "spool", *options]
-    workers.append(subprocess.Popen(command, stdout=subprocess.DEVNULL))
+    return json.dumps({"shows": {name: show for name in seconds_to_cutoff}, "slots": slots})
+
+
+def start_worker(seconds_to_cutoff, *options, repeat="old.mp3", log=None):
+    """Starts the worker on a new spool."""
+    shutil.rmtree("spool", ignore_errors=True)
+    requests.clear()
+    SCHEDULE.write_text(schedule_of(seconds_to_cutoff, datetime.datetime.now(datetime.timezone.utc), repeat))
+    workers.append(subprocess.Popen([*COMMAND, *options], stdout=subprocess.DEVNULL, stderr=log))
     return workers[-1]
+
+
+def wait_until(is_done):
+    deadline = time.monotonic() + 50
+    while not is_done():
+        assert time.monotonic() < deadline
+        time.sleep(0.05)
 
 
 def sources():
@@ -159,11 +170,8 @@ def test_stop():
     faults["primary", "halfway"] = "hang"
     worker = start_worker({"done": 500, "halfway": 600}, "--stall", "1m")
 
-    deadline = time.monotonic() + 50
     spool = pathlib.Path("spool")
-    while not (any(spool.glob("ready/*_done")) and ("primary", "halfway", 0) in requests):
-        assert time.monotonic() < deadline
-        time.sleep(0.05)
+    wait_until(lambda: any(spool.glob("ready/*_done")) and ("primary", "halfway", 0) in requests)
 
     worker.terminate()
     assert worker.wait(30) == -signal.SIGTERM
@@ -180,6 +188,47 @@ def test_long_schedule():
 
     assert start_worker(shows, "--stall", "1m").wait(240) == 0
     assert sources() == expected
+
+
+def test_check_without_spool():
+    shutil.rmtree("spool")
+    SCHEDULE.write_text(schedule_of({"absent": 0}, datetime.datetime.now(datetime.timezone.utc)))
+    assert subprocess.check_output([*COMMAND, "--check"], text=True).endswith("_absent waiting 1\n")
+    assert not os.path.exists("spool")
+
+
+def test_watch():
+    """A thousand unpublished slots move on by ten with each way of saving the file."""
+    log = pathlib.Path("watch.log")
+    with log.open("w") as output:
+        worker = start_worker({}, "--watch", log=output)
+    wait_until(lambda: os.path.exists("spool"))
+
+    publish("added", MEGABYTE)
+    now = datetime.datetime.now(datetime.timezone.utc)
+    for version, way in enumerate(["rename", "rewrite", "recreate", "rename", "rewrite"]):
+        shows = {f"absent-{n}": 30 * 86_400 + n for n in range(10 * version, 10 * version + 1000)}
+        text = schedule_of({**shows, "absent": 5, "added": 600}, now)
+        if way == "recreate":
+            SCHEDULE.unlink()
+            wait_until(lambda: "no such file" in log.read_text())
+        if way == "rename":
+            pathlib.Path("edited.json").write_text(text)
+            os.rename("edited.json", SCHEDULE)
+        else:
+            SCHEDULE.write_text(text)
+        wait_until(lambda: log.read_text().count("the schedule changed") == version + 1)
+
+    assert log.read_text().count("10 added, 10 removed, 0 changed") == 4
+    wait_until(lambda: len(os.listdir("spool/ready")) == 2)
+    [decision] = pathlib.Path("spool/ready").glob("*_absent/decision.json")
+    assert decision.stat().st_mtime - now.timestamp() < 5 + 2
+
+    states = [line.split()[1] for line in subprocess.check_output([*COMMAND, "--check"], text=True).splitlines()]
+    assert states == ["repeat", "primary"] + ["waiting"] * 1000
+    worker.terminate()
+    assert worker.wait(30) == -signal.SIGTERM
+    assert sources() == {"absent": "repeat", "added": "primary"}
 
 
 def test_impostors():
@@ -210,7 +259,7 @@ pathlib.Path("library/old.mp3").write_bytes(REPEAT)
 for_both = [test_full_size_show, test_broken_transfers, test_stop, test_long_schedule]
 try:
     addresses = {"primary": serve("primary", port), "mirror": serve("mirror", port + 1)}
-    run("http", for_both + [test_long_check])
+    run("http", for_both + [test_long_check, test_check_without_spool, test_watch])
 
     if not shutil.which("openssl"):
         pathlib.Path(os.environ["SKIP_FILE"]).write_text("https needs openssl, to make certificates")

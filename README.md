@@ -56,6 +56,45 @@ The worker exits with 0 once every slot has audio, 1 if some slot couldn't be gi
 can't start. SIGTERM, SIGINT or SIGHUP cancels the transfers and removes their partial files, and
 the worker then ends by that signal. Run it again to carry on, or to take up a changed schedule.
 
+## Following the schedule
+With `--watch`, the worker runs until a signal stops it. It reads the schedule every second, whether
+the file is rewritten or replaced, and logs each new version that it accepts:
+
+    the schedule changed: 1 added, 0 removed, 2 changed
+
+- **An added slot** takes its turn by urgency, and gets a repeat at once if its cutoff has passed.
+  Ties follow the newest schedule's order.
+- **A removed slot's** calls end, and its unfinished files go. Any folder in ready/ stays, and stands
+  if the slot comes back. A changed airtime is one slot removed and another added.
+- **A changed episode or address** starts an undecided slot's download afresh. A decided slot keeps
+  what it has, and if its episode was changed, logs `it's already decided`.
+- **Changed repeats** apply to undecided slots, whose downloads go on. A slot that was left empty at
+  its airtime gets one more try.
+- **Other slots** carry on, unless they have to give way to a more urgent one.
+
+A slot's line is printed once, and again if it leaves the schedule and comes back. The start's
+warnings about repeats are also given for added slots, and for those whose repeats changed.
+
+If the file has a mistake, is half written or can't be read, the worker logs why once, with
+`keeping the last schedule`, and carries on. At the start, that's still exit 2.
+
+Once a change is logged, slots are decided only by that schedule. So if an edited slot is already
+being moved into ready/, that line waits for the disk to finish.
+
+## Checking a schedule
+`--check` takes the same arguments, but not `--watch`. It calls no server and changes nothing, so it
+works beside a running worker, or with no spool yet. It prints a line for each slot, earliest first:
+
+    $ out/show-fetcher edited.json --library library --spool spool --check
+    2030-03-02T010000Z_jazz-hour primary 204
+    2030-03-09T010000Z_jazz-hour damaged 205
+    2030-03-16T010000Z_jazz-hour waiting 206
+
+A slot is `waiting` if it has no folder in ready/, even after its cutoff. It's `damaged` if the
+worker couldn't fill it because of its folder, and the reason is logged. Each waiting slot's repeats
+are checked as they are at the start. The exit code is 1 if a slot is damaged or is waiting with no
+intact repeat, 2 if the schedule has a mistake, and otherwise 0.
+
 ## Shows that aren't arriving
 A show lends its place to the next one if its tries have failed, if it's silent for a whole window,
 or if it would miss its cutoff even with later shows paused. It goes on trying until its cutoff, and
@@ -64,8 +103,8 @@ takes the place back if it recovers. Asking for a manifest interrupts no other s
 **The bound.** For each place, three more shows may be asking for a manifest, and three more may be
 trying for audio. So at most **7 × `--max-shows` shows have calls open,** which is 21 by default,
 with two calls each. The most urgent get those turns, and the rest wait. A show whose tries have all
-gone well needs only a place. One that has lent its own can be kept waiting if 3 × `--max-shows` or
-more earlier shows are silent, hopeless or unpublished.
+gone well needs only a place. One that has lent its own, or that an edit has added or changed, can
+be kept waiting if 3 × `--max-shows` or more earlier shows are silent, hopeless or unpublished.
 
 It takes time to find such shows out. Allow a window for each silent one, two for each that crawls,
 and for an unpublished one, the time that its servers take to say so. On a thin line, a hopeless
@@ -144,9 +183,19 @@ trust a private authority, set `SSL_CERT_FILE` to a PEM file of roots.
   and that the *first* intact repeat is chosen, are only tested.
 - A repeat is copied only after the clock has shown that the cutoff has come. A download is handed
   over only if the last look at the clock was before the cutoff.
-- No slot is passed over. One counts as filled only if it was handed over in this run, or its
-  earlier decision was found and synced, beside an audio file that isn't empty. That the work ends
-  on time, the printed line and the exit code are only tested.
+- Without `--watch`, no slot is passed over. One counts as filled only if it was handed over in this
+  run, or its earlier decision was found and synced, beside an audio file that isn't empty. That the
+  work ends on time, the printed line and the exit code are only tested. So is that `--watch` starts
+  the work on every slot.
+- Taking up a version leaves the worker's list with just that version's slots. A hand-over begins
+  only if the slot is on that list, with the same episode for a download, or the same repeats and
+  cutoff for a repeat. The list never forbids work on a slot that's unchanged, nor a download
+  because its repeats changed. A change is logged only after it's taken up and the worker has waited
+  for hand-overs. That the wait covers the right ones, and reading the versions, are only tested.
+- When the order changes, each slot that stays keeps what it had asked of the line, and a wake is
+  sent to each that gains or loses a turn to call its servers. That it's the new schedule's order
+  is only tested.
+- `--check` uses no network and only reads files. What it prints is only tested.
 - There are three kinds of turn: a place, a try for audio without one, and a call for a manifest. A
   later slot never has one while an earlier slot waits for the same kind, nor tries for audio while
   an earlier one waits for a place. It has no turn beside an earlier one that has a place and is
@@ -171,7 +220,7 @@ trust a private authority, set `SSL_CERT_FILE` to a PEM file of roots.
 ## What's checked as it runs
 The schedule's names, checksums and airtimes, each manifest and the options are checked as they're
 read. The system refuses a second decision for a slot, and the spool's lock a second worker. Nothing
-proves that the worker never panics.
+proves that the worker never panics. A panic ends it with 101, even with `--watch`.
 
 ## What's only tested
 The rest is tested by running the real program against fake servers on a simulated clock and disk:
@@ -180,11 +229,15 @@ certificates; stopping; the warnings at the start; that a healthy show gets past
 and unpublished ones; that the most urgent repeat has the disk first, and gets the room that it
 needs; and that decisions and audio survive kills, power cuts and a failing disk.
 
+So is what `--watch` does with each kind of edit and with a bad file, including drawn series of
+edits, and edits during a hand-over. That memory stays level as slots come and go was measured by
+hand.
+
 So is the limit on a thin line, with drawn schedules. Some of those have more shows than
 places, and a stop, a kill or a power cut while shows are paused. Others show that a show that can't
 be saved soon lets the rest go on, where only its servers or only the line is slow.
 
 test/real_servers.py adds real sockets, a 300 MB show and a schedule of 1,000 slots, over both http
-and https. It makes its own certificates with `openssl`, so no test uses the system's roots.
-slow/thin_line.py, which is run by hand, has a thin line and dead servers in real time. A full disk
-is only simulated.
+and https, and edits to a watched schedule of that size. It makes its own certificates with
+`openssl`, so no test uses the system's roots. slow/thin_line.py, which is run by hand, has a thin
+line and dead servers in real time. A full disk is only simulated.

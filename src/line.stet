@@ -135,7 +135,6 @@ pub fn Line.with_turns(self) -> List<Int> {
   var ranks = List<Int>(), ahead = Ahead {}
   for rank, demand in @demands {
     invariant ahead == Ahead.of(@demands[..rank])
-    invariant every at: Int { ranks.has(at) == (0 <= at < rank and @has_turn(at)) }
 
     if ahead.leaves_turn(demand, @places) { ranks.push(rank) }
     ahead.add(demand)

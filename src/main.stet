@@ -104,6 +104,13 @@ fn run(options: Options) -> Bool {
 
 // Works until it's canceled, and fails only if the work can't begin.
 fn run_watch(options: Options) {
+  // As in `run`, and each later version has that cutoff too.
+  claim before watch.follow(_, given, _) {
+    any Schedule.slots_by_airtime(_, _) returned listed { identical(listed, given) }
+  }
+
+  claim before Schedule.slots_by_airtime(_, lead) { lead == options.cutoff }
+
   var file = schedule_file.open(options.schedule.path())
   slots = read_slots(options.cutoff)
   station = open_station(options)

@@ -111,6 +111,8 @@ fn RosterState.stay_of(self, name: Str) -> Stay { @entries[name].stay }
 
 // Returns none once the stay is over.
 fn RosterState.entry(self, stay: Stay) -> Entry? {
+  claim if result is not none { identical(result, @entries.get(stay.name)) }
+
   entry = try @entries.get(stay.name)
   if entry.stay == stay { entry } else { none }
 }

@@ -9,7 +9,7 @@ import ./schedule { Slot }
 
 const look_interval = 1s
 
-pub type ScheduleFile { path: Path, seen: Contents, is_refused: Bool = false }
+pub type ScheduleFile { path: Path, seen: Contents?, is_refused: Bool = false }
 
 type Contents = bytes(List<u8>) | unreadable(reason: LogLine)
 type Verdict = accepted(List<Slot>) | refused(reason: LogLine)
@@ -43,10 +43,11 @@ pub fn ScheduleFile.next_version<E: Shown>(
       :unreadable(reason) => :refused(reason)
     }
 
-    // `read_slots` reads the file for itself, and may have met yet another version.
-    if look(@path) != contents { continue }
-
-    is_new = replace(edit @seen, contents) != contents
+    // `read_slots` reads the file for itself, and may have met yet another version. Good slots are
+    // still taken, or a run of quick edits would keep them all out.
+    is_settled = (try look(@path)) == contents
+    is_new = is_settled and contents != @seen
+    @seen = if is_settled { contents } else { none }
     @is_refused = verdict is :refused(_)
     match take verdict {
       :accepted(slots) => return slots

@@ -89,8 +89,9 @@
   that can't be filled.
 - A second worker on the same spool exits with 2. If standard output is closed, the work goes on.
 - With `--watch`, the schedule is read once a second, so it has to be a regular file, and a version
-  that lasts less than that may be missed. Other bytes are a new version even if no slot differs. A
-  file that can't be read is logged again only if the reason changes. SIGHUP still stops the worker.
+  that lasts less than that may be missed. One that's saved during a read may be logged twice. Other
+  bytes are a new version even if no slot differs. A file that can't be read is logged again only if
+  the reason changes. SIGHUP still stops the worker.
 - A change is logged once any hand-over that it would have forbidden, but that had begun, has ended.
 - A slot that's added or changed asks for its manifest without a place, as a retry does.
 - A slot that's waiting to be tried again is tried at once when it changes.

@@ -81,6 +81,10 @@ If the file has a mistake, is half written or can't be read, the worker logs why
 Once a change is logged, slots are decided only by that schedule. So if an edited slot is already
 being moved into ready/, that line waits for the disk to finish.
 
+Slots that have left the schedule are forgotten, but Stet's runtime remembers every different
+*address* that it has read, at about half a kilobyte each, and each makes the next new one slower to
+read. If your addresses change in their thousands, restart the worker now and then.
+
 ## Checking a schedule
 `--check` takes the same arguments, but not `--watch`. It calls no server and changes nothing, so it
 works beside a running worker, or with no spool yet. It prints a line for each slot, earliest first:

@@ -1,10 +1,10 @@
 # Notes
 
 ## Open questions
-1. **Is the last good schedule a new version when it's put back after a bad one?** It's taken as one,
-   and logs "0 added, 0 removed, 0 changed", so that the log shows that the trouble is over.
-2. **Is an airtime that moves within its second a changed airtime?** It isn't taken as one, since the
-   slot's name and folder stay the same. A download that's under way then keeps its old cutoff.
+1. **Should `--keep` clear a due folder whose slot is still in the schedule?** It doesn't. That folder
+   is the record of the decision, so the slot would then get a repeat in place of what it had, which
+   rule 1 forbids. The folder goes once the slot has left the schedule, so a schedule that's only
+   ever added to frees no room.
 
 ## Rules that must always hold
 1. Once a slot has its show or its repeat, nothing replaces it: not a late download, a restart or a
@@ -31,6 +31,8 @@
     for a more urgent slot's sake.
 16. Slots that have left the schedule don't pile up in memory.
 17. `--check` calls no server, and creates and changes nothing.
+18. No folder is cleared before it's due, and clearing removes nothing outside the folders that are.
+19. Clearing never makes a repeat late.
 
 ## Other rules
 - The cutoff stays firm even if no repeat is intact. The worker logs that and tries the repeats
@@ -46,7 +48,8 @@
 - The manifest of the server that sent an episode says what's intact, so audio that was already bad
   when its manifest was made isn't caught. No sign-in is sent to distributors.
 - A slot is its show and its airtime, to the second. Changing its episode or the cutoff doesn't
-  reopen a decision, but changing its airtime makes a new slot.
+  reopen a decision, but changing its airtime makes a new slot. An airtime that moves within its
+  second is the same slot, and a download that's under way then keeps its old cutoff.
 - Names of shows and episodes are lower-case letters, digits and hyphens. A show's has at most 236,
   even if it has no slot. Each show needs at least one repeat, and a repeat's file is directly in
   the library, so it can't be `.` or `..`. Any mistake in the schedule, such as an unknown field or
@@ -84,14 +87,16 @@
   first that's intact, and is dropped once every slot is decided. It also says if a file can't be
   read, or if none is in the library. An empty file doesn't count, and a link out of the library
   can't be read.
-- A slot's folder in ready/ is never changed, and its checksum isn't taken again. If its audio is
-  missing, empty or not a file, or its decision.json can't be read, the slot is reported as one
-  that can't be filled.
+- A slot's folder in ready/ is never changed until it's cleared, and its checksum isn't taken again.
+  If its audio is missing, empty or not a file, or its decision.json can't be read, the slot is
+  reported as one that can't be filled.
 - A second worker on the same spool exits with 2. If standard output is closed, the work goes on.
 - With `--watch`, the schedule is read once a second, so it has to be a regular file, and a version
   that lasts less than that may be missed. One that's saved during a read may be logged twice. Other
   bytes are a new version even if no slot differs. A file that can't be read is logged again only if
   the reason changes. SIGHUP still stops the worker.
+- The last good schedule is a new version when it's put back after a bad one, and logs "0 added,
+  0 removed, 0 changed".
 - A change is logged once any hand-over that it would have forbidden, but that had begun, has ended.
 - A slot that's added or changed asks for its manifest without a place, as a retry does.
 - A slot that's waiting to be tried again is tried at once when it changes.
@@ -100,3 +105,10 @@
 - The library's files are read afresh for the warnings about each version of the schedule.
 - `--check` gives all of the start's warnings about repeats, even for a slot that's past its cutoff.
   A `waiting` or `damaged` line has the schedule's episode.
+- `--keep` clears one folder at a time, the oldest first. Without `--watch`, it looks only at the
+  start. With it, it looks again 10 seconds after each round.
+- A stop waits up to 5 seconds for the folder that's being cleared. A folder that can't be removed,
+  or that a crash interrupts, may have lost some of its files. A power cut may bring one back.
+- A cleared slot is forgotten. If it's listed again, even while its folder is going, it gets a repeat
+  like any aired slot with no decision.
+- If ready/ can't be listed for clearing, that's logged once in a run, and the exit code is the same.

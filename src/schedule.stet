@@ -35,8 +35,11 @@ fn is_file_name(text: Str) -> Bool {
 type Repeats = List<Repeat> where not it.is_empty(), "must list at least one repeat"
 
 // A folder's name can have 255 bytes, and a slot's airtime takes 19 of them.
+const longest_show = 236
+
 type Shows = Map<Text, Show>
-  where it.all((name, _) => name.char_count() <= 236), "can't have a name of over 236 characters"
+  where it.all((name, _) => name.char_count() <= longest_show),
+    "can't have a name of over 236 characters"
 
 // The schedule as the operator wrote it.
 pub type Schedule { shows: Shows, slots: List<Airing> }
@@ -74,6 +77,28 @@ spec fn name_of(airtime: Airtime, show: [u8]) -> [u8] {
 spec fn spelled(date: time.Date, clock: time.TimeOfDay, show: [u8]) -> [u8] {
   digits = zero_padded(clock.hour, 2) + zero_padded(clock.minute, 2) + zero_padded(clock.second, 2)
   time.date_text(date) + "T" + digits + "Z_" + show
+}
+
+// Reads the airtime back from a slot's name. Returns none if no slot could have that name.
+pub fn airtime_in(name: Str) -> Moment? {
+  bytes = name.bytes
+  if bytes.size < 19 or bytes[10] != 'T' or bytes[17] != 'Z' or bytes[18] != '_' { return none }
+
+  show = name[19..]
+  if not is_name(show) or show.size > longest_show { return none }
+
+  date = try time.Date.parse(bytes[..10])
+  (hour, minute, second) =
+    (try number_at(bytes, 11), try number_at(bytes, 13), try number_at(bytes, 15))
+  date.at(try time.TimeOfDay.of(hour, minute, second))
+}
+
+// Reads two digits.
+fn number_at(text: [u8], at: Size) -> Int? {
+  require at + 1 < text.size
+
+  if not text[at].is_digit() or not text[at + 1].is_digit() { return none }
+  Int(text[at] - '0') * 10 + Int(text[at + 1] - '0')
 }
 
 // Two slots have the same name just if they're the same show in the same second, even if they come

@@ -9,6 +9,7 @@ import settings
 import sockets
 import tasks
 import ./check
+import ./clearing { Keep }
 import ./library { Library }
 import ./line { Places }
 import ./schedule { Schedule, Slot }
@@ -37,6 +38,7 @@ claim never uses files except [
   spool.open,
   spool.Spool.decision,
   spool.Spool.hand_over,
+  spool.Spool.clear,
   spool.Spool.discard_drafts,
   spool.Spool.discard_all_drafts,
   spool.Draft.open,
@@ -53,6 +55,7 @@ data Options {
   cutoff: CutoffLead = 10m,  // how long before airtime a missing show gets a repeat
   max_shows: Places = 3,     // how many shows to download at once
   stall: StallWindow = 10s,  // how long to watch the primary before calling it stalled
+  keep: Keep?,               // clear away slots' folders this long after their airtime
   watch: Bool,               // keep running, and follow the schedule as it changes
   check: Bool,               // only say where each slot stands, and change nothing
 } where not (watch and check), "--watch and --check can't be given together"
@@ -89,6 +92,15 @@ fn run(options: Options) -> Bool {
 
   slots = read_slots(options.cutoff)
   station = open_station(options)
+  (is_complete, _) = tasks.all(
+    () => fill_and_tidy(station, slots),
+    () => if options.keep is some(keep) { clearing.clear_once(station.spool, keep, slots) },
+  )
+
+  is_complete
+}
+
+fn fill_and_tidy(station: Worker, slots: [Slot]) -> Bool {
   is_complete = tasks.cancel_when(
     // Failed calls are logged where the slot is known.
     () => with Http = client.new_pool(quiet: true) { station.fill_all(slots) },

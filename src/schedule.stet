@@ -127,7 +127,9 @@ pub fn Slot.has_same_fallback(self, other: Slot) -> Bool {
   @repeats == other.repeats and @cutoff == other.cutoff
 }
 
-pub fn Slot.log(self, message: LogLine) { Log.line("{system.unquoted_line(@name())}: {message}") }
+pub fn Slot.log(self, message: LogLine) { log(@name(), message) }
+
+pub fn log(slot: Str, message: LogLine) { Log.line("{system.unquoted_line(slot)}: {message}") }
 
 pub type Mistake = unknown_show(Text) | bad_address(show: Text) | listed_twice(slot: Text)
 

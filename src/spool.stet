@@ -6,6 +6,7 @@
 //
 // A slot is decided by renaming a draft's folder into ready/. So the decision and its audio appear
 // together or not at all, and the system refuses a second decision because the name is taken.
+import file_details
 import io
 import json { Json }
 import ./checksum { Checksum }
@@ -126,6 +127,23 @@ pub fn Spool.hand_over(self, take intact: Intact, title: Str, now: Moment) -> De
   })
 
   decision
+}
+
+// ## Clearing
+
+// Everything in ready/, whoever put it there, sorted by name.
+pub fn Ready.names(self) -> List<Text> { io.list_names(@folder) }
+
+// A link to a folder doesn't count.
+pub fn Ready.has_folder(self, slot: Str) -> Bool {
+  file_details.metadata(@folder_of(slot), follow: false)?.kind == :folder
+}
+
+// Removes the slot's folder with all that's in it, and follows no link. Syncs would hold up the
+// repeats', and a folder that a power cut brings back is just cleared again.
+pub fn Spool.clear(self, slot: Str) {
+  // With the slash, it fails if a file or a link has taken the folder's place.
+  io.remove_tree("{@ready.folder_of(slot)}/", durable: false)
 }
 
 // ## Drafts

@@ -10,6 +10,7 @@ pub type AgendaState {
   unchecked: Deque<Text> = Deque(),  // those that may need a warning about their repeats
   in_hand: Set<Text> = Set(),        // the slots that a task is working on
   left_empty: Set<Text> = Set(),     // those that get one more try if their repeats change
+  clearing: Text? = none,            // the one in hand whose folder is being cleared
 }
 
 pub shared port Agenda = AgendaState {
@@ -19,6 +20,8 @@ pub shared port Agenda = AgendaState {
   next_unchecked,
   begin,
   finish,
+  begin_clearing,
+  finish_clearing,
 }
 
 const has_work = tasks.Notify.new()
@@ -48,8 +51,16 @@ fn AgendaState.take_up(edit self, slots: [Slot], change: Change, now: Moment) {
 
 fn AgendaState.next_upcoming(edit self) -> Text? { @upcoming.pop_front() }
 
-// The latest comes first, since it may still be on the air.
-fn AgendaState.next_begun(edit self) -> Text? { @begun.pop_back() }
+// The latest comes first, since it may still be on the air. One that has come back while its folder
+// is being cleared has to wait for that, and mustn't hold up the rest.
+fn AgendaState.next_begun(edit self) -> Text? {
+  latest = try @begun.pop_back()
+  if latest != @clearing { return latest }
+
+  next = @begun.pop_back()
+  @begun.push_back(latest)
+  next
+}
 
 fn AgendaState.next_unchecked(edit self) -> Text? { @unchecked.pop_front() }
 
@@ -59,6 +70,19 @@ fn AgendaState.finish(edit self, name: Str, is_left_empty: Bool) {
   if is_left_empty { @left_empty.add(name) }
   @in_hand.swap_remove(name)
   finished.derive_from_text(name).wake_all()
+}
+
+// Keeps work on the slot from meeting half of a folder. Returns false if some is still going on.
+fn AgendaState.begin_clearing(edit self, name: Str) -> Bool {
+  if not @begin(name) { return false }
+  @clearing = name
+  true
+}
+
+fn AgendaState.finish_clearing(edit self, name: Str) {
+  @clearing = none
+  @finish(name, is_left_empty: false)
+  has_work.wake_all()
 }
 
 // Waits until `next` names a slot.

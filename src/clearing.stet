@@ -5,11 +5,15 @@
 import cores
 import io
 import tasks
+import ./agenda { Agenda }
+import ./roster { Roster }
 import ./schedule { Slot }
 import ./spool { Spool }
 
 // How long after its airtime a folder is kept. 2m is too easily typed for two months.
 pub type Keep = Duration where it >= 1h, "must be at least 1h"
+
+const round_interval = 10s
 
 fn is_due(name: Str, keep: Keep, now: Moment) -> Bool {
   schedule.airtime_in(name) is some(airtime) and now - airtime > keep
@@ -18,22 +22,53 @@ fn is_due(name: Str, keep: Keep, now: Moment) -> Bool {
 // Clears the folders that are due now, other than these slots'.
 pub fn clear_once(spool: Spool, keep: Keep, slots: [Slot]) {
   listed = Set.of(slots.map(slot => slot.name()))
-  sweeper = Sweeper { spool, keep }
+  var sweeper = Sweeper { spool, keep }
   for name in sweeper.find_due() {
     if not tasks.yield_now() { return }
     if listed.has(name) { sweeper.spare(name) } else { sweeper.clear(name) }
   }
 }
 
+// Clears folders as they come due or leave the schedule, until it's canceled.
+pub fn keep_clearing(spool: Spool, keep: Keep) {
+  var sweeper = Sweeper { spool, keep }
+  loop {
+    for name in sweeper.find_due() {
+      if not tasks.yield_now() { return }
+      if Roster.lists(name) {
+        sweeper.spare(name)
+      } else if Agenda.begin_clearing(name) {
+        sweeper.clear(name)
+        Agenda.finish_clearing(name)
+      }
+    }
+
+    if tasks.sleep(round_interval) is not :woke { return }
+  }
+}
+
 // Its calls on files are made by other threads, so that no repeat waits for them.
-type Sweeper { spool: read Spool, keep: Keep }
+type Sweeper {
+  spool: read Spool,
+  keep: Keep,
+
+  // What it has already logged.
+  spared: Set<Text> = Set(),
+  failed: Set<Text> = Set(),
+  has_failed_to_look: Bool = false,
+}
 
 // Returns the folders that are due, the oldest first.
-fn Sweeper.find_due(self) -> List<Text> {
+fn Sweeper.find_due(edit self) -> List<Text> {
   names = cores.without_blocking(() => @spool.ready.names()) catch e {
-    if e is io.Error(reason) { Log.line("can't look for folders to clear: {reason}") }
+    if e is io.Error(reason) and not replace(edit @has_failed_to_look, true) {
+      Log.line("can't look for folders to clear: {reason}")
+    }
+
     return []
   }
+
+  @forget_all_but(names)
 
   now = Clock.now()
   var due = List<Text>()
@@ -45,16 +80,24 @@ fn Sweeper.find_due(self) -> List<Text> {
   due
 }
 
-fn Sweeper.is_folder(self, name: Str) -> Bool {
+// Folders that have gone mustn't pile up in memory.
+fn Sweeper.forget_all_but(edit self, names: [Text]) {
+  @spared = Set.of(names.filter(name => @spared.has(name)))
+  @failed = Set.of(names.filter(name => @failed.has(name)))
+}
+
+fn Sweeper.is_folder(edit self, name: Str) -> Bool {
   cores.without_blocking(() => @spool.ready.has_folder(name)) catch e {
     if e is io.Error(reason) { @report_failure(name, reason) }
     false
   }
 }
 
-fn Sweeper.spare(self, name: Str) { schedule.log(name, "it's kept while it's in the schedule") }
+fn Sweeper.spare(edit self, name: Str) {
+  if @spared.add(name) { schedule.log(name, "it's kept while it's in the schedule") }
+}
 
-fn Sweeper.clear(self, name: Str) {
+fn Sweeper.clear(edit self, name: Str) {
   // The date may have been put back since it was found.
   if not is_due(name, @keep, Clock.now()) { return }
 
@@ -67,6 +110,6 @@ fn Sweeper.clear(self, name: Str) {
   schedule.log(name, "cleared")
 }
 
-fn Sweeper.report_failure(self, name: Str, reason: io.Error) {
-  schedule.log(name, "can't be cleared: {reason}")
+fn Sweeper.report_failure(edit self, name: Str, reason: io.Error) {
+  if @failed.add(name) { schedule.log(name, "can't be cleared: {reason}") }
 }

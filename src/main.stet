@@ -110,14 +110,14 @@ fn fill_and_tidy(station: Worker, slots: [Slot]) -> Bool {
     },
   )
 
-  clear_drafts(station)
+  station.discard_all_drafts()
   is_complete
 }
 
 // Works until it's canceled, and fails only if the work can't begin.
 fn run_watch(options: Options) {
   // As in `run`, and each later version has that cutoff too.
-  claim before watch.follow(_, given, _) {
+  claim before watch.follow(_, given, _, _) {
     any Schedule.slots_by_airtime(_, _) returned listed { identical(listed, given) }
   }
 
@@ -127,10 +127,13 @@ fn run_watch(options: Options) {
   slots = read_slots(options.cutoff)
   station = open_station(options)
   with Http = client.new_pool(quiet: true) {
-    watch.follow(station, slots, () => file.next_version(() => read_slots(options.cutoff)))
+    watch.follow(
+      station,
+      slots,
+      options.keep,
+      () => file.next_version(() => read_slots(options.cutoff)),
+    )
   }
-
-  clear_drafts(station)
 }
 
 fn open_station(options: Options) -> Worker {
@@ -139,12 +142,6 @@ fn open_station(options: Options) -> Worker {
     library: Library { folder: options.library.path() },
     max_shows: options.max_shows,
     stall_window: options.stall,
-  }
-}
-
-fn clear_drafts(station: Worker) {
-  as_cleanup(() => station.spool.discard_all_drafts()) catch e {
-    Log.line("can't remove the drafts, so the next run will: {e}")
   }
 }
 

@@ -46,6 +46,7 @@ pub type RosterState { version: Int, entries: Map<Text, Entry>, handing_over: Se
 
 pub shared port Roster = RosterState {
   take_up,
+  lists,
   stay_of,
   entry,
   is_outdated,
@@ -106,6 +107,8 @@ fn entry_for(slot: Slot, version: Int, earlier: Map<Text, Entry>) -> Entry {
   is_same = was.slot.has_same_download(slot) and was.slot.has_same_fallback(slot)
   Entry { stay: was.stay, version: if is_same { was.version } else { version }, slot }
 }
+
+fn RosterState.lists(self, name: Str) -> Bool { @entries.has(name) }
 
 fn RosterState.stay_of(self, name: Str) -> Stay { @entries[name].stay }
 

@@ -1,6 +1,7 @@
 // Keeps the worker running, and has it follow the schedule as that changes, for --watch.
 import tasks
 import ./agenda { Agenda, AgendaState }
+import ./clearing { Keep }
 import ./lineup { Lineup }
 import ./repeat_line { RepeatLine }
 import ./room { Room, RoomState }
@@ -10,7 +11,7 @@ import ./turns { Turns }
 import ./worker { Worker }
 
 // Works on these slots, and then on each version that `next_version` gives, until it's canceled.
-pub fn follow(station: Worker, slots: [Slot], next_version: fn() -> List<Slot>?) {
+pub fn follow(station: Worker, slots: [Slot], keep: Keep?, next_version: fn() -> List<Slot>?) {
   order = Set.of(slots.map(slot => slot.name()))
   with Turns = Lineup.new(order, station.max_shows),
       RepeatLine = repeat_line.new(order),
@@ -19,10 +20,18 @@ pub fn follow(station: Worker, slots: [Slot], next_version: fn() -> List<Slot>?)
       Agenda = AgendaState.new() {
     Agenda.take_up(slots, Change { added: order }, Clock.now())
     _ = tasks.all(
-      () => while next_version() is some(version) { take_up(station, version) },
-      () => fill_upcoming(station),
-      () => fill_begun(station),
-      () => check_repeats(station),
+      () => {
+        _ = tasks.all(
+          () => while next_version() is some(version) { take_up(station, version) },
+          () => fill_upcoming(station),
+          () => fill_begun(station),
+          () => check_repeats(station),
+        )
+
+        // This doesn't wait for the clearing, which could use up the time that a stop allows.
+        station.discard_all_drafts()
+      },
+      () => if keep is some(duration) { clearing.keep_clearing(station.spool, duration) },
     )
   }
 }

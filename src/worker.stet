@@ -280,6 +280,12 @@ fn Worker.discard_drafts(self, slot: Slot) {
   Room.release(slot.name())
 }
 
+pub fn Worker.discard_all_drafts(self) {
+  as_cleanup(() => @spool.discard_all_drafts()) catch e {
+    Log.line("can't remove the drafts, so the next run will: {e}")
+  }
+}
+
 // The spool is the record, so the work goes on even if nobody is reading this.
 fn announce(slot: Slot, decision: Decision) {
   report = "{decision.line(slot.name())}\n"

@@ -108,7 +108,9 @@
 - `--keep` clears one folder at a time, the oldest first. Without `--watch`, it looks only at the
   start. With it, it looks again 10 seconds after each round.
 - A stop waits up to 5 seconds for the folder that's being cleared. A folder that can't be removed,
-  or that a crash interrupts, may have lost some of its files. A power cut may bring one back.
+  or that a crash interrupts, may have lost some of its files.
+- What's cleared is synced at the end of each round, and a failure of that is only logged. A folder
+  that a power cut brings back before then is cleared again.
 - A cleared slot is forgotten. If it's listed again, even while its folder is going, it gets a repeat
   like any aired slot with no decision.
 - If ready/ can't be listed for clearing, that's logged once in a run, and the exit code is the same.

@@ -27,6 +27,8 @@ pub fn clear_once(spool: Spool, keep: Keep, slots: [Slot]) {
     if not tasks.yield_now() { return }
     if listed.has(name) { sweeper.spare(name) } else { sweeper.clear(name) }
   }
+
+  sweeper.sync()
 }
 
 // Clears folders as they come due or leave the schedule, until it's canceled.
@@ -43,6 +45,7 @@ pub fn keep_clearing(spool: Spool, keep: Keep) {
       }
     }
 
+    sweeper.sync()
     if tasks.sleep(round_interval) is not :woke { return }
   }
 }
@@ -51,6 +54,7 @@ pub fn keep_clearing(spool: Spool, keep: Keep) {
 type Sweeper {
   spool: read Spool,
   keep: Keep,
+  needs_sync: Bool = false,
 
   // What it has already logged.
   spared: Set<Text> = Set(),
@@ -107,7 +111,17 @@ fn Sweeper.clear(edit self, name: Str) {
     return
   }
 
+  @needs_sync = true
   schedule.log(name, "cleared")
+}
+
+fn Sweeper.sync(edit self) {
+  if not replace(edit @needs_sync, false) { return }
+  cores.without_blocking(() => @spool.ready.sync()) catch e {
+    if e is io.Error(reason) {
+      Log.line("a power cut may bring back what was cleared: {reason}")
+    }
+  }
 }
 
 fn Sweeper.report_failure(edit self, name: Str, reason: io.Error) {

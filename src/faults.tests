@@ -5,6 +5,7 @@ import server/scenarios {
   Peers, move_clock, power_loss, read_file, run_command, set_peer, wait, write_file,
 }
 import ./fake_distributor { Distributor, checksum_of }
+import ./old_folders { in_ready, is_whole, leave_folder, old_news }
 import ./station { Airing, airing, command, has_drafts, start_worker, wait_until, with_station }
 
 with scenarios, Peers = Distributor {}
@@ -83,6 +84,20 @@ test "whatever fails, a watched slot gets no episode that a logged change took a
 
       scenarios.kill()
     })
+  })
+}
+
+test "whatever fails, clearing spares what isn't due or is still listed, and the next run ends it" {
+  set_time_limit(120s)
+  recent = "2027-03-01T103000Z_soul"
+  with_station([jazz], () => {
+    for slot in [old_news, jazz.slot(), recent] { leave_folder(slot) }
+    move_clock(2h)
+    _ = simulate(() => run_command("{command} --keep 1h"))
+    power_loss()
+    expect is_whole(jazz.slot()) and is_whole(recent)
+    expect run_command("{command} --keep 1h").exit_code == 0
+    expect in_ready() == [jazz.slot(), recent]
   })
 }
 

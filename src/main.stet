@@ -39,6 +39,7 @@ claim never uses files except [
   spool.Spool.decision,
   spool.Spool.hand_over,
   spool.Spool.clear,
+  spool.Ready.sync,
   spool.Spool.discard_drafts,
   spool.Spool.discard_all_drafts,
   spool.Draft.open,

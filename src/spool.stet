@@ -139,12 +139,14 @@ pub fn Ready.has_folder(self, slot: Str) -> Bool {
   file_details.metadata(@folder_of(slot), follow: false)?.kind == :folder
 }
 
-// Removes the slot's folder with all that's in it, and follows no link. Syncs would hold up the
-// repeats', and a folder that a power cut brings back is just cleared again.
+// Removes the slot's folder with all that's in it, and follows no link. Call `Ready.sync` after
+// the last one, since a sync for each would compete with the repeats for the disk.
 pub fn Spool.clear(self, slot: Str) {
   // With the slash, it fails if a file or a link has taken the folder's place.
   io.remove_tree("{@ready.folder_of(slot)}/", durable: false)
 }
+
+pub fn Ready.sync(self) { io.sync(@folder) }
 
 // ## Drafts
 

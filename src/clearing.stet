@@ -16,11 +16,32 @@ pub type Keep = Duration where it >= 1h, "must be at least 1h"
 const round_interval = 10s
 
 fn is_due(name: Str, keep: Keep, now: Moment) -> Bool {
+  // A slot's folder is due just if the second in which it aired began more than `keep` ago.
+  claim every slot: Slot {
+    if schedule.is_show(slot.show) and slot.name() == name {
+      result == (now.micros() - slot.airtime.seconds() * 1_000_000 > keep.micros())
+    }
+  }
+
+  // Whatever the options, no slot loses its audio before it airs, or in its first 59 minutes.
+  claim every slot: Slot {
+    if result and slot.name() == name { now - slot.airtime > 59m }
+  }
+
   schedule.airtime_in(name) is some(airtime) and now - airtime > keep
+}
+
+// Whether the last look at the clock showed that this folder was due.
+spec fn was_due(name: Str, keep: Keep) -> Bool {
+  last Clock.now returned now and is_due(name, keep, now)
 }
 
 // Clears the folders that are due now, other than these slots'.
 pub fn clear_once(spool: Spool, keep: Keep, slots: [Slot]) {
+  claim before Spool.clear(_, name) {
+    was_due(name, keep) and every slot in slots { slot.name() != name }
+  }
+
   listed = Set.of(slots.map(slot => slot.name()))
   var sweeper = Sweeper { spool, keep }
   for name in sweeper.find_due() {
@@ -33,6 +54,12 @@ pub fn clear_once(spool: Spool, keep: Keep, slots: [Slot]) {
 
 // Clears folders as they come due or leave the schedule, until it's canceled.
 pub fn keep_clearing(spool: Spool, keep: Keep) {
+  claim before Spool.clear(_, name) {
+    was_due(name, keep)
+      and last Roster.lists(name) returned false
+      and last Agenda.begin_clearing(name) returned true
+  }
+
   var sweeper = Sweeper { spool, keep }
   loop {
     for name in sweeper.find_due() {

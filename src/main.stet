@@ -23,6 +23,9 @@ import ./worker { Worker }
 claim never uses io.rename_new except [spool.Spool.hand_over]
 claim never uses spool.Spool.hand_over except [Worker.decide]
 
+// It leaves by two, whose claims say which folders may go.
+claim never uses spool.Spool.clear except [clearing.clear_once, clearing.keep_clearing]
+
 // The line changes by two routes, which wake the slots that are affected.
 claim never uses turns.Turns.set_demand except [turns.set_demand]
 claim never uses turns.Turns.reorder except [turns.reorder]
@@ -91,6 +94,12 @@ fn run(options: Options) -> Bool {
 
   claim if succeeds { Worker.fill_all returned result }
 
+  // Folders are cleared only as --keep says, and the clearing knows the whole schedule.
+  claim before clearing.clear_once(_, keep, given) {
+    options.keep == some(keep)
+      and any Schedule.slots_by_airtime(_, _) returned listed { identical(listed, given) }
+  }
+
   slots = read_slots(options.cutoff)
   station = open_station(options)
   (is_complete, _) = tasks.all(
@@ -123,6 +132,7 @@ fn run_watch(options: Options) {
   }
 
   claim before Schedule.slots_by_airtime(_, lead) { lead == options.cutoff }
+  claim before watch.follow(_, _, keep, _) { keep == options.keep }
 
   var file = schedule_file.open(options.schedule.path())
   slots = read_slots(options.cutoff)

@@ -108,7 +108,11 @@ fn entry_for(slot: Slot, version: Int, earlier: Map<Text, Entry>) -> Entry {
   Entry { stay: was.stay, version: if is_same { was.version } else { version }, slot }
 }
 
-fn RosterState.lists(self, name: Str) -> Bool { @entries.has(name) }
+fn RosterState.lists(self, name: Str) -> Bool {
+  claim result == @entries.has(name)
+
+  @entries.has(name)
+}
 
 fn RosterState.stay_of(self, name: Str) -> Stay { @entries[name].stay }
 

@@ -80,18 +80,41 @@ spec fn spelled(date: time.Date, clock: time.TimeOfDay, show: [u8]) -> [u8] {
 }
 
 // Reads the airtime back from a slot's name. Returns none if no slot could have that name.
-pub fn airtime_in(name: Str) -> Moment? {
+pub fn airtime_in(name: Str) -> Airtime? {
+  claim if result is some(airtime) { is_show(name[19..]) and name == name_of(airtime, name[19..]) }
+  claim every slot: Slot {
+    if slot.name() == name {
+      (result is not none) == is_show(slot.show)
+        and if result is some(airtime) { airtime.micros() == slot.airtime.seconds() * 1_000_000 }
+    }
+  }
+
+  // The reasons are in proofs/schedule.stet.
+  prove every slot: Slot {
+    if slot.name() == name {
+      has_parts(name, time.date(slot.airtime), time.time_of_day(slot.airtime))
+        and name[19..] == slot.show
+    }
+  } by {
+    name_has_parts(slot.airtime, slot.show)
+  }
+
   bytes = name.bytes
   if bytes.size < 19 or bytes[10] != 'T' or bytes[17] != 'Z' or bytes[18] != '_' { return none }
 
-  show = name[19..]
-  if not is_name(show) or show.size > longest_show { return none }
+  if not is_show(name[19..]) { return none }
 
   date = try time.Date.parse(bytes[..10])
   (hour, minute, second) =
     (try number_at(bytes, 11), try number_at(bytes, 13), try number_at(bytes, 15))
-  date.at(try time.TimeOfDay.of(hour, minute, second))
+  clock = try time.TimeOfDay.of(hour, minute, second)
+  airtime = date.at(clock)
+  prove time.date(airtime) == date and time.time_of_day(airtime) == clock
+  proof parts_give_name(name, airtime)
+  airtime
 }
+
+pub fn is_show(name: Str) -> Bool { is_name(name) and name.size <= longest_show }
 
 // Reads two digits.
 fn number_at(text: [u8], at: Size) -> Int? {

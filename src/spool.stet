@@ -142,11 +142,20 @@ pub fn Ready.has_folder(self, slot: Str) -> Bool {
 // Removes the slot's folder with all that's in it, and follows no link. Call `Ready.sync` after
 // the last one, since a sync for each would compete with the repeats for the disk.
 pub fn Spool.clear(self, slot: Str) {
-  // With the slash, it fails if a file or a link has taken the folder's place.
-  io.remove_tree("{@ready.folder_of(slot)}/", durable: false)
+  claim never uses files except [io.remove_tree]
+  claim before io.remove_tree(path, _) { path == @ready.only_folder_of(slot) }
+
+  io.remove_tree(@ready.only_folder_of(slot), durable: false)
 }
 
-pub fn Ready.sync(self) { io.sync(@folder) }
+// With the slash, a removal fails if a file or a link has taken the folder's place.
+fn Ready.only_folder_of(self, slot: Str) -> Path { "{@folder_of(slot)}/" }
+
+pub fn Ready.sync(self) {
+  claim never uses files except [io.sync]
+
+  io.sync(@folder)
+}
 
 // ## Drafts
 

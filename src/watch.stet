@@ -12,6 +12,8 @@ import ./worker { Worker }
 
 // Works on these slots, and then on each version that `next_version` gives, until it's canceled.
 pub fn follow(station: Worker, slots: [Slot], keep: Keep?, next_version: fn() -> List<Slot>?) {
+  claim before clearing.keep_clearing(_, given) { keep == some(given) }
+
   order = Set.of(slots.map(slot => slot.name()))
   with Turns = Lineup.new(order, station.max_shows),
       RepeatLine = repeat_line.new(order),

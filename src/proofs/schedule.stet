@@ -38,6 +38,56 @@ proof fn two_digits_read_back(n: Int) {
   claim zero_padded(n, 2).size == 2 and two_digits(zero_padded(n, 2), 0) == n
 }
 
+// Whether the name has this date and clock in their places.
+spec fn has_parts(name: [u8], date: time.Date, clock: time.TimeOfDay) -> Bool {
+  name.size >= 19
+    and time.parsed_date(name[..10]) == some(date)
+    and name[10] == 'T'
+    and has_number(name, 11, clock.hour)
+    and has_number(name, 13, clock.minute)
+    and has_number(name, 15, clock.second)
+    and name[17] == 'Z'
+    and name[18] == '_'
+}
+
+spec fn has_number(text: [u8], at: Int, n: Int) -> Bool {
+  require 0 <= at and at + 1 < text.size
+
+  48 <= text[at] <= 57 and 48 <= text[at + 1] <= 57 and two_digits(text, at) == n
+}
+
+proof fn name_has_parts(airtime: Airtime, show: [u8]) {
+  about name_of(airtime, show)
+  spec name = name_of(airtime, show)
+  spec clock = time.time_of_day(airtime)
+  claim has_parts(name, time.date(airtime), clock) and name[19..] == show
+
+  name_reads_back(time.date(airtime), clock, show)
+  spell_two_digits(clock.hour)
+  spell_two_digits(clock.minute)
+  spell_two_digits(clock.second)
+}
+
+proof fn parts_give_name(name: [u8], airtime: Airtime) {
+  about name_of(airtime, name[19..])
+
+  require has_parts(name, time.date(airtime), time.time_of_day(airtime))
+
+  claim name == name_of(airtime, name[19..])
+
+  spec clock = time.time_of_day(airtime)
+  time.date_text_round_trip(time.date(airtime), name[..10])
+  spell_two_digits(clock.hour)
+  spell_two_digits(clock.minute)
+  spell_two_digits(clock.second)
+}
+
+proof fn spell_two_digits(n: Int) {
+  require 0 <= n < 100
+  claim zero_padded(n, 2).size == 2
+  claim zero_padded(n, 2)[0] == 48 + n / 10 and zero_padded(n, 2)[1] == 48 + n % 10
+}
+
 proof fn date_and_clock_give_second(airtime: Airtime) {
   spec clock = time.time_of_day(airtime)
   claim airtime.seconds()

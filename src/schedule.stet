@@ -95,8 +95,6 @@ pub fn airtime_in(name: Str) -> Airtime? {
       has_parts(name, time.date(slot.airtime), time.time_of_day(slot.airtime))
         and name[19..] == slot.show
     }
-  } by {
-    name_has_parts(slot.airtime, slot.show)
   }
 
   bytes = name.bytes

@@ -63,9 +63,6 @@ proof fn name_has_parts(airtime: Airtime, show: [u8]) {
   claim has_parts(name, time.date(airtime), clock) and name[19..] == show
 
   name_reads_back(time.date(airtime), clock, show)
-  spell_two_digits(clock.hour)
-  spell_two_digits(clock.minute)
-  spell_two_digits(clock.second)
 }
 
 proof fn parts_give_name(name: [u8], airtime: Airtime) {

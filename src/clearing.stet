@@ -23,6 +23,8 @@ fn is_due(name: Str, keep: Keep, now: Moment) -> Bool {
     }
   }
 
+  claim if result { schedule.airtime_in(name) is not none }
+
   // Whatever the options, no slot loses its audio before it airs, or in its first 59 minutes.
   claim every slot: Slot {
     if result and slot.name() == name { now - slot.airtime > 59m }

@@ -25,6 +25,8 @@ claim never uses spool.Spool.hand_over except [Worker.decide]
 
 // It leaves by two, whose claims say which folders may go.
 claim never uses spool.Spool.clear except [clearing.clear_once, clearing.keep_clearing]
+claim never uses clearing.clear_once except [run]
+claim never uses clearing.keep_clearing except [watch.follow]
 
 // The line changes by two routes, which wake the slots that are affected.
 claim never uses turns.Turns.set_demand except [turns.set_demand]

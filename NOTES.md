@@ -1,10 +1,10 @@
 # Notes
 
 ## Open questions
-1. **Should `--keep` clear a due folder whose slot is still in the schedule?** It doesn't. That folder
-   is the record of the decision, so the slot would then get a repeat in place of what it had, which
-   rule 1 forbids. The folder goes once the slot has left the schedule, so a schedule that's only
-   ever added to frees no room.
+1. **Should `--keep` clear a due folder whose slot is still in the schedule?** It doesn't. That
+   folder is the record of the decision, so the slot would then get a repeat in place of what it
+   had, which rule 1 forbids. The folder goes once the slot has left the schedule, so a schedule
+   that's only ever added to frees no room.
 
 ## Rules that must always hold
 1. Once a slot has its show or its repeat, nothing replaces it: not a late download, a restart or a
@@ -111,6 +111,7 @@
   or that a crash interrupts, may have lost some of its files.
 - What's cleared is synced at the end of each round, and a failure of that is only logged. A folder
   that a power cut brings back before then is cleared again.
-- A cleared slot is forgotten. If it's listed again, even while its folder is going, it gets a repeat
-  like any aired slot with no decision.
-- If ready/ can't be listed for clearing, that's logged once in a run, and the exit code is the same.
+- A cleared slot is forgotten. If it's listed again, it gets a repeat like any aired slot with no
+  decision. One that's listed again while its folder is going gets that once the folder has gone.
+- If ready/ can't be listed for clearing, that's logged once in a run, and the exit code is the
+  same.

@@ -38,6 +38,7 @@ up. No log line is dropped, so all work stops, repeats included, while the worke
 | `--cutoff` | `10m` | How long before airtime a missing show gets a repeat |
 | `--max-shows` | `3` | The places: how many shows download at once, not counting those that have lent theirs. A show's primary and mirror count as one |
 | `--stall` | `10s` | The window: how long a transfer is watched before its pace is judged |
+| `--keep` | | How long after airtime a slot's folder is cleared away. Without it, none is |
 
 The primary has **stalled** if it sent no audio in a window, or if at that pace the rest would take
 more than half of the time left to the cutoff. Near the cutoff, the window shrinks to a quarter of
@@ -64,8 +65,9 @@ the file is rewritten or replaced, and logs each new version that it accepts:
 
 - **An added slot** takes its turn by urgency, and gets a repeat at once if its cutoff has passed.
   Ties follow the newest schedule's order.
-- **A removed slot's** calls end, and its unfinished files go. Any folder in ready/ stays, and stands
-  if the slot comes back. A changed airtime is one slot removed and another added.
+- **A removed slot's** calls end, and its unfinished files go. Any folder in ready/ stays until
+  `--keep` clears it, and stands if the slot comes back before then. A changed airtime is one slot
+  removed and another added.
 - **A changed episode or address** starts an undecided slot's download afresh. A decided slot keeps
   what it has, and if its episode was changed, logs `it's already decided`.
 - **Changed repeats** apply to undecided slots, whose downloads go on. A slot that was left empty at
@@ -85,9 +87,28 @@ Slots that have left the schedule are forgotten, but Stet's runtime remembers ev
 *address* that it has read, at about half a kilobyte each, and each makes the next new one slower to
 read. If your addresses change in their thousands, restart the worker now and then.
 
+## Clearing away old audio
+With `--keep DURATION`, such as `--keep 2d`, the worker clears away each slot's folder in ready/
+whose airtime is more than that long ago, and logs `SLOT: cleared`. **Choose a DURATION that's
+longer than your longest show,** since it counts from the start of the show. One under `1h` is
+refused.
+
+- It goes by the airtime in the folder's name. The folder goes with all that's in it, even if it's
+  damaged or its show is no longer one of yours. Plain files, links, and folders whose names no slot
+  could have are left alone.
+- **A folder stays while its slot is in the schedule,** since it's the record of the decision. If
+  it's due, the worker logs `SLOT: it's kept while it's in the schedule`, once. So take aired slots
+  out.
+- Without `--watch`, the folders that are due at the start are gone before the worker exits, unless
+  a signal stops it. With `--watch`, each goes within a minute of the start, of coming due or of
+  leaving the schedule, if the disk can remove them that fast. No repeat waits for the removals.
+- If a folder can't be removed, the worker logs `SLOT: can't be cleared` with the reason, once, and
+  goes on with the others. `--watch` keeps trying it. The exit code doesn't change.
+
 ## Checking a schedule
-`--check` takes the same arguments, but not `--watch`. It calls no server and changes nothing, so it
-works beside a running worker, or with no spool yet. It prints a line for each slot, earliest first:
+`--check` takes the same arguments, but not `--watch`. It calls no server and changes nothing, even
+with `--keep`, so it works beside a running worker, or with no spool yet. It prints a line for each
+slot, earliest first:
 
     $ out/show-fetcher edited.json --library library --spool spool --check
     2030-03-02T010000Z_jazz-hour primary 204
@@ -119,8 +140,9 @@ After three, a fourth with a minute to its cutoff starts at about 37 seconds.
 
 ## On a full disk
 When a repeat finds the disk full, later shows' unfinished downloads are thrown away, the latest
-first, until it fits. Those shows start again afterward. **Nothing in ready/ is ever removed,** so
-later shows that have already arrived, or old slots' folders, can still leave a repeat no room.
+first, until it fits. Those shows start again afterward. **Nothing in ready/ is removed to make
+room,** so later shows that have already arrived, or old slots' folders that `--keep` hasn't
+cleared, can still leave a repeat no room.
 
 **Only a repeat gets room from later shows.** When downloads fill the disk, the one whose write fails
 starts again, even if it's the most urgent. It may then get a repeat in place of its episode.
@@ -199,6 +221,12 @@ trust a private authority, set `SSL_CERT_FILE` to a PEM file of roots.
 - When the order changes, each slot that stays keeps what it had asked of the line, and a wake is
   sent to each that gains or loses a turn to call its servers. That it's the new schedule's order
   is only tested.
+- A folder is cleared only with `--keep`, only if its name is one that a slot could have, and only
+  if the last look at the clock was more than that long after the airtime in the name. Every slot's
+  name counts as due from then on, and none does before it has aired for 59 minutes. A folder isn't
+  cleared if its slot is in the schedule, or with `--watch`, was on the worker's list when it last
+  asked. That the removal stays inside that folder, that files and links are left alone, that due
+  folders do go, and that no repeat waits for them are only tested.
 - `--check` uses no network and only reads files. What it prints is only tested.
 - There are three kinds of turn: a place, a try for audio without one, and a call for a manifest. A
   later slot never has one while an earlier slot waits for the same kind, nor tries for audio while
@@ -236,6 +264,10 @@ needs; and that decisions and audio survive kills, power cuts and a failing disk
 So is what `--watch` does with each kind of edit and with a bad file, including drawn series of
 edits, and edits during a hand-over. That memory stays level as slots come and go was measured by
 hand.
+
+So is `--keep` with a folder that can't be removed or whose disk hangs, with a stop or a power cut,
+and with a slot that comes back as its folder goes. test/real_clearing.py adds a real disk, with
+links and 5,000 folders.
 
 So is the limit on a thin line, with drawn schedules. Some of those have more shows than
 places, and a stop, a kill or a power cut while shows are paused. Others show that a show that can't

@@ -191,63 +191,86 @@ Over https, a server's certificate has to name its host and lead to one of the s
 trust a private authority, set `SSL_CERT_FILE` to a PEM file of roots.
 
 ## What's proved
+Most of these rules say what the worker never does. That it gets its work done, and on time, is only
+tested.
+
+**The schedule**
 - Once its JSON has been read, a schedule is accepted exactly if each slot's show is listed with two
-  usable addresses, and no show has two slots in one second. The worker gets just the schedule's
-  slots, each with its own show's servers and repeats, and a cutoff that's its airtime less
-  `--cutoff`. They're sorted by airtime, and ties keep the schedule's order.
+  usable addresses, and no show has two slots in one second.
+- The worker starts with just the schedule's slots, each with its own show's servers and repeats,
+  and a cutoff that's its airtime less `--cutoff`. They're sorted by airtime, and ties keep the
+  schedule's order.
 - Two slots have the same name only if they're the same show in the same second, even in different
   schedules. That different names give different folders is only tested.
-- Audio is marked intact only if the SHA-256 of the whole file, read back from the disk, is the
-  expected one, and the file isn't empty and has been synced. This supposes that nothing writes to
-  it meanwhile.
-- Only audio with that mark is handed over, by a rename that can't replace anything, and only after
-  the worker has looked for the slot's folder and found none. That clearing away drafts leaves
-  ready/ alone is only tested.
-- Each slot gets its own audio. A download has the checksum in a manifest that the same server gave
-  for the slot's show and episode. A repeat is one that's listed for the slot's show, and has that
-  repeat's checksum. decision.json names that source, title and checksum. The spelling of the URL,
-  and that the *first* intact repeat is chosen, are only tested.
-- A repeat is copied only after the clock has shown that the cutoff has come. A download is handed
-  over only if the last look at the clock was before the cutoff.
-- Without `--watch`, no slot is passed over. One counts as filled only if it was handed over in this
-  run, or its earlier decision was found and synced, beside an audio file that isn't empty. That the
-  work ends on time, the printed line and the exit code are only tested. So is that `--watch` starts
-  the work on every slot.
-- Taking up a version leaves the worker's list with just that version's slots. A hand-over begins
-  only if the slot is on that list, with the same episode for a download, or the same repeats and
-  cutoff for a repeat. The list never forbids work on a slot that's unchanged, nor a download
-  because its repeats changed. A change is logged only after it's taken up and the worker has waited
-  for hand-overs. That the wait covers the right ones, and reading the versions, are only tested.
-- When the order changes, each slot that stays keeps what it had asked of the line, and a wake is
-  sent to each that gains or loses a turn to call its servers. That it's the new schedule's order
-  is only tested.
+
+**What playout gets**
+- Audio goes into ready/ only after the whole file has been read back from the disk, found to have
+  the right SHA-256, and synced. An empty file never passes. That nothing writes to the file during
+  or after that check is only tested.
+- Audio goes in only after the worker has found no folder for the slot, and by a rename that can't
+  replace one. That writing and removing unfinished files leaves ready/ alone is only tested.
+- Each slot gets its own audio. A download has the checksum that its server gave for the slot's show
+  and episode. A repeat is one that's listed for the show, and has the listed checksum.
+  decision.json names that source, title and checksum. The spelling of the URL, and that the *first*
+  intact repeat is chosen, are only tested.
+- A repeat is copied only once the cutoff has come. A download is accepted only if the worker has
+  checked that the cutoff is still ahead. That it checks again when the download ends, and so
+  refuses one that finishes late, is only tested.
+- Without `--watch`, every slot is worked on. One counts as filled only if it got its audio in this
+  run, or has an earlier decision that's been synced, beside audio that isn't empty. The printed
+  line and the exit code are only tested.
+
+**Following the schedule**
+- Once the worker has taken up a version, it has just that version's slots. From then on it never
+  begins to move into ready/ any audio for a removed slot, or an episode or a repeat that the edit
+  took away.
+- A change is logged only after it's taken up. That the log line also waits for any such move that
+  had already begun is only tested.
+- These are only tested too: that each version is noticed and read, that work starts on every slot,
+  and that an edit doesn't restart or drop the work on other slots.
+
+**`--keep` and `--check`**
 - A folder is cleared only with `--keep`, only if its name is one that a slot could have, and only
-  if the last look at the clock was more than that long after the airtime in the name. Every slot's
-  name counts as due from then on, and none does before it has aired for 59 minutes. A folder isn't
-  cleared if its slot is in the schedule, or with `--watch`, was on the worker's list when it last
-  asked. That the removal stays inside that folder, that files and links are left alone, that due
-  folders do go, and that no repeat waits for them are only tested.
+  once the clock shows that the airtime in its name is more than that long ago. So no slot is
+  cleared before it airs, or in its first 59 minutes.
+- A folder isn't cleared if its slot is in the schedule. With `--watch`, that's the version in force
+  just before the removal begins.
+- That the removal stays inside the folder, that files and links are left alone, that due folders do
+  go, and that no repeat waits for them are only tested.
 - `--check` uses no network and only reads files. What it prints is only tested.
-- There are three kinds of turn: a place, a try for audio without one, and a call for a manifest. A
-  later slot never has one while an earlier slot waits for the same kind, nor tries for audio while
-  an earlier one waits for a place. It has no turn beside an earlier one that has a place and is
-  behind. No kind exceeds its bound, and the places are all used unless a show is behind. A slot
-  that wants only a manifest takes neither of the other kinds from anyone. Whenever the line
-  changes, a wake is sent to every slot that has gained or lost its turn. That slots ask for the
-  right turns, and so lend their places, get those wakes, and start or pause their calls is only
-  tested.
-- The slot that's picked to make room for a repeat is a later one, and the latest that's recorded as
-  having a download. Keeping that record, asking the slot and freeing the room are only tested.
-- Given a window's paces, a show that was on course falls behind exactly if its audio is arriving
-  too slowly, and one that was behind stays so exactly if it would make its cutoff at one of those
-  paces. After a retry, the pause outlasts the next window exactly if the show is still too slow but
-  would make its cutoff. No pause outlasts a window in which the show wouldn't, unless its audio is
-  arriving and an earlier show is expected to finish. When a pause begins again, for a show that was
-  given up or had to retry, and that it then lasts long enough, is only tested.
-- A pace that isn't called a stall would finish by the cutoff. The wait before a retry is from a
-  second to a minute, and ends before the cutoff unless that's a second away or less. Measuring the
-  pace, and acting on either answer, is only tested. So is the deadline that's chosen for the wait
-  after trouble with the station's own files.
+
+**Which show goes first.** Shows queue for three kinds of turn: a place, a try for audio without a
+place, and a call for a manifest.
+- A later show never has a turn while an earlier one queues for the same kind, nor tries for audio
+  while an earlier one queues for a place. It has no turn at all beside an earlier one that has a
+  place and is behind.
+- No more shows have a place than there are places, and each of the other kinds has at most three
+  turns for each place. No place stays free while a show queues for it, unless a show is behind.
+- Asking for a manifest never takes another show's turn to call for audio.
+- Each show that gains or loses a turn is told. When an edit changes the order, each show that stays
+  goes on asking for the same kind of turn.
+- The show that's picked to make room for a repeat is a later one, and the latest that's recorded as
+  having a download. Keeping that record, and freeing the room, are only tested.
+
+Those rules are about the queue alone. It's only tested that the number of places is `--max-shows`,
+that shows ask for the right turns, and that their calls start and pause as they're told. So is that
+"later" follows the schedule, when room is made or with `--watch`. A show that's waiting to retry
+isn't in the queue, and nothing is proved about how a server shares itself among the worker's calls.
+
+**Stalls, pauses and retries.** These rules take the measured pace as given. Measuring it, and
+acting on the answers, are only tested.
+- A pace that isn't called a stall would finish by the cutoff. That the mirror starts as soon as the
+  rest would take *half* of the time left is only tested.
+- A show that was on course falls behind exactly if its audio is arriving, but would take more than
+  half of the time left. It stays behind exactly as long as it would make its cutoff.
+- After a retry, its pause outlasts the next window exactly if it's still too slow, but would make
+  its cutoff.
+- No pause outlasts a window in which the show would miss its cutoff, unless its audio is arriving
+  and an earlier show is expected to finish. When a pause that has ended begins again, and that it
+  then lasts long enough, are only tested.
+- The wait before a server is tried again is from a second to a minute. It ends before the cutoff,
+  unless that's a second away or less. That the wait after trouble with the station's own files ends
+  before the cutoff, or after that before airtime, is only tested.
 
 ## What's checked as it runs
 The schedule's names, checksums and airtimes, each manifest and the options are checked as they're

@@ -93,3 +93,87 @@ Three slips were made in a scratch copy, and the claims were still proved with e
 - The clock isn't read again when a download ends, so one that finishes after the cutoff can air.
 
 The program has none of them, but README.md read as if the proofs ruled them out.
+
+## 2027-01-07, a second review, of a6e5ebb
+The code is the same as above, so those six bugs stand. Here are five more, each seen in the built
+program against servers on the loopback address. The first leaves partial audio in ready/.
+
+### Bugs, worst first
+1. **If the spool is replaced, a second worker can start, and half a show can be left to air.**
+   - Input: a worker runs with `--watch`. At 1.3 s someone runs `rm -r spool` or `mv spool old`, and
+     starts the worker again without stopping the first. The mirror is down. The primary has the
+     manifest of a 1,000,000-byte show, but gives 404 for its audio until 5 s. It then answers the
+     first call after 2 s, in full, and the second after 4 s, breaking off halfway.
+   - Right: one of the workers refuses to go on, as the second does if the spool is left alone. In
+     any case the audio is whole. SPEC.md says that "a partial or corrupt file must never be handed
+     over", and NOTES.md that a second worker exits with 2, and that a slot's folder never changes.
+   - Seen: in four runs of four, both workers kept running, and `ready/SLOT/audio` ended up with
+     500,000 bytes. Both printed `primary 1`, and so did `--check`, which exited with 0. Nothing
+     logged said that the audio in ready/ was damaged.
+   - Healthy servers aren't safe either. With the spool replaced during a 6 s download, each
+     worker's copies failed their checksums, and the show got a repeat at its cutoff, at 20 s.
+2. **With `--watch`, a slot whose folder is removed is left empty, without a word.**
+   - Input: `--watch --cutoff 5s`, and a slot that airs at 17 s and gets episode 7 at once. That's
+     the wrong episode, so at 2 s the operator removes the slot's folder, and changes the schedule
+     to episode 8. Both servers have it, and the repeat is intact.
+   - Right: episode 8, or at least the repeat (rule 3). README.md does say to leave the folder
+     there. But it also says that the folder is the record of the decision, and that a changed
+     episode starts an undecided slot afresh. A worker that won't fill the slot should say so.
+   - Seen: it logged `0 added, 0 removed, 1 changed`, and nothing more, not even `it's already
+     decided`. At 25 s ready/ was empty, and `--check` said `waiting 8` and exited with 0. It's the
+     same without the edit.
+3. **Asking for next week's episodes uses up a distributor's quota, and costs us today's.**
+   - Input: each server allows 1,000 calls an hour, and then answers 429. The news has its cutoff at
+     300 s, is published at 150 s, and takes 2 s to send. The schedule also has the next 168 hourly
+     editions, which aren't published yet.
+   - Right: the news gets its episode, as it does at 169 s, with 20 calls, if it's the only slot.
+     SPEC.md says that "a show airing later mustn't keep an urgent one waiting", as does rule 4.
+   - Seen: the worker made 3,408 calls in five minutes. All 32 for the news after it was published
+     got 429, and it got a repeat. With a limit of 300 calls a minute and 720 later slots, it did
+     arrive, but in one of two runs 40 s later than alone. Unlike the first review's bug 1, no later
+     show was downloading.
+4. **Corrupt shows that are slow to send keep the places, even from a show that can resume.**
+   - Input: four shows have their cutoff at 200 s. For the first three, both servers give a good
+     manifest, and then take 40 s to send the wrong bytes, every time. The fourth is healthy, takes
+     20 s, and its servers honor `Range`.
+   - Right: the fourth gets its episode, as it does at 20 s with only two corrupt shows. It needs a
+     tenth of its time, and the others had all failed by 41 s. README.md says that a show lends its
+     place if its tries have failed, and rule 12 that hopeless shows never cost such a show.
+   - Seen: by 192 s it had 5,000 of its 1,000,000 bytes, and it got a repeat. So the first review's
+     bug 2 isn't confined to servers that ignore `Range`.
+5. **One repeat that's slow to open stops all work, and costs another show its episode.**
+   - Input: the news has dead servers, its cutoff at 3 s, and two intact repeats. From 1 s to 41 s,
+     opening the first of them blocks, as on a network share that has hung. (Another process held a
+     write lease on that file, by `F_SETLEASE`.) A jazz show has its cutoff at 35 s, is published at
+     4 s, takes 10 s to send, and has a repeat of its own.
+   - Right: the jazz show gets its episode, as it does at 17 s without the lease. It needs nothing
+     from the library, and its servers and the spool are well.
+   - Seen: nothing was logged or decided until 41 s, and then both got repeats. A SIGTERM at 6 s
+     took effect only at 16 s, when its grace period ran out.
+
+### For the owner to decide
+README.md or NOTES.md already gives each of these. They were tried, and each could hurt.
+- **A redirect costs the show.** A server that answered 302, with the episode one hop away, was
+  retried until the cutoff. Distributors that send their audio from a CDN often do that.
+- **A repeat that's a link out of the library can't air.** With only that repeat, the slot was left
+  empty. There's a warning at the start, but its reason is "access is denied".
+- **A repeat that's lost while the worker runs isn't noticed until the cutoff.** One was deleted 2 s
+  after the start, under `--watch`. The first word of it came at the cutoff, and the slot was empty.
+- **A restart, or an edit to just the mirror's address, throws away the primary's download.** A
+  show that needs 20 of its 35 seconds was over four fifths done each time, and got a repeat.
+
+### Tried, with nothing found
+- https: a handshake that hangs, a body that ends by closing, a host's name, an authority that's
+  missing or is added during the run, a restart after `kill -9`, and the TLS helper killed.
+- Manifests with extra fields, a byte-order mark, other content types, or sizes up to 2^63 - 1;
+  103 responses; error pages that differ each time; addresses with a path and a query, and an edit
+  to one.
+- Very large options, and `--cutoff 0s`; `nohup`; 39 s of SIGSTOP across a cutoff; a limit on the
+  size of files; the worker's standard output or error closed, or going to a full device.
+- The spool inside the library, the library inside the spool, one folder as both, and a spool that's
+  a link; repeats that are links within the library, or are folders, or have odd names.
+- Three minutes of `--watch` with up to 8,760 unpublished slots, over http and https, and with a bad
+  schedule left in place. Memory and open files stayed level, and an urgent repeat was on time.
+
+Not tried: a change of the date, a power cut, a name server that hangs, and a spool whose disk is
+full or hangs.

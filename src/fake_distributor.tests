@@ -21,6 +21,7 @@ pub type Fault =
   | ignores_range_in_chunks
   | cut_after(Size)
   | delayed(Duration)
+  | delayed_and_cut(Duration, Size)
 
 // A request for audio from the byte `from` on, and when it came, in seconds past 09:00.
 pub data Download { server: Text, show: Text, from: Int, second: Int }
@@ -104,5 +105,7 @@ fn spoil(response: FakeResponse, audio: Str, fault: Fault) -> FakeResponse {
       body: response.body.first_bytes(size),
     }
     :delayed(delay) => FakeResponse { ..response, delay_ms: delay.ms() }
+    :delayed_and_cut(delay, size) =>
+      FakeResponse { ..spoil(response, audio, :cut_after(size)), delay_ms: delay.ms() }
   }
 }

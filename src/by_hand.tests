@@ -2,6 +2,10 @@
 import io
 import server/scenarios
 
+pub fn is_there(path: Path) -> Bool {
+  scenarios.main_host().run_function(() => io.exists(path) catch _ { panic("the disk is sound") })
+}
+
 pub fn move_folder(from: Path, to: Path) {
   scenarios.main_host().run_function(() => {
     io.rename(from, to, durable: false) catch _ { panic("the disk is sound") }

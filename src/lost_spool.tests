@@ -1,9 +1,10 @@
 // A spool that's moved, removed or replaced under its worker.
-import server/scenarios { Peers, set_peer }
-import ./by_hand { Loss, lose_folder }
+import server/scenarios { Peers, set_peer, wait, write_file }
+import ./by_hand { Loss, is_there, lose_folder }
 import ./fake_distributor { Distributor, Fault }
+import ./old_folders { leave_folder, old_news }
 import ./station { airing, start_worker, wait_until, with_station }
-import ./fake_link { Link, LinkState, set_servers, wide, with_link }
+import ./fake_link { Link, LinkState, Show, set_servers, unpublished, wide, with_link }
 import ./watched_station { show_of }
 
 with scenarios, Peers = Distributor {}, Link = LinkState {}
@@ -42,5 +43,59 @@ test "a download that's under way when the spool goes is left to the next worker
     expect first.wait_for_exit(5s) == 2 and first.stdout() == ""
     expect second.wait_for_exit(7s) == 0 and second.stdout() == "{news.slot()} primary 7\n"
     expect news.has_episode()
+  })
+}
+
+// A show that takes this long to send, or that gets a repeat if it isn't published.
+data Drawn { seconds: Seconds, cutoff: Cutoff, is_published: Bool }
+type Seconds = Int where 1 <= it <= 12
+type Cutoff = Int where 1 <= it <= 20
+type DrawnShows = List<Drawn> where it.size <= 4
+type Tenths = Int where 1 <= it <= 150
+
+// Every file in the spool, with what it holds.
+fn spool_files() -> List<(Text, List<u8>)> {
+  scenarios.main_host().edit_disk(disk => {
+    disk.files.filter_map((path, contents) => {
+      if path.contains("spool/") { (copy path, copy contents) } else { none }
+    })
+  })
+}
+
+test "whenever its spool goes, a worker soon stops, and changes nothing in the one that's there" (
+  drawn: DrawnShows,
+  lost_at: Tenths,
+  loss: Loss,
+  is_watching: Bool,
+  is_replaced: Bool,
+) {
+  set_time_limit(120s)
+  shows = List.filled_by(drawn.size, at => {
+    show = show_of("show-{at}", drawn[at].seconds, drawn[at].cutoff)
+    if drawn[at].is_published { show } else { Show { ..show, episode: unpublished } }
+  })
+
+  with_link(wide, shows, () => {
+    for show in shows { set_servers(show, :sends(100)) }
+    worker = start_worker(if is_watching { "--watch --keep 1h" } else { "--keep 1h" })
+    wait(100ms * lost_at + 60ms)
+    if worker.exit_code() is not none { return }
+
+    // The other worker has a draft from each source, and an old folder that it means to keep.
+    lose_folder("spool", loss)
+    if is_replaced {
+      leave_folder(old_news)
+      for show in shows {
+        for source in ["primary", "mirror", "repeat"] {
+          write_file("spool/.drafts/{show.slot()}/{source}/audio", "the other worker's")
+        }
+      }
+    }
+
+    others = spool_files()
+    exit_code = worker.wait_for_exit(5s)
+    expect spool_files() == others
+    expect exit_code == 2 and worker.stderr().ends_with("the spool is gone\n")
+    expect is_replaced or not is_there("spool")
   })
 }

@@ -53,6 +53,25 @@ claim never uses files except [
   spool.Draft.verify,
 ]
 
+// Once the spool is open, every change is made through an open file or folder. A path could have
+// come to name another worker's spool.
+claim never uses files except [
+  files.read,
+  spool.open,
+  io.sync,
+  io.File.add,
+  io.File.write_at,
+  io.File.resize,
+  io.File.close,
+  Disk.reserve,
+  io.Folder.make_folders,
+  io.Folder.open_to_write,
+  io.Folder.save,
+  io.Folder.sync,
+  io.Folder.rename_new,
+  io.Folder.remove_tree,
+]
+
 // Downloads the schedule's shows, and locks in a repeat for any that misses its cutoff.
 data Options {
   schedule: cli.File,

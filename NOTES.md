@@ -9,7 +9,8 @@
 ## Rules that must always hold
 1. Once a slot has its show or its repeat, nothing replaces it: not a late download, a restart or a
    second worker.
-2. Playout never gets a partial or corrupt file, whether it's a download or a repeat.
+2. Playout never gets a partial or corrupt file, whether it's a download or a repeat, even if the
+   spool is replaced under a worker.
 3. A show that's still missing at its cutoff gets a repeat, and no show gets one sooner.
 4. A show that airs later never keeps a more urgent one waiting.
 5. One bad server doesn't cost us the show. The mirror starts when the primary stalls or fails, and
@@ -33,6 +34,7 @@
 17. `--check` calls no server, and creates and changes nothing.
 18. No folder is cleared before it's due, and clearing removes nothing outside the folders that are.
 19. Clearing never makes a repeat late.
+20. A worker whose spool is moved, removed or replaced changes no other worker's files.
 
 ## Other rules
 - The cutoff stays firm even if no repeat is intact. The worker logs that and tries the repeats
@@ -91,6 +93,9 @@
   If its audio is missing, empty or not a file, or its decision.json can't be read, the slot is
   reported as one that can't be filled.
 - A second worker on the same spool exits with 2. If standard output is closed, the work goes on.
+- The spool is gone once its path no longer leads to the folder that was locked. The worker looks
+  once a second, before each hand-over and before it exits. It decides nothing more in a spool that
+  was moved, but removes its own drafts there.
 - With `--watch`, the schedule is read once a second, so it has to be a regular file, and a version
   that lasts less than that may be missed. One that's saved during a read may be logged twice. Other
   bytes are a new version even if no slot differs. A file that can't be read is logged again only if

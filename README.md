@@ -57,6 +57,9 @@ The worker exits with 0 once every slot has audio, 1 if some slot couldn't be gi
 can't start. SIGTERM, SIGINT or SIGHUP cancels the transfers and removes their partial files, and
 the worker then ends by that signal. Run it again to carry on, or to take up a changed schedule.
 
+If its spool is moved, removed or replaced, the worker logs `the spool is gone` and exits with 2
+within 5 seconds. It changes nothing in a new spool that has taken the old one's place.
+
 ## Following the schedule
 With `--watch`, the worker runs until a signal stops it. It reads the schedule every second, whether
 the file is rewritten or replaced, and logs each new version that it accepts:

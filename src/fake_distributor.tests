@@ -105,7 +105,9 @@ fn spoil(response: FakeResponse, audio: Str, fault: Fault) -> FakeResponse {
       body: response.body.first_bytes(size),
     }
     :delayed(delay) => FakeResponse { ..response, delay_ms: delay.ms() }
-    :delayed_and_cut(delay, size) =>
-      FakeResponse { ..spoil(response, audio, :cut_after(size)), delay_ms: delay.ms() }
+    :delayed_and_cut(delay, size) => FakeResponse {
+      ..spoil(response, audio, :cut_after(size)),
+      delay_ms: delay.ms(),
+    }
   }
 }

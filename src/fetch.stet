@@ -104,20 +104,20 @@ fn Lane.try_once(edit self) -> Intact {
   )
 
   Contest.leave(@source)
-  @draft.verify(manifest.sha256) else fail Corrupt {}
+  @draft.verify(@job.spool, manifest.sha256) else fail Corrupt {}
 }
 
 // Completes the draft, and returns the manifest that it should match.
 fn Lane.transfer(edit self) -> Manifest {
   manifest = @server.manifest(@job.slot)
-  if @begun != manifest { @draft.discard() }
+  if @begun != manifest { @draft.discard(@job.spool) }
   @begun = manifest
 
   Contest.ask_for_audio(@source)
   turns.confirm_turn(@job.slot.name())
 
   Room.hold(@job.slot.name())
-  audio = @draft.open()
+  audio = @draft.open(@job.spool)
   @server.download(@job.slot, manifest, audio, (piece_size, held) => {
     Contest.add_piece(@job.slot, @source, piece_size, manifest.size - held)
     if held > @furthest { (@furthest, @failures) = (held, 0) }
@@ -130,7 +130,7 @@ fn Lane.transfer(edit self) -> Manifest {
 // Frees the draft's room at once, since a more urgent slot may need it before the next try.
 fn Lane.abandon_draft(edit self) {
   @begun = none
-  @draft.discard() catch _ {}  // The next try does this again, and reports a failure.
+  @draft.discard(@job.spool) catch _ {}  // The next try does this again, and reports a failure.
 }
 
 fn Lane.note_failure(edit self, reason: LogLine) {

@@ -6,7 +6,7 @@ import tasks
 import ./checksum
 import ./room
 import ./schedule { Repeat, Slot }
-import ./spool { Draft, Intact }
+import ./spool { Draft, Intact, Spool }
 
 pub data Library { folder: Path }
 
@@ -28,6 +28,7 @@ fn Library.path_of(self, repeat: Repeat) -> Path { "{@folder}/{repeat.file}" }
 pub fn Library.copy_repeat(
   self,
   slot: Slot,
+  spool: Spool,
   draft: Draft,
   request: room.Request,
 ) -> (Repeat, Intact) {
@@ -37,7 +38,7 @@ pub fn Library.copy_repeat(
   }
 
   for repeat in slot.repeats {
-    copied = request.until_it_fits(() => @copy_if_intact(repeat, draft)) catch e {
+    copied = request.until_it_fits(() => @copy_if_intact(repeat, spool, draft)) catch e {
       if tasks.is_canceled() { fail e }
       slot.log("can't copy the repeat {repeat.file}: {e}")
       continue
@@ -47,17 +48,17 @@ pub fn Library.copy_repeat(
     slot.log("the repeat {repeat.file} doesn't match its checksum")
   }
 
-  draft.discard()  // The next slot's repeat may need the room.
+  draft.discard(spool)  // The next slot's repeat may need the room.
   fail NoRepeat {}
 }
 
 // It's the copy that's verified, so a change to the library can't get past the check.
-fn Library.copy_if_intact(self, repeat: Repeat, draft: Draft) -> Intact? {
+fn Library.copy_if_intact(self, repeat: Repeat, spool: Spool, draft: Draft) -> Intact? {
   original = io.open(@path_of(repeat))
   size = original.size()
   if size == 0 { fail Empty {} }
 
-  audio = draft.create(size)
+  audio = draft.create(spool, size)
   var at = 0
   original.read_with(chunk => {
     if not tasks.yield_now() { fail original.error(:canceled) }
@@ -66,7 +67,7 @@ fn Library.copy_if_intact(self, repeat: Repeat, draft: Draft) -> Intact? {
   })
 
   audio.close()
-  draft.verify(repeat.sha256)
+  draft.verify(spool, repeat.sha256)
 }
 
 // ## Checking repeats ahead of time

@@ -54,12 +54,10 @@ type DrawnShows = List<Drawn> where it.size <= 4
 type Tenths = Int where 1 <= it <= 150
 
 // Every file in the spool, with what it holds.
-fn spool_files() -> List<(Text, List<u8>)> {
-  scenarios.main_host().edit_disk(disk => {
-    disk.files.filter_map((path, contents) => {
-      if path.contains("spool/") { (copy path, copy contents) } else { none }
-    })
-  })
+fn spool_files() -> Map<Text, List<u8>> {
+  var files = scenarios.main_host().edit_disk(disk => copy disk.files)
+  files.retain((path, _) => path.starts_with("spool/"))
+  files
 }
 
 test "whenever its spool goes, a worker soon stops, and changes nothing in the one that's there" (

@@ -20,7 +20,7 @@ import ./watch
 import ./worker { Worker }
 
 // Audio reaches playout by one route, whose functions have the claims about it.
-claim never uses io.rename_new except [spool.Spool.hand_over]
+claim never uses io.Folder.rename_new except [spool.Spool.hand_over]
 claim never uses spool.Spool.hand_over except [Worker.decide]
 
 // It leaves by two, whose claims say which folders may go.
@@ -64,6 +64,7 @@ claim never uses files except [
   io.File.resize,
   io.File.close,
   Disk.reserve,
+  io.Folder.open_to_edit,
   io.Folder.make_folders,
   io.Folder.open_to_write,
   io.Folder.save,
@@ -94,7 +95,7 @@ Options is cli.Cli {
 
 const slot_unfilled: u8 = 1
 const needs_attention: u8 = 1
-const cannot_start: u8 = 2
+const cannot_work: u8 = 2
 
 // How long a stop may take before the signal simply ends the program.
 const stop_grace = 10s
@@ -104,7 +105,7 @@ fn read_slots(cutoff_lead: Duration) -> List<Slot> {
   written.slots_by_airtime(cutoff_lead)
 }
 
-// Returns whether every slot has audio, and fails only if the work can't begin.
+// Returns whether every slot has audio, and fails only if the work can't begin or the spool goes.
 fn run(options: Options) -> Bool {
   // The worker gets the slots just as the schedule gave them, with the cutoff that was asked for.
   claim before Worker.fill_all(_, given) {
@@ -123,9 +124,11 @@ fn run(options: Options) -> Bool {
 
   slots = read_slots(options.cutoff)
   station = open_station(options)
-  (is_complete, _) = tasks.all(
-    () => fill_and_tidy(station, slots),
-    () => if options.keep is some(keep) { clearing.clear_once(station.spool, keep, slots) },
+  (is_complete, _) = station.spool.while_in_place(
+    () => tasks.all(
+      () => fill_and_tidy(station, slots),
+      () => if options.keep is some(keep) { clearing.clear_once(station.spool, keep, slots) },
+    )
   )
 
   is_complete
@@ -145,7 +148,7 @@ fn fill_and_tidy(station: Worker, slots: [Slot]) -> Bool {
   is_complete
 }
 
-// Works until it's canceled, and fails only if the work can't begin.
+// Works until it's canceled, and fails only if the work can't begin or the spool goes.
 fn run_watch(options: Options) {
   // As in `run`, and each later version has that cutoff too.
   claim before watch.follow(_, given, _, _) {
@@ -159,11 +162,13 @@ fn run_watch(options: Options) {
   slots = read_slots(options.cutoff)
   station = open_station(options)
   with Http = client.new_pool(quiet: true) {
-    watch.follow(
-      station,
-      slots,
-      options.keep,
-      () => file.next_version(() => read_slots(options.cutoff)),
+    station.spool.while_in_place(
+      () => watch.follow(
+        station,
+        slots,
+        options.keep,
+        () => file.next_version(() => read_slots(options.cutoff)),
+      )
     )
   }
 }
@@ -182,7 +187,7 @@ fn run_check(options: Options) -> u8 {
   claim never uses network
   claim never uses files except [files.read]
 
-  slots = read_slots(options.cutoff) catch e { return io.report(cannot_start, "show-fetcher: {e}") }
+  slots = read_slots(options.cutoff) catch e { return io.report(cannot_work, "show-fetcher: {e}") }
   ready = Ready.of(options.spool.path())
   is_well = check.report(slots, ready, Library { folder: options.library.path() })
   if is_well { 0 } else { needs_attention }
@@ -199,7 +204,7 @@ fn main() -> u8 {
     run_watch(options)
     false
   }) catch e {
-    return io.report(cannot_start, "show-fetcher: {e}")
+    return io.report(cannot_work, "show-fetcher: {e}")
   }
 
   if stopped_by is some(signal) {

@@ -145,7 +145,9 @@ test "the operator hears at the start if the only repeat is there, but can't be 
     worker = start_worker()
     wait(1s)
     expect worker.stderr().contains("its repeats")
-    expect worker.wait_for_exit(3m) == 1
+
+    // Its last try can begin up to a second after airtime.
+    expect worker.wait_for_exit(3m + 100ms) == 1
   })
 }
 

@@ -6,10 +6,18 @@
 //
 // A slot is decided by renaming a draft's folder into ready/. So the decision and its audio appear
 // together or not at all, and the system refuses a second decision because the name is taken.
+//
+// Every change is made through the open folder that was locked. If that's moved or removed, its
+// path may come to name another worker's spool.
+import cores
 import file_details
 import io
 import json { Json }
+import tasks
 import ./checksum { Checksum }
+
+const look_interval = 1s
+const drafts = ".drafts"
 
 // Where a slot's audio came from.
 pub type Source = primary | mirror | repeat
@@ -22,7 +30,7 @@ pub Decision is Json { is_saved = true }
 pub fn Decision.line(self, slot: Str) -> Text { "{slot} {@source.name} {@title}" }
 
 // The lock keeps other workers out for as long as this value lives.
-pub type Spool { pub readonly ready: Ready, drafts: Path, lock: io.Lock }
+pub type Spool { pub readonly ready: Ready, path: Path, root: io.Folder, lock: io.Lock }
 
 pub data InUse {}
 
@@ -31,12 +39,53 @@ pub InUse is Shown {
 }
 
 // Creates the spool if it's missing, and clears away any drafts that a crash left behind.
-pub fn open(folder: Path) -> Spool {
-  io.make_folders("{folder}/ready")
-  lock = io.lock("{folder}/", 0s) catch io.Error { reason: :busy, .. } { fail InUse {} }
-  spool = Spool { ready: Ready.of(folder), drafts: "{folder}/.drafts", lock }
+pub fn open(path: Path) -> Spool {
+  io.make_folders("{path}/ready")
+  root = io.Folder.open_to_edit(path)
+  lock = root.lock(0s) catch io.Error { reason: :busy, .. } { fail InUse {} }
+  spool = Spool { ready: Ready.of(path), path, root, lock }
   spool.discard_all_drafts()
   spool
+}
+
+// ## Losing the spool
+
+pub data Gone {}
+
+pub Gone is Shown {
+  fn text(self) -> LogLine { "the spool is gone" }
+}
+
+// Whether the path still leads to the folder that was locked.
+fn Spool.is_in_place(self) -> Bool {
+  io.stat(@path) is some(there) and @root.stat() is some(own) and there.is_same_file(own)
+}
+
+// Runs `work`, and cancels it if the spool is moved, removed or replaced. Fails if it has been.
+pub fn Spool.while_in_place<T: Owned>(self, work: fn() -> T) -> T {
+  outcome =
+    tasks.cancel_when(work, () => while tasks.sleep(look_interval) is :woke and not @is_gone() {})
+
+  if @is_gone() { fail Gone {} }
+  outcome
+}
+
+// The work on the slots reports any other trouble with the disk.
+fn Spool.is_gone(self) -> Bool {
+  cores.without_blocking(() => not @is_in_place()) catch _ { false }
+}
+
+// It's opened by its path, since it may be a link. So this makes sure that it's this spool's.
+fn Spool.open_ready(self) -> io.Folder {
+  claim if succeeds {
+    last Spool.is_in_place(_) returned true and any io.Folder.open_to_edit(path) returned opened {
+      path == @ready.folder and opened.name == result.name
+    }
+  }
+
+  ready = io.Folder.open_to_edit(@ready.folder)
+  if not @is_in_place() { fail Gone {} }
+  ready
 }
 
 // ## Decisions
@@ -96,11 +145,13 @@ pub fn Spool.decision(self, slot: Str) -> Decision? {
 // may or may not be, so ask `decision`.
 pub fn Spool.hand_over(self, take intact: Intact, title: Str, now: Moment) -> Decision {
   // The name is claimed by a call that can't replace anything, and only for the verified draft.
-  claim never uses files except [io.save, io.rename_new]
-  claim before io.rename_new(from, to, _) {
-    from == (old intact).draft.folder
-      and to == @ready.folder_of((old intact).draft.slot)
-      and io.save returned _
+  claim never uses files except [io.Folder.save, Spool.open_ready, io.Folder.rename_new]
+  claim before io.Folder.rename_new(root, from, to, _, into) {
+    root.name == @root.name
+      and from == (old intact).draft.folder
+      and to == (old intact).draft.slot
+      and (any Spool.open_ready(_) returned ready { into?.name == ready.name })
+      and io.Folder.save returned _
   }
 
   // The decision that's saved beside the audio, and returned, describes that audio.
@@ -111,19 +162,21 @@ pub fn Spool.hand_over(self, take intact: Intact, title: Str, now: Moment) -> De
     decided_at: now,
   }
 
-  claim before io.save(path, contents, _) {
-    path == (old intact).draft.record() and contents == json.encode(described) + "\n"
+  claim before io.Folder.save(root, path, contents, _, _) {
+    root.name == @root.name
+      and path == (old intact).draft.record()
+      and contents == json.encode(described) + "\n"
   }
 
-  claim if succeeds { result == described and io.rename_new returned _ }
+  claim if succeeds { result == described and io.Folder.rename_new returned _ }
 
   draft = intact.draft
   decision = Decision { source: draft.source, title, sha256: intact.sha256, decided_at: now }
 
   // The audio is ready, so a stop waits for these two steps.
   as_cleanup(() => {
-    io.save(draft.record(), json.encode(decision) + "\n")
-    io.rename_new(draft.folder, @ready.folder_of(draft.slot))
+    @root.save(draft.record(), json.encode(decision) + "\n")
+    @root.rename_new(draft.folder, draft.slot, into: @open_ready())
   })
 
   decision
@@ -142,14 +195,18 @@ pub fn Ready.has_folder(self, slot: Str) -> Bool {
 // Removes the slot's folder with all that's in it, and follows no link. Call `Ready.sync` after
 // the last one, since a sync for each would compete with the repeats for the disk.
 pub fn Spool.clear(self, slot: Str) {
-  claim never uses files except [io.remove_tree]
-  claim before io.remove_tree(path, _) { path == @ready.only_folder_of(slot) }
+  claim never uses files except [files.read, Spool.open_ready, io.Folder.remove_tree]
+  claim before io.Folder.remove_tree(folder, name, _) {
+    name == slot and any Spool.open_ready(_) returned ready { folder.name == ready.name }
+  }
 
-  io.remove_tree(@ready.only_folder_of(slot), durable: false)
+  ready = @open_ready()
+  if ready.stat(slot) is some(found) and found.kind is not :folder {
+    fail ready.error(slot, :not_folder)
+  }
+
+  ready.remove_tree(slot, durable: false)
 }
-
-// With the slash, a removal fails if a file or a link has taken the folder's place.
-fn Ready.only_folder_of(self, slot: Str) -> Path { "{@folder_of(slot)}/" }
 
 pub fn Ready.sync(self) {
   claim never uses files except [io.sync]
@@ -159,8 +216,8 @@ pub fn Ready.sync(self) {
 
 // ## Drafts
 
-// One source's audio for one slot, which may be unfinished.
-pub type Draft { pub readonly slot: Text, pub readonly source: Source, folder: Path }
+// One source's audio for one slot, which may be unfinished. `folder` is inside the spool.
+pub type Draft { pub readonly slot: Text, pub readonly source: Source, folder: Text }
 
 // A draft whose audio is on the disk, and matched this checksum when it was read back.
 pub unique type Intact { pub readonly draft: Draft, pub readonly sha256: Checksum }
@@ -168,31 +225,38 @@ pub unique type Intact { pub readonly draft: Draft, pub readonly sha256: Checksu
 pub fn Spool.draft(self, slot: Str, source: Source) -> Draft {
   claim result.slot == slot and result.source == source
 
-  Draft { slot, source, folder: "{@drafts}/{slot}/{source.name}" }
+  Draft { slot, source, folder: "{drafts}/{slot}/{source.name}" }
 }
 
-pub fn Spool.discard_drafts(self, slot: Str) { io.remove_tree("{@drafts}/{slot}") }
+// These two sync apart from the removal, whose own sync would hold up every other task.
+pub fn Spool.discard_drafts(self, slot: Str) {
+  @root.remove_tree("{drafts}/{slot}", durable: false)
+  @root.sync(drafts)
+}
 
-pub fn Spool.discard_all_drafts(self) { io.remove_tree(@drafts) }
+pub fn Spool.discard_all_drafts(self) {
+  @root.remove_tree(drafts, durable: false)
+  @root.sync()
+}
 
-fn Draft.audio(self) -> Path { "{@folder}/audio" }
+fn Draft.audio(self) -> Text { "{@folder}/audio" }
 
-fn Draft.record(self) -> Path { "{@folder}/decision.json" }
+fn Draft.record(self) -> Text { "{@folder}/decision.json" }
 
 // Opens the audio for writing, and keeps what was written before. Nothing is synced yet, since a
 // slow disk would be taken for a stalled server.
-pub fn Draft.open(self) -> io.File {
-  io.make_folders(@folder, durable: false)
-  io.open_to_write(@audio(), durable: false)
+pub fn Draft.open(self, spool: Spool) -> io.File {
+  spool.root.make_folders(@folder, durable: false)
+  spool.root.open_to_write(@audio(), durable: false)
 }
 
 // Begins the audio afresh, with all the room that it will need. A copy that filled the disk bit by
 // bit would make every download fail, and not just those whose room it needs.
-pub fn Draft.create(self, size: Size) -> io.File {
+pub fn Draft.create(self, spool: Spool, size: Size) -> io.File {
   require size > 0
 
-  @discard()
-  audio = @open()
+  @discard(spool)
+  audio = @open(spool)
 
   // Not every file system can reserve room, and the writes will meet any other trouble.
   if Disk.reserve(audio.handle, 0, size) is :failed(:full) {
@@ -203,30 +267,35 @@ pub fn Draft.create(self, size: Size) -> io.File {
   audio
 }
 
-pub fn Draft.discard(self) { io.remove_tree(@folder, durable: false) }
+pub fn Draft.discard(self, spool: Spool) { spool.root.remove_tree(@folder, durable: false) }
 
 // Returns none if the audio is empty, or doesn't have this checksum.
-pub fn Draft.verify(self, expected: Checksum) -> Intact? {
-  claim never uses files except [files.read, io.sync]
+pub fn Draft.verify(self, spool: Spool, expected: Checksum) -> Intact? {
+  claim never uses files except [files.read, io.Folder.sync]
   claim if succeeds and result is some(intact) {
     intact.draft == self
       and intact.sha256 == expected
-      and (any io.open(path) returned file {
-        path == @audio() and checksum.of_file(file) returned expected
+      and (any io.Folder.open(root, path) returned file {
+        root.name == spool.root.name
+          and path == @audio()
+          and checksum.of_file(file) returned expected
       })
-      and (any io.sync(path) returned _ { path == @audio() })
+      and (any io.Folder.sync(root, path) returned _ {
+        root.name == spool.root.name and path == @audio()
+      })
   }
 
   // Silence is never intact, whatever checksum is expected.
   claim if succeeds and result is not none {
-    any io.open(path) returned file {
-      path == @audio()
+    any io.Folder.open(root, path) returned file {
+      root.name == spool.root.name
+        and path == @audio()
         and any io.File.size(measured) returned size { measured.name == file.name and size > 0 }
     }
   }
 
-  audio = io.open(@audio())
+  audio = spool.root.open(@audio())
   if audio.size() == 0 or checksum.of_file(audio) != expected { return none }
-  io.sync(@audio())
+  spool.root.sync(@audio())
   Intact { draft: self, sha256: expected }
 }

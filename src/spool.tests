@@ -8,8 +8,8 @@ fn checksum_of(audio: Str) -> Checksum { codec.hex(sha256.sha256(audio)) }
 
 fn Spool.offer(self, source: Source, audio: Str) -> Decision {
   draft = @draft("slot", source)
-  draft.open().add(audio)
-  @hand_over(draft.verify(checksum_of(audio)) else panic("it's intact"), "title", Clock.now())
+  draft.open(self).add(audio)
+  @hand_over(draft.verify(self, checksum_of(audio)) else panic("it's intact"), "title", Clock.now())
 }
 
 test "a slot's audio and its decision appear together" {
@@ -31,9 +31,10 @@ test "a decision isn't replaced, even after the spool is opened again" {
 }
 
 test "partial or corrupt audio isn't intact" {
-  draft = open("spool").draft("slot", :primary)
-  draft.open().add(each("", "the sho", "the shoe", "the show!"))
-  expect draft.verify(checksum_of("the show")) is none
+  spool = open("spool")
+  draft = spool.draft("slot", :primary)
+  draft.open(spool).add(each("", "the sho", "the shoe", "the show!"))
+  expect draft.verify(spool, checksum_of("the show")) is none
 }
 
 test "a damaged decision isn't taken for a missing one" {
@@ -44,7 +45,9 @@ test "a damaged decision isn't taken for a missing one" {
 }
 
 test "opening the spool clears away old drafts" {
-  open("spool").draft("slot", :primary).open().add("half a sh")
+  spool = open("spool")
+  spool.draft("slot", :primary).open(spool).add("half a sh")
+  _ = take spool
   _ = open("spool")
   expect io.list_names("spool") == ["ready"]
 }

@@ -164,7 +164,7 @@ fn Worker.decide(self, entry: Entry, attempt: Attempt) -> Decision {
   }
 
   // There's no repeat before the cutoff, and no download after it.
-  claim before Library.copy_repeat(_, _, _, _) { last is_past_cutoff(entry.slot) returned true }
+  claim before Library.copy_repeat(_, _, _, _, _) { last is_past_cutoff(entry.slot) returned true }
   claim before Spool.hand_over(_, intact, _, _) {
     if intact.draft.source is :repeat { Library.copy_repeat returned _ }
   }
@@ -257,7 +257,8 @@ fn Worker.copy_repeat(self, entry: Entry, attempt: Attempt) -> (Repeat, Intact) 
   tasks.cancel_when(
     () => {
       if not attempt.ticket.wait_for_turn() { fail NoAnswer {} }
-      @library.copy_repeat(entry.slot, @spool.draft(entry.slot.name(), :repeat), attempt.request)
+      draft = @spool.draft(entry.slot.name(), :repeat)
+      @library.copy_repeat(entry.slot, @spool, draft, attempt.request)
     },
     () => roster.wait_while_allowed(entry, :repeat),
   )

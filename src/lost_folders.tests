@@ -22,3 +22,45 @@ test "a show that's published after ready/ has gone is downloaded once, into a n
     expect worker.exit_code() is none and worker.stderr().count("ready/ is missing") == 1
   })
 }
+
+// A show that takes this long to send, or that gets a repeat if it isn't published.
+data Drawn { seconds: Seconds, is_published: Bool }
+type Seconds = Int where 1 <= it <= 8
+type DrawnShows = List<Drawn> where 1 <= it.size <= 3
+type Tenths = Int where 1 <= it <= 100
+
+fn shows_from(drawn: [Drawn], cutoff: Int) -> List<Show> {
+  List.filled_by(drawn.size, at => {
+    show = show_of("show-{at}", drawn[at].seconds, cutoff)
+    if drawn[at].is_published { show } else { Show { ..show, episode: unpublished } }
+  })
+}
+
+test "whenever ready/ goes, the slots that are still to be decided are none the worse" (
+  drawn: DrawnShows,
+  lost_at: Tenths,
+  loss: Loss,
+  is_watching: Bool,
+) {
+  set_time_limit(120s)
+  shows = shows_from(drawn, 20)
+  with_link(wide, shows, () => {
+    for show in shows { set_servers(show, :sends(100)) }
+    worker = start_worker(if is_watching { "--watch" } else { "" })
+    wait(100ms * lost_at + 90ms)
+    undecided = shows.filter(show => show.decision() is none)
+    if undecided.is_empty() { return }
+
+    lose_folder("spool/ready", loss)
+    wait(5s)
+    expect is_there("spool/ready")
+
+    wait_until(21s)
+    expect worker.stderr().count("ready/ is missing") == 1 and not worker.stderr().contains("can't")
+    expect worker.exit_code() == if is_watching { none } else { some(0) }
+    for show in undecided {
+      expect if show.episode == unpublished { show.has_repeat() } else { show.has_episode() }
+      expect Link.transfers_of(show).size <= 1
+    }
+  })
+}

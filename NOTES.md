@@ -96,6 +96,8 @@
 - The spool is gone once its path no longer leads to the folder that was locked. The worker looks
   once a second, before each hand-over and before it exits. It decides nothing more in a spool that
   was moved, but removes its own drafts there.
+- If ready/ can't be made again, that's logged once, and it's tried every second. A file or a broken
+  link that's in its place is left there.
 - With `--watch`, the schedule is read once a second, so it has to be a regular file, and a version
   that lasts less than that may be missed. One that's saved during a read may be logged twice. Other
   bytes are a new version even if no slot differs. A file that can't be read is logged again only if

@@ -58,7 +58,8 @@ can't start. SIGTERM, SIGINT or SIGHUP cancels the transfers and removes their p
 the worker then ends by that signal. Run it again to carry on, or to take up a changed schedule.
 
 If its spool is moved, removed or replaced, the worker logs `the spool is gone` and exits with 2
-within 5 seconds. It changes nothing in a new spool that has taken the old one's place.
+within 5 seconds. It changes nothing in a new spool that has taken the old one's place. If only
+ready/ has gone, the worker logs `ready/ is missing`, makes it again and carries on.
 
 ## Following the schedule
 With `--watch`, the worker runs until a signal stops it. It reads the schedule every second, whether

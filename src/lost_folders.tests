@@ -1,8 +1,9 @@
 // A ready/ that's moved or removed under its worker.
-import server/scenarios { wait }
+import file_details
+import server/scenarios { read_file, remove_file, run_command, wait, write_file }
 import ./by_hand { Loss, is_there, lose_folder }
 import ./fake_link { Link, LinkState, Show, set_servers, unpublished, wide, with_link }
-import ./station { start_worker, wait_until }
+import ./station { command, start_worker, wait_until }
 import ./watched_station { show_of, with_watch }
 
 with scenarios, Link = LinkState {}
@@ -18,8 +19,38 @@ test "a show that's published after ready/ has gone is downloaded once, into a n
     wait_until(3s)
     set_servers(news, :sends(100))
     wait_until(15s)
-    expect news.has_episode() and Link.transfers_of(news).size == 1
+    expect news.has_episode()
+    expect Link.transfers_of(news).map(one => copy one.server).sorted() == ["mirror", "primary"]
     expect worker.exit_code() is none and worker.stderr().count("ready/ is missing") == 1
+  })
+}
+
+test "a ready/ that can't be made again is logged once, and made when it can be" {
+  with_watch([], worker => {
+    wait_until(1500ms)
+    lose_folder("spool/ready", :removed)
+    write_file("spool/ready", "This is in the way.")
+    wait_until(20s)
+    remove_file("spool/ready")
+    wait_until(22s)
+    [failed, made] = worker.stderr().lines() else panic("there are two lines")
+    expect failed.starts_with("ready/ is missing, and can't be made again: ")
+    expect made == "ready/ is missing, so it has been made again" and is_there("spool/ready")
+  })
+}
+
+test "a ready/ that's a link within the spool isn't missing" {
+  news = show_of("news", 2, 25)
+  with_link(wide, [news], () => {
+    set_servers(news, :sends(100))
+    write_file("spool/2027/notes.txt", "")
+    scenarios.main_host().run_function(() => {
+      file_details.make_symlink("2027", "spool/ready") catch _ { panic("the name is free") }
+    })
+
+    run = run_command(command)
+    expect run.exit_code == 0 and run.stderr == ""
+    expect read_file("spool/2027/{news.slot()}/audio")?.size == news.size
   })
 }
 

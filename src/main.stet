@@ -41,6 +41,7 @@ claim never uses files except [
   io.File.resize,
   io.File.close,
   spool.open,
+  spool.Spool.mend,
   spool.Spool.decision,
   spool.Spool.hand_over,
   spool.Spool.clear,

@@ -48,7 +48,7 @@ pub fn open(path: Path) -> Spool {
   spool
 }
 
-// ## Losing the spool
+// ## Losing the spool, or ready/
 
 pub data Gone {}
 
@@ -61,18 +61,54 @@ fn Spool.is_in_place(self) -> Bool {
   io.stat(@path) is some(there) and @root.stat() is some(own) and there.is_same_file(own)
 }
 
+type Condition = whole | without_ready | gone
+
+fn Spool.condition(self) -> Condition {
+  has_ready = io.stat(@ready.folder)?.kind == :folder
+  if not @is_in_place() { :gone } else if has_ready { :whole } else { :without_ready }
+}
+
+// Fails if the spool is gone, and makes ready/ again if only that is.
+pub fn Spool.mend(self) {
+  claim never uses files except [files.read, io.Folder.make_folders]
+
+  match @condition() {
+    :whole => {}
+    :gone => fail Gone {}
+    :without_ready => {
+      @root.make_folders("ready")
+      Log.line("ready/ is missing, so it has been made again")
+    }
+  }
+}
+
 // Runs `work`, and cancels it if the spool is moved, removed or replaced. Fails if it has been.
 pub fn Spool.while_in_place<T: Owned>(self, work: fn() -> T) -> T {
-  outcome =
-    tasks.cancel_when(work, () => while tasks.sleep(look_interval) is :woke and not @is_gone() {})
-
-  if @is_gone() { fail Gone {} }
+  outcome = tasks.cancel_when(work, () => @mend_until_gone())
+  if @look() == :gone { fail Gone {} }
   outcome
 }
 
-// The work on the slots reports any other trouble with the disk.
-fn Spool.is_gone(self) -> Bool {
-  cores.without_blocking(() => not @is_in_place()) catch _ { false }
+fn Spool.mend_until_gone(self) {
+  var has_failed = false
+  while tasks.sleep(look_interval) is :woke {
+    match @look() else continue {
+      :whole => has_failed = false
+      :gone => return
+      :without_ready => @mend() catch e {
+        if e is io.Error(reason)
+            and not tasks.is_canceled()
+            and not replace(edit has_failed, true) {
+          Log.line("ready/ is missing, and can't be made again: {reason}")
+        }
+      }
+    }
+  }
+}
+
+// Returns none after trouble with the disk, which the work on the slots reports.
+fn Spool.look(self) -> Condition? {
+  cores.without_blocking(() => some(@condition())) catch _ { none }
 }
 
 // It's opened by its path, since it may be a link. So this makes sure that it's this spool's.
@@ -145,7 +181,7 @@ pub fn Spool.decision(self, slot: Str) -> Decision? {
 // may or may not be, so ask `decision`.
 pub fn Spool.hand_over(self, take intact: Intact, title: Str, now: Moment) -> Decision {
   // The name is claimed by a call that can't replace anything, and only for the verified draft.
-  claim never uses files except [io.Folder.save, Spool.open_ready, io.Folder.rename_new]
+  claim never uses files except [io.Folder.save, Spool.mend, Spool.open_ready, io.Folder.rename_new]
   claim before io.Folder.rename_new(root, from, to, _, into) {
     root.name == @root.name
       and from == (old intact).draft.folder
@@ -173,9 +209,10 @@ pub fn Spool.hand_over(self, take intact: Intact, title: Str, now: Moment) -> De
   draft = intact.draft
   decision = Decision { source: draft.source, title, sha256: intact.sha256, decided_at: now }
 
-  // The audio is ready, so a stop waits for these two steps.
+  // The audio is ready, so a stop waits for these steps.
   as_cleanup(() => {
     @root.save(draft.record(), json.encode(decision) + "\n")
+    @mend()
     @root.rename_new(draft.folder, draft.slot, into: @open_ready())
   })
 
@@ -185,7 +222,9 @@ pub fn Spool.hand_over(self, take intact: Intact, title: Str, now: Moment) -> De
 // ## Clearing
 
 // Everything in ready/, whoever put it there, sorted by name.
-pub fn Ready.names(self) -> List<Text> { io.list_names(@folder) }
+pub fn Ready.names(self) -> List<Text> {
+  io.list_names(@folder) catch io.Error { reason: :missing, .. } { [] }
+}
 
 // A link to a folder doesn't count.
 pub fn Ready.has_folder(self, slot: Str) -> Bool {

@@ -1,7 +1,7 @@
 // Slots whose folders go from ready/ while the worker follows its schedule.
-import server/scenarios { HostProcess, read_file }
+import server/scenarios { HostProcess, read_file, remove_file, wait }
 import ./by_hand { is_there, move_folder, remove_folder }
-import ./fake_link { Link, LinkState, Show, set_servers }
+import ./fake_link { Link, LinkState, Show, save_schedule, set_servers }
 import ./station { wait_until }
 import ./watched_station { edit_at, show_of, with_watch }
 
@@ -65,5 +65,74 @@ test "a folder that went with ready/ counts as removed, and what was moved is un
     expect losses_logged(worker, jazz) == 1 and losses_logged(worker, news) == 0
     expect decision is not none and read_file("archive/{jazz.slot()}/decision.json") == decision
     expect not is_there("archive/{news.slot()}")
+  })
+}
+
+type Position = Int where 0 <= it < 3
+type Hundredths = Int where 0 <= it < 100
+
+type Act =
+  | remove(Position)
+  | correct(Position)  // changes the episode, and removes the folder straight afterward
+  | damage(Position)
+  | relist(Position)  // takes the slot out of the schedule and puts it back
+  | remove_ready
+
+// Each comes ten seconds after the last, so the later ones fall after some cutoffs and airtimes.
+type Acts = List<(Act, Hundredths)> where 1 <= it.size <= 6
+
+// What should be seen of a slot.
+data Tracked { show: Show, decision: Text?, is_gone: Bool = false, losses: Int = 0 }
+
+fn Tracked.lose(edit self, second: Int) {
+  remove_folder("spool/ready/{@show.slot()}")
+  (@decision, @is_gone) = (none, true)
+  if second < @show.cutoff + 60 { @losses += 1 }
+}
+
+fn Tracked.check(edit self, second: Int, worker: HostProcess) {
+  expect losses_logged(worker, @show) == @losses
+  if replace(edit @is_gone, false) and second < @show.cutoff + 60 {
+    expect if second < @show.cutoff { @show.has_episode() } else { @show.has_repeat() }
+    @decision = @show.decision()
+  }
+
+  expect @show.decision() == @decision
+}
+
+test "a slot whose folder goes before its airtime is filled by the current schedule, and no other" (
+  acts: Acts,
+) {
+  set_time_limit(120s)
+  shows = [-12, 38, 600].map(cutoff => show_of("due-{cutoff}", 1, cutoff))
+  with_watch(shows, worker => {
+    wait_until(5s)
+    var slots = shows.map(show => Tracked { show, decision: show.decision() })
+    for step, (act, lag) in acts {
+      second = 10 * step + 10
+      wait_until(1s * second + 10ms * lag)
+      if act is :correct(at) {
+        slots[at].show.episode = "v{step}"
+        save_schedule(slots.map(slot => copy slot.show))
+      }
+
+      match act {
+        :remove(at) | :correct(at) => slots[at].lose(second)
+        :damage(at) => remove_file("spool/ready/{shows[at].slot()}/audio")
+        :relist(at) => {
+          listed = slots.map(slot => copy slot.show)
+          save_schedule(listed.filter(show => show.name != shows[at].name))
+          wait(2s)
+          save_schedule(listed)
+        }
+        :remove_ready => {
+          remove_folder("spool/ready")
+          for edit slot in slots { slot.lose(second) }
+        }
+      }
+
+      wait(5s)
+      for edit slot in slots { slot.check(second, worker) }
+    }
   })
 }

@@ -8,7 +8,7 @@
 
 ## Rules that must always hold
 1. Once a slot has its show or its repeat, nothing replaces it: not a late download, a restart or a
-   second worker.
+   second worker. Its folder is the record, so a slot whose folder has gone has neither.
 2. Playout never gets a partial or corrupt file, whether it's a download or a repeat, even if the
    spool is replaced under a worker.
 3. A show that's still missing at its cutoff gets a repeat, and no show gets one sooner.
@@ -35,6 +35,8 @@
 18. No folder is cleared before it's due, and clearing removes nothing outside the folders that are.
 19. Clearing never makes a repeat late.
 20. A worker whose spool is moved, removed or replaced changes no other worker's files.
+21. With `--watch`, a listed slot whose folder goes before its airtime is filled again, or the log
+    says why not.
 
 ## Other rules
 - The cutoff stays firm even if no repeat is intact. The worker logs that and tries the repeats
@@ -105,7 +107,15 @@
 - The last good schedule is a new version when it's put back after a bad one, and logs "0 added,
   0 removed, 0 changed".
 - A change is logged once any hand-over that it would have forbidden, but that had begun, has ended.
-- A slot that's added or changed asks for its manifest without a place, as a retry does.
+- A slot that's added or changed, or has lost its folder, asks for its manifest without a place, as
+  a retry does.
+- `--watch` looks for lost folders once a second, and then gives the schedule up to 3 seconds to be
+  read again, so an edit that was saved before the removal counts. If ready/ can't be listed, that's
+  logged once until it can be.
+- A folder that's first missed after its airtime, but was there at the last look before it, logs
+  `its folder is gone, but its airtime has come`, and isn't filled.
+- A slot whose damaged folder is removed before its airtime logs `its folder is gone` too. Without
+  `--watch`, that's at its next try.
 - A slot that's waiting to be tried again is tried at once when it changes.
 - A slot counts as "already decided" if it has a folder in ready/, even a damaged one.
 - A slash at the end of an address doesn't make it a different one.

@@ -78,8 +78,17 @@ the file is rewritten or replaced, and logs each new version that it accepts:
   its airtime gets one more try.
 - **Other slots** carry on, unless they have to give way to a more urgent one.
 
-A slot's line is printed once, and again if it leaves the schedule and comes back. The start's
-warnings about repeats are also given for added slots, and for those whose repeats changed.
+If a listed slot's folder goes before its airtime, alone or with ready/, the slot is undecided again.
+Within 5 seconds the worker logs `SLOT: its folder is gone`, and then decides it by the current
+schedule, as a restart would. It leaves a slot alone if its airtime has passed, or its folder is
+there but damaged. Without `--watch`, a slot whose line has been printed isn't looked at again.
+
+**To correct an episode, change the schedule, and then remove the slot's folder.** After the cutoff,
+that gives the slot a repeat.
+
+A slot's line is printed once, and again if it leaves the schedule and comes back, or is decided
+again. The start's warnings about repeats are also given for added slots, for those whose repeats
+changed, and for those that have lost their folders.
 
 If the file has a mistake, is half written or can't be read, the worker logs why once, with
 `keeping the last schedule`, and carries on. At the start, that's still exit 2.

@@ -1,8 +1,9 @@
 // Slots whose folders go from ready/ while the worker follows its schedule.
-import server/scenarios { HostProcess, read_file, remove_file, wait }
+import server/scenarios { HostProcess, read_file, remove_file, set_disk_fault, wait }
 import ./by_hand { is_there, move_folder, remove_folder }
-import ./fake_link { Link, LinkState, Show, save_schedule, set_servers }
-import ./station { wait_until }
+import ./fake_link { Link, LinkState, Show, save_schedule, set_servers, wide, with_link }
+import ./old_folders { deny, leave_folder }
+import ./station { start_worker, wait_until }
 import ./watched_station { edit_at, show_of, with_watch }
 
 with scenarios, Link = LinkState {}
@@ -65,6 +66,73 @@ test "a folder that went with ready/ counts as removed, and what was moved is un
     expect losses_logged(worker, jazz) == 1 and losses_logged(worker, news) == 0
     expect decision is not none and read_file("archive/{jazz.slot()}/decision.json") == decision
     expect not is_there("archive/{news.slot()}")
+  })
+}
+
+test "a damaged folder is left alone, and its slot is filled once it's removed" {
+  // One that's damaged at the start is tried every ten seconds, and such a try may notice first.
+  is_damaged_at_start = each(true, false)
+  removed_at = 8s + 500ms * each(0..6)
+  news = show_of("news", 1, 600)
+  with_link(wide, [news], () => {
+    leave_folder(news.slot())
+    if is_damaged_at_start { remove_file("spool/ready/{news.slot()}/audio") }
+    worker = start_worker("--watch")
+    wait_until(2s)
+    remove_file("spool/ready/{news.slot()}/audio")
+    remove_at(removed_at, news)
+    expect losses_logged(worker, news) == 0 and Link.transfers_of(news).is_empty()
+
+    wait(5s)
+    expect news.has_episode()
+    wait(1m)
+    expect losses_logged(worker, news) == 1 and Link.transfers_of(news).size == 1
+    expect worker.stdout().lines().size == if is_damaged_at_start { 1 } else { 2 }
+  })
+}
+
+test "a folder that goes just before its airtime is filled again, or the log says why not" {
+  before_airtime = 10ms + 500ms * each(0..6)
+  with_watch([jazz], worker => {
+    remove_at(85s - before_airtime, jazz)
+    wait(5s)
+    is_too_late = worker.stderr().ends_with("its folder is gone, but its airtime has come\n")
+    expect jazz.has_repeat() != is_too_late and (before_airtime < 1s or not is_too_late)
+  })
+}
+
+test "a slot is filled again even if the schedule's disk has hung" {
+  with_watch([jazz], worker => {
+    wait_until(2500ms)
+    set_disk_fault(:stalled("schedule.json"))
+    remove_at(4100ms, jazz)
+    wait(5s)
+    expect losses_logged(worker, jazz) == 1 and jazz.has_episode()
+  })
+}
+
+test "a ready/ that can't be listed is logged once" {
+  with_watch([jazz], worker => {
+    remove_at(4500ms, jazz)
+    deny(["spool/ready"])
+    wait_until(15s)
+    deny([])
+    wait_until(20s)
+    expect worker.stderr().count("can't look for folders that have gone") == 1
+    expect losses_logged(worker, jazz) == 1 and jazz.has_episode()
+  })
+}
+
+test "a slot that's filled again is warned of, and its manifest interrupts no download" {
+  folk = Show { ..show_of("folk", 30, 600), ignores_range: true }
+  with_watch([jazz, folk], options: "--max-shows 1", worker => {
+    wait_until(3s)
+    set_servers(jazz, :not_found)
+    remove_file("library/jazz")
+    remove_at(4s, jazz)
+    wait_until(33s)
+    expect worker.stderr().contains("{jazz.slot()}: none of its repeats is intact")
+    expect folk.has_episode() and Link.transfers_of(folk).size == 1
   })
 }
 

@@ -4,7 +4,7 @@ import tasks
 import ./schedule { Slot }
 
 // One stay of a slot in the schedule, from the version that added it. A slot that leaves and comes
-// back has a new one, so the work on the old one still ends.
+// back has a new one, so the work on the old one still ends. So does one that loses its folder.
 pub data Stay { name: Text, since: Int = 0 }
 
 // A slot as it has been from one version of the schedule on.
@@ -42,7 +42,12 @@ fn Change.between(earlier: Map<Text, Entry>, later: Map<Text, Entry>) -> Change 
   change
 }
 
-pub type RosterState { version: Int, entries: Map<Text, Entry>, handing_over: Set<Text> = Set() }
+pub type RosterState {
+  version: Int,
+  entries: Map<Text, Entry>,
+  handing_over: Set<Text> = Set(),
+  with_folders: Map<Text, Moment> = Map(),  // the airtimes of slots that had one before they aired
+}
 
 pub shared port Roster = RosterState {
   take_up,
@@ -54,6 +59,11 @@ pub shared port Roster = RosterState {
   begin_hand_over,
   end_hand_over,
   hand_overs,
+  slots,
+  note_folder,
+  with_folders,
+  forget_folder,
+  begin_new_stay,
 }
 
 // The work on each slot waits on a key derived from this one.
@@ -78,6 +88,7 @@ fn RosterState.take_up(edit self, slots: [Slot]) -> Change {
     if @is_outdated(entry) { changed.derive_from_text(name).wake_all() }
   }
 
+  @with_folders.retain((name, _) => @entries.has(name))
   Change.between(earlier, @entries)
 }
 
@@ -113,6 +124,9 @@ fn RosterState.lists(self, name: Str) -> Bool {
 
   @entries.has(name)
 }
+
+// The earliest comes first.
+fn RosterState.slots(self) -> List<Slot> { @entries.map((_, entry) => copy entry.slot) }
 
 fn RosterState.stay_of(self, name: Str) -> Stay { @entries[name].stay }
 
@@ -154,6 +168,36 @@ pub fn wait_while_allowed(entry: Entry, way: Way) {
 
 pub fn wait_for_change(entry: Entry, timeout: Duration) {
   _ = changed.derive_from_text(entry.stay.name).wait_until(timeout, () => Roster.is_outdated(entry))
+}
+
+// ## Folders
+
+// Records that the slot has a folder in ready/, even a damaged one, so that it will be missed.
+fn RosterState.note_folder(edit self, stay: Stay, now: Moment) {
+  entry = @entries.get(stay.name) else return
+  if entry.stay == stay and entry.slot.airtime > now {
+    @with_folders[stay.name] = entry.slot.airtime
+  }
+}
+
+fn RosterState.with_folders(self) -> Map<Text, Moment> { @with_folders }
+
+fn RosterState.forget_folder(edit self, name: Str) -> Bool {
+  @with_folders.swap_remove(name) is not none
+}
+
+// For a slot that has no folder. Returns whether it has lost one, and this is the first to notice.
+pub fn report_lost_folder(name: Str) -> Bool {
+  had_folder = Roster.forget_folder(name)
+  if had_folder { schedule.log(name, "its folder is gone") }
+  had_folder
+}
+
+fn RosterState.begin_new_stay(edit self, name: Str) {
+  @version += 1
+  edit entry = @entries[name]
+  (entry.stay.since, entry.version) = (@version, @version)
+  changed.derive_from_text(name).wake_all()
 }
 
 // ## Hand-overs

@@ -9,6 +9,9 @@ import ./schedule { Slot }
 
 const look_interval = 1s
 
+const look_began = tasks.Notify.new()
+const look_ended = tasks.Notify.new()
+
 pub type ScheduleFile { path: Path, seen: Contents?, is_refused: Bool = false }
 
 type Contents = bytes(List<u8>) | unreadable(reason: LogLine)
@@ -33,7 +36,7 @@ pub fn ScheduleFile.next_version<E: Shown>(
   edit self,
   read_slots: fn() -> List<Slot> fails E,
 ) -> List<Slot>? {
-  while tasks.sleep(look_interval) is :woke {
+  while rest_between_looks() {
     // One that was refused is read again, in case that was only the disk's fault.
     contents = try look(@path)
     if contents == @seen and not @is_refused { continue }
@@ -56,4 +59,17 @@ pub fn ScheduleFile.next_version<E: Shown>(
   }
 
   none
+}
+
+// By now the caller has taken up what the last look found. Returns false if it's canceled.
+fn rest_between_looks() -> Bool {
+  look_ended.wake_all()
+  if tasks.sleep(look_interval) is not :woke { return false }
+  look_began.wake_all()
+  true
+}
+
+// Waits until any version that's already saved is in force, unless the file's disk is too slow.
+pub fn wait_for_next_look() {
+  if look_began.wait(look_interval * 2) is :woke { _ = look_ended.wait(look_interval) }
 }

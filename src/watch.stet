@@ -3,6 +3,7 @@ import tasks
 import ./agenda { Agenda, AgendaState }
 import ./clearing { Keep }
 import ./lineup { Lineup }
+import ./refill
 import ./repeat_line { RepeatLine }
 import ./room { Room, RoomState }
 import ./roster { Change, Roster, RosterState, Stay }
@@ -28,6 +29,7 @@ pub fn follow(station: Worker, slots: [Slot], keep: Keep?, next_version: fn() ->
           () => fill_upcoming(station),
           () => fill_begun(station),
           () => check_repeats(station),
+          () => refill.watch_folders(station.spool),
         )
 
         // This doesn't wait for the clearing, which could use up the time that a stop allows.

@@ -105,6 +105,7 @@ pub fn Worker.fill(self, stay: Stay) -> Bool {
     decision = @try_to_decide(entry, first_need) catch e {
       if tasks.is_canceled() { return false }
       first_need = :manifest
+      if @is_decided(slot) { Roster.note_folder(stay, Clock.now()) }
       if Roster.is_outdated(entry) { continue }
 
       slot.log("can't be filled: {e}")
@@ -112,6 +113,8 @@ pub fn Worker.fill(self, stay: Stay) -> Bool {
       if not wait_to_try_again(entry) { return false }
       continue
     }
+
+    Roster.note_folder(stay, Clock.now())
 
     // A repeat may be waiting for the drafts' room, and the output may be waiting for its reader.
     _ = tasks.all(() => announce(slot, decision), () => @discard_drafts(slot))
@@ -203,6 +206,7 @@ fn Worker.decide(self, entry: Entry, attempt: Attempt) -> Decision {
   slot = entry.slot
   name = slot.name()
   if @spool.decision(name) is some(earlier) { return earlier }
+  _ = roster.report_lost_folder(name)  // An earlier try may have found a damaged one.
 
   while not is_past_cutoff(slot) {
     fetched = @fetch_until_cutoff(entry, attempt.first_need)

@@ -10,7 +10,11 @@ import server/scenarios { read_file, write_file }
 import ./fake_distributor { checksum_of }
 import ./main
 
-const link_port: net.Port = 9100
+// Each host is a port of its own, and can be a primary or a mirror.
+pub type Host = Int where 0 <= it < 4
+
+fn port_of(host: Host) -> net.Port { net.Port(9100 + host) }
+
 const tick = 250ms
 
 // A speed that holds nothing up.
@@ -29,6 +33,7 @@ pub data Show {
   ignores_range: Bool = false,
   episode: Text = "3",
   primary: Text = "primary",         // the server's name
+  hosts: (Host, Host) = (0, 1),      // its primary's and its mirror's
   repeat_files: List<Text>? = none,  // all with its repeat's checksum, in place of its own file
 }
 
@@ -59,7 +64,7 @@ pub fn Show.held(self) -> Int {
 
 // How a server treats a show. A change also applies to a transfer that's under way, which
 // `not_found` breaks off.
-pub type Service = sends(speed: Int) | silent | not_found | only_manifest
+pub type Service = sends(speed: Int) | silent | not_found | only_manifest | refuses(status: Int)
 
 // A request for audio from the byte `from` on, which has reached the byte `to`.
 pub data Transfer { server: Text, show: Text, from: Int, to: Int, began: Int, ended: Int? = none }
@@ -70,12 +75,20 @@ pub data LinkState {
   services: Map<(Text, Text), Service> = Map(),
   transfers: List<Transfer> = [],
   unanswered: Map<Text, Int> = Map(),  // how many calls are open to each show's silent servers
+  limit: Limit? = none,
+  open_calls: Map<Int, Int> = Map(),  // by host
 }
+
+// Each host serves this many calls at once, and answers any other with this status.
+pub data Limit { calls: Int, status: Int = 503 }
 
 pub shared port Link = LinkState {
   set_shows,
   set_speed,
   set_service,
+  set_limit,
+  admit,
+  dismiss,
   show,
   service,
   begin,
@@ -94,6 +107,18 @@ fn LinkState.set_speed(edit self, speed: Int) { @speed = speed }
 fn LinkState.set_service(edit self, server: Str, show: Show, service: Service) {
   @services[(server, show.name)] = service
 }
+
+fn LinkState.set_limit(edit self, limit: Limit) { @limit = limit }
+
+// Returns the status that the call is refused with, if it is.
+fn LinkState.admit(edit self, host: Host) -> Int? {
+  edit open = @open_calls.get_or_insert(host, 0)
+  if @limit is some(limit) and open >= limit.calls { return limit.status }
+  open += 1
+  none
+}
+
+fn LinkState.dismiss(edit self, host: Host) { @open_calls[host] -= 1 }
 
 fn LinkState.show(self, name: Str) -> Show {
   @shows.first_where(show => show.name == name) else panic("there's no such show")
@@ -150,22 +175,30 @@ pub fn set_servers(show: Show, service: Service) {
   for server in ["primary", "mirror"] { Link.set_service(server, show, service) }
 }
 
-fn serve() {
-  listener = net.listen("127.0.0.1", link_port) catch _ { panic("the port is taken") }
+fn serve() { tasks.each_index(4, host => serve_as(host)) }
+
+fn serve_as(host: Host) {
+  listener = net.listen("127.0.0.1", port_of(host)) catch _ { panic("the port is taken") }
   tasks.workers(
     () => listener.next_client(),
     client => {
-      respond(client) catch _ {}  // The worker hangs up on a transfer that it no longer wants.
+      take_call(client, host) catch _ {}
     },
   )
 }
 
-fn respond(client: net.Conn) {
+fn take_call(client: net.Conn, host: Host) {
   var lines = streams.LineReader.new(1000), head = List<Text>()
   while client.next_line(edit lines) and not lines.line().is_empty() {
     head.push(lines.line().utf8_lossy())
   }
 
+  if Link.admit(host) is some(status) { return client.add(response_head(status, 0)) }
+  respond(client, head) catch _ {}  // The worker hangs up on a transfer that it no longer wants.
+  Link.dismiss(host)
+}
+
+fn respond(client: net.Conn, head: [Text]) {
   [request, ..] = head else return
   [_, server, "shows", name, "episodes", episode, part, _] = request.split('/').list() else return
   show = Show { ..Link.show(name), episode }
@@ -174,6 +207,7 @@ fn respond(client: net.Conn) {
   service: Service = if episode == unpublished { :not_found } else { Link.service(server, name) }
   match service {
     :not_found => client.add(response_head(404, 0))
+    :refuses(status) => client.add(response_head(status, 0))
     :silent => {
       Link.add_unanswered(name, 1)
       wait_for_hang_up(client)
@@ -190,12 +224,15 @@ fn respond(client: net.Conn) {
       from = if show.ignores_range { 0 } else { wanted }
       client.add(response_head(if from == 0 { 200 } else { 206 }, audio.size - from))
       id = Link.begin(server, name, from)
-      _ = tasks.race(
-        () => send(client, id, server, show, from) catch _ {},
+      (is_sent, _) = tasks.race(
+        () => send(client, id, server, show, from) catch _ { false },
         () => wait_for_hang_up(client),
       )
 
       Link.end(id)
+
+      // A server takes a moment to notice that the worker has hung up.
+      if not is_sent { _ = tasks.sleep(tick) }
     }
   }
 }
@@ -208,17 +245,20 @@ fn wait_for_hang_up(client: net.Conn) {
   _ = client.next() catch _ { none }
 }
 
-fn send(client: net.Conn, id: Int, server: Str, show: Show, from: Int) {
+// Returns whether it has sent it all.
+fn send(client: net.Conn, id: Int, server: Str, show: Show, from: Int) -> Bool {
   audio = show.audio()
   var at = from, due = F64(from)
   while at < audio.size and tasks.sleep(tick) is :woke {
-    if Link.service(server, show.name) is :not_found { return }
+    if Link.service(server, show.name) is :not_found { break }
     due += Link.speed_of(id) * tick.float_seconds()
     to = due.to_int_clamped(at, audio.size)
     client.add(audio[at..to])
     at = to
     Link.advance(id, at)
   }
+
+  at == audio.size
 }
 
 fn Show.source_json(self) -> Text {
@@ -228,8 +268,8 @@ fn Show.source_json(self) -> Text {
   })
 
   json.object()
-    .put("primary", "http://127.0.0.1:{link_port}/{@primary}")
-    .put("mirror", "http://127.0.0.1:{link_port}/mirror")
+    .put("primary", "http://127.0.0.1:{port_of(@hosts.0)}/{@primary}")
+    .put("mirror", "http://127.0.0.1:{port_of(@hosts.1)}/mirror")
     .raw_list("repeats", repeats)
     .finish()
 }

@@ -1,6 +1,6 @@
 // Servers that refuse a show with 429 or 503 while later shows are downloading from them.
 import server/scenarios
-import ./fake_link { Limit, Link, LinkState, Show, set_servers, wide, with_link }
+import ./fake_link { Host, Limit, Link, LinkState, Show, set_servers, wide, with_link }
 import ./station { start_worker, wait_until }
 import ./watched_station { edit_at, show_of, tomorrow, with_watch }
 
@@ -51,5 +51,45 @@ test "a show that's always refused doesn't keep restarting a later one" {
     wait_until(89s)
     expect news.decision() is none
     expect worker.wait_for_exit(2s) == 0 and news.has_repeat()
+  })
+}
+
+type Calls = Int where 1 <= it <= 3
+type Second = Int where 0 <= it <= 30
+type Tenths = Int where 0 <= it <= 3
+
+// How long each later show's servers take to answer.
+type Delays = List<Tenths> where 1 <= it.size <= 4
+
+// Which servers have the news. With `one_host`, its primary and its mirror are the same server.
+type Sources = both | primary | mirror | one_host
+
+data Drawn { published_at: Second, delay: Tenths, sources: Sources, is_added: Bool }
+
+test "the news isn't lost to later shows' calls, and another distributor's show is undisturbed" (
+  calls: Calls,
+  is_429: Bool,
+  delays: Delays,
+  drawn: Drawn,
+) {
+  set_time_limit(120s)
+  hosts: (Host, Host) = if drawn.sources is :one_host { (0, 0) } else { (0, 1) }
+  urgent = Show { ..news, delay: 100ms * drawn.delay, hosts }
+  later = List.filled_by(delays.size, at => {
+    Show { ..show_of("later-{at}", 100, tomorrow + at), delay: 100ms * delays[at], hosts }
+  })
+
+  elsewhere = Show { ..show_of("elsewhere", 60, 2 * tomorrow), hosts: (2, 3), ignores_range: true }
+  others = later + [elsewhere]
+  listed = if drawn.is_added { copy others } else { others + [urgent] }
+  with_watch(listed, [urgent], "--max-shows 6", _ => {
+    Link.set_limit(Limit { calls, status: if is_429 { 429 } else { 503 } })
+    set_servers(urgent, :not_found)
+    edit_at(1s * drawn.published_at + 500ms, others + [urgent])
+    if drawn.sources is not :mirror { Link.set_service("primary", urgent, :sends(100)) }
+    if drawn.sources is not :primary { Link.set_service("mirror", urgent, :sends(100)) }
+    wait_until(90s)
+    expect urgent.has_episode()
+    expect elsewhere.has_episode() and Link.transfers_of(elsewhere).size == 1
   })
 }

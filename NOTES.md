@@ -12,7 +12,8 @@
 2. Playout never gets a partial or corrupt file, whether it's a download or a repeat, even if the
    spool is replaced under a worker.
 3. A show that's still missing at its cutoff gets a repeat, and no show gets one sooner.
-4. A show that airs later never keeps a more urgent one waiting.
+4. A show that airs later never keeps a more urgent one waiting. When a server refuses a show with
+   429 or 503, this outranks rules 11 and 12, but not rule 8.
 5. One bad server doesn't cost us the show. The mirror starts when the primary stalls or fails, and
    both are retried until the cutoff.
 6. Stopping the worker loses no decision, and leaves no half-finished file behind.
@@ -81,6 +82,11 @@
   second to a minute, starts over when a try gets further than any before it, and is cut to a
   quarter of the time left. Retry-After isn't read. A failure is logged unless its reason is the
   same as that server's last one for the slot.
+- For giving way to a refused show, a server is its host's name, in any case, and its port. Two names
+  for one machine are two servers. A later show is downloading once it has asked for audio.
+- If a show's primary and mirror are one server, later shows wait for the next try of each that was
+  refused, and stop giving way only if all of those are refused too.
+- Later shows give way again to a show whose download an edit has started afresh.
 - A certificate that can't be trusted is a failure like any other, and that server is sent no
   request. Stet's runtime also logs why, in lines of its own that may repeat.
 - A broken transfer resumes within a run. After a stop, a crash or a change to its manifest, it

@@ -151,6 +151,26 @@ show also goes on taking its share.
 **Crawling shows are judged one at a time.** Each pauses the later shows for a window of its own.
 After three, a fourth with a minute to its cutoff starts at about 37 seconds.
 
+## Servers that limit their calls
+When a server (a host and port) answers a show with 429 or 503 while later shows are downloading from
+it, they end those calls, keep what they have, and wait until that show's next try there has ended.
+That holds even if it was only a manifest that was refused. Meanwhile no later show calls that
+server, and those that wait lend their places.
+
+    2030-03-02T010000Z_jazz-hour: later shows will wait for its next try at the primary
+
+If that try is refused too, they don't give way to that show's refusals there again. They also go on
+once that try's audio is arriving, but would miss the cutoff even with them paused.
+
+**The limits.**
+- A server that queues extra calls just looks silent, so nobody gives way.
+- A show that gives way starts again if it can't resume. While an earlier show is unpublished, that
+  can happen at every other one of its tries.
+- The next try comes after the usual wait, of up to a minute. Allow for two such waits after a show
+  is published. A later show waits all that time, and doesn't call its mirror for that.
+- A refusal doesn't say why. If the next try is refused because an earlier show or another station
+  has the connection, later shows can keep that server afterward.
+
 ## On a full disk
 When a repeat finds the disk full, later shows' unfinished downloads are thrown away, the latest
 first, until it fits. Those shows start again afterward. **Nothing in ready/ is removed to make

@@ -1,5 +1,8 @@
 // What the primary's and the mirror's transfers share while they work on one slot.
 import tasks
+import ./distributor
+import ./favor { Ending, Favor }
+import ./gate { Gate, Origin }
 import ./line { Demand, Need }
 import ./pacing { Pace }
 import ./schedule { Slot }
@@ -12,8 +15,10 @@ import ./turns { Turns }
 const max_trusted_tries = 2
 
 pub type ContestState {
-  name: Text,                // the slot's
-  needs: Map<Source, Need>,  // for each server that's being tried
+  name: Text,  // the slot's
+  origins: Map<Source, Origin>,
+  favors: Map<Origin, Favor> = Map(),
+  needs: Map<Source, Need> = Map(),  // for each server that's being tried
   trusted_tries: Size = max_trusted_tries,
   mirror_called: tasks.Notify,
   is_mirror_called: Bool = false,
@@ -25,8 +30,12 @@ pub type ContestState {
 }
 
 pub shared port Contest = ContestState {
+  begin,
+  end,
   enter,
   leave,
+  step_aside,
+  set_need,
   wait_to_retry,
   mirror_call,
   ask_for_audio,
@@ -37,11 +46,28 @@ pub shared port Contest = ContestState {
   end_window,
 }
 
-pub fn ContestState.new(name: Str, first_need: Need) -> ContestState {
-  ContestState {
-    name,
-    needs: Map.of_pairs([(Source.primary, first_need)]),
-    mirror_called: tasks.Notify.new(),
+pub fn ContestState.new(slot: Slot) -> ContestState {
+  origins = Map.of_pairs([
+    (Source.primary, distributor.origin_of(slot.primary)),
+    (Source.mirror, distributor.origin_of(slot.mirror)),
+  ])
+
+  ContestState { name: slot.name(), origins, mirror_called: tasks.Notify.new() }
+}
+
+fn ContestState.begin(edit self, first_need: Need) { @needs[:primary] = first_need }
+
+// A download that's thrown away for a repeat begins again, with only what it has learned of its
+// servers.
+fn ContestState.end(edit self) {
+  for origin, _ in @favors { _ = Gate.set_reserved(@name, origin, false) }
+  turns.set_demand(@name, Demand {})
+  @favors.retain((_, favor) => favor is :spent)
+  self = ContestState {
+    name: @name,
+    origins: @origins,
+    favors: @favors,
+    mirror_called: @mirror_called,
   }
 }
 
@@ -52,14 +78,34 @@ fn ContestState.enter(edit self, source: Source) {
   @update_line()
 }
 
-fn ContestState.leave(edit self, source: Source) {
+fn ContestState.leave(edit self, source: Source, is_refused: Bool) {
+  @update_favor(source, is_refused)
   @needs.swap_remove(source)
   @update_line()
 }
 
-fn ContestState.wait_to_retry(edit self, slot: Slot, source: Source) {
+fn ContestState.update_favor(edit self, source: Source, is_refused: Bool) {
+  origin = @origins[source]
+  are_later_downloading = Gate.are_later_downloading(@name, origin)
+  edit favor = @favors.get_or_insert(origin, :unused)
+  favor = favor.after(Ending { source, is_refused, are_later_downloading })
+  is_granted = favor is :granted(_)
+  if Gate.set_reserved(@name, origin, is_granted) and is_granted {
+    schedule.log(@name, "later shows will wait for its next try at the {source.name}")
+  }
+}
+
+// A try that's waiting for an earlier show's gives up its turn. Returns the need to come back with.
+fn ContestState.step_aside(edit self, slot: Slot, source: Source) -> Need {
+  need = @needs.swap_remove(source) else panic("the try has entered")
+  if not @is_needed(:place) { @set_standing(slot, @standing.after_break()) }
+  @update_line()
+  need
+}
+
+fn ContestState.wait_to_retry(edit self, slot: Slot, source: Source, is_refused: Bool) {
   @call_mirror()
-  @leave(source)
+  @leave(source, is_refused)
   if not @is_needed(:place) { @set_standing(slot, @standing.after_break()) }
 
   // A try that brought no audio, or a whole copy that was no good, says nothing about the next.
@@ -85,10 +131,11 @@ fn ContestState.set_need(edit self, source: Source, need: Need) {
 fn ContestState.is_needed(self, need: Need) -> Bool { @needs.any((_, one) => one == need) }
 
 // A show that has been given up lends its place, unless it has recovered enough to arrive.
+fn ContestState.is_hopeless(self) -> Bool { @standing is :given_up and not @will_finish }
+
 fn ContestState.need(self) -> Need {
-  is_hopeless = @standing is :given_up and not @will_finish
   if @is_needed(:place) {
-    return if is_hopeless { :spare } else { :place }
+    return if @is_hopeless() { :spare } else { :place }
   }
 
   if @is_needed(:spare) { :spare } else { :manifest }
@@ -149,8 +196,13 @@ fn ContestState.count_time(edit self) {
 
 // Ends the window for both servers, so that they're judged over the same stretch of time.
 fn ContestState.end_window(edit self, slot: Slot) {
-  paces = replace(edit @paces, Map()).values()
-  reading = Reading { paces, time_left: slot.cutoff - Clock.now(), rivals: Turns.rivals(@name) }
+  paces = replace(edit @paces, Map())
+  reading = Reading {
+    paces: paces.values(),
+    time_left: slot.cutoff - Clock.now(),
+    rivals: Turns.rivals(@name),
+  }
+
   @will_finish = reading.makes_cutoff()
   if reading.is_silent() { @lend_place() }
   if not @is_mirror_called and reading.is_stalled() {
@@ -167,6 +219,13 @@ fn ContestState.end_window(edit self, slot: Slot) {
   // If the window's audio came from a try that has since failed, any pause waits for more.
   @set_standing(slot, if @is_needed(:place) { next } else { next.after_break() })
   @update_line()
+
+  // Later shows don't wait until its cutoff for a try that's getting audio, but can't save it.
+  for source, pace in paces {
+    if @is_hopeless() and pace.received > 0 and @needs.get(source) == :place {
+      @update_favor(source, is_refused: false)
+    }
+  }
 }
 
 // The transfers go on, and the place is taken back when audio arrives.

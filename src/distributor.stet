@@ -1,5 +1,6 @@
 // Calls a distributor's server. The primary and the mirror have the same two routes, which
 // README.md describes.
+import error
 import io
 import json { Json }
 import web
@@ -17,6 +18,20 @@ pub type Server { pub readonly api: web.Client }
 pub fn Server.at(site: web.Site, timeout: Duration) -> Server {
   Server { api: web.Client { site, timeout } }
 }
+
+// The host and port. Addresses that differ only in their paths lead to the same server.
+pub fn origin_of(site: web.Site) -> Text {
+  destination = site.destination() else panic("a schedule's sites name their own hosts")
+  "{destination.host.lower_ascii()}:{destination.port}"
+}
+
+// These are for what `manifest` and `download` fail with. A server that's at its limit of calls
+// answers 429 or 503, but so may one that's in other trouble.
+pub fn is_refused_manifest(failure: error.Error) -> Bool {
+  failure.source is :peer and failure.code is "429" | "503"
+}
+
+pub fn is_refused_audio(failure: web.SendResult) -> Bool { failure.status() is some(429 | 503) }
 
 pub fn Server.manifest(self, slot: Slot) -> Manifest {
   claim if succeeds {

@@ -1,10 +1,12 @@
 // Downloads one slot's episode, from the primary and, if that stalls or fails, from the mirror too.
+import error
 import io
 import tasks
 import web
-import ./contest { Contest, ContestState }
+import ./contest { Contest }
 import ./distributor { Manifest, Server }
-import ./line { Demand, Need }
+import ./gate { Origin }
+import ./line { Need }
 import ./pacing
 import ./room { Room }
 import ./schedule { Slot }
@@ -38,16 +40,14 @@ pub fn Job.fetch(self, first_need: Need) -> Intact? {
       and matches_manifest(intact, @slot)
   }
 
-  with Contest = ContestState.new(@slot.name(), first_need) {
-    (from_primary, from_mirror) = tasks.race(
-      () => @run_lane(:primary, @slot.primary),
-      () => if contest.wait_for_mirror_call() { @run_lane(:mirror, @slot.mirror) } else { none },
-    )
+  Contest.begin(first_need)
+  (from_primary, from_mirror) = tasks.race(
+    () => @run_lane(:primary, @slot.primary),
+    () => if contest.wait_for_mirror_call() { @run_lane(:mirror, @slot.mirror) } else { none },
+  )
 
-    // A lane that's canceled doesn't leave the line by itself.
-    turns.set_demand(@slot.name(), Demand {})
-    take from_primary else take from_mirror
-  }
+  Contest.end()  // A lane that's canceled doesn't leave the line by itself.
+  take from_primary else take from_mirror
 }
 
 // One server's side of the work on a slot.
@@ -55,6 +55,7 @@ type Lane {
   job: Job,
   source: Source,
   server: Server,
+  origin: Origin,
   draft: Draft,
   begun: Manifest? = none,  // what the draft holds the start of, if that's worth keeping
   furthest: Int = 0,        // the most of the audio that the draft has ever held
@@ -67,6 +68,7 @@ fn Job.run_lane(self, source: Source, site: web.Site) -> Intact? {
     job: self,
     source,
     server: Server.at(site, pacing.silence_limit(@stall_window)),
+    origin: distributor.origin_of(site),
     draft: @spool.draft(@slot.name(), source),
   }
 
@@ -82,7 +84,13 @@ fn Lane.keep_trying(edit self) -> Intact? {
 
       // After a failed write or sync, the draft may read back well and still not be on the disk.
       if e is Corrupt(_) | io.Error(_) { @abandon_draft() }
-      Contest.wait_to_retry(@job.slot, @source)
+      is_refused = match e {
+        error.Error(failure) => distributor.is_refused_manifest(failure)
+        web.SendResult(failure) => distributor.is_refused_audio(failure)
+        else => false
+      }
+
+      Contest.wait_to_retry(@job.slot, @source, is_refused)
 
       delay = pacing.retry_delay(@failures, @job.slot.cutoff - Clock.now())
       if tasks.sleep(delay) is not :woke { return none }
@@ -92,19 +100,34 @@ fn Lane.keep_trying(edit self) -> Intact? {
 }
 
 fn Lane.try_once(edit self) -> Intact {
-  job = copy @job
-  source = copy @source
   Contest.enter(@source)
-  manifest = turns.run_in_turn(
-    job.slot.name(),
-    () => tasks.cancel_when(
-      () => @transfer(),
-      () => contest.watch_pace(job.slot, source, job.stall_window),
+  loop {
+    if @transfer_in_turn() is some(manifest) {
+      Contest.leave(@source, is_refused: false)
+      return @draft.verify(@job.spool, manifest.sha256) else fail Corrupt {}
+    }
+
+    need = Contest.step_aside(@job.slot, @source)
+    if not gate.wait_while_reserved(@job.slot.name(), @origin) { fail NoAnswer {} }
+    Contest.set_need(@source, need)
+  }
+}
+
+// Returns none if it has to give way to an earlier show that the server has refused.
+fn Lane.transfer_in_turn(edit self) -> Manifest? {
+  (job, source, origin) = (copy @job, copy @source, copy @origin)
+  name = job.slot.name()
+  turns.run_in_turn(
+    name,
+    () => gate.run_unless_reserved(
+      name,
+      origin,
+      () => tasks.cancel_when(
+        () => @transfer(),
+        () => contest.watch_pace(job.slot, source, job.stall_window),
+      ),
     ),
   )
-
-  Contest.leave(@source)
-  @draft.verify(@job.spool, manifest.sha256) else fail Corrupt {}
 }
 
 // Completes the draft, and returns the manifest that it should match.
@@ -118,6 +141,7 @@ fn Lane.transfer(edit self) -> Manifest {
 
   Room.hold(@job.slot.name())
   audio = @draft.open(@job.spool)
+  _download = gate.download(@job.slot.name(), @origin)
   @server.download(@job.slot, manifest, audio, (piece_size, held) => {
     Contest.add_piece(@job.slot, @source, piece_size, manifest.size - held)
     if held > @furthest { (@furthest, @failures) = (held, 0) }

@@ -131,7 +131,7 @@ test "time spent waiting in line isn't a stall" {
 test "a stall is noticed even if the show keeps giving way" {
   with_station([jazz, airing("news", 3)], () => {
     // News fails at 0, 1, 3, 7 and 15 seconds, so jazz never has ten seconds in a row until then.
-    for server in ["primary", "mirror"] { Peers.plan(server, "news", List.filled(4, :status(503))) }
+    for server in ["primary", "mirror"] { Peers.plan(server, "news", List.filled(4, :status(500))) }
 
     Peers.plan("primary", "jazz", List.filled(20, :delayed(1h)))
     expect_winner("mirror", 16s, "--max-shows 1")

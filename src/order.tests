@@ -48,7 +48,7 @@ test "a later show uses an urgent one's place while it waits to retry, and then 
 
 test "only the latest show gives way" {
   with_primary([news, jazz, folk], () => {
-    Peers.plan("primary", "news", [:status(503), :delayed(4s)])
+    Peers.plan("primary", "news", [:status(500), :delayed(4s)])
     for show in ["jazz", "folk"] { Peers.plan("primary", show, [:delayed(9s)]) }
     expect run_command("{command} --max-shows 2").exit_code == 0
     expect ["news", "jazz", "folk"].map(starts_of) == [[0, 1], [0], [0, 5]]

@@ -1,7 +1,9 @@
 // Servers that refuse a show with 429 or 503 while later shows are downloading from them.
-import server/scenarios
-import ./fake_link { Host, Limit, Link, LinkState, Show, set_servers, wide, with_link }
-import ./station { start_worker, wait_until }
+import server/scenarios { HostProcess }
+import ./fake_link {
+  Host, Limit, Link, LinkState, Service, Show, save_schedule, set_servers, wide, with_link,
+}
+import ./station { has_drafts, start_worker, wait_until }
 import ./watched_station { edit_at, show_of, tomorrow, with_watch }
 
 with scenarios, Link = LinkState {}
@@ -51,6 +53,122 @@ test "a show that's always refused doesn't keep restarting a later one" {
     wait_until(89s)
     expect news.decision() is none
     expect worker.wait_for_exit(2s) == 0 and news.has_repeat()
+  })
+}
+
+// When each of the show's transfers from this server began and ended.
+fn spans(show: Show, server: Str) -> List<(Int, Int?)> {
+  Link.transfers_of(show).filter(one => one.server == server).map(one => (one.began, one.ended))
+}
+
+// The news's primary refuses it at 10 s, 11 s and so on until the scene changes that, and its
+// mirror has only 404s.
+fn with_refused_news(others: [Show], options: Str = "", scene: fn(HostProcess)) {
+  with_watch(others, [news], options, worker => {
+    set_servers(news, :not_found)
+    Link.set_service("primary", news, :refuses(503))
+    edit_at(9500ms, others + [news])
+    wait_until(10_500ms)
+    scene(worker)
+  })
+}
+
+test "a later show waits just for the next try, and keeps what it has" {
+  jazz = for_tomorrow[0]
+  (next_try, resumed_at) = each((Service.sends(100), 13), (:not_found, 11), (:refuses(429), 11))
+  with_refused_news([jazz], worker => {
+    Link.set_service("primary", news, next_try)
+    wait_until(60s)
+    expect spans(jazz, "primary") == [(0, 10), (resumed_at, none)] and spans(jazz, "mirror") == []
+    expect Link.transfers_of(jazz)[1].from == Link.transfers_of(jazz)[0].to
+    expect not worker.stderr().contains("jazz")  // Giving way isn't a failure or a stall.
+    expect worker.stderr().count("later shows will wait for its next try at the primary") == 1
+  })
+}
+
+test "they give way again after a try that wasn't refused, and never after one that was" {
+  jazz = for_tomorrow[0]
+  is_spent = each(true, false)
+  with_refused_news([jazz], _ => {
+    // It's tried at 11, 13, 17 and 25 seconds, and is refused at 17.
+    if is_spent { wait_until(12s) }
+    Link.set_service("primary", news, :not_found)
+    wait_until(15s)
+    Link.set_service("primary", news, :refuses(503))
+    wait_until(60s)
+    expect spans(jazz, "primary")[1..]
+      == if is_spent { [(11, none)] } else { [(11, 17), (25, none)] }
+  })
+}
+
+test "only later shows give way, and only their calls to that server" {
+  earlier = show_of("earlier", 20, 80)
+  on_mirror = Show { ..for_tomorrow[0], hosts: (1, 0) }
+  same_server = Show { ..for_tomorrow[1], primary: "mirror" }  // by another path
+  with_refused_news([earlier, on_mirror, same_server], "--max-shows 4", _ => {
+    wait_until(12s)
+    expect spans(earlier, "primary") == [(0, none)] and spans(on_mirror, "primary") == [(0, none)]
+    expect spans(same_server, "mirror") == [(0, 10), (11, none)]
+  })
+}
+
+test "nobody gives way to any other failure" {
+  jazz = for_tomorrow[0]
+  with_link(wide, [news, jazz], () => {
+    set_servers(news, :refuses(each(500, 502, 403)))
+    set_servers(jazz, :sends(100))
+    _ = start_worker()
+    wait_until(60s)
+    expect spans(jazz, "primary") == [(0, none)]
+  })
+}
+
+test "a show that's giving way lends its place to one from another server" {
+  (jazz, elsewhere) = (for_tomorrow[0], Show { ..show_of("folk", 5, 2 * tomorrow), hosts: (2, 3) })
+  with_refused_news([jazz, elsewhere], "--max-shows 1", _ => {
+    expect spans(jazz, "primary") == [(0, 10)] and spans(elsewhere, "primary") == [(10, none)]
+  })
+}
+
+test "they don't wait until its cutoff for a try that can't save it" {
+  jazz = for_tomorrow[0]
+  with_refused_news([jazz], _ => {
+    Link.set_service("primary", news, :sends(1))
+    wait_until(40s)
+    expect spans(jazz, "primary") == [(0, 10), (31, none)]
+      and spans(news, "primary") == [(11, none)]
+  })
+}
+
+test "they go on when the show leaves the schedule or its cutoff comes, and a stop reaches them" {
+  jazz = for_tomorrow[0]
+  with_refused_news([jazz], worker => {
+    Link.set_service("primary", news, :silent)
+    wait_until(15s)
+    match each("edit", "cutoff", "stop") {
+      "edit" => save_schedule([jazz])
+      "cutoff" => scenarios.move_clock(2m)
+      else => {
+        worker.signal(:term)
+        expect worker.wait_for_exit(500ms) == 143 and not has_drafts()
+        return
+      }
+    }
+
+    expect scenarios.becomes_true(6s, () => Link.transfers_of(jazz).size == 2)
+  })
+}
+
+test "a show stops giving way when an edit puts it first" {
+  jazz = show_of("jazz", 30, news.cutoff)
+  with_watch([jazz], [news], _ => {
+    set_servers(news, :refuses(503))
+    edit_at(9500ms, [news, jazz])
+    wait_until(10_500ms)
+    set_servers(news, :silent)
+    edit_at(14_500ms, [jazz, news])
+    wait_until(20s)
+    expect spans(jazz, "primary") == [(0, 10), (15, none)]
   })
 }
 

@@ -2,6 +2,7 @@
 import tasks
 import ./agenda { Agenda, AgendaState }
 import ./clearing { Keep }
+import ./gate { Gate, GateState }
 import ./lineup { Lineup }
 import ./refill
 import ./repeat_line { RepeatLine }
@@ -19,6 +20,7 @@ pub fn follow(station: Worker, slots: [Slot], keep: Keep?, next_version: fn() ->
   with Turns = Lineup.new(order, station.max_shows),
       RepeatLine = repeat_line.new(order),
       Room = RoomState.new(order),
+      Gate = GateState.new(order),
       Roster = RosterState.new(slots),
       Agenda = AgendaState.new() {
     Agenda.take_up(slots, Change { added: order }, Clock.now())
@@ -54,6 +56,7 @@ fn take_up(station: Worker, slots: [Slot]) {
   turns.reorder(order)
   repeat_line.reorder(order)
   Room.reorder(order)
+  Gate.reorder(order)
   Agenda.take_up(slots, change, Clock.now())
 
   // Any other slot that's decided during the wait has its new episode.

@@ -2,7 +2,9 @@
 import clock
 import io
 import tasks
+import ./contest { Contest, ContestState }
 import ./fetch { Job }
+import ./gate { Gate, GateState }
 import ./library { Library }
 import ./line { Demand, Need, Places }
 import ./lineup { Lineup }
@@ -55,6 +57,7 @@ pub fn Worker.fill_all(self, slots: [Slot]) -> Bool {
   begun = slots.count(slot => slot.airtime <= now)
   with Turns = Lineup.new(order, @max_shows),
       Room = RoomState.new(order),
+      Gate = GateState.new(order),
       Roster = RosterState.new(slots) {
     (upcoming_filled, begun_filled) = tasks.all(
       () => with RepeatLine = repeat_line.new(order) {
@@ -144,7 +147,9 @@ fn Worker.try_to_decide(self, entry: Entry, first_need: Need) -> Decision {
   }
 
   // Copying makes room for a repeat's audio. This is for when its decision.json doesn't fit.
-  attempt.request.until_it_fits(() => @decide(entry, attempt)) catch e {
+  attempt.request.until_it_fits(() => with Contest = ContestState.new(slot) {
+    @decide(entry, attempt)
+  }) catch e {
     // This is done with the ticket in hand, so that no later slot's repeat gets ahead meanwhile.
     if Roster.is_outdated(entry) { @discard_drafts(slot) }
     fail e

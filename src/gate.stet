@@ -1,0 +1,93 @@
+// Keeps later shows away from a server that has refused an earlier one, which may be for want of a
+// connection.
+import tasks
+import ./lineup { Order }
+
+// A server's host and port.
+pub type Origin = Text
+
+// One slot's use of one server.
+data Use { name: Text, origin: Origin }
+
+pub type GateState {
+  order: Order,
+  downloads: List<Use> = [],       // one for each call for audio that's open
+  reservations: Set<Use> = Set(),  // later shows wait for these
+}
+
+pub shared port Gate = GateState {
+  reorder,
+  begin_download,
+  end_download,
+  are_later_downloading,
+  set_reserved,
+  must_wait,
+}
+
+// Slots wait on a key derived from this one and the server's origin.
+const changed = tasks.Notify.new()
+
+pub fn GateState.new(order: Order) -> GateState { GateState { order } }
+
+fn GateState.reorder(edit self, order: Order) {
+  @order = order
+  for reservation in @reservations { changed.derive_from_text(reservation.origin).wake_all() }
+}
+
+// A slot that has left the schedule comes last.
+fn GateState.rank(self, name: Str) -> Int { @order.position(name) else @order.size }
+
+fn GateState.begin_download(edit self, name: Str, origin: Str) {
+  @downloads.push(Use { name, origin })
+}
+
+fn GateState.end_download(edit self, name: Str, origin: Str) {
+  @downloads.remove(@downloads.find(Use { name, origin }) else panic("it was begun"))
+}
+
+fn GateState.are_later_downloading(self, name: Str, origin: Str) -> Bool {
+  @downloads.any(download => download.origin == origin and @rank(download.name) > @rank(name))
+}
+
+// Returns whether that's a change.
+fn GateState.set_reserved(edit self, name: Str, origin: Str, is_reserved: Bool) -> Bool {
+  use = Use { name, origin }
+  if @reservations.has(use) == is_reserved { return false }
+  if is_reserved { @reservations.add(use) } else { @reservations.swap_remove(use) }
+  changed.derive_from_text(origin).wake_all()
+  true
+}
+
+fn GateState.must_wait(self, name: Str, origin: Str) -> Bool {
+  @reservations.any(held => held.origin == origin and @rank(held.name) < @rank(name))
+}
+
+// The call for audio has ended when this is dropped.
+pub unique type Download { name: Text, origin: Origin } cleanup Gate.end_download(name, origin)
+
+pub fn download(name: Str, origin: Str) -> Download {
+  Gate.begin_download(name, origin)
+  Download { name, origin }
+}
+
+// Runs `work`, but cancels it and returns none if an earlier show reserves the server.
+pub fn run_unless_reserved<T: Owned, E>(name: Str, origin: Str, work: fn() -> T fails E) -> T?
+    fails E | NoAnswer {
+  if Gate.must_wait(name, origin) { return none }
+  finished = tasks.cancel_when(
+    () => some(work()) catch e {
+      if tasks.is_canceled() { none } else { fail e }
+    },
+    () => {
+      _ = changed.derive_from_text(origin).wait_until(() => Gate.must_wait(name, origin))
+    },
+  )
+
+  if finished is none and tasks.is_canceled() { fail NoAnswer {} }
+  finished
+}
+
+// Returns false if it's canceled first.
+pub fn wait_while_reserved(name: Str, origin: Str) -> Bool {
+  changed.derive_from_text(origin).wait_until(() => not Gate.must_wait(name, origin))
+}

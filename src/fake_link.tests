@@ -64,7 +64,13 @@ pub fn Show.held(self) -> Int {
 
 // How a server treats a show. A change also applies to a transfer that's under way, which
 // `not_found` breaks off.
-pub type Service = sends(speed: Int) | silent | not_found | only_manifest | refuses(status: Int)
+pub type Service =
+  | sends(speed: Int)
+  | corrupts(speed: Int)  // It gives a good manifest, and the right number of wrong bytes.
+  | silent
+  | not_found
+  | only_manifest
+  | refuses(status: Int)
 
 // A request for audio from the byte `from` on, which has reached the byte `to`.
 pub data Transfer { server: Text, show: Text, from: Int, to: Int, began: Int, ended: Int? = none }
@@ -134,7 +140,7 @@ fn LinkState.begin(edit self, server: Str, show: Str, from: Int) -> Int {
 }
 
 fn LinkState.offered(self, transfer: Transfer) -> F64 {
-  if @service(transfer.server, transfer.show) is :sends(speed) { F64(speed) } else { 0.0 }
+  if @service(transfer.server, transfer.show) is :sends(speed) | :corrupts(speed) { F64(speed) } else { 0.0 }
 }
 
 // The open transfers get equal shares, and what a slow server leaves over goes to the others.
@@ -213,12 +219,12 @@ fn respond(client: net.Conn, head: [Text]) {
       wait_for_hang_up(client)
       Link.add_unanswered(name, -1)
     }
-    :sends(_) | :only_manifest if part.starts_with("manifest") => {
+    :sends(_) | :corrupts(_) | :only_manifest if part.starts_with("manifest") => {
       manifest = json.object().put("size", audio.size).put("sha256", checksum_of(audio)).finish()
       client.add(response_head(200, manifest.size) + manifest)
     }
     :only_manifest => client.add(response_head(404, 0))
-    :sends(_) => {
+    :sends(_) | :corrupts(_) => {
       range = head.filter_map(line => line.strip_prefix("range: bytes=")).first() else "0-"
       wanted = range.trim_suffix("-").to_int() else panic("the range is open-ended")
       from = if show.ignores_range { 0 } else { wanted }
@@ -253,7 +259,8 @@ fn send(client: net.Conn, id: Int, server: Str, show: Show, from: Int) -> Bool {
     if Link.service(server, show.name) is :not_found { break }
     due += Link.speed_of(id) * tick.float_seconds()
     to = due.to_int_clamped(at, audio.size)
-    client.add(audio[at..to])
+    is_corrupt = Link.service(server, show.name) is :corrupts(_)
+    client.add(if is_corrupt { "?".repeat(to - at) } else { audio[at..to] })
     at = to
     Link.advance(id, at)
   }

@@ -1,6 +1,6 @@
 // Shows whose servers keep sending the wrong bytes, and the healthy ones that air after them.
 import server/scenarios
-import ./fake_link { Link, LinkState, Show, set_servers, wide, with_link }
+import ./fake_link { Link, LinkState, Service, Show, set_servers, wide, with_link }
 import ./station { start_worker, wait_until }
 import ./watched_station { show_of }
 
@@ -43,5 +43,41 @@ test "three that are quick don't keep restarting a fourth, and still arrive if t
 
     expect worker.wait_for_exit(301s) == 0
     expect corrupt.all(show => if is_put_right { show.has_episode() } else { show.has_repeat() })
+  })
+}
+
+type FewPlaces = Int where 1 <= it <= 3
+type Seconds = Int where 1 <= it <= 12
+
+// What a corrupt show's other server does.
+table Other      | service: Service {
+  corrupts_too   | :corrupts(100)
+  is_unpublished | :not_found
+  has_no_audio   | :only_manifest
+  hangs          | :silent
+  sends_nothing  | :sends(0)
+  refuses        | :refuses(503)
+}
+
+data Drawn { seconds: Seconds, other: Other }
+type DrawnShows = List<Drawn> where 1 <= it.size <= 4
+
+test "a show that could easily arrive isn't lost to corrupt ones, whatever their mirrors do" (
+  places: FewPlaces,
+  drawn: DrawnShows,
+  can_resume: Bool,
+) {
+  set_time_limit(120s)
+
+  // README.md says to allow three times a copy's length for each, and a window for each silence.
+  allowance = drawn.sum(one => 3 * one.seconds + 22)
+  jazz = Show { ..show_of("jazz", 70, allowance + 160), ignores_range: not can_resume }
+  corrupt = corrupt_shows(drawn.map(one => Int(one.seconds)), jazz.cutoff)
+  with_link(wide, corrupt + [jazz], () => {
+    for at, show in corrupt { Link.set_service("mirror", show, drawn[at].other.service) }
+    set_servers(jazz, :sends(100))
+    _ = start_worker("--max-shows {places}")
+    wait_until(1s * allowance + 75s)
+    expect jazz.has_episode() and Link.shows_calling() <= 7 * places
   })
 }

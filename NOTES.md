@@ -18,14 +18,15 @@
    both are retried until the cutoff.
 6. Stopping the worker loses no decision, and leaves no half-finished file behind.
 7. A show that could easily have arrived in time on its own never gets a repeat because later shows
-   were using the line. README.md says how close is too close.
+   were using the line. README.md says how close is too close. Rule 12 outranks this one for its
+   tries at a server that has sent it two bad copies.
 8. A show that can't be saved doesn't keep the later ones paused until its cutoff. Rule 7 outranks
    this one, so such a show may pause them again and again.
 9. Exit 0 means that every slot had audio in ready/ when it was reported.
 10. A later show's unfinished download never leaves a slot empty.
 11. Asking for a manifest never interrupts another show's download.
 12. A show that could easily have arrived never gets a repeat because shows that are silent,
-    hopeless or unpublished had the places, within README.md's bound.
+    hopeless, corrupt or unpublished had the places, within README.md's bound.
 13. Once a change to the schedule is logged, slots are decided only by that schedule: never with an
     episode or a repeat that it took away, nor if it removed them.
 14. A bad schedule is never taken up, even in part.
@@ -38,6 +39,8 @@
 20. A worker whose spool is moved, removed or replaced changes no other worker's files.
 21. With `--watch`, a listed slot whose folder goes before its airtime is filled again, or the log
     says why not.
+22. A show that could easily have arrived never gets a repeat because of later shows' calls, within
+    README.md's limits.
 
 ## Other rules
 - The cutoff stays firm even if no repeat is intact. The worker logs that and tries the repeats
@@ -68,6 +71,9 @@
 - A show that's silent for a window lends its place until its audio arrives. One that would miss its
   cutoff even with later shows paused lends it until a window's pace would make the cutoff, or it
   gets another pause. Neither is logged.
+- Bad copies are counted for each manifest, so it takes two more after a change. A primary and a
+  mirror are counted apart even if they're one server. Nobody gives way when a server that has sent
+  two refuses that show, and its pace doesn't count toward the show's.
 - A transfer fails after three times `--stall` of silence.
 - A pace counts only the time that its server's transfers have run. That leaves out waiting in line,
   waiting to retry, and a try that failed with no audio.

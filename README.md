@@ -136,17 +136,28 @@ intact repeat, 2 if the schedule has a mistake, and otherwise 0.
 ## Shows that aren't arriving
 A show lends its place to the next one if its tries have failed, if it's silent for a whole window,
 or if it would miss its cutoff even with later shows paused. It goes on trying until its cutoff, and
-takes the place back if it recovers. Asking for a manifest interrupts no other show's download.
+takes the place back if it recovers. Asking for a manifest interrupts no other show's download,
+unless a server refuses it (see below).
+
+Once a server has twice sent a show a whole copy that fails its checksum, that show's tries there
+take no place, and interrupt or pause nobody, even while audio arrives. That lasts until the server's
+manifest changes, or an edit starts the download afresh. The tries go on until the cutoff, within the
+bound, and an intact copy still counts. The other server is judged by itself.
+
+    2030-03-02T010000Z_jazz-hour: the primary keeps sending bad copies, so its tries take no place
 
 **The bound.** For each place, three more shows may be asking for a manifest, and three more may be
 trying for audio. So at most **7 × `--max-shows` shows have calls open,** which is 21 by default,
 with two calls each. The most urgent get those turns, and the rest wait. A show whose tries have all
 gone well needs only a place. One that has lent its own, or that an edit has added or changed, can
-be kept waiting if 3 × `--max-shows` or more earlier shows are silent, hopeless or unpublished.
+be kept waiting if 3 × `--max-shows` or more earlier shows are silent, hopeless, corrupt or
+unpublished.
 
 It takes time to find such shows out. Allow a window for each silent one, two for each that crawls,
-and for an unpublished one, the time that its servers take to say so. On a thin line, a hopeless
-show also goes on taking its share.
+and for an unpublished one, the time that its servers take to say so. **Allow time for the bad
+copies,** two from each server. That's about three times the length of one, since the mirror starts
+when the first has failed. On a thin line, a hopeless or corrupt show also goes on taking its share,
+and at a server that limits its calls, it keeps the ones that it has.
 
 **Crawling shows are judged one at a time.** Each pauses the later shows for a window of its own.
 After three, a fourth with a minute to its cutoff starts at about 37 seconds.

@@ -1,6 +1,7 @@
 // What the primary's and the mirror's transfers share while they work on one slot.
 import tasks
-import ./distributor
+import ./bad_copies { BadCopies }
+import ./distributor { Manifest }
 import ./favor { Ending, Favor }
 import ./gate { Gate, Origin }
 import ./line { Demand, Need }
@@ -18,6 +19,7 @@ pub type ContestState {
   name: Text,  // the slot's
   origins: Map<Source, Origin>,
   favors: Map<Origin, Favor> = Map(),
+  bad_copies: BadCopies = BadCopies.new(),
   needs: Map<Source, Need> = Map(),  // for each server that's being tried
   trusted_tries: Size = max_trusted_tries,
   mirror_called: tasks.Notify,
@@ -40,6 +42,7 @@ pub shared port Contest = ContestState {
   mirror_call,
   ask_for_audio,
   add_piece,
+  add_bad_copy,
   start_timing,
   stop_timing,
   time_watched,
@@ -55,7 +58,10 @@ pub fn ContestState.new(slot: Slot) -> ContestState {
   ContestState { name: slot.name(), origins, mirror_called: tasks.Notify.new() }
 }
 
-fn ContestState.begin(edit self, first_need: Need) { @needs[:primary] = first_need }
+fn ContestState.begin(edit self, first_need: Need) {
+  @needs[:primary] = first_need
+  if @bad_copies.discredit(:primary) { @call_mirror() }  // No stall would be noticed.
+}
 
 // A download that's thrown away for a repeat begins again, with only what it has learned of its
 // servers.
@@ -67,6 +73,7 @@ fn ContestState.end(edit self) {
     name: @name,
     origins: @origins,
     favors: @favors,
+    bad_copies: @bad_copies,
     mirror_called: @mirror_called,
   }
 }
@@ -79,7 +86,7 @@ fn ContestState.enter(edit self, source: Source) {
 }
 
 fn ContestState.leave(edit self, source: Source, is_refused: Bool) {
-  @update_favor(source, is_refused)
+  @update_favor(source, is_refused and not @bad_copies.discredit(source))
   @needs.swap_remove(source)
   @update_line()
 }
@@ -113,8 +120,9 @@ fn ContestState.wait_to_retry(edit self, slot: Slot, source: Source, is_refused:
 }
 
 // A show that has used up its trusted tries has to send some audio before it gets its place back.
-fn ContestState.ask_for_audio(edit self, source: Source) {
-  if @trusted_tries > 0 {
+fn ContestState.ask_for_audio(edit self, source: Source, manifest: Manifest) {
+  @bad_copies.note_manifest(source, manifest)
+  if @trusted_tries > 0 and not @bad_copies.discredit(source) {
     @trusted_tries -= 1
     @set_need(source, :place)
   } else if @needs.get(source) == :manifest {
@@ -128,7 +136,22 @@ fn ContestState.set_need(edit self, source: Source, need: Need) {
   @update_line()
 }
 
-fn ContestState.is_needed(self, need: Need) -> Bool { @needs.any((_, one) => one == need) }
+fn ContestState.is_needed(self, need: Need) -> Bool {
+  @needs.any((source, asked) => @allowed_need(source, asked) == need)
+}
+
+fn ContestState.allowed_need(self, source: Source, asked: Need) -> Need {
+  if asked is :place and @bad_copies.discredit(source) { :spare } else { asked }
+}
+
+// A discredited server's tries go on, but take no place, aren't judged for their pace, and make
+// nobody give way.
+fn ContestState.add_bad_copy(edit self, source: Source, manifest: Manifest) {
+  if @bad_copies.add(source, manifest) {
+    schedule.log(@name, "the {source.name} keeps sending bad copies, so its tries take no place")
+    @will_finish = false
+  }
+}
 
 // A show that has been given up lends its place, unless it has recovered enough to arrive.
 fn ContestState.is_hopeless(self) -> Bool { @standing is :given_up and not @will_finish }
@@ -166,6 +189,7 @@ fn ContestState.mirror_call(self) -> tasks.Notify? {
 }
 
 fn ContestState.add_piece(edit self, slot: Slot, source: Source, size: Size, missing: Size) {
+  if @bad_copies.discredit(source) { return }
   edit pace = @paces.get_or_insert(source, Pace {})
   pace = Pace { ..pace, received: pace.received + size, missing }
   @trusted_tries = max_trusted_tries
@@ -189,7 +213,10 @@ fn ContestState.time_watched(edit self, source: Source) -> Duration {
 fn ContestState.count_time(edit self) {
   now = Clock.monotonic()
   for source, edit counted in @timed_until {
-    @paces.get_or_insert(source, Pace {}).elapsed += now - counted
+    if not @bad_copies.discredit(source) {
+      @paces.get_or_insert(source, Pace {}).elapsed += now - counted
+    }
+
     counted = now
   }
 }

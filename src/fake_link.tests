@@ -140,7 +140,11 @@ fn LinkState.begin(edit self, server: Str, show: Str, from: Int) -> Int {
 }
 
 fn LinkState.offered(self, transfer: Transfer) -> F64 {
-  if @service(transfer.server, transfer.show) is :sends(speed) | :corrupts(speed) { F64(speed) } else { 0.0 }
+  if @service(transfer.server, transfer.show) is :sends(speed) | :corrupts(speed) {
+    F64(speed)
+  } else {
+    0.0
+  }
 }
 
 // The open transfers get equal shares, and what a slow server leaves over goes to the others.

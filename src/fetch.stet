@@ -104,7 +104,9 @@ fn Lane.try_once(edit self) -> Intact {
   loop {
     if @transfer_in_turn() is some(manifest) {
       Contest.leave(@source, is_refused: false)
-      return @draft.verify(@job.spool, manifest.sha256) else fail Corrupt {}
+      if take @draft.verify(@job.spool, manifest.sha256) is some(intact) { return intact }
+      Contest.add_bad_copy(@source, manifest)
+      fail Corrupt {}
     }
 
     need = Contest.step_aside(@job.slot, @source)
@@ -136,7 +138,7 @@ fn Lane.transfer(edit self) -> Manifest {
   if @begun != manifest { @draft.discard(@job.spool) }
   @begun = manifest
 
-  Contest.ask_for_audio(@source)
+  Contest.ask_for_audio(@source, manifest)
   turns.confirm_turn(@job.slot.name())
 
   Room.hold(@job.slot.name())

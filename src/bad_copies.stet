@@ -1,0 +1,27 @@
+// The rule for when a server is discredited, by sending one show whole copies that are corrupt.
+import ./distributor { Manifest }
+import ./spool { Source }
+
+const max_bad_copies = 2
+
+// Each server's copies that have failed the checksum in its latest manifest.
+pub type BadCopies { tallies: Map<Source, Tally> }
+
+data Tally { manifest: Manifest, count: Size = 0 }
+
+pub fn BadCopies.new() -> BadCopies { BadCopies { tallies: Map() } }
+
+pub fn BadCopies.discredit(self, source: Source) -> Bool {
+  @tallies.get(source) is some(tally) and tally.count >= max_bad_copies
+}
+
+pub fn BadCopies.note_manifest(edit self, source: Source, manifest: Manifest) {
+  if @tallies.get(source)?.manifest != manifest { @tallies.swap_remove(source) }
+}
+
+// Returns whether it's this copy that discredits the server.
+pub fn BadCopies.add(edit self, source: Source, manifest: Manifest) -> Bool {
+  edit tally = @tallies.get_or_insert(source, Tally { manifest })
+  tally.count += 1
+  tally.count == max_bad_copies
+}

@@ -157,6 +157,18 @@ fn ContestState.add_bad_copy(edit self, source: Source, manifest: Manifest) {
 fn ContestState.is_hopeless(self) -> Bool { @standing is :given_up and not @will_finish }
 
 fn ContestState.need(self) -> Need {
+  // Tries at a discredited server never get a show a place, and so never pause another.
+  claim if result is :place {
+    any source, asked in @needs { asked is :place and not @bad_copies.discredit(source) }
+  }
+
+  // Nor does that server cost it the place that the other one has earned.
+  claim every source, asked in @needs {
+    if asked is :place and not @bad_copies.discredit(source) and not @is_hopeless() {
+      result is :place
+    }
+  }
+
   if @is_needed(:place) {
     return if @is_hopeless() { :spare } else { :place }
   }

@@ -14,6 +14,38 @@ pub data Round { awaited: Set<Source>, tried: Set<Source> = Set(), has_helped: B
 pub data Ending { source: Source, is_refused: Bool, are_later_downloading: Bool = false }
 
 pub fn Favor.after(self, ending: Ending) -> Favor {
+  // Later shows begin to wait just if it's refused while they're downloading.
+  claim if self is :unused {
+    (result is :granted(_)) == (ending.is_refused and ending.are_later_downloading)
+      and result is not :spent
+  }
+
+  claim if self is :unused and result is :granted(round) {
+    round.awaited.has(ending.source) and round.awaited.size == 1 and not round.has_helped
+  }
+
+  // They wait for each try that's awaited, and for no second try from the same source.
+  claim every source: Source {
+    if self is :granted(round) and source != ending.source and round.awaited.has(source) {
+      result is :granted(next) and next.awaited.has(source)
+    }
+  }
+
+  claim if self is :granted(round) and result is :granted(next) {
+    if round.awaited.has(ending.source) or round.tried.has(ending.source) {
+      next.tried.has(ending.source) and not next.awaited.has(ending.source)
+    }
+  }
+
+  // They go on after the last one. If it was refused too, they never wait again.
+  claim if self is :granted(round)
+      and round.awaited.has(ending.source)
+      and round.awaited.size == 1 {
+    result == if ending.is_refused and not round.has_helped { :spent } else { :unused }
+  }
+
+  claim if self is :spent { result is :spent }
+
   match self {
     :unused if ending.is_refused and ending.are_later_downloading =>
       :granted(Round { awaited: Set.of([ending.source]) })

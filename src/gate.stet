@@ -59,6 +59,16 @@ fn GateState.set_reserved(edit self, name: Str, origin: Str, is_reserved: Bool) 
 }
 
 fn GateState.must_wait(self, name: Str, origin: Str) -> Bool {
+  // No later show calls a server that's reserved.
+  claim every held in @reservations {
+    if held.origin == origin and @rank(name) > @rank(held.name) { result }
+  }
+
+  // A show never waits for itself, for a later show, or for one that's refused by another server.
+  claim if result {
+    any held in @reservations { held.origin == origin and @rank(held.name) < @rank(name) }
+  }
+
   @reservations.any(held => held.origin == origin and @rank(held.name) < @rank(name))
 }
 

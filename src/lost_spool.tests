@@ -1,8 +1,8 @@
 // A spool that's moved, removed or replaced under its worker.
-import server/scenarios { Peers, set_peer, wait, write_file }
-import ./by_hand { Loss, is_there, lose_folder }
+import server/scenarios { Peers, set_disk_fault, set_peer, wait, write_file }
+import ./by_hand { Loss, is_there, lose_folder, move_folder }
 import ./fake_distributor { Distributor, Fault }
-import ./old_folders { leave_folder, old_news }
+import ./old_folders { leave_folder, old_news, stall_removal }
 import ./station { airing, start_worker, wait_until, with_station }
 import ./fake_link { Link, LinkState, Show, set_servers, unpublished, wide, with_link }
 import ./watched_station { show_of }
@@ -43,6 +43,19 @@ test "a download that's under way when the spool goes is left to the next worker
     expect first.wait_for_exit(5s) == 2 and first.stdout() == ""
     expect second.wait_for_exit(7s) == 0 and second.stdout() == "{news.slot()} primary 7\n"
     expect news.has_episode()
+  })
+}
+
+test "a worker that has found its spool gone says so, even if it's put back as it stops" {
+  with_link(wide, [], () => {
+    stall_removal(old_news)
+    worker = start_worker("--watch --keep 1h")
+    wait(500ms)
+    move_folder("spool", "archive")
+    wait(1s)
+    move_folder("archive", "spool")
+    set_disk_fault(:ok)
+    expect worker.wait_for_exit(4s) == 2 and worker.stderr().ends_with("the spool is gone\n")
   })
 }
 

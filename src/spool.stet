@@ -84,17 +84,19 @@ pub fn Spool.mend(self) {
 
 // Runs `work`, and cancels it if the spool is moved, removed or replaced. Fails if it has been.
 pub fn Spool.while_in_place<T: Owned>(self, work: fn() -> T) -> T {
-  outcome = tasks.cancel_when(work, () => @mend_until_gone())
-  if @look() == :gone { fail Gone {} }
+  var is_gone = false
+  outcome = tasks.cancel_when_with(edit is_gone, work, found => found = @mend_until_gone())
+  if is_gone or @look() == :gone { fail Gone {} }
   outcome
 }
 
-fn Spool.mend_until_gone(self) {
+// Returns false if it's canceled first.
+fn Spool.mend_until_gone(self) -> Bool {
   var has_failed = false
   while tasks.sleep(look_interval) is :woke {
     match @look() else continue {
       :whole => has_failed = false
-      :gone => return
+      :gone => return true
       :without_ready => @mend() catch e {
         if e is io.Error(reason)
             and not tasks.is_canceled()
@@ -104,6 +106,8 @@ fn Spool.mend_until_gone(self) {
       }
     }
   }
+
+  false
 }
 
 // Returns none after trouble with the disk, which the work on the slots reports.

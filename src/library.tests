@@ -128,6 +128,40 @@ test "a schedule is refused just if the disk can't have its names, and is otherw
   })
 }
 
+test "a slot's folder that's beside ready/, or left among the drafts, isn't its decision" {
+  name = "2100-03-01T180000Z_news"
+  (folder, is_kept) = each(("spool/archive/{name}", true), ("spool/.drafts/{name}/primary", false))
+  decision = json.object()
+    .put("source", "primary")
+    .put("title", "9")
+    .put("sha256", codec.hex(sha256.sha256("episode 9\n")))
+    .put("decided_at", "2020-03-01T12:00:00Z")
+    .finish()
+  with_library(() => {
+    write_file("{folder}/audio", "episode 9\n")
+    write_file("{folder}/decision.json", decision)
+    write_schedule([show("news", ["news-1.mp3"])], [slot("news", "9", "2100-03-01T18:00:00Z")])
+    expect run_command("{command} --check") == CommandResult { stdout: "{name} waiting 9\n" }
+
+    repeated = CommandResult { stdout: "{name} repeat news-1.mp3\n" }
+    expect run_command("{command} --cutoff 1000000h") == repeated
+    expect (read_file("{folder}/audio") == "episode 9\n") == is_kept
+    expect (read_file("{folder}/decision.json") == decision) == is_kept
+
+    write_schedule([show("news", ["news-1.mp3"])], [slot("news", "10", "2100-03-01T18:00:00Z")])
+    expect run_command(command) == repeated
+  })
+}
+
+test "a folder that has only somebody's notes isn't filled" {
+  with_library(() => {
+    write_schedule([show("news", ["news-1.mp3"])], [slot("news", "7", "2020-03-01T18:00:00Z")])
+    write_file("spool/ready/2020-03-01T180000Z_news/notes.txt", "moved by hand\n")
+    run = run_command(command)
+    expect run.exit_code == 1 and run.stdout == "" and run.stderr.contains("audio")
+  })
+}
+
 test "a decided slot counts as filled only while it has audio, and its folder is left alone" {
   folder = "spool/ready/2020-03-01T180000Z_news"
   decision = json.object()

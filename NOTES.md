@@ -1,10 +1,12 @@
 # Notes
 
 ## Open questions
-1. **Should `--keep` clear a due folder whose slot is still in the schedule?** It doesn't. That
-   folder is the record of the decision, so the slot would then get a repeat in place of what it
-   had, which rule 1 forbids. The folder goes once the slot has left the schedule, so a schedule
-   that's only ever added to frees no room.
+1. **Should a refusal count against a show if an *earlier* show had the connection?** It does, since
+   there's one rule for all refusals. So at a server that takes one call, the second most urgent
+   show can use up its one chance, and then be kept out by a third. README.md gives it as a limit.
+2. **Without `--watch`, should slots that were printed be filled again if ready/ goes?** They
+   aren't, since only `--watch` follows folders. The worker logs `ready/ is missing`, and can still
+   exit with 0, which rule 9 allows.
 
 ## Rules that must always hold
 1. Once a slot has its show or its repeat, nothing replaces it: not a late download, a restart or a
@@ -65,9 +67,9 @@
 - An airtime has to be in the years 0 to 9999, in UTC.
 - Slots with the same airtime are as urgent as their order in the schedule.
 - A download counts only if it has been verified and synced before the cutoff.
-- A show whose tries have failed lends its place to a later one. It takes the place back when it gets
-  a manifest, or if its last two calls for audio brought none, only when audio arrives. The latest
-  show then pauses, and resumes afterward.
+- A show whose tries have failed lends its place to a later one. It takes the place back when it
+  gets a manifest, or if its last two calls for audio brought none, only when audio arrives. The
+  latest show then pauses, and resumes afterward.
 - A show that's silent for a window lends its place until its audio arrives. One that would miss its
   cutoff even with later shows paused lends it until a window's pace would make the cutoff, or it
   gets another pause. Neither is logged.
@@ -88,8 +90,8 @@
   second to a minute, starts over when a try gets further than any before it, and is cut to a
   quarter of the time left. Retry-After isn't read. A failure is logged unless its reason is the
   same as that server's last one for the slot.
-- For giving way to a refused show, a server is its host's name, in any case, and its port. Two names
-  for one machine are two servers. A later show is downloading once it has asked for audio.
+- For giving way to a refused show, a server is its host's name, in any case, and its port. Two
+  names for one machine are two servers. A later show is downloading once it has asked for audio.
 - If a show's primary and mirror are one server, later shows wait for the next try of each that was
   refused, and stop giving way only if all of those are refused too.
 - Later shows give way again to a show whose download an edit has started afresh.

@@ -30,8 +30,9 @@ Build it with `stet release -o out/show-fetcher`, and ship all of out/. Write a 
     2030-03-02T010000Z_jazz-hour primary 204
 
 It prints a line for each slot, with its source (`primary`, `mirror` or `repeat`) and the episode or
-the repeat's file. Trouble is logged on standard error. Send that to a file or to a reader that keeps
-up. No log line is dropped, so all work stops, repeats included, while the worker can't write there.
+the repeat's file. Trouble is logged on standard error. Send that to a file or to a reader that
+keeps up. No log line is dropped, so all work stops, repeats included, while the worker can't write
+there.
 
 | Option | Default | |
 |-|-|-|
@@ -78,10 +79,11 @@ the file is rewritten or replaced, and logs each new version that it accepts:
   its airtime gets one more try.
 - **Other slots** carry on, unless they have to give way to a more urgent one.
 
-If a listed slot's folder goes before its airtime, alone or with ready/, the slot is undecided again.
-Within 5 seconds the worker logs `SLOT: its folder is gone`, and then decides it by the current
-schedule, as a restart would. It leaves a slot alone if its airtime has passed, or its folder is
-there but damaged. Without `--watch`, a slot whose line has been printed isn't looked at again.
+If a listed slot's folder goes before its airtime, alone or with ready/, the slot is undecided
+again. Within 5 seconds the worker logs `SLOT: its folder is gone`, and then decides it by the
+current schedule, as a restart would. It leaves a slot alone if its airtime has passed, or its
+folder is there but damaged. Without `--watch`, a slot whose line has been printed isn't looked at
+again.
 
 **To correct an episode, change the schedule, and then remove the slot's folder.** After the cutoff,
 that gives the slot a repeat.
@@ -140,9 +142,9 @@ takes the place back if it recovers. Asking for a manifest interrupts no other s
 unless a server refuses it (see below).
 
 Once a server has twice sent a show a whole copy that fails its checksum, that show's tries there
-take no place, and interrupt or pause nobody, even while audio arrives. That lasts until the server's
-manifest changes, or an edit starts the download afresh. The tries go on until the cutoff, within the
-bound, and an intact copy still counts. The other server is judged by itself.
+take no place, and interrupt or pause nobody, even while audio arrives. That lasts until the
+server's manifest changes, or an edit starts the download afresh. The tries go on until the cutoff,
+within the bound, and an intact copy still counts. The other server is judged by itself.
 
     2030-03-02T010000Z_jazz-hour: the primary keeps sending bad copies, so its tries take no place
 
@@ -155,18 +157,18 @@ unpublished.
 
 It takes time to find such shows out. Allow a window for each silent one, two for each that crawls,
 and for an unpublished one, the time that its servers take to say so. **Allow time for the bad
-copies,** two from each server. That's about three times the length of one, since the mirror starts
-when the first has failed. On a thin line, a hopeless or corrupt show also goes on taking its share,
-and at a server that limits its calls, it keeps the ones that it has.
+copies** of each corrupt show, two from each server. That's about three times the length of one,
+since the mirror starts when the first has failed. On a thin line, a hopeless or corrupt show also
+goes on taking its share, and at a server that limits its calls, it keeps the ones that it has.
 
 **Crawling shows are judged one at a time.** Each pauses the later shows for a window of its own.
 After three, a fourth with a minute to its cutoff starts at about 37 seconds.
 
 ## Servers that limit their calls
-When a server (a host and port) answers a show with 429 or 503 while later shows are downloading from
-it, they end those calls, keep what they have, and wait until that show's next try there has ended.
-That holds even if it was only a manifest that was refused. Meanwhile no later show calls that
-server, and those that wait lend their places.
+When a server (a host and port) answers a show with 429 or 503 while later shows are downloading
+from it, they end those calls, keep what they have, and wait until that show's next try there has
+ended. That holds even if it was only a manifest that was refused. Meanwhile no later show calls
+that server, and those that wait lend their places.
 
     2030-03-02T010000Z_jazz-hour: later shows will wait for its next try at the primary
 
@@ -188,8 +190,8 @@ first, until it fits. Those shows start again afterward. **Nothing in ready/ is 
 room,** so later shows that have already arrived, or old slots' folders that `--keep` hasn't
 cleared, can still leave a repeat no room.
 
-**Only a repeat gets room from later shows.** When downloads fill the disk, the one whose write fails
-starts again, even if it's the most urgent. It may then get a repeat in place of its episode.
+**Only a repeat gets room from later shows.** When downloads fill the disk, the one whose write
+fails starts again, even if it's the most urgent. It may then get a repeat in place of its episode.
 
 ## On a thin line
 A show is **behind** when its audio is arriving, from either server, but neither is fast enough by
@@ -234,6 +236,21 @@ The primary and the mirror have the same two routes, so a static file server can
 Over https, a server's certificate has to name its host and lead to one of the system's roots. To
 trust a private authority, set `SSL_CERT_FILE` to a PEM file of roots.
 
+## Other limits
+- **Open files.** Without `--watch`, the worker reads all of its decided slots at once. With over
+  1,000 of them and a hard limit of 1,024 open files, some reads fail and are tried again, and a
+  slot that's on the air can be left empty. Raise the limit, or take aired slots out of the
+  schedule.
+- **Standard output has to be read too.** If it's a pipe that's open but full, a slot that's already
+  on the air can be left without its repeat, and one that loses its folder isn't filled again.
+- **A manifest's checksum has to be in lower case.** One in capitals is a failure, and costs the
+  show.
+- **Quotas.** Every unpublished slot asks each of its servers about once a minute, however far off
+  it is. A week of hourly slots can use up a quota of 1,000 calls an hour, and today's show then
+  gets a repeat. Giving way doesn't help with that, so list such slots nearer their time.
+- **A repeat that's slow to open stops all work,** as on a network share that has hung. Other shows
+  can lose their episodes meanwhile, and a stop takes 10 seconds. Keep the library on a local disk.
+
 ## What's proved
 Most of these rules say what the worker never does. That it gets its work done, and on time, is only
 tested.
@@ -264,6 +281,13 @@ tested.
   run, or has an earlier decision that's been synced, beside audio that isn't empty. The printed
   line and the exit code are only tested.
 
+**A spool that's replaced**
+- Once the spool is open, the worker never makes, writes, renames or removes anything by its path,
+  but only through a file or a folder that it has open.
+- A hand-over or a clearing opens ready/, and goes ahead only if a check then finds the spool still
+  in place. That the check is right, that every other change goes through the folder that was
+  locked, and that the worker exits, are only tested.
+
 **Following the schedule**
 - Once the worker has taken up a version, it has just that version's slots. From then on it never
   begins to move into ready/ any audio for a removed slot, or an episode or a repeat that the edit
@@ -271,7 +295,8 @@ tested.
 - A change is logged only after it's taken up. That the log line also waits for any such move that
   had already begun is only tested.
 - These are only tested too: that each version is noticed and read, that work starts on every slot,
-  and that an edit doesn't restart or drop the work on other slots.
+  and that an edit doesn't restart or drop the work on other slots. So is all that's done about
+  a folder that has gone.
 
 **`--keep` and `--check`**
 - A folder is cleared only with `--keep`, only if its name is one that a slot could have, and only
@@ -299,7 +324,18 @@ place, and a call for a manifest.
 Those rules are about the queue alone. It's only tested that the number of places is `--max-shows`,
 that shows ask for the right turns, and that their calls start and pause as they're told. So is that
 "later" follows the schedule, when room is made or with `--watch`. A show that's waiting to retry
-isn't in the queue, and nothing is proved about how a server shares itself among the worker's calls.
+isn't in the queue.
+
+**Refusals and bad copies.** These rules take as given which tries were refused, who is downloading,
+and which servers have sent two bad copies. Finding those out, and acting on the answers, are only
+tested.
+- Later shows are first asked to give way exactly if a show is refused while they're downloading.
+  That lasts until its next try there has ended, or one from each if its primary and mirror are that
+  server and both were refused. If it's refused then too, they aren't asked again. Ending it sooner
+  for a hopeless show is only tested.
+- A show is told to wait at a server exactly if an earlier one is having later shows give way there.
+- A show never asks for a place for the sake of a server that has sent it two bad copies, and that
+  server doesn't stop it asking for one for the other.
 
 **Stalls, pauses and retries.** These rules take the measured pace as given. Measuring it, and
 acting on the answers, are only tested.
@@ -324,13 +360,17 @@ proves that the worker never panics. A panic ends it with 101, even with `--watc
 ## What's only tested
 The rest is tested by running the real program against fake servers on a simulated clock and disk:
 that each slot does get its show or its repeat on time; the mirror, retries and resuming; bad
-certificates; stopping; the warnings at the start; that a healthy show gets past silent, hopeless
-and unpublished ones; that the most urgent repeat has the disk first, and gets the room that it
-needs; and that decisions and audio survive kills, power cuts and a failing disk.
+certificates; stopping; the warnings at the start; that a healthy show gets past silent, hopeless,
+corrupt and unpublished ones; that the most urgent repeat has the disk first, and gets the room that
+it needs; and that decisions and audio survive kills, power cuts and a failing disk.
 
 So is what `--watch` does with each kind of edit and with a bad file, including drawn series of
 edits, and edits during a hand-over. That memory stays level as slots come and go was measured by
 hand.
+
+So are a spool or a ready/ that goes at a drawn moment, drawn series of removed folders, and servers
+with drawn limits on their calls. test/real_losses.py adds a real disk, with two workers and 1,000
+slots. slow/bad_servers.py, which is run by hand, has limited and corrupt servers in real time.
 
 So is `--keep` with a folder that can't be removed or whose disk hangs, with a stop or a power cut,
 and with a slot that comes back as its folder goes. test/real_clearing.py adds a real disk, with

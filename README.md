@@ -284,9 +284,9 @@ tested.
 **A spool that's replaced**
 - Once the spool is open, the worker never makes, writes, renames or removes anything by its path,
   but only through a file or a folder that it has open.
-- A hand-over or a clearing opens ready/, and goes ahead only if a check then finds the spool still
-  in place. That the check is right, that every other change goes through the folder that was
-  locked, and that the worker exits, are only tested.
+- The only folder that it opens for changes after that is ready/, and a hand-over or a clearing goes
+  ahead only if a check then finds the spool still in place. That the check is right, and that the
+  worker exits, are only tested.
 
 **Following the schedule**
 - Once the worker has taken up a version, it has just that version's slots. From then on it never

@@ -65,7 +65,7 @@ claim never uses files except [
   io.File.resize,
   io.File.close,
   Disk.reserve,
-  io.Folder.open_to_edit,
+  spool.Spool.open_ready,
   io.Folder.make_folders,
   io.Folder.open_to_write,
   io.Folder.save,

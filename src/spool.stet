@@ -117,6 +117,7 @@ fn Spool.look(self) -> Condition? {
 
 // It's opened by its path, since it may be a link. So this makes sure that it's this spool's.
 fn Spool.open_ready(self) -> io.Folder {
+  claim never uses files except [files.read, io.Folder.open_to_edit]
   claim if succeeds {
     last Spool.is_in_place(_) returned true and any io.Folder.open_to_edit(path) returned opened {
       path == @ready.folder and opened.name == result.name
@@ -241,6 +242,15 @@ pub fn Spool.clear(self, slot: Str) {
   claim never uses files except [files.read, Spool.open_ready, io.Folder.remove_tree]
   claim before io.Folder.remove_tree(folder, name, _) {
     name == slot and any Spool.open_ready(_) returned ready { folder.name == ready.name }
+  }
+
+  // A file or a link that has taken the folder's place is left alone.
+  claim before io.Folder.remove_tree(folder, name, _) {
+    any io.Folder.stat(looked_in, looked_at) returned found {
+      looked_in.name == folder.name
+        and looked_at == name
+        and (found is none or found?.kind == :folder)
+    }
   }
 
   ready = @open_ready()

@@ -12,10 +12,15 @@ pub fn move_folder(from: Path, to: Path) {
   })
 }
 
+// Like `rm -r`, it has to be run again if the worker adds a file meanwhile.
 pub fn remove_folder(path: Path) {
-  scenarios.main_host().run_function(() => {
-    io.remove_tree(path, durable: false) catch _ { panic("the disk is sound") }
-  })
+  while is_there(path) {
+    scenarios.main_host().run_function(() => {
+      io.remove_tree(path, durable: false) catch e {
+        if e.reason is not :not_empty { panic("the disk is sound") }
+      }
+    })
+  }
 }
 
 // Either way, it's no longer there.

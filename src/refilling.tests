@@ -192,6 +192,13 @@ test "a slot whose folder goes before its airtime is filled by the current sched
           save_schedule(listed.filter(show => show.name != shows[at].name))
           wait(2s)
           save_schedule(listed)
+
+          // An aired slot that's listed with no folder gets a repeat, as it does at the start.
+          if slots[at].decision is none {
+            wait(2s)
+            expect shows[at].has_repeat()
+            slots[at].decision = shows[at].decision()
+          }
         }
         :remove_ready => {
           remove_folder("spool/ready")

@@ -2,7 +2,7 @@
 import server/scenarios { Peers, set_disk_fault, set_peer, wait, write_file }
 import ./by_hand { Loss, is_there, lose_folder, move_folder }
 import ./fake_distributor { Distributor, Fault }
-import ./old_folders { leave_folder, old_news, stall_removal }
+import ./old_folders { deny, leave_folder, old_news, stall_removal }
 import ./station { airing, start_worker, wait_until, with_station }
 import ./fake_link { Link, LinkState, Show, set_servers, unpublished, wide, with_link }
 import ./watched_station { show_of }
@@ -56,6 +56,17 @@ test "a worker that has found its spool gone says so, even if it's put back as i
     move_folder("archive", "spool")
     set_disk_fault(:ok)
     expect worker.wait_for_exit(4s) == 2 and worker.stderr().ends_with("the spool is gone\n")
+  })
+}
+
+test "a new spool is noticed even if its ready/ can't be read" {
+  with_link(wide, [], () => {
+    worker = start_worker("--watch")
+    wait(500ms)
+    move_folder("spool", "archive")
+    leave_folder(old_news)
+    deny(["spool/ready"])
+    expect worker.wait_for_exit(5s) == 2 and worker.stderr().ends_with("the spool is gone\n")
   })
 }
 

@@ -64,8 +64,8 @@ fn Spool.is_in_place(self) -> Bool {
 type Condition = whole | without_ready | gone
 
 fn Spool.condition(self) -> Condition {
-  has_ready = io.stat(@ready.folder)?.kind == :folder
-  if not @is_in_place() { :gone } else if has_ready { :whole } else { :without_ready }
+  if not @is_in_place() { return :gone }
+  if io.stat(@ready.folder)?.kind == :folder { :whole } else { :without_ready }
 }
 
 // Fails if the spool is gone, and makes ready/ again if only that is.

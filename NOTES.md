@@ -1,48 +1,46 @@
 # Notes
 
 ## Open questions
-1. **Should a refusal count against a show if an *earlier* show had the connection?** It does, since
-   there's one rule for all refusals. So at a server that takes one call, the second most urgent
-   show can use up its one chance, and then be kept out by a third. README.md gives it as a limit.
-2. **Without `--watch`, should slots that were printed be filled again if ready/ goes?** They
-   aren't, since only `--watch` follows folders. The worker logs `ready/ is missing`, and can still
-   exit with 0, which rule 9 allows.
+There are none.
 
 ## Rules that must always hold
-1. Once a slot has its show or its repeat, nothing replaces it: not a late download, a restart or a
-   second worker. Its folder is the record, so a slot whose folder has gone has neither.
-2. Playout never gets a partial or corrupt file, whether it's a download or a repeat, even if the
-   spool is replaced under a worker.
-3. A show that's still missing at its cutoff gets a repeat, and no show gets one sooner.
-4. A show that airs later never keeps a more urgent one waiting. When a server refuses a show with
-   429 or 503, this outranks rules 11 and 12, but not rule 8.
-5. One bad server doesn't cost us the show. The mirror starts when the primary stalls or fails, and
-   both are retried until the cutoff.
-6. Stopping the worker loses no decision, and leaves no half-finished file behind.
-7. A show that could easily have arrived in time on its own never gets a repeat because later shows
-   were using the line. README.md says how close is too close. Rule 12 outranks this one for its
-   tries at a server that has sent it two bad copies.
-8. A show that can't be saved doesn't keep the later ones paused until its cutoff. Rule 7 outranks
-   this one, so such a show may pause them again and again.
-9. Exit 0 means that every slot had audio in ready/ when it was reported.
-10. A later show's unfinished download never leaves a slot empty.
-11. Asking for a manifest never interrupts another show's download.
-12. A show that could easily have arrived never gets a repeat because shows that are silent,
-    hopeless, corrupt or unpublished had the places, within README.md's bound.
-13. Once a change to the schedule is logged, slots are decided only by that schedule: never with an
-    episode or a repeat that it took away, nor if it removed them.
-14. A bad schedule is never taken up, even in part.
-15. An edit never restarts the download or delays the repeat of a slot that it leaves alone, except
-    for a more urgent slot's sake.
-16. Slots that have left the schedule don't pile up in memory.
-17. `--check` calls no server, and creates and changes nothing.
-18. No folder is cleared before it's due, and clearing removes nothing outside the folders that are.
-19. Clearing never makes a repeat late.
-20. A worker whose spool is moved, removed or replaced changes no other worker's files.
-21. With `--watch`, a listed slot whose folder goes before its airtime is filled again, or the log
-    says why not.
-22. A show that could easily have arrived never gets a repeat because of later shows' calls, within
-    README.md's limits.
+README.md explains the words that these use.
+
+1. **A decision stands.** Once a slot has its show or its repeat, nothing replaces it: not a late
+   download, a restart or a second worker. Its folder is the record, so a slot whose folder has gone
+   has neither. With `--watch`, a listed slot whose folder goes before its airtime is filled again,
+   or the log says why not.
+2. **Playout never gets a partial or corrupt file,** whether it's a download or a repeat. That holds
+   even if the spool is moved, removed or replaced, and its worker then changes no other worker's
+   files.
+3. **A show that's still missing at its cutoff gets a repeat,** and no show gets one sooner. A later
+   show's unfinished download never leaves the slot empty, and clearing never makes the repeat late.
+4. **A show that airs later never keeps a more urgent one waiting,** and within README.md's limits,
+   a show that could easily have arrived in time never gets a repeat because:
+   - (a) later shows were using the line,
+   - (b) later shows had its server's calls, or
+   - (c) shows that are silent, hopeless, corrupt or unpublished had the places.
+5. **No show is held up for nothing:**
+   - (a) A show that can't be saved doesn't keep the later ones paused until its cutoff.
+   - (b) Asking for a manifest never interrupts another show's download.
+6. **One bad server doesn't cost us the show.** The mirror starts when the primary stalls or fails,
+   and both are retried until the cutoff.
+7. **Stopping the worker loses no decision,** and leaves no half-finished file behind.
+8. **Exit 0 means that every slot had audio in ready/** when it was reported.
+9. **Once a change to the schedule is logged, slots are decided only by that schedule:** never with
+   an episode or a repeat that it took away, nor if it removed them. A bad schedule is never taken
+   up, even in part, and slots that have left don't pile up in memory.
+10. **An edit never restarts the download or delays the repeat of a slot that it leaves alone,**
+    except for a more urgent slot's sake.
+11. **`--check` calls no server,** and creates and changes nothing.
+12. **No folder is cleared before it's due,** and clearing removes nothing outside the folders that
+    are.
+
+Where rules 4 and 5 clash:
+- When a server refuses a show with 429 or 503, not keeping that show waiting outranks 4(c) and
+  5(b), but not 5(a).
+- 4(a) outranks 5(a), so a show that can't be saved may pause the later ones again and again.
+- 4(c) outranks 4(a) for a show's tries at a server that has sent it two bad copies.
 
 ## Other rules
 - The cutoff stays firm even if no repeat is intact. The worker logs that and tries the repeats

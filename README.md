@@ -182,7 +182,8 @@ once that try's audio is arriving, but would miss the cutoff even with them paus
 - The next try comes after the usual wait, of up to a minute. Allow for two such waits after a show
   is published. A later show waits all that time, and doesn't call its mirror for that.
 - A refusal doesn't say why. If the next try is refused because an earlier show or another station
-  has the connection, later shows can keep that server afterward.
+  has the connection, later shows can keep that server afterward. So at a server that takes one
+  call, the second of two shows that are published together can lose its episode to tomorrow's.
 
 ## On a full disk
 When a repeat finds the disk full, later shows' unfinished downloads are thrown away, the latest
@@ -237,6 +238,8 @@ Over https, a server's certificate has to name its host and lead to one of the s
 trust a private authority, set `SSL_CERT_FILE` to a PEM file of roots.
 
 ## Other limits
+- **Without `--watch`, printed slots aren't filled again if ready/ goes,** and the exit code can
+  still be 0.
 - **Open files.** Without `--watch`, the worker reads all of its decided slots at once. With over
   1,000 of them and a hard limit of 1,024 open files, some reads fail and are tried again, and a
   slot that's on the air can be left empty. Raise the limit, or take aired slots out of the

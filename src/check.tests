@@ -3,7 +3,7 @@ import json
 import server/scenarios {
   CommandResult, remove_file, run_command, set_disk_fault, start_command, wait, write_file,
 }
-import ./fake_distributor { checksum_of }
+import ./testing/fake_distributor { checksum_of }
 import ./main
 
 with scenarios

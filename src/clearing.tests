@@ -3,10 +3,12 @@ import file_details
 import server/scenarios {
   CommandResult, move_clock, read_file, run_command, set_disk_fault, wait, write_file,
 }
-import ./fake_link { Link, LinkState, Show, save_schedule, unpublished, wide, with_link }
-import ./old_folders { deny, in_ready, is_whole, leave_folder, old_jazz, old_news, stall_removal }
-import ./station { command, has_drafts, start_worker, wait_until }
-import ./watched_station { show_of, tomorrow }
+import ./testing/fake_link { Link, LinkState, Show, save_schedule, unpublished, wide, with_link }
+import ./testing/old_folders {
+  deny, in_ready, is_whole, leave_folder, old_jazz, old_news, stall_removal,
+}
+import ./testing/station { command, has_drafts, start_worker, wait_until }
+import ./testing/watched_station { show_of, tomorrow }
 
 with scenarios, Link = LinkState {}
 

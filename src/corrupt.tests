@@ -1,10 +1,10 @@
 // Shows whose servers keep sending the wrong bytes, and the healthy ones that air after them.
 import server/scenarios { HostProcess }
-import ./fake_link {
+import ./testing/fake_link {
   Link, LinkState, Service, Show, save_schedule, set_servers, unpublished, wide, with_link,
 }
-import ./station { start_worker, wait_until }
-import ./watched_station { edit_at, show_of, tomorrow, with_repeat, with_watch }
+import ./testing/station { start_worker, wait_until }
+import ./testing/watched_station { edit_at, show_of, tomorrow, with_repeat, with_watch }
 
 with scenarios, Link = LinkState {}
 

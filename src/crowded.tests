@@ -1,8 +1,8 @@
 // Drawn schedules with more shows than places, on a shared line, with a restart at any moment. The
 // station is watched from outside, once a second.
 import server/scenarios { HostProcess, kill, power_loss, wait }
-import ./fake_link { Link, LinkState, Show, set_servers, wide, with_link }
-import ./station { has_drafts, start_worker, wait_until }
+import ./testing/fake_link { Link, LinkState, Show, set_servers, wide, with_link }
+import ./testing/station { has_drafts, start_worker, wait_until }
 
 with scenarios, Link = LinkState {}
 

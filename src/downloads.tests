@@ -3,8 +3,8 @@ import server/scenarios {
   Behavior, CommandResult, Peers, checkpoint, move_clock, run_command, set_disk_fault, set_peer,
   set_peer_behavior, wait,
 }
-import ./fake_distributor { Distributor, Fault }
-import ./station { airing, command, has_drafts, start_worker, wait_until, with_station }
+import ./testing/fake_distributor { Distributor, Fault }
+import ./testing/station { airing, command, has_drafts, start_worker, wait_until, with_station }
 
 with scenarios, Peers = Distributor {}
 

@@ -1,8 +1,10 @@
 // The rules that have to hold through any series of edits, watched from outside the station.
 import server/scenarios { HostProcess, run_command }
-import ./fake_link { Link, LinkState, Show, save_schedule, set_servers, unpublished }
-import ./station { command, has_drafts, wait_until }
-import ./watched_station { changes_logged, edit_at, show_of, tomorrow, with_repeat, with_watch }
+import ./testing/fake_link { Link, LinkState, Show, save_schedule, set_servers, unpublished }
+import ./testing/station { command, has_drafts, wait_until }
+import ./testing/watched_station {
+  changes_logged, edit_at, show_of, tomorrow, with_repeat, with_watch,
+}
 
 with scenarios, Link = LinkState {}
 

@@ -1,8 +1,10 @@
 // Edits to slots that stay in a watched schedule.
 import server/scenarios { HostProcess, kill, set_disk_fault, wait, write_file }
-import ./fake_link { Link, LinkState, Show, set_servers, unpublished }
-import ./station { has_drafts, start_worker, wait_until }
-import ./watched_station { changes_logged, edit_at, show_of, tomorrow, with_repeat, with_watch }
+import ./testing/fake_link { Link, LinkState, Show, set_servers, unpublished }
+import ./testing/station { has_drafts, start_worker, wait_until }
+import ./testing/watched_station {
+  changes_logged, edit_at, show_of, tomorrow, with_repeat, with_watch,
+}
 
 with scenarios, Link = LinkState {}
 

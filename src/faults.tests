@@ -4,9 +4,11 @@ import tasks
 import server/scenarios {
   Peers, move_clock, power_loss, read_file, run_command, set_peer, wait, write_file,
 }
-import ./fake_distributor { Distributor, checksum_of }
-import ./old_folders { in_ready, is_whole, leave_folder, old_news }
-import ./station { Airing, airing, command, has_drafts, start_worker, wait_until, with_station }
+import ./testing/fake_distributor { Distributor, checksum_of }
+import ./testing/old_folders { in_ready, is_whole, leave_folder, old_news }
+import ./testing/station {
+  Airing, airing, command, has_drafts, start_worker, wait_until, with_station,
+}
 
 with scenarios, Peers = Distributor {}
 

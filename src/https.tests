@@ -1,8 +1,8 @@
 // A server whose certificate can't be trusted. test/real_servers.py has real certificates.
 import tls
 import server/scenarios { Peers, read_file, run_command, set_certificate_problem, write_file }
-import ./fake_distributor { Distributor }
-import ./station { airing, command, start_worker, wait_until, with_station }
+import ./testing/fake_distributor { Distributor }
+import ./testing/station { airing, command, start_worker, wait_until, with_station }
 
 with scenarios, Peers = Distributor {}
 

@@ -1,10 +1,10 @@
 // A ready/ that's moved or removed under its worker.
 import file_details
 import server/scenarios { read_file, remove_file, run_command, wait, write_file }
-import ./by_hand { Loss, is_there, lose_folder }
-import ./fake_link { Link, LinkState, Show, set_servers, unpublished, wide, with_link }
-import ./station { command, start_worker, wait_until }
-import ./watched_station { show_of, with_watch }
+import ./testing/by_hand { Loss, is_there, lose_folder }
+import ./testing/fake_link { Link, LinkState, Show, set_servers, unpublished, wide, with_link }
+import ./testing/station { command, start_worker, wait_until }
+import ./testing/watched_station { show_of, with_watch }
 
 with scenarios, Link = LinkState {}
 

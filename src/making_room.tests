@@ -1,9 +1,9 @@
 // A repeat that needs the room which later shows' unfinished downloads have taken.
 import json
 import server/scenarios { read_file, set_disk_fault, write_file }
-import ./fake_distributor { checksum_of }
-import ./fake_link { Link, LinkState, Show, set_servers, wide, with_link }
-import ./station { has_drafts, start_worker, wait_until }
+import ./testing/fake_distributor { checksum_of }
+import ./testing/fake_link { Link, LinkState, Show, set_servers, wide, with_link }
+import ./testing/station { has_drafts, start_worker, wait_until }
 
 with scenarios, Link = LinkState {}
 

@@ -2,8 +2,8 @@
 import server/scenarios {
   Behavior, Peers, checkpoint, run_command, set_peer, set_peer_behavior, wait,
 }
-import ./fake_distributor { Distributor, Fault }
-import ./station { airing, command, has_drafts, start_worker, wait_until, with_station }
+import ./testing/fake_distributor { Distributor, Fault }
+import ./testing/station { airing, command, has_drafts, start_worker, wait_until, with_station }
 
 with scenarios, Peers = Distributor {}
 

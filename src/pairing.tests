@@ -2,9 +2,9 @@
 // pair audio with a slot by its name, so this checks the folders and URLs that are made from names.
 import json
 import server/scenarios { Peers, peer_address, read_file, run_command, write_file }
-import ./fake_distributor { Distributor, audio_of, checksum_of }
+import ./testing/fake_distributor { Distributor, audio_of, checksum_of }
 import ./main
-import ./station { command, has_drafts }
+import ./testing/station { command, has_drafts }
 
 with scenarios, Peers = Distributor {}
 

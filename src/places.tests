@@ -1,7 +1,7 @@
 // Shows that are unpublished, silent or hopeless, and the healthy ones that air after them.
 import server/scenarios { remove_file, wait, write_file }
-import ./fake_link { Link, LinkState, Service, Show, set_servers, wide, with_link }
-import ./station { start_worker, wait_until }
+import ./testing/fake_link { Link, LinkState, Service, Show, set_servers, wide, with_link }
+import ./testing/station { start_worker, wait_until }
 
 with scenarios, Link = LinkState {}
 

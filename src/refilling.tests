@@ -1,10 +1,10 @@
 // Slots whose folders go from ready/ while the worker follows its schedule.
 import server/scenarios { HostProcess, read_file, remove_file, set_disk_fault, wait }
-import ./by_hand { is_there, move_folder, remove_folder }
-import ./fake_link { Link, LinkState, Show, save_schedule, set_servers, wide, with_link }
-import ./old_folders { deny, leave_folder }
-import ./station { start_worker, wait_until }
-import ./watched_station { edit_at, show_of, with_watch }
+import ./testing/by_hand { is_there, move_folder, remove_folder }
+import ./testing/fake_link { Link, LinkState, Show, save_schedule, set_servers, wide, with_link }
+import ./testing/old_folders { deny, leave_folder }
+import ./testing/station { start_worker, wait_until }
+import ./testing/watched_station { edit_at, show_of, with_watch }
 
 with scenarios, Link = LinkState {}
 

@@ -1,10 +1,10 @@
 // Servers that refuse a show with 429 or 503 while later shows are downloading from them.
 import server/scenarios { HostProcess }
-import ./fake_link {
+import ./testing/fake_link {
   Host, Limit, Link, LinkState, Service, Show, save_schedule, set_servers, wide, with_link,
 }
-import ./station { has_drafts, start_worker, wait_until }
-import ./watched_station { edit_at, show_of, tomorrow, with_watch }
+import ./testing/station { has_drafts, start_worker, wait_until }
+import ./testing/watched_station { edit_at, show_of, tomorrow, with_watch }
 
 with scenarios, Link = LinkState {}
 

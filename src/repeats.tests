@@ -3,8 +3,8 @@ import file_details
 import server/scenarios {
   CommandResult, Peers, move_clock, remove_file, run_command, set_disk_fault, wait, write_file,
 }
-import ./fake_distributor { Distributor, checksum_of }
-import ./station { airing, command, has_drafts, start_worker, wait_until, with_station }
+import ./testing/fake_distributor { Distributor, checksum_of }
+import ./testing/station { airing, command, has_drafts, start_worker, wait_until, with_station }
 
 with scenarios, Peers = Distributor { has_published: false }
 

@@ -1,9 +1,9 @@
 // Slots that compete for the station's disk.
 import json
 import server/scenarios { Peers, peer_address, read_file, wait, write_file }
-import ./fake_distributor { Distributor, Fault, checksum_of }
+import ./testing/fake_distributor { Distributor, Fault, checksum_of }
 import ./main
-import ./station { start_worker, wait_until }
+import ./testing/station { start_worker, wait_until }
 
 with scenarios, Peers = Distributor { has_published: false }
 

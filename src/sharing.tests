@@ -1,7 +1,7 @@
 // The promises about sharing the line, on drawn schedules. They say nothing of how it's done.
 import server/scenarios { wait }
-import ./fake_link { Link, LinkState, Show, set_servers, wide, with_link }
-import ./station { start_worker, wait_until }
+import ./testing/fake_link { Link, LinkState, Show, set_servers, wide, with_link }
+import ./testing/station { start_worker, wait_until }
 
 with scenarios, Link = LinkState {}
 

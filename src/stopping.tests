@@ -1,8 +1,8 @@
 // Stopping the worker, and starting it again.
 import unix
 import server/scenarios { Peers, checkpoint, run_command, set_disk_fault, wait }
-import ./fake_distributor { Distributor }
-import ./station { airing, command, has_drafts, start_worker, with_station }
+import ./testing/fake_distributor { Distributor }
+import ./testing/station { airing, command, has_drafts, start_worker, with_station }
 
 with scenarios, Peers = Distributor {}
 

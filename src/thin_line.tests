@@ -1,7 +1,7 @@
 // Shows that share a line, which may be too thin for all of them at once.
 import server/scenarios
-import ./fake_link { Link, LinkState, Service, Show, set_servers, wide, with_link }
-import ./station { has_drafts, start_worker, wait_until }
+import ./testing/fake_link { Link, LinkState, Service, Show, set_servers, wide, with_link }
+import ./testing/station { has_drafts, start_worker, wait_until }
 
 with scenarios, Link = LinkState {}
 

@@ -1,9 +1,9 @@
 // A worker that keeps running, as slots join and leave its schedule.
 import io
 import server/scenarios { CommandResult, remove_file, run_command, write_file }
-import ./fake_link { Link, LinkState, Show, schedule_of, unpublished }
-import ./station { command, has_drafts, wait_until }
-import ./watched_station { changes_logged, edit_at, show_of, tomorrow, with_watch }
+import ./testing/fake_link { Link, LinkState, Show, schedule_of, unpublished }
+import ./testing/station { command, has_drafts, wait_until }
+import ./testing/watched_station { changes_logged, edit_at, show_of, tomorrow, with_watch }
 
 with scenarios, Link = LinkState {}
 

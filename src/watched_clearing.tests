@@ -1,9 +1,11 @@
 // What --keep clears in a worker that keeps running.
 import server/scenarios { HostProcess, set_disk_fault, wait }
-import ./fake_link { Link, LinkState, Show, set_servers, unpublished, wide, with_link }
-import ./old_folders { deny, in_ready, is_whole, leave_folder, old_jazz, old_news, stall_removal }
-import ./station { has_drafts, start_worker, wait_until }
-import ./watched_station { edit_at, show_of, tomorrow, with_watch }
+import ./testing/fake_link { Link, LinkState, Show, set_servers, unpublished, wide, with_link }
+import ./testing/old_folders {
+  deny, in_ready, is_whole, leave_folder, old_jazz, old_news, stall_removal,
+}
+import ./testing/station { has_drafts, start_worker, wait_until }
+import ./testing/watched_station { edit_at, show_of, tomorrow, with_watch }
 
 with scenarios, Link = LinkState {}
 

@@ -3,7 +3,7 @@
 import json
 import server/scenarios { HostProcess, checkpoint, peer_address, read_file, start_command, wait }
 import ./fake_distributor { audio_of, checksum_of }
-import ./main
+import ../main
 
 pub const command = "schedule.json --library library --spool spool --cutoff 1m"
 

@@ -8,7 +8,7 @@ import tasks
 import time
 import server/scenarios { read_file, write_file }
 import ./fake_distributor { checksum_of }
-import ./main
+import ../main
 
 // Each host is a port of its own, and can be a primary or a mirror.
 pub type Host = Int where 0 <= it < 4

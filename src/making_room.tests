@@ -1,8 +1,7 @@
 // A repeat that needs the room which later shows' unfinished downloads have taken.
-import json
-import server/scenarios { read_file, set_disk_fault, write_file }
-import ./testing/fake_distributor { checksum_of }
+import server/scenarios { set_disk_fault }
 import ./testing/fake_link { Link, LinkState, Show, set_servers, wide, with_link }
+import ./testing/schedules { write_schedule }
 import ./testing/station { has_drafts, start_worker, wait_until }
 
 with scenarios, Link = LinkState {}
@@ -105,11 +104,9 @@ test "a repeat that needs room is preferred to a smaller one that's listed after
   news = unpublished_news(1000)
   later = shows_for_tomorrow(1, 5000)
   with_link(wide, [news] + later, () => {
-    schedule = read_file("schedule.json") else panic("there's a schedule")
-    first = "{checksum_of("r".repeat(1000))}\"\}"
-    second =
-      json.object().put("file", "later-0").put("sha256", checksum_of("r".repeat(17))).finish()
-    write_file("schedule.json", schedule.replace(first, "{first}, {second}"))
+    var listing = news.listing()
+    listing.repeats.extend(later[0].listing().repeats)
+    write_schedule([listing, later[0].listing()], [news.booking(), later[0].booking()])
 
     set_servers(later[0], :sends(20))
     set_free_bytes(1800)

@@ -1,49 +1,29 @@
 // Slots that compete for the station's disk.
-import json
-import server/scenarios { Peers, peer_address, read_file, wait, write_file }
-import ./testing/fake_distributor { Distributor, Fault, checksum_of }
-import ./main
-import ./testing/station { start_worker, wait_until }
+import server/scenarios { Peers, peer_address, wait }
+import ./testing/fake_distributor { Distributor, Fault }
+import ./testing/fake_link { Show }
+import ./testing/schedules { Listing }
+import ./testing/station { start_worker, wait_until, with_schedule }
 
 with scenarios, Peers = Distributor { has_published: false }
 
-// A show with one slot, which airs this many minutes past 09:00.
-data Show { name: Text, minute: Int, repeat_size: Int }
-
-fn Show.slot(self) -> Text { "2027-03-01T09{@minute.zero_pad(2)}00Z_{@name}" }
-
-fn Show.repeat(self) -> Text { "r".repeat(@repeat_size) }
-
-fn Show.has_repeat(self) -> Bool { read_file("spool/ready/{@slot()}/audio") == @repeat() }
-
-fn Show.source_json(self) -> Text {
-  repeat = json.object().put("file", @name).put("sha256", checksum_of(@repeat())).finish()
-  json.object()
-    .put("primary", peer_address("primary"))
-    .put("mirror", peer_address("mirror"))
-    .raw_list("repeats", [repeat])
-    .finish()
-}
-
-fn Show.slot_json(self) -> Text {
-  airtime = "2027-03-01T09:{@minute.zero_pad(2)}:00Z"
-  json.object().put("show", @name).put("episode", "3").put("airtime", airtime).finish()
+// A show that airs this many minutes past 09:00.
+fn show_at(name: Str, minute: Int, repeat_size: Int) -> Show {
+  Show { name, size: 1, cutoff: 60 * (minute - 1), repeat_size }
 }
 
 fn with_room(free_bytes: Int, shows: [Show], scene: fn()) {
-  sources = shows.map(show => "{json.quote(show.name)}: {show.source_json()}").join(", ")
-  slots = shows.map(show => show.slot_json()).join(", ")
-  scenarios.run(main.main, autostart: false, () => {
-    for show in shows { write_file("library/{show.name}", show.repeat()) }
-    write_file("schedule.json", "\{\"shows\": \{{sources}\}, \"slots\": [{slots}]\}")
+  (primary, mirror) = (peer_address("primary"), peer_address("mirror"))
+  listings = shows.map(show => Listing { ..show.listing(), primary, mirror })
+  with_schedule(listings, shows.map(show => show.booking()), () => {
     scenarios.main_host().edit_disk(disk => disk.free_bytes = free_bytes)
     scene()
   })
 }
 
 test "the repeat that airs first gets the room, when there's only enough for one" {
-  news = Show { name: "news", minute: 1, repeat_size: 600_000 }
-  jazz = Show { name: "jazz", minute: 50, repeat_size: 100_000 }
+  news = show_at("news", minute: 1, repeat_size: 600_000)
+  jazz = show_at("jazz", minute: 50, repeat_size: 100_000)
   with_room(650_000, [news, jazz], () => {
     _ = start_worker("--cutoff 1h")
     wait(1m)
@@ -69,14 +49,15 @@ test "as many slots as the disk has room for get their repeats, on time and most
 ) {
   set_time_limit(120s)
   shows = List.filled_by(drawn.size, at => {
-    Show { name: "show-{at}", minute: drawn[at].minute, repeat_size: 100_000 * drawn[at].units }
+    show_at("show-{at}", minute: drawn[at].minute, repeat_size: 100_000 * drawn[at].units)
   })
 
-  urgent = copy shows.sorted_by(show => show.minute).first_items(fitting)
+  urgent = copy shows.sorted_by(show => show.cutoff).first_items(fitting)
   with_room(urgent.sum(show => show.repeat_size + decision_room), shows, () => {
     worker = start_worker("--cutoff {lead}m")
     for show in urgent {
-      wait_until(1m * max(0, show.minute - lead) + 1s)
+      airtime = 1s * show.cutoff + 1m
+      wait_until(max(0s, airtime - 1m * lead) + 1s)
       expect show.has_repeat()
     }
 
@@ -95,8 +76,8 @@ fn publish(size: Int) {
 }
 
 test "a later show that's too large for the disk leaves room for an urgent repeat" {
-  news = Show { name: "news", minute: 2, repeat_size: 100 }
-  jazz = Show { name: "jazz", minute: 50, repeat_size: 100 }
+  news = show_at("news", minute: 2, repeat_size: 100)
+  jazz = show_at("jazz", minute: 50, repeat_size: 100)
   with_room(1000, [news, jazz], () => {
     publish(2000)
     spoil_all(news, :status(404))
@@ -114,8 +95,9 @@ test "audio that can never air takes no room from a repeat" (
   episode_size: AudioSize,
   later_count: LaterShows,
 ) {
-  news = Show { name: "news", minute: 2, repeat_size }
-  later = List.filled_by(later_count, at => Show { name: "later-{at}", minute: 50, repeat_size })
+  news = show_at("news", minute: 2, repeat_size: repeat_size)
+  later =
+    List.filled_by(later_count, at => show_at("later-{at}", minute: 50, repeat_size: repeat_size))
   with_room(repeat_size + decision_room, [news] + later, () => {
     // Each later show is either too large, or is found to be corrupt.
     publish(episode_size)
@@ -134,7 +116,7 @@ test "a slot gets the best audio that there's still time for, whenever room is m
   lead: LeadSeconds,
   before_airtime: Notice,
 ) {
-  news = Show { name: "news", minute: 2, repeat_size: 100 }
+  news = show_at("news", minute: 2, repeat_size: 100)
 
   // At first the audio fits, but its decision.json doesn't.
   with_room(100, [news], () => {

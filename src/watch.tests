@@ -2,6 +2,7 @@
 import io
 import server/scenarios { CommandResult, remove_file, run_command, write_file }
 import ./testing/fake_link { Link, LinkState, Show, schedule_of, unpublished }
+import ./testing/schedules { write_schedule }
 import ./testing/station { command, has_drafts, wait_until }
 import ./testing/watched_station { changes_logged, edit_at, show_of, tomorrow, with_watch }
 
@@ -93,8 +94,8 @@ test "each bad version is logged once, and no part of it is taken up" {
     wait_until(20s)
     remove_file("schedule.json")
     wait_until(30s)
-    twice = schedule_of([news, jazz]).replace(`"slots": [`, `"slots": [` + news.slot_json() + ",")
-    write_file("schedule.json", twice)
+    twice = [news, news, jazz].map(show => show.booking())
+    write_schedule([news.listing(), jazz.listing()], twice)
     wait_until(61s)
     expect news.has_repeat()
 

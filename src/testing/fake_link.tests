@@ -8,7 +8,8 @@ import tasks
 import time
 import server/scenarios { read_file, write_file }
 import ./fake_distributor { checksum_of }
-import ../main
+import ./schedules { Booking, Listing, Recording, booking, schedule_json }
+import ./station { with_files }
 
 // Each host is a port of its own, and can be a primary or a mirror.
 pub type Host = Int where 0 <= it < 4
@@ -272,28 +273,20 @@ fn send(client: net.Conn, id: Int, server: Str, show: Show, from: Int) -> Bool {
   at == audio.size
 }
 
-fn Show.source_json(self) -> Text {
+pub fn Show.listing(self) -> Listing {
   files: List<Text> = @repeat_files else [@name]
-  repeats = files.map(file => {
-    json.object().put("file", file).put("sha256", checksum_of(@repeat())).finish()
-  })
-
-  json.object()
-    .put("primary", "http://127.0.0.1:{port_of(@hosts.0)}/{@primary}")
-    .put("mirror", "http://127.0.0.1:{port_of(@hosts.1)}/mirror")
-    .raw_list("repeats", repeats)
-    .finish()
+  Listing {
+    show: @name,
+    repeats: files.map(file => Recording { file, audio: @repeat() }),
+    primary: "http://127.0.0.1:{port_of(@hosts.0)}/{@primary}",
+    mirror: "http://127.0.0.1:{port_of(@hosts.1)}/mirror",
+  }
 }
 
-pub fn Show.slot_json(self) -> Text {
-  json.object().put("show", @name).put("episode", @episode).put("airtime", @airtime()).finish()
-}
+pub fn Show.booking(self) -> Booking { booking(@name, @episode, @airtime()) }
 
 pub fn schedule_of(shows: [Show]) -> Text {
-  sources = shows.map(show => "{json.quote(show.name)}: {show.source_json()}").join(", ")
-  slots = shows.map(show => show.slot_json())
-
-  "\{\"shows\": \{{sources}\}, \"slots\": [{slots.join(", ")}]\}"
+  schedule_json(shows.map(show => show.listing()), shows.map(show => show.booking()))
 }
 
 // The shows have to be among those that the scene began with, though they may have been edited.
@@ -303,8 +296,6 @@ pub fn save_schedule(shows: [Show]) { write_file("schedule.json", schedule_of(sh
 pub fn with_link(speed: Int, shows: [Show], scene: fn()) {
   Link.set_speed(speed)
   Link.set_shows(shows)
-  var texts: List<(Text, Text)> = shows.map(show => ("library/{show.name}", show.repeat()))
-  texts.push(("schedule.json", schedule_of(shows)))
-  files = texts.map(file => (file.0[..], file.1.bytes))
-  scenarios.run(main.main, autostart: false, files: files, beside: serve, scene)
+  library = shows.map(show => Recording { file: show.name, audio: show.repeat() })
+  with_files(library, schedule_of(shows), serve, scene)
 }

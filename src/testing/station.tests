@@ -1,11 +1,49 @@
-// A simulated station for the scenario tests, which run the real main. A scene begins just after
-// 09:00 UTC, and its schedule gives each show one slot, with a cutoff a minute before airtime.
-import json
+// The simulated station of the scenario tests, which run the real main. A scene begins just after
+// 09:00 UTC on 2027-03-01.
+//
+// Every test's station comes from `with_files`. For shows that have servers, use `with_station`
+// here, whose servers are in fake_distributor.tests, or `with_link` in fake_link.tests.
 import server/scenarios { HostProcess, checkpoint, peer_address, read_file, start_command, wait }
-import ./fake_distributor { audio_of, checksum_of }
+import ./fake_distributor { audio_of }
+import ./schedules { Booking, Listing, Recording, booking, schedule_json }
 import ../main
 
-pub const command = "schedule.json --library library --spool spool --cutoff 1m"
+pub const plain_command = "schedule.json --library library --spool spool"
+pub const command = "{plain_command} --cutoff 1m"
+
+pub fn no_servers() {}
+
+// Runs a scene at a station that has this library and this schedule.
+pub fn with_files(
+  library: [Recording],
+  schedule: Str,
+  beside: concurrent fn() = no_servers,
+  scene: fn(),
+) {
+  var texts: List<(Text, Text)> = library.map(one => ("library/{one.file}", copy one.audio))
+  texts.push(("schedule.json", schedule))
+  files = texts.map(file => (file.0[..], file.1.bytes))
+  scenarios.run(main.main, autostart: false, files: files, beside: beside, scene)
+}
+
+// Its library has every repeat that's listed.
+pub fn with_schedule(listings: [Listing], bookings: [Booking], scene: fn()) {
+  library = listings.flat_map(listing => copy listing.repeats)
+  with_files(library, schedule_json(listings, bookings), scene)
+}
+
+pub fn start_worker(options: Str = "") -> HostProcess { start_command("{command} {options}") }
+
+// Lets time pass until this long after 09:00.
+pub fn wait_until(since_nine: Duration) {
+  wait(since_nine - Duration.from_ms(checkpoint().at % 3_600_000))
+}
+
+pub fn has_drafts() -> Bool {
+  scenarios.main_host().edit_disk(disk => disk.files.any((path, _) => path.contains(".drafts")))
+}
+
+// ## Shows with one slot each
 
 // `minute` is the airtime, in minutes past 09:00.
 pub data Airing { show: Text, minute: Int }
@@ -22,46 +60,19 @@ pub fn Airing.on_air(self) -> Text? { read_file("spool/ready/{@slot()}/audio") }
 
 pub fn Airing.decision(self) -> Text? { read_file("spool/ready/{@slot()}/decision.json") }
 
-fn Airing.show_json(self) -> Text {
-  repeats = [2, 1].map(number => {
-    file = "{@show}-{number}.mp3"
-    json.object().put("file", file).put("sha256", checksum_of(@episode(number))).finish()
-  })
-
-  json.object()
-    .put("primary", peer_address("primary"))
-    .put("mirror", peer_address("mirror"))
-    .raw_list("repeats", repeats)
-    .finish()
+fn Airing.listing(self) -> Listing {
+  Listing {
+    show: @show,
+    repeats: [2, 1].map(n => Recording { file: "{@show}-{n}.mp3", audio: @episode(n) }),
+    primary: peer_address("primary"),
+    mirror: peer_address("mirror"),
+  }
 }
 
-fn Airing.slot_json(self) -> Text {
-  airtime = "2027-03-01T10:{@minute.zero_pad(2)}:00+01:00"
-  json.object().put("show", @show).put("episode", "3").put("airtime", airtime).finish()
+fn Airing.booking(self) -> Booking {
+  booking(@show, "3", "2027-03-01T10:{@minute.zero_pad(2)}:00+01:00")
 }
 
 pub fn with_station(airings: [Airing], scene: fn()) {
-  shows = airings.map(one => "{json.quote(one.show)}: {one.show_json()}").join(", ")
-  slots = airings.map(one => one.slot_json()).join(", ")
-  var files = List<(Text, Text)>()
-  files.push(("schedule.json", "\{\"shows\": \{{shows}\}, \"slots\": [{slots}]\}"))
-  for one in airings {
-    for number in 1..=2 {
-      files.push(("library/{one.show}-{number}.mp3", one.episode(number)))
-    }
-  }
-
-  on_disk = files.map(file => (file.0[..], file.1.bytes))
-  scenarios.run(main.main, autostart: false, files: on_disk, scene)
-}
-
-pub fn start_worker(options: Str = "") -> HostProcess { start_command("{command} {options}") }
-
-// Lets time pass until this long after 09:00.
-pub fn wait_until(since_nine: Duration) {
-  wait(since_nine - Duration.from_ms(checkpoint().at % 3_600_000))
-}
-
-pub fn has_drafts() -> Bool {
-  scenarios.main_host().edit_disk(disk => disk.files.any((path, _) => path.contains(".drafts")))
+  with_schedule(airings.map(one => one.listing()), airings.map(one => one.booking()), scene)
 }

@@ -1,48 +1,19 @@
 // What --check says, when no server can be reached.
-import json
 import server/scenarios {
   CommandResult, remove_file, run_command, set_disk_fault, start_command, wait, write_file,
 }
-import ./testing/fake_distributor { checksum_of }
-import ./main
+import ./testing/old_folders { old_news }
+import ./testing/schedules { Booking, Listing, Recording, booking, write_schedule }
+import ./testing/station { plain_command, with_schedule }
 
 with scenarios
 
-const work_command = "schedule.json --library library --spool spool"
-const check_command = "{work_command} --check"
-const old_news = "2020-03-01T180000Z_news"
+const check_command = "{plain_command} --check"
 
-fn show_json(files: [Str]) -> Text {
-  repeats = files.map(file => {
-    json.object().put("file", file).put("sha256", checksum_of("old {file}")).finish()
-  })
+const shows = [show("news", ["news-1.mp3", "news-2.mp3"]), show("jazz", ["jazz-1.mp3"])]
 
-  servers = json.object().put("primary", "http://127.0.0.1:9").put("mirror", "http://127.0.0.1:9")
-  servers.raw_list("repeats", repeats).finish()
-}
-
-// Each slot is a show, an episode and an airtime.
-fn write_schedule(slots: [(Str, Str, Str)]) {
-  listed = slots.map(((show, episode, airtime)) => {
-    json.object().put("show", show).put("episode", episode).put("airtime", airtime).finish()
-  })
-
-  shows = json.object()
-    .raw("news", show_json(["news-1.mp3", "news-2.mp3"]))
-    .raw("jazz", show_json(["jazz-1.mp3"]))
-    .finish()
-  write_file("schedule.json", json.object().raw("shows", shows).raw_list("slots", listed).finish())
-}
-
-fn with_slots(slots: [(Str, Str, Str)], scene: fn()) {
-  scenarios.run(main.main, autostart: false, () => {
-    for file in ["news-1.mp3", "news-2.mp3", "jazz-1.mp3"] {
-      write_file("library/{file}", "old {file}")
-    }
-
-    write_schedule(slots)
-    scene()
-  })
+fn show(name: Str, files: [Str]) -> Listing {
+  Listing { show: name, repeats: files.map(file => Recording { file, audio: "old {file}" }) }
 }
 
 // Expects it to leave the disk alone.
@@ -55,13 +26,13 @@ fn run_check() -> CommandResult {
 
 test "with no spool, every slot is waiting, earliest first and with ties in the schedule's order" {
   slots = [
-    ("news", "9", "2100-03-02T18:00:00Z"),
-    ("news", "8", "2100-03-01T18:00:00-05:00"),
-    ("jazz", "3", "2100-03-01T23:00:00Z"),
-    ("news", "7", "2020-03-01T18:00:00Z"),
+    booking("news", "9", "2100-03-02T18:00:00Z"),
+    booking("news", "8", "2100-03-01T18:00:00-05:00"),
+    booking("jazz", "3", "2100-03-01T23:00:00Z"),
+    booking("news", "7", "2020-03-01T18:00:00Z"),
   ]
 
-  with_slots(slots, () => {
+  with_schedule(shows, slots, () => {
     run = run_check()
     expect run.exit_code == 0 and run.stderr == ""
     expect run.stdout.lines() == [
@@ -74,11 +45,11 @@ test "with no spool, every slot is waiting, earliest first and with ties in the 
 }
 
 test "a decided slot has its usual line, whatever has become of its episode and its repeats" {
-  with_slots([("news", "7", "2020-03-01T18:00:00Z")], () => {
-    decided = run_command(work_command).stdout
-    write_schedule([
-      ("jazz", "3", "2100-03-01T23:00:00Z"),
-      ("news", "70", "2020-03-01T13:00:00-05:00"),
+  with_schedule(shows, [booking("news", "7", "2020-03-01T18:00:00Z")], () => {
+    decided = run_command(plain_command).stdout
+    write_schedule(shows, [
+      booking("jazz", "3", "2100-03-01T23:00:00Z"),
+      booking("news", "70", "2020-03-01T13:00:00-05:00"),
     ])
     write_file("library/news-1.mp3", "old ne")
     write_file("library/news-2.mp3", "")
@@ -90,12 +61,15 @@ test "a decided slot has its usual line, whatever has become of its episode and 
 test "a slot is damaged if the worker couldn't fill it, and for the same reason" {
   file = "spool/ready/{old_news}/{each("audio", "decision.json")}"
   is_removed = each(true, false)
-  with_slots([("news", "7", "2020-03-01T18:00:00Z")], () => {
-    expect run_command(work_command).exit_code == 0
+  with_schedule(shows, [booking("news", "7", "2020-03-01T18:00:00Z")], () => {
+    expect run_command(plain_command).exit_code == 0
     if is_removed { remove_file(file) } else { write_file(file, "") }
-    complaints = run_command(work_command).stderr
+    complaints = run_command(plain_command).stderr
 
-    write_schedule([("jazz", "3", "2100-03-01T23:00:00Z"), ("news", "70", "2020-03-01T18:00:00Z")])
+    write_schedule(shows, [
+      booking("jazz", "3", "2100-03-01T23:00:00Z"),
+      booking("news", "70", "2020-03-01T18:00:00Z"),
+    ])
     expect complaints.starts_with("{old_news}: can't be filled: ")
     expect run_check() == CommandResult {
       exit_code: 1,
@@ -107,8 +81,9 @@ test "a slot is damaged if the worker couldn't fill it, and for the same reason"
 
 test "a waiting slot with no intact repeat is warned of, even after its cutoff" {
   year = each(2020, 2100)
-  with_slots(
-    [("jazz", "3", "{year}-03-02T18:00:00Z"), ("news", "7", "2020-03-01T18:00:00Z")],
+  with_schedule(
+    shows,
+    [booking("jazz", "3", "{year}-03-02T18:00:00Z"), booking("news", "7", "2020-03-01T18:00:00Z")],
     () => {
       for file in ["jazz-1.mp3", "news-1.mp3"] { write_file("library/{file}", "static") }
       expect run_check() == CommandResult {
@@ -122,12 +97,12 @@ test "a waiting slot with no intact repeat is warned of, even after its cutoff" 
 
 test "--check reads each file once" {
   slots = [
-    ("jazz", "1", "2100-03-01T18:00:00Z"),
-    ("news", "1", "2100-03-02T18:00:00Z"),
-    ("jazz", "2", "2100-03-03T18:00:00Z"),
+    booking("jazz", "1", "2100-03-01T18:00:00Z"),
+    booking("news", "1", "2100-03-02T18:00:00Z"),
+    booking("jazz", "2", "2100-03-03T18:00:00Z"),
   ]
 
-  with_slots(slots, () => {
+  with_schedule(shows, slots, () => {
     // The file is restored while the check is held up between its two slots.
     write_file("library/jazz-1.mp3", "static")
     set_disk_fault(:stalled("library/news-1.mp3"))
@@ -140,21 +115,29 @@ test "--check reads each file once" {
 }
 
 test "--check refuses a schedule with a mistake, and prints none of it" {
-  with_slots([("news", "7", "2020-03-01T18:00:00Z"), ("nwes", "8", "2100-03-01T18:00:00Z")], () => {
-    run = run_check()
-    expect run.exit_code == 2 and run.stdout == "" and run.stderr.contains("nwes")
-  })
+  with_schedule(
+    shows,
+    [booking("news", "7", "2020-03-01T18:00:00Z"), booking("nwes", "8", "2100-03-01T18:00:00Z")],
+    () => {
+      run = run_check()
+      expect run.exit_code == 2 and run.stdout == "" and run.stderr.contains("nwes")
+    },
+  )
 }
 
 test "--check works beside a running worker" {
-  with_slots([("news", "7", "2020-03-01T18:00:00Z"), ("jazz", "3", "2027-03-01T09:11:00Z")], () => {
-    worker = start_command(work_command)
-    wait(1s)
-    expect run_check() == CommandResult {
-      stdout: "{old_news} repeat news-1.mp3\n2027-03-01T091100Z_jazz waiting 3\n",
-    }
+  with_schedule(
+    shows,
+    [booking("news", "7", "2020-03-01T18:00:00Z"), booking("jazz", "3", "2027-03-01T09:11:00Z")],
+    () => {
+      worker = start_command(plain_command)
+      wait(1s)
+      expect run_check() == CommandResult {
+        stdout: "{old_news} repeat news-1.mp3\n2027-03-01T091100Z_jazz waiting 3\n",
+      }
 
-    expect worker.wait_for_exit(1m) == 0
-    expect run_check() == CommandResult { stdout: worker.stdout() }
-  })
+      expect worker.wait_for_exit(1m) == 0
+      expect run_check() == CommandResult { stdout: worker.stdout() }
+    },
+  )
 }

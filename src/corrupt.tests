@@ -3,7 +3,7 @@ import server/scenarios { HostProcess }
 import ./testing/fake_link {
   Link, LinkState, Service, Show, save_schedule, set_servers, unpublished, wide, with_link,
 }
-import ./testing/station { start_worker, wait_until }
+import ./testing/station { FewPlaces, set_free_bytes, start_worker, wait_until }
 import ./testing/watched_station { edit_at, show_of, tomorrow, with_repeat, with_watch }
 
 with scenarios, Link = LinkState {}
@@ -113,9 +113,9 @@ test "a download that's thrown away for a repeat doesn't make a server trusted a
     wait_until(29s)
     for show in [news, folk] { Link.set_service("primary", show, :sends(0)) }
     wait_until(29_900ms)
-    scenarios.main_host().edit_disk(disk => disk.free_bytes = 300)
+    set_free_bytes(300)
     wait_until(31s)
-    scenarios.main_host().edit_disk(disk => disk.free_bytes = 1_000_000)
+    set_free_bytes(1_000_000)
     expect urgent.has_repeat() and worker.stderr().contains("{news.slot()}: a more urgent repeat")
 
     Link.set_service("primary", news, :corrupts(100))
@@ -126,7 +126,6 @@ test "a download that's thrown away for a repeat doesn't make a server trusted a
   })
 }
 
-type FewPlaces = Int where 1 <= it <= 3
 type Seconds = Int where 1 <= it <= 12
 
 // What a corrupt show's other server does.

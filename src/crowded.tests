@@ -2,12 +2,11 @@
 // station is watched from outside, once a second.
 import server/scenarios { HostProcess, kill, power_loss, wait }
 import ./testing/fake_link { Link, LinkState, Show, set_servers, wide, with_link }
-import ./testing/station { has_drafts, start_worker, wait_until }
+import ./testing/station { FewPlaces, has_drafts, start_worker, wait_until }
 
 with scenarios, Link = LinkState {}
 
 type Speed = Int where 20 <= it <= 100
-type FewPlaces = Int where 1 <= it <= 3
 
 // A show that needs the whole line for this long. Cutoffs are 20 seconds apart, so that many tie.
 data Drawn { needs: Needs, cutoff_step: CutoffStep, published_at: Second? }

@@ -4,7 +4,9 @@ import server/scenarios {
   set_peer_behavior, wait,
 }
 import ./testing/fake_distributor { Distributor, Fault }
-import ./testing/station { airing, command, has_drafts, start_worker, wait_until, with_station }
+import ./testing/station {
+  airing, command, has_drafts, set_free_bytes, start_worker, wait_until, with_station,
+}
 
 with scenarios, Peers = Distributor {}
 
@@ -212,7 +214,7 @@ test "a download that has filled the disk makes room for its repeat on time" {
     wait_until(110s)
     worker = start_worker()
     wait_until(119s)
-    scenarios.main_host().edit_disk(disk => disk.free_bytes = 0)
+    set_free_bytes(0)
     expect worker.wait_for_exit(2s) == 0 and jazz.on_air() == jazz.episode(2)
   })
 }

@@ -1,7 +1,7 @@
 // Edits to slots that stay in a watched schedule.
-import server/scenarios { HostProcess, kill, set_disk_fault, wait, write_file }
+import server/scenarios { kill, set_disk_fault, wait, write_file }
 import ./testing/fake_link { Link, LinkState, Show, set_servers, unpublished }
-import ./testing/station { has_drafts, start_worker, wait_until }
+import ./testing/station { has_drafts, set_free_bytes, start_worker, wait_until, warned_of }
 import ./testing/watched_station {
   changes_logged, edit_at, show_of, tomorrow, with_repeat, with_watch,
 }
@@ -131,7 +131,7 @@ test "an added slot's repeat gets room from the latest download" {
     wait_until(15s)
     for show in [jazz, folk] { set_servers(show, :silent) }
     wait_until(16s)
-    scenarios.main_host().edit_disk(disk => disk.free_bytes = 0)
+    set_free_bytes(0)
     wait_until(21s)
     expect news.has_repeat() and jazz.held() > 1000 and folk.held() == 0
   })
@@ -177,12 +177,12 @@ test "slots are warned of at the start, when they're added and when their repeat
     edit_at(10s, listed)
     edit_at(20s, listed.reversed())
     wait_until(30s)
-    expect warnings(worker) == [jazz, folk].map(show => show.slot())
+    expect warned_of(worker) == [jazz, folk].map(show => show.slot())
 
     kill()
     restarted = start_worker("--watch")
     wait(1s)
-    expect warnings(restarted) == [news, folk, jazz].map(show => show.slot())
+    expect warned_of(restarted) == [news, folk, jazz].map(show => show.slot())
   })
 }
 
@@ -198,13 +198,6 @@ test "no edit waits for the check of the library, which drops repeats that are t
 
     set_disk_fault(:ok)
     wait(5s)
-    expect warnings(worker).is_empty()
+    expect warned_of(worker).is_empty()
   })
-}
-
-// The slots that have been warned of, in order.
-fn warnings(worker: HostProcess) -> List<Text> {
-  log = worker.stderr()
-  log.lines()
-    .filter_map(line => line.strip_suffix(": none of its repeats is intact").map(name => "{name}"))
 }

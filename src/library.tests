@@ -1,50 +1,29 @@
 // Which repeat a slot gets, and what the operator is told of them, when no server can be reached.
-import codec
-import json
-import sha256
 import server/scenarios {
   CommandResult, read_file, remove_file, run_command, set_disk_fault, start_command, wait,
   write_file,
 }
-import ./main
+import ./testing/old_folders { decision_for }
+import ./testing/schedules { Booking, Listing, Recording, booking, schedule_json, write_schedule }
+import ./testing/station { plain_command, warned_of, with_files }
 
 with scenarios
 
-const command = "schedule.json --library library --spool spool"
-
-const episodes: List<(Text, Text)> = [
-  ("news-1.mp3", "old news one\n"),
-  ("news-2.mp3", "old news two\n"),
-  ("jazz-1.mp3", "old jazz\n"),
-  ("blank.mp3", ""),
+const episodes = [
+  Recording { file: "news-1.mp3", audio: "old news one\n" },
+  Recording { file: "news-2.mp3", audio: "old news two\n" },
+  Recording { file: "jazz-1.mp3", audio: "old jazz\n" },
+  Recording { file: "blank.mp3", audio: "" },
 ]
 
-fn with_library(scene: fn()) {
-  scenarios.run(main.main, autostart: false, () => {
-    for (file, audio) in episodes { write_file("library/{file}", audio) }
-    scene()
-  })
-}
+fn with_library(scene: fn()) { with_files(episodes, schedule_json([], []), scene) }
 
-fn show(name: Str, files: [Str]) -> Text {
+fn show(name: Str, files: [Str]) -> Listing {
   repeats = files.map(file => {
-    (_, audio) = episodes.first_where(episode => episode.0 == file) else panic("it isn't listed")
-    json.object().put("file", file).put("sha256", codec.hex(sha256.sha256(audio))).finish()
+    copy (episodes.first_where(episode => episode.file == file) else panic("it isn't listed"))
   })
 
-  servers = json.object().put("primary", "http://127.0.0.1:9").put("mirror", "http://127.0.0.1:9")
-  "{json.quote(name)}: {servers.raw_list("repeats", repeats).finish()}"
-}
-
-fn slot(name: Str, episode: Str, airtime: Str) -> Text {
-  json.object().put("show", name).put("episode", episode).put("airtime", airtime).finish()
-}
-
-fn write_schedule(shows: [Text], slots: [Text]) {
-  write_file(
-    "schedule.json",
-    "\{\"shows\": \{{shows.join(", ")}\}, \"slots\": [{slots.join(", ")}]\}",
-  )
+  Listing { show: name, repeats }
 }
 
 // Both slots aired long ago, and the news's first repeat is damaged.
@@ -52,7 +31,7 @@ fn write_old_schedule(news_repeats: [Str]) {
   write_file("library/news-1.mp3", "old ne")
   write_schedule(
     [show("news", news_repeats), show("jazz", ["jazz-1.mp3"])],
-    [slot("news", "7", "2020-03-01T18:00:00Z"), slot("jazz", "3", "2020-03-02T18:00:00Z")],
+    [booking("news", "7", "2020-03-01T18:00:00Z"), booking("jazz", "3", "2020-03-02T18:00:00Z")],
   )
 }
 
@@ -61,22 +40,22 @@ test "a repeat stands when the slot's episode, time zone, repeats and cutoff cha
   with_library(() => {
     write_schedule(
       [show("news", ["news-1.mp3", "news-2.mp3"])],
-      [slot("news", "7", "2100-03-01T18:00:00-05:00")],
+      [booking("news", "7", "2100-03-01T18:00:00-05:00")],
     )
-    expect run_command("{command} --cutoff 1000000h") == decided
+    expect run_command("{plain_command} --cutoff 1000000h") == decided
 
     write_schedule(
       [show("news", ["news-2.mp3", "news-1.mp3"])],
-      [slot("news", "8", "2100-03-01T23:00:00Z")],
+      [booking("news", "8", "2100-03-01T23:00:00Z")],
     )
-    expect run_command(command) == decided
+    expect run_command(plain_command) == decided
   })
 }
 
 test "slots that have aired get their first intact repeat, the latest slot first" {
   with_library(() => {
     write_old_schedule(["news-1.mp3", "news-2.mp3"])
-    run = run_command("{command} --max-shows 1")
+    run = run_command("{plain_command} --max-shows 1")
     expect run.exit_code == 0 and run.stderr.contains("checksum")
     expect run.stdout
       == "2020-03-02T180000Z_jazz repeat jazz-1.mp3\n2020-03-01T180000Z_news repeat news-2.mp3\n"
@@ -86,7 +65,7 @@ test "slots that have aired get their first intact repeat, the latest slot first
 test "a slot that has aired is left empty if it has no intact repeat" {
   with_library(() => {
     write_old_schedule(["news-1.mp3"])
-    run = run_command(command)
+    run = run_command(plain_command)
     expect run.exit_code == 1 and run.stderr.contains("filled")
     expect run.stdout == "2020-03-02T180000Z_jazz repeat jazz-1.mp3\n"
   })
@@ -96,9 +75,9 @@ test "a show's name can have 236 characters, and no more, even if it has no slot
   (length, has_slot) = each((236, true), (237, true), (237, false))
   name = "a".repeat(length)
   with_library(() => {
-    slots: List<Text> = if has_slot { [slot(name, "7", "2020-03-01T18:00:00Z")] } else { [] }
+    slots: List<Booking> = if has_slot { [booking(name, "7", "2020-03-01T18:00:00Z")] } else { [] }
     write_schedule([show(name, ["news-1.mp3"])], slots)
-    run = run_command(command)
+    run = run_command(plain_command)
     if length == 236 {
       expect run == CommandResult { stdout: "2020-03-01T180000Z_{name} repeat news-1.mp3\n" }
     } else {
@@ -121,55 +100,45 @@ test "a schedule is refused just if the disk can't have its names, and is otherw
   with_library(() => {
     if can_work { write_file("library/{file}", "old jazz\n") }
     write_schedule(
-      [show(name, ["jazz-1.mp3"]).replace("jazz-1.mp3", file)],
-      [slot(name, "7", "2020-03-01T18:00:00Z")],
+      [Listing { show: name, repeats: [Recording { file, audio: "old jazz\n" }] }],
+      [booking(name, "7", "2020-03-01T18:00:00Z")],
     )
-    expect run_command(command).exit_code == if can_work { 0 } else { 2 }
+    expect run_command(plain_command).exit_code == if can_work { 0 } else { 2 }
   })
 }
 
 test "a slot's folder that's beside ready/, or left among the drafts, isn't its decision" {
   name = "2100-03-01T180000Z_news"
   (folder, is_kept) = each(("spool/archive/{name}", true), ("spool/.drafts/{name}/primary", false))
-  decision = json.object()
-    .put("source", "primary")
-    .put("title", "9")
-    .put("sha256", codec.hex(sha256.sha256("episode 9\n")))
-    .put("decided_at", "2020-03-01T12:00:00Z")
-    .finish()
+  decision = decision_for("9", "episode 9\n")
   with_library(() => {
     write_file("{folder}/audio", "episode 9\n")
     write_file("{folder}/decision.json", decision)
-    write_schedule([show("news", ["news-1.mp3"])], [slot("news", "9", "2100-03-01T18:00:00Z")])
-    expect run_command("{command} --check") == CommandResult { stdout: "{name} waiting 9\n" }
+    write_schedule([show("news", ["news-1.mp3"])], [booking("news", "9", "2100-03-01T18:00:00Z")])
+    expect run_command("{plain_command} --check") == CommandResult { stdout: "{name} waiting 9\n" }
 
     repeated = CommandResult { stdout: "{name} repeat news-1.mp3\n" }
-    expect run_command("{command} --cutoff 1000000h") == repeated
+    expect run_command("{plain_command} --cutoff 1000000h") == repeated
     expect (read_file("{folder}/audio") == "episode 9\n") == is_kept
     expect (read_file("{folder}/decision.json") == decision) == is_kept
 
-    write_schedule([show("news", ["news-1.mp3"])], [slot("news", "10", "2100-03-01T18:00:00Z")])
-    expect run_command(command) == repeated
+    write_schedule([show("news", ["news-1.mp3"])], [booking("news", "10", "2100-03-01T18:00:00Z")])
+    expect run_command(plain_command) == repeated
   })
 }
 
 test "a folder that has only somebody's notes isn't filled" {
   with_library(() => {
-    write_schedule([show("news", ["news-1.mp3"])], [slot("news", "7", "2020-03-01T18:00:00Z")])
+    write_schedule([show("news", ["news-1.mp3"])], [booking("news", "7", "2020-03-01T18:00:00Z")])
     write_file("spool/ready/2020-03-01T180000Z_news/notes.txt", "moved by hand\n")
-    run = run_command(command)
+    run = run_command(plain_command)
     expect run.exit_code == 1 and run.stdout == "" and run.stderr.contains("audio")
   })
 }
 
 test "a decided slot counts as filled only while it has audio, and its folder is left alone" {
   folder = "spool/ready/2020-03-01T180000Z_news"
-  decision = json.object()
-    .put("source", "primary")
-    .put("title", "7")
-    .put("sha256", codec.hex(sha256.sha256("news seven\n")))
-    .put("decided_at", "2020-03-01T17:00:00Z")
-    .finish()
+  decision = decision_for("7", "news seven\n")
   (file, audio, is_filled) = each(
     ("moved", "news seven\n", false),
     ("audio", "", false),
@@ -182,7 +151,7 @@ test "a decided slot counts as filled only while it has audio, and its folder is
     write_old_schedule(["news-2.mp3"])
     write_file("{folder}/decision.json", decision)
     write_file("{folder}/{file}", audio)
-    run = run_command(command)
+    run = run_command(plain_command)
     jazz = "2020-03-02T180000Z_jazz repeat jazz-1.mp3\n"
     if is_filled {
       expect run == CommandResult { stdout: "{jazz}2020-03-01T180000Z_news primary 7\n" }
@@ -200,7 +169,7 @@ test "an empty repeat is passed over, though its checksum is listed" {
   has_another = each(true, false)
   with_library(() => {
     write_old_schedule(["blank.mp3", "news-2.mp3"].first_items(if has_another { 2 } else { 1 }))
-    run = run_command(command)
+    run = run_command(plain_command)
     jazz = "2020-03-02T180000Z_jazz repeat jazz-1.mp3\n"
     if has_another {
       expect run.exit_code == 0
@@ -213,12 +182,6 @@ test "an empty repeat is passed over, though its checksum is listed" {
   })
 }
 
-// The slots that have been warned of, in order.
-fn warned_of(log: Str) -> List<Text> {
-  log.lines()
-    .filter_map(line => line.strip_suffix(": none of its repeats is intact").map(name => "{name}"))
-}
-
 test "each of next week's slots is warned of at the start, if its only repeat has a wrong byte" {
   repeat_count = each(1, 2)
   days = List.filled_by(7, at => "2027-03-{10 + at}")
@@ -226,12 +189,12 @@ test "each of next week's slots is warned of at the start, if its only repeat ha
     write_file("library/news-1.mp3", "old news 0ne\n")
     write_schedule(
       [show("news", ["news-1.mp3", "news-2.mp3"].first_items(repeat_count))],
-      days.map(day => slot("news", "7", "{day}T18:00:00Z")),
+      days.map(day => booking("news", "7", "{day}T18:00:00Z")),
     )
 
-    worker = start_command(command)
+    worker = start_command(plain_command)
     wait(1s)
-    expect warned_of(worker.stderr())
+    expect warned_of(worker)
       == if repeat_count == 1 { days.map(day => "{day}T180000Z_news") } else { [] }
   })
 }
@@ -247,20 +210,21 @@ test "just the undecided slots that would be left empty at their cutoff are warn
   drawn: DrawnSlots,
 ) {
   with_library(() => {
-    var shows = List<Text>(), slots = List<Text>(), upcoming = List<Text>()
+    var shows = List<Listing>(), slots = List<Booking>(), upcoming = List<Text>()
     for at, (listed, stage) in drawn {
       day = if stage is :past_cutoff { "2027-02-01" } else { "2027-03-01" }
       name = "{day}T091100Z_show-{at}"
-      shows.push(show("show-{at}", listed.map(episode => episodes[episode].0[..])))
-      slots.push(slot("show-{at}", "7", "{day}T09:11:00Z"))
+      shows.push(show("show-{at}", listed.map(episode => episodes[episode].file[..])))
+      slots.push(booking("show-{at}", "7", "{day}T09:11:00Z"))
       if stage is :upcoming { upcoming.push(name) }
       if stage is :decided {
         write_schedule([show("show-{at}", ["jazz-1.mp3"])], slots[at..])
-        expect run_command("{command} --cutoff 1h").exit_code == 0
+        expect run_command("{plain_command} --cutoff 1h").exit_code == 0
       }
     }
 
-    for at, (file, audio) in episodes {
+    for at, episode in episodes {
+      Recording { file, audio } = episode
       if conditions[at] is :missing | :is_folder { remove_file("library/{file}") }
       if conditions[at] is :is_folder { write_file("library/{file}/audio", audio) }
       if conditions[at] is :corrupt { write_file("library/{file}", "{audio}?") }
@@ -268,9 +232,9 @@ test "just the undecided slots that would be left empty at their cutoff are warn
     }
 
     write_schedule(shows, slots)
-    worker = start_command(command)
+    worker = start_command(plain_command)
     wait(1s)
-    warned = warned_of(worker.stderr())
+    warned = warned_of(worker)
     wait(1m)
     expect warned == upcoming.filter(name => not worker.stdout().contains(name))
   })
@@ -281,17 +245,17 @@ test "a file isn't read again for another show that lists it" {
     write_file("library/news-1.mp3", "old ne")
     write_schedule(
       [show("a", ["news-1.mp3"]), show("b", ["jazz-1.mp3"]), show("c", ["news-1.mp3"])],
-      ["a", "b", "c"].map(name => slot(name, "7", "2027-03-10T18:00:00Z")),
+      ["a", "b", "c"].map(name => booking(name, "7", "2027-03-10T18:00:00Z")),
     )
 
     // The file is restored while the check is held up between its two slots.
     set_disk_fault(:stalled("library/jazz-1.mp3"))
-    worker = start_command(command)
+    worker = start_command(plain_command)
     wait(1s)
-    expect warned_of(worker.stderr()) == ["2027-03-10T180000Z_a"]
+    expect warned_of(worker) == ["2027-03-10T180000Z_a"]
     write_file("library/news-1.mp3", "old news one\n")
     set_disk_fault(:ok)
     wait(1s)
-    expect warned_of(worker.stderr()) == ["2027-03-10T180000Z_a", "2027-03-10T180000Z_c"]
+    expect warned_of(worker) == ["2027-03-10T180000Z_a", "2027-03-10T180000Z_c"]
   })
 }

@@ -1,7 +1,7 @@
 const slot_count = 10
 
 type Rank = Int where 0 <= it < slot_count
-type FewPlaces = Int where 1 <= it <= 4
+type UpToFour = Int where 1 <= it <= 4
 type Transfers = u8 where it <= 2
 
 // The slots that should have a turn, worked out the slow way.
@@ -20,7 +20,7 @@ fn most_urgent(places: Int, demands: [Demand]) -> List<Int> {
 }
 
 test "the most urgent slots have the turns, and any slot whose turn changes is woken" (
-  places: FewPlaces,
+  places: UpToFour,
   changes: List<(Rank, Transfers, Need, Bool)>,
 ) {
   var line = Line.new(slot_count, places), demands = List.filled(slot_count, Demand {})

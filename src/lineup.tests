@@ -1,12 +1,13 @@
-type Show = news | jazz | folk | soul | rock
-type Step = join(Show) | leave(Show) | reorder(List<Show>)
-type FewPlaces = Int where 1 <= it <= 3
+import ./testing/station { FewPlaces }
+
+type ShowName = news | jazz | folk | soul | rock
+type Step = join(ShowName) | leave(ShowName) | reorder(List<ShowName>)
 
 test "the places follow the newest order, and any slot whose turn changes is woken" (
   places: FewPlaces,
   steps: List<Step>,
 ) {
-  names = Show.all.map(show => "{show.name}")
+  names = ShowName.all.map(show => "{show.name}")
   var order = Set.of(names), lineup = Lineup.new(order, places), waiting = Set<Text>()
   for step in steps {
     earlier = copy lineup

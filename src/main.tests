@@ -1,5 +1,6 @@
 // These tests run the real main on a simulated machine, and cover its options and its schedule.
 import server/scenarios { run_command }
+import ./testing/station { with_files }
 
 with scenarios
 
@@ -21,10 +22,6 @@ const valid_schedule = """
 
 const folders = "--library library --spool spool"
 
-fn with_schedule(text: Str, scene: fn()) {
-  scenarios.run(main, autostart: false, files: [("schedule.json", text)], scene)
-}
-
 // Each row makes one mistake in the valid schedule.
 table Slip        | right: Str             | wrong: Str             | complaint: Str {
   unknown_show    | `"show": "jazz"`       | `"show": "folk"`       | "folk has a slot, but isn't"
@@ -45,14 +42,14 @@ table Slip        | right: Str             | wrong: Str             | complaint:
 
 test "a schedule with a mistake is refused" (slip: Slip) {
   mode = each("", "--watch", "--check")
-  with_schedule(valid_schedule.replace(slip.right, slip.wrong), () => {
+  with_files([], valid_schedule.replace(slip.right, slip.wrong), () => {
     run = run_command("schedule.json {folders} {mode}")
     expect run.exit_code == 2 and run.stdout == "" and run.stderr.contains(slip.complaint)
   })
 }
 
 test "a missing schedule or a bad option is refused" {
-  with_schedule(valid_schedule, () => {
+  with_files([], valid_schedule, () => {
     expect run_command("other.json {folders}").exit_code == 2
     expect run_command("schedule.json {folders} --cutoff=-5m").exit_code == 2
     expect run_command("schedule.json {folders} --max-shows 0").exit_code == 2

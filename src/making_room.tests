@@ -2,12 +2,9 @@
 import server/scenarios { set_disk_fault }
 import ./testing/fake_link { Link, LinkState, Show, set_servers, wide, with_link }
 import ./testing/schedules { write_schedule }
-import ./testing/station { has_drafts, start_worker, wait_until }
+import ./testing/station { decision_room, has_drafts, set_free_bytes, start_worker, wait_until }
 
 with scenarios, Link = LinkState {}
-
-// This is enough for a decision.json.
-const decision_room = 200
 
 fn unpublished_news(repeat_size: Int) -> Show {
   news = Show { name: "news", size: 1, cutoff: 60, repeat_size }
@@ -17,10 +14,6 @@ fn unpublished_news(repeat_size: Int) -> Show {
 
 fn shows_for_tomorrow(count: Int, size: Int) -> List<Show> {
   List.filled_by(count, at => Show { name: "later-{at}", size, cutoff: 86_400 + at })
-}
-
-fn set_free_bytes(count: Int) {
-  scenarios.main_host().edit_disk(disk => disk.free_bytes = count)
 }
 
 test "the later of tomorrow's shows makes room for the news's repeat, and starts again" {

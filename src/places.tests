@@ -1,7 +1,7 @@
 // Shows that are unpublished, silent or hopeless, and the healthy ones that air after them.
 import server/scenarios { remove_file, wait, write_file }
 import ./testing/fake_link { Link, LinkState, Service, Show, set_servers, wide, with_link }
-import ./testing/station { start_worker, wait_until }
+import ./testing/station { FewPlaces, start_worker, wait_until }
 
 with scenarios, Link = LinkState {}
 
@@ -20,7 +20,6 @@ test "the retries of three unpublished shows don't restart a fourth" {
   })
 }
 
-type FewPlaces = Int where 1 <= it <= 3
 type Tenths = Int where 0 <= it <= 20
 
 // With `has_manifest`, it's only the audio that's missing.

@@ -3,7 +3,7 @@ import server/scenarios { Peers, peer_address, wait }
 import ./testing/fake_distributor { Distributor, Fault }
 import ./testing/fake_link { Show }
 import ./testing/schedules { Listing }
-import ./testing/station { start_worker, wait_until, with_schedule }
+import ./testing/station { decision_room, set_free_bytes, start_worker, wait_until, with_schedule }
 
 with scenarios, Peers = Distributor { has_published: false }
 
@@ -16,7 +16,7 @@ fn with_room(free_bytes: Int, shows: [Show], scene: fn()) {
   (primary, mirror) = (peer_address("primary"), peer_address("mirror"))
   listings = shows.map(show => Listing { ..show.listing(), primary, mirror })
   with_schedule(listings, shows.map(show => show.booking()), () => {
-    scenarios.main_host().edit_disk(disk => disk.free_bytes = free_bytes)
+    set_free_bytes(free_bytes)
     scene()
   })
 }
@@ -38,9 +38,6 @@ type Units = Int where 1 <= it <= 4
 type DrawnShows = List<Drawn> where 2 <= it.size <= 5
 type Fitting = Int where 1 <= it <= 5
 type LeadMinutes = Int where 1 <= it <= 4
-
-// This is enough for a decision.json.
-const decision_room = 200
 
 test "as many slots as the disk has room for get their repeats, on time and most urgent first" (
   drawn: DrawnShows,
@@ -123,7 +120,7 @@ test "a slot gets the best audio that there's still time for, whenever room is m
     publish(100)
     worker = start_worker("--cutoff {lead}s")
     wait_until(2m - 1s * before_airtime)
-    scenarios.main_host().edit_disk(disk => disk.free_bytes = 10_000)
+    set_free_bytes(10_000)
     wait_until(2m)
     expect worker.exit_code() == 0
     if before_airtime >= lead + 2 { expect worker.stdout() == "{news.slot()} primary 3\n" }

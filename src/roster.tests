@@ -1,12 +1,12 @@
 import web
 import ./schedule { Repeat }
 
-type Show = news | jazz | folk
+type ShowName = news | jazz | folk
 
 // How a slot differs from the usual one for its show.
 type Variation = usual | episode | primary | mirror | query | repeat_file | repeat_sum | half_second
 
-fn slot_of(show: Show, variation: Variation) -> Slot {
+fn slot_of(show: ShowName, variation: Variation) -> Slot {
   airtime = Moment.epoch() + if variation is :half_second { 500ms } else { 0s }
   primary: Url = match variation {
     :primary => "http://primary.example/moved"
@@ -34,14 +34,14 @@ fn slot_of(show: Show, variation: Variation) -> Slot {
   }
 }
 
-fn slots_of(version: Map<Show, Variation>) -> List<Slot> {
+fn slots_of(version: Map<ShowName, Variation>) -> List<Slot> {
   version.map((show, variation) => slot_of(show, variation))
 }
 
 test "a change counts the slots that were added, removed and changed, and no others are kept" (
-  versions: List<Map<Show, Variation>>,
+  versions: List<Map<ShowName, Variation>>,
 ) {
-  var roster = RosterState.new([]), earlier = Map<Show, Variation>()
+  var roster = RosterState.new([]), earlier = Map<ShowName, Variation>()
   for version in versions {
     added = version.count((show, _) => not earlier.has(show))
     removed = earlier.count((show, _) => not version.has(show))

@@ -1,10 +1,7 @@
-import codec
-import sha256
 import system { FakeDisk }
+import ./testing/fake_distributor { checksum_of }
 
 with Fs, Disk, FileInfo, FileControl = FakeDisk.new()
-
-fn checksum_of(audio: Str) -> Checksum { codec.hex(sha256.sha256(audio)) }
 
 fn Spool.offer(self, source: Source, audio: Str) -> Decision {
   draft = @draft("slot", source)

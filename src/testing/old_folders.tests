@@ -9,24 +9,25 @@ pub const old_jazz = "2020-03-02T180000Z_jazz"
 
 const audio = "episode 7\n"
 
-fn decision() -> Text {
+// The decision.json of an episode that came from the primary.
+pub fn decision_for(title: Str, episode_audio: Str) -> Text {
   json.object()
     .put("source", "primary")
-    .put("title", "7")
-    .put("sha256", checksum_of(audio))
+    .put("title", title)
+    .put("sha256", checksum_of(episode_audio))
     .put("decided_at", "2020-03-01T12:00:00Z")
     .finish()
 }
 
 pub fn leave_folder(slot: Str) {
   write_file("spool/ready/{slot}/audio", audio)
-  write_file("spool/ready/{slot}/decision.json", decision())
+  write_file("spool/ready/{slot}/decision.json", decision_for("7", audio))
 }
 
 // Whether the folder is as `leave_folder` left it.
 pub fn is_whole(slot: Str) -> Bool {
   read_file("spool/ready/{slot}/audio") == audio
-    and read_file("spool/ready/{slot}/decision.json") == decision()
+    and read_file("spool/ready/{slot}/decision.json") == decision_for("7", audio)
 }
 
 pub fn in_ready() -> List<Text> {

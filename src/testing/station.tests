@@ -43,6 +43,23 @@ pub fn has_drafts() -> Bool {
   scenarios.main_host().edit_disk(disk => disk.files.any((path, _) => path.contains(".drafts")))
 }
 
+pub fn set_free_bytes(count: Int) {
+  scenarios.main_host().edit_disk(disk => disk.free_bytes = count)
+}
+
+// This is enough for a decision.json.
+pub const decision_room = 200
+
+// The slots that the log says have no intact repeat, in order.
+pub fn warned_of(worker: HostProcess) -> List<Text> {
+  log = worker.stderr()
+  log.lines()
+    .filter_map(line => line.strip_suffix(": none of its repeats is intact").map(name => "{name}"))
+}
+
+// For drawing --max-shows.
+pub type FewPlaces = Int where 1 <= it <= 3
+
 // ## Shows with one slot each
 
 // `minute` is the airtime, in minutes past 09:00.

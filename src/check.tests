@@ -141,3 +141,13 @@ test "--check works beside a running worker" {
     },
   )
 }
+
+test "--check finds nothing wrong with a spool that's a plain file, though no worker can start" {
+  with_schedule(shows, [booking("news", "7", "2020-03-01T18:00:00Z")], () => {
+    write_file("spool", "a plain file\n")
+    expect run_check() == CommandResult { stdout: "{old_news} waiting 7\n" }
+
+    run = run_command(plain_command)
+    expect run.exit_code == 2 and run.stdout == "" and run.stderr.contains("spool")
+  })
+}

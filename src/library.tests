@@ -52,6 +52,25 @@ test "a repeat stands when the slot's episode, time zone, repeats and cutoff cha
   })
 }
 
+test "a slot is named for the second in which it airs, in UTC" {
+  with_library(() => {
+    news = show("news", ["news-1.mp3"])
+    write_schedule([news], [booking("news", "7", "2020-02-29T23:59:59.9-00:30")])
+    expect run_command(plain_command)
+      == CommandResult { stdout: "2020-03-01T002959Z_news repeat news-1.mp3\n" }
+
+    write_schedule(
+      [news],
+      [
+        booking("news", "7", "2020-03-01T18:00:00.25Z"),
+        booking("news", "8", "2020-03-01T19:00:00.75+01:00"),
+      ],
+    )
+    run = run_command(plain_command)
+    expect run.exit_code == 2 and run.stdout == "" and run.stderr.contains("twice")
+  })
+}
+
 test "slots that have aired get their first intact repeat, the latest slot first" {
   with_library(() => {
     write_old_schedule(["news-1.mp3", "news-2.mp3"])

@@ -34,6 +34,7 @@ table Slip        | right: Str             | wrong: Str             | complaint:
   no_scheme       | "http://primary"       | "primary"              | "must be http or https URLs"
   with_password   | "http://primary"       | "http://a:b@primary"   | "must be http or https URLs"
   long_checksum   | `"sha256": "`          | `"sha256": "0`         | "must be 64 lower-case hex"
+  in_capitals     | `"sha256": "0`         | `"sha256": "B`         | "must be 64 lower-case hex"
   path_as_repeat  | "jazz-1.mp3"           | "../jazz-1.mp3"        | "with no folder"
   dot_as_repeat   | "jazz-1.mp3"           | "."                    | "with no folder"
   dots_as_repeat  | "jazz-1.mp3"           | ".."                   | "with no folder"
@@ -56,5 +57,12 @@ test "a missing schedule or a bad option is refused" {
     expect run_command("schedule.json {folders} --stall 0s").exit_code == 2
     expect run_command("other.json {folders} --watch").exit_code == 2
     expect run_command("schedule.json {folders} --watch --check").exit_code == 2
+  })
+}
+
+test "a window under a second is refused" {
+  with_files([], valid_schedule, () => {
+    run = run_command("schedule.json {folders} --stall 999ms")
+    expect run.exit_code == 2 and run.stdout == "" and run.stderr.contains("at least 1s")
   })
 }

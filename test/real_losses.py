@@ -70,7 +70,7 @@ def lost_ready(station, way):
     station.schedule({"jazz": 30, "news": 25})
     worker = station.start("--watch")
     station.expect_by(5, worker.output)
-    lose(station.spool / "ready", way)
+    lose(station.ready, way)
     station.expect_by(15, lambda: station.has_episode("jazz") and station.has_episode("news"))
     assert worker.poll() is None and worker.log().count("ready/ is missing") == 1
     if way == "moved":
@@ -96,9 +96,9 @@ def long_schedule(station):
     station.schedule({f"show-{n}": 3600 * (n + 1) for n in range(1000)})
     worker = station.start("--watch")
     station.expect_by(120, lambda: worker.output().count("\n") == 1000)
-    lose(station.spool / "ready", "moved")
-    station.expect_by(station.now() + 5, lambda: worker.log().count("its folder is gone") == 1000)
-    station.expect_by(station.now() + 120, lambda: worker.output().count("\n") == 2000)
+    lose(station.ready, "moved")
+    station.expect_within(5, lambda: worker.log().count("its folder is gone") == 1000)
+    station.expect_within(120, lambda: worker.output().count("\n") == 2000)
     assert all(station.has_episode(show) for show in station.cutoffs)
 
 

@@ -26,8 +26,12 @@ def sha256(data):
     return hashlib.sha256(data).hexdigest()
 
 
+def utc(timestamp):
+    return datetime.datetime.fromtimestamp(timestamp, datetime.timezone.utc)
+
+
 def slot_name(airtime, show):
-    return f"{datetime.datetime.fromtimestamp(airtime, datetime.timezone.utc):%Y-%m-%dT%H%M%SZ}_{show}"
+    return f"{utc(airtime):%Y-%m-%dT%H%M%SZ}_{show}"
 
 
 class Line:
@@ -140,7 +144,8 @@ class Station:
             server.socket = context.wrap_socket(server.socket, server_side=True, do_handshake_on_connect=False)
         threading.Thread(target=server.serve_forever, args=[0.05], daemon=True).start()
         self.servers.append(server)
-        self.addresses[source] = f"{'https' if certificate else 'http'}://127.0.0.1:{server.server_port}{PATHS[source]}"
+        scheme = "https" if certificate else "http"
+        self.addresses[source] = f"{scheme}://127.0.0.1:{server.server_port}{PATHS[source]}"
 
     def set_limit(self, calls):
         """Each server takes this many calls at once."""
@@ -164,8 +169,7 @@ class Station:
             self.began = time.time()
         self.cutoffs = cutoffs
         show = {**self.addresses, "repeats": [{"file": repeat, "sha256": sha256(REPEAT)}]}
-        airtimes = {name: datetime.datetime.fromtimestamp(self.airtime(name), datetime.timezone.utc) for name in cutoffs}
-        slots = [{"show": name, "episode": episode, "airtime": at.isoformat()} for name, at in airtimes.items()]
+        slots = [{"show": name, "episode": episode, "airtime": utc(self.airtime(name)).isoformat()} for name in cutoffs]
         file = self.folder / ("schedule.json" if in_place else "edited.json")
         file.write_text(json.dumps({"shows": dict.fromkeys(cutoffs, show), "slots": slots}))
         file.rename(self.folder / "schedule.json")

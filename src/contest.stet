@@ -2,8 +2,7 @@
 import tasks
 import ./bad_copies { BadCopies }
 import ./distributor { Manifest }
-import ./favor { Ending, Favor }
-import ./gate { Gate, Origin }
+import ./favor { Favors }
 import ./line { Demand, Need }
 import ./pacing { Pace }
 import ./schedule { Slot }
@@ -17,8 +16,7 @@ const max_trusted_tries = 2
 
 pub type ContestState {
   name: Text,  // the slot's
-  origins: Map<Source, Origin>,
-  favors: Map<Origin, Favor> = Map(),
+  favors: Favors,
   bad_copies: BadCopies = BadCopies.new(),
   needs: Map<Source, Need> = Map(),  // for each server that's being tried
   trusted_tries: Size = max_trusted_tries,
@@ -50,28 +48,23 @@ pub shared port Contest = ContestState {
 }
 
 pub fn ContestState.new(slot: Slot) -> ContestState {
-  origins = Map.of_pairs([
-    (Source.primary, distributor.origin_of(slot.primary)),
-    (Source.mirror, distributor.origin_of(slot.mirror)),
-  ])
-
-  ContestState { name: slot.name(), origins, mirror_called: tasks.Notify.new() }
+  ContestState { name: slot.name(), favors: Favors.new(slot), mirror_called: tasks.Notify.new() }
 }
 
 fn ContestState.begin(edit self, first_need: Need) {
   @needs[:primary] = first_need
-  if @bad_copies.discredit(:primary) { @call_mirror() }  // No stall would be noticed.
+
+  // No stall would be noticed.
+  if not @bad_copies.credit(:primary).is_pace_judged { @call_mirror() }
 }
 
 // A download that's thrown away for a repeat begins again, with only what it has learned of its
 // servers.
 fn ContestState.end(edit self) {
-  for origin, _ in @favors { _ = Gate.set_reserved(@name, origin, false) }
+  @favors.withdraw()
   turns.set_demand(@name, Demand {})
-  @favors.retain((_, favor) => favor is :spent)
   self = ContestState {
     name: @name,
-    origins: @origins,
     favors: @favors,
     bad_copies: @bad_copies,
     mirror_called: @mirror_called,
@@ -86,20 +79,9 @@ fn ContestState.enter(edit self, source: Source) {
 }
 
 fn ContestState.leave(edit self, source: Source, is_refused: Bool) {
-  @update_favor(source, is_refused and not @bad_copies.discredit(source))
+  @favors.end_try(source, is_refused, @bad_copies.credit(source))
   @needs.swap_remove(source)
   @update_line()
-}
-
-fn ContestState.update_favor(edit self, source: Source, is_refused: Bool) {
-  origin = @origins[source]
-  are_later_downloading = Gate.are_later_downloading(@name, origin)
-  edit favor = @favors.get_or_insert(origin, :unused)
-  favor = favor.after(Ending { source, is_refused, are_later_downloading })
-  is_granted = favor is :granted(_)
-  if Gate.set_reserved(@name, origin, is_granted) and is_granted {
-    schedule.log(@name, "later shows will wait for its next try at the {source.name}")
-  }
 }
 
 // A try that's waiting for an earlier show's gives up its turn. Returns the need to come back with.
@@ -122,7 +104,7 @@ fn ContestState.wait_to_retry(edit self, slot: Slot, source: Source, is_refused:
 // A show that has used up its trusted tries has to send some audio before it gets its place back.
 fn ContestState.ask_for_audio(edit self, source: Source, manifest: Manifest) {
   @bad_copies.note_manifest(source, manifest)
-  if @trusted_tries > 0 and not @bad_copies.discredit(source) {
+  if @trusted_tries > 0 and @bad_copies.credit(source).earns_place {
     @trusted_tries -= 1
     @set_need(source, :place)
   } else if @needs.get(source) == :manifest {
@@ -141,11 +123,9 @@ fn ContestState.is_needed(self, need: Need) -> Bool {
 }
 
 fn ContestState.allowed_need(self, source: Source, asked: Need) -> Need {
-  if asked is :place and @bad_copies.discredit(source) { :spare } else { asked }
+  if asked is :place and not @bad_copies.credit(source).earns_place { :spare } else { asked }
 }
 
-// A discredited server's tries go on, but take no place, aren't judged for their pace, and make
-// nobody give way.
 fn ContestState.add_bad_copy(edit self, source: Source, manifest: Manifest) {
   if @bad_copies.add(source, manifest) {
     schedule.log(@name, "the {source.name} keeps sending bad copies, so its tries take no place")
@@ -159,12 +139,12 @@ fn ContestState.is_hopeless(self) -> Bool { @standing is :given_up and not @will
 fn ContestState.need(self) -> Need {
   // Tries at a discredited server never get a show a place, and so never pause another.
   claim if result is :place {
-    any source, asked in @needs { asked is :place and not @bad_copies.discredit(source) }
+    any source, asked in @needs { asked is :place and @bad_copies.credit(source) is :good }
   }
 
   // Nor does that server cost it the place that the other one has earned.
   claim every source, asked in @needs {
-    if asked is :place and not @bad_copies.discredit(source) and not @is_hopeless() {
+    if asked is :place and @bad_copies.credit(source) is :good and not @is_hopeless() {
       result is :place
     }
   }
@@ -201,7 +181,7 @@ fn ContestState.mirror_call(self) -> tasks.Notify? {
 }
 
 fn ContestState.add_piece(edit self, slot: Slot, source: Source, size: Size, missing: Size) {
-  if @bad_copies.discredit(source) { return }
+  if not @bad_copies.credit(source).is_pace_judged { return }
   edit pace = @paces.get_or_insert(source, Pace {})
   pace = Pace { ..pace, received: pace.received + size, missing }
   @trusted_tries = max_trusted_tries
@@ -225,7 +205,7 @@ fn ContestState.time_watched(edit self, source: Source) -> Duration {
 fn ContestState.count_time(edit self) {
   now = Clock.monotonic()
   for source, edit counted in @timed_until {
-    if not @bad_copies.discredit(source) {
+    if @bad_copies.credit(source).is_pace_judged {
       @paces.get_or_insert(source, Pace {}).elapsed += now - counted
     }
 
@@ -262,7 +242,7 @@ fn ContestState.end_window(edit self, slot: Slot) {
   // Later shows don't wait until its cutoff for a try that's getting audio, but can't save it.
   for source, pace in paces {
     if @is_hopeless() and pace.received > 0 and @needs.get(source) == :place {
-      @update_favor(source, is_refused: false)
+      @favors.waive(source)
     }
   }
 }

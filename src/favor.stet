@@ -1,19 +1,59 @@
 // The rule for when later shows give way to a show at one server.
+import ./bad_copies { Credit }
+import ./distributor
+import ./gate { Gate, Origin }
+import ./schedule { Slot }
 import ./spool { Source }
 
-pub type Favor =
+// One slot's favor at each of its servers. While one is granted, the slot has that server reserved.
+pub type Favors { name: Text, origins: Map<Source, Origin>, by_origin: Map<Origin, Favor> = Map() }
+
+pub fn Favors.new(slot: Slot) -> Favors {
+  origins = Map.of_pairs([
+    (Source.primary, distributor.origin_of(slot.primary)),
+    (Source.mirror, distributor.origin_of(slot.mirror)),
+  ])
+
+  Favors { name: slot.name(), origins }
+}
+
+pub fn Favors.end_try(edit self, source: Source, is_refused: Bool, credit: Credit) {
+  @settle(source, is_refused and credit.earns_favor)
+}
+
+// Later shows stop waiting for this try, though it goes on.
+pub fn Favors.waive(edit self, source: Source) { @settle(source, is_refused: false) }
+
+fn Favors.settle(edit self, source: Source, is_refused: Bool) {
+  origin = @origins[source]
+  are_later_downloading = Gate.are_later_downloading(@name, origin)
+  edit favor = @by_origin.get_or_insert(origin, :unused)
+  favor = favor.after(Ending { source, is_refused, are_later_downloading })
+  is_granted = favor is :granted(_)
+  if Gate.set_reserved(@name, origin, is_granted) and is_granted {
+    schedule.log(@name, "later shows will wait for its next try at the {source.name}")
+  }
+}
+
+// For when the download ends. A favor that's spent stays so.
+pub fn Favors.withdraw(edit self) {
+  for origin, _ in @by_origin { _ = Gate.set_reserved(@name, origin, false) }
+  @by_origin.retain((_, favor) => favor is :spent)
+}
+
+type Favor =
   | unused
   | granted(Round)  // they're waiting
   | spent           // it was refused even while they waited, so they don't wait again
 
 // A show's primary and mirror can be the same server, and one's try can get the other's refused. So
 // later shows wait for one try from each that was refused, and either can show that it helped.
-pub data Round { awaited: Set<Source>, tried: Set<Source> = Set(), has_helped: Bool = false }
+data Round { awaited: Set<Source>, tried: Set<Source> = Set(), has_helped: Bool = false }
 
 // How a try at the server ended. A refusal is a 429 or a 503.
-pub data Ending { source: Source, is_refused: Bool, are_later_downloading: Bool = false }
+data Ending { source: Source, is_refused: Bool, are_later_downloading: Bool = false }
 
-pub fn Favor.after(self, ending: Ending) -> Favor {
+fn Favor.after(self, ending: Ending) -> Favor {
   // Later shows begin to wait just if it's refused while they're downloading.
   claim if self is :unused {
     (result is :granted(_)) == (ending.is_refused and ending.are_later_downloading)

@@ -1,33 +1,43 @@
 // What the primary's and the mirror's transfers share while they work on one slot.
+//
+// The rule for when the mirror starts is here. For the others, this only passes on what happens:
+//
+//     tries.stet       which kind of turn the slot asks for
+//     meter.stet       how its pace is measured
+//     standing.stet    when it's behind, or hopeless
+//     favor.stet       when later shows give way at a server that has refused it
+//     bad_copies.stet  what a server loses by sending it bad copies
 import tasks
 import ./bad_copies { BadCopies }
 import ./distributor { Manifest }
 import ./favor { Favors }
 import ./line { Demand, Need }
+import ./meter { Meter }
 import ./pacing { Pace }
 import ./schedule { Slot }
 import ./spool { Source }
-import ./standing { Reading, Standing }
+import ./standing { Progress, Reading }
+import ./tries { Tries }
 import ./turns { Turns }
 
-// How many times in a row a show may take its place to ask for audio, and get none. That's once for
-// each server.
-const max_trusted_tries = 2
-
 pub type ContestState {
-  name: Text,  // the slot's
+  name: Text,
+  cutoff: Moment,
   favors: Favors,
   bad_copies: BadCopies = BadCopies.new(),
-  needs: Map<Source, Need> = Map(),  // for each server that's being tried
-  trusted_tries: Size = max_trusted_tries,
-  mirror_called: tasks.Notify,
-  is_mirror_called: Bool = false,
-  paces: Map<Source, Pace> = Map(),                 // in this window
-  timed_until: Map<Source, MonotonicTime> = Map(),  // for each transfer that's running
-  standing: Standing = :on_course,
-  will_finish: Bool = false,      // at the last window's pace
-  steady_since: Reading? = none,  // what began a repeated pause, until a window is unlike it
+  race: Race,
 }
+
+// One download. If it's thrown away for a repeat, the next has a new race between the same servers.
+type Race {
+  tries: Tries = Tries.new(),
+  meter: Meter = Meter.new(),
+  progress: Progress = Progress.new(),
+  is_mirror_called: Bool = false,
+  mirror_called: tasks.Notify,
+}
+
+fn Race.new() -> Race { Race { mirror_called: tasks.Notify.new() } }
 
 pub shared port Contest = ContestState {
   begin,
@@ -37,10 +47,10 @@ pub shared port Contest = ContestState {
   step_aside,
   set_need,
   wait_to_retry,
-  mirror_call,
   ask_for_audio,
   add_piece,
   add_bad_copy,
+  mirror_call,
   start_timing,
   stop_timing,
   time_watched,
@@ -48,224 +58,123 @@ pub shared port Contest = ContestState {
 }
 
 pub fn ContestState.new(slot: Slot) -> ContestState {
-  ContestState { name: slot.name(), favors: Favors.new(slot), mirror_called: tasks.Notify.new() }
-}
-
-fn ContestState.begin(edit self, first_need: Need) {
-  @needs[:primary] = first_need
-
-  // No stall would be noticed.
-  if not @bad_copies.credit(:primary).is_pace_judged { @call_mirror() }
-}
-
-// A download that's thrown away for a repeat begins again, with only what it has learned of its
-// servers.
-fn ContestState.end(edit self) {
-  @favors.withdraw()
-  turns.set_demand(@name, Demand {})
-  self = ContestState {
-    name: @name,
-    favors: @favors,
-    bad_copies: @bad_copies,
-    mirror_called: @mirror_called,
+  ContestState {
+    name: slot.name(),
+    cutoff: slot.cutoff,
+    favors: Favors.new(slot),
+    race: Race.new(),
   }
 }
 
-// A slot takes one turn for both of its transfers, and none while both are waiting to retry. A
-// retry begins without a place, so that one which fails again has interrupted nobody.
+fn ContestState.begin(edit self, first_need: Need) {
+  _ = @race.tries.set_need(:primary, first_need)
+  @call_mirror_if_unwatched()
+}
+
+fn ContestState.end(edit self) {
+  @favors.withdraw()
+  turns.set_demand(@name, Demand {})
+  @race = Race.new()
+}
+
+// ## One server's try
+
 fn ContestState.enter(edit self, source: Source) {
-  if not @needs.has(source) { @needs[source] = :manifest }
-  @update_line()
+  @race.tries.enter(source)
+  @ask_for_turn()
 }
 
 fn ContestState.leave(edit self, source: Source, is_refused: Bool) {
   @favors.end_try(source, is_refused, @bad_copies.credit(source))
-  @needs.swap_remove(source)
-  @update_line()
+  _ = @race.tries.leave(source)
+  @ask_for_turn()
 }
 
 // A try that's waiting for an earlier show's gives up its turn. Returns the need to come back with.
-fn ContestState.step_aside(edit self, slot: Slot, source: Source) -> Need {
-  need = @needs.swap_remove(source) else panic("the try has entered")
-  if not @is_needed(:place) { @set_standing(slot, @standing.after_break()) }
-  @update_line()
+fn ContestState.step_aside(edit self, source: Source) -> Need {
+  need = @race.tries.leave(source) else panic("the try has entered")
+  @note_any_break()
+  @ask_for_turn()
   need
 }
 
-fn ContestState.wait_to_retry(edit self, slot: Slot, source: Source, is_refused: Bool) {
+fn ContestState.set_need(edit self, source: Source, need: Need) {
+  if @race.tries.set_need(source, need) { @ask_for_turn() }
+}
+
+fn ContestState.wait_to_retry(edit self, source: Source, is_refused: Bool) {
   @call_mirror()
   @leave(source, is_refused)
-  if not @is_needed(:place) { @set_standing(slot, @standing.after_break()) }
-
-  // A try that brought no audio, or a whole copy that was no good, says nothing about the next.
-  @paces.retain((server, pace) => server != source or (pace.received > 0 and pace.missing > 0))
+  @note_any_break()
+  @race.meter.note_failure(source)
 }
 
-// A show that has used up its trusted tries has to send some audio before it gets its place back.
 fn ContestState.ask_for_audio(edit self, source: Source, manifest: Manifest) {
   @bad_copies.note_manifest(source, manifest)
-  if @trusted_tries > 0 and @bad_copies.credit(source).earns_place {
-    @trusted_tries -= 1
-    @set_need(source, :place)
-  } else if @needs.get(source) == :manifest {
-    @set_need(source, :spare)
-  }
+  if @race.tries.ask_for_audio(source, @bad_copies.credit(source)) { @ask_for_turn() }
 }
 
-fn ContestState.set_need(edit self, source: Source, need: Need) {
-  if @needs.get(source) == need { return }
-  @needs[source] = need
-  @update_line()
-}
-
-fn ContestState.is_needed(self, need: Need) -> Bool {
-  @needs.any((source, asked) => @allowed_need(source, asked) == need)
-}
-
-fn ContestState.allowed_need(self, source: Source, asked: Need) -> Need {
-  if asked is :place and not @bad_copies.credit(source).earns_place { :spare } else { asked }
+fn ContestState.add_piece(edit self, source: Source, size: Size, missing: Size) {
+  if not @bad_copies.credit(source).is_pace_judged { return }
+  @race.meter.add_piece(source, size, missing)
+  if @race.tries.note_audio(source) { @ask_for_turn() }
+  if @race.progress.note_audio() { @announce_pause() }
 }
 
 fn ContestState.add_bad_copy(edit self, source: Source, manifest: Manifest) {
   if @bad_copies.add(source, manifest) {
     schedule.log(@name, "the {source.name} keeps sending bad copies, so its tries take no place")
-    @will_finish = false
+    @race.progress.forget_pace()
   }
 }
 
-// A show that has been given up lends its place, unless it has recovered enough to arrive.
-fn ContestState.is_hopeless(self) -> Bool { @standing is :given_up and not @will_finish }
+// ## The slot's turn
 
-fn ContestState.need(self) -> Need {
-  // Tries at a discredited server never get a show a place, and so never pause another.
-  claim if result is :place {
-    any source, asked in @needs { asked is :place and @bad_copies.credit(source) is :good }
-  }
-
-  // Nor does that server cost it the place that the other one has earned.
-  claim every source, asked in @needs {
-    if asked is :place and @bad_copies.credit(source) is :good and not @is_hopeless() {
-      result is :place
-    }
-  }
-
-  if @is_needed(:place) {
-    return if @is_hopeless() { :spare } else { :place }
-  }
-
-  if @is_needed(:spare) { :spare } else { :manifest }
+fn ContestState.ask_for_turn(self) {
+  turns.set_demand(@name, @race.tries.demand(@bad_copies, @race.progress))
 }
 
-fn ContestState.update_line(self) {
-  demand = Demand {
-    transfers: u8(@needs.size),
-    need: @need(),
-    is_behind: @standing.pauses_later,
-    will_finish: @will_finish,
+fn ContestState.earns_place(self) -> Bool { @race.tries.earn_place(@bad_copies) }
+
+fn ContestState.note_any_break(edit self) {
+  if not @earns_place() and @race.progress.note_break() { @announce_pause() }
+}
+
+// For when the pause of later shows has just begun or ended.
+fn ContestState.announce_pause(self) {
+  if @race.progress.pauses_later() {
+    schedule.log(@name, "it's behind, so any later shows will pause")
+  } else {
+    schedule.log(@name, "later shows can go on again")
   }
 
-  turns.set_demand(@name, demand)
+  @ask_for_turn()
+}
+
+// ## The mirror's call
+//
+// The mirror starts when the primary fails or stalls, or if no stall would be noticed.
+
+fn ContestState.call_mirror_if_stalled(edit self, reading: Reading) {
+  if @race.is_mirror_called or not reading.is_stalled() { return }
+  schedule.log(@name, "the primary has stalled, so the mirror is starting too")
+  @call_mirror()
+}
+
+fn ContestState.call_mirror_if_unwatched(edit self) {
+  if not @bad_copies.credit(:primary).is_pace_judged { @call_mirror() }
 }
 
 // The mirror enters here, so that the slot keeps its place if the primary is about to leave.
 fn ContestState.call_mirror(edit self) {
-  if @is_mirror_called { return }
-  @is_mirror_called = true
-  @set_need(:mirror, if @is_needed(:place) { :place } else { :manifest })
-  @mirror_called.wake_all()
+  if replace(edit @race.is_mirror_called, true) { return }
+  @set_need(:mirror, if @earns_place() { :place } else { :manifest })
+  @race.mirror_called.wake_all()
 }
 
 // Returns what to wait on for the mirror to be called, or none if it has been.
 fn ContestState.mirror_call(self) -> tasks.Notify? {
-  if @is_mirror_called { none } else { @mirror_called }
-}
-
-fn ContestState.add_piece(edit self, slot: Slot, source: Source, size: Size, missing: Size) {
-  if not @bad_copies.credit(source).is_pace_judged { return }
-  edit pace = @paces.get_or_insert(source, Pace {})
-  pace = Pace { ..pace, received: pace.received + size, missing }
-  @trusted_tries = max_trusted_tries
-  @set_need(source, :place)
-  @set_standing(slot, @standing.after_audio())
-}
-
-fn ContestState.start_timing(edit self, source: Source) { @timed_until[source] = Clock.monotonic() }
-
-fn ContestState.stop_timing(edit self, source: Source) {
-  @count_time()
-  @timed_until.swap_remove(source)
-}
-
-// How long this server's transfers have run in this window.
-fn ContestState.time_watched(edit self, source: Source) -> Duration {
-  @count_time()
-  @paces.get(source)?.elapsed else 0s
-}
-
-fn ContestState.count_time(edit self) {
-  now = Clock.monotonic()
-  for source, edit counted in @timed_until {
-    if @bad_copies.credit(source).is_pace_judged {
-      @paces.get_or_insert(source, Pace {}).elapsed += now - counted
-    }
-
-    counted = now
-  }
-}
-
-// Ends the window for both servers, so that they're judged over the same stretch of time.
-fn ContestState.end_window(edit self, slot: Slot) {
-  paces = replace(edit @paces, Map())
-  reading = Reading {
-    paces: paces.values(),
-    time_left: slot.cutoff - Clock.now(),
-    rivals: Turns.rivals(@name),
-  }
-
-  @will_finish = reading.makes_cutoff()
-  if reading.is_silent() { @lend_place() }
-  if not @is_mirror_called and reading.is_stalled() {
-    slot.log("the primary has stalled, so the mirror is starting too")
-    @call_mirror()
-  }
-
-  if @steady_since is some(before) and not reading.is_like(before) { @steady_since = none }
-  next = @standing.after_window(reading, is_steady: @steady_since is not none)
-
-  // A dip in the line can make one pause look useless, so it takes a second to blame the servers.
-  if @standing is :given_up and next is :reprieved { @steady_since = reading }
-
-  // If the window's audio came from a try that has since failed, any pause waits for more.
-  @set_standing(slot, if @is_needed(:place) { next } else { next.after_break() })
-  @update_line()
-
-  // Later shows don't wait until its cutoff for a try that's getting audio, but can't save it.
-  for source, pace in paces {
-    if @is_hopeless() and pace.received > 0 and @needs.get(source) == :place {
-      @favors.waive(source)
-    }
-  }
-}
-
-// The transfers go on, and the place is taken back when audio arrives.
-fn ContestState.lend_place(edit self) {
-  @trusted_tries = 0
-  for _, edit need in @needs {
-    if need is :place { need = :spare }
-  }
-}
-
-fn ContestState.set_standing(edit self, slot: Slot, next: Standing) {
-  was_pausing = replace(edit @standing, next).pauses_later
-  if next.pauses_later == was_pausing { return }
-
-  if was_pausing {
-    slot.log("later shows can go on again")
-  } else {
-    slot.log("it's behind, so any later shows will pause")
-  }
-
-  @update_line()
+  if @race.is_mirror_called { none } else { @race.mirror_called }
 }
 
 // Returns false if it's canceled first.
@@ -274,9 +183,10 @@ pub fn wait_for_mirror_call() -> Bool {
   call.wait_until(() => Contest.mirror_call() is none)
 }
 
+// ## Windows
+
 // Runs beside a transfer until it's canceled, and has the slot judged whenever the transfer has run
-// for a window. The pace is kept from one turn to the next, so that waiting in line neither causes
-// a stall nor hides one.
+// for a window.
 pub fn watch_pace(slot: Slot, source: Source, stall_window: Duration) {
   Contest.start_timing(source)
   loop {
@@ -284,8 +194,37 @@ pub fn watch_pace(slot: Slot, source: Source, stall_window: Duration) {
     if tasks.sleep(window - Contest.time_watched(source)) is not :woke { break }
 
     // The other server's transfer may have ended the window meanwhile.
-    if Contest.time_watched(source) >= window { Contest.end_window(slot) }
+    if Contest.time_watched(source) >= window { Contest.end_window() }
   }
 
   Contest.stop_timing(source)
+}
+
+fn ContestState.start_timing(edit self, source: Source) { @race.meter.start(source) }
+
+fn ContestState.stop_timing(edit self, source: Source) { @race.meter.stop(source, @bad_copies) }
+
+fn ContestState.time_watched(edit self, source: Source) -> Duration {
+  @race.meter.time_watched(source, @bad_copies)
+}
+
+fn ContestState.end_window(edit self) {
+  paces = @race.meter.end_window()
+  reading = Reading {
+    paces: paces.values(),
+    time_left: @cutoff - Clock.now(),
+    rivals: Turns.rivals(@name),
+  }
+
+  if reading.is_silent() { @race.tries.lend_place() }
+  @call_mirror_if_stalled(reading)
+  if @race.progress.judge(reading, @earns_place()) { @announce_pause() } else { @ask_for_turn() }
+  if @race.progress.is_hopeless() { @waive_favors(paces) }
+}
+
+// Later shows don't wait until its cutoff for a try that's getting audio, but can't save it.
+fn ContestState.waive_favors(edit self, paces: Map<Source, Pace>) {
+  for source, pace in paces {
+    if pace.received > 0 and @race.tries.need_of(source) == :place { @favors.waive(source) }
+  }
 }

@@ -90,7 +90,7 @@ fn Lane.keep_trying(edit self) -> Intact? {
         else => false
       }
 
-      Contest.wait_to_retry(@job.slot, @source, is_refused)
+      Contest.wait_to_retry(@source, is_refused)
 
       delay = pacing.retry_delay(@failures, @job.slot.cutoff - Clock.now())
       if tasks.sleep(delay) is not :woke { return none }
@@ -109,7 +109,7 @@ fn Lane.try_once(edit self) -> Intact {
       fail Corrupt {}
     }
 
-    need = Contest.step_aside(@job.slot, @source)
+    need = Contest.step_aside(@source)
     if not gate.wait_while_reserved(@job.slot.name(), @origin) { fail NoAnswer {} }
     Contest.set_need(@source, need)
   }
@@ -145,7 +145,7 @@ fn Lane.transfer(edit self) -> Manifest {
   audio = @draft.open(@job.spool)
   _download = gate.download(@job.slot.name(), @origin)
   @server.download(@job.slot, manifest, audio, (piece_size, held) => {
-    Contest.add_piece(@job.slot, @source, piece_size, manifest.size - held)
+    Contest.add_piece(@source, piece_size, manifest.size - held)
     if held > @furthest { (@furthest, @failures) = (held, 0) }
   })
 

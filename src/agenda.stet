@@ -1,7 +1,7 @@
 // The slots whose work has yet to begin, in a worker that follows its schedule.
 import tasks
 import ./roster { Change, Roster, Stay }
-import ./schedule { Slot }
+import ./turns { Turns }
 
 // Each queue has the earliest slot first.
 pub type AgendaState {
@@ -14,6 +14,7 @@ pub type AgendaState {
 }
 
 pub shared port Agenda = AgendaState {
+  add,
   take_up,
   next_upcoming,
   next_begun,
@@ -29,21 +30,29 @@ const finished = tasks.Notify.new()
 
 pub fn AgendaState.new() -> AgendaState { AgendaState {} }
 
-// The slots come earliest first.
-fn AgendaState.take_up(edit self, slots: [Slot], change: Change, now: Moment) {
-  var due = change.added.union(@left_empty.intersection(change.with_new_repeats))
-  @left_empty.retain(name => not due.has(name) and not change.removed.has(name))
+// For listed slots that need all of their work done, as those at the start do.
+fn AgendaState.add(edit self, names: Set<Text>) { @enqueue(due: names, to_check: names) }
+
+fn AgendaState.take_up(edit self, change: Change) {
+  @left_empty.retain(name => not change.removed.has(name))
+  @enqueue(
+    due: change.added.union(@left_empty.intersection(change.with_new_repeats)),
+    to_check: change.added.union(change.with_new_repeats),
+  )
+}
+
+// Those that are already waiting are queued again too, by the order that's now in force.
+fn AgendaState.enqueue(edit self, take due: Set<Text>, take to_check: Set<Text>) {
+  @left_empty.retain(name => not due.has(name))
   while @upcoming.pop_front() is some(name) { due.add(name) }
   while @begun.pop_front() is some(name) { due.add(name) }
-
-  var to_check = change.added.union(change.with_new_repeats)
   while @unchecked.pop_front() is some(name) { to_check.add(name) }
 
-  for slot in slots {
-    name = slot.name()
+  (order, now) = (Turns.order(), Clock.now())
+  for name in order.names.value {
     if to_check.has(name) { @unchecked.push_back(name) }
     if not due.has(name) { continue }
-    if slot.airtime <= now { @begun.push_back(name) } else { @upcoming.push_back(name) }
+    if Roster.airtime_of(name) <= now { @begun.push_back(name) } else { @upcoming.push_back(name) }
   }
 
   has_work.wake_all()

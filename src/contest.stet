@@ -73,7 +73,7 @@ fn ContestState.begin(edit self, first_need: Need) {
 
 fn ContestState.end(edit self) {
   @favors.withdraw()
-  turns.set_demand(@name, Demand {})
+  turns.set_demand(:calls, @name, Demand {})
   @race = Race.new()
 }
 
@@ -131,7 +131,7 @@ fn ContestState.add_bad_copy(edit self, source: Source, manifest: Manifest) {
 // ## The slot's turn
 
 fn ContestState.ask_for_turn(self) {
-  turns.set_demand(@name, @race.tries.demand(@bad_copies, @race.progress))
+  turns.set_demand(:calls, @name, @race.tries.demand(@bad_copies, @race.progress))
 }
 
 fn ContestState.earns_place(self) -> Bool { @race.tries.earn_place(@bad_copies) }

@@ -4,6 +4,7 @@ import ./distributor
 import ./gate { Gate, Origin }
 import ./schedule { Slot }
 import ./spool { Source }
+import ./turns { Turns }
 
 // One slot's favor at each of its servers. While one is granted, the slot has that server reserved.
 pub type Favors { name: Text, origins: Map<Source, Origin>, by_origin: Map<Origin, Favor> = Map() }
@@ -26,7 +27,7 @@ pub fn Favors.waive(edit self, source: Source) { @settle(source, is_refused: fal
 
 fn Favors.settle(edit self, source: Source, is_refused: Bool) {
   origin = @origins[source]
-  are_later_downloading = Gate.are_later_downloading(@name, origin)
+  are_later_downloading = Gate.are_later_downloading(Turns.order(), @name, origin)
   edit favor = @by_origin.get_or_insert(origin, :unused)
   favor = favor.after(Ending { source, is_refused, are_later_downloading })
   is_granted = favor is :granted(_)

@@ -1,7 +1,8 @@
 // Keeps later shows away from a server that has refused an earlier one, which may be for want of a
 // connection.
 import tasks
-import ./lineup { Order }
+import ./order { Order }
+import ./turns { Turns }
 
 // A server's host and port.
 pub type Origin = Text
@@ -10,13 +11,12 @@ pub type Origin = Text
 data Use { name: Text, origin: Origin }
 
 pub type GateState {
-  order: Order,
   downloads: List<Use> = [],       // one for each call for audio that's open
   reservations: Set<Use> = Set(),  // later shows wait for these
 }
 
 pub shared port Gate = GateState {
-  reorder,
+  wake_waiting,
   begin_download,
   end_download,
   are_later_downloading,
@@ -24,18 +24,15 @@ pub shared port Gate = GateState {
   must_wait,
 }
 
+default Gate = GateState {}
+
 // Slots wait on a key derived from this one and the server's origin.
 const changed = tasks.Notify.new()
 
-pub fn GateState.new(order: Order) -> GateState { GateState { order } }
-
-fn GateState.reorder(edit self, order: Order) {
-  @order = order
+// For when the order has changed.
+fn GateState.wake_waiting(self) {
   for reservation in @reservations { changed.derive_from_text(reservation.origin).wake_all() }
 }
-
-// A slot that has left the schedule comes last.
-fn GateState.rank(self, name: Str) -> Int { @order.position(name) else @order.size }
 
 fn GateState.begin_download(edit self, name: Str, origin: Str) {
   @downloads.push(Use { name, origin })
@@ -45,8 +42,10 @@ fn GateState.end_download(edit self, name: Str, origin: Str) {
   @downloads.remove(@downloads.find(Use { name, origin }) else panic("it was begun"))
 }
 
-fn GateState.are_later_downloading(self, name: Str, origin: Str) -> Bool {
-  @downloads.any(download => download.origin == origin and @rank(download.name) > @rank(name))
+fn GateState.are_later_downloading(self, order: Order, name: Str, origin: Str) -> Bool {
+  @downloads.any(
+    download => download.origin == origin and order.rank(download.name) > order.rank(name)
+  )
 }
 
 // Returns whether that's a change.
@@ -58,19 +57,23 @@ fn GateState.set_reserved(edit self, name: Str, origin: Str, is_reserved: Bool) 
   true
 }
 
-fn GateState.must_wait(self, name: Str, origin: Str) -> Bool {
+fn GateState.must_wait(self, order: Order, name: Str, origin: Str) -> Bool {
   // No later show calls a server that's reserved.
   claim every held in @reservations {
-    if held.origin == origin and @rank(name) > @rank(held.name) { result }
+    if held.origin == origin and order.rank(name) > order.rank(held.name) { result }
   }
 
   // A show never waits for itself, for a later show, or for one that's refused by another server.
   claim if result {
-    any held in @reservations { held.origin == origin and @rank(held.name) < @rank(name) }
+    any held in @reservations {
+      held.origin == origin and order.rank(held.name) < order.rank(name)
+    }
   }
 
-  @reservations.any(held => held.origin == origin and @rank(held.name) < @rank(name))
+  @reservations.any(held => held.origin == origin and order.rank(held.name) < order.rank(name))
 }
+
+fn must_wait(name: Str, origin: Str) -> Bool { Gate.must_wait(Turns.order(), name, origin) }
 
 // The call for audio has ended when this is dropped.
 pub unique type Download { name: Text, origin: Origin } cleanup Gate.end_download(name, origin)
@@ -83,13 +86,13 @@ pub fn download(name: Str, origin: Str) -> Download {
 // Runs `work`, but cancels it and returns none if an earlier show reserves the server.
 pub fn run_unless_reserved<T: Owned, E>(name: Str, origin: Str, work: fn() -> T fails E) -> T?
     fails E | NoAnswer {
-  if Gate.must_wait(name, origin) { return none }
+  if must_wait(name, origin) { return none }
   finished = tasks.cancel_when(
     () => some(work()) catch e {
       if tasks.is_canceled() { none } else { fail e }
     },
     () => {
-      _ = changed.derive_from_text(origin).wait_until(() => Gate.must_wait(name, origin))
+      _ = changed.derive_from_text(origin).wait_until(() => must_wait(name, origin))
     },
   )
 
@@ -99,5 +102,5 @@ pub fn run_unless_reserved<T: Owned, E>(name: Str, origin: Str, work: fn() -> T 
 
 // Returns false if it's canceled first.
 pub fn wait_while_reserved(name: Str, origin: Str) -> Bool {
-  changed.derive_from_text(origin).wait_until(() => not Gate.must_wait(name, origin))
+  changed.derive_from_text(origin).wait_until(() => not must_wait(name, origin))
 }

@@ -5,32 +5,35 @@ type Step = join(ShowName) | leave(ShowName) | reorder(List<ShowName>)
 
 test "the places follow the newest order, and any slot whose turn changes is woken" (
   places: FewPlaces,
+  queue: Queue,
   steps: List<Step>,
 ) {
   names = ShowName.all.map(show => "{show.name}")
-  var order = Set.of(names), lineup = Lineup.new(order, places), waiting = Set<Text>()
+  var order = Set.of(names), waiting = Set<Text>()
+  var lineup = Lineup.new(Order { names: Frozen.of(order) }, places)
   for step in steps {
     earlier = copy lineup
     woken = match step {
       :join(show) => {
         waiting.add(show.name)
-        lineup.set_demand(show.name, Demand { transfers: 1 })
+        lineup.set_demand(queue, show.name, Demand { transfers: 1 })
       }
       :leave(show) => {
         waiting.swap_remove(show.name)
-        lineup.set_demand(show.name, Demand {})
+        lineup.set_demand(queue, show.name, Demand {})
       }
       :reorder(shows) => {
         order = Set.of(shows.map(show => "{show.name}"))
-        lineup.reorder(order)
+        lineup.reorder(Order { names: Frozen.of(order) })
       }
     }
 
     waiting.retain_all(order)
-    placed = copy order.keys().filter(name => waiting.has(name)).first_items(places)
+    turns = if queue is :calls { places } else { 1 }
+    placed = copy order.keys().filter(name => waiting.has(name)).first_items(turns)
     for name in names {
-      expect lineup.has_turn(name) == placed.has(name)
-      if lineup.has_turn(name) != earlier.has_turn(name) { expect woken.has(name) }
+      expect lineup.has_turn(queue, name) == placed.has(name)
+      if lineup.has_turn(queue, name) != earlier.has_turn(queue, name) { expect woken.has(name) }
     }
   }
 }

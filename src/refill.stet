@@ -4,7 +4,7 @@ import cores
 import io
 import tasks
 import ./agenda { Agenda }
-import ./roster { Change, Roster }
+import ./roster { Roster }
 import ./schedule
 import ./schedule_file
 import ./spool { Gone, Spool }
@@ -68,5 +68,5 @@ fn reopen(spool: Spool, lost: [Text]) {
     }
   }
 
-  Agenda.take_up(Roster.slots(), Change { added: reopened }, Clock.now())
+  Agenda.add(reopened)
 }

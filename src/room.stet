@@ -4,16 +4,15 @@
 // one that's being handed over mustn't be touched.
 import io
 import tasks
-import ./lineup { Order }
+import ./order { Order }
+import ./turns { Turns }
 
 pub type RoomState {
-  order: Order,
   holders: Set<Text> = Set(),         // the slots that may have a download on the disk
   asked_by: Map<Text, Text> = Map(),  // for each that's asked for its room, the one that needs it
 }
 
 pub shared port Room = RoomState {
-  reorder,
   hold,
   release,
   is_held,
@@ -23,12 +22,10 @@ pub shared port Room = RoomState {
   end_request,
 }
 
+default Room = RoomState {}
+
 // Both sides wait on a key derived from this one and the name of the slot that's asked.
 const changed = tasks.Notify.new()
-
-pub fn RoomState.new(order: Order) -> RoomState { RoomState { order } }
-
-fn RoomState.reorder(edit self, order: Order) { @order = order }
 
 fn RoomState.hold(edit self, name: Str) { @holders.add(name) }
 
@@ -39,17 +36,18 @@ fn RoomState.release(edit self, name: Str) {
 
 fn RoomState.is_held(self, name: Str) -> Bool { @holders.has(name) }
 
-// A slot that has left the schedule comes last, since its download is going anyway.
-fn RoomState.rank(self, name: Str) -> Int { @order.position(name) else @order.size }
-
-fn RoomState.latest_after(self, name: Str) -> Text? {
+// A slot that has left the schedule is picked first, since its download is going anyway.
+fn RoomState.latest_after(self, order: Order, name: Str) -> Text? {
   // A repeat never costs a more urgent show its download, nor any show while a later one has one.
-  claim if result is some(latest) { @rank(latest) > @rank(name) and @holders.has(latest) }
-  claim every holder in @holders { @rank(holder) <= @rank(result else name) }
+  claim if result is some(latest) {
+    order.rank(latest) > order.rank(name) and @holders.has(latest)
+  }
+
+  claim every holder in @holders { order.rank(holder) <= order.rank(result else name) }
 
   holders = @holders.keys()
-  latest = try holders.max_by(holder => @rank(holder))
-  if @rank(latest) > @rank(name) { latest } else { none }
+  latest = try holders.max_by(holder => order.rank(holder))
+  if order.rank(latest) > order.rank(name) { latest } else { none }
 }
 
 fn RoomState.ask(edit self, holder: Str, name: Str) {
@@ -81,7 +79,7 @@ pub fn request(name: Str, cutoff: Moment) -> Request { Request { name, cutoff } 
 pub fn Request.until_it_fits<T: Owned, E>(self, work: fn() -> T fails E | io.Error) -> T
     fails E | io.Error {
   loop {
-    had_later = Room.latest_after(@name) is not none
+    had_later = Room.latest_after(Turns.order(), @name) is not none
     return work() catch io.Error(e) {
       if e.reason is not :full or Clock.now() < @cutoff { fail e }
 
@@ -95,7 +93,7 @@ pub fn Request.until_it_fits<T: Owned, E>(self, work: fn() -> T fails E | io.Err
 
 // Returns false if no later slot has a download, or if it's canceled.
 fn Request.clear_latest(self) -> Bool {
-  latest = Room.latest_after(@name) else return false
+  latest = Room.latest_after(Turns.order(), @name) else return false
   Room.ask(latest, @name)
   changed.derive_from_text(latest).wait_until(() => not Room.is_held(latest))
 }

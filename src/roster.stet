@@ -53,13 +53,13 @@ pub shared port Roster = RosterState {
   take_up,
   lists,
   stay_of,
+  airtime_of,
   entry,
   is_outdated,
   allows,
   begin_hand_over,
   end_hand_over,
   hand_overs,
-  slots,
   note_folder,
   with_folders,
   forget_folder,
@@ -125,8 +125,7 @@ fn RosterState.lists(self, name: Str) -> Bool {
   @entries.has(name)
 }
 
-// The earliest comes first.
-fn RosterState.slots(self) -> List<Slot> { @entries.map((_, entry) => copy entry.slot) }
+fn RosterState.airtime_of(self, name: Str) -> Moment { @entries[name].slot.airtime }
 
 fn RosterState.stay_of(self, name: Str) -> Stay { @entries[name].stay }
 

@@ -1,22 +1,27 @@
-// Starts and pauses the slots' transfers as the line changes.
+// Has slots wait for their turns, and wakes them as the lines change.
 import tasks
 import ./line { Demand }
-import ./lineup { Lineup, Order }
+import ./gate { Gate }
+import ./lineup { Lineup, Queue }
+import ./order { Order }
 
-pub shared port Turns = Lineup { set_demand, reorder, has_turn, rivals }
+pub shared port Turns = Lineup { order, set_demand, reorder, has_turn, rivals }
 
 // Each slot waits on a key derived from this one, so that a change wakes only a few of them.
 const turn_changed = tasks.Notify.new()
 
 // Puts the slot in the line, takes it out or changes what it asks for.
-pub fn set_demand(name: Str, demand: Demand) {
+pub fn set_demand(queue: Queue, name: Str, demand: Demand) {
   // It makes this one change, and wakes each slot that the line names.
   claim Turns.set_demand.calls.size == 1
-  claim any Turns.set_demand(changed, wanted) returned affected {
-    changed == name and wanted == demand and every slot in affected { wake(slot) called }
+  claim any Turns.set_demand(joined, changed, wanted) returned affected {
+    joined == queue
+      and changed == name
+      and wanted == demand
+      and every slot in affected { wake(slot) called }
   }
 
-  to_wake = Turns.set_demand(name, demand)
+  to_wake = Turns.set_demand(queue, name, demand)
   for at, other in to_wake {
     invariant every done in to_wake[..at] { wake(done) called }
 
@@ -35,20 +40,26 @@ pub fn reorder(order: Order) {
 
     wake(other)
   }
+
+  Gate.wake_waiting()
 }
 
 fn wake(name: Str) { turn_changed.derive_from_text(name).wake_all() }
+
+// ## Calls
 
 // Runs `work` once the slot, which has to be in the line, has its turn. If it loses the turn,
 // `work` is canceled, and is run again when the turn comes back.
 pub fn run_in_turn<T: Owned, E>(name: Str, work: fn() -> T fails E) -> T fails E | NoAnswer {
   changed = turn_changed.derive_from_text(name)
-  while tasks.may_wait() and changed.wait_until(() => Turns.has_turn(name)) {
+  while tasks.may_wait() and changed.wait_until(() => Turns.has_turn(:calls, name)) {
     finished = tasks.cancel_when(
       () => some(work()) catch e {
         if tasks.is_canceled() { none } else { fail e }
       },
-      () => { _ = changed.wait_until(() => not Turns.has_turn(name)) },
+      () => {
+        _ = changed.wait_until(() => not Turns.has_turn(:calls, name))
+      },
     )
 
     if take finished is some(value) { return value }
@@ -60,7 +71,25 @@ pub fn run_in_turn<T: Owned, E>(name: Str, work: fn() -> T fails E) -> T fails E
 // For `work` that has changed what it needs. If that has cost the slot its turn, this waits to be
 // canceled, so that no call is made meanwhile.
 pub fn confirm_turn(name: Str) {
-  if not turn_changed.derive_from_text(name).wait_until(() => Turns.has_turn(name)) {
+  if not turn_changed.derive_from_text(name).wait_until(() => Turns.has_turn(:calls, name)) {
     fail NoAnswer {}
   }
+}
+
+// ## Repeats
+//
+// A slot queues for the whole of each try at deciding it. That holds up no later slot's repeat for
+// long, since an earlier slot's cutoff has come by the time that the later one's has.
+
+// The slot leaves the queue when this is dropped.
+pub unique type Ticket { name: Text } cleanup set_demand(:repeats, name, Demand {})
+
+pub fn queue_for_repeat(name: Str) -> Ticket {
+  set_demand(:repeats, name, Demand { transfers: 1 })
+  Ticket { name }
+}
+
+// Returns false if it's canceled first. A copy that has begun isn't paused for an earlier slot.
+pub fn Ticket.wait_for_turn(self) -> Bool {
+  turn_changed.derive_from_text(@name).wait_until(() => Turns.has_turn(:repeats, @name))
 }

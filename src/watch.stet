@@ -2,28 +2,23 @@
 import tasks
 import ./agenda { Agenda, AgendaState }
 import ./clearing { Keep }
-import ./gate { Gate, GateState }
 import ./lineup { Lineup }
+import ./order { Order }
 import ./refill
-import ./repeat_line { RepeatLine }
-import ./room { Room, RoomState }
-import ./roster { Change, Roster, RosterState, Stay }
+import ./roster { Roster, RosterState, Stay }
 import ./schedule { Slot }
 import ./turns { Turns }
-import ./worker { Worker }
+import ./worker { Timing, Worker }
 
 // Works on these slots, and then on each version that `next_version` gives, until it's canceled.
 pub fn follow(station: Worker, slots: [Slot], keep: Keep?, next_version: fn() -> List<Slot>?) {
   claim before clearing.keep_clearing(_, given) { keep == some(given) }
 
-  order = Set.of(slots.map(slot => slot.name()))
+  order = Order.of(slots)
   with Turns = Lineup.new(order, station.max_shows),
-      RepeatLine = repeat_line.new(order),
-      Room = RoomState.new(order),
-      Gate = GateState.new(order),
       Roster = RosterState.new(slots),
       Agenda = AgendaState.new() {
-    Agenda.take_up(slots, Change { added: order }, Clock.now())
+    Agenda.add(order.names.value)
     _ = tasks.all(
       () => {
         _ = tasks.all(
@@ -51,13 +46,9 @@ fn take_up(station: Worker, slots: [Slot]) {
   }
 
   // None of these waits, so no task sees a part of the change.
-  order = Set.of(slots.map(slot => slot.name()))
   change = Roster.take_up(slots)
-  turns.reorder(order)
-  repeat_line.reorder(order)
-  Room.reorder(order)
-  Gate.reorder(order)
-  Agenda.take_up(slots, change, Clock.now())
+  turns.reorder(Order.of(slots))
+  Agenda.take_up(change)
 
   // Any other slot that's decided during the wait has its new episode.
   hand_overs = Roster.hand_overs()
@@ -79,7 +70,7 @@ fn fill_upcoming(station: Worker) {
     () => agenda.wait_for(() => Agenda.next_upcoming()),
     stay => {
       fuse = Fuse {}
-      fill(station, stay)
+      fill(station, stay, :upcoming)
       fuse.cancel_cleanup()
     },
   )
@@ -91,16 +82,13 @@ unique type Fuse {} cleanup quit_after_panic()
 
 fn quit_after_panic() { tasks.quit(101) }
 
-// As in `Worker.fill_all`, these go one at a time, and the others don't wait for them.
 fn fill_begun(station: Worker) {
-  while agenda.wait_for(() => Agenda.next_begun()) is :ok(stay) {
-    with RepeatLine = repeat_line.new(Set.of([stay.name])) { fill(station, stay) }
-  }
+  while agenda.wait_for(() => Agenda.next_begun()) is :ok(stay) { fill(station, stay, :begun) }
 }
 
-fn fill(station: Worker, stay: Stay) {
+fn fill(station: Worker, stay: Stay, timing: Timing) {
   if not agenda.wait_to_begin(stay.name) { return }
-  has_audio = station.fill(stay)
+  has_audio = station.fill(stay, timing)
   Agenda.finish(stay.name, not has_audio and Roster.entry(stay) is not none)
 }
 

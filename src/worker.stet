@@ -4,17 +4,16 @@ import io
 import tasks
 import ./contest { Contest, ContestState }
 import ./fetch { Job }
-import ./gate { Gate, GateState }
 import ./library { Library }
 import ./line { Demand, Need, Places }
 import ./lineup { Lineup }
+import ./order { Order }
 import ./pacing
-import ./repeat_line { RepeatLine, Ticket }
-import ./room { Room, RoomState }
+import ./room { Room }
 import ./roster { Entry, Roster, RosterState, Stay }
 import ./schedule { Repeat, Slot }
 import ./spool { Decision, Intact, Spool }
-import ./turns { Turns }
+import ./turns { Ticket, Turns }
 
 // How late a cutoff may be noticed after the date is changed, or the machine wakes from sleep.
 const clock_check_interval = 5s
@@ -43,7 +42,9 @@ pub fn Worker.is_decided(self, slot: Slot) -> Bool {
 // The slots come earliest first, so a slot's position is its rank in the line.
 pub fn Worker.fill_all(self, slots: [Slot]) -> Bool {
   // Each slot waits in the line under its own rank.
-  claim before Lineup.new(given, _) { identical(given, Set.of(slots.map(slot => slot.name()))) }
+  claim before Lineup.new(given, _) {
+    identical(given.names.value, Set.of(slots.map(slot => slot.name())))
+  }
 
   claim before RosterState.new(given) { identical(given, slots) }
 
@@ -53,22 +54,13 @@ pub fn Worker.fill_all(self, slots: [Slot]) -> Bool {
   }
 
   now = Clock.now()
-  order = Set.of(slots.map(slot => slot.name()))
   begun = slots.count(slot => slot.airtime <= now)
-  with Turns = Lineup.new(order, @max_shows),
-      Room = RoomState.new(order),
-      Gate = GateState.new(order),
-      Roster = RosterState.new(slots) {
+  with Turns = Lineup.new(Order.of(slots), @max_shows), Roster = RosterState.new(slots) {
     (upcoming_filled, begun_filled) = tasks.all(
-      () => with RepeatLine = repeat_line.new(order) {
-        tasks.map(slots[begun..], slot => @fill(Stay { name: slot.name() }))
-      },
+      () => tasks.map(slots[begun..], slot => @fill(Stay { name: slot.name() }, :upcoming)),
 
-      // An old schedule can have hundreds of slots that have begun, so they go one at a time, and
-      // the others don't wait for them. The latest comes first, since it may still be on the air.
-      () => with RepeatLine = repeat_line.new(order) {
-        slots[..begun].reversed().map(slot => @fill(Stay { name: slot.name() }))
-      },
+      // The latest comes first, since it may still be on the air.
+      () => slots[..begun].reversed().map(slot => @fill(Stay { name: slot.name() }, :begun)),
     )
 
     prove every at in begun..slots.size { fill_gave(slots[at], upcoming_filled[at - begun]) }
@@ -79,12 +71,19 @@ pub fn Worker.fill_all(self, slots: [Slot]) -> Bool {
 
 // Whether the work on this slot has ended with this answer.
 spec fn fill_gave(slot: Slot, answer: Bool) -> Bool {
-  any Worker.fill(_, stay) returned has_audio { stay.name == slot.name() and has_audio == answer }
+  any Worker.fill(_, stay, _) returned has_audio {
+    stay.name == slot.name() and has_audio == answer
+  }
 }
+
+// Whether a slot's airtime had come when its work was taken on. An old schedule can have hundreds
+// that have begun, so the caller fills those one at a time. They stay out of the queue for repeats,
+// so that the others don't wait for them.
+pub type Timing = upcoming | begun
 
 // Returns whether the slot has audio. It keeps trying until airtime, since somebody may yet free
 // some disk space or restore a repeat.
-pub fn Worker.fill(self, stay: Stay) -> Bool {
+pub fn Worker.fill(self, stay: Stay, timing: Timing) -> Bool {
   // A decision is printed, and the slot counts as filled, only once the spool has that decision.
   claim before announce(announced, decision) {
     last Worker.decide(_, decided, _) returned made
@@ -105,7 +104,7 @@ pub fn Worker.fill(self, stay: Stay) -> Bool {
   loop {
     entry = Roster.entry(stay) else return false
     slot = entry.slot
-    decision = @try_to_decide(entry, first_need) catch e {
+    decision = @try_to_decide(entry, timing, first_need) catch e {
       if tasks.is_canceled() { return false }
       first_need = :manifest
       if @is_decided(slot) { Roster.note_folder(stay, Clock.now()) }
@@ -136,12 +135,12 @@ fn wait_to_try_again(entry: Entry) -> Bool {
 }
 
 // One try at deciding a slot.
-type Attempt { ticket: Ticket, request: room.Request, first_need: Need }
+type Attempt { ticket: Ticket?, request: room.Request, first_need: Need }
 
-fn Worker.try_to_decide(self, entry: Entry, first_need: Need) -> Decision {
+fn Worker.try_to_decide(self, entry: Entry, timing: Timing, first_need: Need) -> Decision {
   slot = entry.slot
   attempt = Attempt {
-    ticket: repeat_line.join(slot.name()),
+    ticket: if timing is :upcoming { turns.queue_for_repeat(slot.name()) } else { none },
     request: room.request(slot.name(), slot.cutoff),
     first_need,
   }
@@ -265,7 +264,7 @@ fn Worker.copy_repeat(self, entry: Entry, attempt: Attempt) -> (Repeat, Intact) 
 
   tasks.cancel_when(
     () => {
-      if not attempt.ticket.wait_for_turn() { fail NoAnswer {} }
+      if attempt.ticket is some(ticket) and not ticket.wait_for_turn() { fail NoAnswer {} }
       draft = @spool.draft(entry.slot.name(), :repeat)
       @library.copy_repeat(entry.slot, @spool, draft, attempt.request)
     },
@@ -276,10 +275,10 @@ fn Worker.copy_repeat(self, entry: Entry, attempt: Attempt) -> (Repeat, Intact) 
 // Later shows have already given theirs up. They're paused meanwhile, or they'd take this one's.
 fn Worker.give_up_room(self, slot: Slot) {
   slot.log("a more urgent repeat needs the room, so its download will start again")
-  turns.set_demand(slot.name(), Demand { transfers: 1, is_behind: true })
+  turns.set_demand(:calls, slot.name(), Demand { transfers: 1, is_behind: true })
   @discard_drafts(slot)
   room.wait_while_asked(slot.name())
-  turns.set_demand(slot.name(), Demand {})
+  turns.set_demand(:calls, slot.name(), Demand {})
 }
 
 fn Worker.discard_drafts(self, slot: Slot) {

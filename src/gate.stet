@@ -87,14 +87,9 @@ pub fn download(name: Str, origin: Str) -> Download {
 pub fn run_unless_reserved<T: Owned, E>(name: Str, origin: Str, work: fn() -> T fails E) -> T?
     fails E | NoAnswer {
   if must_wait(name, origin) { return none }
-  finished = tasks.cancel_when(
-    () => some(work()) catch e {
-      if tasks.is_canceled() { none } else { fail e }
-    },
-    () => {
-      _ = changed.derive_from_text(origin).wait_until(() => must_wait(name, origin))
-    },
-  )
+  finished = turns.run_until_interrupted(work, () => {
+    _ = changed.derive_from_text(origin).wait_until(() => must_wait(name, origin))
+  })
 
   if finished is none and tasks.is_canceled() { fail NoAnswer {} }
   finished

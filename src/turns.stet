@@ -53,19 +53,27 @@ fn wake(name: Str) { turn_changed.derive_from_text(name).wake_all() }
 pub fn run_in_turn<T: Owned, E>(name: Str, work: fn() -> T fails E) -> T fails E | NoAnswer {
   changed = turn_changed.derive_from_text(name)
   while tasks.may_wait() and changed.wait_until(() => Turns.has_turn(:calls, name)) {
-    finished = tasks.cancel_when(
-      () => some(work()) catch e {
-        if tasks.is_canceled() { none } else { fail e }
-      },
-      () => {
-        _ = changed.wait_until(() => not Turns.has_turn(:calls, name))
-      },
-    )
+    finished = run_until_interrupted(work, () => {
+      _ = changed.wait_until(() => not Turns.has_turn(:calls, name))
+    })
 
     if take finished is some(value) { return value }
   }
 
   fail NoAnswer {}
+}
+
+// Cancels `work` if `wait_for_interruption` ends first. Returns none if a cancel has made it fail.
+pub fn run_until_interrupted<T: Owned, E>(
+  work: fn() -> T fails E,
+  wait_for_interruption: concurrent fn(),
+) -> T? fails E {
+  tasks.cancel_when(
+    () => some(work()) catch e {
+      if tasks.is_canceled() { none } else { fail e }
+    },
+    wait_for_interruption,
+  )
 }
 
 // For `work` that has changed what it needs. If that has cost the slot its turn, this waits to be

@@ -3,7 +3,7 @@ import server/scenarios {
   CommandResult, remove_file, run_command, set_disk_fault, start_command, wait, write_file,
 }
 import ./testing/old_folders { old_news }
-import ./testing/schedules { Booking, Listing, Recording, booking, write_schedule }
+import ./testing/schedules { Listing, Recording, booking, write_schedule }
 import ./testing/station { plain_command, with_schedule }
 
 with scenarios

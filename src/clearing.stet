@@ -5,8 +5,8 @@
 import cores
 import io
 import tasks
-import ./agenda { Agenda }
-import ./roster { Roster }
+import ./backlog { Backlog }
+import ./live_schedule { LiveSchedule }
 import ./schedule { Slot }
 import ./spool { Spool }
 
@@ -58,19 +58,19 @@ pub fn clear_once(spool: Spool, keep: Keep, slots: [Slot]) {
 pub fn keep_clearing(spool: Spool, keep: Keep) {
   claim before Spool.clear(_, name) {
     was_due(name, keep)
-      and last Roster.lists(name) returned false
-      and last Agenda.begin_clearing(name) returned true
+      and last LiveSchedule.lists(name) returned false
+      and last Backlog.begin_clearing(name) returned true
   }
 
   var sweeper = Sweeper { spool, keep }
   loop {
     for name in sweeper.find_due() {
       if not tasks.yield_now() { return }
-      if Roster.lists(name) {
+      if LiveSchedule.lists(name) {
         sweeper.spare(name)
-      } else if Agenda.begin_clearing(name) {
+      } else if Backlog.begin_clearing(name) {
         sweeper.clear(name)
-        Agenda.finish_clearing(name)
+        Backlog.finish_clearing(name)
       }
     }
 

@@ -7,7 +7,7 @@ import ./testing/fake_link { Link, LinkState, Show, save_schedule, unpublished, 
 import ./testing/old_folders {
   deny, in_ready, is_whole, leave_folder, old_jazz, old_news, stall_removal,
 }
-import ./testing/station { command, has_drafts, start_worker, wait_until }
+import ./testing/station { command, start_worker, wait_until }
 import ./testing/watched_station { show_of, tomorrow }
 
 with scenarios, Link = LinkState {}

@@ -11,14 +11,15 @@ import tasks
 import ./bad_copies { BadCopies }
 import ./distributor { Manifest }
 import ./favor { Favors }
-import ./line { Demand, Need }
 import ./meter { Meter }
 import ./pacing { Pace }
+import ./priority/ranking { Ranking }
+import ./priority/turn_queue { Demand, Need }
+import ./priority/turns
 import ./schedule { Slot }
 import ./spool { Source }
 import ./standing { Progress, Reading }
 import ./tries { Tries }
-import ./turns { Turns }
 
 pub type ContestState {
   name: Text,
@@ -213,7 +214,7 @@ fn ContestState.end_window(edit self) {
   reading = Reading {
     paces: paces.values(),
     time_left: @cutoff - Clock.now(),
-    rivals: Turns.rivals(@name),
+    rivals: Ranking.rivals(@name),
   }
 
   if reading.is_silent() { @race.tries.lend_place() }

@@ -1,10 +1,10 @@
 // The rule for when later shows give way to a show at one server.
 import ./bad_copies { Credit }
 import ./distributor
-import ./gate { Gate, Origin }
+import ./priority/ranking { Ranking }
+import ./priority/reservations { Origin, Reservations }
 import ./schedule { Slot }
 import ./spool { Source }
-import ./turns { Turns }
 
 // One slot's favor at each of its servers. While one is granted, the slot has that server reserved.
 pub type Favors { name: Text, origins: Map<Source, Origin>, by_origin: Map<Origin, Favor> = Map() }
@@ -27,18 +27,18 @@ pub fn Favors.waive(edit self, source: Source) { @settle(source, is_refused: fal
 
 fn Favors.settle(edit self, source: Source, is_refused: Bool) {
   origin = @origins[source]
-  are_later_downloading = Gate.are_later_downloading(Turns.order(), @name, origin)
+  are_later_downloading = Reservations.are_later_downloading(Ranking.order(), @name, origin)
   edit favor = @by_origin.get_or_insert(origin, :unused)
   favor = favor.after(Ending { source, is_refused, are_later_downloading })
   is_granted = favor is :granted(_)
-  if Gate.set_reserved(@name, origin, is_granted) and is_granted {
+  if Reservations.set_reserved(@name, origin, is_granted) and is_granted {
     schedule.log(@name, "later shows will wait for its next try at the {source.name}")
   }
 }
 
 // For when the download ends. A favor that's spent stays so.
 pub fn Favors.withdraw(edit self) {
-  for origin, _ in @by_origin { _ = Gate.set_reserved(@name, origin, false) }
+  for origin, _ in @by_origin { _ = Reservations.set_reserved(@name, origin, false) }
   @by_origin.retain((_, favor) => favor is :spent)
 }
 

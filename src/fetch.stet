@@ -5,13 +5,13 @@ import tasks
 import web
 import ./contest { Contest }
 import ./distributor { Manifest, Server }
-import ./gate { Origin }
-import ./line { Need }
 import ./pacing
-import ./room { Room }
+import ./priority/disk_room { DiskRoom }
+import ./priority/reservations { Origin }
+import ./priority/turn_queue { Need }
+import ./priority/turns
 import ./schedule { Slot }
 import ./spool { Draft, Intact, Source, Spool }
-import ./turns
 
 data Corrupt {}
 
@@ -46,7 +46,7 @@ pub fn Job.fetch(self, first_need: Need) -> Intact? {
     () => if contest.wait_for_mirror_call() { @run_lane(:mirror, @slot.mirror) } else { none },
   )
 
-  Contest.end()  // A lane that's canceled doesn't leave the line by itself.
+  Contest.end()  // A lane that's canceled doesn't leave the queue by itself.
   take from_primary else take from_mirror
 }
 
@@ -110,7 +110,7 @@ fn Lane.try_once(edit self) -> Intact {
     }
 
     need = Contest.step_aside(@source)
-    if not gate.wait_while_reserved(@job.slot.name(), @origin) { fail NoAnswer {} }
+    if not reservations.wait_while_reserved(@job.slot.name(), @origin) { fail NoAnswer {} }
     Contest.set_need(@source, need)
   }
 }
@@ -121,7 +121,7 @@ fn Lane.transfer_in_turn(edit self) -> Manifest? {
   name = job.slot.name()
   turns.run_in_turn(
     name,
-    () => gate.run_unless_reserved(
+    () => reservations.run_unless_reserved(
       name,
       origin,
       () => tasks.cancel_when(
@@ -141,9 +141,9 @@ fn Lane.transfer(edit self) -> Manifest {
   Contest.ask_for_audio(@source, manifest)
   turns.confirm_turn(@job.slot.name())
 
-  Room.hold(@job.slot.name())
+  DiskRoom.hold(@job.slot.name())
   audio = @draft.open(@job.spool)
-  _download = gate.download(@job.slot.name(), @origin)
+  _download = reservations.download(@job.slot.name(), @origin)
   @server.download(@job.slot, manifest, audio, (piece_size, held) => {
     Contest.add_piece(@source, piece_size, manifest.size - held)
     if held > @furthest { (@furthest, @failures) = (held, 0) }

@@ -4,7 +4,7 @@ import file_details
 import io
 import tasks
 import ./checksum
-import ./room
+import ./priority/disk_room
 import ./schedule { Repeat, Slot }
 import ./spool { Draft, Intact, Spool }
 
@@ -30,7 +30,7 @@ pub fn Library.copy_repeat(
   slot: Slot,
   spool: Spool,
   draft: Draft,
-  request: room.Request,
+  request: disk_room.Request,
 ) -> (Repeat, Intact) {
   // It's one of this slot's repeats, and has matched that repeat's own checksum.
   claim if succeeds {

@@ -2,9 +2,9 @@
 import server/scenarios { Peers, set_disk_fault, set_peer, wait, write_file }
 import ./testing/by_hand { Loss, is_there, lose_folder, move_folder }
 import ./testing/fake_distributor { Distributor, Fault }
+import ./testing/fake_link { Link, LinkState, Show, set_servers, unpublished, wide, with_link }
 import ./testing/old_folders { deny, leave_folder, old_news, stall_removal }
 import ./testing/station { airing, start_worker, wait_until, with_station }
-import ./testing/fake_link { Link, LinkState, Show, set_servers, unpublished, wide, with_link }
 import ./testing/watched_station { show_of }
 
 with scenarios, Peers = Distributor {}, Link = LinkState {}

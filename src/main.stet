@@ -11,11 +11,12 @@ import tasks
 import ./check
 import ./clearing { Keep }
 import ./library { Library }
-import ./line { Places }
+import ./priority/ranking
+import ./priority/turn_queue { Places }
+import ./priority/turns
 import ./schedule { Schedule, Slot }
 import ./schedule_file
 import ./spool { Ready }
-import ./turns
 import ./watch
 import ./worker { Worker }
 
@@ -28,9 +29,9 @@ claim never uses spool.Spool.clear except [clearing.clear_once, clearing.keep_cl
 claim never uses clearing.clear_once except [run]
 claim never uses clearing.keep_clearing except [watch.follow]
 
-// The line changes by two routes, which wake the slots that are affected.
-claim never uses turns.Turns.set_demand except [turns.set_demand]
-claim never uses turns.Turns.reorder except [turns.reorder]
+// The queues change by two routes, which wake the slots that are affected.
+claim never uses ranking.Ranking.set_demand except [turns.set_demand]
+claim never uses ranking.Ranking.reorder except [turns.reorder]
 
 // Only the spool changes a file by name. Other code just writes to drafts that the spool has
 // opened.

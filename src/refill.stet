@@ -3,8 +3,8 @@
 import cores
 import io
 import tasks
-import ./agenda { Agenda }
-import ./roster { Roster }
+import ./backlog { Backlog }
+import ./live_schedule { LiveSchedule }
 import ./schedule
 import ./schedule_file
 import ./spool { Gone, Spool }
@@ -34,7 +34,7 @@ pub fn watch_folders(spool: Spool) {
 
 // Returns the slots that have yet to air, and whose folders have gone.
 fn find_lost(spool: Spool) -> List<Text> {
-  airtimes = Roster.with_folders()
+  airtimes = LiveSchedule.with_folders()
   if airtimes.is_empty() { return [] }
 
   now = Clock.now()
@@ -43,7 +43,7 @@ fn find_lost(spool: Spool) -> List<Text> {
   for name, airtime in airtimes {
     if airtime > now {
       if not present.has(name) { lost.push(name) }
-    } else if Roster.forget_folder(name) and not present.has(name) {
+    } else if LiveSchedule.forget_folder(name) and not present.has(name) {
       // It went since the last look, which may have been just before it aired or just after.
       schedule.log(name, "its folder is gone, but its airtime has come")
     }
@@ -62,11 +62,11 @@ fn reopen(spool: Spool, lost: [Text]) {
   var reopened = Set<Text>()
   for name in lost {
     is_back = spool.ready.is_decided(name) catch _ { false }
-    if not is_back and roster.report_lost_folder(name) {
-      Roster.begin_new_stay(name)
+    if not is_back and live_schedule.report_lost_folder(name) {
+      LiveSchedule.begin_new_stay(name)
       reopened.add(name)
     }
   }
 
-  Agenda.add(reopened)
+  Backlog.add(reopened)
 }

@@ -1,6 +1,6 @@
 // The rule for when a show is behind, so that later ones pause for it.
-import ./line { Rivals }
 import ./pacing { Pace }
+import ./priority/turn_queue { Rivals }
 
 // What a show's transfers did in one window. There's a pace for each server that was tried.
 pub data Reading { paces: List<Pace>, time_left: Duration, rivals: Rivals }

@@ -1,7 +1,7 @@
 // The rule for which kind of turn a slot asks for. It takes one turn for both of its servers'
 // tries, and none while both are waiting to retry.
 import ./bad_copies { BadCopies, Credit }
-import ./line { Demand, Need }
+import ./priority/turn_queue { Demand, Need }
 import ./spool { Source }
 import ./standing { Progress }
 

@@ -3,7 +3,7 @@ import server/scenarios {
   Behavior, Peers, move_clock, run_command, set_peer, set_peer_behavior, wait,
 }
 import ./testing/fake_distributor { Distributor }
-import ./testing/station { Airing, airing, command, start_worker, wait_until, with_station }
+import ./testing/station { Airing, airing, command, start_worker, with_station }
 
 with scenarios, Peers = Distributor {}
 

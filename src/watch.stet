@@ -1,13 +1,13 @@
 // Keeps the worker running, and has it follow the schedule as that changes, for --watch.
 import tasks
-import ./agenda { Agenda, AgendaState }
+import ./backlog { Backlog, BacklogState }
 import ./clearing { Keep }
-import ./lineup { Lineup }
-import ./order { Order }
+import ./live_schedule { LiveSchedule, LiveScheduleState, Stay }
+import ./priority/order { Order }
+import ./priority/ranking { Ranking, RankingState }
+import ./priority/turns
 import ./refill
-import ./roster { Roster, RosterState, Stay }
 import ./schedule { Slot }
-import ./turns { Turns }
 import ./worker { Timing, Worker }
 
 // Works on these slots, and then on each version that `next_version` gives, until it's canceled.
@@ -15,10 +15,10 @@ pub fn follow(station: Worker, slots: [Slot], keep: Keep?, next_version: fn() ->
   claim before clearing.keep_clearing(_, given) { keep == some(given) }
 
   order = Order.of(slots)
-  with Turns = Lineup.new(order, station.max_shows),
-      Roster = RosterState.new(slots),
-      Agenda = AgendaState.new() {
-    Agenda.add(order.names.value)
+  with Ranking = RankingState.new(order, station.max_shows),
+      LiveSchedule = LiveScheduleState.new(slots),
+      Backlog = BacklogState.new() {
+    Backlog.add(order.names.value)
     _ = tasks.all(
       () => {
         _ = tasks.all(
@@ -40,24 +40,24 @@ pub fn follow(station: Worker, slots: [Slot], keep: Keep?, next_version: fn() ->
 fn take_up(station: Worker, slots: [Slot]) {
   // Nothing is logged until the change is in force, and the hand-overs from before it have ended.
   claim before Log.line(_) {
-    last Roster.take_up(given) returned made
+    last LiveSchedule.take_up(given) returned made
       and identical(given, slots)
-      and any roster.wait_for_hand_overs(awaited) returned true { identical(awaited, made) }
+      and any live_schedule.wait_for_hand_overs(awaited) returned true { identical(awaited, made) }
   }
 
   // None of these waits, so no task sees a part of the change.
-  change = Roster.take_up(slots)
+  change = LiveSchedule.take_up(slots)
   turns.reorder(Order.of(slots))
-  Agenda.take_up(change)
+  Backlog.take_up(change)
 
   // Any other slot that's decided during the wait has its new episode.
-  hand_overs = Roster.hand_overs()
+  hand_overs = LiveSchedule.hand_overs()
   too_late = slots.filter(slot => {
     change.with_new_episode.has(slot.name())
       and (hand_overs.has(slot.name()) or station.is_decided(slot))
   })
 
-  if not roster.wait_for_hand_overs(change) { return }
+  if not live_schedule.wait_for_hand_overs(change) { return }
   Log.line("the schedule changed: {change}")
   for slot in too_late {
     if station.is_decided(slot) { slot.log("it's already decided") }
@@ -67,7 +67,7 @@ fn take_up(station: Worker, slots: [Slot]) {
 fn fill_upcoming(station: Worker) {
   tasks.workers(
     max_tasks: tasks.unlimited,
-    () => agenda.wait_for(() => Agenda.next_upcoming()),
+    () => backlog.wait_for(() => Backlog.next_upcoming()),
     stay => {
       fuse = Fuse {}
       fill(station, stay, :upcoming)
@@ -83,19 +83,19 @@ unique type Fuse {} cleanup quit_after_panic()
 fn quit_after_panic() { tasks.quit(101) }
 
 fn fill_begun(station: Worker) {
-  while agenda.wait_for(() => Agenda.next_begun()) is :ok(stay) { fill(station, stay, :begun) }
+  while backlog.wait_for(() => Backlog.next_begun()) is :ok(stay) { fill(station, stay, :begun) }
 }
 
 fn fill(station: Worker, stay: Stay, timing: Timing) {
-  if not agenda.wait_to_begin(stay.name) { return }
+  if not backlog.wait_to_begin(stay.name) { return }
   has_audio = station.fill(stay, timing)
-  Agenda.finish(stay.name, not has_audio and Roster.entry(stay) is not none)
+  Backlog.finish(stay.name, not has_audio and LiveSchedule.entry(stay) is not none)
 }
 
 fn check_repeats(station: Worker) {
   var survey = station.library.survey(), surveyed_version = 0
-  while agenda.wait_for(() => Agenda.next_unchecked()) is :ok(stay) and tasks.yield_now() {
-    entry = Roster.entry(stay) else continue
+  while backlog.wait_for(() => Backlog.next_unchecked()) is :ok(stay) and tasks.yield_now() {
+    entry = LiveSchedule.entry(stay) else continue
 
     // What was found for an earlier version may be months old.
     if entry.version > surveyed_version {
@@ -105,7 +105,7 @@ fn check_repeats(station: Worker) {
     if not station.may_need_repeat(entry.slot) { continue }
     _ = tasks.cancel_when(
       () => survey.warn_if_no_repeat(entry.slot),
-      () => roster.wait_while_allowed(entry, :repeat),
+      () => live_schedule.wait_while_allowed(entry, :repeat),
     )
   }
 }

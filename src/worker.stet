@@ -5,15 +5,15 @@ import tasks
 import ./contest { Contest, ContestState }
 import ./fetch { Job }
 import ./library { Library }
-import ./line { Demand, Need, Places }
-import ./lineup { Lineup }
-import ./order { Order }
+import ./live_schedule { Entry, LiveSchedule, LiveScheduleState, Stay }
 import ./pacing
-import ./room { Room }
-import ./roster { Entry, Roster, RosterState, Stay }
+import ./priority/disk_room { DiskRoom }
+import ./priority/order { Order }
+import ./priority/ranking { Ranking, RankingState }
+import ./priority/turn_queue { Demand, Need, Places }
+import ./priority/turns { Ticket }
 import ./schedule { Repeat, Slot }
 import ./spool { Decision, Intact, Spool }
-import ./turns { Ticket, Turns }
 
 // How late a cutoff may be noticed after the date is changed, or the machine wakes from sleep.
 const clock_check_interval = 5s
@@ -39,14 +39,14 @@ pub fn Worker.is_decided(self, slot: Slot) -> Bool {
 }
 
 // Works until every slot has been decided or given up, and returns whether they all have audio.
-// The slots come earliest first, so a slot's position is its rank in the line.
+// The slots come earliest first, so a slot's position is its rank.
 pub fn Worker.fill_all(self, slots: [Slot]) -> Bool {
-  // Each slot waits in the line under its own rank.
-  claim before Lineup.new(given, _) {
+  // Each slot waits in the queue under its own rank.
+  claim before RankingState.new(given, _) {
     identical(given.names.value, Set.of(slots.map(slot => slot.name())))
   }
 
-  claim before RosterState.new(given) { identical(given, slots) }
+  claim before LiveScheduleState.new(given) { identical(given, slots) }
 
   // No slot is passed over, and none that's left empty goes unreported.
   claim every slot in slots {
@@ -55,7 +55,8 @@ pub fn Worker.fill_all(self, slots: [Slot]) -> Bool {
 
   now = Clock.now()
   begun = slots.count(slot => slot.airtime <= now)
-  with Turns = Lineup.new(Order.of(slots), @max_shows), Roster = RosterState.new(slots) {
+  with Ranking = RankingState.new(Order.of(slots), @max_shows),
+      LiveSchedule = LiveScheduleState.new(slots) {
     (upcoming_filled, begun_filled) = tasks.all(
       () => tasks.map(slots[begun..], slot => @fill(Stay { name: slot.name() }, :upcoming)),
 
@@ -93,22 +94,22 @@ pub fn Worker.fill(self, stay: Stay, timing: Timing) -> Bool {
 
   // Each try is for this slot, as the schedule then has it.
   claim before Worker.decide(_, entry, _) {
-    last Roster.entry(stay) returned listed and identical(listed, some(entry))
+    last LiveSchedule.entry(stay) returned listed and identical(listed, some(entry))
   }
 
   claim result == (announce called)
 
-  // At first the slots queue for places, so that they start in order. One that joins the line later
-  // would interrupt a download by that.
+  // At first the slots queue for places, so that they start in order. One that joins the queue
+  // later would interrupt a download by that.
   var first_need: Need = if stay.since == 0 { :place } else { :manifest }
   loop {
-    entry = Roster.entry(stay) else return false
+    entry = LiveSchedule.entry(stay) else return false
     slot = entry.slot
     decision = @try_to_decide(entry, timing, first_need) catch e {
       if tasks.is_canceled() { return false }
       first_need = :manifest
-      if @is_decided(slot) { Roster.note_folder(stay, Clock.now()) }
-      if Roster.is_outdated(entry) { continue }
+      if @is_decided(slot) { LiveSchedule.note_folder(stay, Clock.now()) }
+      if LiveSchedule.is_outdated(entry) { continue }
 
       slot.log("can't be filled: {e}")
       @discard_drafts(slot)
@@ -116,7 +117,7 @@ pub fn Worker.fill(self, stay: Stay, timing: Timing) -> Bool {
       continue
     }
 
-    Roster.note_folder(stay, Clock.now())
+    LiveSchedule.note_folder(stay, Clock.now())
 
     // A repeat may be waiting for the drafts' room, and the output may be waiting for its reader.
     _ = tasks.all(() => announce(slot, decision), () => @discard_drafts(slot))
@@ -128,20 +129,20 @@ pub fn Worker.fill(self, stay: Stay, timing: Timing) -> Bool {
 fn wait_to_try_again(entry: Entry) -> Bool {
   now = Clock.now()
   deadline = if now < entry.slot.cutoff { entry.slot.cutoff } else { entry.slot.airtime }
-  if now >= deadline { return Roster.is_outdated(entry) }
+  if now >= deadline { return LiveSchedule.is_outdated(entry) }
 
-  roster.wait_for_change(entry, pacing.local_retry_delay(deadline - now))
+  live_schedule.wait_for_change(entry, pacing.local_retry_delay(deadline - now))
   not tasks.is_canceled()
 }
 
 // One try at deciding a slot.
-type Attempt { ticket: Ticket?, request: room.Request, first_need: Need }
+type Attempt { ticket: Ticket?, request: disk_room.Request, first_need: Need }
 
 fn Worker.try_to_decide(self, entry: Entry, timing: Timing, first_need: Need) -> Decision {
   slot = entry.slot
   attempt = Attempt {
     ticket: if timing is :upcoming { turns.queue_for_repeat(slot.name()) } else { none },
-    request: room.request(slot.name(), slot.cutoff),
+    request: disk_room.request(slot.name(), slot.cutoff),
     first_need,
   }
 
@@ -150,7 +151,7 @@ fn Worker.try_to_decide(self, entry: Entry, timing: Timing, first_need: Need) ->
     @decide(entry, attempt)
   }) catch e {
     // This is done with the ticket in hand, so that no later slot's repeat gets ahead meanwhile.
-    if Roster.is_outdated(entry) { @discard_drafts(slot) }
+    if LiveSchedule.is_outdated(entry) { @discard_drafts(slot) }
     fail e
   }
 }
@@ -165,7 +166,7 @@ fn Worker.decide(self, entry: Entry, attempt: Attempt) -> Decision {
 
   // The schedule as it now stands has allowed it.
   claim before Spool.hand_over(_, intact, _, _) {
-    last Roster.begin_hand_over(asked, way) returned true
+    last LiveSchedule.begin_hand_over(asked, way) returned true
       and identical(asked, entry)
       and (way is :repeat) == (intact.draft.source is :repeat)
   }
@@ -210,24 +211,24 @@ fn Worker.decide(self, entry: Entry, attempt: Attempt) -> Decision {
   slot = entry.slot
   name = slot.name()
   if @spool.decision(name) is some(earlier) { return earlier }
-  _ = roster.report_lost_folder(name)  // An earlier try may have found a damaged one.
+  _ = live_schedule.report_lost_folder(name)  // An earlier try may have found a damaged one.
 
   while not is_past_cutoff(slot) {
     fetched = @fetch_until_cutoff(entry, attempt.first_need)
     if take fetched is some(intact) and not is_past_cutoff(slot) {
       prove intact.draft.source is not :repeat  // This keeps the proofs short.
-      _permit = roster.permit(entry, :download)
+      _permit = live_schedule.permit(entry, :download)
       return @spool.hand_over(intact, slot.episode, Clock.now())
     }
 
     if tasks.is_canceled() { fail NoAnswer {} }
-    if Room.is_asked(name) { @give_up_room(slot) }
-    if not Roster.allows(entry, :download) { fail NoAnswer {} }
+    if DiskRoom.is_asked(name) { @give_up_room(slot) }
+    if not LiveSchedule.allows(entry, :download) { fail NoAnswer {} }
   }
 
   @discard_drafts(slot)  // The repeat may need the room.
   (repeat, intact) = @copy_repeat(entry, attempt)
-  _permit = roster.permit(entry, :repeat)
+  _permit = live_schedule.permit(entry, :repeat)
   @spool.hand_over(intact, repeat.file, Clock.now())
 }
 
@@ -244,8 +245,8 @@ fn Worker.fetch_until_cutoff(self, entry: Entry, first_need: Need) -> Intact? {
     () => Job { slot, spool: @spool, stall_window: @stall_window }.fetch(first_need),
     () => {
       _ = tasks.race(
-        () => room.wait_until_asked(slot.name()),
-        () => roster.wait_while_allowed(entry, :download),
+        () => disk_room.wait_until_asked(slot.name()),
+        () => live_schedule.wait_while_allowed(entry, :download),
         () => clock.sleep_until(slot.cutoff, clock_check_interval),
       )
     },
@@ -268,7 +269,7 @@ fn Worker.copy_repeat(self, entry: Entry, attempt: Attempt) -> (Repeat, Intact) 
       draft = @spool.draft(entry.slot.name(), :repeat)
       @library.copy_repeat(entry.slot, @spool, draft, attempt.request)
     },
-    () => roster.wait_while_allowed(entry, :repeat),
+    () => live_schedule.wait_while_allowed(entry, :repeat),
   )
 }
 
@@ -277,7 +278,7 @@ fn Worker.give_up_room(self, slot: Slot) {
   slot.log("a more urgent repeat needs the room, so its download will start again")
   turns.set_demand(:calls, slot.name(), Demand { transfers: 1, is_behind: true })
   @discard_drafts(slot)
-  room.wait_while_asked(slot.name())
+  disk_room.wait_while_asked(slot.name())
   turns.set_demand(:calls, slot.name(), Demand {})
 }
 
@@ -286,7 +287,7 @@ fn Worker.discard_drafts(self, slot: Slot) {
     if not tasks.is_canceled() { slot.log("can't remove its drafts: {e}") }
   }
 
-  Room.release(slot.name())
+  DiskRoom.release(slot.name())
 }
 
 pub fn Worker.discard_all_drafts(self) {

@@ -1,5 +1,4 @@
-// The rule for which slots may call their servers. A slot is known by its rank, and 0 is the most
-// urgent.
+// The rule for which slots have a turn. A slot is known by its rank, and 0 is the most urgent.
 //
 // Nobody holds a turn. It's worked out from who wants one now, so a slot loses its turn as soon as
 // enough earlier ones want theirs, or one of them is behind.
@@ -15,7 +14,7 @@ pub type Need =
 // There are this many spare turns for each place, and as many turns for manifests.
 const turns_per_place = 3
 
-// What a slot asks of the line. Its transfers take one turn between them.
+// What a slot asks of the queue. Its transfers take one turn between them.
 pub data Demand {
   transfers: u8 = 0,
   need: Need = :place,
@@ -27,7 +26,7 @@ fn Demand.wants(self, need: Need) -> Bool { @transfers > 0 and @need == need }
 
 fn Demand.pauses_later(self) -> Bool { @wants(:place) and @is_behind }
 
-// What the slots before some slot ask of the line, all told.
+// What the slots before some slot ask of the queue, all told.
 data Ahead { places: Int = 0, spares: Int = 0, manifests: Int = 0, is_pausing: Bool = false }
 
 fn Ahead.of(demands: [Demand]) -> Ahead {
@@ -64,16 +63,18 @@ fn Ahead.is_like(self, other: Ahead, places: Places) -> Bool {
       or min(@manifests, other.manifests) / turns_per_place >= places)
 }
 
-pub type Line { pub readonly places: Places, pub readonly demands: List<Demand> }
+pub type TurnQueue { pub readonly places: Places, pub readonly demands: List<Demand> }
 
-pub fn Line.new(slot_count: Size, places: Places) -> Line {
-  Line { places, demands: List.filled(slot_count, Demand {}) }
+pub fn TurnQueue.new(slot_count: Size, places: Places) -> TurnQueue {
+  TurnQueue { places, demands: List.filled(slot_count, Demand {}) }
 }
 
-pub fn Line.of(take demands: List<Demand>, places: Places) -> Line { Line { places, demands } }
+pub fn TurnQueue.of(take demands: List<Demand>, places: Places) -> TurnQueue {
+  TurnQueue { places, demands }
+}
 
 // Returns the slots to wake.
-pub fn Line.set_demand(edit self, rank: Size, demand: Demand) -> List<Int> {
+pub fn TurnQueue.set_demand(edit self, rank: Size, demand: Demand) -> List<Int> {
   require rank < @demands.size
   claim @places == old @places and @demands.size == (old @demands).size
   claim every other in 0..@demands.size {
@@ -121,13 +122,13 @@ pub fn Line.set_demand(edit self, rank: Size, demand: Demand) -> List<Int> {
   changed
 }
 
-pub fn Line.has_turn(self, rank: Size) -> Bool {
+pub fn TurnQueue.has_turn(self, rank: Size) -> Bool {
   require rank < @demands.size
 
   Ahead.of(@demands[..rank]).leaves_turn(@demands[rank], @places)
 }
 
-pub fn Line.with_turns(self) -> List<Int> {
+pub fn TurnQueue.with_turns(self) -> List<Int> {
   claim every rank: Int {
     result.has(rank) == (0 <= rank < @demands.size and @has_turn(rank))
   }
@@ -143,58 +144,60 @@ pub fn Line.with_turns(self) -> List<Int> {
   ranks
 }
 
-spec fn Line.has(self, rank: Int, need: Need) -> Bool {
+spec fn TurnQueue.has(self, rank: Int, need: Need) -> Bool {
   0 <= rank < @demands.size and @demands[rank].need == need and @has_turn(rank)
 }
 
 // A slot never waits for a kind of turn that a later one has, or for a place while a later one is
 // trying for audio.
-pub proof fn later_never_goes_first(line: Line, urgent: Size, later: Size) {
-  require urgent < later < line.demands.size and line.demands[urgent].transfers > 0
+pub proof fn later_never_goes_first(queue: TurnQueue, urgent: Size, later: Size) {
+  require urgent < later < queue.demands.size and queue.demands[urgent].transfers > 0
 
-  spec need = line.demands[urgent].need
-  claim if line.has(later, need) { line.has_turn(urgent) }
-  claim if need is :place and line.has(later, :spare) { line.has_turn(urgent) }
+  spec need = queue.demands[urgent].need
+  claim if queue.has(later, need) { queue.has_turn(urgent) }
+  claim if need is :place and queue.has(later, :spare) { queue.has_turn(urgent) }
 }
 
 // A slot that's behind never shares the line with one that airs later.
-pub proof fn behind_never_shares(line: Line, urgent: Size, later: Size) {
-  require urgent < later < line.demands.size
-  claim if line.demands[urgent].is_behind and line.has(urgent, :place) { not line.has_turn(later) }
+pub proof fn behind_never_shares(queue: TurnQueue, urgent: Size, later: Size) {
+  require urgent < later < queue.demands.size
+  claim if queue.demands[urgent].is_behind and queue.has(urgent, :place) {
+    not queue.has_turn(later)
+  }
 }
 
 // What later slots want makes no difference to a slot's turn.
-pub proof fn later_slots_do_not_matter(line: Line, other: Line, rank: Size) {
-  require rank < line.demands.size and rank < other.demands.size
-  require line.places == other.places and line.demands[..rank + 1] == other.demands[..rank + 1]
-  claim line.has_turn(rank) == other.has_turn(rank)
+pub proof fn later_slots_do_not_matter(queue: TurnQueue, other: TurnQueue, rank: Size) {
+  require rank < queue.demands.size and rank < other.demands.size
+  require queue.places == other.places and queue.demands[..rank + 1] == other.demands[..rank + 1]
+  claim queue.has_turn(rank) == other.has_turn(rank)
 }
 
 // No more slots have a place than there are places. Up to the first slot that's behind and wants
 // one, every place is used if there's a slot that wants it.
-pub proof fn places_are_filled(line: Line, size: Size) {
-  require size <= line.demands.size
+pub proof fn places_are_filled(queue: TurnQueue, size: Size) {
+  require size <= queue.demands.size
 
-  spec turns = range_list(0, size).count(rank => line.has(rank, :place))
-  spec most = min(line.places, line.demands[..size].count(demand => demand.wants(:place)))
+  spec turns = range_list(0, size).count(rank => queue.has(rank, :place))
+  spec most = min(queue.places, queue.demands[..size].count(demand => demand.wants(:place)))
   claim turns <= most
   claim if every rank in 0..size - 1 {
-    not line.demands[rank].wants(:place) or not line.demands[rank].is_behind
+    not queue.demands[rank].wants(:place) or not queue.demands[rank].is_behind
   } {
     turns == most
   }
 
-  if size > 0 { places_are_filled(line, size - 1) }
+  if size > 0 { places_are_filled(queue, size - 1) }
 }
 
 // However long the schedule is, each of the other kinds of turn has three for each place at most.
-pub proof fn turns_are_bounded(line: Line, need: Need, size: Size) {
-  require size <= line.demands.size and need is not :place
+pub proof fn turns_are_bounded(queue: TurnQueue, need: Need, size: Size) {
+  require size <= queue.demands.size and need is not :place
 
-  spec turns = range_list(0, size).count(rank => line.has(rank, need))
-  claim turns <= min(3 * line.places, line.demands[..size].count(demand => demand.wants(need)))
+  spec turns = range_list(0, size).count(rank => queue.has(rank, need))
+  claim turns <= min(3 * queue.places, queue.demands[..size].count(demand => demand.wants(need)))
 
-  if size > 0 { turns_are_bounded(line, need, size - 1) }
+  if size > 0 { turns_are_bounded(queue, need, size - 1) }
 }
 
 // How many transfers of other slots share the line with a slot that has its turn.
@@ -204,7 +207,7 @@ pub data Rivals {
   later: Size = 0,
 }
 
-pub fn Line.rivals(self, rank: Size) -> Rivals {
+pub fn TurnQueue.rivals(self, rank: Size) -> Rivals {
   var rivals = Rivals {}, ahead = Ahead {}
   for other, demand in @demands {
     if demand.need is not :manifest and ahead.leaves_turn(demand, @places) {

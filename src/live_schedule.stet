@@ -42,14 +42,14 @@ fn Change.between(earlier: Map<Text, Entry>, later: Map<Text, Entry>) -> Change 
   change
 }
 
-pub type RosterState {
+pub type LiveScheduleState {
   version: Int,
   entries: Map<Text, Entry>,
   handing_over: Set<Text> = Set(),
   with_folders: Map<Text, Moment> = Map(),  // the airtimes of slots that had one before they aired
 }
 
-pub shared port Roster = RosterState {
+pub shared port LiveSchedule = LiveScheduleState {
   take_up,
   lists,
   stay_of,
@@ -71,14 +71,14 @@ const changed = tasks.Notify.new()
 
 const handed_over = tasks.Notify.new()
 
-pub fn RosterState.new(slots: [Slot]) -> RosterState {
+pub fn LiveScheduleState.new(slots: [Slot]) -> LiveScheduleState {
   claim are_just(result.entries, slots)
 
-  RosterState { version: 0, entries: entries_for(slots, 0, Map()) }
+  LiveScheduleState { version: 0, entries: entries_for(slots, 0, Map()) }
 }
 
 // Replaces the whole schedule in one step.
-fn RosterState.take_up(edit self, slots: [Slot]) -> Change {
+fn LiveScheduleState.take_up(edit self, slots: [Slot]) -> Change {
   claim are_just(@entries, slots)
 
   @version += 1
@@ -119,25 +119,25 @@ fn entry_for(slot: Slot, version: Int, earlier: Map<Text, Entry>) -> Entry {
   Entry { stay: was.stay, version: if is_same { was.version } else { version }, slot }
 }
 
-fn RosterState.lists(self, name: Str) -> Bool {
+fn LiveScheduleState.lists(self, name: Str) -> Bool {
   claim result == @entries.has(name)
 
   @entries.has(name)
 }
 
-fn RosterState.airtime_of(self, name: Str) -> Moment { @entries[name].slot.airtime }
+fn LiveScheduleState.airtime_of(self, name: Str) -> Moment { @entries[name].slot.airtime }
 
-fn RosterState.stay_of(self, name: Str) -> Stay { @entries[name].stay }
+fn LiveScheduleState.stay_of(self, name: Str) -> Stay { @entries[name].stay }
 
 // Returns none once the stay is over.
-fn RosterState.entry(self, stay: Stay) -> Entry? {
+fn LiveScheduleState.entry(self, stay: Stay) -> Entry? {
   claim if result is not none { identical(result, @entries.get(stay.name)) }
 
   entry = try @entries.get(stay.name)
   if entry.stay == stay { entry } else { none }
 }
 
-fn RosterState.is_outdated(self, entry: Entry) -> Bool {
+fn LiveScheduleState.is_outdated(self, entry: Entry) -> Bool {
   @entries.get(entry.stay.name)?.version != entry.version
 }
 
@@ -145,7 +145,7 @@ fn RosterState.is_outdated(self, entry: Entry) -> Bool {
 pub type Way = download | repeat
 
 // Whether the slot may still be filled in this way as the entry says.
-fn RosterState.allows(self, entry: Entry, way: Way) -> Bool {
+fn LiveScheduleState.allows(self, entry: Entry, way: Way) -> Bool {
   // Work on a slot that's left alone is never called off, nor is a download for new repeats.
   claim if @entries.get(entry.stay.name) is some(now) and now.stay == entry.stay {
     (if identical(now.slot, entry.slot) { result })
@@ -162,37 +162,39 @@ fn RosterState.allows(self, entry: Entry, way: Way) -> Bool {
 }
 
 pub fn wait_while_allowed(entry: Entry, way: Way) {
-  _ = changed.derive_from_text(entry.stay.name).wait_until(() => not Roster.allows(entry, way))
+  _ = changed.derive_from_text(entry.stay.name)
+    .wait_until(() => not LiveSchedule.allows(entry, way))
 }
 
 pub fn wait_for_change(entry: Entry, timeout: Duration) {
-  _ = changed.derive_from_text(entry.stay.name).wait_until(timeout, () => Roster.is_outdated(entry))
+  _ = changed.derive_from_text(entry.stay.name)
+    .wait_until(timeout, () => LiveSchedule.is_outdated(entry))
 }
 
 // ## Folders
 
 // Records that the slot has a folder in ready/, even a damaged one, so that it will be missed.
-fn RosterState.note_folder(edit self, stay: Stay, now: Moment) {
+fn LiveScheduleState.note_folder(edit self, stay: Stay, now: Moment) {
   entry = @entries.get(stay.name) else return
   if entry.stay == stay and entry.slot.airtime > now {
     @with_folders[stay.name] = entry.slot.airtime
   }
 }
 
-fn RosterState.with_folders(self) -> Map<Text, Moment> { @with_folders }
+fn LiveScheduleState.with_folders(self) -> Map<Text, Moment> { @with_folders }
 
-fn RosterState.forget_folder(edit self, name: Str) -> Bool {
+fn LiveScheduleState.forget_folder(edit self, name: Str) -> Bool {
   @with_folders.swap_remove(name) is not none
 }
 
 // For a slot that has no folder. Returns whether it has lost one, and this is the first to notice.
 pub fn report_lost_folder(name: Str) -> Bool {
-  had_folder = Roster.forget_folder(name)
+  had_folder = LiveSchedule.forget_folder(name)
   if had_folder { schedule.log(name, "its folder is gone") }
   had_folder
 }
 
-fn RosterState.begin_new_stay(edit self, name: Str) {
+fn LiveScheduleState.begin_new_stay(edit self, name: Str) {
   @version += 1
   edit entry = @entries[name]
   (entry.stay.since, entry.version) = (@version, @version)
@@ -204,7 +206,7 @@ fn RosterState.begin_new_stay(edit self, name: Str) {
 // A hand-over can't be canceled, and waits for the disk. So it begins only if the schedule allows
 // it, and a change to its slot isn't logged until it has ended.
 
-fn RosterState.begin_hand_over(edit self, entry: Entry, way: Way) -> Bool {
+fn LiveScheduleState.begin_hand_over(edit self, entry: Entry, way: Way) -> Bool {
   // It's never for a slot that has been removed, or with what an edit has taken away.
   claim if result {
     @entries.get(entry.stay.name) is some(now)
@@ -222,24 +224,24 @@ fn RosterState.begin_hand_over(edit self, entry: Entry, way: Way) -> Bool {
   true
 }
 
-fn RosterState.end_hand_over(edit self, name: Str) {
+fn LiveScheduleState.end_hand_over(edit self, name: Str) {
   @handing_over.swap_remove(name)
   handed_over.wake_all()
 }
 
-fn RosterState.hand_overs(self) -> Set<Text> { @handing_over }
+fn LiveScheduleState.hand_overs(self) -> Set<Text> { @handing_over }
 
 // The hand-over has ended when this is dropped.
-pub unique type Permit { name: Text } cleanup Roster.end_hand_over(name)
+pub unique type Permit { name: Text } cleanup LiveSchedule.end_hand_over(name)
 
 pub fn permit(entry: Entry, way: Way) -> Permit {
-  if not Roster.begin_hand_over(entry, way) { fail NoAnswer {} }
+  if not LiveSchedule.begin_hand_over(entry, way) { fail NoAnswer {} }
   Permit { name: entry.stay.name }
 }
 
 // Returns false if it's canceled first.
 pub fn wait_for_hand_overs(change: Change) -> Bool {
   affected =
-    Roster.hand_overs().filter(name => change.changed.has(name) or change.removed.has(name))
-  handed_over.wait_until(() => not Roster.hand_overs().has_any(affected))
+    LiveSchedule.hand_overs().filter(name => change.changed.has(name) or change.removed.has(name))
+  handed_over.wait_until(() => not LiveSchedule.hand_overs().has_any(affected))
 }

@@ -1,27 +1,25 @@
-// Has slots wait for their turns, and wakes them as the lines change.
+// Has slots wait for their turns, and wakes them as the queues change.
 import tasks
-import ./line { Demand }
-import ./gate { Gate }
-import ./lineup { Lineup, Queue }
 import ./order { Order }
-
-pub shared port Turns = Lineup { order, set_demand, reorder, has_turn, rivals }
+import ./ranking { Queue, Ranking }
+import ./reservations { Reservations }
+import ./turn_queue { Demand }
 
 // Each slot waits on a key derived from this one, so that a change wakes only a few of them.
 const turn_changed = tasks.Notify.new()
 
-// Puts the slot in the line, takes it out or changes what it asks for.
+// Puts the slot in the queue, takes it out or changes what it asks for.
 pub fn set_demand(queue: Queue, name: Str, demand: Demand) {
-  // It makes this one change, and wakes each slot that the line names.
-  claim Turns.set_demand.calls.size == 1
-  claim any Turns.set_demand(joined, changed, wanted) returned affected {
+  // It makes this one change, and wakes each slot that the queue names.
+  claim Ranking.set_demand.calls.size == 1
+  claim any Ranking.set_demand(joined, changed, wanted) returned affected {
     joined == queue
       and changed == name
       and wanted == demand
       and every slot in affected { wake(slot) called }
   }
 
-  to_wake = Turns.set_demand(queue, name, demand)
+  to_wake = Ranking.set_demand(queue, name, demand)
   for at, other in to_wake {
     invariant every done in to_wake[..at] { wake(done) called }
 
@@ -30,31 +28,31 @@ pub fn set_demand(queue: Queue, name: Str, demand: Demand) {
 }
 
 pub fn reorder(order: Order) {
-  claim any Turns.reorder(given) returned affected {
+  claim any Ranking.reorder(given) returned affected {
     identical(given, order) and every slot in affected { wake(slot) called }
   }
 
-  to_wake = Turns.reorder(order)
+  to_wake = Ranking.reorder(order)
   for at, other in to_wake {
     invariant every done in to_wake[..at] { wake(done) called }
 
     wake(other)
   }
 
-  Gate.wake_waiting()
+  Reservations.wake_waiting()
 }
 
 fn wake(name: Str) { turn_changed.derive_from_text(name).wake_all() }
 
 // ## Calls
 
-// Runs `work` once the slot, which has to be in the line, has its turn. If it loses the turn,
+// Runs `work` once the slot, which has to be in the queue, has its turn. If it loses the turn,
 // `work` is canceled, and is run again when the turn comes back.
 pub fn run_in_turn<T: Owned, E>(name: Str, work: fn() -> T fails E) -> T fails E | NoAnswer {
   changed = turn_changed.derive_from_text(name)
-  while tasks.may_wait() and changed.wait_until(() => Turns.has_turn(:calls, name)) {
+  while tasks.may_wait() and changed.wait_until(() => Ranking.has_turn(:calls, name)) {
     finished = run_until_interrupted(work, () => {
-      _ = changed.wait_until(() => not Turns.has_turn(:calls, name))
+      _ = changed.wait_until(() => not Ranking.has_turn(:calls, name))
     })
 
     if take finished is some(value) { return value }
@@ -79,7 +77,7 @@ pub fn run_until_interrupted<T: Owned, E>(
 // For `work` that has changed what it needs. If that has cost the slot its turn, this waits to be
 // canceled, so that no call is made meanwhile.
 pub fn confirm_turn(name: Str) {
-  if not turn_changed.derive_from_text(name).wait_until(() => Turns.has_turn(:calls, name)) {
+  if not turn_changed.derive_from_text(name).wait_until(() => Ranking.has_turn(:calls, name)) {
     fail NoAnswer {}
   }
 }
@@ -99,5 +97,5 @@ pub fn queue_for_repeat(name: Str) -> Ticket {
 
 // Returns false if it's canceled first. A copy that has begun isn't paused for an earlier slot.
 pub fn Ticket.wait_for_turn(self) -> Bool {
-  turn_changed.derive_from_text(@name).wait_until(() => Turns.has_turn(:repeats, @name))
+  turn_changed.derive_from_text(@name).wait_until(() => Ranking.has_turn(:repeats, @name))
 }

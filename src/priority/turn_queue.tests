@@ -23,18 +23,18 @@ test "the most urgent slots have the turns, and any slot whose turn changes is w
   places: UpToFour,
   changes: List<(Rank, Transfers, Need, Bool)>,
 ) {
-  var line = Line.new(slot_count, places), demands = List.filled(slot_count, Demand {})
+  var queue = TurnQueue.new(slot_count, places), demands = List.filled(slot_count, Demand {})
   for (changed, transfers, need, is_behind) in changes {
-    earlier = copy line
+    earlier = copy queue
     demands[changed] = Demand { transfers, need, is_behind }
-    woken = line.set_demand(changed, demands[changed])
+    woken = queue.set_demand(changed, demands[changed])
 
     turns = most_urgent(places, demands)
     sharing = turns.filter(rank => demands[rank].need is not :manifest)
     for rank in 0..slot_count {
-      expect line.has_turn(rank) == turns.has(rank)
-      if line.has_turn(rank) {
-        expect line.rivals(rank) == Rivals {
+      expect queue.has_turn(rank) == turns.has(rank)
+      if queue.has_turn(rank) {
+        expect queue.rivals(rank) == Rivals {
           earlier: sharing
             .filter(other => other < rank)
             .sum(other => Int(demands[other].transfers)),
@@ -42,12 +42,12 @@ test "the most urgent slots have the turns, and any slot whose turn changes is w
         }
       }
 
-      expect woken.has(rank) == (line.has_turn(rank) != earlier.has_turn(rank))
+      expect woken.has(rank) == (queue.has_turn(rank) != earlier.has_turn(rank))
     }
   }
 }
 
 test "there can be any number of places" (need: Need) {
-  var line = Line.new(1, Int.max_value())
-  expect line.set_demand(0, Demand { transfers: 1, need }) == [0]
+  var queue = TurnQueue.new(1, Int.max_value())
+  expect queue.set_demand(0, Demand { transfers: 1, need }) == [0]
 }

@@ -5,14 +5,14 @@
 import io
 import tasks
 import ./order { Order }
-import ./turns { Turns }
+import ./ranking { Ranking }
 
-pub type RoomState {
+pub type DiskRoomState {
   holders: Set<Text> = Set(),         // the slots that may have a download on the disk
   asked_by: Map<Text, Text> = Map(),  // for each that's asked for its room, the one that needs it
 }
 
-pub shared port Room = RoomState {
+pub shared port DiskRoom = DiskRoomState {
   hold,
   release,
   is_held,
@@ -22,22 +22,22 @@ pub shared port Room = RoomState {
   end_request,
 }
 
-default Room = RoomState {}
+default DiskRoom = DiskRoomState {}
 
 // Both sides wait on a key derived from this one and the name of the slot that's asked.
 const changed = tasks.Notify.new()
 
-fn RoomState.hold(edit self, name: Str) { @holders.add(name) }
+fn DiskRoomState.hold(edit self, name: Str) { @holders.add(name) }
 
-fn RoomState.release(edit self, name: Str) {
+fn DiskRoomState.release(edit self, name: Str) {
   @holders.swap_remove(name)
   changed.derive_from_text(name).wake_all()
 }
 
-fn RoomState.is_held(self, name: Str) -> Bool { @holders.has(name) }
+fn DiskRoomState.is_held(self, name: Str) -> Bool { @holders.has(name) }
 
 // A slot that has left the schedule is picked first, since its download is going anyway.
-fn RoomState.latest_after(self, order: Order, name: Str) -> Text? {
+fn DiskRoomState.latest_after(self, order: Order, name: Str) -> Text? {
   // A repeat never costs a more urgent show its download, nor any show while a later one has one.
   claim if result is some(latest) {
     order.rank(latest) > order.rank(name) and @holders.has(latest)
@@ -50,28 +50,28 @@ fn RoomState.latest_after(self, order: Order, name: Str) -> Text? {
   if order.rank(latest) > order.rank(name) { latest } else { none }
 }
 
-fn RoomState.ask(edit self, holder: Str, name: Str) {
+fn DiskRoomState.ask(edit self, holder: Str, name: Str) {
   @asked_by[holder] = name
   changed.derive_from_text(holder).wake_all()
 }
 
-fn RoomState.is_asked(self, name: Str) -> Bool { @asked_by.has(name) }
+fn DiskRoomState.is_asked(self, name: Str) -> Bool { @asked_by.has(name) }
 
-fn RoomState.end_request(edit self, name: Str) {
+fn DiskRoomState.end_request(edit self, name: Str) {
   for holder, _ in @asked_by { changed.derive_from_text(holder).wake_all() }
   @asked_by.retain((_, asker) => asker != name)
 }
 
 pub fn wait_until_asked(name: Str) {
-  _ = changed.derive_from_text(name).wait_until(() => Room.is_asked(name))
+  _ = changed.derive_from_text(name).wait_until(() => DiskRoom.is_asked(name))
 }
 
 pub fn wait_while_asked(name: Str) {
-  _ = changed.derive_from_text(name).wait_until(() => not Room.is_asked(name))
+  _ = changed.derive_from_text(name).wait_until(() => not DiskRoom.is_asked(name))
 }
 
 // A slot's call on later slots' room, from its cutoff on. They start again when this is dropped.
-pub unique type Request { name: Text, cutoff: Moment } cleanup Room.end_request(name)
+pub unique type Request { name: Text, cutoff: Moment } cleanup DiskRoom.end_request(name)
 
 pub fn request(name: Str, cutoff: Moment) -> Request { Request { name, cutoff } }
 
@@ -79,7 +79,7 @@ pub fn request(name: Str, cutoff: Moment) -> Request { Request { name, cutoff } 
 pub fn Request.until_it_fits<T: Owned, E>(self, work: fn() -> T fails E | io.Error) -> T
     fails E | io.Error {
   loop {
-    had_later = Room.latest_after(Turns.order(), @name) is not none
+    had_later = DiskRoom.latest_after(Ranking.order(), @name) is not none
     return work() catch io.Error(e) {
       if e.reason is not :full or Clock.now() < @cutoff { fail e }
 
@@ -93,7 +93,7 @@ pub fn Request.until_it_fits<T: Owned, E>(self, work: fn() -> T fails E | io.Err
 
 // Returns false if no later slot has a download, or if it's canceled.
 fn Request.clear_latest(self) -> Bool {
-  latest = Room.latest_after(Turns.order(), @name) else return false
-  Room.ask(latest, @name)
-  changed.derive_from_text(latest).wait_until(() => not Room.is_held(latest))
+  latest = DiskRoom.latest_after(Ranking.order(), @name) else return false
+  DiskRoom.ask(latest, @name)
+  changed.derive_from_text(latest).wait_until(() => not DiskRoom.is_held(latest))
 }

@@ -1,4 +1,4 @@
-import ./testing/station { FewPlaces }
+import ../testing/station { FewPlaces }
 
 type ShowName = news | jazz | folk | soul | rock
 type Step = join(ShowName) | leave(ShowName) | reorder(List<ShowName>)
@@ -10,21 +10,21 @@ test "the places follow the newest order, and any slot whose turn changes is wok
 ) {
   names = ShowName.all.map(show => "{show.name}")
   var order = Set.of(names), waiting = Set<Text>()
-  var lineup = Lineup.new(Order { names: Frozen.of(order) }, places)
+  var ranking = RankingState.new(Order { names: Frozen.of(order) }, places)
   for step in steps {
-    earlier = copy lineup
+    earlier = copy ranking
     woken = match step {
       :join(show) => {
         waiting.add(show.name)
-        lineup.set_demand(queue, show.name, Demand { transfers: 1 })
+        ranking.set_demand(queue, show.name, Demand { transfers: 1 })
       }
       :leave(show) => {
         waiting.swap_remove(show.name)
-        lineup.set_demand(queue, show.name, Demand {})
+        ranking.set_demand(queue, show.name, Demand {})
       }
       :reorder(shows) => {
         order = Set.of(shows.map(show => "{show.name}"))
-        lineup.reorder(Order { names: Frozen.of(order) })
+        ranking.reorder(Order { names: Frozen.of(order) })
       }
     }
 
@@ -32,8 +32,8 @@ test "the places follow the newest order, and any slot whose turn changes is wok
     turns = if queue is :calls { places } else { 1 }
     placed = copy order.keys().filter(name => waiting.has(name)).first_items(turns)
     for name in names {
-      expect lineup.has_turn(queue, name) == placed.has(name)
-      if lineup.has_turn(queue, name) != earlier.has_turn(queue, name) { expect woken.has(name) }
+      expect ranking.has_turn(queue, name) == placed.has(name)
+      if ranking.has_turn(queue, name) != earlier.has_turn(queue, name) { expect woken.has(name) }
     }
   }
 }

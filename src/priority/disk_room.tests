@@ -1,9 +1,9 @@
 // Slots that compete for the station's disk.
 import server/scenarios { Peers, peer_address, wait }
-import ./testing/fake_distributor { Distributor, Fault }
-import ./testing/fake_link { Show }
-import ./testing/schedules { Listing }
-import ./testing/station { decision_room, set_free_bytes, start_worker, wait_until, with_schedule }
+import ../testing/fake_distributor { Distributor, Fault }
+import ../testing/fake_link { Show }
+import ../testing/schedules { Listing }
+import ../testing/station { decision_room, set_free_bytes, start_worker, wait_until, with_schedule }
 
 with scenarios, Peers = Distributor { has_published: false }
 

@@ -1,10 +1,10 @@
 // The slots whose work has yet to begin, in a worker that follows its schedule.
 import tasks
-import ./roster { Change, Roster, Stay }
-import ./turns { Turns }
+import ./live_schedule { Change, LiveSchedule, Stay }
+import ./priority/ranking { Ranking }
 
 // Each queue has the earliest slot first.
-pub type AgendaState {
+pub type BacklogState {
   upcoming: Deque<Text> = Deque(),
   begun: Deque<Text> = Deque(),      // those whose airtime has come
   unchecked: Deque<Text> = Deque(),  // those that may need a warning about their repeats
@@ -13,7 +13,7 @@ pub type AgendaState {
   clearing: Text? = none,            // the one in hand whose folder is being cleared
 }
 
-pub shared port Agenda = AgendaState {
+pub shared port Backlog = BacklogState {
   add,
   take_up,
   next_upcoming,
@@ -28,12 +28,12 @@ pub shared port Agenda = AgendaState {
 const has_work = tasks.Notify.new()
 const finished = tasks.Notify.new()
 
-pub fn AgendaState.new() -> AgendaState { AgendaState {} }
+pub fn BacklogState.new() -> BacklogState { BacklogState {} }
 
 // For listed slots that need all of their work done, as those at the start do.
-fn AgendaState.add(edit self, names: Set<Text>) { @enqueue(due: names, to_check: names) }
+fn BacklogState.add(edit self, names: Set<Text>) { @enqueue(due: names, to_check: names) }
 
-fn AgendaState.take_up(edit self, change: Change) {
+fn BacklogState.take_up(edit self, change: Change) {
   @left_empty.retain(name => not change.removed.has(name))
   @enqueue(
     due: change.added.union(@left_empty.intersection(change.with_new_repeats)),
@@ -42,27 +42,31 @@ fn AgendaState.take_up(edit self, change: Change) {
 }
 
 // Those that are already waiting are queued again too, by the order that's now in force.
-fn AgendaState.enqueue(edit self, take due: Set<Text>, take to_check: Set<Text>) {
+fn BacklogState.enqueue(edit self, take due: Set<Text>, take to_check: Set<Text>) {
   @left_empty.retain(name => not due.has(name))
   while @upcoming.pop_front() is some(name) { due.add(name) }
   while @begun.pop_front() is some(name) { due.add(name) }
   while @unchecked.pop_front() is some(name) { to_check.add(name) }
 
-  (order, now) = (Turns.order(), Clock.now())
+  (order, now) = (Ranking.order(), Clock.now())
   for name in order.names.value {
     if to_check.has(name) { @unchecked.push_back(name) }
     if not due.has(name) { continue }
-    if Roster.airtime_of(name) <= now { @begun.push_back(name) } else { @upcoming.push_back(name) }
+    if LiveSchedule.airtime_of(name) <= now {
+      @begun.push_back(name)
+    } else {
+      @upcoming.push_back(name)
+    }
   }
 
   has_work.wake_all()
 }
 
-fn AgendaState.next_upcoming(edit self) -> Text? { @upcoming.pop_front() }
+fn BacklogState.next_upcoming(edit self) -> Text? { @upcoming.pop_front() }
 
 // The latest comes first, since it may still be on the air. One that has come back while its folder
 // is being cleared has to wait for that, and mustn't hold up the rest.
-fn AgendaState.next_begun(edit self) -> Text? {
+fn BacklogState.next_begun(edit self) -> Text? {
   latest = try @begun.pop_back()
   if latest != @clearing { return latest }
 
@@ -71,24 +75,24 @@ fn AgendaState.next_begun(edit self) -> Text? {
   next
 }
 
-fn AgendaState.next_unchecked(edit self) -> Text? { @unchecked.pop_front() }
+fn BacklogState.next_unchecked(edit self) -> Text? { @unchecked.pop_front() }
 
-fn AgendaState.begin(edit self, name: Str) -> Bool { @in_hand.add(name) }
+fn BacklogState.begin(edit self, name: Str) -> Bool { @in_hand.add(name) }
 
-fn AgendaState.finish(edit self, name: Str, is_left_empty: Bool) {
+fn BacklogState.finish(edit self, name: Str, is_left_empty: Bool) {
   if is_left_empty { @left_empty.add(name) }
   @in_hand.swap_remove(name)
   finished.derive_from_text(name).wake_all()
 }
 
 // Keeps work on the slot from meeting half of a folder. Returns false if some is still going on.
-fn AgendaState.begin_clearing(edit self, name: Str) -> Bool {
+fn BacklogState.begin_clearing(edit self, name: Str) -> Bool {
   if not @begin(name) { return false }
   @clearing = name
   true
 }
 
-fn AgendaState.finish_clearing(edit self, name: Str) {
+fn BacklogState.finish_clearing(edit self, name: Str) {
   @clearing = none
   @finish(name, is_left_empty: false)
   has_work.wake_all()
@@ -96,11 +100,11 @@ fn AgendaState.finish_clearing(edit self, name: Str) {
 
 // Waits until `next` names a slot.
 pub fn wait_for(next: nonblocking fn() -> Text?) -> tasks.Next<Stay> {
-  has_work.wait_for_item(() => next().map(name => Roster.stay_of(name)))
+  has_work.wait_for_item(() => next().map(name => LiveSchedule.stay_of(name)))
 }
 
 // A slot that has come back waits for the work on its last stay to end, since they'd share their
 // drafts. Returns false if it's canceled first.
 pub fn wait_to_begin(name: Str) -> Bool {
-  finished.derive_from_text(name).wait_until(() => Agenda.begin(name))
+  finished.derive_from_text(name).wait_until(() => Backlog.begin(name))
 }

@@ -41,7 +41,7 @@ fn slots_of(version: Map<ShowName, Variation>) -> List<Slot> {
 test "a change counts the slots that were added, removed and changed, and no others are kept" (
   versions: List<Map<ShowName, Variation>>,
 ) {
-  var roster = RosterState.new([]), earlier = Map<ShowName, Variation>()
+  var live = LiveScheduleState.new([]), earlier = Map<ShowName, Variation>()
   for version in versions {
     added = version.count((show, _) => not earlier.has(show))
     removed = earlier.count((show, _) => not version.has(show))
@@ -51,21 +51,21 @@ test "a change counts the slots that were added, removed and changed, and no oth
         and not [was, now].all(one => one is :usual | :half_second)
     })
 
-    change = roster.take_up(slots_of(version))
+    change = live.take_up(slots_of(version))
     expect "{change}" == "{added} added, {removed} removed, {differing} changed"
-    expect roster.entries.size == version.size
+    expect live.entries.size == version.size
     earlier = version
   }
 }
 
 test "a slot that leaves and comes back begins a new stay" {
   news = slot_of(:news, :usual)
-  var roster = RosterState.new([news])
-  first = roster.entry(Stay { name: news.name() }) else panic("it's listed")
-  _ = roster.take_up([slot_of(:jazz, :usual), news])
-  expect not roster.is_outdated(first)
+  var live = LiveScheduleState.new([news])
+  first = live.entry(Stay { name: news.name() }) else panic("it's listed")
+  _ = live.take_up([slot_of(:jazz, :usual), news])
+  expect not live.is_outdated(first)
 
-  _ = roster.take_up([])
-  _ = roster.take_up([news])
-  expect roster.is_outdated(first) and roster.entry(first.stay) is none
+  _ = live.take_up([])
+  _ = live.take_up([news])
+  expect live.is_outdated(first) and live.entry(first.stay) is none
 }

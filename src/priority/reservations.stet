@@ -2,7 +2,8 @@
 // connection.
 import tasks
 import ./order { Order }
-import ./turns { Turns }
+import ./ranking { Ranking }
+import ./turns
 
 // A server's host and port.
 pub type Origin = Text
@@ -10,12 +11,12 @@ pub type Origin = Text
 // One slot's use of one server.
 data Use { name: Text, origin: Origin }
 
-pub type GateState {
+pub type ReservationsState {
   downloads: List<Use> = [],       // one for each call for audio that's open
   reservations: Set<Use> = Set(),  // later shows wait for these
 }
 
-pub shared port Gate = GateState {
+pub shared port Reservations = ReservationsState {
   wake_waiting,
   begin_download,
   end_download,
@@ -24,32 +25,32 @@ pub shared port Gate = GateState {
   must_wait,
 }
 
-default Gate = GateState {}
+default Reservations = ReservationsState {}
 
 // Slots wait on a key derived from this one and the server's origin.
 const changed = tasks.Notify.new()
 
 // For when the order has changed.
-fn GateState.wake_waiting(self) {
+fn ReservationsState.wake_waiting(self) {
   for reservation in @reservations { changed.derive_from_text(reservation.origin).wake_all() }
 }
 
-fn GateState.begin_download(edit self, name: Str, origin: Str) {
+fn ReservationsState.begin_download(edit self, name: Str, origin: Str) {
   @downloads.push(Use { name, origin })
 }
 
-fn GateState.end_download(edit self, name: Str, origin: Str) {
+fn ReservationsState.end_download(edit self, name: Str, origin: Str) {
   @downloads.remove(@downloads.find(Use { name, origin }) else panic("it was begun"))
 }
 
-fn GateState.are_later_downloading(self, order: Order, name: Str, origin: Str) -> Bool {
+fn ReservationsState.are_later_downloading(self, order: Order, name: Str, origin: Str) -> Bool {
   @downloads.any(
     download => download.origin == origin and order.rank(download.name) > order.rank(name)
   )
 }
 
 // Returns whether that's a change.
-fn GateState.set_reserved(edit self, name: Str, origin: Str, is_reserved: Bool) -> Bool {
+fn ReservationsState.set_reserved(edit self, name: Str, origin: Str, is_reserved: Bool) -> Bool {
   use = Use { name, origin }
   if @reservations.has(use) == is_reserved { return false }
   if is_reserved { @reservations.add(use) } else { @reservations.swap_remove(use) }
@@ -57,7 +58,7 @@ fn GateState.set_reserved(edit self, name: Str, origin: Str, is_reserved: Bool) 
   true
 }
 
-fn GateState.must_wait(self, order: Order, name: Str, origin: Str) -> Bool {
+fn ReservationsState.must_wait(self, order: Order, name: Str, origin: Str) -> Bool {
   // No later show calls a server that's reserved.
   claim every held in @reservations {
     if held.origin == origin and order.rank(name) > order.rank(held.name) { result }
@@ -73,13 +74,16 @@ fn GateState.must_wait(self, order: Order, name: Str, origin: Str) -> Bool {
   @reservations.any(held => held.origin == origin and order.rank(held.name) < order.rank(name))
 }
 
-fn must_wait(name: Str, origin: Str) -> Bool { Gate.must_wait(Turns.order(), name, origin) }
+fn must_wait(name: Str, origin: Str) -> Bool {
+  Reservations.must_wait(Ranking.order(), name, origin)
+}
 
 // The call for audio has ended when this is dropped.
-pub unique type Download { name: Text, origin: Origin } cleanup Gate.end_download(name, origin)
+pub unique type Download { name: Text, origin: Origin }
+  cleanup Reservations.end_download(name, origin)
 
 pub fn download(name: Str, origin: Str) -> Download {
-  Gate.begin_download(name, origin)
+  Reservations.begin_download(name, origin)
   Download { name, origin }
 }
 

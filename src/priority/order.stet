@@ -1,5 +1,5 @@
 // The slots' order of urgency. A slot's rank is its position in that, and 0 is the most urgent.
-import ./schedule { Slot }
+import ../schedule { Slot }
 
 // Copies share their names, so it costs nothing to pass one around.
 pub data Order { names: Frozen<Set<Text>> }

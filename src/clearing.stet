@@ -6,6 +6,7 @@ import cores
 import io
 import tasks
 import ./backlog { Backlog }
+import ./complaint { Complaint }
 import ./live_schedule { LiveSchedule }
 import ./schedule { Slot }
 import ./spool { Spool }
@@ -88,14 +89,14 @@ type Sweeper {
   // What it has already logged.
   spared: Set<Text> = Set(),
   failed: Set<Text> = Set(),
-  has_failed_to_look: Bool = false,
+  cannot_look: Complaint = Complaint.new(),
 }
 
 // Returns the folders that are due, the oldest first.
 fn Sweeper.find_due(edit self) -> List<Text> {
   names = cores.without_blocking(() => @spool.ready.names()) catch e {
-    if e is io.Error(reason) and not replace(edit @has_failed_to_look, true) {
-      Log.line("can't look for folders to clear: {reason}")
+    if e is io.Error(reason) {
+      @cannot_look.log_once("can't look for folders to clear: {reason}")
     }
 
     return []

@@ -17,6 +17,7 @@ import ./priority/turns
 import ./schedule { Schedule, Slot }
 import ./schedule_file
 import ./spool { Ready }
+import ./spool_guard
 import ./watch
 import ./worker { Worker }
 
@@ -126,11 +127,12 @@ fn run(options: Options) -> Bool {
 
   slots = read_slots(options.cutoff)
   station = open_station(options)
-  (is_complete, _) = station.spool.while_in_place(
+  (is_complete, _) = spool_guard.while_in_place(
+    station.spool,
     () => tasks.all(
       () => fill_and_tidy(station, slots),
       () => if options.keep is some(keep) { clearing.clear_once(station.spool, keep, slots) },
-    )
+    ),
   )
 
   is_complete
@@ -164,13 +166,14 @@ fn run_watch(options: Options) {
   slots = read_slots(options.cutoff)
   station = open_station(options)
   with Http = client.new_pool(quiet: true) {
-    station.spool.while_in_place(
+    spool_guard.while_in_place(
+      station.spool,
       () => watch.follow(
         station,
         slots,
         options.keep,
         () => file.next_version(() => read_slots(options.cutoff)),
-      )
+      ),
     )
   }
 }

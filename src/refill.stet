@@ -4,6 +4,7 @@ import cores
 import io
 import tasks
 import ./backlog { Backlog }
+import ./complaint { Complaint }
 import ./live_schedule { LiveSchedule }
 import ./schedule
 import ./schedule_file
@@ -13,17 +14,17 @@ const look_interval = 1s
 
 // Works until it's canceled.
 pub fn watch_folders(spool: Spool) {
-  var has_failed = false
+  var complaint = Complaint.new()
   while tasks.sleep(look_interval) is :woke {
     lost = find_lost(spool) catch e {
-      if e is io.Error(reason) and not replace(edit has_failed, true) {
-        Log.line("can't look for folders that have gone: {reason}")
+      if e is io.Error(reason) {
+        complaint.log_once("can't look for folders that have gone: {reason}")
       }
 
       continue
     }
 
-    has_failed = false
+    complaint.withdraw()
     if lost.is_empty() { continue }
 
     // To correct an episode, the operator changes the schedule and then removes the folder.

@@ -9,14 +9,11 @@
 //
 // Every change is made through the open folder that was locked. If that's moved or removed, its
 // path may come to name another worker's spool.
-import cores
 import file_details
 import io
 import json { Json }
-import tasks
 import ./checksum { Checksum }
 
-const look_interval = 1s
 const drafts = ".drafts"
 
 // Where a slot's audio came from.
@@ -48,7 +45,7 @@ pub fn open(path: Path) -> Spool {
   spool
 }
 
-// ## Losing the spool, or ready/
+// ## Whether it's still in place
 
 pub data Gone {}
 
@@ -61,9 +58,9 @@ fn Spool.is_in_place(self) -> Bool {
   io.stat(@path) is some(there) and @root.stat() is some(own) and there.is_same_file(own)
 }
 
-type Condition = whole | without_ready | gone
+pub type Condition = whole | without_ready | gone
 
-fn Spool.condition(self) -> Condition {
+pub fn Spool.condition(self) -> Condition {
   if not @is_in_place() { return :gone }
   if io.stat(@ready.folder)?.kind == :folder { :whole } else { :without_ready }
 }
@@ -80,39 +77,6 @@ pub fn Spool.mend(self) {
       Log.line("ready/ is missing, so it has been made again")
     }
   }
-}
-
-// Runs `work`, and cancels it if the spool is moved, removed or replaced. Fails if it has been.
-pub fn Spool.while_in_place<T: Owned>(self, work: fn() -> T) -> T {
-  var is_gone = false
-  outcome = tasks.cancel_when_with(edit is_gone, work, found => found = @mend_until_gone())
-  if is_gone or @look() == :gone { fail Gone {} }
-  outcome
-}
-
-// Returns false if it's canceled first.
-fn Spool.mend_until_gone(self) -> Bool {
-  var has_failed = false
-  while tasks.sleep(look_interval) is :woke {
-    match @look() else continue {
-      :whole => has_failed = false
-      :gone => return true
-      :without_ready => @mend() catch e {
-        if e is io.Error(reason)
-            and not tasks.is_canceled()
-            and not replace(edit has_failed, true) {
-          Log.line("ready/ is missing, and can't be made again: {reason}")
-        }
-      }
-    }
-  }
-
-  false
-}
-
-// Returns none after trouble with the disk, which the work on the slots reports.
-fn Spool.look(self) -> Condition? {
-  cores.without_blocking(() => some(@condition())) catch _ { none }
 }
 
 // It's opened by its path, since it may be a link. So this makes sure that it's this spool's.

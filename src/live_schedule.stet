@@ -5,7 +5,14 @@ import ./schedule { Slot }
 
 // One stay of a slot in the schedule, from the version that added it. A slot that leaves and comes
 // back has a new one, so the work on the old one still ends. So does one that loses its folder.
-pub data Stay { name: Text, since: Int = 0 }
+pub data Stay { name: Text, since: Int }
+
+// The schedule that the worker starts with.
+const first_version = 0
+
+pub fn Stay.from_start(name: Str) -> Stay { Stay { name, since: first_version } }
+
+pub fn Stay.is_from_start(self) -> Bool { @since == first_version }
 
 // A slot as it has been from one version of the schedule on.
 pub data Entry { stay: Stay, version: Int, slot: Slot }
@@ -46,11 +53,11 @@ pub type LiveScheduleState {
   version: Int,
   entries: Map<Text, Entry>,
   handing_over: Set<Text> = Set(),
-  with_folders: Map<Text, Moment> = Map(),  // the airtimes of slots that had one before they aired
 }
 
 pub shared port LiveSchedule = LiveScheduleState {
   take_up,
+  begin_new_stay,
   lists,
   stay_of,
   airtime_of,
@@ -60,10 +67,6 @@ pub shared port LiveSchedule = LiveScheduleState {
   begin_hand_over,
   end_hand_over,
   hand_overs,
-  note_folder,
-  with_folders,
-  forget_folder,
-  begin_new_stay,
 }
 
 // The work on each slot waits on a key derived from this one.
@@ -74,7 +77,7 @@ const handed_over = tasks.Notify.new()
 pub fn LiveScheduleState.new(slots: [Slot]) -> LiveScheduleState {
   claim are_just(result.entries, slots)
 
-  LiveScheduleState { version: 0, entries: entries_for(slots, 0, Map()) }
+  LiveScheduleState { version: first_version, entries: entries_for(slots, first_version, Map()) }
 }
 
 // Replaces the whole schedule in one step.
@@ -88,8 +91,14 @@ fn LiveScheduleState.take_up(edit self, slots: [Slot]) -> Change {
     if @is_outdated(entry) { changed.derive_from_text(name).wake_all() }
   }
 
-  @with_folders.retain((name, _) => @entries.has(name))
   Change.between(earlier, @entries)
+}
+
+fn LiveScheduleState.begin_new_stay(edit self, name: Str) {
+  @version += 1
+  edit entry = @entries[name]
+  (entry.stay.since, entry.version) = (@version, @version)
+  changed.derive_from_text(name).wake_all()
 }
 
 fn entries_for(slots: [Slot], version: Int, earlier: Map<Text, Entry>) -> Map<Text, Entry> {
@@ -169,36 +178,6 @@ pub fn wait_while_allowed(entry: Entry, way: Way) {
 pub fn wait_for_change(entry: Entry, timeout: Duration) {
   _ = changed.derive_from_text(entry.stay.name)
     .wait_until(timeout, () => LiveSchedule.is_outdated(entry))
-}
-
-// ## Folders
-
-// Records that the slot has a folder in ready/, even a damaged one, so that it will be missed.
-fn LiveScheduleState.note_folder(edit self, stay: Stay, now: Moment) {
-  entry = @entries.get(stay.name) else return
-  if entry.stay == stay and entry.slot.airtime > now {
-    @with_folders[stay.name] = entry.slot.airtime
-  }
-}
-
-fn LiveScheduleState.with_folders(self) -> Map<Text, Moment> { @with_folders }
-
-fn LiveScheduleState.forget_folder(edit self, name: Str) -> Bool {
-  @with_folders.swap_remove(name) is not none
-}
-
-// For a slot that has no folder. Returns whether it has lost one, and this is the first to notice.
-pub fn report_lost_folder(name: Str) -> Bool {
-  had_folder = LiveSchedule.forget_folder(name)
-  if had_folder { schedule.log(name, "its folder is gone") }
-  had_folder
-}
-
-fn LiveScheduleState.begin_new_stay(edit self, name: Str) {
-  @version += 1
-  edit entry = @entries[name]
-  (entry.stay.since, entry.version) = (@version, @version)
-  changed.derive_from_text(name).wake_all()
 }
 
 // ## Hand-overs

@@ -61,7 +61,7 @@ test "a change counts the slots that were added, removed and changed, and no oth
 test "a slot that leaves and comes back begins a new stay" {
   news = slot_of(:news, :usual)
   var live = LiveScheduleState.new([news])
-  first = live.entry(Stay { name: news.name() }) else panic("it's listed")
+  first = live.entry(Stay.from_start(news.name())) else panic("it's listed")
   _ = live.take_up([slot_of(:jazz, :usual), news])
   expect not live.is_outdated(first)
 

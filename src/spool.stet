@@ -106,6 +106,11 @@ fn Ready.audio_of(self, slot: Str) -> Path { "{@folder_of(slot)}/audio" }
 
 pub fn Ready.is_decided(self, slot: Str) -> Bool { io.exists(@folder_of(slot)) }
 
+// This is false after trouble with the disk, which the work on the slot reports.
+pub fn Ready.is_known_decided(self, slot: Str) -> Bool {
+  @is_decided(slot) catch _ { false }
+}
+
 pub data NoAudio {}
 
 pub NoAudio is Shown {

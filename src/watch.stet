@@ -3,10 +3,10 @@ import tasks
 import ./backlog { Backlog, BacklogState }
 import ./clearing { Keep }
 import ./live_schedule { LiveSchedule, LiveScheduleState, Stay }
+import ./lost_folders
 import ./priority/order { Order }
 import ./priority/ranking { Ranking, RankingState }
 import ./priority/turns
-import ./refill
 import ./schedule { Slot }
 import ./worker { Timing, Worker }
 
@@ -26,7 +26,7 @@ pub fn follow(station: Worker, slots: [Slot], keep: Keep?, next_version: fn() ->
           () => fill_upcoming(station),
           () => fill_begun(station),
           () => check_repeats(station),
-          () => refill.watch_folders(station.spool),
+          () => lost_folders.watch_folders(station.spool),
         )
 
         // This doesn't wait for the clearing, which could use up the time that a stop allows.
@@ -49,6 +49,7 @@ fn take_up(station: Worker, slots: [Slot]) {
   change = LiveSchedule.take_up(slots)
   turns.reorder(Order.of(slots))
   Backlog.take_up(change)
+  lost_folders.forget(change.removed)
 
   // Any other slot that's decided during the wait has its new episode.
   hand_overs = LiveSchedule.hand_overs()

@@ -6,6 +6,7 @@ import ./contest { Contest, ContestState }
 import ./fetch { Job }
 import ./library { Library }
 import ./live_schedule { Entry, LiveSchedule, LiveScheduleState, Stay }
+import ./lost_folders
 import ./pacing
 import ./priority/disk_room { DiskRoom }
 import ./priority/order { Order }
@@ -33,10 +34,7 @@ pub fn Worker.may_need_repeat(self, slot: Slot) -> Bool {
   not @is_decided(slot) and not is_past_cutoff(slot)
 }
 
-// The work on the slot reports any trouble with the spool.
-pub fn Worker.is_decided(self, slot: Slot) -> Bool {
-  @spool.ready.is_decided(slot.name()) catch _ { false }
-}
+pub fn Worker.is_decided(self, slot: Slot) -> Bool { @spool.ready.is_known_decided(slot.name()) }
 
 // Works until every slot has been decided or given up, and returns whether they all have audio.
 // The slots come earliest first, so a slot's position is its rank.
@@ -58,10 +56,10 @@ pub fn Worker.fill_all(self, slots: [Slot]) -> Bool {
   with Ranking = RankingState.new(Order.of(slots), @max_shows),
       LiveSchedule = LiveScheduleState.new(slots) {
     (upcoming_filled, begun_filled) = tasks.all(
-      () => tasks.map(slots[begun..], slot => @fill(Stay { name: slot.name() }, :upcoming)),
+      () => tasks.map(slots[begun..], slot => @fill(Stay.from_start(slot.name()), :upcoming)),
 
       // The latest comes first, since it may still be on the air.
-      () => slots[..begun].reversed().map(slot => @fill(Stay { name: slot.name() }, :begun)),
+      () => slots[..begun].reversed().map(slot => @fill(Stay.from_start(slot.name()), :begun)),
     )
 
     prove every at in begun..slots.size { fill_gave(slots[at], upcoming_filled[at - begun]) }
@@ -101,14 +99,17 @@ pub fn Worker.fill(self, stay: Stay, timing: Timing) -> Bool {
 
   // At first the slots queue for places, so that they start in order. One that joins the queue
   // later would interrupt a download by that.
-  var first_need: Need = if stay.since == 0 { :place } else { :manifest }
+  var first_need: Need = if stay.is_from_start() { :place } else { :manifest }
   loop {
     entry = LiveSchedule.entry(stay) else return false
     slot = entry.slot
-    decision = @try_to_decide(entry, timing, first_need) catch e {
+    decision = lost_folders.track(
+      stay,
+      @spool,
+      () => @try_to_decide(entry, timing, first_need),
+    ) catch e {
       if tasks.is_canceled() { return false }
       first_need = :manifest
-      if @is_decided(slot) { LiveSchedule.note_folder(stay, Clock.now()) }
       if LiveSchedule.is_outdated(entry) { continue }
 
       slot.log("can't be filled: {e}")
@@ -116,8 +117,6 @@ pub fn Worker.fill(self, stay: Stay, timing: Timing) -> Bool {
       if not wait_to_try_again(entry) { return false }
       continue
     }
-
-    LiveSchedule.note_folder(stay, Clock.now())
 
     // A repeat may be waiting for the drafts' room, and the output may be waiting for its reader.
     _ = tasks.all(() => announce(slot, decision), () => @discard_drafts(slot))
@@ -210,8 +209,7 @@ fn Worker.decide(self, entry: Entry, attempt: Attempt) -> Decision {
 
   slot = entry.slot
   name = slot.name()
-  if @spool.decision(name) is some(earlier) { return earlier }
-  _ = live_schedule.report_lost_folder(name)  // An earlier try may have found a damaged one.
+  if lost_folders.find_decision(@spool, name) is some(earlier) { return earlier }
 
   while not is_past_cutoff(slot) {
     fetched = @fetch_until_cutoff(entry, attempt.first_need)

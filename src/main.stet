@@ -2,6 +2,8 @@
 //
 // Gives each slot of a radio station's schedule its audio, and exits once they all have some.
 // With --watch it keeps running, and with --check it only says where each slot stands.
+part access
+
 import cli
 import client
 import io
@@ -20,61 +22,6 @@ import ./spool { Ready }
 import ./spool_guard
 import ./watch
 import ./worker { Worker }
-
-// Audio reaches playout by one route, whose functions have the claims about it.
-claim never uses io.Folder.rename_new except [spool.Spool.hand_over]
-claim never uses spool.Spool.hand_over except [Worker.decide]
-
-// It leaves by two, whose claims say which folders may go.
-claim never uses spool.Spool.clear except [clearing.clear_once, clearing.keep_clearing]
-claim never uses clearing.clear_once except [run]
-claim never uses clearing.keep_clearing except [watch.follow]
-
-// The queues change by two routes, which wake the slots that are affected.
-claim never uses ranking.Ranking.set_demand except [turns.set_demand]
-claim never uses ranking.Ranking.reorder except [turns.reorder]
-
-// Only the spool changes a file by name. Other code just writes to drafts that the spool has
-// opened.
-claim never uses files except [
-  files.read,
-  io.File.add,
-  io.File.write_at,
-  io.File.resize,
-  io.File.close,
-  spool.open,
-  spool.Spool.mend,
-  spool.Spool.decision,
-  spool.Spool.hand_over,
-  spool.Spool.clear,
-  spool.Ready.sync,
-  spool.Spool.discard_drafts,
-  spool.Spool.discard_all_drafts,
-  spool.Draft.open,
-  spool.Draft.create,
-  spool.Draft.discard,
-  spool.Draft.verify,
-]
-
-// Once the spool is open, every change is made through an open file or folder. A path could have
-// come to name another worker's spool.
-claim never uses files except [
-  files.read,
-  spool.open,
-  io.sync,
-  io.File.add,
-  io.File.write_at,
-  io.File.resize,
-  io.File.close,
-  Disk.reserve,
-  spool.Spool.open_ready,
-  io.Folder.make_folders,
-  io.Folder.open_to_write,
-  io.Folder.save,
-  io.Folder.sync,
-  io.Folder.rename_new,
-  io.Folder.remove_tree,
-]
 
 // Downloads the schedule's shows, and locks in a repeat for any that misses its cutoff.
 data Options {

@@ -1,6 +1,9 @@
 // The claims about the whole program, which say what code may do what.
 part of main
 
+import ./priority/ranking
+import ./priority/turns
+
 // ## Routes
 
 // Audio reaches playout by one route, whose functions have the claims about it.

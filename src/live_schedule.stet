@@ -153,6 +153,13 @@ fn LiveScheduleState.is_outdated(self, entry: Entry) -> Bool {
 // The two ways to fill a slot. An edit that affects one leaves work on the other alone.
 pub type Way = download | repeat
 
+// The work on a slot fails with this when an edit has taken it away.
+pub data CalledOff {}
+
+pub CalledOff is Shown {
+  fn text(self) -> LogLine { "the schedule has changed" }
+}
+
 // Whether the slot may still be filled in this way as the entry says.
 fn LiveScheduleState.allows(self, entry: Entry, way: Way) -> Bool {
   // Work on a slot that's left alone is never called off, nor is a download for new repeats.
@@ -214,7 +221,7 @@ fn LiveScheduleState.hand_overs(self) -> Set<Text> { @handing_over }
 pub unique type Permit { name: Text } cleanup LiveSchedule.end_hand_over(name)
 
 pub fn permit(entry: Entry, way: Way) -> Permit {
-  if not LiveSchedule.begin_hand_over(entry, way) { fail NoAnswer {} }
+  if not LiveSchedule.begin_hand_over(entry, way) { fail CalledOff {} }
   Permit { name: entry.stay.name }
 }
 

@@ -13,9 +13,7 @@ import tasks
 import ./check
 import ./clearing { Keep }
 import ./library { Library }
-import ./priority/ranking
 import ./priority/turn_queue { Places }
-import ./priority/turns
 import ./schedule { Schedule, Slot }
 import ./schedule_file
 import ./spool { Ready }
@@ -145,17 +143,28 @@ fn run_check(options: Options) -> u8 {
   if is_well { 0 } else { needs_attention }
 }
 
+type Outcome = all_filled | some_unfilled | stopped_watching
+
+fn work(options: Options) -> Outcome {
+  if options.watch {
+    run_watch(options)
+    return :stopped_watching
+  }
+
+  if run(options) { :all_filled } else { :some_unfilled }
+}
+
 fn main() -> u8 {
   claim before run(given) { not given.check }
 
   options = cli.read<Options>("show-fetcher") catch e { return cli.report(e) }
   if options.check { return run_check(options) }
 
-  (is_complete, stopped_by) = sockets.until_signal([:term, :int, :hup], stop_grace, () => {
-    if not options.watch { return run(options) }
-    run_watch(options)
-    false
-  }) catch e {
+  (outcome, stopped_by) = sockets.until_signal(
+    [:term, :int, :hup],
+    stop_grace,
+    () => work(options),
+  ) catch e {
     return io.report(cannot_work, "show-fetcher: {e}")
   }
 
@@ -164,9 +173,9 @@ fn main() -> u8 {
     return signal.exit_code()
   }
 
-  if is_complete {
-    0
-  } else {
-    io.report(slot_unfilled, "show-fetcher: not every slot was filled")
+  match outcome {
+    :all_filled => 0
+    :some_unfilled => io.report(slot_unfilled, "show-fetcher: not every slot was filled")
+    :stopped_watching => panic("only a signal ends --watch without a failure")
   }
 }

@@ -13,13 +13,13 @@ pub fn Pace.is_stalled(self, time_left: Duration) -> Bool {
     @received > 0 and @missing * @elapsed.ms() <= @received * time_left.ms()
   }
 
-  @received == 0
-    or i128(@missing) * i128(@elapsed.ms()) * 2 > i128(@received) * i128(time_left.ms())
+  not @ends_within(time_left, times: 2)
 }
 
-// Whether audio is arriving, and at this pace the rest would take no longer than this.
-pub fn Pace.ends_within(self, time: Duration) -> Bool {
-  @received > 0 and i128(@missing) * i128(@elapsed.ms()) <= i128(@received) * i128(time.ms())
+// Whether audio is arriving, and at this pace the rest could be sent this many times in this time.
+pub fn Pace.ends_within(self, time: Duration, times: u8 = 1) -> Bool {
+  @received > 0
+    and i128(@missing) * i128(@elapsed.ms()) * i128(times) <= i128(@received) * i128(time.ms())
 }
 
 // How long to watch a transfer before judging its pace. It shrinks as the cutoff nears, so that the

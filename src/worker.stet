@@ -5,13 +5,13 @@ import tasks
 import ./contest { Contest, ContestState }
 import ./fetch { Job }
 import ./library { Library }
-import ./live_schedule { Entry, LiveSchedule, LiveScheduleState, Stay }
+import ./live_schedule { CalledOff, Entry, LiveSchedule, LiveScheduleState, Stay }
 import ./lost_folders
 import ./pacing
 import ./priority/disk_room { DiskRoom }
 import ./priority/order { Order }
 import ./priority/ranking { Ranking, RankingState }
-import ./priority/turn_queue { Demand, Need, Places }
+import ./priority/turn_queue { Need, Places }
 import ./priority/turns { Ticket }
 import ./schedule { Repeat, Slot }
 import ./spool { Decision, Intact, Spool }
@@ -221,7 +221,7 @@ fn Worker.decide(self, entry: Entry, attempt: Attempt) -> Decision {
 
     if tasks.is_canceled() { fail NoAnswer {} }
     if DiskRoom.is_asked(name) { @give_up_room(slot) }
-    if not LiveSchedule.allows(entry, :download) { fail NoAnswer {} }
+    if not LiveSchedule.allows(entry, :download) { fail CalledOff {} }
   }
 
   @discard_drafts(slot)  // The repeat may need the room.
@@ -268,16 +268,18 @@ fn Worker.copy_repeat(self, entry: Entry, attempt: Attempt) -> (Repeat, Intact) 
       @library.copy_repeat(entry.slot, @spool, draft, attempt.request)
     },
     () => live_schedule.wait_while_allowed(entry, :repeat),
-  )
+  ) catch NoAnswer(e) {
+    if tasks.is_canceled() { fail e }
+    fail CalledOff {}
+  }
 }
 
 // Later shows have already given theirs up. They're paused meanwhile, or they'd take this one's.
 fn Worker.give_up_room(self, slot: Slot) {
   slot.log("a more urgent repeat needs the room, so its download will start again")
-  turns.set_demand(:calls, slot.name(), Demand { transfers: 1, is_behind: true })
+  _pause = turns.pause_later_shows(slot.name())
   @discard_drafts(slot)
   disk_room.wait_while_asked(slot.name())
-  turns.set_demand(:calls, slot.name(), Demand {})
 }
 
 fn Worker.discard_drafts(self, slot: Slot) {

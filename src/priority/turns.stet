@@ -82,6 +82,16 @@ pub fn confirm_turn(name: Str) {
   }
 }
 
+// Later shows go on when this is dropped.
+pub unique type Pause { name: Text } cleanup set_demand(:calls, name, Demand {})
+
+// For a slot that's making no call. It asks for a place as a show that's behind does, since that's
+// what pauses the later ones and leaves the earlier ones alone.
+pub fn pause_later_shows(name: Str) -> Pause {
+  set_demand(:calls, name, Demand { transfers: 1, need: :place, is_behind: true })
+  Pause { name }
+}
+
 // ## Repeats
 //
 // A slot queues for the whole of each try at deciding it. That holds up no later slot's repeat for
